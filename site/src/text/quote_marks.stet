@@ -1,0 +1,122 @@
+// Finds the words that stand between quotation marks.
+import ./prose { Prose }
+import ./span { Span }
+
+type Style = double | single
+
+// A mark in the gap before the word at `at`.
+type Mark { at: Int, style: Style, opens: Bool, may_be_apostrophe: Bool }
+
+pub fn is_quote_mark(char: Char) -> Bool { style_of(char) is not none }
+
+fn style_of(char: Char) -> Style? {
+  match char {
+    '"' | '“' | '”' | '„' | '«' | '»' => Style.double
+    '\'' | '‘' | '’' => Style.single
+    else => none
+  }
+}
+
+// The quoted stretches in order, without those that are nested in another. A line that begins
+// with ">" is a block quotation, and needs no marks.
+pub fn quoted_spans(prose: Prose) -> List<Span> {
+  var spans = paired_spans(prose) + block_spans(prose), outermost = List<Span>()
+  spans.sort_by(span => (span.start, -span.end))
+  for span in spans {
+    if span.size() > 0 and span.start >= (outermost.last()?.end else 0) { outermost.push(span) }
+  }
+
+  outermost
+}
+
+// A mark that's never closed quotes nothing, and is forgotten at the end of its paragraph.
+fn paired_spans(prose: Prose) -> List<Span> {
+  var spans = List<Span>(), marks = List<Mark>()
+  for at in 0..=prose.words.size {
+    found = marks_before(prose, at)
+    marks += found.filter(mark => not mark.opens)
+    if at == prose.words.size or prose.follows_blank_line(at) {
+      spans += pair_up(marks)
+      marks.clear()
+    }
+
+    marks += found.filter(mark => mark.opens)
+  }
+
+  spans
+}
+
+fn pair_up(marks: [Mark]) -> List<Span> {
+  var spans = List<Span>(), open = List<Mark>()
+  for index, mark in marks {
+    if mark.opens {
+      open.push(mark)
+    } else if not is_apostrophe(mark, marks[index + 1..]) {
+      opener = open.find_last_where(other => other.style == mark.style) else continue
+      spans.push(Span { start: open[opener].at, end: mark.at })
+      open.truncate(opener)
+    }
+  }
+
+  spans
+}
+
+// In 'the bees' dance', the second mark is an apostrophe, because a later one can do the closing.
+fn is_apostrophe(mark: Mark, later: [Mark]) -> Bool {
+  if not mark.may_be_apostrophe { return false }
+  next = later.first_where(other => other.style == :single and not other.may_be_apostrophe)
+  next?.opens == false
+}
+
+fn marks_before(prose: Prose, at: Int) -> List<Mark> {
+  gap = prose.gap_before(at)
+  var marks = List<Mark>(), offset = 0
+  for char in gap.chars {
+    (before, after) = (gap[..offset], gap[offset + char.utf8_size()..])
+    offset += char.utf8_size()
+    style = style_of(char) else continue
+
+    // A straight mark faces the word that it touches.
+    touches_previous = at > 0 and not has_space(before) and not before.ends_with("—")
+    touches_next = at < prose.words.size and not has_space(after)
+    opens = match char {
+      '“' | '„' | '«' | '‘' => true
+      '”' | '»' | '’' => false
+      else => not touches_previous
+          and (touches_next or after.starts_with("…") or after.starts_with("..."))
+        or touches_next and before == ":"
+    }
+
+    may_be_apostrophe = style == :single
+      and not opens
+      and at > 0
+      and before.is_empty()
+      and after == " "
+      and prose.words[at - 1].key.ends_with("s")
+    marks.push(Mark { at, style, opens, may_be_apostrophe })
+  }
+
+  marks
+}
+
+fn has_space(text: Str) -> Bool {
+  text.bytes.any(byte => byte.is_space()) or text.contains("\u{a0}")
+}
+
+fn block_spans(prose: Prose) -> List<Span> {
+  var spans = List<Span>(), is_in_block = false
+  for at in 0..prose.words.size {
+    (first_line, last_line) = prose.gap_before(at).cut_last('\n')
+    if at == 0 or last_line is not none {
+      was_in_block = is_in_block and not prose.follows_blank_line(at)
+      is_in_block = (last_line else first_line).trim_start().starts_with(">")
+      if is_in_block and not was_in_block { spans.push(Span { start: at, end: at }) }
+    }
+
+    // A block's citation comes after its last full stop, and isn't part of it.
+    if prose.gap_before(at) == ". (" { is_in_block = false }
+    if is_in_block { spans[spans.size - 1].end = at + 1 }
+  }
+
+  spans
+}

@@ -1,0 +1,86 @@
+// Divides a text's words into sentences.
+import ./prose { Prose }
+import ./span { Span }
+
+const abbreviations: List<Text> =
+  "al approx cf ch dr fig jr mr mrs ms p para pp prof st vol vs".words()
+    .list()
+    .map(word => Text(word))
+
+// A line that's shorter than this ended on purpose, and wasn't just wrapped.
+const short_line_bytes = 45
+
+// A sentence never ends inside one of the `unbroken` spans.
+pub fn sentences_of(prose: Prose, unbroken: [Span] = []) -> List<Span> {
+  // Each word is in just one sentence.
+  claim every at in 0..prose.words.size { result.count(sentence => sentence.has(at)) == 1 }
+
+  var sentences = List<Span>(), start = 0
+  for end in 1..=prose.words.size {
+    invariant 0 <= start < end and (end <= prose.words.size or start == prose.words.size)
+    invariant every at in 0..prose.words.size {
+      sentences.count(sentence => sentence.has(at)) == if at < start { 1 } else { 0 }
+    }
+
+    if end == prose.words.size or can_end(prose, Span { start, end }, unbroken) {
+      sentences.push(Span { start, end })
+      start = end
+    }
+  }
+
+  sentences
+}
+
+fn can_end(prose: Prose, sentence: Span, unbroken: [Span]) -> Bool {
+  next = sentence.end
+  if prose.gap_before(next) == " " { return false }
+  if unbroken.any(span => span.start < next < span.end) { return false }
+  if prose.follows_blank_line(next) or is_own_line(prose, sentence) { return true }
+  if follows_full_stop(prose, next) { return citation_end(prose, next) is none }
+
+  for at in sentence.start + 1..next {
+    if citation_end(prose, at) == next and follows_full_stop(prose, at) { return true }
+  }
+
+  false
+}
+
+fn follows_full_stop(prose: Prose, next: Int) -> Bool {
+  gap = prose.gap_before(next)
+  stop = gap.bytes.find_where(byte => byte is '.' | '!' | '?') else return false
+  if not gap[stop..].bytes.any(byte => byte.is_space()) and not gap.contains("\u{a0}") {
+    return false
+  }
+
+  if gap.starts_with(".") and is_abbreviation(prose, next - 1) { return false }
+
+  // Someone who types without capitals still ends her sentences with a plain full stop.
+  prose.is_capitalized(next) or gap == ". " or gap.contains("\n")
+}
+
+// A single letter is an initial, or the end of something like "e.g."
+fn is_abbreviation(prose: Prose, at: Int) -> Bool {
+  key = prose.words[at].key
+  abbreviations.has(key) or key.size == 1 and not key[0].is_digit()
+}
+
+// A short parenthesis that has no full stop of its own belongs to the sentence before it.
+fn citation_end(prose: Prose, start: Int) -> Int? {
+  if not prose.gap_before(start).ends_with("(") { return none }
+  for at in start + 1..=min(start + 10, prose.words.size) {
+    gap = prose.gap_before(at)
+    if gap.starts_with(")") { return at }
+    if gap.contains(")") { break }
+  }
+
+  none
+}
+
+// Headings and the items of a list have no full stop.
+fn is_own_line(prose: Prose, sentence: Span) -> Bool {
+  (_, some(indent)) = prose.gap_before(sentence.end).cut_last('\n') else return false
+  if indent.trim() is "-" | "*" | "•" { return true }
+  before = prose.text[..prose.words[sentence.end - 1].end]
+  line = before.cut_last('\n').1 else before
+  line.size < short_line_bytes and prose.is_capitalized(sentence.end)
+}
