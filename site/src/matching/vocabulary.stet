@@ -1,0 +1,95 @@
+// What the page knows of English: which words only hold a sentence together, and which can stand
+// in for each other.
+import ../text/prose { Prose, Word }
+import ../text/stems { stem_of }
+
+const grammar_words: Set<Text> = set_of_words("""
+  a about above across after again against all along also although am among amongst an and another
+  any are around as at be because been before being below beneath between both but by can can't
+  cannot could despite did didn't do does doesn't don't down during each either even ever every few
+  fewer for from furthermore had has have having he hence her here him his how however i if in
+  inside instead into is isn't it it's its itself just least less many may me merely might more
+  moreover most much must my neither never nevertheless no nor not of off on once one ones only onto
+  or other others our out over own per rather several shall she should simply since so some still
+  such than that the their them themselves then there therefore these they this those though
+  through throughout thus to too toward towards under unless until up upon us very was we were what
+  when whenever where whereas whether which while who whom whose why will with within without would
+  yet you your
+  """)
+
+// Everyone writes these, so sharing one with a source shows nothing.
+const stock_phrases_by_first_word: Map<Text, List<List<Text>>> = read_phrases("""
+  according to, a great deal of, a large number of, a number of, as a result, as well as,
+  at the end of, at the same time, a wide range of, due to, for example, for instance,
+  for the first time, in addition, in contrast, in fact, in order to, in other words,
+  in recent years, in terms of, in the case of, in the long run, in the united states,
+  it is important to note that, it is important to, it should be noted that, more likely to,
+  one of the most important, on the other hand, play an important role in,
+  plays an important role in, research has shown that, studies have shown that, the fact that
+  """)
+
+// Each line of the file is a group of words that can mean the same.
+const thesaurus: Str = embed "synonyms.txt"
+const meanings_by_stem: Map<Text, List<Int>> = read_thesaurus()
+
+pub type Role =
+  | content  // It carries meaning.
+  | grammar  // It gives the sentence its shape.
+  | stock    // It's part of a phrase that belongs to nobody.
+
+// A word as it's compared. Its `meanings` are the lines of the thesaurus that it's on.
+pub data Token { key: Text, stem: Text, role: Role, meanings: List<Int> }
+
+fn set_of_words(text: Str) -> Set<Text> { Set.of(text.words().list().map(word => Text(word))) }
+
+fn read_phrases(text: Str) -> Map<Text, List<List<Text>>> {
+  var phrases = Map<Text, List<List<Text>>>()
+  for phrase in text.split(',') {
+    keys = phrase.words().list().map(word => Text(word))
+    phrases.get_or_insert(keys[0], []).push(keys)
+  }
+
+  phrases
+}
+
+fn read_thesaurus() -> Map<Text, List<Int>> {
+  var meanings = Map<Text, List<Int>>()
+  for meaning, line in thesaurus.lines() {
+    for word in line.words() { meanings.get_or_insert(stem_of(word), []).push(meaning) }
+  }
+
+  meanings
+}
+
+pub fn is_grammar(key: Str) -> Bool { grammar_words.has(key) }
+
+pub fn tokens_of(words: [Word]) -> List<Token> {
+  var tokens = words.map(token_of)
+  for start, word in words {
+    phrases = stock_phrases_by_first_word.get(word.key) else continue
+    for phrase in phrases {
+      if not begins_with(words[start..], phrase) { continue }
+      for at in start..start + phrase.size { tokens[at].role = :stock }
+    }
+  }
+
+  tokens
+}
+
+fn token_of(word: Word) -> Token {
+  Token {
+    key: word.key,
+    stem: word.stem,
+    role: if is_grammar(word.key) { :grammar } else { :content },
+    meanings: meanings_by_stem.get(word.stem) else [],
+  }
+}
+
+fn begins_with(words: [Word], phrase: [Text]) -> Bool {
+  if words.size < phrase.size { return false }
+  for at, key in phrase {
+    if words[at].key != key { return false }
+  }
+
+  true
+}
