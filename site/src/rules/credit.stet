@@ -1,0 +1,71 @@
+// Decides which readings a draft gives the credit for a quotation.
+import ../text/prose { Prose }
+import ../text/span { Span }
+import ./sources { Source }
+
+// The sources whose authors the quotation's own sentence names. If it names none, the credit goes
+// to those named earlier in the paragraph, as in: Lee disagrees. She writes, "…" (p. 4).
+pub fn credited_sources(
+  draft: Prose,
+  quoted: Span,
+  sentence: Span,
+  sources: [Source],
+) -> List<Int> {
+  named = named_sources(draft, sentence, quoted, sources)
+  if not named.is_empty() { return named }
+
+  // A quotation that begins a paragraph may have been introduced at the end of the one before.
+  var start = sentence.start
+  if start > 0 and draft.gap_before(start).starts_with(":") { start -= 1 }
+  while start > 0 and not draft.follows_blank_line(start) { start -= 1 }
+
+  // The name may also come straight after the quotation's own full stop, as in: "Why?" Lee asks.
+  is_followed = quoted.end < draft.words.size and not draft.follows_blank_line(quoted.end)
+  end = if is_followed { quoted.end + 1 } else { quoted.end }
+  named_sources(draft, Span { start, end }, quoted, sources)
+}
+
+fn named_sources(draft: Prose, within: Span, except: Span, sources: [Source]) -> List<Int> {
+  var named = List<Int>()
+  for position, source in sources {
+    if names_author(draft, within, except, source.reading.author) { named.push(position) }
+  }
+
+  named
+}
+
+pub fn names_author(draft: Prose, within: Span, except: Span, author: Str) -> Bool {
+  names = Prose(author)
+  for surname in surnames(names) {
+    for at in within.start..within.end {
+      if not except.has(at) and is_name(draft, at, names, surname) { return true }
+    }
+  }
+
+  false
+}
+
+// "young people" doesn't credit someone called Young, but "(young, 2020)" does.
+fn is_name(draft: Prose, at: Int, names: Prose, surname: Int) -> Bool {
+  if draft.words[at].key.trim_suffix("'s") != names.words[surname].key.trim_suffix("'s") {
+    return false
+  }
+
+  draft.is_capitalized(at)
+    or not names.is_capitalized(surname)
+    or draft.gap_before(at).ends_with("(")
+}
+
+// The last word of each name in "Amara Okafor & Lee, J. et al.", leaving out initials.
+fn surnames(names: Prose) -> List<Int> {
+  var found = List<Int>()
+  for at, word in names.words {
+    if word.key.size == 1 or word.key is "and" | "et" | "al" { continue }
+    if found.last() == at - 1 and names.gap_before(at).is_blank() { _ = found.pop() }
+    found.push(at)
+  }
+
+  // An author such as "X" has nothing but an initial to go by.
+  if found.is_empty() and not names.words.is_empty() { found.push(names.words.size - 1) }
+  found
+}
