@@ -5,6 +5,7 @@
 import ./vocabulary { Token }
 
 pub type Likeness =
+  | copied  // The same word, in a run that's too long for chance
   | same
   | form  // Another form of the word, as "stored" is of "stores"
   | synonym
@@ -12,6 +13,13 @@ pub type Likeness =
 
 // Ties a word of the draft to a word of a source, by their positions.
 pub data Link { draft: Int, source: Int, likeness: Likeness }
+
+pub fn Link.is_word_for_word(self) -> Bool { @likeness is :copied | :same }
+
+// Whether this link comes straight after `last` in both sentences.
+pub fn Link.follows(self, last: Link) -> Bool {
+  @draft == last.draft + 1 and @source == last.source + 1
+}
 
 // A stretch that runs in the same order in both sentences.
 pub data Strand { links: List<Link> }
@@ -47,12 +55,12 @@ fn pair_score(one: Token, other: Token) -> Int {
 }
 
 table score(likeness: Likeness, is_content: Bool) -> Int {
-  :same     | true  => 9
-  :form     | true  => 8
-  :synonym  | true  => 6
-  :same     | false => 4
-  :stand_in | _     => 1
-  _         | false => 1
+  :same or :copied | true  => 9
+  :form            | true  => 8
+  :synonym         | true  => 6
+  :same or :copied | false => 4
+  :stand_in        | _     => 0
+  _                | false => 1
 }
 
 // Only the draft's words that are `free` get a link. The strands are in the draft's order.
@@ -71,11 +79,23 @@ pub fn align(draft: [Token], source: [Token], free: [Bool]) -> List<Strand> {
       links.push(Link { draft: row, source: column, likeness: alike })
     }
 
-    for link in links { use_up(edit scores, link) }
+    // A stand-in is only a guess, so its words stay available for a real likeness.
+    for link in links {
+      if link.likeness != :stand_in { use_up(edit scores, link) }
+    }
+
     strands.push(Strand { links })
   }
 
+  for edit strand in strands { settle_stand_ins(edit strand, edit scores) }
   strands.sorted_by(strand => strand.links[0].draft)
+}
+
+fn settle_stand_ins(edit strand: Strand, edit scores: Grid) {
+  strand.links.retain(
+    link => link.likeness != :stand_in or scores.at(link.draft, link.source) != forbidden
+  )
+  for link in strand.links { use_up(edit scores, link) }
 }
 
 fn use_up(edit scores: Grid, link: Link) {

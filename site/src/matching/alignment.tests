@@ -9,7 +9,7 @@ fn aligned(draft: Str, source: Str) -> List<Text> {
       .map(link => {
         (one, other) = (ours[link.draft].key, theirs[link.source].key)
         match link.likeness {
-          :same => "{one}"
+          :copied | :same => "{one}"
           :form => "{one}~{other}"
           :synonym => "{one}={other}"
           :stand_in => "{one}/{other}"
