@@ -31,11 +31,7 @@ pub fn compare(draft: [Token], source: [Token], free: [Bool]) -> Closeness? {
   var strands = align(draft, source, free)
   for edit strand in strands { mark_copied_runs(edit strand.links, draft) }
 
-  var own = List<Token>()
-  for at, token in draft {
-    if free[at] { own.push(token) }
-  }
-
+  own = free_tokens(draft, free)
   shorter = min(own.size, source.size)
   is_reworded = keeps_content(strands, draft, min(content_size(own), content_size(source)))
   strands.retain(strand => {
@@ -50,6 +46,15 @@ pub fn compare(draft: [Token], source: [Token], free: [Bool]) -> Closeness? {
   is_mostly_copied = links.count(link => link.likeness == :copied) * 4 >= links.size * 3
   has_frame = strands.any(strand => is_frame(strand, draft, shorter))
   Closeness { kind: kind_of(is_mostly_copied, is_reworded, has_frame), links }
+}
+
+pub fn free_tokens(draft: [Token], free: [Bool]) -> List<Token> {
+  var tokens = List<Token>()
+  for at, token in draft {
+    if free[at] { tokens.push(token) }
+  }
+
+  tokens
 }
 
 table kind_of(is_mostly_copied: Bool, is_reworded: Bool, has_frame: Bool) -> Kind {

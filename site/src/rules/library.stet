@@ -1,0 +1,85 @@
+// All the sources, and the search for the original that's closest to a sentence.
+import ../matching/alignment { Link }
+import ../matching/closeness { Closeness, compare }
+import ../matching/index { Index }
+import ../matching/vocabulary { Token, tokens_of }
+import ../text/span { Span }
+import ./sources { Passage, Reading, Source }
+
+// Text with no full stops is compared in windows of this many words, which overlap by a third.
+const window_size = 72
+
+type Entry { passage: Passage, tokens: List<Token> }
+
+pub type Library { pub readonly sources: List<Source>, entries: List<Entry>, index: Index }
+
+pub fn Library.new(readings: [Reading]) -> Library {
+  sources = readings.map(reading => Source(reading))
+  var entries = List<Entry>(), lookup = Index()
+  for position, source in sources {
+    for span in source.sentences.flat_map(windows) {
+      tokens = tokens_of(source.prose.words[span.start..span.end])
+      lookup.add(tokens)
+      entries.push(Entry { passage: Passage { source: position, span }, tokens })
+    }
+  }
+
+  Library { sources, entries, index: lookup }
+}
+
+// The links count words from the start of the draft, and from the start of the source.
+pub data Original { passage: Passage, closeness: Closeness }
+
+// A sentence may be stitched together from several originals, so this takes the closest and then
+// looks again with the words that are left. `draft` and `free` have an item for each word of the
+// whole draft, and a word that gets a link stops being free.
+pub fn Library.originals(
+  self,
+  draft: [Token],
+  sentence: Span,
+  edit free: List<Bool>,
+) -> List<Original> {
+  var found = List<Original>()
+  for window in windows(sentence) {
+    while @closest(draft, window, free) is some(original) {
+      for link in original.closeness.links { free[link.draft] = false }
+      found.push(original)
+    }
+  }
+
+  found
+}
+
+fn Library.closest(self, draft: [Token], window: Span, free: [Bool]) -> Original? {
+  tokens = draft[window.start..window.end]
+  is_free = free[window.start..window.end]
+  var originals = List<Original>()
+  for number in @index.shortlist(closeness.free_tokens(tokens, is_free)) {
+    entry = @entries[number]
+    found = compare(tokens, entry.tokens, is_free) else continue
+    links = found.links.map(link => {
+      Link {
+        ..link,
+        draft: window.start + link.draft,
+        source: entry.passage.span.start + link.source,
+      }
+    })
+
+    originals.push(Original {
+      passage: entry.passage,
+      closeness: Closeness { kind: found.kind, links },
+    })
+  }
+
+  originals.min_by(original => -original.closeness.strength())
+}
+
+fn windows(sentence: Span) -> List<Span> {
+  var found = List<Span>(), start = sentence.start
+  while start + window_size < sentence.end {
+    found.push(Span { start, end: start + window_size })
+    start += window_size * 2 / 3
+  }
+
+  found + [Span { start, end: sentence.end }]
+}
