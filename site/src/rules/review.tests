@@ -1,0 +1,92 @@
+import ./sources { Reading }
+
+const original = "During slow-wave sleep, the hippocampus replays the events of the day and transfers them to the neocortex. Tired students recall far less."
+
+fn review_of(draft: Str, listed: [Text] = []) -> Review {
+  Review(draft, Library([Reading { id: 1, author: "Okafor", text: original }]), listed)
+}
+
+// A letter for each word: Quoted, Copied, Paraphrased, Term, or a dot for unmatched.
+fn letters(draft: Str, listed: [Text] = []) -> Text {
+  review_of(draft, listed).categories.map(letter).join("")
+}
+
+table letter(category: Category) -> Text {
+  :quoted    => "Q"
+  :copied    => "C"
+  :close     => "P"
+  :term      => "T"
+  :unmatched => "."
+}
+
+fn concerns(draft: Str) -> List<Concern> {
+  review_of(draft).warnings.map(warning => warning.concern)
+}
+
+expect letters("") == ""
+expect letters("Sadly, tired students recall far less. I nap.") == ".CCCCC.."
+expect letters("Sadly, weary pupils remember far less.") == ".PPPPP"
+expect letters(`Sadly, "tired students recall far less" (Okafor).`) == ".QQQQQ."
+
+test "credit without quotation marks is still copying" {
+  expect letters("Tired students recall far less (Okafor).") == "CCCCC."
+}
+
+test "quotation marks without credit are warned of, unless they hold just a word or two" {
+  expect concerns(`It goes "to the neocortex. Tired students" lose out.`) == [:uncredited]
+  expect concerns(`We are all "tired students" now.`) == []
+}
+
+test "a quotation that isn't exact isn't counted as quoted" {
+  draft = `"Tired students remember far less" (Okafor).`
+  expect concerns(draft) == [:misquoted] and letters(draft) == "PPPPP."
+}
+
+test "a quotation from a source that wasn't given is only unmatched" {
+  expect letters(`"To sleep, perchance to dream" (Shakespeare).`) == "......"
+}
+
+test "terms don't count, and don't make a case against the words around them" {
+  draft = "Rats dream of mazes in slow-wave sleep: the hippocampus replays each turn."
+  expect letters(draft) == ".....CCCCC.."
+  expect letters(draft, ["Slow-wave sleep", "hippocampus"]) == ".....TT.T..."
+}
+
+test "a term doesn't excuse the copying around it" {
+  expect letters("The hippocampus replays the events of the day.", ["hippocampus"]) == "CTCCCCCC"
+}
+
+expect letters("Two sleep spindles, and sleep.", ["sleep spindle", "", "?"]) == ".TT.."
+
+test "any stretch of a reading is quoted once it has marks and credit" {
+  prose = Prose(original)
+  start = each(0..prose.words.size)
+  end = each(start + 1..prose.words.size + 1)
+  expect letters("Look: “{prose.excerpt(Span { start, end })}” (Okafor).")
+    == ".{"Q".repeat(end - start)}."
+}
+
+table Piece | text: Str {
+  run       | "tired students recall far less"
+  swap      | "the hippocampus repeats the experiences"
+  name      | "(Okafor)"
+  space     | " "
+  stop      | ". "
+  open      | " “"
+  close     | "” "
+  straight  | "\""
+  single    | "'"
+  dots      | " … "
+  bracket   | "["
+  block     | "\n> "
+  paragraph | "\n\n"
+}
+
+test "in any jumble, a warning stays in one sentence and no word has two" (pieces: List<Piece>) {
+  review = review_of(pieces.map(piece => piece.text).join(""), ["hippocampus"])
+  linked = review.warnings.flat_map(warning => warning.links.map(link => link.draft))
+  expect Set.of(linked).size == linked.size
+  for warning in review.warnings {
+    expect review.sentences.any(sentence => warning.links.all(link => sentence.has(link.draft)))
+  }
+}

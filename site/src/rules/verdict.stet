@@ -1,0 +1,123 @@
+// The page's rules. The search only proposes warnings, and this file has the last word on which
+// of them stand, and on the category of every word.
+import ../matching/alignment { Link }
+import ../text/prose { Word }
+import ./quotations { Quotation }
+import ./sources { Source }
+import ./terms { Term, is_in_term, is_listed }
+import ./warnings { Warning, is_backed }
+
+pub type Category = quoted | copied | close | term | unmatched
+
+pub fn Category.is_too_close(self) -> Bool { self is :copied | :close }
+
+pub fn Category.is_exempt(self) -> Bool { self is :quoted | :term }
+
+pub data Verdict { categories: List<Category>, warnings: List<Warning> }
+
+spec fn is_credited(quotations: [Quotation], at: Int) -> Bool {
+  any quotation in quotations {
+    quotation.standing is :credited(_) and quotation.span.start <= at < quotation.span.end
+  }
+}
+
+spec fn is_warned_of(warnings: [Warning], at: Int) -> Bool {
+  any warning in warnings {
+    any link in warning.links { link.draft == at }
+  }
+}
+
+pub fn judge(
+  draft: [Word],
+  sources: [Source],
+  quotations: [Quotation],
+  listed: [Term],
+  proposed: [Warning],
+) -> Verdict {
+  // Each word falls in exactly one category.
+  claim result.categories.size == draft.size
+  claim every at in 0..draft.size {
+    (result.categories[at] == :quoted) == is_credited(quotations, at)
+  }
+
+  claim every at in 0..draft.size {
+    (result.categories[at] == :term)
+      == (is_listed(listed, draft, at) and not is_credited(quotations, at))
+  }
+
+  claim every at in 0..draft.size {
+    (result.categories[at] is :copied | :close) == is_warned_of(result.warnings, at)
+  }
+
+  // Every warning has actual words of a given source to show.
+  claim every warning in result.warnings { is_backed(warning, draft, sources) }
+
+  // Nothing that's backed is dropped, except for the words that are exempt.
+  claim every proposal in proposed {
+    if is_backed(proposal, draft, sources) {
+      every link in proposal.links { result.categories[link.draft] != :unmatched }
+    }
+  }
+
+  // A student is never warned for quoting properly or for using a term, nor without a source.
+  claim every at in 0..draft.size {
+    if is_credited(quotations, at) or is_listed(listed, draft, at) {
+      not is_warned_of(result.warnings, at)
+    }
+  }
+
+  claim if sources.is_empty() { result.warnings.is_empty() }
+
+  exemptions = exemptions_of(draft, quotations, listed)
+  var categories = exemptions, upheld = List<Warning>()
+  for proposal in proposed {
+    if not proposal.has_evidence(draft, sources) { continue }
+    links = proposal.links.filter(link => not exemptions[link.draft].is_exempt())
+    if links.is_empty() { continue }
+    mark(edit categories, links)
+    upheld.push(Warning { ..proposal, links })
+  }
+
+  Verdict { categories, warnings: upheld }
+}
+
+// The categories before anything has been matched.
+pub fn exemptions_of(draft: [Word], quotations: [Quotation], listed: [Term]) -> List<Category> {
+  claim result.size == draft.size
+  claim every at in 0..draft.size {
+    result[at]
+      == if is_credited(quotations, at) {
+        Category.quoted
+      } else if is_listed(listed, draft, at) {
+        Category.term
+      } else {
+        Category.unmatched
+      }
+  }
+
+  var categories = List<Category>()
+  for at in 0..draft.size {
+    if quotations.any(quotation => quotation.span.has(at) and quotation.is_credited()) {
+      categories.push(:quoted)
+    } else {
+      categories.push(if is_in_term(listed, draft, at) { :term } else { :unmatched })
+    }
+  }
+
+  categories
+}
+
+fn mark(edit categories: List<Category>, links: [Link]) {
+  claim categories.size == old categories.size
+  claim every at in 0..categories.size {
+    if any link in links { link.draft == at } {
+      categories[at] is :copied | :close
+    } else {
+      categories[at] == (old categories)[at]
+    }
+  }
+
+  for link in links {
+    categories[link.draft] = if link.likeness == :copied { :copied } else { :close }
+  }
+}
