@@ -7,16 +7,23 @@
   --font-heading: var(--font-prose);
   --radius: 0.5rem;
   --paper-shadow: 0 1px 2px rgb(60 40 10 / 0.06), 0 6px 18px -8px rgb(60 40 10 / 0.12);
+
+  --quoted: light-dark(#2a9d8f, #3fbfae);
+  --copied: light-dark(#e0475b, #f0697b);
+  --close: light-dark(#f0b517, #d9b445);
+  --term: light-dark(#8672d9, #a394ee);
+  --unmatched: light-dark(#c4bdae, #625e56);
+  --swapped: light-dark(#b87400, #ff9f1c);
 }
 
 body { background: light-dark(#f7f3ea, #161513) }
 
 /* Each category has one color, wherever it appears. */
-.is-quoted { --tint: light-dark(#2a9d8f, #3fbfae) }
-.is-copied { --tint: light-dark(#e0475b, #f0697b) }
-.is-close { --tint: light-dark(#eda912, #e3ac35) }
-.is-term { --tint: light-dark(#8672d9, #a394ee) }
-.is-unmatched { --tint: light-dark(#c4bdae, #625e56) }
+.is-quoted { --tint: var(--quoted) }
+.is-copied { --tint: var(--copied) }
+.is-close { --tint: var(--close) }
+.is-term { --tint: var(--term) }
+.is-unmatched { --tint: var(--unmatched) }
 
 /* The underlines tell the categories apart without their colors. */
 mark {
@@ -41,7 +48,7 @@ mark.is-term { background: none; border-bottom-style: dotted }
 .masthead p, .heading p { margin: 0; color: var(--muted-foreground) }
 
 .heading { min-height: 2rem }
-.heading h2 { margin: 0; font-size: 1.2rem; line-height: 2rem }
+.heading h2 { margin: 0; font: 600 1.3rem/2rem var(--font-prose) }
 .heading p { font-size: 0.82rem }
 .heading .end { margin-inline-start: auto; align-self: center }
 

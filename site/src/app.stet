@@ -1,5 +1,6 @@
 import ./desk
 import ./views/editor { Editor }
+import ./views/line_by_line { LineByLine }
 import ./views/totals { Totals }
 
 view Page() {
@@ -20,6 +21,7 @@ view Page() {
           <Editor/>
           <Totals/>
         </section>
+        <LineByLine/>
       </div>
     </main>
     <footer class="colophon">

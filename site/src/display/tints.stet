@@ -1,6 +1,7 @@
 // Colors a draft by the categories of its words.
 import ../rules/review { Review }
 import ../rules/verdict { Category }
+import ../text/sentences { bounds_of }
 import ../text/span { Span }
 import ./pieces { pieces_of }
 
@@ -9,6 +10,11 @@ pub data Tinted { text: Text, category: Category }
 // The whole draft, down to its last space.
 pub fn tint_draft(review: Review) -> List<Tinted> {
   tint(review, Span { start: 0, end: review.draft.words.size }, 0, review.draft.text.size)
+}
+
+pub fn tint_sentence(review: Review, sentence: Span) -> List<Tinted> {
+  (start, end) = bounds_of(review.draft, sentence)
+  tint(review, sentence, start, end)
 }
 
 // `start` and `end` count bytes, and have these `words` between them.

@@ -13,7 +13,7 @@ import ./verdict { Category, Verdict, exemptions_of, judge }
 import ./warnings { Concern, Warning }
 
 // Fewer words than this in quotation marks are more likely a figure of speech than a quotation.
-const least_quotation_size = 3
+pub const least_quotation_size = 3
 
 pub type Review {
   pub readonly draft: Prose,

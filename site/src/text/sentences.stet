@@ -1,4 +1,5 @@
 // Divides a text's words into sentences.
+import unicode
 import ./prose { Prose }
 import ./span { Span }
 
@@ -83,4 +84,28 @@ fn is_own_line(prose: Prose, sentence: Span) -> Bool {
   before = prose.text[..prose.words[sentence.end - 1].end]
   line = before.cut_last('\n').1 else before
   line.size < short_line_bytes and prose.is_capitalized(sentence.end)
+}
+
+// Where some words begin and end in the text, along with the punctuation that belongs to them.
+pub fn bounds_of(prose: Prose, sentence: Span) -> (Int, Int) {
+  start = prose.words[sentence.start].start - opening_punctuation(prose, sentence.start).size
+  after = prose.gap_before(sentence.end).trim_suffix(opening_punctuation(prose, sentence.end))
+  (start, prose.words[sentence.end - 1].end + after.cut('\n').0.trim_end().size)
+}
+
+// The end of the gap before a word, from its first quotation mark or bracket that follows a space.
+fn opening_punctuation(prose: Prose, at: Int) -> Str {
+  if at == prose.words.size { return "" }
+  (first_line, last_line) = prose.gap_before(at).cut_last('\n')
+  gap = last_line else first_line
+  var follows_space = at == 0 or last_line is not none
+  for (offset, char) in unicode.char_indices(gap) {
+    if follows_space and char is '"' | '“' | '„' | '«' | '\'' | '‘' | '(' | '[' {
+      return gap[offset..]
+    }
+
+    follows_space = char is ' ' | '\t' | '\u{a0}'
+  }
+
+  ""
 }

@@ -1,0 +1,70 @@
+import icons { Icon }
+import ../desk
+import ../display/lines { Line, Note, lines_of }
+import ./editor { TintedText }
+import ./evidence { Evidence }
+
+pub view LineByLine() {
+  var shows_all = false
+  live lines = lines_of(desk.checked, desk.shelf.sources)
+  live warned = @lines.count(line => not line.findings.is_empty())
+
+  <section class="line-by-line">
+    <header class="heading">
+      <h2>"Line by line"</h2>
+      <p class="warned" role="status">
+        if @warned > 0 {
+          "{@warned} of {@lines.size.with_noun("sentence", "sentences")} to look at"
+        }
+      </p>
+      <label class="end">
+        <input type="checkbox" role="switch" checked={edit @shows_all}/>"Show every sentence"
+      </label>
+    </header>
+    if @warned == 0 { <NoWarnings/> }
+    <ol tabindex="-1">
+      for i, line in @lines key i {
+        if @shows_all or not line.findings.is_empty() or not line.notes.is_empty() {
+          <Sentence line={line}/>
+        }
+      }
+    </ol>
+  </section>
+}
+
+view NoWarnings() {
+  <p class="no-warnings">
+    if desk.readings.is_empty() {
+      <Icon name={icons.book_open}/>
+      "Add a reading, and each of your sentences will be compared with it."
+    } else if desk.checked.sentences.is_empty() {
+      <Icon name={icons.pen_line}/>
+      "Start writing. If a sentence follows a reading too closely, its original will appear here."
+    } else {
+      <Icon name={icons.feather}/>
+      "No close matches were found in the readings on this page."
+    }
+  </p>
+}
+
+view Sentence(line: Line) {
+  <li>
+    if line.findings.is_empty() { <p class="plain-line"><TintedText pieces={line.text}/></p> }
+    for i, finding in line.findings key i {
+      <Evidence comparison={finding.comparison}/>
+    }
+    for i, note in line.notes key i { <Remark note={note}/> }
+  </li>
+}
+
+view Remark(note: Note) {
+  match note {
+    :quoted_from(name) => <p class="note success">
+      <Icon name={icons.check}/>"Quoted exactly from {name}, with credit."
+    </p>
+    :quotation_not_found => <p class="note muted">
+      <Icon name={icons.info}/>
+      "This quotation isn’t in your readings word for word, so it isn’t counted as quoted."
+    </p>
+  }
+}

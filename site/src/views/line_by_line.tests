@@ -1,0 +1,46 @@
+import test_tabs { css, open_tab }
+import ../helpers { corals, open_with, towns }
+
+with test_tabs
+
+test "the example has a close paraphrase, a copied run and a borrowed shape" {
+  tab = open_tab("/")
+  expect tab.texts(css(".evidence h3")) == ["Close paraphrase", "Copied run", "Borrowed shape"]
+  expect tab.texts(css("cite")) == ["Okafor (2021)", "Lindqvist & Rao (2019)", "Okafor (2021)"]
+  expect tab.texts(css(".warned")) == ["3 of 8 sentences to look at"]
+}
+
+test "a warning shows the source's own sentence, and what was done to it" {
+  tab = open_with("I dive. Corals eject the algae when sea temperatures climb.")
+  expect tab.texts(css(".yours")) == ["Corals eject the algae when sea temperatures climb."]
+  expect tab.texts(css(".original")) == [corals]
+  expect tab.texts(css(".original .tone-kept")) == ["When", "temperatures", "corals", "the algae"]
+  expect tab.texts(css(".swaps li")) == ["expel → eject", "ocean → sea", "rise → climb"]
+  expect tab.is_visible("Words were swapped, and clauses reordered.")
+
+  tab.hover(css(".yours mark", text: "eject"))
+  expect tab.texts(css("mark.lit")) == ["eject", "expel"]
+}
+
+test "a thread runs from the words in the draft to the same words in the source" {
+  // The run is bytes 0 to 30 of 41 in the draft, and 14 to 44 of 44 in the source.
+  tab = open_with("Then lose their fishing income, as we say.")
+  expect tab.texts(css(".original")) == [towns]
+  expect tab.attribute(css(".thread"), "d") == "M0 5C0 30 318 30 318 55H1000C1000 30 731 30 731 5Z"
+}
+
+test "a quotation is confirmed only if it's in a reading" {
+  tab = open_with(`Lee says they "expel the algae". Darwin saw "endless forms most beautiful".`)
+  expect tab.texts(css(".note")) == [
+    "Quoted exactly from Lee (2020), with credit.",
+    "This quotation isn’t in your readings word for word, so it isn’t counted as quoted.",
+  ]
+  expect tab.is_visible("No close matches were found in the readings on this page.")
+}
+
+test "unmatched sentences are listed when they're asked for" {
+  tab = open_with("I dive. (It’s cold.) “Why?” you ask.")
+  expect tab.texts(css(".plain-line")) == []
+  tab.click("Show every sentence")
+  expect tab.texts(css(".plain-line")) == ["I dive.", "(It’s cold.)", "“Why?” you ask."]
+}
