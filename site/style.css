@@ -61,3 +61,9 @@ mark.is-term { background: none; border-bottom-style: dotted }
   .workspace { grid-template-columns: minmax(0, 1fr) minmax(0, 1.08fr) }
   .drafting { position: sticky; top: 0.5rem; max-height: calc(100dvh - 1.5rem) }
 }
+
+/* The page's own dialogs. */
+dialog.sheet-of-paper { width: min(44rem, 100vw - 1.5rem); max-width: none }
+.sheet-of-paper form { max-width: none; grid-template-columns: minmax(0, 1fr) }
+.sheet-of-paper h2 { font: 600 1.45rem/1.2 var(--font-prose) }
+.sheet-of-paper footer .aside { margin-inline-end: auto }

@@ -1,6 +1,9 @@
+import widgets/dialog
+import widgets/toasts
 import ./desk
 import ./views/editor { Editor }
 import ./views/line_by_line { LineByLine }
+import ./views/shelf { Shelf }
 import ./views/totals { Totals }
 
 view Page() {
@@ -10,8 +13,16 @@ view Page() {
         <h1>"In Your " <em>"Own"</em> " Words"</h1>
         <p>"See where your sentences still follow a source too closely."</p>
       </hgroup>
+      if desk.is_empty {
+        <button on.click={desk.load_example()}>"Show an example"</button>
+      } else if desk.is_example {
+        <button class="primary" on.click={desk.clear()}>"Start my own"</button>
+      } else {
+        <button on.click={start_over()}>"Start over"</button>
+      }
     </header>
     <main>
+      <Shelf/>
       <div class="workspace">
         <section class="drafting">
           <header class="heading">
@@ -27,5 +38,21 @@ view Page() {
     <footer class="colophon">
       "Your readings and your draft are kept in this browser, and are never sent anywhere."
     </footer>
+    <dialog.ConfirmDialog/>
+    <toasts.ToastList/>
   </div>
+}
+
+action start_over() {
+  skip if running
+
+  detail = "Your draft, your readings and your terms will be erased from this browser."
+  if await dialog.confirm(
+    "Start a new assignment?",
+    detail: detail,
+    accept: "Erase everything",
+    is_destructive: true,
+  ) {
+    desk.clear()
+  }
 }

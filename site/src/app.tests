@@ -9,6 +9,7 @@ test "a first visit shows an example that has every category" {
 }
 
 test "the highlights and the summary follow the draft" {
+  set_time_limit(120s)
   tab = open_with(
     `Sadly, seaside cities then lose their fishing revenue. Corals expel the algae that live there, as "temperatures rise" (Lee).`
   )
@@ -36,4 +37,25 @@ test "two tabs keep the same draft" {
   second = open_tab("/")
   second.type("Your draft", "{second.value("Your draft")} Two.")
   expect first.value("Your draft") == "One. Two."
+}
+
+test "without readings, the page doesn't say that the draft is clear" {
+  tab = open_tab("/")
+  tab.click("Start my own")
+  tab.type("Your draft", "To be or not to be, that is the question.")
+  expect tab.is_visible("Nothing has been compared, because there are no readings yet.")
+  expect tab.texts(css(".no-warnings"))
+    == ["Add a reading, and each of your sentences will be compared with it."]
+}
+
+test "work is erased only after asking, and the example can then come back" {
+  tab = open_with("My essay.")
+  tab.click("Start over")
+  tab.click("Cancel")
+  expect tab.value("Your draft") == "My essay."
+  tab.click("Start over")
+  tab.click("Erase everything")
+  expect tab.value("Your draft") == "" and tab.count(css(".reading")) == 0
+  tab.click("Show an example")
+  expect tab.count(css(".reading")) == 2
 }

@@ -1,5 +1,6 @@
 // What's on the student's desk: her readings, her terms and her draft, all kept in the browser.
 import storage
+import widgets/toasts
 import ./example
 import ./rules/library { Library }
 import ./rules/review { Review }
@@ -17,4 +18,48 @@ pub live draft: Text = @saved_draft.value
 pub live shelf = Library(@readings)
 pub live checked = Review(@draft, @shelf, @terms)
 
+pub live has_example_readings = @readings == example.readings
+pub live is_example = @has_example_readings and @terms == example.terms and @draft == example.draft
+pub live is_empty = @readings.is_empty() and @terms.is_empty() and @draft.is_blank()
+
 pub fn set_draft(text: Text) { @saved_draft.set(text) }
+
+pub fn set_terms(listed: List<Text>) { @saved_terms.set(listed) }
+
+// Gives the reading a new id, since another may have taken its old one.
+pub fn add_reading(reading: Reading) {
+  @saved_readings.change(it => {
+    id = (it.map(other => other.id).max() else 0) + 1
+    it.push(Reading { ..reading, id })
+  })
+}
+
+// If another tab has removed the reading meanwhile, it's put back.
+pub fn save_reading(reading: Reading) {
+  was_found = @saved_readings.change(it => {
+    at = it.find_where(other => other.id == reading.id) else return false
+    it[at] = copy reading
+    true
+  })
+
+  if not was_found { add_reading(reading) }
+}
+
+pub action remove_reading(reading: Reading) {
+  overlap if running
+
+  @saved_readings.change(it => it.retain(other => other.id != reading.id))
+  if await toasts.show_with_button("Removed {reading.name()}.", "Undo") { add_reading(reading) }
+}
+
+pub fn clear() {
+  @saved_readings.set([])
+  set_terms([])
+  set_draft("")
+}
+
+pub fn load_example() {
+  @saved_readings.set(example.readings)
+  set_terms(example.terms)
+  set_draft(example.draft)
+}

@@ -1,0 +1,102 @@
+import icons { Icon }
+import uploads
+import widgets/dialog
+import ../desk
+import ../rules/sources { Reading }
+import ../text/prose { Prose }
+
+pub view ReadingForm(reading: Reading, on.close) {
+  var edited = reading
+  var problem = ""
+
+  fn save() {
+    if @edited.text.is_blank() {
+      complain("Paste in the reading’s text.", "reading-text")
+    } else if Prose(@edited.author).words.is_empty() {
+      complain("Name the author, so that quotations can be credited.", "reading-author")
+    } else {
+      desk.save_reading(Reading {
+        ..@edited,
+        author: @edited.author.trim(),
+        year: @edited.year.trim(),
+        title: @edited.title.trim(),
+      })
+
+      on.close()
+    }
+  }
+
+  fn complain(message: Str, field: Str) {
+    @problem = message
+    Window.focus(field)
+  }
+
+  action leave() {
+    skip if running
+
+    if @edited == reading
+        or await dialog.confirm(
+          "Discard what you’ve entered?",
+          accept: "Discard",
+          decline: "Keep editing",
+        ) {
+      await on.close()
+    }
+  }
+
+  // The file's text goes after whatever is there, so that nothing that was pasted is lost.
+  action read_file(file: File) {
+    queue if running
+
+    text = await Files.read_text(file) else ""
+    if text.is_blank() or text.starts_with("%PDF") or text.starts_with(`{\rtf`) {
+      @problem =
+        "That file has no plain text. For a PDF or a Word file, copy its text and paste it here."
+      return
+    }
+
+    @problem = ""
+    @edited.text = "{@edited.text}\n\n{text}".trim()
+  }
+
+  <dialog.AlertDialog class="sheet-of-paper" aria-label="Reading" on.close={leave()}>
+    <form on.submit={save()} on.input={@problem = ""}>
+      <h2>
+        if reading.text.is_empty() { "New reading" } else { {reading.name()} }
+      </h2>
+      <uploads.DropZone on.files={for file in value { read_file(file) }}>
+        <label>
+          "Text"
+          <textarea
+            id="reading-text"
+            autofocus
+            placeholder="Paste the reading here."
+            value={edit @edited.text}
+          ></textarea>
+        </label>
+      </uploads.DropZone>
+      <div class="details">
+        <label>
+          "Author" <input id="reading-author" placeholder="Surname" value={edit @edited.author}/>
+        </label>
+        <label class="year">"Year" <input placeholder="Optional" value={edit @edited.year}/></label>
+        <label>"Title" <input placeholder="Optional" value={edit @edited.title}/></label>
+      </div>
+      <small class="muted">
+        "Write the author as you’d cite them, such as Okafor, Lee & Rao, or UNICEF."
+      </small>
+      if not @problem.is_empty() { <p class="alert danger" role="alert">{@problem}</p> }
+      <footer>
+        <uploads.FileButton
+          class="ghost aside"
+          accept=".txt,.md,text/plain"
+          on.files={for file in value { read_file(file) }}
+        >
+          <Icon name={icons.file_text}/>"Open a text file"
+        </uploads.FileButton>
+        <button type="button" on.click={leave()}>"Cancel"</button>
+        <button class="primary">"Save reading"</button>
+      </footer>
+    </form>
+  </dialog.AlertDialog>
+}

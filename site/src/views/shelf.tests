@@ -1,0 +1,82 @@
+import test_tabs { css, open_tab, role }
+import ../helpers { figures, open_with, towns }
+
+with test_tabs
+
+const bees = "Foragers dance to share the location of flowers."
+
+test "a reading that's pasted in is compared at once, and kept" {
+  tab = open_with(bees)
+  expect tab.count(css(".evidence")) == 0
+  tab.click("Add a reading")
+  tab.type("Text", bees)
+  tab.type("Author", " Frisch ")
+  tab.click("Save reading")
+  expect tab.texts(css("cite")) == ["Frisch"]
+  tab.reload()
+  expect tab.texts(css(".reading small")) == ["Lee (2020) · 20 words", "Frisch · 8 words"]
+}
+
+test "a half-filled form says what's missing, and isn't lost to a stray Escape" {
+  tab = open_with("")
+  tab.click("Add a reading")
+  tab.click("Save reading")
+  expect tab.is_visible("Paste in the reading’s text.")
+  tab.type("Text", bees)
+  tab.type("Author", "?")
+  tab.click("Save reading")
+  expect tab.is_visible("Name the author, so that quotations can be credited.")
+  tab.press("escape")
+  tab.click("Keep editing")
+  expect tab.value("Text") == bees
+  tab.click("Cancel")
+  tab.click("Discard")
+  expect tab.count(css(".reading")) == 1 and tab.count(css("dialog")) == 0
+}
+
+test "editing a reading changes the warnings that came from it" {
+  tab = open_with(towns)
+  tab.click("Open Lee (2020)")
+  tab.type("Year", "2021")
+  tab.click("Save reading")
+  expect tab.texts(css("cite")) == ["Lee (2021)"] and tab.count(css(".reading")) == 1
+}
+
+test "a reading that's removed takes its warnings with it, until that's undone" {
+  tab = open_with(towns)
+  tab.click("Remove Lee (2020)")
+  expect tab.count(css(".evidence")) == 0
+  tab.click("Undo")
+  expect tab.texts(css(".original")) == [towns]
+}
+
+test "saving a reading that another tab has removed puts it back" {
+  tab = open_with("")
+  tab.click("Open Lee (2020)")
+  open_tab("/").click("Remove Lee (2020)")
+  tab.click("Save reading")
+  expect tab.texts(css(".reading b")) == ["Reefs"]
+}
+
+test "a text file can be a reading, but a PDF can't" {
+  set_time_limit(120s)
+  tab = open_with("")
+  tab.add_file("bees.pdf", "application/pdf", "%PDF-1.7".bytes)
+  tab.add_file("bees.txt", "text/plain", bees.bytes)
+  tab.click("Add a reading")
+  tab.drop_files(css(".drop-zone"), ["bees.pdf"])
+  expect tab.has_text(css("dialog"), "That file has no plain text.")
+  tab.drop_files(css(".drop-zone"), ["bees.txt"])
+  expect tab.value("Text") == bees
+}
+
+test "a term stops counting as copied for as long as it's listed" {
+  tab = open_with("I fear that ocean temperatures rise, corals do too.")
+  expect tab.texts(css(".backdrop .is-copied")) == ["ocean temperatures rise, corals"]
+  tab.type("Technical terms", "Ocean temperature")
+  tab.press("enter")
+  expect tab.texts(css(".backdrop .is-term")) == ["ocean temperatures"]
+  expect figures(tab) == "0% 0 words, 0% 0 words, 0% 0 words, 22% 2 words, 78% 7 words"
+  tab.click(css(".chip-remove"))
+  expect tab.count(css(".evidence")) == 1
+}
