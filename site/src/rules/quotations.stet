@@ -1,5 +1,6 @@
 // Checks each quotation in a draft: are the words exact, and is their author credited?
 import ../text/prose { Prose, Word }
+import ../text/quote_marks { paired_spans }
 import ../text/span { Span }
 import ./credit { credited_sources }
 import ./sources { Passage, Source, find_phrase, is_repeated_at }
@@ -47,7 +48,8 @@ fn standing_of(phrase: [Word], credited: [Int], sources: [Source]) -> Standing {
 }
 
 // Checks the words between one pair of quotation marks, which stand in `sentence`. A quotation
-// that has been cut with an ellipsis, or added to in square brackets, is checked a part at a time.
+// that has been cut with an ellipsis, or added to in square brackets, is checked a part at a time,
+// and so are the lines of a block.
 pub fn check_quotation(
   draft: Prose,
   quoted: Span,
@@ -57,7 +59,27 @@ pub fn check_quotation(
   credited = credited_sources(draft, quoted, sentence, sources)
   whole = check_part(draft, quoted, credited, sources)
   if whole.standing is not :not_found { return [whole] }
-  parts_of(draft, quoted).map(part => check_part(draft, part, credited, sources))
+
+  var parts = List<Quotation>()
+  for span in parts_of(draft, quoted) {
+    part = check_part(draft, span, credited, sources)
+    parts.push(part)
+    if part.standing is :not_found { parts += credited_within(draft, span, sentence, sources) }
+  }
+
+  parts
+}
+
+// Two stray apostrophes can look like a quotation, and mustn't spoil a good one between them.
+fn credited_within(
+  draft: Prose,
+  outer: Span,
+  sentence: Span,
+  sources: [Source],
+) -> List<Quotation> {
+  paired_spans(draft, outer)
+    .map(span => check_part(draft, span, credited_sources(draft, span, sentence, sources), sources))
+    .filter(quotation => quotation.span.size() > 0 and quotation.is_credited())
 }
 
 fn check_part(draft: Prose, span: Span, credited: [Int], sources: [Source]) -> Quotation {
@@ -77,5 +99,5 @@ fn parts_of(draft: Prose, quoted: Span) -> List<Span> {
 }
 
 fn is_cut(gap: Str) -> Bool {
-  ["…", "...", ". . .", "[", "]"].any(sign => gap.contains(sign))
+  ["…", "...", ". . .", "[", "]", "\n>"].any(sign => gap.contains(sign))
 }

@@ -65,3 +65,9 @@ expect standings(`"[I]t [the brain] sorts … by night" (Young).`)
   == ["credited 1", "credited 1", "credited 1"]
 
 expect standings(`"It sorts [...] by day" (Young).`) == ["credited 1", "not found"]
+expect standings("Young:\n> It sorts\n> The brain is") == ["credited 1", "credited 1"]
+
+test "stray apostrophes around a quotation don't cost it its credit" {
+  expect standings("I nap 'cause “it sorts the day's events” (Young) in students' heads.")
+    .has("credited 1")
+}

@@ -41,6 +41,12 @@ pub fn Review.new(text: Str, library: Library, listed: [Text]) -> Review {
   Review { draft, sentences, quotations, categories, warnings }
 }
 
+pub fn Review.sentence_at(self, word: Int) -> Span { sentence_with(word, @sentences) }
+
+fn sentence_with(word: Int, sentences: [Span]) -> Span {
+  sentences.first_where(sentence => sentence.has(word)) else panic("every word is in a sentence")
+}
+
 fn propose(
   draft: Prose,
   sentences: [Span],

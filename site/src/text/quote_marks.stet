@@ -4,8 +4,8 @@ import ./span { Span }
 
 type Style = double | single
 
-// A mark in the gap before the word at `at`.
-type Mark { at: Int, style: Style, opens: Bool, may_be_apostrophe: Bool }
+// A mark in the gap before the word at `at`. `end` counts the gap's bytes to just past it.
+type Mark { at: Int, end: Int, style: Style, opens: Bool, may_be_apostrophe: Bool }
 
 pub fn is_quote_mark(char: Char) -> Bool { style_of(char) is not none }
 
@@ -20,7 +20,8 @@ fn style_of(char: Char) -> Style? {
 // The quoted stretches in order, without those that are nested in another. A line that begins
 // with ">" is a block quotation, and needs no marks.
 pub fn quoted_spans(prose: Prose) -> List<Span> {
-  var spans = paired_spans(prose) + block_spans(prose), outermost = List<Span>()
+  everything = Span { start: 0, end: prose.words.size }
+  var spans = paired_spans(prose, everything) + block_spans(prose), outermost = List<Span>()
   spans.sort_by(span => (span.start, -span.end))
   for span in spans {
     if span.size() > 0 and span.start >= (outermost.last()?.end else 0) { outermost.push(span) }
@@ -30,12 +31,12 @@ pub fn quoted_spans(prose: Prose) -> List<Span> {
 }
 
 // A mark that's never closed quotes nothing, and is forgotten at the end of its paragraph.
-fn paired_spans(prose: Prose) -> List<Span> {
+pub fn paired_spans(prose: Prose, within: Span) -> List<Span> {
   var spans = List<Span>(), marks = List<Mark>()
-  for at in 0..=prose.words.size {
+  for at in within.start..=within.end {
     found = marks_before(prose, at)
     marks += found.filter(mark => not mark.opens)
-    if at == prose.words.size or prose.follows_blank_line(at) {
+    if at == within.end or prose.follows_blank_line(at) {
       spans += pair_up(marks)
       marks.clear()
     }
@@ -52,6 +53,8 @@ fn pair_up(marks: [Mark]) -> List<Span> {
     if mark.opens {
       open.push(mark)
     } else if not is_apostrophe(mark, marks[index + 1..]) {
+      // A single mark inside a double pair can't close something that began outside it.
+      if mark.style == :single and open.last()?.style != Style.single { continue }
       opener = open.find_last_where(other => other.style == mark.style) else continue
       spans.push(Span { start: open[opener].at, end: mark.at })
       open.truncate(opener)
@@ -68,6 +71,12 @@ fn is_apostrophe(mark: Mark, later: [Mark]) -> Bool {
   next?.opens == false
 }
 
+// Cuts the gap before a word just after its last closing mark.
+pub fn split_at_closing(prose: Prose, at: Int) -> (Str, Str) {
+  end = marks_before(prose, at).last_where(mark => not mark.opens)?.end else 0
+  (prose.gap_before(at)[..end], prose.gap_before(at)[end..])
+}
+
 fn marks_before(prose: Prose, at: Int) -> List<Mark> {
   gap = prose.gap_before(at)
   var marks = List<Mark>(), offset = 0
@@ -76,28 +85,26 @@ fn marks_before(prose: Prose, at: Int) -> List<Mark> {
     offset += char.utf8_size()
     style = style_of(char) else continue
 
-    // A straight mark faces the word that it touches.
     touches_previous = at > 0 and not has_space(before) and not before.ends_with("—")
-    touches_next = at < prose.words.size and not has_space(after)
+    touches_next = at < prose.words.size and (not has_space(after) or begins_with_ellipsis(after))
     opens = match char {
       '“' | '„' | '«' | '‘' => true
       '”' | '»' | '’' => false
-      else => not touches_previous
-          and (touches_next or after.starts_with("…") or after.starts_with("..."))
-        or touches_next and before == ":"
+      // A straight mark faces the word that it touches.
+      else => touches_next and (not touches_previous or before == ":")
     }
 
-    may_be_apostrophe = style == :single
-      and not opens
-      and at > 0
-      and before.is_empty()
-      and after == " "
-      and prose.words[at - 1].key.ends_with("s")
-    marks.push(Mark { at, style, opens, may_be_apostrophe })
+    // A mark in the next paragraph comes too late to close anything.
+    if not opens and before.count("\n") > 1 { continue }
+
+    may_be_apostrophe = gap is "' " | "’ " and at > 0 and prose.words[at - 1].key.ends_with("s")
+    marks.push(Mark { at, end: offset, style, opens, may_be_apostrophe })
   }
 
   marks
 }
+
+fn begins_with_ellipsis(text: Str) -> Bool { text.starts_with("…") or text.starts_with("...") }
 
 fn has_space(text: Str) -> Bool {
   text.bytes.any(byte => byte.is_space()) or text.contains("\u{a0}")
@@ -113,10 +120,17 @@ fn block_spans(prose: Prose) -> List<Span> {
       if is_in_block and not was_in_block { spans.push(Span { start: at, end: at }) }
     }
 
-    // A block's citation comes after its last full stop, and isn't part of it.
-    if prose.gap_before(at) == ". (" { is_in_block = false }
+    if is_in_block and opens_citation(prose, at) { is_in_block = false }
     if is_in_block { spans[spans.size - 1].end = at + 1 }
   }
 
   spans
+}
+
+// A parenthesis that ends a block's line is its citation, and isn't part of it.
+fn opens_citation(prose: Prose, at: Int) -> Bool {
+  if not prose.gap_before(at).ends_with("(") { return false }
+  rest_of_line = prose.text[prose.words[at].start..].cut('\n').0
+  (inside, some(after)) = rest_of_line.cut(')') else return false
+  not inside.has('(') and Prose(after).words.is_empty()
 }

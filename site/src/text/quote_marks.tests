@@ -16,6 +16,7 @@ test "a nested quotation belongs to the one around it" {
 }
 
 test "apostrophes aren't quotation marks" {
+  expect quoted("In the '90s, “the bees' dance” was news.") == ["the bees' dance"]
   expect quoted("The students' notes and the teachers' notes") == []
   expect quoted("She saw 'the bees' dance' there.") == ["the bees' dance"]
   expect quoted("She saw 'the bees' and the wasps' nest.") == ["the bees"]
@@ -23,6 +24,7 @@ test "apostrophes aren't quotation marks" {
 }
 
 test "a mark that's left open quotes nothing" {
+  expect quoted("She says “sleep is\n\n”") == []
   expect quoted(`She says "sleep is not idle`) == []
   expect quoted("She says \"sleep is\n\nnot idle\" here") == []
   expect quoted(`She says "sleep and then "rest" too`) == ["rest"]
@@ -33,3 +35,5 @@ expect quoted(`She says:"sleep" and—"rest" and "... dream"`) == ["sleep", "res
 
 expect quoted("She writes:\n> Sleep works.\n> It sorts.\nI agree, as 3 > 2.")
   == ["Sleep works.\n> It sorts"]
+
+expect quoted("> It (sleep) is the bees' (Lee, 2020).") == ["It (sleep) is the bees"]

@@ -1,6 +1,7 @@
 // Divides a text's words into sentences.
 import unicode
 import ./prose { Prose }
+import ./quote_marks { split_at_closing }
 import ./span { Span }
 
 const abbreviations: List<Text> =
@@ -89,18 +90,19 @@ fn is_own_line(prose: Prose, sentence: Span) -> Bool {
 // Where some words begin and end in the text, along with the punctuation that belongs to them.
 pub fn bounds_of(prose: Prose, sentence: Span) -> (Int, Int) {
   start = prose.words[sentence.start].start - opening_punctuation(prose, sentence.start).size
-  after = prose.gap_before(sentence.end).trim_suffix(opening_punctuation(prose, sentence.end))
-  (start, prose.words[sentence.end - 1].end + after.cut('\n').0.trim_end().size)
+  (closing, rest) = split_at_closing(prose, sentence.end)
+  trailing = rest.trim_suffix(opening_punctuation(prose, sentence.end)).cut('\n').0.trim_end()
+  (start, prose.words[sentence.end - 1].end + closing.size + trailing.size)
 }
 
 // The end of the gap before a word, from its first quotation mark or bracket that follows a space.
 fn opening_punctuation(prose: Prose, at: Int) -> Str {
   if at == prose.words.size { return "" }
-  (first_line, last_line) = prose.gap_before(at).cut_last('\n')
+  (first_line, last_line) = split_at_closing(prose, at).1.cut_last('\n')
   gap = last_line else first_line
   var follows_space = at == 0 or last_line is not none
   for (offset, char) in unicode.char_indices(gap) {
-    if follows_space and char is '"' | '“' | '„' | '«' | '\'' | '‘' | '(' | '[' {
+    if follows_space and char is '"' | '“' | '„' | '«' | '\'' | '‘' | '(' | '[' | '>' | '$' {
       return gap[offset..]
     }
 

@@ -1,0 +1,70 @@
+// Writes citations, in the author-and-year style.
+import unicode
+import ../rules/credit { names_author }
+import ../rules/sources { Reading }
+import ../text/prose { Prose }
+import ../text/quote_marks { is_quote_mark }
+import ../text/span { Span }
+
+const stops = ascii_set(".!?")
+
+// As in " (Lee, 2020, p. 4)". If the author `is_named` already, only the page is left to give.
+pub fn citation(reading: Reading, page: Str, is_named: Bool = false) -> Text {
+  var parts: List<Text> = if is_named { [] } else { [reading.author, reading.year] }
+  parts.push(locator(page.trim()))
+  parts.retain(part => not part.is_empty())
+  if parts.is_empty() { "" } else { " ({parts.join(", ")})" }
+}
+
+// Something like "para. 3" is left as it was typed.
+fn locator(page: Str) -> Text {
+  if page.is_empty() or not page[0].is_digit() { return page }
+  if page.contains("-") or page.contains("–") { "pp. {page}" } else { "p. {page}" }
+}
+
+pub fn mentions(text: Str, reading: Reading) -> Bool {
+  prose = Prose(text)
+  names_author(
+    prose,
+    Span { start: 0, end: prose.words.size },
+    Span { start: 0, end: 0 },
+    reading.author,
+  )
+}
+
+// Ends a sentence with a citation, which may be empty, and a full stop if it needs one.
+pub fn finish_sentence(sentence: Str, cited: Str) -> Text {
+  body = sentence.trim_end_chars(stops)
+  if body != sentence { return body + cited + sentence[body.size..] }
+  if has_stop(sentence) { sentence + cited } else { "{sentence}{cited}." }
+}
+
+// Whether some text ends with a full stop or its like, perhaps inside a closing mark.
+pub fn has_stop(text: Str) -> Bool {
+  bare = unicode.trim_where(text, char => is_quote_mark(char) or char == ')')
+  bare != bare.trim_end_chars(stops)
+}
+
+// `quotation` ends with its closing mark and any punctuation, or else it's a block quotation.
+pub fn cite_quotation(quotation: Str, cited: Str) -> Text {
+  if cited.is_empty() { return quotation }
+  (words, punctuation) =
+    unicode.split_suffix_where(quotation, char => not unicode.is_word_char(char))
+  (closing, after) = unicode.split_suffix_where(punctuation, char => not is_quote_mark(char))
+  if closing.is_empty() { return finish_sentence(quotation, "") + cited }
+  if closing is ".”" | ".\"" | ".’" | ".'" { return "{words}{closing[1..]}{cited}.{after}" }
+  words + closing + cited + after
+}
+
+// Makes a source's words fit to go between double quotation marks, on one line.
+pub fn tidy(words: Str) -> Text {
+  unwrapped = words.replace("-\r\n", "-\n").replace("-\n", "-").words().list().join(" ")
+  marks = unwrapped.count("“") + unwrapped.count("”") + unwrapped.count("\"")
+
+  // An excerpt may have caught just one mark of a pair.
+  if marks == 1 {
+    return unwrapped.replace("“", "").replace("”", "").replace("\"", "")
+  }
+
+  unwrapped.replace("“", "‘").replace("”", "’").replace("\"", "'")
+}

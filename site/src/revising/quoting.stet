@@ -1,0 +1,199 @@
+// Turns a warning into a credited, exact quotation.
+import unicode
+import ../matching/alignment { Link }
+import ../rules/credit { names_author }
+import ../rules/library { Library }
+import ../rules/review { Review }
+import ../rules/sources { Source }
+import ../rules/warnings { Warning }
+import ../text/prose { Prose }
+import ../text/quote_marks { quoted_spans }
+import ../text/sentences { bounds_of }
+import ../text/span { Span }
+import ./citing { citation, cite_quotation, has_stop, tidy }
+import ./revision { Revision }
+
+// A warning, with everything that it was about at the time.
+pub data Target { review: Review, warning: Warning, source: Source }
+
+pub type Extent = matched_words | whole_sentence
+
+fn Target.sentence(self) -> Span { @review.sentence_at(@warning.links[0].draft) }
+
+// Puts `added` in the place of the student's sentence.
+pub fn Target.replacement(self, added: Text) -> Revision {
+  (start, end) = bounds_of(@review.draft, @sentence())
+  Revision { start, removed: @review.draft.text[start..end], added }
+}
+
+// The source's sentence, just as it was written.
+pub fn Target.original(self) -> Str {
+  (start, end) = bounds_of(@source.prose, @warning.passage.span)
+  @source.prose.text[start..end]
+}
+
+// The ways to quote, with the one that's likelier to read well first.
+pub fn Target.extents(self, library: Library) -> List<Extent> {
+  if not @can_quote_in_place(library) { return [:whole_sentence] }
+  if @marks_around(draft_span(@warning.links)) is not none { return [:matched_words] }
+
+  if @warning.concern is :reworded | :shape {
+    [:whole_sentence, :matched_words]
+  } else {
+    [:matched_words, :whole_sentence]
+  }
+}
+
+// Words can't be quoted where they stand if they're partly inside another quotation, or if stray
+// marks around them would spoil the result.
+fn Target.can_quote_in_place(self, library: Library) -> Bool {
+  ours = draft_span(@warning.links)
+  if quoted_spans(@review.draft).any(span => span.overlaps(ours) and not span.covers(ours)) {
+    return false
+  }
+
+  revised = @quote(:matched_words, "").apply(@review.draft.text) else return false
+  quoted_words(Review(revised, library, [])) > quoted_words(@review)
+}
+
+fn quoted_words(review: Review) -> Int { review.categories.count(category => category == :quoted) }
+
+pub fn Target.quote(self, extent: Extent, page: Str) -> Revision {
+  if extent == :whole_sentence { return @replacement(@introduce_original(page)) }
+  match @marks_around(draft_span(@warning.links)) {
+    some(quoted) => @mend_quotation(quoted, page)
+    none => @quote_in_place(page)
+  }
+}
+
+fn Target.marks_around(self, words: Span) -> Span? {
+  quoted_spans(@review.draft).first_where(span => span.covers(words))
+}
+
+fn Target.introduce_original(self, page: Str) -> Text {
+  cited = citation(@source.reading, page, is_named: true)
+  words = tidy(@original()).trim_end_chars(ascii_set(".,;:"))
+  ending = if not cited.is_empty() { "”{cited}." } else if has_stop(words) { "”" } else { ".”" }
+  "According to {@source.reading.name()}, “{words}{ending}"
+}
+
+fn Target.quote_in_place(self, page: Str) -> Revision {
+  var ours = draft_span(@warning.links), theirs = source_span(@warning.links)
+  while @is_shared_term(ours.start - 1, theirs.start - 1) {
+    ours.start -= 1
+    theirs.start -= 1
+  }
+
+  while @is_shared_term(ours.end, theirs.end) {
+    ours.end += 1
+    theirs.end += 1
+  }
+
+  (start, end) = phrase_bounds(@review.draft, ours)
+  @splice(start, end, "“{@source_words(theirs, ours)}”{@citation_for(ours, page)}")
+}
+
+// A warning leaves out terms, but a quotation that stopped short of one would read oddly.
+fn Target.is_shared_term(self, ours: Int, theirs: Int) -> Bool {
+  @sentence().has(ours)
+    and @warning.passage.span.has(theirs)
+    and @review.categories[ours] == :term
+    and @review.draft.words[ours].key == @source.prose.words[theirs].key
+    and @marks_around(Span { start: ours, end: ours + 1 }) is none
+}
+
+// The marks are there already, so this corrects the words between them and adds any missing credit.
+fn Target.mend_quotation(self, quoted: Span, page: Str) -> Revision {
+  draft = @review.draft
+  ours = @quoted_part()
+  (start, end) = phrase_bounds(draft, ours)
+  words: Text = if @warning.concern == :uncredited {
+    draft.text[start..end]
+  } else {
+    @source_words(@meant_by(ours), ours)
+  }
+
+  closed = max(end, bounds_of(draft, quoted).1)
+  @splice(
+    start,
+    closed,
+    cite_quotation(words + draft.text[end..closed], @citation_for(quoted, page)),
+  )
+}
+
+// The matched words, widened as far as the quotation marks, ellipses or brackets around them.
+fn Target.quoted_part(self) -> Span {
+  var part = draft_span(@warning.links)
+  for quotation in @review.quotations {
+    if quotation.span.overlaps(part) { part = part.joined(quotation.span) }
+  }
+
+  part
+}
+
+// The source's words that an inexact quotation was meant to be. It may run over several of the
+// source's sentences, each with a warning of its own, and its first or last word may be the slip.
+fn Target.meant_by(self, part: Span) -> Span {
+  all = @review.warnings
+    .filter(other => other.passage.source == @warning.passage.source)
+    .flat_map(other => other.links.filter(link => part.has(link.draft)))
+  links = if source_span(all).size() <= part.size() * 2 { all } else { @warning.links }
+  (ours, theirs) = (draft_span(links), source_span(links))
+  limit = @source.sentences_around(theirs)
+  Span {
+    start: max(limit.start, theirs.start - (ours.start - part.start)),
+    end: min(limit.end, theirs.end + (part.end - ours.end)),
+  }
+}
+
+fn Target.citation_for(self, quoted: Span, page: Str) -> Text {
+  is_named = names_author(@review.draft, @sentence(), quoted, @source.reading.author)
+  citation(@source.reading, page, is_named: is_named)
+}
+
+// The source's words, with the capital or small first letter that suits their place in the draft.
+fn Target.source_words(self, theirs: Span, ours: Span) -> Text {
+  (start, end) = phrase_bounds(@source.prose, theirs)
+  words = @source.prose.text[start..end]
+  if @review.draft.words[ours.start].key == @source.prose.words[theirs.start].key {
+    return tidy(
+      words.replace_first(@source.prose.spelling(theirs.start), @review.draft.spelling(ours.start))
+    )
+  }
+
+  initial = words.first_chars(1)
+  tidy(
+    if ours.start == @sentence().start {
+      unicode.upper(initial) + words[initial.size..]
+    } else {
+      words
+    }
+  )
+}
+
+// Revises the sentence by replacing the draft's bytes from `from` to `to`.
+fn Target.splice(self, from: Int, to: Int, text: Str) -> Revision {
+  bounds = bounds_of(@review.draft, @sentence())
+  (start, end) = (min(bounds.0, from), max(bounds.1, to))
+  draft = @review.draft.text
+  Revision { start, removed: draft[start..end], added: draft[start..from] + text + draft[to..end] }
+}
+
+fn draft_span(links: [Link]) -> Span { span_of(links.map(link => link.draft)) }
+
+fn source_span(links: [Link]) -> Span { span_of(links.map(link => link.source)) }
+
+fn span_of(positions: [Int]) -> Span {
+  sorted = positions.sorted()
+  Span { start: sorted[0], end: sorted[sorted.size - 1] + 1 }
+}
+
+// Where some words are in the text, with a sign or a bracket at either end that they need.
+fn phrase_bounds(prose: Prose, span: Span) -> (Int, Int) {
+  var start = prose.words[span.start].start, end = prose.words[span.end - 1].end
+  (before, after) = (prose.gap_before(span.start), prose.gap_before(span.end))
+  unclosed = prose.excerpt(span).count("(") - prose.excerpt(span).count(")")
+  if before.ends_with("$") or before.ends_with("(") and unclosed < 0 { start -= 1 }
+  if after.starts_with("%") or after.starts_with(")") and unclosed > 0 { end += 1 }
+  (start, end)
+}
