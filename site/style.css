@@ -67,3 +67,14 @@ dialog.sheet-of-paper { width: min(44rem, 100vw - 1.5rem); max-width: none }
 .sheet-of-paper form { max-width: none; grid-template-columns: minmax(0, 1fr) }
 .sheet-of-paper h2 { font: 600 1.45rem/1.2 var(--font-prose) }
 .sheet-of-paper footer .aside { margin-inline-end: auto }
+
+/* A sentence that's held up to be read. */
+.specimen {
+  margin: 0;
+  padding: 0.7rem 1rem 0.8rem;
+  border-radius: var(--radius);
+  background: color-mix(in srgb, var(--tint) 14%, transparent);
+}
+
+.specimen figcaption { margin: 0; font-size: 0.78rem; color: var(--muted-foreground) }
+.specimen p { margin: 0; font: 1.0625rem/1.6 var(--font-prose); overflow-wrap: break-word }

@@ -1,8 +1,10 @@
 import widgets/dialog
 import widgets/toasts
 import ./desk
+import ./fixes
 import ./views/editor { Editor }
 import ./views/line_by_line { LineByLine }
+import ./views/quote_form { QuoteForm }
 import ./views/shelf { Shelf }
 import ./views/totals { Totals }
 
@@ -38,6 +40,11 @@ view Page() {
     <footer class="colophon">
       "Your readings and your draft are kept in this browser, and are never sent anywhere."
     </footer>
+    if fixes.current is some(fix) {
+      match fix.remedy {
+        :quote => <QuoteForm target={fix.target}/>
+      }
+    }
     <dialog.ConfirmDialog/>
     <toasts.ToastList/>
   </div>

@@ -2,6 +2,7 @@
 import storage
 import widgets/toasts
 import ./example
+import ./revising/revision { Revision }
 import ./rules/library { Library }
 import ./rules/review { Review }
 import ./rules/sources { Reading }
@@ -23,6 +24,14 @@ pub live is_example = @has_example_readings and @terms == example.terms and @dra
 pub live is_empty = @readings.is_empty() and @terms.is_empty() and @draft.is_blank()
 
 pub fn set_draft(text: Text) { @saved_draft.set(text) }
+
+// Returns false if the words to be replaced are no longer there.
+pub fn revise(revision: Revision) -> Bool {
+  @saved_draft.change(it => {
+    it = revision.apply(it) else return false
+    true
+  })
+}
 
 pub fn set_terms(listed: List<Text>) { @saved_terms.set(listed) }
 

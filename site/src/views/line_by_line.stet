@@ -1,6 +1,7 @@
 import icons { Icon }
 import ../desk
-import ../display/lines { Line, Note, lines_of }
+import ../display/lines { Finding, Line, Note, lines_of }
+import ../fixes
 import ./editor { TintedText }
 import ./evidence { Evidence }
 
@@ -51,10 +52,23 @@ view Sentence(line: Line) {
   <li>
     if line.findings.is_empty() { <p class="plain-line"><TintedText pieces={line.text}/></p> }
     for i, finding in line.findings key i {
-      <Evidence comparison={finding.comparison}/>
+      <Evidence comparison={finding.comparison}><Remedies finding={finding}/></Evidence>
     }
     for i, note in line.notes key i { <Remark note={note}/> }
   </li>
+}
+
+view Remedies(finding: Finding) {
+  <div class="row">
+    <button class="small" on.click={fixes.begin(:quote, finding.warning)}>
+      <Icon name={icons.quote}/>
+      match finding.comparison.concern {
+        :uncredited => "Add the credit"
+        :misquoted => "Correct the quotation"
+        else => "Quote it"
+      }
+    </button>
+  </div>
 }
 
 view Remark(note: Note) {

@@ -1,0 +1,39 @@
+// The warning that the student is dealing with, if any.
+import widgets/toasts
+import ./desk
+import ./revising/quoting { Target }
+import ./revising/revision { Revision }
+
+pub type Remedy = quote
+
+pub data Fix { remedy: Remedy, target: Target }
+
+pub var current: Fix? = none
+
+// True if the sentence was changed in another tab while the fix was open.
+pub var is_stale = false
+
+// `position` is among the review's warnings.
+pub fn begin(remedy: Remedy, position: Int) {
+  warning = desk.checked.warnings[position]
+  source = desk.shelf.sources[warning.passage.source]
+  @current = Fix { remedy, target: Target { review: desk.checked, warning, source } }
+  @is_stale = false
+}
+
+pub fn cancel() { @current = none }
+
+pub fn finish(revision: Revision, message: Text) {
+  @is_stale = not desk.revise(revision)
+  if @is_stale { return }
+  @current = none
+  offer_undo(revision, message)
+}
+
+action offer_undo(revision: Revision, message: Text) {
+  overlap if running
+
+  if await toasts.show_with_button(message, "Undo") and not desk.revise(revision.reversed()) {
+    toasts.show("That sentence has been edited since, so it was left as it is.", kind: :warning)
+  }
+}

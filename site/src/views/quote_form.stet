@@ -1,0 +1,53 @@
+import widgets/dialog
+import ../desk
+import ../fixes
+import ../revising/quoting { Extent, Target }
+
+table label(extent: Extent) -> Str {
+  :matched_words  => "Just the matched words"
+  :whole_sentence => "The source’s whole sentence"
+}
+
+pub view QuoteForm(target: Target) {
+  live extents = target.extents(desk.shelf)
+  var extent = @extents[0]
+  var page = ""
+  live revision = target.quote(@extent, @page)
+
+  <dialog.Dialog class="sheet-of-paper" aria-label="Quote it" on.close={fixes.cancel()}>
+    <form on.submit={fixes.finish(@revision, "Quoted {target.source.reading.name()}.")}>
+      <h2>"Quote {target.source.reading.name()}"</h2>
+      <div class="choices">
+        <label>"Page" <input placeholder="Optional" size="8" autofocus value={edit @page}/></label>
+        if @extents.size > 1 {
+          <div class="segmented" role="group" aria-label="How much to quote">
+            for choice in @extents {
+              <button type="button" aria-pressed={@extent == choice} on.click={@extent = choice}>
+                {label(choice)}
+              </button>
+            }
+          </div>
+        }
+      </div>
+      <figure class="specimen is-unmatched">
+        <figcaption>"Now"</figcaption><p>{@revision.removed}</p>
+      </figure>
+      <figure class="specimen is-quoted">
+        <figcaption>"With the quotation"</figcaption><p>{@revision.added}</p>
+      </figure>
+      <StaleNotice/>
+      <footer>
+        <button type="button" on.click={fixes.cancel()}>"Cancel"</button>
+        <button class="primary">"Put it in my draft"</button>
+      </footer>
+    </form>
+  </dialog.Dialog>
+}
+
+pub view StaleNotice() {
+  if fixes.is_stale {
+    <p class="alert danger" role="alert">
+      "That sentence has been changed in another tab, so it wasn’t replaced."
+    </p>
+  }
+}

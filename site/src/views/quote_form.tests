@@ -1,0 +1,67 @@
+import test_tabs { css, open_tab }
+import ../helpers { figures, open_with, towns }
+
+with test_tabs
+
+const draft = "I dive. Sadly, towns then lose their fishing income as well."
+
+test "quoting moves the copied words to quoted, and can be undone" {
+  tab = open_with(draft)
+  tab.click("Quote it")
+  tab.type("Page", "12")
+  quoted = "Sadly, “towns then lose their fishing income” (Lee, 2020, p. 12) as well."
+  expect tab.texts(css(".specimen.is-quoted p")) == [quoted]
+  tab.click("Put it in my draft")
+  expect tab.value("Your draft") == "I dive. {quoted}"
+  expect figures(tab) == "40% 6 words, 0% 0 words, 0% 0 words, 0% 0 words, 60% 9 words"
+  tab.click("Undo")
+  expect tab.value("Your draft") == draft
+}
+
+test "canceling changes nothing, and the next try starts afresh" {
+  tab = open_with(draft)
+  tab.click("Quote it")
+  tab.type("Page", "12")
+  tab.click("Cancel")
+  expect tab.value("Your draft") == draft
+  tab.click("Quote it")
+  tab.click("The source’s whole sentence")
+  tab.click("Put it in my draft")
+  expect tab.value("Your draft") == "I dive. According to Lee (2020), “{towns}”"
+}
+
+test "of several warnings, the one that was chosen is mended" {
+  tab = open_with("{draft} They “expel the algae”.")
+  tab.click("Add the credit")
+  tab.click("Put it in my draft")
+  expect tab.value("Your draft") == "{draft} They “expel the algae” (Lee, 2020)."
+}
+
+test "Undo keeps what has been written since" {
+  tab = open_with(draft)
+  tab.click("Quote it")
+  tab.click("Put it in my draft")
+  tab.type("Your draft", "Hello. {tab.value("Your draft")} Bye.")
+  tab.click("Undo")
+  expect tab.value("Your draft") == "Hello. {draft} Bye."
+}
+
+test "Undo leaves a sentence alone once it has been edited" {
+  tab = open_with(draft)
+  tab.click("Quote it")
+  tab.click("Put it in my draft")
+  tab.type("Your draft", "Something else.")
+  tab.click("Undo")
+  expect tab.value("Your draft") == "Something else."
+  expect tab.is_visible("That sentence has been edited since, so it was left as it is.")
+}
+
+test "a sentence that another tab has changed isn't overwritten" {
+  tab = open_with(draft)
+  tab.click("Quote it")
+  other = open_tab("/")
+  other.type("Your draft", "Something else.")
+  tab.click("Put it in my draft")
+  expect tab.is_visible("That sentence has been changed in another tab, so it wasn’t replaced.")
+  expect other.value("Your draft") == "Something else."
+}
