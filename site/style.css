@@ -39,6 +39,7 @@ mark.is-quoted { border-bottom: 0 }
 mark.is-term { background: none; border-bottom-style: dotted }
 
 .page { max-width: 90rem; margin: auto; padding: 1.25rem clamp(1rem, 3vw, 2.5rem) }
+.page > .out-of-sight { visibility: hidden }
 .page > main { display: grid; grid-template-columns: minmax(0, 1fr); gap: 1.25rem }
 
 .masthead, .masthead hgroup, .heading { display: flex; flex-wrap: wrap; align-items: baseline; gap: 0.25rem 0.9rem }
@@ -67,6 +68,7 @@ dialog.sheet-of-paper { width: min(44rem, 100vw - 1.5rem); max-width: none }
 .sheet-of-paper form { max-width: none; grid-template-columns: minmax(0, 1fr) }
 .sheet-of-paper h2 { font: 600 1.45rem/1.2 var(--font-prose) }
 .sheet-of-paper footer .aside { margin-inline-end: auto }
+dialog.closed-book::backdrop { background: radial-gradient(circle at 50% 40%, #27565f, #10282d) }
 
 /* A sentence that's held up to be read. */
 .specimen {

@@ -5,6 +5,7 @@ import ./fixes
 import ./views/editor { Editor }
 import ./views/line_by_line { LineByLine }
 import ./views/quote_form { QuoteForm }
+import ./views/retry_form { RetryForm }
 import ./views/shelf { Shelf }
 import ./views/totals { Totals }
 
@@ -23,7 +24,7 @@ view Page() {
         <button on.click={start_over()}>"Start over"</button>
       }
     </header>
-    <main>
+    <main class.out-of-sight={fixes.hides_sources}>
       <Shelf/>
       <div class="workspace">
         <section class="drafting">
@@ -43,6 +44,7 @@ view Page() {
     if fixes.current is some(fix) {
       match fix.remedy {
         :quote => <QuoteForm target={fix.target}/>
+        :retry => <RetryForm target={fix.target}/>
       }
     }
     <dialog.ConfirmDialog/>

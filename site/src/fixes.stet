@@ -4,11 +4,13 @@ import ./desk
 import ./revising/quoting { Target }
 import ./revising/revision { Revision }
 
-pub type Remedy = quote
+pub type Remedy = quote | retry
 
 pub data Fix { remedy: Remedy, target: Target }
 
 pub var current: Fix? = none
+
+pub live hides_sources = @current?.remedy == Remedy.retry
 
 // True if the sentence was changed in another tab while the fix was open.
 pub var is_stale = false

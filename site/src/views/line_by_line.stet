@@ -68,6 +68,9 @@ view Remedies(finding: Finding) {
         else => "Quote it"
       }
     </button>
+    <button class="small" on.click={fixes.begin(:retry, finding.warning)}>
+      <Icon name={icons.eye_off}/>"Hide the source and try again"
+    </button>
   </div>
 }
 

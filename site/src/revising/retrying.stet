@@ -1,0 +1,47 @@
+// A new attempt at a sentence, written with the source out of sight.
+import ../display/comparison { Comparison }
+import ../rules/library { Library }
+import ../rules/review { Review }
+import ../rules/terms { Term, is_in_term }
+import ./citing { citation, finish_sentence, mentions }
+import ./quoting { Target }
+
+// The listed terms that the original uses. They're a reminder that gives none of its wording away.
+pub fn cues_for(target: Target, listed: [Text]) -> List<Text> {
+  shown = target.warning.passage.span
+  listed.filter(text => {
+    term = Term(text)
+    any at in shown.start..shown.end { is_in_term([term], target.source.prose.words, at) }
+  })
+}
+
+// The attempt as it would go into the draft.
+pub fn finished(target: Target, attempt: Str, adds_citation: Bool) -> Text {
+  reading = target.source.reading
+  cited = if adds_citation and not mentions(attempt, reading) { citation(reading, "") } else { "" }
+  finish_sentence(attempt.trim(), cited)
+}
+
+// The warnings that a sentence would get. It's checked in its place in the draft, where an earlier
+// sentence may already give the credit for a quotation.
+pub fn warnings_for(
+  target: Target,
+  sentence: Text,
+  library: Library,
+  listed: [Text],
+) -> List<Comparison> {
+  revision = target.replacement(sentence)
+  revised = revision.apply(target.review.draft.text) else panic("it was planned for this draft")
+  tried = Review(revised, library, listed)
+
+  var comparisons = List<Comparison>()
+  for warning in tried.warnings {
+    first = warning.links[0].draft
+    if 0 <= tried.draft.words[first].start - revision.start < sentence.size {
+      source = library.sources[warning.passage.source]
+      comparisons.push(Comparison(warning, tried.draft, tried.sentence_at(first), source))
+    }
+  }
+
+  comparisons
+}

@@ -1,0 +1,74 @@
+import test_tabs { BrowserTab, css }
+import ../helpers { corals, open_with, towns }
+
+with test_tabs
+
+fn begin_retry() -> BrowserTab {
+  tab = open_with("Lee dives. {towns} Sad.")
+  expect tab.screen().contains("fishing income")
+  tab.click("Hide the source and try again")
+  tab
+}
+
+fn attempt(tab: BrowserTab, sentence: Str) {
+  tab.type("Your new sentence", sentence)
+  tab.click("Check it")
+}
+
+test "none of the source's words show while the student writes" {
+  tab = begin_retry()
+  expect not tab.screen().contains("fishing")
+  attempt(tab, "Seaside cities then forfeit their fishing revenue.")
+  expect tab.is_visible("That’s still close") and tab.texts(css("dialog .original")) == [towns]
+  tab.click("Hide it and try again")
+  expect not tab.screen().contains("fishing income")
+}
+
+test "a fresh sentence replaces just the old one, with a citation" {
+  tab = begin_retry()
+  attempt(tab, " People by the sea get poorer too. ")
+  expect tab.texts(css(".specimen p")) == ["People by the sea get poorer too (Lee, 2020).", towns]
+  tab.click("Put it in my draft")
+  expect tab.value("Your draft") == "Lee dives. People by the sea get poorer too (Lee, 2020). Sad."
+  expect tab.count(css(".evidence")) == 0
+}
+
+test "there's no citation if it's turned off, or if the sentence names the author" {
+  tab = begin_retry()
+  attempt(tab, "Lee counts the human cost")
+  expect tab.is_visible("Lee counts the human cost.")
+  tab.click("Hide it and revise")
+  tab.type("Your new sentence", "People suffer!")
+  tab.click("End it with (Lee, 2020)")
+  tab.press_in("Your new sentence", "enter")
+  expect tab.texts(css(".specimen p")) == ["People suffer!", towns]
+}
+
+test "an attempt is compared with all of the readings, and can be kept anyway" {
+  tab = begin_retry()
+  attempt(tab, corals)
+  expect tab.texts(css("dialog .original")) == [corals]
+  tab.click("Use it anyway")
+  expect tab.texts(css(".original")) == [corals]
+}
+
+test "a quotation in an attempt gets its credit from the sentence before" {
+  tab = begin_retry()
+  tab.click("End it with (Lee, 2020)")
+  attempt(tab, "She fears that people will “lose their fishing income.”")
+  expect tab.is_visible("No close match in your readings")
+}
+
+test "an empty attempt can't be checked, and a half-written one isn't lost to Escape" {
+  tab = begin_retry()
+  tab.type("Your new sentence", " ... ")
+  tab.press("enter")
+  expect tab.is_disabled("Check it")
+  tab.type("Your new sentence", "People by")
+  tab.press("escape")
+  tab.click("Keep editing")
+  expect tab.value("Your new sentence") == "People by"
+  tab.click("Cancel")
+  tab.click("Discard")
+  expect tab.texts(css(".yours")) == [towns]
+}
