@@ -16,7 +16,7 @@
   --swapped: light-dark(#b87400, #ff9f1c);
 }
 
-body { background: light-dark(#f7f3ea, #161513) }
+html, body { background: light-dark(#f7f3ea, #161513) }
 
 /* Each category has one color, wherever it appears. */
 .is-quoted { --tint: var(--quoted) }
@@ -43,7 +43,7 @@ mark.is-term { background: none; border-bottom-style: dotted }
 .page > main { display: grid; grid-template-columns: minmax(0, 1fr); gap: 1.25rem }
 
 .masthead, .masthead hgroup, .heading { display: flex; flex-wrap: wrap; align-items: baseline; gap: 0.25rem 0.9rem }
-.masthead { justify-content: space-between; margin-bottom: 1rem }
+.masthead { justify-content: space-between; row-gap: 0.6rem; margin-bottom: 1rem }
 .masthead h1 { font-size: 1.9rem; font-weight: 600; letter-spacing: -0.01em }
 .masthead em { color: var(--primary-text) }
 .masthead p, .heading p { margin: 0; color: var(--muted-foreground) }

@@ -1,3 +1,2 @@
 .choices { display: flex; flex-wrap: wrap; align-items: end; justify-content: space-between; gap: 0.75rem }
 .choices input { width: 8rem }
-.segmented button { height: auto; white-space: normal }

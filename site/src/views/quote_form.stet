@@ -4,8 +4,8 @@ import ../fixes
 import ../revising/quoting { Extent, Target }
 
 table label(extent: Extent) -> Str {
-  :matched_words  => "Just the matched words"
-  :whole_sentence => "The source’s whole sentence"
+  :matched_words  => "Matched words"
+  :whole_sentence => "Whole sentence"
 }
 
 pub view QuoteForm(target: Target) {

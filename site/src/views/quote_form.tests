@@ -25,7 +25,7 @@ test "canceling changes nothing, and the next try starts afresh" {
   tab.click("Cancel")
   expect tab.value("Your draft") == draft
   tab.click("Quote it")
-  tab.click("The source’s whole sentence")
+  tab.click("Whole sentence")
   tab.click("Put it in my draft")
   expect tab.value("Your draft") == "I dive. According to Lee (2020), “{towns}”"
 }

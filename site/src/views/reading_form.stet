@@ -83,7 +83,7 @@ pub view ReadingForm(reading: Reading, on.close) {
         <label>"Title" <input placeholder="Optional" value={edit @edited.title}/></label>
       </div>
       <small class="muted">
-        "Write the author as you’d cite them, such as Okafor, Lee & Rao, or UNICEF."
+        "Write the author as you’d cite them, such as “Okafor”, “Lee & Rao” or “UNICEF”."
       </small>
       if not @problem.is_empty() { <p class="alert danger" role="alert">{@problem}</p> }
       <footer>

@@ -29,3 +29,7 @@ dt::before {
 }
 
 .scope { margin: 0; font-size: 0.78rem; color: var(--muted-foreground) }
+
+@media (max-width: 36rem) {
+  dl { display: grid; grid-template-columns: repeat(3, auto) }
+}
