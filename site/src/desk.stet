@@ -5,6 +5,7 @@ import ./example
 import ./revising/revision { Revision }
 import ./rules/library { Library }
 import ./rules/review { Review }
+import ./rules/searches { no_searches }
 import ./rules/sources { Reading }
 
 // Each has its own slot, so that typing doesn't save the readings again, or index them again.
@@ -16,14 +17,20 @@ pub live readings: List<Reading> = @saved_readings.value
 pub live terms: List<Text> = @saved_terms.value
 pub live draft: Text = @saved_draft.value
 
+// What the search found before the latest keystroke.
+var earlier = no_searches
+
 pub live shelf = Library(@readings)
-pub live checked = Review(@draft, @shelf, @terms)
+pub live checked = Review(@draft, @shelf, @terms, earlier: @earlier)
 
 pub live has_example_readings = @readings == example.readings
 pub live is_example = @has_example_readings and @terms == example.terms and @draft == example.draft
 pub live is_empty = @readings.is_empty() and @terms.is_empty() and @draft.is_blank()
 
-pub fn set_draft(text: Text) { @saved_draft.set(text) }
+pub fn set_draft(text: Text) {
+  @earlier = @checked.searched
+  @saved_draft.set(text)
+}
 
 // Returns false if the words to be replaced are no longer there.
 pub fn revise(revision: Revision) -> Bool {

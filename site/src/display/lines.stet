@@ -13,6 +13,8 @@ pub data Finding { warning: Int, comparison: Comparison }
 
 pub data Line { text: List<Tinted>, findings: List<Finding>, notes: List<Note> }
 
+pub fn Line.is_notable(self) -> Bool { not @findings.is_empty() or not @notes.is_empty() }
+
 pub fn lines_of(review: Review, sources: [Source]) -> List<Line> {
   review.sentences.map(sentence => Line {
     text: tint_sentence(review, sentence),

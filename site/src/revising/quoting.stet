@@ -53,7 +53,7 @@ fn Target.can_quote_in_place(self, library: Library) -> Bool {
   }
 
   revised = @quote(:matched_words, "").apply(@review.draft.text) else return false
-  quoted_words(Review(revised, library, [])) > quoted_words(@review)
+  quoted_words(Review(revised, library, [], earlier: @review.searched)) > quoted_words(@review)
 }
 
 fn quoted_words(review: Review) -> Int { review.categories.count(category => category == :quoted) }

@@ -10,8 +10,8 @@ import ./quoting { Target }
 pub fn cues_for(target: Target, listed: [Text]) -> List<Text> {
   shown = target.warning.passage.span
   listed.filter(text => {
-    term = Term(text)
-    any at in shown.start..shown.end { is_in_term([term], target.source.prose.words, at) }
+    just_this = [Term(text)]
+    any at in shown.start..shown.end { is_in_term(just_this, target.source.prose.words, at) }
   })
 }
 
@@ -32,7 +32,7 @@ pub fn warnings_for(
 ) -> List<Comparison> {
   revision = target.replacement(sentence)
   revised = revision.apply(target.review.draft.text) else panic("it was planned for this draft")
-  tried = Review(revised, library, listed)
+  tried = Review(revised, library, listed, earlier: target.review.searched)
 
   var comparisons = List<Comparison>()
   for warning in tried.warnings {

@@ -27,21 +27,15 @@ pub fn Library.new(readings: [Reading]) -> Library {
   Library { sources, entries, index: lookup }
 }
 
-// The links count words from the start of the draft, and from the start of the source.
+// The links count words from the start of the sentence, and from the start of the source.
 pub data Original { passage: Passage, closeness: Closeness }
 
 // A sentence may be stitched together from several originals, so this takes the closest and then
-// looks again with the words that are left. `draft` and `free` have an item for each word of the
-// whole draft, and a word that gets a link stops being free.
-pub fn Library.originals(
-  self,
-  draft: [Token],
-  sentence: Span,
-  edit free: List<Bool>,
-) -> List<Original> {
-  var found = List<Original>()
-  for window in windows(sentence) {
-    while @closest(draft, window, free) is some(original) {
+// looks again with the words that are left. Only the words that are `comparable` get a link.
+pub fn Library.originals(self, sentence: [Token], comparable: [Bool]) -> List<Original> {
+  var found = List<Original>(), free: List<Bool> = copy comparable
+  for window in windows(Span { start: 0, end: sentence.size }) {
+    while @closest(sentence, window, free) is some(original) {
       for link in original.closeness.links { free[link.draft] = false }
       found.push(original)
     }
@@ -50,8 +44,8 @@ pub fn Library.originals(
   found
 }
 
-fn Library.closest(self, draft: [Token], window: Span, free: [Bool]) -> Original? {
-  tokens = draft[window.start..window.end]
+fn Library.closest(self, sentence: [Token], window: Span, free: [Bool]) -> Original? {
+  tokens = sentence[window.start..window.end]
   is_free = free[window.start..window.end]
   var originals = List<Original>()
   for number in @index.shortlist(closeness.free_tokens(tokens, is_free)) {

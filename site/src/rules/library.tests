@@ -3,8 +3,7 @@ import ../text/prose { Prose }
 fn originals_of(sentence: Str, texts: [Text]) -> List<Text> {
   library = Library(texts.map(text => Reading { id: 0, author: "Lee", text }))
   tokens = tokens_of(Prose(sentence).words)
-  var free = List.filled(tokens.size, true)
-  library.originals(tokens, Span { start: 0, end: tokens.size }, edit free).map(original => {
+  library.originals(tokens, List.filled(tokens.size, true)).map(original => {
     Text(library.sources[original.passage.source].prose.excerpt(original.passage.span))
   })
 }

@@ -7,6 +7,7 @@ import ../text/sentences { sentences_of }
 import ../text/span { Span }
 import ./library { Library, Original }
 import ./quotations { Quotation, check_quotation }
+import ./searches { Searches, no_searches, search }
 import ./sources { Passage }
 import ./terms { Term }
 import ./verdict { Category, Verdict, exemptions_of, judge }
@@ -21,10 +22,17 @@ pub type Review {
   pub readonly quotations: List<Quotation>,
   pub readonly categories: List<Category>,
   pub readonly warnings: List<Warning>,
+  pub readonly searched: Searches,
 }
   claim @categories.size == @draft.words.size
 
-pub fn Review.new(text: Str, library: Library, listed: [Text]) -> Review {
+// Passing what an `earlier` review searched for makes this quicker, and doesn't change the answer.
+pub fn Review.new(
+  text: Str,
+  library: Library,
+  listed: [Text],
+  earlier: Searches = no_searches,
+) -> Review {
   draft = Prose(text)
   quoted = quoted_spans(draft)
   sentences = sentences_of(draft, quoted)
@@ -35,10 +43,17 @@ pub fn Review.new(text: Str, library: Library, listed: [Text]) -> Review {
   })
 
   terms = listed.map(term => Term(term))
-  proposed = propose(draft, sentences, quotations, terms, library)
+  exemptions = exemptions_of(draft.words, quotations, terms)
+  tokens = tokens_to_compare(draft, exemptions)
+  uncredited = quotations.filter_map(quotation => missing_credit(quotation, tokens, library))
+  (originals, searched) =
+    search(library, tokens, sentences, comparable(exemptions, uncredited), earlier)
+
+  var proposed = uncredited + originals.map(original => warning_of(original, quotations))
+  proposed.sort_by(warning => warning.links[0].draft)
   Verdict { categories, warnings } =
     judge(draft.words, library.sources, quotations, terms, proposed)
-  Review { draft, sentences, quotations, categories, warnings }
+  Review { draft, sentences, quotations, categories, warnings, searched }
 }
 
 pub fn Review.sentence_at(self, word: Int) -> Span { sentence_with(word, @sentences) }
@@ -47,32 +62,21 @@ fn sentence_with(word: Int, sentences: [Span]) -> Span {
   sentences.first_where(sentence => sentence.has(word)) else panic("every word is in a sentence")
 }
 
-fn propose(
-  draft: Prose,
-  sentences: [Span],
-  quotations: [Quotation],
-  terms: [Term],
-  library: Library,
-) -> List<Warning> {
-  exemptions = exemptions_of(draft.words, quotations, terms)
-  var free = exemptions.map(category => category != :quoted)
-
-  // A term still helps to line two sentences up, but adds nothing to the case against one.
+// A term still helps to line two sentences up, but adds nothing to the case against one.
+fn tokens_to_compare(draft: Prose, exemptions: [Category]) -> List<Token> {
   var tokens = tokens_of(draft.words)
   for at, category in exemptions {
     if category == :term { tokens[at].role = :stock }
   }
 
-  var proposed = quotations.filter_map(quotation => missing_credit(quotation, tokens, library))
-  for link in proposed.flat_map(warning => warning.links) { free[link.draft] = false }
-  for sentence in sentences {
-    for original in library.originals(tokens, sentence, edit free) {
-      concern = concern_of(original, quotations)
-      proposed.push(Warning { concern, passage: original.passage, links: original.closeness.links })
-    }
-  }
+  tokens
+}
 
-  proposed.sorted_by(warning => warning.links[0].draft)
+// An exact quotation has been dealt with already, whether it has its credit or not.
+fn comparable(exemptions: [Category], uncredited: [Warning]) -> List<Bool> {
+  var free = exemptions.map(category => category != :quoted)
+  for link in uncredited.flat_map(warning => warning.links) { free[link.draft] = false }
+  free
 }
 
 fn missing_credit(quotation: Quotation, tokens: [Token], library: Library) -> Warning? {
@@ -88,6 +92,14 @@ fn missing_credit(quotation: Quotation, tokens: [Token], library: Library) -> Wa
 
   shown = library.sources[passage.source].sentences_around(passage.span)
   Warning { concern: :uncredited, passage: Passage { ..passage, span: shown }, links }
+}
+
+fn warning_of(original: Original, quotations: [Quotation]) -> Warning {
+  Warning {
+    concern: concern_of(original, quotations),
+    passage: original.passage,
+    links: original.closeness.links,
+  }
 }
 
 fn concern_of(original: Original, quotations: [Quotation]) -> Concern {

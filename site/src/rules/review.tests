@@ -82,11 +82,31 @@ table Piece | text: Str {
   paragraph | "\n\n"
 }
 
+fn text_of(pieces: [Piece]) -> Text { pieces.map(piece => piece.text).join("") }
+
 test "in any jumble, a warning stays in one sentence and no word has two" (pieces: List<Piece>) {
-  review = review_of(pieces.map(piece => piece.text).join(""), ["hippocampus"])
+  review = review_of(text_of(pieces), ["hippocampus"])
   linked = review.warnings.flat_map(warning => warning.links.map(link => link.draft))
   expect Set.of(linked).size == linked.size
   for warning in review.warnings {
     expect review.sentences.any(sentence => warning.links.all(link => sentence.has(link.draft)))
   }
+}
+
+test "an earlier review never changes the answer" (
+  before: List<Piece>,
+  added: Piece,
+  at: u8,
+  had_term: Bool,
+  had_reading: Bool,
+) {
+  var after = copy before
+  after.insert(Int(at) % (before.size + 1), added)
+  old_library = Library([
+    Reading { id: 1, author: "Okafor", text: if had_reading { original } else { "Other." } },
+  ])
+  earlier = Review(text_of(before), old_library, if had_term { ["tired students"] } else { [] })
+  library = Library([Reading { id: 1, author: "Okafor", text: original }])
+  expect Review(text_of(after), library, [], earlier: earlier.searched).warnings
+    == review_of(text_of(after)).warnings
 }

@@ -8,6 +8,7 @@ import ./evidence { Evidence }
 pub view LineByLine() {
   var shows_all = false
   live lines = lines_of(desk.checked, desk.shelf.sources)
+  live shown = @lines.filter(line => @shows_all or line.is_notable())
   live warned = @lines.count(line => not line.findings.is_empty())
 
   <section class="line-by-line">
@@ -24,11 +25,7 @@ pub view LineByLine() {
     </header>
     if @warned == 0 { <NoWarnings/> }
     <ol tabindex="-1">
-      for i, line in @lines key i {
-        if @shows_all or not line.findings.is_empty() or not line.notes.is_empty() {
-          <Sentence line={line}/>
-        }
-      }
+      for i, line in @shown key i { <Sentence line={line}/> }
     </ol>
   </section>
 }
