@@ -51,7 +51,7 @@ mark.is-term { background: none; border-bottom-style: dotted }
 .heading { min-height: 2rem }
 .heading h2 { margin: 0; font: 600 1.3rem/2rem var(--font-prose) }
 .heading p { font-size: 0.82rem }
-.heading .end { margin-inline-start: auto; align-self: center }
+.heading .end { --gap: 0.25rem; margin-inline-start: auto; align-self: center }
 
 .workspace { display: grid; grid-template-columns: minmax(0, 1fr); gap: 2rem; align-items: start }
 .drafting { display: flex; flex-direction: column; gap: 0.6rem }

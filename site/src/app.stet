@@ -2,12 +2,11 @@ import widgets/dialog
 import widgets/toasts
 import ./desk
 import ./fixes
-import ./views/editor { Editor }
+import ./views/drafting { Drafting }
 import ./views/line_by_line { LineByLine }
 import ./views/quote_form { QuoteForm }
 import ./views/retry_form { RetryForm }
 import ./views/shelf { Shelf }
-import ./views/totals { Totals }
 
 view Page() {
   <div class="page">
@@ -27,14 +26,7 @@ view Page() {
     <main class.out-of-sight={fixes.hides_sources}>
       <Shelf/>
       <div class="workspace">
-        <section class="drafting">
-          <header class="heading">
-            <h2>"Draft"</h2>
-            <p class="word-count">{desk.checked.categories.size.with_noun("word", "words")}</p>
-          </header>
-          <Editor/>
-          <Totals/>
-        </section>
+        <Drafting/>
         <LineByLine/>
       </div>
     </main>

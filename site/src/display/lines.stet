@@ -11,16 +11,23 @@ pub type Note = quoted_from(Text) | quotation_not_found
 // `warning` is a position in the review's warnings.
 pub data Finding { warning: Int, comparison: Comparison }
 
-pub data Line { text: List<Tinted>, findings: List<Finding>, notes: List<Note> }
+// `position` is among the review's sentences.
+pub data Line { position: Int, text: List<Tinted>, findings: List<Finding>, notes: List<Note> }
 
 pub fn Line.is_notable(self) -> Bool { not @findings.is_empty() or not @notes.is_empty() }
 
 pub fn lines_of(review: Review, sources: [Source]) -> List<Line> {
-  review.sentences.map(sentence => Line {
-    text: tint_sentence(review, sentence),
-    findings: findings_in(sentence, review, sources),
-    notes: notes_on(sentence, review.quotations, sources),
-  })
+  var lines = List<Line>()
+  for position, sentence in review.sentences {
+    lines.push(Line {
+      position,
+      text: tint_sentence(review, sentence),
+      findings: findings_in(sentence, review, sources),
+      notes: notes_on(sentence, review.quotations, sources),
+    })
+  }
+
+  lines
 }
 
 fn findings_in(sentence: Span, review: Review, sources: [Source]) -> List<Finding> {

@@ -9,10 +9,10 @@
 
 .paper:focus-within { border-color: var(--ring) }
 
-.layers { position: relative }
+.layers { position: relative; overflow: clip }
 
-/* The two layers have to wrap their lines in just the same places. */
-.backdrop, textarea {
+/* The layers have to wrap their lines in just the same places. */
+.backdrop, .ruler, textarea {
   margin: 0;
   padding: 1.25rem 1.5rem;
   border: 0;
@@ -25,6 +25,8 @@
 }
 
 .backdrop { min-height: 18rem; color: transparent }
+.ruler { position: absolute; inset: 0; visibility: hidden }
+.ruler span { scroll-margin: 8rem }
 
 textarea {
   position: absolute;

@@ -1,3 +1,4 @@
+import ../caret
 import ../desk
 import ../display/tints { Tinted, tint_draft }
 
@@ -9,12 +10,19 @@ pub view Editor() {
   <div class="paper">
     <div class="layers">
       <div class="backdrop" aria-hidden="true"><TintedText pieces={@tinted}/>"\n"</div>
+      // A browser won't scroll to a caret that a script has moved, so this marks the place.
+      <div class="ruler">{caret.text_before_jump}<span id="landing">"|"</span></div>
       <textarea
         id="draft"
         aria-label="Your draft"
         placeholder="Write your assignment here, or paste it in."
         value={desk.draft}
-        on.input={desk.set_draft(value)}
+        on.input={
+          desk.set_draft(value)
+          caret.follow_selection(event.selection)
+        }
+        on.keyup={caret.follow_selection(event.selection)}
+        on.click={caret.follow_click(event)}
       ></textarea>
     </div>
   </div>

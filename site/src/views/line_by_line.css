@@ -1,6 +1,7 @@
 .line-by-line, ol, li { display: grid; grid-template-columns: minmax(0, 1fr); gap: 0.6rem }
 ol { gap: 1rem; margin: 0; padding: 0; outline: none }
-li { gap: 0.35rem; margin: 0 }
+li { gap: 0.35rem; margin: 0; scroll-margin: 1rem }
+.has-caret :global(.evidence) { border-color: var(--ring) }
 label { font-size: 0.82rem; font-weight: 400 }
 
 .plain-line, .note { margin: 0; padding-inline: 1.2rem; overflow-wrap: break-word }

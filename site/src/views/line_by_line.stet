@@ -1,4 +1,5 @@
 import icons { Icon }
+import ../caret
 import ../desk
 import ../display/lines { Finding, Line, Note, lines_of }
 import ../fixes
@@ -46,16 +47,18 @@ view NoWarnings() {
 }
 
 view Sentence(line: Line) {
-  <li>
+  <li id="line-{line.position}" class.has-caret={caret.warned_sentence == line.position}>
     if line.findings.is_empty() { <p class="plain-line"><TintedText pieces={line.text}/></p> }
     for i, finding in line.findings key i {
-      <Evidence comparison={finding.comparison}><Remedies finding={finding}/></Evidence>
+      <Evidence comparison={finding.comparison}>
+        <Remedies finding={finding} sentence={line.position}/>
+      </Evidence>
     }
     for i, note in line.notes key i { <Remark note={note}/> }
   </li>
 }
 
-view Remedies(finding: Finding) {
+view Remedies(finding: Finding, sentence: Int) {
   <div class="row">
     <button class="small" on.click={fixes.begin(:quote, finding.warning)}>
       <Icon name={icons.quote}/>
@@ -67,6 +70,9 @@ view Remedies(finding: Finding) {
     </button>
     <button class="small" on.click={fixes.begin(:retry, finding.warning)}>
       <Icon name={icons.eye_off}/>"Hide the source and try again"
+    </button>
+    <button class="ghost small end" on.click={caret.move_to_end_of(sentence)}>
+      <Icon name={icons.pen_line}/>"Edit in the draft"
     </button>
   </div>
 }
