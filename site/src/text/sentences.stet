@@ -1,5 +1,6 @@
 // Divides a text's words into sentences.
 import unicode
+import ../matching/vocabulary { is_grammar }
 import ./prose { Prose }
 import ./quote_marks { split_at_closing }
 import ./span { Span }
@@ -60,10 +61,14 @@ fn follows_full_stop(prose: Prose, next: Int) -> Bool {
   prose.is_capitalized(next) or gap == ". " or gap.contains("\n")
 }
 
-// A single letter is an initial, or the end of something like "e.g."
+// A single letter is an initial, or the end of something like "e.g.", unless the next word can't
+// be a name, as in "vitamin D. It helps".
 fn is_abbreviation(prose: Prose, at: Int) -> Bool {
   key = prose.words[at].key
-  abbreviations.has(key) or key.size == 1 and not key[0].is_digit()
+  if abbreviations.has(key) { return true }
+  if key.size > 1 or key[0].is_digit() { return false }
+  next = prose.words[at + 1].key
+  prose.gap_before(at) == "." or next.size == 1 or not is_grammar(next)
 }
 
 // A short parenthesis that has no full stop of its own belongs to the sentence before it.

@@ -27,3 +27,6 @@ test "headings and list items are sentences, but wrapped lines aren't" {
 }
 
 test "any text can be divided" (text: Text) { _ = split(text) }
+
+expect split("Ask J. A. Lee about vitamin D. It helps.")
+  == ["Ask J. A. Lee about vitamin D", "It helps"]
