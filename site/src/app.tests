@@ -59,3 +59,21 @@ test "work is erased only after asking, and the example can then come back" {
   tab.click("Show an example")
   expect tab.count(css(".reading")) == 2
 }
+
+test "work goes on when the browser's storage is full" {
+  tab = open_with("One.")
+  tab.set_storage_full(true)
+  tab.click("Add a reading")
+  tab.type("Text", "Foragers dance to share the location of flowers.")
+  tab.type("Author", "Frisch")
+  tab.click("Save reading")
+  tab.type("Your draft", "Bees dance to share the location of food.")
+  tab.click("Quote it")
+  tab.click("Put it in my draft")
+  expect tab.value("Your draft") == "Bees “dance to share the location of” (Frisch) food."
+}
+
+test "random use never breaks the page" {
+  set_time_limit(120s)
+  open_tab("/").run_random_steps(80)
+}
