@@ -19,6 +19,9 @@ const least_run_weight = 8
 const least_kept_in_phrases = 4
 const least_percent_kept = 55
 
+// One clause is enough, however long its sentence, if it has this many words in the source's order.
+const least_clause_size = 7
+
 // A borrowed shape keeps this many grammar words in order, and covers this share of the shorter
 // sentence. Some of them have to be less usual than those that every sentence has.
 const least_frame_words = 5
@@ -33,17 +36,19 @@ pub fn compare(draft: [Token], source: [Token], free: [Bool]) -> Closeness? {
 
   own = free_tokens(draft, free)
   shorter = min(own.size, source.size)
-  is_reworded = keeps_content(strands, draft, min(content_size(own), content_size(source)))
+  is_wholly_close = keeps_content(strands, draft, min(content_size(own), content_size(source)))
   strands.retain(strand => {
     has_copied_run(strand)
+      or is_reworded_clause(strand, draft)
       or is_frame(strand, draft, shorter)
-      or is_reworded and kept_content(strand, draft) > 0
+      or is_wholly_close and kept_content(strand, draft) > 0
   })
 
   if strands.is_empty() { return none }
 
   links = strands.flat_map(strand => strand.links).sorted_by(link => link.draft)
   is_mostly_copied = links.count(link => link.likeness == :copied) * 4 >= links.size * 3
+  is_reworded = is_wholly_close or strands.any(strand => is_reworded_clause(strand, draft))
   has_frame = strands.any(strand => is_frame(strand, draft, shorter))
   Closeness { kind: kind_of(is_mostly_copied, is_reworded, has_frame), links }
 }
@@ -110,6 +115,10 @@ fn keeps_content(strands: [Strand], draft: [Token], possible: Int) -> Bool {
   kept = strands.map(strand => kept_content(strand, draft))
   in_phrases = kept.filter(count => count > 1).sum()
   in_phrases >= least_kept_in_phrases and kept.sum() * 100 >= possible * least_percent_kept
+}
+
+fn is_reworded_clause(strand: Strand, draft: [Token]) -> Bool {
+  strand.links.size >= least_clause_size and kept_content(strand, draft) >= least_kept_in_phrases
 }
 
 fn is_frame(strand: Strand, draft: [Token], shorter: Int) -> Bool {

@@ -50,6 +50,12 @@ test "swapping synonyms and moving clauses doesn't hide a source" {
   expect kind(draft, source) == Kind.reworded
 }
 
+test "one reworded clause is found in two long sentences" {
+  source = "Although the press is usually credited with spreading literacy across Europe, its first effect was to lower the price of books, which allowed merchants to build private libraries."
+  draft = "For my family of weavers and dyers in Flanders, it served to reduce the cost of books, which let traders read at home in winter."
+  expect kind(draft, source) == Kind.reworded
+}
+
 test "a frame that's filled with new words is a borrowed shape" {
   draft = "Revision is not so much a race against the clock of cramming as the habit in which that effort is rewarded."
   expect kind(draft, library) == Kind.shape

@@ -12,7 +12,7 @@ table title(concern: Concern) -> Str {
 table explanation(concern: Concern, has_swaps: Bool, is_reordered: Bool) -> Str {
   :copied     | _     | _     => "These are the source’s words, in the source’s order."
   :reworded   | true  | true  => "Words were swapped, and clauses reordered."
-  :reworded   | true  | false => "Words were swapped, but it’s the same sentence."
+  :reworded   | true  | false => "Words were swapped, but the phrasing is still the source’s."
   :reworded   | false | true  => "These are the source’s phrases in a new order."
   :reworded   | false | false => "Only small changes were made."
   :shape      | _     | _     => "New words were put into the source’s frame."
