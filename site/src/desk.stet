@@ -1,4 +1,5 @@
 // What's on the student's desk: her readings, her terms and her draft, all kept in the browser.
+import json { Json }
 import storage
 import widgets/toasts
 import ./example
@@ -8,13 +9,16 @@ import ./rules/review { Review }
 import ./rules/searches { no_searches }
 import ./rules/sources { Reading }
 
+data Glossary { terms: List<Text> }
+Glossary is Json
+
 // Each has its own slot, so that typing doesn't save the readings again, or index them again.
 live saved_readings = storage.slot("readings", example.readings)
-live saved_terms = storage.slot("terms", example.terms)
+live saved_terms = storage.slot("terms", Glossary { terms: example.terms })
 live saved_draft = storage.slot("draft", example.draft, area: :unsent)
 
 pub live readings: List<Reading> = @saved_readings.value
-pub live terms: List<Text> = @saved_terms.value
+pub live terms: List<Text> = @saved_terms.value.terms
 pub live draft: Text = @saved_draft.value
 
 // What the search found before the latest keystroke.
@@ -40,7 +44,7 @@ pub fn revise(revision: Revision) -> Bool {
   })
 }
 
-pub fn set_terms(listed: List<Text>) { @saved_terms.set(listed) }
+pub fn set_terms(listed: List<Text>) { @saved_terms.set(Glossary { terms: listed }) }
 
 // Gives the reading a new id, since another may have taken its old one.
 pub fn add_reading(reading: Reading) {

@@ -14,7 +14,7 @@ pub fn open_with(draft: Str) -> BrowserTab {
   ]
   tab = open_blank_tab()
   tab.store(:local, "readings", json.encode(readings))
-  tab.store(:local, "terms", "[]")
+  tab.store(:local, "terms", `{"terms": []}`)
   tab.visit("/")
   tab.type("Your draft", draft)
   tab
