@@ -11,7 +11,7 @@ import ./searches { Searches, no_searches, search }
 import ./sources { Passage }
 import ./terms { Term }
 import ./verdict { Category, Verdict, exemptions_of, judge }
-import ./warnings { Concern, Warning }
+import ./warnings { Concern, Warning, is_backed }
 
 // Fewer words than this in quotation marks are more likely a figure of speech than a quotation.
 pub const least_quotation_size = 3
@@ -33,6 +33,8 @@ pub fn Review.new(
   listed: [Text],
   earlier: Searches = no_searches,
 ) -> Review {
+  claim every warning in result.warnings { is_backed(warning, result.draft.words, library.sources) }
+
   draft = Prose(text)
   quoted = quoted_spans(draft)
   sentences = sentences_of(draft, quoted)

@@ -9,9 +9,7 @@ import ./warnings { Warning, is_backed }
 
 pub type Category = quoted | copied | close | term | unmatched
 
-pub fn Category.is_too_close(self) -> Bool { self is :copied | :close }
-
-pub fn Category.is_exempt(self) -> Bool { self is :quoted | :term }
+fn Category.is_exempt(self) -> Bool { self is :quoted | :term }
 
 pub data Verdict { categories: List<Category>, warnings: List<Warning> }
 

@@ -22,7 +22,7 @@ pub view Editor() {
           caret.follow_selection(event.selection)
         }
         on.keyup={caret.follow_selection(event.selection)}
-        on.click={caret.follow_click(event)}
+        on.mouseup={caret.follow_click(event)}
       ></textarea>
     </div>
   </div>
