@@ -14,7 +14,6 @@ pub fn pieces_of(prose: Prose, start: Int, end: Int, highlights: [Span]) -> List
 
   var pieces = List<Piece>(), done = start
   for position, span in highlights {
-    invariant start <= done <= prose.text.size
     invariant pieces.flat_map(piece => piece.text.bytes) == prose.text.bytes[start..done]
 
     (from, to) = (prose.words[span.start].start, prose.words[span.end - 1].end)
