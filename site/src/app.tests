@@ -77,3 +77,10 @@ test "random use never breaks the page" {
   set_time_limit(120s)
   open_tab("/").run_random_steps(80)
 }
+
+test "a draft that was written over the example isn't erased without asking" {
+  tab = open_tab("/")
+  tab.type("Your draft", "Mine.")
+  tab.click(css(".masthead button"))
+  expect tab.is_visible("Start a new assignment?")
+}

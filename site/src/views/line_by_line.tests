@@ -44,3 +44,20 @@ test "unmatched sentences are listed when they're asked for" {
   tab.click("Show every sentence")
   expect tab.texts(css(".plain-line")) == ["I dive.", "(It’s cold.)", "“Why?” you ask."]
 }
+
+test "each sentence's miniature has a dash for each of its words" {
+  tab = open_with("Then lose their fishing income, as we say.")
+  expect tab.attribute(css(".words:first-child"), "d")?.count("M") == 8
+  expect tab.attribute(css(".words:nth-child(2)"), "d")?.count("M") == 7
+}
+
+test "clauses that are in the source's order aren't called reordered" {
+  tab = open_with("Seaside cities then forfeit their fishing revenue.")
+  expect tab.is_visible("Words were swapped, but the phrasing is still the source’s.")
+}
+
+test "a quotation is put down to the reading that it's from" {
+  tab = open_tab("/")
+  tab.type("Your draft", `Rao calls it "a poor bargain".`)
+  expect tab.texts(css(".note")) == ["Quoted exactly from Lindqvist & Rao (2019), with credit."]
+}

@@ -65,3 +65,10 @@ test "a sentence that another tab has changed isn't overwritten" {
   expect tab.is_visible("That sentence has been changed in another tab, so it wasn’t replaced.")
   expect other.value("Your draft") == "Something else."
 }
+
+test "the citation is for the reading that was matched" {
+  tab = open_tab("/")
+  tab.click(css(".concern-copied button", text: "Quote it"))
+  tab.click("Put it in my draft")
+  expect tab.value("Your draft").contains("fewer words” (Lindqvist & Rao, 2019) the next week.")
+}

@@ -1,4 +1,4 @@
-import test_tabs { BrowserTab, css }
+import test_tabs { BrowserTab, css, open_tab }
 import ../helpers { corals, open_with, towns }
 
 with test_tabs
@@ -71,4 +71,10 @@ test "an empty attempt can't be checked, and a half-written one isn't lost to Es
   tab.click("Cancel")
   tab.click("Discard")
   expect tab.texts(css(".yours")) == [towns]
+}
+
+test "the terms that are offered are those of the hidden sentence" {
+  tab = open_tab("/")
+  tab.click(css(".concern-reworded button", text: "Hide the source and try again"))
+  expect tab.texts(css(".cues mark")) == ["slow-wave sleep", "hippocampus", "neocortex"]
 }

@@ -1,4 +1,4 @@
-import test_tabs { css, open_tab, role }
+import test_tabs { css, open_tab }
 import ../helpers { figures, open_with, towns }
 
 with test_tabs
