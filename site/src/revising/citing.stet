@@ -57,8 +57,8 @@ pub fn cite_quotation(quotation: Str, cited: Str) -> Text {
 }
 
 // Makes a source's words fit to go between double quotation marks, on one line.
-pub fn tidy(words: Str) -> Text {
-  unwrapped = words.replace("-\r\n", "-\n").replace("-\n", "-").words().list().join(" ")
+pub fn tidy(words: Str, context: Str) -> Text {
+  unwrapped = join_broken_words(words, context).words().list().join(" ")
   marks = unwrapped.count("“") + unwrapped.count("”") + unwrapped.count("\"")
 
   // An excerpt may have caught just one mark of a pair.
@@ -67,4 +67,18 @@ pub fn tidy(words: Str) -> Text {
   }
 
   unwrapped.replace("“", "‘").replace("”", "’").replace("\"", "'")
+}
+
+// A word that was broken over two lines keeps its hyphen only if `context` spells it with one.
+fn join_broken_words(words: Str, context: Str) -> Text {
+  parts = words.replace("-\r\n", "-\n").split_text("-\n")
+  var joined: Text = parts[0]
+  for part in parts[1..] {
+    head = unicode.split_suffix_where(joined, unicode.is_letter).1
+    tail = unicode.split_prefix_where(part, unicode.is_letter).0
+    keeps_hyphen = head.is_empty() or tail.is_empty() or context.contains("{head}-{tail}")
+    joined += if keeps_hyphen { "-{part}" } else { "{part}" }
+  }
+
+  joined
 }

@@ -72,7 +72,7 @@ fn Target.marks_around(self, words: Span) -> Span? {
 
 fn Target.introduce_original(self, page: Str) -> Text {
   cited = citation(@source.reading, page, is_named: true)
-  words = tidy(@original()).trim_end_chars(ascii_set(".,;:"))
+  words = @tidied(@original()).trim_end_chars(ascii_set(".,;:"))
   ending = if not cited.is_empty() { "”{cited}." } else if has_stop(words) { "”" } else { ".”" }
   "According to {@source.reading.name()}, “{words}{ending}"
 }
@@ -156,19 +156,23 @@ fn Target.source_words(self, theirs: Span, ours: Span) -> Text {
   (start, end) = phrase_bounds(@source.prose, theirs)
   words = @source.prose.text[start..end]
   if @review.draft.words[ours.start].key == @source.prose.words[theirs.start].key {
-    return tidy(
+    return @tidied(
       words.replace_first(@source.prose.spelling(theirs.start), @review.draft.spelling(ours.start))
     )
   }
 
   initial = words.first_chars(1)
-  tidy(
+  @tidied(
     if ours.start == @sentence().start {
       unicode.upper(initial) + words[initial.size..]
     } else {
       words
     }
   )
+}
+
+fn Target.tidied(self, words: Str) -> Text {
+  tidy(words, "{@review.draft.text} {@source.prose.text}")
 }
 
 // Revises the sentence by replacing the draft's bytes from `from` to `to`.

@@ -73,6 +73,11 @@ test "the source's own marks and signs survive" {
     == "“So-called ‘dead zones’ grew by 40%” (Lee, 2020), sadly."
 }
 
+test "a word that a PDF broke over two lines is quoted whole" {
+  expect tidy("long-\nterm photo-\nsynthesis, 1990-\n95", "my long-term plan")
+    == "long-term photosynthesis, 1990-95"
+}
+
 table Piece   | text: Str {
   run         | " towns then lose their fishing income"
   swap        | " when sea temperatures climb, corals eject algae"
