@@ -84,3 +84,12 @@ test "a draft that was written over the example isn't erased without asking" {
   tab.click(css(".masthead button"))
   expect tab.is_visible("Start a new assignment?")
 }
+
+test "a term covers its own forms, and not a word that lacks its final e" {
+  tab = open_with("I do not own a car, and I plan to win.", terms: [
+    "note", "care", "plane", "wine",
+  ])
+  expect tab.texts(css(".backdrop .is-term")) == []
+  tab.type("Your draft", "She cared about the notes on planes.")
+  expect tab.texts(css(".backdrop .is-term")) == ["cared", "notes", "planes"]
+}

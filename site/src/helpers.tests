@@ -7,14 +7,20 @@ pub const corals =
 
 pub const towns = "Coastal towns then lose their fishing income."
 
-// Opens the page with one short reading, by Lee, and no terms.
-pub fn open_with(draft: Str) -> BrowserTab {
-  readings: List<Reading> = [
-    Reading { id: 1, author: "Lee", year: "2020", title: "Reefs", text: "{corals} {towns}" },
-  ]
+pub const lee = Reading {
+  id: 1,
+  author: "Lee",
+  year: "2020",
+  title: "Reefs",
+  text: "{corals} {towns} Bleaching is not always fatal to the colony.",
+}
+
+// Opens the page with one short reading, by Lee.
+pub fn open_with(draft: Str, terms: List<Text> = []) -> BrowserTab {
+  readings: List<Reading> = [lee]
   tab = open_blank_tab()
   tab.store(:local, "readings", json.encode(readings))
-  tab.store(:local, "terms", `{"terms": []}`)
+  tab.store(:local, "terms", `{"terms": ` + json.encode(terms) + "}")
   tab.visit("/")
   tab.type("Your draft", draft)
   tab

@@ -61,3 +61,13 @@ test "a quotation is put down to the reading that it's from" {
   tab.type("Your draft", `Rao calls it "a poor bargain".`)
   expect tab.texts(css(".note")) == ["Quoted exactly from Lindqvist & Rao (2019), with credit."]
 }
+
+test "“says” isn't a swap for “not”" {
+  tab = open_with("Lee says bleaching is always fatal to the colony.")
+  expect tab.texts(css(".yours mark")).join(" ") == "bleaching is always fatal to the colony"
+  expect tab.texts(css(".swaps li")) == []
+  tab.click("Quote it")
+  tab.click("Matched words")
+  tab.click("Put it in my draft")
+  expect tab.value("Your draft") == "Lee says “bleaching is not always fatal to the colony”."
+}

@@ -14,7 +14,7 @@ test "a reading that's pasted in is compared at once, and kept" {
   tab.click("Save reading")
   expect tab.texts(css("cite")) == ["Frisch"]
   tab.reload()
-  expect tab.texts(css(".reading small")) == ["Lee (2020) · 20 words", "Frisch · 8 words"]
+  expect tab.texts(css(".reading small")) == ["Lee (2020) · 28 words", "Frisch · 8 words"]
 }
 
 test "a half-filled form says what's missing, and isn't lost to a stray Escape" {
