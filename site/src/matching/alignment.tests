@@ -1,3 +1,4 @@
+import ../rules/terms { Term, is_in_term }
 import ../text/prose { Prose }
 import ./vocabulary { tokens_of }
 
@@ -49,4 +50,39 @@ test "no word is linked twice, and only free words are linked" (
   expect links.all(link => draft[link.draft].1)
   expect Set.of(links.map(link => link.draft)).size == links.size
   expect Set.of(links.map(link => link.source)).size == links.size
+}
+
+fn token(word: Str) -> Token { tokens_of(Prose(word).words)[0] }
+
+// Each list has the forms of one word. They match one another, as terms too, and no other list's.
+fn expect_separate_words(words: [List<Text>]) {
+  all = words.flatten()
+  for forms in words {
+    for one in forms {
+      for other in all {
+        is_form = likeness(token(one), token(other)) is some(:same | :form)
+        is_term = is_in_term([Term(one)], Prose(other).words, 0)
+        expect (one, other, is_form, is_term) == (one, other, forms.has(other), forms.has(other))
+      }
+    }
+  }
+}
+
+test "any short word and that word with an e are different words, in all their forms" {
+  last = each("b", "d", "g", "l", "m", "n", "p", "r", "t")
+  word = "{each("c", "n", "pl", "st", "scr")}{each("a", "i", "o", "u")}{last}"
+  expect_separate_words([
+    [word, "{word}s", "{word}'s", "{word}{last}ed", "{word}{last}ing"],
+    ["{word}e", "{word}es", "{word}e's", "{word}ed", "{word}ing"],
+  ])
+}
+
+test "a final e also tells apart short words that never double a letter" {
+  word = each("past", "suit", "sing", "lung", "bath", "aid", "quit", "cast")
+  expect_separate_words([[word, "{word}s"], ["{word}e", "{word}es"]])
+}
+
+test "a short word doesn't get the synonyms of that word with an e" {
+  word = each("not", "stat", "rat", "sit", "scar", "rag", "cur", "grad", "plan", "her", "cut")
+  expect not token(word).meanings.any(meaning => token("{word}e").meanings.has(meaning))
 }
