@@ -44,7 +44,7 @@ fn Grid.set(edit self, row: Int, column: Int, value: Int) { @cells[row * @width 
 
 fn likeness(one: Token, other: Token) -> Likeness? {
   if one.key == other.key { return Likeness.same }
-  if one.stem == other.stem { return Likeness.form }
+  if one.stem.matches(other.stem) { return Likeness.form }
   if one.meanings.any(meaning => other.meanings.has(meaning)) { return Likeness.synonym }
   if one.role == :content and other.role == :content { Likeness.stand_in } else { none }
 }

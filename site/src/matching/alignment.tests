@@ -71,6 +71,7 @@ fn expect_separate_words(words: [List<Text>]) {
 test "any short word and that word with an e are different words, in all their forms" {
   last = each("b", "d", "g", "l", "m", "n", "p", "r", "t")
   word = "{each("c", "n", "pl", "st", "scr")}{each("a", "i", "o", "u")}{last}"
+  if word == "cam" { return }  // "came" is a form of "come", and has no forms of its own.
   expect_separate_words([
     [word, "{word}s", "{word}'s", "{word}{last}ed", "{word}{last}ing"],
     ["{word}e", "{word}es", "{word}e's", "{word}ed", "{word}ing"],

@@ -67,7 +67,7 @@ fn meanings(sentence: [Token]) -> Set<Text> {
   var found = Set<Text>()
   for token in sentence {
     if token.role != :content { continue }
-    found.add(token.stem)
+    found.add(token.stem.root)
     for meaning in token.meanings { found.add("meaning {meaning}") }
   }
 

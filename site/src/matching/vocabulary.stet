@@ -1,7 +1,7 @@
 // What the page knows of English: which words only hold a sentence together, and which can stand
 // in for each other.
 import ../text/prose { Prose, Word }
-import ../text/stems { stem_of }
+import ../text/stems { Stem, stem_of }
 
 const grammar_words: Set<Text> = set_of_words("""
   a about above across after again against all along also although am among amongst an and another
@@ -30,7 +30,9 @@ const stock_phrases_by_first_word: Map<Text, List<List<Text>>> = read_phrases(""
 
 // Each line of the file is a group of words that can mean the same.
 const thesaurus: Str = embed "synonyms.txt"
-const meanings_by_stem: Map<Text, List<Int>> = read_thesaurus()
+const entries_by_root: Map<Text, List<Entry>> = read_thesaurus()
+
+type Entry { stem: Stem, meaning: Int }
 
 pub type Role =
   | content  // It carries meaning.
@@ -38,7 +40,7 @@ pub type Role =
   | stock    // It's part of a phrase that belongs to nobody.
 
 // A word as it's compared. Its `meanings` are the lines of the thesaurus that it's on.
-pub data Token { key: Text, stem: Text, role: Role, meanings: List<Int> }
+pub data Token { key: Text, stem: Stem, role: Role, meanings: List<Int> }
 
 fn set_of_words(text: Str) -> Set<Text> { Set.of(text.words().list().map(word => Text(word))) }
 
@@ -52,13 +54,21 @@ fn read_phrases(text: Str) -> Map<Text, List<List<Text>>> {
   phrases
 }
 
-fn read_thesaurus() -> Map<Text, List<Int>> {
-  var meanings = Map<Text, List<Int>>()
+fn read_thesaurus() -> Map<Text, List<Entry>> {
+  var entries = Map<Text, List<Entry>>()
   for meaning, line in thesaurus.lines() {
-    for word in line.words() { meanings.get_or_insert(stem_of(word), []).push(meaning) }
+    for word in line.words() {
+      stem = stem_of(word)
+      entries.get_or_insert(stem.root, []).push(Entry { stem, meaning })
+    }
   }
 
-  meanings
+  entries
+}
+
+fn meanings_of(stem: Stem) -> List<Int> {
+  entries = entries_by_root.get(stem.root) else return []
+  entries.filter_map(entry => if entry.stem.matches(stem) { entry.meaning } else { none })
 }
 
 pub fn is_grammar(key: Str) -> Bool { grammar_words.has(key) }
@@ -81,7 +91,7 @@ fn token_of(word: Word) -> Token {
     key: word.key,
     stem: word.stem,
     role: if is_grammar(word.key) { :grammar } else { :content },
-    meanings: meanings_by_stem.get(word.stem) else [],
+    meanings: meanings_of(word.stem),
   }
 }
 

@@ -8,7 +8,8 @@ pub fn Term.new(text: Str) -> Term { Term { words: Prose(text).words } }
 // A term's plural, or any other form of it, is still the term.
 pub spec fn is_term_at(term: Term, words: [Word], start: Int) -> Bool {
   0 <= start and start + term.words.size <= words.size and every at in 0..term.words.size {
-    term.words[at].key == words[start + at].key or term.words[at].stem == words[start + at].stem
+    term.words[at].key == words[start + at].key
+      or term.words[at].stem.matches(words[start + at].stem)
   }
 }
 
@@ -38,7 +39,9 @@ fn occurs(term: Term, words: [Word], start: Int) -> Bool {
 
   if start < 0 or start + term.words.size > words.size { return false }
   for at, word in term.words {
-    if word.stem != words[start + at].stem and word.key != words[start + at].key { return false }
+    if not word.stem.matches(words[start + at].stem) and word.key != words[start + at].key {
+      return false
+    }
   }
 
   true

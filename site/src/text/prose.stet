@@ -1,11 +1,11 @@
 // Splits a text into words, and remembers where each one came from.
 import unicode
 import ./span { Span }
-import ./stems { stem_of }
+import ./stems { Stem, stem_of }
 
 // `start` and `end` count bytes. Two words are the same word if they have the same `key`, which
 // leaves out case, hyphens and differences of typography.
-pub data Word { start: Int, end: Int, key: Text, stem: Text }
+pub data Word { start: Int, end: Int, key: Text, stem: Stem }
 
 pub type Prose { pub readonly text: Text, pub readonly words: List<Word> }
 

@@ -1,5 +1,14 @@
-// A light stemmer for English, which gives "store", "stored" and "storing" the same stem.
+// A light stemmer for English, which gives "store", "stored" and "storing" stems that match.
 // A stem is only ever compared with another, so it needn't be a real word.
+
+// "car" and "care" have one root, so a short word also says whether its plain form ends in e.
+// That's none for a longer word, and where the spelling doesn't show it, as in "pasted".
+pub data Stem { root: Text, has_final_e: Bool? }
+
+pub fn Stem.matches(self, other: Stem) -> Bool {
+  @root == other.root
+    and (@has_final_e is none or other.has_final_e is none or @has_final_e == other.has_final_e)
+}
 
 // Each group begins with the plain form.
 const irregular_forms = """
@@ -33,6 +42,14 @@ const derivations: List<(Text, Text)> = [
   ("our", "or"),
 ]
 
+const consonants = ascii_set("bcdfghjklmnpqrstvwxz")
+
+// After one vowel, these are doubled in "planned" and "hopping", and not in "planed" and "hoping".
+const doubling_consonants = ascii_set("bdfgklmnprtvz")
+
+// The e of these may be the word's, as in "cases", or the plural's, as in "gases".
+const unclear_plurals: List<Text> = ["ses", "xes", "zes", "ches", "shes", "oes"]
+
 fn read_irregular_forms() -> Map<Text, Text> {
   var plain = Map<Text, Text>()
   for group in irregular_forms.split(',') {
@@ -44,17 +61,34 @@ fn read_irregular_forms() -> Map<Text, Text> {
 }
 
 // `key` is a word in lower case.
-pub fn stem_of(key: Str) -> Text {
+pub fn stem_of(key: Str) -> Stem {
   bare = key.trim_suffix("'s")
-  var stem: Text = plain_forms.get(bare) else bare
-  replace_ending(edit stem, plurals, 3)
-  replace_ending(edit stem, tenses, 3)
-  replace_ending(edit stem, derivations, 4)
+  word: Text = plain_forms.get(bare) else bare
+  var root = word
+  replace_ending(edit root, plurals, 3)
+  replace_ending(edit root, tenses, 3)
+  replace_ending(edit root, derivations, 4)
+  has_final_e = final_e_of(word, root)
 
   // An ending drops a silent e, as in "storing", or doubles a letter, as in "stopped".
-  if stem.size > 3 and stem.ends_with("e") { stem.truncate(stem.size - 1) }
-  if stem.size > 3 and ends_in_double_letter(stem) { stem.truncate(stem.size - 1) }
-  stem
+  if root.size > 3 and root.ends_with("e") { root.truncate(root.size - 1) }
+  if root.size > 3 and ends_in_double_letter(root) { root.truncate(root.size - 1) }
+  Stem { root, has_final_e }
+}
+
+// `base` is what's left of the word without its endings. It's short if it has one run of vowels.
+fn final_e_of(word: Str, base: Str) -> Bool? {
+  vowels = base.trim_suffix("e").trim_chars(consonants)
+  if vowels.bytes.any(byte => consonants.has(byte)) { return none }
+  if unclear_plurals.any(plural => word.ends_with(plural)) { return none }
+  if base.ends_with("e") { return true }
+
+  ending = word.trim_prefix(base)
+  if ending is "" | "s" or ends_in_double_letter(base) { return false }
+  would_double = vowels.size == 1
+    and vowels[0] == base[base.size - 2]
+    and doubling_consonants.has(base[base.size - 1])
+  if would_double and ending is "ed" | "ing" | "ings" { true } else { none }
 }
 
 // Leaves the word alone if it would end up with fewer than `shortest` bytes.

@@ -13,10 +13,20 @@ test "the forms of a word share a stem" {
     "child children children's",
     "sleep slept sleeping",
     "need needed",
+    "waste wastes wasted wasting",
+    "last lasts lasted lasting",
+    "gas gases",
+    "case cases",
+    "fix fixes fixed fixing",
+    "judge judged judgment",
+    "ship shipped shipment",
+    "quote quoted quoting",
+    "write writing wrote written",
+    "win wins winning won",
   )
     .words()
     .list()
-  expect forms.all(form => stem_of(form) == stem_of(forms[0]))
+  expect forms.all(form => forms.all(other => stem_of(form).matches(stem_of(other))))
 }
 
 test "words that only look alike don't" {
@@ -28,7 +38,7 @@ test "words that only look alike don't" {
     ("1900", "190"),
     ("comment", "come"),
   )
-  expect stem_of(one) != stem_of(other)
+  expect not stem_of(one).matches(stem_of(other))
 }
 
 test "any text has a stem" (text: Text) { _ = stem_of(text) }
