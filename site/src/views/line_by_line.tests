@@ -1,5 +1,5 @@
 import test_tabs { css, open_tab }
-import ../helpers { corals, open_with, towns }
+import ../helpers { corals, figures, open_with, towns }
 
 with test_tabs
 
@@ -70,4 +70,26 @@ test "“says” isn't a swap for “not”" {
   tab.click("Matched words")
   tab.click("Put it in my draft")
   expect tab.value("Your draft") == "Lee says “bleaching is not always fatal to the colony”."
+}
+
+test "a slip in a quotation's marks doesn't make it copying" {
+  tab = open_with(
+    each(
+      `Lee says,"corals expel the algae that live in their tissues".`,
+      `Lee says " corals expel the algae that live in their tissues".`,
+      `Lee says “corals expel the algae that live in their tissues“.`,
+    )
+  )
+  expect figures(tab) == "82% 9 words, 0% 0 words, 0% 0 words, 0% 0 words, 18% 2 words"
+  expect tab.count(css(".evidence")) == 0
+}
+
+test "a lone mark quotes nothing, and neither do the words between two quotations" {
+  tab = open_with(`Lee says "corals expel the algae that live in their tissues`)
+  expect figures(tab) == "0% 0 words, 82% 9 words, 0% 0 words, 0% 0 words, 18% 2 words"
+  tab.type(
+    "Your draft",
+    `Lee says "ocean temperatures rise" corals expel the algae that live in their tissues "Coastal towns then lose".`,
+  )
+  expect figures(tab) == "39% 7 words, 50% 9 words, 0% 0 words, 0% 0 words, 11% 2 words"
 }
