@@ -66,6 +66,26 @@ test "any stretch of a reading is quoted once it has marks and credit" {
     == ".{"Q".repeat(end - start)}."
 }
 
+// A double mark of any shape, spaced in any way.
+fn any_mark() -> Text { each("", " ", ",") + each("\"", "“", "”") + each("", " ") }
+
+test "a reading's words between two marks are quoted, however the marks are spaced or turned" {
+  slip = "{any_mark()}tired students recall far less{any_mark()}"
+  expect letters("Okafor says{slip}now.") == "..QQQQQ."
+  expect letters("Yes.\n\n{slip}(Okafor)") == ".QQQQQ."
+  expect letters("Okafor says{slip}\n\nOkafor says{slip}") == "..QQQQQ..QQQQQ"
+  expect letters("Okafor says “the day” and{slip}and “the neocortex”.") == "..QQ.QQQQQ.QQ"
+}
+
+test "a lone mark of any kind quotes nothing, and takes no other mark's partner" {
+  (mark, run) = (any_mark(), "tired students recall far less")
+  expect letters("Okafor says{mark}{run}") == "..CCCCC"
+  expect letters("Okafor says{mark}{run}\n\n{mark}Yes") == "..CCCCC."
+  expect letters("Okafor says{mark}{run} \"oh dear\".") == "..CCCCC.."
+  expect letters("Okafor says \"oh dear\" {run}{mark}") == "....CCCCC"
+  expect letters("Okafor{mark}says \"oh dear\" {run} \"oh dear\".") == "....CCCCC.."
+}
+
 table Piece | text: Str {
   run       | "tired students recall far less"
   swap      | "the hippocampus repeats the experiences"
