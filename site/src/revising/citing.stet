@@ -52,7 +52,7 @@ pub fn cite_quotation(quotation: Str, cited: Str) -> Text {
     unicode.split_suffix_where(quotation, char => not unicode.is_word_char(char))
   (closing, after) = unicode.split_suffix_where(punctuation, char => not is_quote_mark(char))
   if closing.is_empty() { return finish_sentence(quotation, "") + cited }
-  if closing is ".”" | ".\"" | ".’" | ".'" { return "{words}{closing[1..]}{cited}.{after}" }
+  if closing is ".”" | ".“" | ".\"" | ".’" | ".'" { return "{words}{closing[1..]}{cited}.{after}" }
   words + closing + cited + after
 }
 

@@ -114,11 +114,9 @@ fn Target.mend_quotation(self, quoted: Span, page: Str) -> Revision {
   }
 
   closed = max(end, bounds_of(draft, quoted).1)
-  @splice(
-    start,
-    closed,
-    cite_quotation(words + draft.text[end..closed], @citation_for(quoted, page)),
-  )
+  cited = cite_quotation(words + draft.text[end..closed], @citation_for(quoted, page))
+  touches_next = draft.words.get(quoted.end)?.start == closed
+  @splice(start, closed, if touches_next and cited.ends_with(")") { "{cited} " } else { cited })
 }
 
 // The matched words, widened as far as the quotation marks, ellipses or brackets around them.

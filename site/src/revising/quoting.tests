@@ -45,6 +45,22 @@ test "a quotation without credit just gets its citation" {
     == "> Coastal towns then lose their fishing income. (Lee, 2020)\nSad."
 }
 
+test "a quotation with a slip in its marks gets its credit, and no second pair of marks" {
+  expect quoted(`They,"lose their fishing income".`)
+    == `They,"lose their fishing income" (Lee, 2020).`
+  expect quoted(`They " lose their fishing income".`)
+    == `They " lose their fishing income" (Lee, 2020).`
+  expect quoted(`They “lose their fishing income.“ Sad.`)
+    == `They “lose their fishing income“ (Lee, 2020). Sad.`
+  expect quoted(`They "lose their fishing income "now.`)
+    == `They "lose their fishing income " (Lee, 2020) now.`
+}
+
+test "a slipped mark that opens the next sentence stays with it" {
+  expect quoted(`Seaside cities then forfeit their fishing revenue. ”Expel the algae” (Lee).`)
+    .ends_with(`income.” ”Expel the algae” (Lee).`)
+}
+
 test "an inexact quotation is corrected, even at its edge or over two sentences" {
   expect quoted(`"Coastal towns then lose their fishing boats" (Lee).`)
     == `"Coastal towns then lose their fishing income" (Lee).`

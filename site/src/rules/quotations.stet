@@ -47,6 +47,14 @@ fn standing_of(phrase: [Word], credited: [Int], sources: [Source]) -> Standing {
   standing
 }
 
+// Whether these words would be an exact quotation from the sources, whole or in its parts.
+pub fn is_exact(draft: Prose, words: Span, sources: [Source]) -> Bool {
+  if check_part(draft, words, [], sources).standing is not :not_found { return true }
+  parts = parts_of(draft, words)
+  not parts.is_empty()
+    and parts.all(part => check_part(draft, part, [], sources).standing is not :not_found)
+}
+
 // Checks the words between one pair of quotation marks, which stand in `sentence`. A quotation
 // that has been cut with an ellipsis, or added to in square brackets, is checked a part at a time,
 // and so are the lines of a block.

@@ -2,11 +2,11 @@
 import ../matching/alignment { Link }
 import ../matching/vocabulary { Token, tokens_of }
 import ../text/prose { Prose }
-import ../text/quote_marks { quoted_spans }
+import ../text/quote_marks { quoted_spans, turn_slipped_marks }
 import ../text/sentences { sentences_of }
 import ../text/span { Span }
 import ./library { Library, Original }
-import ./quotations { Quotation, check_quotation }
+import ./quotations { Quotation, check_quotation, is_exact }
 import ./searches { Searches, no_searches, search }
 import ./sources { Passage }
 import ./terms { Term }
@@ -35,7 +35,7 @@ pub fn Review.new(
 ) -> Review {
   claim every warning in result.warnings { is_backed(warning, result.draft.words, library.sources) }
 
-  draft = Prose(text)
+  draft = turn_slipped_marks(Prose(text), (prose, span) => is_exact(prose, span, library.sources))
   quoted = quoted_spans(draft)
   sentences = sentences_of(draft, quoted)
   quotations = quoted.flat_map(span => {

@@ -77,6 +77,20 @@ test "a reading's words between two marks are quoted, however the marks are spac
   expect letters("Okafor says “the day” and{slip}and “the neocortex”.") == "..QQ.QQQQQ.QQ"
 }
 
+test "several slips in a paragraph each get their own partner" {
+  expect letters(`Okafor says “the day“ and,"recall far less".`) == "..QQ.QQQ"
+  expect letters(`Okafor says ”the day“ and ”recall far less“.`) == "..QQ.QQQ"
+  expect letters(`Okafor says,"oh dear" and,"recall far less".`) == ".....QQQ"
+  expect letters(`Okafor says,"the day" tired students recall far less,"sleep".`) == "..QQCCCCCQ"
+}
+
+test "a slipped quotation may have cuts and inner marks, but has to be exact and credited" {
+  expect letters(`Okafor says,"tired students … far less".`) == "..QQQQ"
+  expect letters(`Okafor says,"tired “students” recall far less".`) == "..QQQQQ"
+  expect letters(`Okafor says,"tired students recall far less now".`) == "..CCCCC."
+  expect concerns(`They say,"tired students recall far less".`) == [:uncredited]
+}
+
 test "a lone mark of any kind quotes nothing, and takes no other mark's partner" {
   (mark, run) = (any_mark(), "tired students recall far less")
   expect letters("Okafor says{mark}{run}") == "..CCCCC"

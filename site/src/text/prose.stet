@@ -7,7 +7,12 @@ import ./stems { Stem, stem_of }
 // leaves out case, hyphens and differences of typography.
 pub data Word { start: Int, end: Int, key: Text, stem: Stem }
 
-pub type Prose { pub readonly text: Text, pub readonly words: List<Word> }
+pub type Prose {
+  pub readonly text: Text,
+  pub readonly words: List<Word>,
+  // The bytes at which a quotation mark faces the other way than it seems to.
+  pub turned_marks: Set<Int> = Set(),
+}
 
 pub fn Prose.new(text: Str) -> Prose {
   var words = List<Word>(), start = 0, end = 0

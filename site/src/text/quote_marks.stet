@@ -5,7 +5,16 @@ import ./span { Span }
 type Style = double | single
 
 // A mark in the gap before the word at `at`. `end` counts the gap's bytes to just past it.
-type Mark { at: Int, end: Int, style: Style, opens: Bool, may_be_apostrophe: Bool }
+type Mark {
+  at: Int,
+  end: Int,
+  byte: Int,  // Where it is in the whole text
+  style: Style,
+  opens: Bool,
+  ends_word: Bool,  // It touches the word before it, and not the next.
+  follows_blank_line: Bool,
+  may_be_apostrophe: Bool,
+}
 
 pub fn is_quote_mark(char: Char) -> Bool { style_of(char) is not none }
 
@@ -71,14 +80,81 @@ fn is_apostrophe(mark: Mark, later: [Mark]) -> Bool {
   next?.opens == false
 }
 
+// Two double marks that have no partners, and have a reading's exact words between them, are a
+// quotation with a slip in it. This turns them to face each other.
+pub fn turn_slipped_marks(take prose: Prose, is_exact: fn(Prose, Span) -> Bool) -> Prose {
+  for paragraph in double_marks_by_paragraph(prose) {
+    loose = without_partners(paragraph)
+    sizes = List.filled_by(max(0, loose.size - 1), index => {
+      between = Span { start: loose[index].at, end: loose[index + 1].at }
+      if between.size() > 0 and is_exact(prose, between) { between.size() } else { 0 }
+    })
+
+    for index in choose_stretches(sizes) {
+      if not loose[index].opens { prose.turned_marks.add(loose[index].byte) }
+      if loose[index + 1].opens { prose.turned_marks.add(loose[index + 1].byte) }
+    }
+  }
+
+  prose
+}
+
+fn double_marks_by_paragraph(prose: Prose) -> List<List<Mark>> {
+  var paragraphs: List<List<Mark>> = [[]]
+  for at in 0..=prose.words.size {
+    if prose.gap_before(at) == " " { continue }
+    found = all_marks_before(prose, at).filter(mark => mark.style == :double)
+    paragraphs[paragraphs.size - 1] += found.filter(mark => not mark.follows_blank_line)
+    if prose.follows_blank_line(at) {
+      paragraphs.push(found.filter(mark => mark.follows_blank_line))
+    }
+  }
+
+  paragraphs
+}
+
+fn without_partners(marks: [Mark]) -> List<Mark> {
+  var loose = List<Mark>()
+  for mark in marks {
+    // The second mark of “this“ was meant to close, so it isn't the partner of a later one.
+    is_backward = loose.size > 1 and loose.last()?.ends_word == true
+    if not mark.opens and loose.last()?.opens == true and not is_backward {
+      _ = loose.pop()
+    } else {
+      loose.push(mark)
+    }
+  }
+
+  loose
+}
+
+// `sizes` has the number of words between each mark and the next, or 0 if they aren't exact.
+// Neighbors share a mark, so they're taken alternately, or if there are just two, the longer is.
+fn choose_stretches(sizes: [Int]) -> List<Int> {
+  var chosen = List<Int>()
+  for index, size in sizes {
+    if size == 0 or chosen.last() == index - 1 { continue }
+    (next, after_next) = (sizes.get(index + 1) else 0, sizes.get(index + 2) else 0)
+    if size >= next or after_next > 0 { chosen.push(index) }
+  }
+
+  chosen
+}
+
 // Cuts the gap before a word just after its last closing mark.
 pub fn split_at_closing(prose: Prose, at: Int) -> (Str, Str) {
   end = marks_before(prose, at).last_where(mark => not mark.opens)?.end else 0
   (prose.gap_before(at)[..end], prose.gap_before(at)[end..])
 }
 
+// A mark in the next paragraph comes too late to close anything.
 fn marks_before(prose: Prose, at: Int) -> List<Mark> {
+  all_marks_before(prose, at).filter(mark => mark.opens or not mark.follows_blank_line)
+}
+
+fn all_marks_before(prose: Prose, at: Int) -> List<Mark> {
   gap = prose.gap_before(at)
+  gap_start = if at == 0 { 0 } else { prose.words[at - 1].end }
   var marks = List<Mark>(), offset = 0
   for char in gap.chars {
     (before, after) = (gap[..offset], gap[offset + char.utf8_size()..])
@@ -87,18 +163,25 @@ fn marks_before(prose: Prose, at: Int) -> List<Mark> {
 
     touches_previous = at > 0 and not has_space(before) and not before.ends_with("—")
     touches_next = at < prose.words.size and (not has_space(after) or begins_with_ellipsis(after))
-    opens = match char {
+    seems_to_open = match char {
       '“' | '„' | '«' | '‘' => true
       '”' | '»' | '’' => false
       // A straight mark faces the word that it touches.
       else => touches_next and (not touches_previous or before == ":")
     }
 
-    // A mark in the next paragraph comes too late to close anything.
-    if not opens and before.count("\n") > 1 { continue }
-
+    byte = gap_start + before.size
     may_be_apostrophe = gap is "' " | "’ " and at > 0 and prose.words[at - 1].key.ends_with("s")
-    marks.push(Mark { at, end: offset, style, opens, may_be_apostrophe })
+    marks.push(Mark {
+      at,
+      end: offset,
+      byte,
+      style,
+      opens: seems_to_open != prose.turned_marks.has(byte),
+      ends_word: touches_previous and not touches_next,
+      follows_blank_line: before.count("\n") > 1,
+      may_be_apostrophe,
+    })
   }
 
   marks

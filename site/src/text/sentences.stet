@@ -2,7 +2,7 @@
 import unicode
 import ../matching/vocabulary { is_grammar }
 import ./prose { Prose }
-import ./quote_marks { split_at_closing }
+import ./quote_marks { is_quote_mark, split_at_closing }
 import ./span { Span }
 
 const abbreviations: List<Text> =
@@ -107,7 +107,7 @@ fn opening_punctuation(prose: Prose, at: Int) -> Str {
   gap = last_line else first_line
   var follows_space = at == 0 or last_line is not none
   for (offset, char) in unicode.char_indices(gap) {
-    if follows_space and char is '"' | '“' | '„' | '«' | '\'' | '‘' | '(' | '[' | '>' | '$' {
+    if follows_space and (is_quote_mark(char) or char is '(' | '[' | '>' | '$') {
       return gap[offset..]
     }
 
