@@ -93,3 +93,23 @@ test "a lone mark quotes nothing, and neither do the words between two quotation
   )
   expect figures(tab) == "39% 7 words, 50% 9 words, 0% 0 words, 0% 0 words, 11% 2 words"
 }
+
+test "a quotation that's cited to someone else has no credit" {
+  tab = open_with(
+    each(
+      `Lee studies reefs. We know "corals expel the algae that live in their tissues" (Smith, 2019).`,
+      `Lee studies reefs. Smith (2019) says "corals expel the algae that live in their tissues."`,
+    )
+  )
+  expect tab.texts(css(".evidence h3")) == ["Quotation without credit"]
+  expect figures(tab).starts_with("0% 0 words") and tab.texts(css(".note")) == []
+  expect tab.texts(css(".original")) == [corals] and tab.texts(css("cite")) == ["Lee (2020)"]
+  expect tab.is_visible("The words are exact, but their author isn’t named.")
+}
+
+test "the reading's own title and a page aren't someone else" {
+  tab = open_with(
+    `Lee studies reefs. In Reefs (2020) she writes, "corals expel the algae that live in their tissues" (p. 4).`
+  )
+  expect figures(tab).starts_with("47% 9 words") and tab.count(css(".evidence")) == 0
+}
