@@ -9,6 +9,7 @@ fn standings(text: Str, author: Str = "Young") -> List<Text> {
     Source(Reading {
       id: 2,
       author,
+      title: "The Night Shift: A reply to Smith",
       text: "The brain is never idle. It sorts the day's events by night.",
     }),
   ]
@@ -46,6 +47,66 @@ test "no name, the wrong name or a name from another paragraph isn't credit" {
       "Young is right.\n\n\"It sorts the day's events\".",
     )
   ) == ["uncredited 1"]
+}
+
+// A sentence that quotes Young, and cites `name` in any of the usual places.
+fn any_citation_of(name: Str) -> Text {
+  (quotation, year) = (`"it sorts the day's events"`, each("2019", "1998b"))
+  page = each("", ", p. 4", ": 4–5")
+  each(
+    "We know {quotation} ({name}, {year}{page}).",
+    "We know {quotation}. (see {name} {year}{page})",
+    "{name} ({year}{page}) says {quotation}.",
+    "So {quotation}, as in {name} ({year}{page}).",
+    "We know {quotation} (p. 3; {name}, {year}{page}).",
+  )
+}
+
+test "however someone else is cited, only the quotation's own sentence can still give credit" {
+  sentence = any_citation_of(
+    each(
+      "Smith",
+      "Smith et al.",
+      "Smith & Ruiz",
+      "Smith and colleagues",
+      "Smith's",
+      "Jones'",
+      "van Dijk",
+      "Ólafsson",
+      "World Health Organization",
+    )
+  )
+  expect standings("Young studies sleep. {sentence}") == ["uncredited 1"]
+  expect standings("For Young, {sentence}") == ["credited 1"]
+}
+
+test "however the reading's own title is cited, an earlier name still gives credit" {
+  title =
+    each("The Night Shift: A reply to Smith", "The Night Shift", "Night Shift", "*Night Shift*")
+  expect standings("Young studies sleep. {any_citation_of(title)}") == ["credited 1"]
+}
+
+test "a page, a year or an aside isn't someone else" {
+  lead = each("She", "In her study", "In 2019 she", "Unlike Smith she")
+  aside = each(
+    "(2019)",
+    "(2019, p. 4)",
+    "(p. 2019)",
+    "(Page 2019)",
+    "(in 2019)",
+    "(Figure 2)",
+    "(ibid., 2019)",
+    "(published 2019)",
+    "(she moved to Oslo in 2019)",
+  )
+  expect standings("Young studies sleep. {lead} {aside} says “it sorts the day's events”.")
+    == ["credited 1"]
+  expect standings("Young studies sleep. {lead} says “It Sorts” {aside}.") == ["credited 1"]
+}
+
+test "someone else who's cited in another sentence takes no credit away" {
+  expect standings(`Young answers Smith (2019). She says "it sorts". Ruiz (2021) agrees.`)
+    == ["credited 1"]
 }
 
 test "words that two readings share go to the one that's credited" {
