@@ -1,0 +1,116 @@
+// Reads citations such as "(Lee, 2020, p. 4)", "Lee (2020)" and "(p. 4)".
+import ../matching/vocabulary { is_grammar }
+import ./prose { Prose }
+import ./span { Span }
+
+// A part that's left out is an empty span, at the place where it would go.
+pub data Citation { span: Span, name: Span, year: Span, page: Span }
+
+// A parenthesis may hold several, with semicolons between them.
+pub fn citations_in(prose: Prose, sentence: Span) -> List<Citation> {
+  var parts = List<Span>(), is_inside = false
+  for at in sentence.start..sentence.end {
+    gap = prose.gap_before(at)
+    if gap.bytes.last_where(byte => byte is '(' | ')') is some(bracket) {
+      is_inside = bracket == '('
+    }
+
+    if not is_inside { continue }
+    if gap.has('(') or gap.has(';') { parts.push(Span { start: at, end: at }) }
+    parts[parts.size - 1].end = at + 1
+  }
+
+  parts.filter_map(part => read_citation(prose, part, sentence))
+}
+
+fn read_citation(prose: Prose, part: Span, sentence: Span) -> Citation? {
+  var figures = part.start
+  while figures < part.end
+      and year_at(prose, figures, part).size() + page_at(prose, figures, part).size() == 0 {
+    figures += 1
+  }
+
+  year = year_at(prose, figures, part)
+  page = page_at(prose, year.end, part)
+  is_name_outside = figures == part.start and year.size() > 0 and may_follow_name(prose, figures)
+  name = name_ending(prose, Span {
+    start: if is_name_outside { sentence.start } else { part.start },
+    end: figures,
+  })
+
+  var start = name.start
+  while start > part.start and is_signal(prose.words[start - 1].key) { start -= 1 }
+
+  // "(Lee)" and "(Lee 4)" are citations, but "(4)" and "(as in Oslo)" aren't.
+  has_label = is_labeled_page(prose, page.start, part)
+  is_all_of_part = name.size() > 0 and start == part.start and page.end == part.end
+  if year.size() == 0 and not has_label and not is_all_of_part { return none }
+  Citation { span: Span { start, end: page.end }, name, year, page }
+}
+
+// As in "2019", "2019b" or "n.d.".
+fn year_at(prose: Prose, start: Int, part: Span) -> Span {
+  size = match prose.words[start..part.end] {
+    [first, ..] if first.key.bytes.skip(0, ascii_set("0123456789")) == 4 => 1
+    [first, second, ..] if first.key == "n" and second.key == "d" => 2
+    else => 0
+  }
+
+  Span { start, end: start + size }
+}
+
+// As in "p. xii" or "pp. 4–5". A plain "4" will do at the end of a citation.
+fn page_at(prose: Prose, start: Int, part: Span) -> Span {
+  var end = start
+  while end < part.end {
+    if is_labeled_page(prose, end, part) {
+      end += 2
+    } else if prose.words[end].key[0].is_digit() {
+      end += 1
+    } else {
+      break
+    }
+  }
+
+  is_plain = end == part.end and year_at(prose, start, part).size() == 0
+  Span { start, end: if is_plain or is_labeled_page(prose, start, part) { end } else { start } }
+}
+
+// With its comma, the "P." of "Smith, P., 2019" is an initial.
+fn is_labeled_page(prose: Prose, at: Int, part: Span) -> Bool {
+  [label, number, ..] = prose.words[at..part.end] else return false
+  label.key is "p" | "pp" | "pg" | "page" | "pages" | "para" | "paras" | "ch" | "chapter"
+    and not prose.gap_before(at + 1).has(',')
+    and (number.key[0].is_digit() or number.key.trim_chars(ascii_set("ivxl")).is_empty())
+}
+
+fn is_signal(key: Str) -> Bool { key is "see" | "also" | "cf" | "e" | "g" | "ibid" }
+
+fn may_follow_name(prose: Prose, at: Int) -> Bool {
+  between = prose.gap_before(at).cut('(').0.replace("\u{a0}", " ")
+  between.trim() is "" | "'" | "’" or at > 0 and prose.words[at - 1].key == "al"
+}
+
+// The name that these words end with, such as "Smith", "Smith and Ruiz" or "Smith, J. et al.".
+fn name_ending(prose: Prose, words: Span) -> Span {
+  var start = words.end
+  for at in reverse words.start..words.end {
+    key = prose.words[at].key
+    if key.size == 1 or key is "and" | "et" | "al" | "colleagues" { continue }
+    if not looks_like_name(prose, at) { break }
+    start = at
+  }
+
+  Span { start, end: words.end }
+}
+
+// "She (2020)" has no name, but "WHO (2020)" and "(smith, 2020)" have.
+fn looks_like_name(prose: Prose, at: Int) -> Bool {
+  key = prose.words[at].key
+  if is_signal(key) { return false }
+  if prose.gap_before(at).ends_with("(") and prose.gap_before(at + 1).starts_with(",") {
+    return true
+  }
+
+  if is_grammar(key) { prose.spelling(at) == key.upper_ascii() } else { prose.is_capitalized(at) }
+}
