@@ -1,10 +1,12 @@
 // Decides which readings a draft gives the credit for a quotation.
+import ../text/citations { Citation, citations_in }
 import ../text/prose { Prose }
 import ../text/span { Span }
-import ./sources { Source }
+import ./sources { Reading, Source }
 
 // The sources whose authors the quotation's own sentence names. If it names none, the credit goes
 // to those named earlier in the paragraph, as in: Lee disagrees. She writes, "…" (p. 4).
+// But a sentence that cites someone else by name and year has put the words down to them.
 pub fn credited_sources(
   draft: Prose,
   quoted: Span,
@@ -22,7 +24,21 @@ pub fn credited_sources(
   // The name may also come straight after the quotation's own full stop, as in: "Why?" Lee asks.
   is_followed = quoted.end < draft.words.size and not draft.follows_blank_line(quoted.end)
   end = if is_followed { quoted.end + 1 } else { quoted.end }
-  named_sources(draft, Span { start, end }, quoted, sources)
+  cited = citations_in(draft, sentence).filter(citation => {
+    citation.name.size() > 0 and citation.year.size() > 0 and not citation.name.overlaps(quoted)
+  })
+
+  named_sources(draft, Span { start, end }, quoted, sources).filter(position => {
+    cited.all(citation => cites_title(draft, citation, sources[position].reading))
+  })
+}
+
+// A title may be cut short, and lose its article, as in "(Night Shift, 2021)".
+fn cites_title(draft: Prose, citation: Citation, reading: Reading) -> Bool {
+  var title = Prose(reading.title).words.map(word => word.key)
+  if title.first() is some("a" | "an" | "the") { title.remove(0) }
+  before = draft.words[..citation.name.end].last_items(title.size).map(word => word.key)
+  any size in 1..=title.size { before.ends_with(title[..size]) }
 }
 
 fn named_sources(draft: Prose, within: Span, except: Span, sources: [Source]) -> List<Int> {
