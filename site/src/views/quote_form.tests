@@ -72,3 +72,40 @@ test "the citation is for the reading that was matched" {
   tab.click("Put it in my draft")
   expect tab.value("Your draft").contains("fewer words” (Lindqvist & Rao, 2019) the next week.")
 }
+
+test "a sentence with much of the student's own keeps it, unless she chooses otherwise" {
+  tab = open_with(
+    "I grew up by the sea, and seaside cities then forfeit their fishing revenue, which is why my uncle sold his boat."
+  )
+  tab.click("Quote it")
+  expect tab.texts(css("[aria-pressed=true]")) == ["Matched words"]
+  tab.click("Whole sentence")
+  expect tab.texts(css("dialog .alert"))
+    == ["The rest of your sentence will go, not just the matched words."]
+  tab.click("Matched words")
+  expect tab.texts(css("dialog .alert")) == []
+  tab.click("Put it in my draft")
+  expect tab.value("Your draft")
+    == "I grew up by the sea, and seaside “towns then lose their fishing income” (Lee, 2020), which is why my uncle sold his boat."
+}
+
+test "a credited quotation elsewhere in the sentence is kept" {
+  tab = open_with(
+    `Lee says "corals expel the algae", and seaside cities then forfeit their fishing revenue.`
+  )
+  tab.click("Quote it")
+  expect tab.texts(css("[aria-pressed=true]")) == ["Matched words"]
+  tab.click("Put it in my draft")
+  expect tab.texts(css(".backdrop .is-quoted"))
+    == ["corals expel the algae", "towns then lose their fishing income"]
+}
+
+test "a page that the sentence cites is kept" {
+  tab = open_with("Seaside cities then forfeit their fishing revenue (Lee, 2020, p. 4).")
+  tab.click("Quote it")
+  expect tab.texts(css("[aria-pressed=true]")) == ["Whole sentence"]
+  expect tab.texts(css("dialog .alert")) == []
+  tab.click("Put it in my draft")
+  expect tab.value("Your draft")
+    == "According to Lee (2020), “Coastal towns then lose their fishing income” (p. 4)."
+}
