@@ -7,12 +7,18 @@ const shelf = Library([Reading { id: 1, author: "Lee", year: "2020", text: reefs
 
 fn review_of(draft: Str) -> Review { Review(draft, shelf, ["corals"]) }
 
+fn target_in(draft: Str) -> Target {
+  review = review_of(draft)
+  Target { review, warning: review.warnings[0], source: shelf.sources[0] }
+}
+
+fn quoted_as(draft: Str, extent: Extent, page: Str = "") -> Text {
+  target_in(draft).quote(extent, page).apply(draft) else panic("the draft is unchanged")
+}
+
 // Quotes the first warning in the way that's offered first, and checks that this settles it.
 fn quoted(draft: Str, page: Str = "") -> Text {
-  review = review_of(draft)
-  target = Target { review, warning: review.warnings[0], source: shelf.sources[0] }
-  revised =
-    target.quote(target.extents(shelf)[0], page).apply(draft) else panic("the draft is unchanged")
+  revised = quoted_as(draft, target_in(draft).extents(shelf)[0], page: page)
   expect review_of(revised).warnings == [] and review_of(revised).categories.has(:quoted)
   revised
 }
@@ -92,6 +98,44 @@ test "the source's own marks and signs survive" {
 test "a word that a PDF broke over two lines is quoted whole" {
   expect tidy("long-\nterm photo-\nsynthesis, 1990-\n95", "my long-term plan")
     == "long-term photosynthesis, 1990-95"
+}
+
+fn any_borrowing() -> Text {
+  each(
+    "towns then lose their fishing income",
+    "cities then forfeit their fishing revenue",
+    `cities then "forfeit" their fishing revenue`,
+    `"cities" then forfeit their “fishing revenue”`,
+  )
+}
+
+test "whatever was borrowed, the first offer keeps what's the student's own on either side" {
+  own = each(
+    "my uncle sold his boat",
+    "(my uncle sold his boat in 2019)",
+    `Lee says "expel the algae"`,
+    `“When ocean temperatures rise, corals expel the algae” (Lee, 2020, p. 3)`,
+  )
+  borrowed = any_borrowing()
+  draft = each("{own}, {borrowed}.", "{borrowed}, {own}.", "I dive. {own}: {borrowed}; {own}! Sad.")
+  expect quoted(draft, page: each("", "7")).count(own) == draft.count(own)
+}
+
+test "however a page is cited, each choice keeps it just once, or else has the one that's typed" {
+  (borrowed, page) = (any_borrowing(), each("p. 4", "pp. 4–5", "para. 4"))
+  draft = each(
+    "So {borrowed} (Lee, 2020, {page}).",
+    "So {borrowed}. (Lee {page})",
+    "Lee (2020, {page}) says {borrowed}.",
+    "Lee says {borrowed} ({page}).",
+    "So {borrowed} ({page}).",
+    "So {borrowed} (Smith, 2019, p. 9; Lee, 2020, {page}).",
+  )
+  for extent in target_in(draft).extents(shelf) {
+    (kept, typed) = (quoted_as(draft, extent), quoted_as(draft, extent, page: "7"))
+    expect kept.count(page) == 1 and review_of(kept).warnings == []
+    expect typed.count("p. 7") == 1 and typed.count(page) == 0 and review_of(typed).warnings == []
+  }
 }
 
 table Piece   | text: Str {
