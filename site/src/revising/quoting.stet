@@ -5,18 +5,29 @@ import ../rules/credit { names_author }
 import ../rules/library { Library }
 import ../rules/review { Review }
 import ../rules/sources { Source }
+import ../rules/verdict { Category }
 import ../rules/warnings { Warning }
+import ../text/citations { citations_in }
 import ../text/prose { Prose }
-import ../text/quote_marks { quoted_spans }
+import ../text/quote_marks { mark_bounds, quoted_spans }
 import ../text/sentences { bounds_of }
 import ../text/span { Span }
 import ./citing { citation, cite_quotation, has_stop, tidy }
 import ./revision { Revision }
 
+// With this many words of the student's own, a sentence is more than a paraphrase.
+const least_own_words = 5
+
 // A warning, with everything that it was about at the time.
 pub data Target { review: Review, warning: Warning, source: Source }
 
 pub type Extent = matched_words | whole_sentence
+
+// What a way of quoting would take from the student, which she has to be told first.
+pub data Loss { takes_rest: Bool, quotations: List<Text> }
+
+// Puts `text` in the place of the draft's bytes from `start` to `end`.
+type Edit { start: Int, end: Int, text: Text }
 
 fn Target.sentence(self) -> Span { @review.sentence_at(@warning.links[0].draft) }
 
@@ -32,10 +43,12 @@ pub fn Target.original(self) -> Str {
   @source.prose.text[start..end]
 }
 
-// The ways to quote, with the one that's likelier to read well first.
+// The ways to quote. The first keeps the student's own writing, or else is likelier to read well.
 pub fn Target.extents(self, library: Library) -> List<Extent> {
   if not @can_quote_in_place(library) { return [:whole_sentence] }
   if @marks_around(draft_span(@warning.links)) is not none { return [:matched_words] }
+  if @has_own_writing() { return [:matched_words, :whole_sentence] }
+  if not @quotations_in_the_way().is_empty() { return [:whole_sentence] }
 
   if @warning.concern is :reworded | :shape {
     [:whole_sentence, :matched_words]
@@ -44,19 +57,51 @@ pub fn Target.extents(self, library: Library) -> List<Extent> {
   }
 }
 
-// Words can't be quoted where they stand if they're partly inside another quotation, or if stray
-// marks around them would spoil the result.
-fn Target.can_quote_in_place(self, library: Library) -> Bool {
-  ours = draft_span(@warning.links)
-  if quoted_spans(@review.draft).any(span => span.overlaps(ours) and not span.covers(ours)) {
-    return false
+pub fn Target.loss(self, extent: Extent) -> Loss {
+  replaced: List<Span> = match extent {
+    :whole_sentence => [@sentence()]
+    :matched_words => @quotations_in_the_way() + [@quoted_part()]
   }
 
-  revised = @quote(:matched_words, "").apply(@review.draft.text) else return false
-  quoted_words(Review(revised, library, [], earlier: @review.searched)) > quoted_words(@review)
+  lost = @review.quotations.filter(quotation => {
+    quotation.is_credited() and replaced.any(span => span.overlaps(quotation.span))
+  })
+
+  Loss {
+    takes_rest: extent == :whole_sentence and @has_own_writing(),
+    quotations: lost.map(quotation => Text(@review.draft.excerpt(quotation.span))),
+  }
 }
 
-fn quoted_words(review: Review) -> Int { review.categories.count(category => category == :quoted) }
+// Whether the sentence has a credited quotation, or enough unmatched words that aren't citations,
+// before its first matched word or after its last.
+fn Target.has_own_writing(self) -> Bool {
+  (sentence, ours) = (@sentence(), draft_span(@warning.links))
+  cited = citations_in(@review.draft, sentence)
+  var unmatched = 0
+  for at in sentence.start..sentence.end {
+    if ours.has(at) { continue }
+    category = @review.categories[at]
+    if category == :quoted { return true }
+    if category == :unmatched and not cited.any(found => found.span.has(at)) { unmatched += 1 }
+  }
+
+  unmatched >= least_own_words
+}
+
+// The stretches in marks that have some of the matched words, but not all.
+fn Target.quotations_in_the_way(self) -> List<Span> {
+  ours = draft_span(@warning.links)
+  quoted_spans(@review.draft).filter(span => span.overlaps(ours) and not span.covers(ours))
+}
+
+// Words can't be quoted where they stand if stray marks around them would spoil the result.
+fn Target.can_quote_in_place(self, library: Library) -> Bool {
+  revised = @quote(:matched_words, "").apply(@review.draft.text) else return false
+  ours = draft_span(@warning.links)
+  first = if @marks_around(ours) is none { ours.start } else { @quoted_part().start }
+  Review(revised, library, [], earlier: @review.searched).categories.get(first) == Category.quoted
+}
 
 pub fn Target.quote(self, extent: Extent, page: Str) -> Revision {
   if extent == :whole_sentence { return @replacement(@introduce_original(page)) }
@@ -90,7 +135,13 @@ fn Target.quote_in_place(self, page: Str) -> Revision {
   }
 
   (start, end) = phrase_bounds(@review.draft, ours)
-  @splice(start, end, "“{@source_words(theirs, ours)}”{@citation_for(ours, page)}")
+  text = "“{@source_words(theirs, ours)}”{@citation_for(ours, page)}"
+  old_marks = @quotations_in_the_way()
+    .flat_map(span => mark_bounds(@review.draft, span))
+    .map(((from, to)) => Edit { start: from, end: to, text: "" })
+  @splice(
+    old_marks.filter(mark => mark.end <= start or end <= mark.start) + [Edit { start, end, text }]
+  )
 }
 
 // A warning leaves out terms, but a quotation that stopped short of one would read oddly.
@@ -116,7 +167,8 @@ fn Target.mend_quotation(self, quoted: Span, page: Str) -> Revision {
   closed = max(end, bounds_of(draft, quoted).1)
   cited = cite_quotation(words + draft.text[end..closed], @citation_for(quoted, page))
   touches_next = draft.words.get(quoted.end)?.start == closed
-  @splice(start, closed, if touches_next and cited.ends_with(")") { "{cited} " } else { cited })
+  text = if touches_next and cited.ends_with(")") { "{cited} " } else { cited }
+  @splice([Edit { start, end: closed, text }])
 }
 
 // The matched words, widened as far as the quotation marks, ellipses or brackets around them.
@@ -173,12 +225,19 @@ fn Target.tidied(self, words: Str) -> Text {
   tidy(words, "{@review.draft.text} {@source.prose.text}")
 }
 
-// Revises the sentence by replacing the draft's bytes from `from` to `to`.
-fn Target.splice(self, from: Int, to: Int, text: Str) -> Revision {
+// Revises the sentence by making one or more edits that don't overlap.
+fn Target.splice(self, take edits: List<Edit>) -> Revision {
+  edits.sort_by(change => change.start)
   bounds = bounds_of(@review.draft, @sentence())
-  (start, end) = (min(bounds.0, from), max(bounds.1, to))
+  (start, end) = (min(bounds.0, edits[0].start), max(bounds.1, edits[edits.size - 1].end))
   draft = @review.draft.text
-  Revision { start, removed: draft[start..end], added: draft[start..from] + text + draft[to..end] }
+  var added = "", done = start
+  for change in edits {
+    added += draft[done..change.start] + change.text
+    done = change.end
+  }
+
+  Revision { start, removed: draft[start..end], added: added + draft[done..end] }
 }
 
 fn draft_span(links: [Link]) -> Span { span_of(links.map(link => link.draft)) }

@@ -62,9 +62,10 @@ test "a quotation with a slip in its marks gets its credit, and no second pair o
     == `They "lose their fishing income " (Lee, 2020) now.`
 }
 
-test "a slipped mark that opens the next sentence stays with it" {
-  expect quoted(`Seaside cities then forfeit their fishing revenue. ”Expel the algae” (Lee).`)
-    .ends_with(`income.” ”Expel the algae” (Lee).`)
+test "a mark that opens the next sentence stays with it" {
+  next = each("”", "—“", "*\"", "\" ") + "Expel the algae” (Lee)."
+  expect quoted("Seaside cities then forfeit their fishing revenue. {next}")
+    .ends_with("income.” {next}")
 }
 
 test "an inexact quotation is corrected, even at its edge or over two sentences" {
@@ -121,6 +122,27 @@ test "whatever was borrowed, the first offer keeps what's the student's own on e
   expect quoted(draft, page: each("", "7")).count(own) == draft.count(own)
 }
 
+test "five unmatched words tip the first choice, and citations and terms don't count" {
+  cited = each(
+    "",
+    " (Lee, 2020, p. 4)",
+    " (see Smith et al., 2019; Lee)",
+    ", Lee and Rao (2020)",
+    " corals",
+  )
+  four = target_in("I fear that seaside cities then forfeit their fishing revenue{cited}.")
+  expect four.extents(shelf) == [:whole_sentence, :matched_words]
+  expect not four.loss(:whole_sentence).takes_rest
+  five = target_in("I fear that seaside cities then forfeit their fishing revenue too{cited}.")
+  expect five.extents(shelf) == [:matched_words, :whole_sentence]
+  expect five.loss(:whole_sentence).takes_rest and not five.loss(:matched_words).takes_rest
+}
+
+test "marks that the matched words run into go, and the student's words stay" {
+  expect quoted(`My uncle says "our seaside cities" then forfeit their fishing revenue.`)
+    == "My uncle says our seaside “towns then lose their fishing income” (Lee, 2020)."
+}
+
 test "however a page is cited, each choice keeps it just once, or else has the one that's typed" {
   (borrowed, page) = (any_borrowing(), each("p. 4", "pp. 4–5", "para. 4"))
   draft = each(
@@ -142,6 +164,7 @@ table Piece   | text: Str {
   run         | " towns then lose their fishing income"
   swap        | " when sea temperatures climb, corals eject algae"
   sign        | " dead zones grew by 40%"
+  good        | " “expel the algae” (Lee)"
   name        | " (Lee)"
   stop        | "."
   open        | " “So"
@@ -167,5 +190,24 @@ test "in any jumble, every way to quote a warning gives a credited quotation" (
   for extent in target.extents(shelf) {
     revised = target.quote(extent, "").apply(draft) else panic("the draft is unchanged")
     expect review_of(revised).categories.has(:quoted)
+  }
+}
+
+fn credited_in(review: Review) -> List<Text> {
+  review.quotations
+    .filter(quotation => quotation.is_credited())
+    .map(quotation => Text(review.draft.excerpt(quotation.span)))
+}
+
+test "in any jumble, no credited quotation is lost without notice" (pieces: List<Piece>) {
+  set_time_limit(120s)
+  draft = pieces.map(piece => piece.text).join("")
+  review = review_of(draft)
+  warning = review.warnings.last() else return
+  target = Target { review, warning, source: shelf.sources[0] }
+  for extent in target.extents(shelf) {
+    revised = target.quote(extent, "").apply(draft) else panic("the draft is unchanged")
+    accounted_for = credited_in(review_of(revised)) + target.loss(extent).quotations
+    expect credited_in(review).all(words => accounted_for.has(words))
   }
 }

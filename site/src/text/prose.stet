@@ -77,10 +77,11 @@ pub fn Prose.excerpt(self, span: Span) -> Str {
 
 // The spaces and punctuation before a word. Past the last word, it's the rest of the text.
 pub fn Prose.gap_before(self, at: Int) -> Str {
-  start = if at == 0 { 0 } else { @words[at - 1].end }
   end = if at == @words.size { @text.size } else { @words[at].start }
-  @text[start..end]
+  @text[@gap_start(at)..end]
 }
+
+pub fn Prose.gap_start(self, at: Int) -> Int { if at == 0 { 0 } else { @words[at - 1].end } }
 
 pub fn Prose.is_capitalized(self, at: Int) -> Bool {
   @spelling(at).first_chars(1).char_list().any(unicode.is_upper)

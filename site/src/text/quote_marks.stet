@@ -4,11 +4,11 @@ import ./span { Span }
 
 type Style = double | single
 
-// A mark in the gap before the word at `at`. `end` counts the gap's bytes to just past it.
+// A mark in the gap before the word at `at`. `start` and `end` count the text's bytes.
 type Mark {
   at: Int,
+  start: Int,
   end: Int,
-  byte: Int,  // Where it is in the whole text
   style: Style,
   opens: Bool,
   ends_word: Bool,  // It touches the word before it, and not the next.
@@ -91,8 +91,8 @@ pub fn turn_slipped_marks(take prose: Prose, is_exact: fn(Prose, Span) -> Bool) 
     })
 
     for index in choose_stretches(sizes) {
-      if not loose[index].opens { prose.turned_marks.add(loose[index].byte) }
-      if loose[index + 1].opens { prose.turned_marks.add(loose[index + 1].byte) }
+      if not loose[index].opens { prose.turned_marks.add(loose[index].start) }
+      if loose[index + 1].opens { prose.turned_marks.add(loose[index + 1].start) }
     }
   }
 
@@ -143,8 +143,16 @@ fn choose_stretches(sizes: [Int]) -> List<Int> {
 
 // Cuts the gap before a word just after its last closing mark.
 pub fn split_at_closing(prose: Prose, at: Int) -> (Str, Str) {
-  end = marks_before(prose, at).last_where(mark => not mark.opens)?.end else 0
+  closer = marks_before(prose, at).last_where(mark => not mark.opens)?.end
+  end = closer.map(byte => byte - prose.gap_start(at)) else 0
   (prose.gap_before(at)[..end], prose.gap_before(at)[end..])
+}
+
+// The bytes at which each of the marks around a quotation begins and ends.
+pub fn mark_bounds(prose: Prose, quoted: Span) -> List<(Int, Int)> {
+  opening = marks_before(prose, quoted.start).filter(mark => mark.opens)
+  closing = marks_before(prose, quoted.end).filter(mark => not mark.opens)
+  (opening + closing).map(mark => (mark.start, mark.end))
 }
 
 // A mark in the next paragraph comes too late to close anything.
@@ -154,7 +162,6 @@ fn marks_before(prose: Prose, at: Int) -> List<Mark> {
 
 fn all_marks_before(prose: Prose, at: Int) -> List<Mark> {
   gap = prose.gap_before(at)
-  gap_start = if at == 0 { 0 } else { prose.words[at - 1].end }
   var marks = List<Mark>(), offset = 0
   for char in gap.chars {
     (before, after) = (gap[..offset], gap[offset + char.utf8_size()..])
@@ -170,14 +177,14 @@ fn all_marks_before(prose: Prose, at: Int) -> List<Mark> {
       else => touches_next and (not touches_previous or before == ":")
     }
 
-    byte = gap_start + before.size
+    start = prose.gap_start(at) + before.size
     may_be_apostrophe = gap is "' " | "’ " and at > 0 and prose.words[at - 1].key.ends_with("s")
     marks.push(Mark {
       at,
-      end: offset,
-      byte,
+      start,
+      end: start + char.utf8_size(),
       style,
-      opens: seems_to_open != prose.turned_marks.has(byte),
+      opens: seems_to_open != prose.turned_marks.has(start),
       ends_word: touches_previous and not touches_next,
       follows_blank_line: before.count("\n") > 1,
       may_be_apostrophe,

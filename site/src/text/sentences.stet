@@ -100,18 +100,16 @@ pub fn bounds_of(prose: Prose, sentence: Span) -> (Int, Int) {
   (start, prose.words[sentence.end - 1].end + closing.size + trailing.size)
 }
 
-// The end of the gap before a word, from its first quotation mark or bracket that follows a space.
+// The end of the gap before a word, from the space before its first quotation mark or bracket.
 fn opening_punctuation(prose: Prose, at: Int) -> Str {
   if at == prose.words.size { return "" }
   (first_line, last_line) = split_at_closing(prose, at).1.cut_last('\n')
   gap = last_line else first_line
-  var follows_space = at == 0 or last_line is not none
+  var after_space: Int? = if at == 0 or last_line is not none { 0 } else { none }
   for (offset, char) in unicode.char_indices(gap) {
-    if follows_space and (is_quote_mark(char) or char is '(' | '[' | '>' | '$') {
-      return gap[offset..]
-    }
-
-    follows_space = char is ' ' | '\t' | '\u{a0}'
+    if char is ' ' | '\t' | '\u{a0}' { after_space = offset + char.utf8_size() }
+    start = after_space else continue
+    if is_quote_mark(char) or char is '(' | '[' | '>' | '$' { return gap[start..] }
   }
 
   ""

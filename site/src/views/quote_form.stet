@@ -1,7 +1,7 @@
 import widgets/dialog
 import ../desk
 import ../fixes
-import ../revising/quoting { Extent, Target }
+import ../revising/quoting { Extent, Loss, Target }
 
 table label(extent: Extent) -> Str {
   :matched_words  => "Matched words"
@@ -35,6 +35,7 @@ pub view QuoteForm(target: Target) {
       <figure class="specimen is-quoted">
         <figcaption>"With the quotation"</figcaption><p>{@revision.added}</p>
       </figure>
+      <LossNotice loss={target.loss(@extent)}/>
       <StaleNotice/>
       <footer>
         <button type="button" on.click={fixes.cancel()}>"Cancel"</button>
@@ -42,6 +43,17 @@ pub view QuoteForm(target: Target) {
       </footer>
     </form>
   </dialog.Dialog>
+}
+
+view LossNotice(loss: Loss) {
+  if loss.takes_rest or not loss.quotations.is_empty() {
+    <div class="alert warning loss" role="alert">
+      if loss.takes_rest {
+        <p>"The rest of your sentence will go, not just the matched words."</p>
+      }
+      for i, words in loss.quotations key i { <p>"You’ll lose your quotation “{words}”."</p> }
+    </div>
+  }
 }
 
 pub view StaleNotice() {

@@ -109,3 +109,22 @@ test "a page that the sentence cites is kept" {
   expect tab.value("Your draft")
     == "According to Lee (2020), “Coastal towns then lose their fishing income” (p. 4)."
 }
+
+test "a credited quotation that would go is named first" {
+  tab = open_with(
+    `Lee says "corals expel the algae", and seaside cities then forfeit their fishing revenue.`
+  )
+  tab.click("Quote it")
+  expect tab.texts(css("dialog .alert")) == []
+  tab.click("Whole sentence")
+  expect tab.texts(css("dialog .alert p")) == [
+    "The rest of your sentence will go, not just the matched words.",
+    "You’ll lose your quotation “corals expel the algae”.",
+  ]
+}
+
+test "so is one in the midst of the matched words, where there's no other choice" {
+  tab = open_with(`Seaside cities then forfeit "the colony" their fishing revenue (Lee).`)
+  tab.click("Quote it")
+  expect tab.texts(css("dialog .alert p")) == ["You’ll lose your quotation “the colony”."]
+}
