@@ -10,10 +10,16 @@ const stops = ascii_set(".!?")
 
 // As in " (Lee, 2020, p. 4)". If the author `is_named` already, only the page is left to give.
 pub fn citation(reading: Reading, page: Str, is_named: Bool = false) -> Text {
+  inside = reference(reading, page, is_named)
+  if inside.is_empty() { "" } else { " ({inside})" }
+}
+
+// What goes between a citation's brackets.
+pub fn reference(reading: Reading, page: Str, is_named: Bool) -> Text {
   var parts: List<Text> = if is_named { [] } else { [reading.author, reading.year] }
   parts.push(locator(page.trim()))
   parts.retain(part => not part.is_empty())
-  if parts.is_empty() { "" } else { " ({parts.join(", ")})" }
+  parts.join(", ")
 }
 
 // Something like "para. 3" is left as it was typed.

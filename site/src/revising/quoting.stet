@@ -7,12 +7,13 @@ import ../rules/review { Review }
 import ../rules/sources { Source }
 import ../rules/verdict { Category }
 import ../rules/warnings { Warning }
-import ../text/citations { citations_in }
+import ../text/citations { Citation, citations_in }
 import ../text/prose { Prose }
 import ../text/quote_marks { mark_bounds, quoted_spans }
 import ../text/sentences { bounds_of }
 import ../text/span { Span }
-import ./citing { citation, cite_quotation, has_stop, tidy }
+import ./citing { citation, cite_quotation, has_stop, reference, tidy }
+import ./pages { page_citation, serves_other_quotation }
 import ./revision { Revision }
 
 // With this many words of the student's own, a sentence is more than a paraphrase.
@@ -28,6 +29,12 @@ pub data Loss { takes_rest: Bool, quotations: List<Text> }
 
 // Puts `text` in the place of the draft's bytes from `start` to `end`.
 type Edit { start: Int, end: Int, text: Text }
+
+type Page { typed: Text, cited: Citation? }
+
+fn Page.text(self, draft: Prose) -> Text {
+  if @typed.is_blank() and @cited is some(cited) { draft.excerpt(cited.page) } else { @typed }
+}
 
 fn Target.sentence(self) -> Span { @review.sentence_at(@warning.links[0].draft) }
 
@@ -97,15 +104,21 @@ fn Target.quotations_in_the_way(self) -> List<Span> {
 
 // Words can't be quoted where they stand if stray marks around them would spoil the result.
 fn Target.can_quote_in_place(self, library: Library) -> Bool {
-  revised = @quote(:matched_words, "").apply(@review.draft.text) else return false
+  revised = @quote(:matched_words, "", library).apply(@review.draft.text) else return false
   ours = draft_span(@warning.links)
   first = if @marks_around(ours) is none { ours.start } else { @quoted_part().start }
   Review(revised, library, [], earlier: @review.searched).categories.get(first) == Category.quoted
 }
 
-pub fn Target.quote(self, extent: Extent, page: Str) -> Revision {
-  if extent == :whole_sentence { return @replacement(@introduce_original(page)) }
-  match @marks_around(draft_span(@warning.links)) {
+// A page that the sentence already cites for this reading is kept, unless another is `typed`.
+pub fn Target.quote(self, extent: Extent, typed: Str, library: Library) -> Revision {
+  ours = draft_span(@warning.links)
+  page = Page { typed, cited: page_citation(self, ours, library.sources) }
+  if extent == :whole_sentence {
+    return @replacement(@introduce_original(page.text(@review.draft)))
+  }
+
+  match @marks_around(ours) {
     some(quoted) => @mend_quotation(quoted, page)
     none => @quote_in_place(page)
   }
@@ -122,7 +135,7 @@ fn Target.introduce_original(self, page: Str) -> Text {
   "According to {@source.reading.name()}, “{words}{ending}"
 }
 
-fn Target.quote_in_place(self, page: Str) -> Revision {
+fn Target.quote_in_place(self, page: Page) -> Revision {
   var ours = draft_span(@warning.links), theirs = source_span(@warning.links)
   while @is_shared_term(ours.start - 1, theirs.start - 1) {
     ours.start -= 1
@@ -135,12 +148,15 @@ fn Target.quote_in_place(self, page: Str) -> Revision {
   }
 
   (start, end) = phrase_bounds(@review.draft, ours)
-  text = "“{@source_words(theirs, ours)}”{@citation_for(ours, page)}"
+  (cited, edits) = @citation_for(ours, page)
+  text = "“{@source_words(theirs, ours)}”{cited}"
   old_marks = @quotations_in_the_way()
     .flat_map(span => mark_bounds(@review.draft, span))
     .map(((from, to)) => Edit { start: from, end: to, text: "" })
   @splice(
-    old_marks.filter(mark => mark.end <= start or end <= mark.start) + [Edit { start, end, text }]
+    old_marks.filter(mark => mark.end <= start or end <= mark.start)
+      + edits
+      + [Edit { start, end, text }]
   )
 }
 
@@ -154,7 +170,7 @@ fn Target.is_shared_term(self, ours: Int, theirs: Int) -> Bool {
 }
 
 // The marks are there already, so this corrects the words between them and adds any missing credit.
-fn Target.mend_quotation(self, quoted: Span, page: Str) -> Revision {
+fn Target.mend_quotation(self, quoted: Span, page: Page) -> Revision {
   draft = @review.draft
   ours = @quoted_part()
   (start, end) = phrase_bounds(draft, ours)
@@ -165,10 +181,11 @@ fn Target.mend_quotation(self, quoted: Span, page: Str) -> Revision {
   }
 
   closed = max(end, bounds_of(draft, quoted).1)
-  cited = cite_quotation(words + draft.text[end..closed], @citation_for(quoted, page))
+  (cited, edits) = @citation_for(quoted, page)
+  mended = cite_quotation(words + draft.text[end..closed], cited)
   touches_next = draft.words.get(quoted.end)?.start == closed
-  text = if touches_next and cited.ends_with(")") { "{cited} " } else { cited }
-  @splice([Edit { start, end: closed, text }])
+  text = if touches_next and mended.ends_with(")") { "{mended} " } else { mended }
+  @splice(edits + [Edit { start, end: closed, text }])
 }
 
 // The matched words, widened as far as the quotation marks, ellipses or brackets around them.
@@ -196,9 +213,21 @@ fn Target.meant_by(self, part: Span) -> Span {
   }
 }
 
-fn Target.citation_for(self, quoted: Span, page: Str) -> Text {
-  is_named = names_author(@review.draft, @sentence(), quoted, @source.reading.author)
-  citation(@source.reading, page, is_named: is_named)
+// The citation to put after the `quoted` words, and any change to one that the sentence has.
+fn Target.citation_for(self, quoted: Span, page: Page) -> (Text, List<Edit>) {
+  (draft, reading) = (@review.draft, @source.reading)
+  is_named = names_author(draft, @sentence(), quoted, reading.author)
+  if page.cited is some(cited) and not cited.span.overlaps(quoted) {
+    if serves_other_quotation(cited, self, quoted) or is_named and page.typed.is_blank() {
+      return (citation(reading, page.typed, is_named: is_named), [])
+    }
+
+    part = if is_named { cited.page } else { cited.year.joined(cited.page) }
+    (start, end) = (draft.words[part.start].start, draft.words[part.end - 1].end)
+    return ("", [Edit { start, end, text: reference(reading, page.text(draft), is_named) }])
+  }
+
+  (citation(reading, page.text(draft), is_named: is_named), [])
 }
 
 // The source's words, with the capital or small first letter that suits their place in the draft.

@@ -3,7 +3,10 @@ import ../rules/sources { Reading }
 
 const reefs = "When ocean temperatures rise, corals expel the algae that\nlive in their tissues. Coastal towns then lose their fishing income. The so-called “dead zones” grew by 40% last year."
 
-const shelf = Library([Reading { id: 1, author: "Lee", year: "2020", text: reefs }])
+const shelf = Library([
+  Reading { id: 1, author: "Lee", year: "2020", title: "Reefs", text: reefs },
+  Reading { id: 2, author: "Okafor", text: "The brain is never idle." },
+])
 
 fn review_of(draft: Str) -> Review { Review(draft, shelf, ["corals"]) }
 
@@ -13,7 +16,7 @@ fn target_in(draft: Str) -> Target {
 }
 
 fn quoted_as(draft: Str, extent: Extent, page: Str = "") -> Text {
-  target_in(draft).quote(extent, page).apply(draft) else panic("the draft is unchanged")
+  target_in(draft).quote(extent, page, shelf).apply(draft) else panic("the draft is unchanged")
 }
 
 // Quotes the first warning in the way that's offered first, and checks that this settles it.
@@ -160,11 +163,51 @@ test "however a page is cited, each choice keeps it just once, or else has the o
   }
 }
 
+const paraphrase = "cities then forfeit their fishing revenue"
+
+test "a page that's cited for something else isn't given to the reading" {
+  draft = each(
+    "So {paraphrase} (Smith, 2019, p. 9).",
+    "So {paraphrase} (Lee, 2011, p. 9).",
+    "So {paraphrase} (Figure 9).",
+    "Smith (2020) says {paraphrase} (p. 9).",
+    "Okafor naps (p. 9), and {paraphrase}.",
+    "He saw “endless forms” (p. 9), and {paraphrase}.",
+  )
+  expect quoted_as(draft, :whole_sentence)
+    == "According to Lee (2020), “Coastal towns then lose their fishing income.”"
+  expect quoted_as(draft, :matched_words, page: "7").contains("9)")
+}
+
+test "a citation that has a page is completed or corrected where it stands" {
+  exact = "“towns then lose their fishing income”"
+  expect quoted_as("So {paraphrase} (p. 4).", :matched_words) == "So {exact} (Lee, 2020, p. 4)."
+  expect quoted_as("So {paraphrase} (Lee 4).", :matched_words) == "So {exact} (Lee 4)."
+  expect quoted_as("In Reefs (2020, p. 4), {paraphrase}.", :matched_words)
+    == "In Reefs (Lee, 2020, p. 4), {exact}."
+  expect quoted_as("So {paraphrase} (Lee, 2020, p. 4).", :matched_words, page: "7")
+    == "So {exact} (Lee, 2020, p. 7)."
+  expect quoted_as(
+    "So cities then forfeit (Lee, 2020, p. 4) their fishing revenue.",
+    :matched_words,
+  ) == "So {exact} (Lee, 2020, p. 4)."
+  expect quoted("So {exact} (p. 4).") == "So {exact} (Lee, 2020, p. 4)."
+}
+
+test "another quotation keeps its own page" {
+  draft = "Lee says “expel the algae” (p. 3), and {paraphrase}"
+  expect quoted("{draft}.", page: "7")
+    == "Lee says “expel the algae” (p. 3), and “towns then lose their fishing income” (p. 7)."
+  expect quoted("{draft} (p. 4).", page: "7") == quoted("{draft}.", page: "7")
+  expect quoted_as("{draft} (p. 4).", :whole_sentence).ends_with("income” (p. 4).")
+}
+
 table Piece   | text: Str {
   run         | " towns then lose their fishing income"
   swap        | " when sea temperatures climb, corals eject algae"
   sign        | " dead zones grew by 40%"
   good        | " “expel the algae” (Lee)"
+  page        | " (p. 4)"
   name        | " (Lee)"
   stop        | "."
   open        | " “So"
@@ -188,7 +231,7 @@ test "in any jumble, every way to quote a warning gives a credited quotation" (
   warning = review.warnings.last() else return
   target = Target { review, warning, source: shelf.sources[0] }
   for extent in target.extents(shelf) {
-    revised = target.quote(extent, "").apply(draft) else panic("the draft is unchanged")
+    revised = target.quote(extent, "", shelf).apply(draft) else panic("the draft is unchanged")
     expect review_of(revised).categories.has(:quoted)
   }
 }
@@ -206,7 +249,7 @@ test "in any jumble, no credited quotation is lost without notice" (pieces: List
   warning = review.warnings.last() else return
   target = Target { review, warning, source: shelf.sources[0] }
   for extent in target.extents(shelf) {
-    revised = target.quote(extent, "").apply(draft) else panic("the draft is unchanged")
+    revised = target.quote(extent, "", shelf).apply(draft) else panic("the draft is unchanged")
     accounted_for = credited_in(review_of(revised)) + target.loss(extent).quotations
     expect credited_in(review).all(words => accounted_for.has(words))
   }

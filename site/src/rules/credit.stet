@@ -34,7 +34,7 @@ pub fn credited_sources(
 }
 
 // A title may be cut short, and lose its article, as in "(Night Shift, 2021)".
-fn cites_title(draft: Prose, citation: Citation, reading: Reading) -> Bool {
+pub fn cites_title(draft: Prose, citation: Citation, reading: Reading) -> Bool {
   var title = Prose(reading.title).words.map(word => word.key)
   if title.first() is some("a" | "an" | "the") { title.remove(0) }
   before = draft.words[..citation.name.end].last_items(title.size).map(word => word.key)

@@ -12,7 +12,7 @@ pub view QuoteForm(target: Target) {
   live extents = target.extents(desk.shelf)
   var extent = @extents[0]
   var page = ""
-  live revision = target.quote(@extent, @page)
+  live revision = target.quote(@extent, @page, desk.shelf)
 
   <dialog.Dialog class="sheet-of-paper" aria-label="Quote it" on.close={fixes.cancel()}>
     <form on.submit={fixes.finish(@revision, "Quoted {target.source.reading.name()}.")}>
