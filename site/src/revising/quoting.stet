@@ -25,7 +25,11 @@ pub data Target { review: Review, warning: Warning, source: Source }
 pub type Extent = matched_words | whole_sentence
 
 // What a way of quoting would take from the student, which she has to be told first.
-pub data Loss { takes_rest: Bool, quotations: List<Text> }
+pub data Loss {
+  takes_rest: Bool = false,
+  removed: List<Text> = [],  // Credited quotations that would be replaced
+  spoiled: List<Text> = [],  // Those that would stay, but lose their credit or a mark's partner
+}
 
 // Puts `text` in the place of the draft's bytes from `start` to `end`.
 type Edit { start: Int, end: Int, text: Text }
@@ -64,20 +68,36 @@ pub fn Target.extents(self, library: Library) -> List<Extent> {
   }
 }
 
-pub fn Target.loss(self, extent: Extent) -> Loss {
+pub fn Target.loss(self, extent: Extent, library: Library) -> Loss {
   replaced: List<Span> = match extent {
     :whole_sentence => [@sentence()]
     :matched_words => @quotations_in_the_way() + [@quoted_part()]
   }
 
-  lost = @review.quotations.filter(quotation => {
-    quotation.is_credited() and replaced.any(span => span.overlaps(quotation.span))
-  })
-
-  Loss {
-    takes_rest: extent == :whole_sentence and @has_own_writing(),
-    quotations: lost.map(quotation => Text(@review.draft.excerpt(quotation.span))),
+  after = @outcome(extent, library)
+  var surviving = after.quotations
+    .filter(quotation => quotation.is_credited())
+    .map(quotation => Text(after.draft.excerpt(quotation.span)))
+  var loss = Loss { takes_rest: extent == :whole_sentence and @has_own_writing() }
+  for quotation in @review.quotations {
+    if not quotation.is_credited() { continue }
+    words = Text(@review.draft.excerpt(quotation.span))
+    if replaced.any(span => span.overlaps(quotation.span)) {
+      loss.removed.push(words)
+    } else if surviving.find(words) is some(at) {
+      _ = surviving.remove(at)
+    } else {
+      loss.spoiled.push(words)
+    }
   }
+
+  loss
+}
+
+fn Target.outcome(self, extent: Extent, library: Library) -> Review {
+  revised = @quote(extent, "", library).apply(@review.draft.text)
+    else panic("it was planned for this draft")
+  Review(revised, library, [], earlier: @review.searched)
 }
 
 // Whether the sentence has a credited quotation, or enough unmatched words that aren't citations,
@@ -104,10 +124,9 @@ fn Target.quotations_in_the_way(self) -> List<Span> {
 
 // Words can't be quoted where they stand if stray marks around them would spoil the result.
 fn Target.can_quote_in_place(self, library: Library) -> Bool {
-  revised = @quote(:matched_words, "", library).apply(@review.draft.text) else return false
   ours = draft_span(@warning.links)
   first = if @marks_around(ours) is none { ours.start } else { @quoted_part().start }
-  Review(revised, library, [], earlier: @review.searched).categories.get(first) == Category.quoted
+  @outcome(:matched_words, library).categories.get(first) == Category.quoted
 }
 
 // A page that the sentence already cites for this reading is kept, unless another is `typed`.

@@ -135,10 +135,11 @@ test "five unmatched words tip the first choice, and citations and terms don't c
   )
   four = target_in("I fear that seaside cities then forfeit their fishing revenue{cited}.")
   expect four.extents(shelf) == [:whole_sentence, :matched_words]
-  expect not four.loss(:whole_sentence).takes_rest
+  expect not four.loss(:whole_sentence, shelf).takes_rest
   five = target_in("I fear that seaside cities then forfeit their fishing revenue too{cited}.")
   expect five.extents(shelf) == [:matched_words, :whole_sentence]
-  expect five.loss(:whole_sentence).takes_rest and not five.loss(:matched_words).takes_rest
+  expect five.loss(:whole_sentence, shelf).takes_rest
+    and not five.loss(:matched_words, shelf).takes_rest
 }
 
 test "marks that the matched words run into go, and the student's words stay" {
@@ -202,6 +203,11 @@ test "another quotation keeps its own page" {
   expect quoted_as("{draft} (p. 4).", :whole_sentence).ends_with("income” (p. 4).")
 }
 
+test "a quotation that would lose a mark's partner is named first" {
+  target = target_in(`Lee: “So dead zones grew by 40% “So …" expel the algae"`)
+  expect target.loss(:matched_words, shelf) == Loss { spoiled: ["expel the algae"] }
+}
+
 table Piece   | text: Str {
   run         | " towns then lose their fishing income"
   swap        | " when sea temperatures climb, corals eject algae"
@@ -250,7 +256,8 @@ test "in any jumble, no credited quotation is lost without notice" (pieces: List
   target = Target { review, warning, source: shelf.sources[0] }
   for extent in target.extents(shelf) {
     revised = target.quote(extent, "", shelf).apply(draft) else panic("the draft is unchanged")
-    accounted_for = credited_in(review_of(revised)) + target.loss(extent).quotations
+    loss = target.loss(extent, shelf)
+    accounted_for = credited_in(review_of(revised)) + loss.removed + loss.spoiled
     expect credited_in(review).all(words => accounted_for.has(words))
   }
 }

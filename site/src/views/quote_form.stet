@@ -12,6 +12,7 @@ pub view QuoteForm(target: Target) {
   live extents = target.extents(desk.shelf)
   var extent = @extents[0]
   var page = ""
+  live loss = target.loss(@extent, desk.shelf)
   live revision = target.quote(@extent, @page, desk.shelf)
 
   <dialog.Dialog class="sheet-of-paper" aria-label="Quote it" on.close={fixes.cancel()}>
@@ -35,7 +36,7 @@ pub view QuoteForm(target: Target) {
       <figure class="specimen is-quoted">
         <figcaption>"With the quotation"</figcaption><p>{@revision.added}</p>
       </figure>
-      <LossNotice loss={target.loss(@extent)}/>
+      <LossNotice loss={@loss}/>
       <StaleNotice/>
       <footer>
         <button type="button" on.click={fixes.cancel()}>"Cancel"</button>
@@ -46,12 +47,15 @@ pub view QuoteForm(target: Target) {
 }
 
 view LossNotice(loss: Loss) {
-  if loss.takes_rest or not loss.quotations.is_empty() {
+  if loss.takes_rest or not loss.removed.is_empty() or not loss.spoiled.is_empty() {
     <div class="alert warning loss" role="alert">
       if loss.takes_rest {
         <p>"The rest of your sentence will go, not just the matched words."</p>
       }
-      for i, words in loss.quotations key i { <p>"You’ll lose your quotation “{words}”."</p> }
+      for i, words in loss.removed key i { <p>"You’ll lose your quotation “{words}”."</p> }
+      for i, words in loss.spoiled key i {
+        <p>"Your quotation “{words}” will no longer count as quoted."</p>
+      }
     </div>
   }
 }

@@ -128,3 +128,15 @@ test "so is one in the midst of the matched words, where there's no other choice
   tab.click("Quote it")
   expect tab.texts(css("dialog .alert p")) == ["You’ll lose your quotation “the colony”."]
 }
+
+test "so is one that would lose its credit to the new citation" {
+  tab = open_tab("/")
+  tab.type(
+    "Your draft",
+    `Rao studies sleep. She calls it "a poor bargain", as sleep turns fragile traces into knowledge.`,
+  )
+  tab.click("Quote it")
+  expect tab.texts(css("[aria-pressed=true]")) == ["Matched words"]
+  expect tab.texts(css("dialog .alert p"))
+    == ["Your quotation “a poor bargain” will no longer count as quoted."]
+}
