@@ -30,13 +30,13 @@ pub view QuoteForm(target: Target) {
           </div>
         }
       </div>
+      <LossNotice loss={@loss}/>
       <figure class="specimen is-unmatched">
         <figcaption>"Now"</figcaption><p>{@revision.removed}</p>
       </figure>
       <figure class="specimen is-quoted">
         <figcaption>"With the quotation"</figcaption><p>{@revision.added}</p>
       </figure>
-      <LossNotice loss={@loss}/>
       <StaleNotice/>
       <footer>
         <button type="button" on.click={fixes.cancel()}>"Cancel"</button>
