@@ -81,7 +81,9 @@ pub fn Prose.gap_before(self, at: Int) -> Str {
   @text[@gap_start(at)..end]
 }
 
-pub fn Prose.gap_start(self, at: Int) -> Int { if at == 0 { 0 } else { @words[at - 1].end } }
+pub fn Prose.gap_start(self, at: Int) -> Int {
+  if at == 0 { 0 } else { @words[at - 1].end }
+}
 
 pub fn Prose.is_capitalized(self, at: Int) -> Bool {
   @spelling(at).first_chars(1).char_list().any(unicode.is_upper)
