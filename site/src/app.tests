@@ -93,3 +93,14 @@ test "a term covers its own forms, and not a word that lacks its final e" {
   tab.type("Your draft", "She cared about the notes on planes.")
   expect tab.texts(css(".backdrop .is-term")) == ["cared", "notes", "planes"]
 }
+
+test "the plural of a term that ends in s isn't copying" {
+  tab = open_with("", terms: ["confirmation bias", "anchoring bias"])
+  tab.click("Add a reading")
+  tab.type("Text", "Confirmation biases and anchoring biases distort our judgment.")
+  tab.type("Author", "Ruiz")
+  tab.click("Save reading")
+  tab.type("Your draft", "I think confirmation biases and anchoring biases matter in shopping.")
+  expect tab.texts(css(".backdrop .is-term")) == ["confirmation biases", "anchoring biases"]
+  expect figures(tab) == "0% 0 words, 0% 0 words, 0% 0 words, 40% 4 words, 60% 6 words"
+}

@@ -27,6 +27,16 @@ const irregular_forms = """
   write wrote written
   """
 
+const latin_and_greek_plurals = """
+  appendix appendices, bacterium bacteria, corpus corpora, cortex cortices, curriculum curricula,
+  fungus fungi, genus genera, index indices, locus loci, matrix matrices,
+  mitochondrion mitochondria, nucleus nuclei, radius radii, spectrum spectra, stimulus stimuli,
+  stratum strata, thesis theses, vertex vertices
+  """
+
+// These only look like plurals.
+const singulars_in_s: List<Text> = ["alias", "atlas", "bias", "canvas", "lens", "pancreas"]
+
 const plain_forms: Map<Text, Text> = read_irregular_forms()
 
 // The first ending that fits is replaced, in each of these lists in turn.
@@ -52,7 +62,7 @@ const unclear_plurals: List<Text> = ["ses", "xes", "zes", "ches", "shes", "oes"]
 
 fn read_irregular_forms() -> Map<Text, Text> {
   var plain = Map<Text, Text>()
-  for group in irregular_forms.split(',') {
+  for group in "{irregular_forms}, {latin_and_greek_plurals}".split(',') {
     forms = group.words().list()
     for form in forms { plain[form] = forms[0] }
   }
@@ -65,7 +75,7 @@ pub fn stem_of(key: Str) -> Stem {
   bare = key.trim_suffix("'s")
   word: Text = plain_forms.get(bare) else bare
   var root = word
-  replace_ending(edit root, plurals, 3)
+  if not singulars_in_s.has(word) { replace_ending(edit root, plurals, 3) }
   replace_ending(edit root, tenses, 3)
   replace_ending(edit root, derivations, 4)
   has_final_e = final_e_of(word, root)
@@ -73,6 +83,9 @@ pub fn stem_of(key: Str) -> Stem {
   // An ending drops a silent e, as in "storing", or doubles a letter, as in "stopped".
   if root.size > 3 and root.ends_with("e") { root.truncate(root.size - 1) }
   if root.size > 3 and ends_in_double_letter(root) { root.truncate(root.size - 1) }
+
+  // "diagnosis" gets the root of "diagnoses". A shorter one would take "basis" for "bass".
+  if root.size > 6 and root.ends_with("sis") { root.truncate(root.size - 2) }
   Stem { root, has_final_e }
 }
 

@@ -23,6 +23,14 @@ test "the forms of a word share a stem" {
     "quote quoted quoting",
     "write writing wrote written",
     "win wins winning won",
+    "bias biases biased",
+    "lens lenses lens's",
+    "phobia phobias",
+    "diagnosis diagnoses diagnose diagnosed",
+    "synthesis syntheses synthesize synthesised",
+    "stimulus stimuli",
+    "nucleus nuclei",
+    "bacterium bacteria",
   )
     .words()
     .list()
@@ -37,6 +45,9 @@ test "words that only look alike don't" {
     ("four", "for"),
     ("1900", "190"),
     ("comment", "come"),
+    ("basis", "bass"),
+    ("thesis", "these"),
+    ("lens", "len"),
   )
   expect not stem_of(one).matches(stem_of(other))
 }
