@@ -1,15 +1,27 @@
 // Finds the technical terms that a student has listed, which she's free to use as they are.
+import ../text/plurals { plurals_and_singulars }
 import ../text/prose { Prose, Word }
 
-pub data Term { words: List<Word> }
+pub data Term { words: List<TermWord> }
 
-pub fn Term.new(text: Str) -> Term { Term { words: Prose(text).words } }
+// `other_number` has the ways in which the word's plural, or its singular, might be spelled.
+pub data TermWord { listed: Word, other_number: List<Text> }
+
+pub fn Term.new(text: Str) -> Term {
+  Term {
+    words: Prose(text).words.map(word => {
+      spellings = plurals_and_singulars(word.key)
+      TermWord { listed: word, other_number: spellings + spellings.map(bare => "{bare}'s") }
+    }),
+  }
+}
 
 // A term's plural, or any other form of it, is still the term.
 pub spec fn is_term_at(term: Term, words: [Word], start: Int) -> Bool {
   0 <= start and start + term.words.size <= words.size and every at in 0..term.words.size {
-    term.words[at].key == words[start + at].key
-      or term.words[at].stem.matches(words[start + at].stem)
+    term.words[at].listed.key == words[start + at].key
+      or term.words[at].listed.stem.matches(words[start + at].stem)
+      or term.words[at].other_number.has(words[start + at].key)
   }
 }
 
@@ -39,10 +51,12 @@ fn occurs(term: Term, words: [Word], start: Int) -> Bool {
 
   if start < 0 or start + term.words.size > words.size { return false }
   for at, word in term.words {
-    if not word.stem.matches(words[start + at].stem) and word.key != words[start + at].key {
-      return false
-    }
+    if not word.covers(words[start + at]) { return false }
   }
 
   true
+}
+
+fn TermWord.covers(self, word: Word) -> Bool {
+  @listed.stem.matches(word.stem) or @listed.key == word.key or @other_number.has(word.key)
 }
