@@ -13,10 +13,57 @@ pub type Prose {
   // The bytes at which a quotation mark faces the other way than it seems to.
   pub turned_marks: Set<Int> = Set(),
 }
+  claim are_in_order(@words, @text.size)
+  // Every letter and digit is in a word, and so in exactly one, since no two overlap.
+  claim every at in 0..@text.size {
+    if letter_size(@text, at) is some(size) { is_in_word(@words, at, at + size) }
+  }
+  // Words that have a space between them are never taken for one.
+  claim every word in @words { has_no_space(@text.bytes, word.start, word.end) }
+
+// No word is empty, none overlaps another, and all end by the byte at `limit`.
+spec fn are_in_order(words: [Word], limit: Int) -> Bool {
+  every later, word in words {
+    0 <= word.start < word.end <= limit
+      and every earlier in 0..later { words[earlier].end <= word.start }
+  }
+}
+
+// For the claims: the number of bytes in the letter or digit that begins at this byte, if one does.
+fn letter_size(text: Str, at: Int) -> Int? {
+  var rest = try text.slice(at, text.size)
+  char = try rest.next_char()
+  if unicode.is_letter(char) or unicode.is_digit(char) { char.utf8_size() } else { none }
+}
+
+spec fn is_in_word(words: [Word], start: Int, end: Int) -> Bool {
+  any word in words { word.start <= start and end <= word.end }
+}
+
+spec fn has_no_space(text: [u8], start: Int, end: Int) -> Bool {
+  every at, byte in text { not (start <= at < end and byte == ' ') }
+}
 
 pub fn Prose.new(text: Str) -> Prose {
-  var words = List<Word>(), start = 0, end = 0
-  for (at, char) in unicode.char_indices(text) {
+  claim result.text == text
+
+  var words = List<Word>(), start = 0, end = 0, done = 0
+  for char in text.chars {
+    invariant 0 <= start <= end <= done <= text.size and (start < end or end == 0)
+    invariant _rest.bytes == text.bytes[done..]
+    invariant are_in_order(words, start)
+    invariant every byte in 0..done {
+      if letter_size(text, byte) is some(size) {
+        is_in_word(words, byte, byte + size) or start <= byte and byte + size <= end
+      }
+    }
+
+    invariant every word in words { has_no_space(text.bytes, word.start, word.end) }
+    invariant has_no_space(text.bytes, start, end)
+
+    at = done
+    done += char.utf8_size()
+    prove every byte in at + 1..done { letter_size(text, byte) is none }
     if not is_word_part(char, is_in_word: 0 < end == at) { continue }
     if end == 0 {
       start = at
@@ -34,6 +81,8 @@ pub fn Prose.new(text: Str) -> Prose {
 
 // An accent that's typed as a mark of its own can continue a word, but can't begin one.
 fn is_word_part(char: Char, is_in_word: Bool = false) -> Bool {
+  claim if unicode.is_letter(char) or unicode.is_digit(char) { result }
+
   if Int(char) < 128 { return char is 'a'..='z' | 'A'..='Z' | '0'..='9' }
   if unicode.is_letter(char) or unicode.is_digit(char) { return true }
   is_in_word and unicode.mark_category(char) is not none
@@ -42,8 +91,10 @@ fn is_word_part(char: Char, is_in_word: Bool = false) -> Bool {
 // Whether what's between two letters or digits leaves them in one word. A hyphen at the end of a
 // line does, since text from a PDF is full of those, and so does the bracket in "[t]he".
 fn joins(text: Str, start: Int, end: Int) -> Bool {
+  claim if result { has_no_space(text.bytes, start, end) }
+
+  if text[start..end].has(' ') { return false }
   match text[start..end] {
-    " " => false
     "'" | "’" | "-" | "‐" | "‑" | "-\n" | "-\r\n" | "]" => true
     "." | "," => text[start - 1].is_digit() and text[end].is_digit()
     else => text[start..end].char_list().all(unicode.is_default_ignorable)
