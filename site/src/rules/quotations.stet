@@ -3,7 +3,7 @@ import ../text/prose { Prose, Word }
 import ../text/quote_marks { paired_spans }
 import ../text/span { Span }
 import ./credit { credited_sources }
-import ./sources { Passage, Source, find_phrase, is_repeated_at }
+import ./sources { Passage, Source, are_repeated_at, find_parts, is_repeated_at }
 
 pub type Standing =
   | credited(Passage)
@@ -14,68 +14,116 @@ pub data Quotation { span: Span, standing: Standing }
 
 pub fn Quotation.is_credited(self) -> Bool { @standing is :credited(_) }
 
-spec fn has_phrase(source: Source, phrase: [Word]) -> Bool {
-  any start in 0..=source.prose.words.size { is_repeated_at(phrase, source.prose.words, start) }
+// Whether one source has all these parts of the draft, word for word and in their order.
+spec fn has_parts(source: Source, draft: [Word], parts: [Span]) -> Bool {
+  any starts: List<Int> { are_repeated_at(draft, parts, source.prose.words, starts) }
 }
 
-spec fn is_original(passage: Passage, phrase: [Word], sources: [Source]) -> Bool {
+spec fn is_original(passage: Passage, draft: [Word], part: Span, sources: [Source]) -> Bool {
   0 <= passage.source < sources.size
-    and passage.span.end == passage.span.start + phrase.size
-    and is_repeated_at(phrase, sources[passage.source].prose.words, passage.span.start)
+    and passage.span.end - passage.span.start == part.end - part.start
+    and is_repeated_at(draft, part, sources[passage.source].prose.words, passage.span.start)
 }
 
-// `credited` has the positions of the sources that the draft names for this phrase.
-fn standing_of(phrase: [Word], credited: [Int], sources: [Source]) -> Standing {
-  claim (result is :credited(_)) == any position in 0..sources.size {
-    credited.has(position) and has_phrase(sources[position], phrase)
+// The parts stand or fall together. `credited` has the positions of the sources that the draft
+// names for them.
+fn check_together(
+  draft: [Word],
+  parts: [Span],
+  credited: [Int],
+  sources: [Source],
+) -> List<Quotation> {
+  claim result.size == parts.size and every i, part in parts { result[i].span == part }
+  claim every quotation in result {
+    (quotation.standing is :credited(_)) == any position in 0..sources.size {
+      credited.has(position) and has_parts(sources[position], draft, parts)
+    }
   }
 
-  claim match result {
-    :credited(passage) => is_original(passage, phrase, sources) and credited.has(passage.source)
-    :uncredited(passage) => is_original(passage, phrase, sources)
-    :not_found => every source in sources { not has_phrase(source, phrase) }
+  claim every quotation in result {
+    match quotation.standing {
+      :credited(passage) =>
+        is_original(passage, draft, quotation.span, sources) and credited.has(passage.source)
+      :uncredited(passage) => is_original(passage, draft, quotation.span, sources)
+      :not_found => every source in sources { not has_parts(source, draft, parts) }
+    }
   }
 
-  var standing = Standing.not_found
+  var checked = parts.map(span => Quotation { span, standing: :not_found }), is_found = false
   for position, source in sources {
-    start = find_phrase(phrase, source.prose.words) else continue
-    passage = Passage { source: position, span: Span { start, end: start + phrase.size } }
-    if credited.has(position) { return :credited(passage) }
-    if standing is :not_found { standing = :uncredited(passage) }
+    invariant is_found
+      or every passed in 0..position { not has_parts(sources[passed], draft, parts) }
+    invariant every quotation in checked { (quotation.standing is :not_found) == not is_found }
+
+    starts = find_parts(draft, parts, source.prose.words) else continue
+    if credited.has(position) { return found_at(parts, starts, position, is_credited: true) }
+    if not is_found { checked = found_at(parts, starts, position) }
+    is_found = true
   }
 
-  standing
+  checked
+}
+
+fn found_at(
+  parts: [Span],
+  starts: [Int],
+  source: Int,
+  is_credited: Bool = false,
+) -> List<Quotation> {
+  List.filled_by(parts.size, i => {
+    passage = Passage { source, span: Span { start: starts[i], end: starts[i] + parts[i].size() } }
+    Quotation {
+      span: parts[i],
+      standing: if is_credited { :credited(passage) } else { :uncredited(passage) },
+    }
+  })
+}
+
+fn is_in_sources(draft: [Word], part: Span, sources: [Source]) -> Bool {
+  sources.any(source => find_parts(draft, [part], source.prose.words) is not none)
+}
+
+// A part that's in no source doesn't cost the others their credit. Parts that are out of order all
+// lose it, since none of them is more at fault than another.
+fn check_parts(
+  draft: [Word],
+  parts: [Span],
+  credited: [Int],
+  sources: [Source],
+) -> List<Quotation> {
+  known = parts.filter(part => is_in_sources(draft, part, sources))
+  unknown = parts.filter(part => not known.has(part))
+  check_together(draft, known, credited, sources)
+    + unknown.map(span => Quotation { span, standing: :not_found })
+}
+
+// A quotation that has been cut with an ellipsis, or added to in square brackets, is checked in its
+// parts. Each line of a block may be a quotation of its own.
+fn check_words(draft: Prose, quoted: Span, credited: [Int], sources: [Source]) -> List<Quotation> {
+  whole = check_together(draft.words, [quoted], credited, sources)
+  if whole[0].standing is not :not_found { return whole }
+  lines_of(draft, quoted)
+    .flat_map(line => check_parts(draft.words, parts_of(draft, line), credited, sources))
 }
 
 // Whether these words would be an exact quotation from the sources, whole or in its parts.
 pub fn is_exact(draft: Prose, words: Span, sources: [Source]) -> Bool {
-  if check_part(draft, words, [], sources).standing is not :not_found { return true }
-  parts = parts_of(draft, words)
-  not parts.is_empty()
-    and parts.all(part => check_part(draft, part, [], sources).standing is not :not_found)
+  parts = check_words(draft, words, [], sources)
+  not parts.is_empty() and parts.all(part => part.standing is not :not_found)
 }
 
-// Checks the words between one pair of quotation marks, which stand in `sentence`. A quotation
-// that has been cut with an ellipsis, or added to in square brackets, is checked a part at a time,
-// and so are the lines of a block.
+// Checks the words between one pair of quotation marks, which stand in `sentence`.
 pub fn check_quotation(
   draft: Prose,
   quoted: Span,
   sentence: Span,
   sources: [Source],
 ) -> List<Quotation> {
-  credited = credited_sources(draft, quoted, sentence, sources)
-  whole = check_part(draft, quoted, credited, sources)
-  if whole.standing is not :not_found { return [whole] }
-
-  var parts = List<Quotation>()
-  for span in parts_of(draft, quoted) {
-    part = check_part(draft, span, credited, sources)
-    parts.push(part)
-    if part.standing is :not_found { parts += credited_within(draft, span, sentence, sources) }
-  }
-
-  parts
+  parts = check_words(draft, quoted, credited_sources(draft, quoted, sentence, sources), sources)
+  inner = parts
+    .filter(part => part.standing is :not_found)
+    .flat_map(part => credited_within(draft, part.span, sentence, sources))
+  (parts + inner).sorted_by(part => part.span.start)
 }
 
 // Two stray apostrophes can look like a quotation, and mustn't spoil a good one between them.
@@ -86,26 +134,33 @@ fn credited_within(
   sources: [Source],
 ) -> List<Quotation> {
   paired_spans(draft, outer)
-    .map(span => check_part(draft, span, credited_sources(draft, span, sentence, sources), sources))
+    .flat_map(
+      span => check_words(draft, span, credited_sources(draft, span, sentence, sources), sources)
+    )
     .filter(quotation => quotation.span.size() > 0 and quotation.is_credited())
 }
 
-fn check_part(draft: Prose, span: Span, credited: [Int], sources: [Source]) -> Quotation {
-  Quotation { span, standing: standing_of(draft.words[span.start..span.end], credited, sources) }
+// An ellipsis carries a block's quotation on to its next line.
+fn lines_of(draft: Prose, quoted: Span) -> List<Span> {
+  divide(draft, quoted, gap => gap.contains("\n>") and not has_ellipsis(gap))
 }
 
-fn parts_of(draft: Prose, quoted: Span) -> List<Span> {
-  var parts = List<Span>(), start = quoted.start
-  for end in quoted.start + 1..=quoted.end {
-    if end < quoted.end and not is_cut(draft.gap_before(end)) { continue }
-    is_addition = draft.gap_before(start).has('[') and draft.gap_before(end).starts_with("]")
-    if not is_addition { parts.push(Span { start, end }) }
+// What's in square brackets is the student's own, and isn't a part.
+fn parts_of(draft: Prose, line: Span) -> List<Span> {
+  divide(draft, line, gap => has_ellipsis(gap) or gap.has('[') or gap.has(']')).filter(part => {
+    not (draft.gap_before(part.start).has('[') and draft.gap_before(part.end).starts_with("]"))
+  })
+}
+
+fn divide(draft: Prose, words: Span, is_cut: fn(Str) -> Bool) -> List<Span> {
+  var pieces = List<Span>(), start = words.start
+  for end in words.start + 1..=words.end {
+    if end < words.end and not is_cut(draft.gap_before(end)) { continue }
+    pieces.push(Span { start, end })
     start = end
   }
 
-  parts
+  pieces
 }
 
-fn is_cut(gap: Str) -> Bool {
-  ["…", "...", ". . .", "[", "]", "\n>"].any(sign => gap.contains(sign))
-}
+fn has_ellipsis(gap: Str) -> Bool { ["…", "...", ". . ."].any(sign => gap.contains(sign)) }

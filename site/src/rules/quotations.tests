@@ -132,3 +132,61 @@ test "stray apostrophes around a quotation don't cost it its credit" {
   expect standings("I nap 'cause “it sorts the day's events” (Young) in students' heads.")
     .has("credited 1")
 }
+
+fn any_cut() -> Text { each(" … ", "...", " . . . ", " [...] ", " [and so] ") }
+
+test "a quotation's parts have to come in the reading's order, and can't share a word" {
+  (first, second) =
+    each(("by night", "It sorts"), ("It sorts", "It sorts"), ("It sorts", "sorts the"))
+  expect standings("“{first}{any_cut()}{second}”{each(" (Young)", "")}.")
+    == ["not found", "not found"]
+}
+
+test "a part that's in no reading doesn't hide the order of the others" {
+  expect standings(`"It sorts … oddly … by night" (Young).`)
+    == ["credited 1", "not found", "credited 1"]
+  expect standings(`"By night … oddly … it sorts" (Young).`)
+    == ["not found", "not found", "not found"]
+}
+
+test "a quotation can't be spliced from two readings" {
+  expect standings("“Naps help{any_cut()}by night” (Lee; Young).") == ["not found", "not found"]
+  expect standings("“The brain{any_cut()}by night” (Lee).") == ["uncredited 1", "uncredited 1"]
+}
+
+test "a block keeps its order within a line, and from one line to the next over an ellipsis" {
+  cut = each(" … ", " …\n> ", "\n> [...] ")
+  expect standings("Young:\n> It sorts{cut}the brain is") == ["not found", "not found"]
+  expect standings("Young:\n> The brain is{cut}it sorts") == ["credited 1", "credited 1"]
+}
+
+test "a line that has no words ends a block" {
+  expect standings("Young:\n> It sorts\n> [...]\n> The brain is") == ["credited 1"]
+}
+
+// With only two words, parts repeat and overlap all the time.
+type Sample = ebb | flow
+type Part = List<Sample> where 1 <= it.size <= 3
+type Parts = List<Part> where 1 <= it.size <= 4
+
+fn spelled(words: [Sample]) -> Text { words.map(word => word.name).join(" ") }
+
+// Tries every place for every part.
+fn comes_in_order(parts: [Part], reading: [Sample]) -> Bool {
+  first = parts.first() else return true
+  any at in 0..reading.size {
+    reading[at..].starts_with(first) and comes_in_order(parts[1..], reading[at + first.size..])
+  }
+}
+
+test "a cut quotation passes just when its parts can be placed in order" (
+  parts: Parts,
+  reading: List<Sample>,
+) {
+  sources = [Source(Reading { id: 1, author: "Lee", text: spelled(reading) })]
+  draft = Prose("Lee: “{parts.map(part => spelled(part)).join(" … ")}”")
+  (quoted, sentence) = (quoted_spans(draft)[0], Span { start: 0, end: draft.words.size })
+  checked = check_quotation(draft, quoted, sentence, sources)
+  expect checked.all(part => part.is_credited()) == comes_in_order(parts, reading)
+  expect is_exact(draft, quoted, sources) == comes_in_order(parts, reading)
+}

@@ -29,32 +29,70 @@ pub fn Source.sentences_around(self, span: Span) -> Span {
 // Some words of a source, which is given by its position in the list of sources.
 pub data Passage { source: Int, span: Span }
 
-pub spec fn is_repeated_at(phrase: [Word], words: [Word], start: Int) -> Bool {
-  0 <= start
-    and start + phrase.size <= words.size
-    and every at in 0..phrase.size { phrase[at].key == words[start + at].key }
+// Whether `original` has the draft's `phrase` word for word, beginning at `start`.
+pub spec fn is_repeated_at(draft: [Word], phrase: Span, original: [Word], start: Int) -> Bool {
+  0 <= phrase.start <= phrase.end <= draft.size
+    and 0 <= start
+    and start + (phrase.end - phrase.start) <= original.size
+    and every at in phrase.start..phrase.end {
+      draft[at].key == original[start + (at - phrase.start)].key
+    }
 }
 
-// Where `words` first has the phrase, word for word.
-pub fn find_phrase(phrase: [Word], words: [Word]) -> Int? {
+// Whether it has each of the `parts` at its place in `starts`, and each after the one before.
+pub spec fn are_repeated_at(draft: [Word], parts: [Span], original: [Word], starts: [Int]) -> Bool {
+  starts.size == parts.size and every i, part in parts {
+    is_repeated_at(draft, part, original, starts[i])
+      and (i == 0 or starts[i - 1] + (parts[i - 1].end - parts[i - 1].start) <= starts[i])
+  }
+}
+
+// Where `original` has these parts of the draft, word for word and in their order. Taking the
+// first place for each leaves the most room for the rest.
+pub fn find_parts(draft: [Word], parts: [Span], original: [Word]) -> List<Int>? {
   claim match result {
-    some(start) => is_repeated_at(phrase, words, start)
-    none => every start in 0..=words.size { not is_repeated_at(phrase, words, start) }
+    some(starts) => are_repeated_at(draft, parts, original, starts)
+    none => every starts: List<Int> { not are_repeated_at(draft, parts, original, starts) }
   }
 
-  for start in 0..=words.size - phrase.size {
-    if repeats(phrase, words, start) { return start }
+  var found = List<Int>(), from = 0
+  for done, part in parts {
+    invariant are_repeated_at(draft, parts[..done], original, found)
+    invariant from == if done == 0 { 0 } else { found[done - 1] + (parts[done - 1].end - parts[done - 1].start) }
+    invariant every starts: List<Int> {
+      if done < parts.size and are_repeated_at(draft, parts, original, starts) { from <= starts[done] }
+    }
+
+    start = try find_phrase(draft, part, original, from)
+    found.push(start)
+    from = start + part.size()
+  }
+
+  found
+}
+
+fn find_phrase(draft: [Word], phrase: Span, original: [Word], from: Int) -> Int? {
+  require 0 <= phrase.start <= phrase.end <= draft.size and from >= 0
+  claim if result is some(start) { start >= from and is_repeated_at(draft, phrase, original, start) }
+  claim every start in from..(result else original.size + 1) {
+    not is_repeated_at(draft, phrase, original, start)
+  }
+
+  for start in from..=original.size - phrase.size() {
+    if repeats(draft, phrase, original, start) { return start }
   }
 
   none
 }
 
-fn repeats(phrase: [Word], words: [Word], start: Int) -> Bool {
-  require 0 <= start and start + phrase.size <= words.size
-  claim result == is_repeated_at(phrase, words, start)
+fn repeats(draft: [Word], phrase: Span, original: [Word], start: Int) -> Bool {
+  require 0 <= phrase.start <= phrase.end <= draft.size
+  require 0 <= start and start + (phrase.end - phrase.start) <= original.size
+  claim result == is_repeated_at(draft, phrase, original, start)
 
-  for at in 0..phrase.size {
-    if phrase[at].key != words[start + at].key { return false }
+  shift = start - phrase.start
+  for at in phrase.start..phrase.end {
+    if draft[at].key != original[at + shift].key { return false }
   }
 
   true

@@ -113,3 +113,19 @@ test "the reading's own title and a page aren't someone else" {
   )
   expect figures(tab).starts_with("47% 9 words") and tab.count(css(".evidence")) == 0
 }
+
+test "a quotation whose parts are out of order isn't counted as quoted" {
+  tab = open_with(`Lee says "coastal towns … expel the algae".`)
+  expect figures(tab) == "0% 0 words, 0% 0 words, 0% 0 words, 0% 0 words, 100% 7 words"
+  expect tab.texts(css(".note"))
+    == ["This quotation isn’t in your readings word for word, so it isn’t counted as quoted."]
+
+  tab.type(
+    "Your draft",
+    `Lee says "coastal towns then lose their fishing income … expel the algae".`,
+  )
+  expect tab.texts(css(".evidence h3")) == ["Inexact quotation"]
+
+  tab.type("Your draft", `Lee says "expel the algae … coastal towns".`)
+  expect tab.texts(css(".note")) == ["Quoted exactly from Lee (2020), with credit."]
+}
