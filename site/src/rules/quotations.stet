@@ -101,9 +101,14 @@ fn check_parts(
 // parts. Each line of a block may be a quotation of its own.
 fn check_words(draft: Prose, quoted: Span, credited: [Int], sources: [Source]) -> List<Quotation> {
   whole = check_together(draft.words, [quoted], credited, sources)
-  if whole[0].standing is not :not_found { return whole }
-  lines_of(draft, quoted)
+  if whole[0].is_credited() { return whole }
+  parts = lines_of(draft, quoted)
     .flat_map(line => check_parts(draft.words, parts_of(draft, line), credited, sources))
+  if whole[0].standing is :not_found or parts.any(part => part.is_credited()) {
+    parts
+  } else {
+    whole
+  }
 }
 
 // Whether these words would be an exact quotation from the sources, whole or in its parts.
@@ -120,9 +125,10 @@ pub fn check_quotation(
   sources: [Source],
 ) -> List<Quotation> {
   parts = check_words(draft, quoted, credited_sources(draft, quoted, sentence, sources), sources)
-  inner = parts
-    .filter(part => part.standing is :not_found)
-    .flat_map(part => credited_within(draft, part.span, sentence, sources))
+  inner = credited_within(draft, quoted, sentence, sources).filter(found => {
+    not parts.any(part => part.is_credited() and part.span.covers(found.span))
+  })
+
   (parts + inner).sorted_by(part => part.span.start)
 }
 
@@ -134,6 +140,7 @@ fn credited_within(
   sources: [Source],
 ) -> List<Quotation> {
   paired_spans(draft, outer)
+    .filter(span => span != outer)
     .flat_map(
       span => check_words(draft, span, credited_sources(draft, span, sentence, sources), sources)
     )

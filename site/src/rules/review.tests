@@ -144,3 +144,20 @@ test "an earlier review never changes the answer" (
   expect Review(text_of(after), library, [], earlier: earlier.searched).warnings
     == review_of(text_of(after)).warnings
 }
+
+test "stray apostrophes don't make copying of a quotation that has a cut" {
+  draft =
+    "Nap 'cause “the events of the day … tired students recall far less” (Okafor) in pupils' tests."
+  expect letters(draft) == "..QQQQQQQQQQ...."
+}
+
+test "a cut quotation keeps its credit when another reading has made the same cut" {
+  cut = "the hippocampus … transfers them to the neocortex"
+  library = Library([
+    Reading { id: 1, author: "Ruiz", text: "It's said that “{cut}”." },
+    Reading { id: 2, author: "Okafor", text: original },
+  ])
+  review = Review("“{cut}” ({each("Okafor", "Ruiz")}).", library, [])
+  expect review.categories.map(letter).join("") == "QQQQQQQ."
+  expect Review("“{cut}”.", library, []).warnings.map(warning => warning.concern) == [:uncredited]
+}
