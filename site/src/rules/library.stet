@@ -14,6 +14,10 @@ type Entry { passage: Passage, tokens: List<Token> }
 pub type Library { pub readonly sources: List<Source>, entries: List<Entry>, index: Index }
 
 pub fn Library.new(readings: [Reading]) -> Library {
+  // The sources are the readings that were given, and nothing else.
+  claim result.sources.map(source => source.reading) == readings
+  claim every source in result.sources { source.prose.text == source.reading.text }
+
   sources = readings.map(reading => Source(reading))
   var entries = List<Entry>(), lookup = Index()
   for position, source in sources {

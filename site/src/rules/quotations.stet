@@ -14,6 +14,12 @@ pub data Quotation { span: Span, standing: Standing }
 
 pub fn Quotation.is_credited(self) -> Bool { @standing is :credited(_) }
 
+pub spec fn is_credited(quotations: [Quotation], at: Int) -> Bool {
+  any quotation in quotations {
+    quotation.standing is :credited(_) and quotation.span.start <= at < quotation.span.end
+  }
+}
+
 // Whether one source has all these parts of the draft, word for word and in their order.
 spec fn has_parts(source: Source, draft: [Word], parts: [Span]) -> Bool {
   any starts: List<Int> { are_repeated_at(draft, parts, source.prose.words, starts) }

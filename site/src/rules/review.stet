@@ -6,11 +6,11 @@ import ../text/quote_marks { quoted_spans, turn_slipped_marks }
 import ../text/sentences { sentences_of }
 import ../text/span { Span }
 import ./library { Library, Original }
-import ./quotations { Quotation, check_quotation, is_exact }
+import ./quotations { Quotation, check_quotation, is_credited, is_exact }
 import ./searches { Searches, no_searches, search }
 import ./sources { Passage }
-import ./terms { Term }
-import ./verdict { Category, Verdict, exemptions_of, judge }
+import ./terms { Term, is_listed, is_spelled_out }
+import ./verdict { Category, Verdict, exemptions_of, is_warned_of, judge }
 import ./warnings { Concern, Warning, is_backed }
 
 // Fewer words than this in quotation marks are more likely a figure of speech than a quotation.
@@ -24,7 +24,14 @@ pub type Review {
   pub readonly warnings: List<Warning>,
   pub readonly searched: Searches,
 }
+  // Each word has exactly one category, and is in exactly one sentence.
   claim @categories.size == @draft.words.size
+  claim every at in 0..@draft.words.size { @sentences.count(sentence => sentence.has(at)) == 1 }
+  // The summary agrees with the notes and the warnings.
+  claim every at, category in @categories { (category == :quoted) == is_credited(@quotations, at) }
+  claim every at, category in @categories {
+    (category is :copied | :close) == is_warned_of(@warnings, at)
+  }
 
 // Passing what an `earlier` review searched for makes this quicker, and doesn't change the answer.
 pub fn Review.new(
@@ -33,7 +40,21 @@ pub fn Review.new(
   listed: [Text],
   earlier: Searches = no_searches,
 ) -> Review {
+  // What's reviewed is the student's text.
+  claim result.draft.text == text and result.draft.words == Prose(text).words
+
+  // Every warning has actual words of a given reading to show.
   claim every warning in result.warnings { is_backed(warning, result.draft.words, library.sources) }
+
+  // A word is counted as a term just when it's part of one that she listed, and isn't quoted.
+  claim every at, category in result.categories {
+    (category == :term)
+      == (is_listed(listed.map(term => Term(term)), result.draft.words, at) and category != :quoted)
+  }
+
+  claim every at in 0..result.draft.words.size {
+    if is_spelled_out(listed, result.draft.words, at) { not is_warned_of(result.warnings, at) }
+  }
 
   draft = turn_slipped_marks(Prose(text), (prose, span) => is_exact(prose, span, library.sources))
   quoted = quoted_spans(draft)

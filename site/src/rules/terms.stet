@@ -8,6 +8,8 @@ pub data Term { words: List<TermWord> }
 pub data TermWord { listed: Word, other_number: List<Text> }
 
 pub fn Term.new(text: Str) -> Term {
+  claim result.words.map(word => word.listed) == Prose(text).words
+
   Term {
     words: Prose(text).words.map(word => {
       spellings = plurals_and_singulars(word.key)
@@ -31,6 +33,22 @@ pub spec fn is_listed(terms: [Term], words: [Word], at: Int) -> Bool {
       is_term_at(term, words, start) and at < start + term.words.size
     }
   }
+}
+
+// The plainest case, which rests on no idea of a word's forms: a term is there just as it was
+// typed.
+pub spec fn is_spelled_out(listed: [Text], words: [Word], at: Int) -> Bool {
+  any text in listed {
+    any start in 0..=at {
+      has_keys_at(Prose(text).words, words, start) and at < start + Prose(text).words.size
+    }
+  }
+}
+
+spec fn has_keys_at(typed: [Word], words: [Word], start: Int) -> Bool {
+  0 <= start
+    and start + typed.size <= words.size
+    and every at, word in typed { word.key == words[start + at].key }
 }
 
 // Whether the word at `at` is part of one of the terms.

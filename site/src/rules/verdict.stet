@@ -2,7 +2,7 @@
 // of them stand, and on the category of every word.
 import ../matching/alignment { Link }
 import ../text/prose { Word }
-import ./quotations { Quotation }
+import ./quotations { Quotation, is_credited }
 import ./sources { Source }
 import ./terms { Term, is_in_term, is_listed }
 import ./warnings { Warning, is_backed }
@@ -13,13 +13,7 @@ fn Category.is_exempt(self) -> Bool { self is :quoted | :term }
 
 pub data Verdict { categories: List<Category>, warnings: List<Warning> }
 
-spec fn is_credited(quotations: [Quotation], at: Int) -> Bool {
-  any quotation in quotations {
-    quotation.standing is :credited(_) and quotation.span.start <= at < quotation.span.end
-  }
-}
-
-spec fn is_warned_of(warnings: [Warning], at: Int) -> Bool {
+pub spec fn is_warned_of(warnings: [Warning], at: Int) -> Bool {
   any warning in warnings {
     any link in warning.links { link.draft == at }
   }
