@@ -31,6 +31,68 @@ spec fn is_original(passage: Passage, draft: [Word], part: Span, sources: [Sourc
     and is_repeated_at(draft, part, sources[passage.source].prose.words, passage.span.start)
 }
 
+spec fn have_credit(draft: [Word], parts: [Span], credited: [Int], sources: [Source]) -> Bool {
+  any position in 0..sources.size {
+    credited.has(position) and has_parts(sources[position], draft, parts)
+  }
+}
+
+// The passage that a quotation is put down to has its words.
+pub spec fn is_truthful(quotation: Quotation, draft: [Word], sources: [Source]) -> Bool {
+  match quotation.standing {
+    :credited(passage) | :uncredited(passage) =>
+      is_original(passage, draft, quotation.span, sources)
+    :not_found => true
+  }
+}
+
+// The word at `at` is in one of the parts that the sources have, and a credited one has them all.
+spec fn is_in_passing_part(
+  draft: [Word],
+  parts: [Span],
+  credited: [Int],
+  sources: [Source],
+  at: Int,
+) -> Bool {
+  opaque
+  known = parts.filter(part => any source in sources { has_parts(source, draft, [part]) })
+  have_credit(draft, known, credited, sources) and any part in known { part.has(at) }
+}
+
+// What's between one pair of marks passes as a whole, or else in its parts.
+spec fn passes(draft: Prose, marked: Span, credited: [Int], sources: [Source], at: Int) -> Bool {
+  marked.has(at) and have_credit(draft.words, [marked], credited, sources)
+    or any line in lines_of(draft, marked) {
+      is_in_passing_part(draft.words, parts_of(draft, line), credited, sources, at)
+    }
+}
+
+spec fn passes_with_credit(
+  draft: Prose,
+  marked: Span,
+  sentence: Span,
+  sources: [Source],
+  at: Int,
+) -> Bool {
+  opaque
+  passes(draft, marked, credited_sources(draft, marked, sentence, sources), sources, at)
+}
+
+// Whether the word at `at` is quoted exactly and with credit, by these marks or a pair inside them.
+pub spec fn is_well_quoted(
+  draft: Prose,
+  marked: Span,
+  sentence: Span,
+  sources: [Source],
+  at: Int,
+) -> Bool {
+  opaque
+  passes_with_credit(draft, marked, sentence, sources, at)
+    or any inner in paired_spans(draft, marked) {
+      passes_with_credit(draft, inner, sentence, sources, at)
+    }
+}
+
 // The parts stand or fall together. `credited` has the positions of the sources that the draft
 // names for them.
 fn check_together(
@@ -86,6 +148,8 @@ fn found_at(
 }
 
 fn is_in_sources(draft: [Word], part: Span, sources: [Source]) -> Bool {
+  claim result == any source in sources { has_parts(source, draft, [part]) }
+
   sources.any(source => find_parts(draft, [part], source.prose.words) is not none)
 }
 
@@ -97,19 +161,45 @@ fn check_parts(
   credited: [Int],
   sources: [Source],
 ) -> List<Quotation> {
+  claim every quotation in result { is_truthful(quotation, draft, sources) }
+  claim every at: Int {
+    is_credited(result, at) == is_in_passing_part(draft, parts, credited, sources, at)
+  }
+
   known = parts.filter(part => is_in_sources(draft, part, sources))
   unknown = parts.filter(part => not known.has(part))
   check_together(draft, known, credited, sources)
     + unknown.map(span => Quotation { span, standing: :not_found })
 }
 
+fn check_lines(draft: Prose, lines: [Span], credited: [Int], sources: [Source]) -> List<Quotation> {
+  claim every quotation in result { is_truthful(quotation, draft.words, sources) }
+  claim every at: Int {
+    if is_credited(result, at) {
+      any line in lines { line.has(at) }
+    }
+  }
+
+  claim every at: Int {
+    is_credited(result, at) == any line in lines {
+      is_in_passing_part(draft.words, parts_of(draft, line), credited, sources, at)
+    }
+  }
+
+  lines.flat_map(line => check_parts(draft.words, parts_of(draft, line), credited, sources))
+}
+
 // A quotation that has been cut with an ellipsis, or added to in square brackets, is checked in its
 // parts. Each line of a block may be a quotation of its own.
 fn check_words(draft: Prose, quoted: Span, credited: [Int], sources: [Source]) -> List<Quotation> {
+  claim every quotation in result { is_truthful(quotation, draft.words, sources) }
+  claim every at: Int {
+    is_credited(result, at) == passes(draft, quoted, credited, sources, at)
+  }
+
   whole = check_together(draft.words, [quoted], credited, sources)
   if whole[0].is_credited() { return whole }
-  parts = lines_of(draft, quoted)
-    .flat_map(line => check_parts(draft.words, parts_of(draft, line), credited, sources))
+  parts = check_lines(draft, lines_of(draft, quoted), credited, sources)
   if whole[0].standing is :not_found or parts.any(part => part.is_credited()) {
     parts
   } else {
@@ -123,6 +213,15 @@ pub fn is_exact(draft: Prose, words: Span, sources: [Source]) -> Bool {
   not parts.is_empty() and parts.all(part => part.standing is not :not_found)
 }
 
+fn check_marked(draft: Prose, marked: Span, sentence: Span, sources: [Source]) -> List<Quotation> {
+  claim every quotation in result { is_truthful(quotation, draft.words, sources) }
+  claim every at: Int {
+    is_credited(result, at) == passes_with_credit(draft, marked, sentence, sources, at)
+  }
+
+  check_words(draft, marked, credited_sources(draft, marked, sentence, sources), sources)
+}
+
 // Checks the words between one pair of quotation marks, which stand in `sentence`.
 pub fn check_quotation(
   draft: Prose,
@@ -130,42 +229,65 @@ pub fn check_quotation(
   sentence: Span,
   sources: [Source],
 ) -> List<Quotation> {
-  parts = check_words(draft, quoted, credited_sources(draft, quoted, sentence, sources), sources)
-  inner = credited_within(draft, quoted, sentence, sources).filter(found => {
-    not parts.any(part => part.is_credited() and part.span.covers(found.span))
+  claim every quotation in result { is_truthful(quotation, draft.words, sources) }
+  claim every at: Int {
+    is_credited(result, at) == is_well_quoted(draft, quoted, sentence, sources, at)
+  }
+
+  parts = check_marked(draft, quoted, sentence, sources)
+  inner = check_within(draft, quoted, sentence, sources).filter(found => {
+    found.is_credited()
+      and found.span.size() > 0
+      and not parts.any(part => part.is_credited() and part.span.covers(found.span))
   })
 
   (parts + inner).sorted_by(part => part.span.start)
 }
 
 // Two stray apostrophes can look like a quotation, and mustn't spoil a good one between them.
-fn credited_within(
-  draft: Prose,
-  outer: Span,
-  sentence: Span,
-  sources: [Source],
-) -> List<Quotation> {
-  paired_spans(draft, outer)
-    .filter(span => span != outer)
-    .flat_map(
-      span => check_words(draft, span, credited_sources(draft, span, sentence, sources), sources)
-    )
-    .filter(quotation => quotation.span.size() > 0 and quotation.is_credited())
+fn check_within(draft: Prose, outer: Span, sentence: Span, sources: [Source]) -> List<Quotation> {
+  claim every quotation in result { is_truthful(quotation, draft.words, sources) }
+  claim every at: Int {
+    is_credited(result, at) == any inner in paired_spans(draft, outer) {
+      inner != outer and passes_with_credit(draft, inner, sentence, sources, at)
+    }
+  }
+
+  paired_spans(draft, outer).flat_map(inner => {
+    if inner == outer { List<Quotation>() } else { check_marked(draft, inner, sentence, sources) }
+  })
 }
 
 // An ellipsis carries a block's quotation on to its next line.
 fn lines_of(draft: Prose, quoted: Span) -> List<Span> {
+  claim every line in result { quoted.covers(line) }
+  claim every at in quoted.start..quoted.end {
+    any line in result { line.has(at) }
+  }
+
   divide(draft, quoted, gap => gap.contains("\n>") and not has_ellipsis(gap))
 }
 
 // What's in square brackets is the student's own, and isn't a part.
 fn parts_of(draft: Prose, line: Span) -> List<Span> {
+  claim every part in result { line.covers(part) }
+  claim if every at in line.start..line.end { not draft.gap_before(at).has('[') } {
+    every at in line.start..line.end {
+      any part in result { part.has(at) }
+    }
+  }
+
   divide(draft, line, gap => has_ellipsis(gap) or gap.has('[') or gap.has(']')).filter(part => {
     not (draft.gap_before(part.start).has('[') and draft.gap_before(part.end).starts_with("]"))
   })
 }
 
 fn divide(draft: Prose, words: Span, is_cut: fn(Str) -> Bool) -> List<Span> {
+  claim every piece in result { words.covers(piece) }
+  claim every at in words.start..words.end {
+    any piece in result { piece.has(at) }
+  }
+
   var pieces = List<Span>(), start = words.start
   for end in words.start + 1..=words.end {
     if end < words.end and not is_cut(draft.gap_before(end)) { continue }

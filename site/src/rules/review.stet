@@ -6,9 +6,11 @@ import ../text/quote_marks { quoted_spans, turn_slipped_marks }
 import ../text/sentences { sentences_of }
 import ../text/span { Span }
 import ./library { Library, Original }
-import ./quotations { Quotation, check_quotation, is_credited, is_exact }
+import ./quotations {
+  Quotation, check_quotation, is_credited, is_exact, is_truthful, is_well_quoted,
+}
 import ./searches { Searches, no_searches, search }
-import ./sources { Passage }
+import ./sources { Passage, Source }
 import ./terms { Term, is_listed, is_spelled_out }
 import ./verdict { Category, Verdict, exemptions_of, is_warned_of, judge }
 import ./warnings { Concern, Warning, is_backed }
@@ -46,6 +48,27 @@ pub fn Review.new(
   // Every warning has actual words of a given reading to show.
   claim every warning in result.warnings { is_backed(warning, result.draft.words, library.sources) }
 
+  // Without readings, the page says nothing of where a word came from.
+  claim if library.sources.is_empty() {
+    every category in result.categories { category is :term | :unmatched }
+  }
+
+  // A word is counted as quoted just when it's between marks, and a reading that's credited there
+  // has the quotation. The reading that a note names has the words.
+  claim every at, category in result.categories {
+    (category == :quoted) == is_in_good_quotation(
+      result.draft,
+      quoted_spans(result.draft),
+      result.sentences,
+      library.sources,
+      at,
+    )
+  }
+
+  claim every quotation in result.quotations {
+    is_truthful(quotation, result.draft.words, library.sources)
+  }
+
   // A word is counted as a term just when it's part of one that she listed, and isn't quoted.
   claim every at, category in result.categories {
     (category == :term)
@@ -56,15 +79,10 @@ pub fn Review.new(
     if is_spelled_out(listed, result.draft.words, at) { not is_warned_of(result.warnings, at) }
   }
 
-  draft = turn_slipped_marks(Prose(text), (prose, span) => is_exact(prose, span, library.sources))
+  draft = read_draft(text, library.sources)
   quoted = quoted_spans(draft)
   sentences = sentences_of(draft, quoted)
-  quotations = quoted.flat_map(span => {
-    sentence =
-      sentences.first_where(each => each.has(span.start)) else panic("every word is in a sentence")
-    check_quotation(draft, span, sentence, library.sources)
-  })
-
+  quotations = check_quotations(draft, quoted, sentences, library.sources)
   terms = listed.map(term => Term(term))
   exemptions = exemptions_of(draft.words, quotations, terms)
   tokens = tokens_to_compare(draft, exemptions)
@@ -77,6 +95,41 @@ pub fn Review.new(
   Verdict { categories, warnings } =
     judge(draft.words, library.sources, quotations, terms, proposed)
   Review { draft, sentences, quotations, categories, warnings, searched }
+}
+
+fn read_draft(text: Str, sources: [Source]) -> Prose {
+  claim result.text == text and result.words == Prose(text).words
+
+  turn_slipped_marks(Prose(text), (prose, span) => is_exact(prose, span, sources))
+}
+
+fn check_quotations(
+  draft: Prose,
+  quoted: [Span],
+  sentences: [Span],
+  sources: [Source],
+) -> List<Quotation> {
+  claim every quotation in result { is_truthful(quotation, draft.words, sources) }
+  claim every at: Int {
+    is_credited(result, at) == is_in_good_quotation(draft, quoted, sentences, sources, at)
+  }
+
+  quoted.flat_map(
+    marked => check_quotation(draft, marked, sentence_with(marked.start, sentences), sources)
+  )
+}
+
+spec fn is_in_good_quotation(
+  draft: Prose,
+  quoted: [Span],
+  sentences: [Span],
+  sources: [Source],
+  at: Int,
+) -> Bool {
+  opaque
+  any marked in quoted {
+    is_well_quoted(draft, marked, sentence_with(marked.start, sentences), sources, at)
+  }
 }
 
 pub fn Review.sentence_at(self, word: Int) -> Span { sentence_with(word, @sentences) }

@@ -58,9 +58,17 @@ pub fn find_parts(draft: [Word], parts: [Span], original: [Word]) -> List<Int>? 
   var found = List<Int>(), from = 0
   for done, part in parts {
     invariant are_repeated_at(draft, parts[..done], original, found)
-    invariant from == if done == 0 { 0 } else { found[done - 1] + (parts[done - 1].end - parts[done - 1].start) }
+    invariant from
+      == if done == 0 {
+        0
+      } else {
+        found[done - 1] + (parts[done - 1].end - parts[done - 1].start)
+      }
+
     invariant every starts: List<Int> {
-      if done < parts.size and are_repeated_at(draft, parts, original, starts) { from <= starts[done] }
+      if done < parts.size and are_repeated_at(draft, parts, original, starts) {
+        from <= starts[done]
+      }
     }
 
     start = try find_phrase(draft, part, original, from)
@@ -73,7 +81,10 @@ pub fn find_parts(draft: [Word], parts: [Span], original: [Word]) -> List<Int>? 
 
 fn find_phrase(draft: [Word], phrase: Span, original: [Word], from: Int) -> Int? {
   require 0 <= phrase.start <= phrase.end <= draft.size and from >= 0
-  claim if result is some(start) { start >= from and is_repeated_at(draft, phrase, original, start) }
+  claim if result is some(start) {
+    start >= from and is_repeated_at(draft, phrase, original, start)
+  }
+
   claim every start in from..(result else original.size + 1) {
     not is_repeated_at(draft, phrase, original, start)
   }
