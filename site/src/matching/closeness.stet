@@ -12,7 +12,9 @@ pub data Closeness { kind: Kind, links: List<Link> }
 
 // A run is copied at this weight, where a content word weighs 2 and a grammar word 1. So
 // "the effects of the war" is too common to count, and "fragile traces of the day" isn't.
-const least_run_weight = 8
+pub const least_run_weight = 8
+
+pub type Weight = Int where 0 <= it <= 2
 
 // A rewording keeps at least this many content words in their phrases, and this share of the
 // shorter sentence's content words in all.
@@ -94,7 +96,7 @@ fn continues_run(last: Link, next: Link) -> Bool {
   last.likeness == :same and next.likeness == :same and next.follows(last)
 }
 
-fn weight(token: Token) -> Int {
+pub fn weight(token: Token) -> Weight {
   match token.role {
     :content => 2
     :grammar => 1

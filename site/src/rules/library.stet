@@ -4,6 +4,7 @@ import ../matching/closeness { Closeness, compare }
 import ../matching/index { Index }
 import ../matching/vocabulary { Token, tokens_of }
 import ../text/span { Span }
+import ./concordance { Concordance }
 import ./sources { Passage, Reading, Source }
 
 // Text with no full stops is compared in windows of this many words, which overlap by a third.
@@ -11,7 +12,12 @@ const window_size = 72
 
 type Entry { passage: Passage, tokens: List<Token> }
 
-pub type Library { pub readonly sources: List<Source>, entries: List<Entry>, index: Index }
+pub type Library {
+  pub readonly sources: List<Source>,
+  pub readonly concordance: Concordance,
+  entries: List<Entry>,
+  index: Index,
+}
 
 pub fn Library.new(readings: [Reading]) -> Library {
   // The sources are the readings that were given, and nothing else.
@@ -28,7 +34,7 @@ pub fn Library.new(readings: [Reading]) -> Library {
     }
   }
 
-  Library { sources, entries, index: lookup }
+  Library { concordance: Concordance(sources), sources, entries, index: lookup }
 }
 
 // The links count words from the start of the sentence, and from the start of the source.

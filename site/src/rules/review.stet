@@ -1,7 +1,8 @@
 // Checks a whole draft against the library.
 import ../matching/alignment { Link }
+import ../matching/closeness { weight }
 import ../matching/vocabulary { Token, tokens_of }
-import ../text/prose { Prose }
+import ../text/prose { Prose, Word }
 import ../text/quote_marks { quoted_spans, turn_slipped_marks }
 import ../text/sentences { sentences_of }
 import ../text/span { Span }
@@ -9,6 +10,7 @@ import ./library { Library, Original }
 import ./quotations {
   Quotation, check_quotation, is_credited, is_exact, is_truthful, is_well_quoted,
 }
+import ./runs { Weighed, missed_runs }
 import ./searches { Searches, no_searches, search }
 import ./sources { Passage, Source }
 import ./terms { Term, is_listed, is_spelled_out }
@@ -87,14 +89,35 @@ pub fn Review.new(
   exemptions = exemptions_of(draft.words, quotations, terms)
   tokens = tokens_to_compare(draft, exemptions)
   uncredited = quotations.filter_map(quotation => missing_credit(quotation, tokens, library))
-  (originals, searched) =
-    search(library, tokens, sentences, comparable(exemptions, uncredited), earlier)
+  free = comparable(exemptions, uncredited)
+  (originals, searched) = search(library, tokens, sentences, free, earlier)
 
-  var proposed = uncredited + originals.map(original => warning_of(original, quotations))
+  found =
+    uncredited + originals.map(original => noting_misquotation(warning_of(original), quotations))
+  weights = tokens.map(weight)
+  unmatched = still_unmatched(exemptions, found, draft.words, library.sources)
+  missed = missed_runs(Weighed { words: draft.words, weights, free }, sentences, unmatched, library)
+
+  var proposed = found + missed.map(warning => noting_misquotation(warning, quotations))
   proposed.sort_by(warning => warning.links[0].draft)
   Verdict { categories, warnings } =
     judge(draft.words, library.sources, quotations, terms, proposed)
   Review { draft, sentences, quotations, categories, warnings, searched }
+}
+
+fn still_unmatched(
+  exemptions: [Category],
+  found: [Warning],
+  draft: [Word],
+  sources: [Source],
+) -> List<Bool> {
+  var unmatched = exemptions.map(category => category == :unmatched)
+  for warning in found {
+    if not warning.has_evidence(draft, sources) { continue }
+    for link in warning.links { unmatched[link.draft] = false }
+  }
+
+  unmatched
 }
 
 fn read_draft(text: Str, sources: [Source]) -> Prose {
@@ -170,23 +193,22 @@ fn missing_credit(quotation: Quotation, tokens: [Token], library: Library) -> Wa
   Warning { concern: :uncredited, passage: Passage { ..passage, span: shown }, links }
 }
 
-fn warning_of(original: Original, quotations: [Quotation]) -> Warning {
-  Warning {
-    concern: concern_of(original, quotations),
-    passage: original.passage,
-    links: original.closeness.links,
-  }
-}
-
-fn concern_of(original: Original, quotations: [Quotation]) -> Concern {
-  links = original.closeness.links
-  inexact = quotations.filter(quotation => quotation.standing is :not_found)
-  misquoted = links.count(link => inexact.any(quotation => quotation.span.has(link.draft)))
-  if misquoted * 2 > links.size { return :misquoted }
-
-  match original.closeness.kind {
+fn warning_of(original: Original) -> Warning {
+  concern: Concern = match original.closeness.kind {
     :copied => :copied
     :reworded => :reworded
     :shape => :shape
+  }
+
+  Warning { concern, passage: original.passage, links: original.closeness.links }
+}
+
+fn noting_misquotation(warning: Warning, quotations: [Quotation]) -> Warning {
+  inexact = quotations.filter(quotation => quotation.standing is :not_found)
+  misquoted = warning.links.count(link => inexact.any(quotation => quotation.span.has(link.draft)))
+  if misquoted * 2 > warning.links.size {
+    Warning { ..warning, concern: :misquoted }
+  } else {
+    warning
   }
 }

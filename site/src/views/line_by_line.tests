@@ -129,3 +129,17 @@ test "a quotation whose parts are out of order isn't counted as quoted" {
   tab.type("Your draft", `Lee says "expel the algae … coastal towns".`)
   expect tab.texts(css(".note")) == ["Quoted exactly from Lee (2020), with credit."]
 }
+
+test "a run that crosses a full stop is shown under each sentence, and can be quoted" {
+  tab = open_with("Bugs live in their tissues. Coastal towns then suffer.")
+  expect tab.texts(css(".yours mark")) == ["live in their tissues", "Coastal towns then"]
+  expect tab.texts(css(".original")) == [corals, towns]
+
+  tab.type("Your draft", "Bugs live in their tissues, coastal towns then suffer.")
+  expect tab.texts(css(".original")) == ["{corals} {towns}"]
+  tab.click("Quote it")
+  tab.click("Put it in my draft")
+  expect tab.value("Your draft")
+    == "Bugs “live in their tissues. Coastal towns then” (Lee, 2020) suffer."
+  expect tab.count(css(".evidence")) == 0
+}

@@ -1,0 +1,88 @@
+import ./review { Review }
+import ./sources { Reading }
+
+const terse = "Seas warm. Corals starve. Fish leave. It is so. The towns suffer. Nobody wins."
+
+fn review_of(draft: Str, texts: [Text], listed: [Text] = []) -> Review {
+  Review(draft, Library(texts.map(text => Reading { id: 0, author: "Lee", text })), listed)
+}
+
+// The words of each warning.
+fn warned(draft: Str, listed: [Text] = []) -> List<Text> {
+  checked = review_of(draft, ["Corals starve often.", terse], listed)
+  checked.warnings.map(
+    warning => warning.links.map(link => checked.draft.words[link.draft].key).join(" ")
+  )
+}
+
+test "a copied passage is warned of, though each of its sentences is too short to be" {
+  expect warned(terse)
+    == ["seas warm", "corals starve", "fish leave", "it is so", "the towns suffer", "nobody wins"]
+  expect warned("Seas warm. Fish leave. Nobody wins.") == []
+}
+
+test "moving the full stops doesn't hide a run" {
+  expect warned("Sadly seas warm, corals starve, fish leave us.")
+    == ["seas warm corals starve fish leave"]
+  expect warned("- Seas\n- Warm\n- Corals\n- Starve") == ["seas", "warm", "corals", "starve"]
+}
+
+test "a run is long at a weight of eight, and a term adds nothing to that" {
+  expect warned("We starve, fish leave, it is sad.") == ["starve fish leave it is"]
+  expect warned("We starve, fish leave, it seems.") == []
+  expect warned("Seas warm, corals starve.", ["coral"]) == []
+  expect warned("Seas warm, corals starve, fish die.", ["coral"]) == ["seas warm starve fish"]
+}
+
+test "one word that happens to carry a run into another sentence is let be" {
+  expect warned("I feel warm. Corals starve, fish leave, it is so. The end.")
+    == ["corals starve fish leave it is so"]
+}
+
+test "an exact quotation ends a run, and an inexact one doesn't" {
+  expect warned("Seas “warm. Corals starve. Fish” leave (Lee).") == []
+  expect warned("Seas “warm. Corals starve. Fish” leave.") == ["warm corals starve fish"]
+  expect review_of("“Seas warm. Corals starve. Fish die” (Lee).", [terse]).warnings
+      .map(warning => warning.concern)
+    == [:misquoted]
+}
+
+test "a run is found when other sentences crowd its own off the shortlist" {
+  crowd = "So it is that he pears, plums, limes, figs, dates. ".repeat(6)
+    + "Figs fall. Limes rot. Plums dry. Pears keep. ".repeat(3)
+  copies = "Some figs limes plums pears rot. ".repeat(30)
+  checked = review_of("So it is that he sold dates, figs, limes, plums, pears.", [crowd, copies])
+  expect checked.categories[7..].all(category => category == :copied)
+}
+
+table Sample | weight: Int {
+  ebb        | 2
+  flow       | 2
+  the        | 1
+  tide       | 0
+}
+
+type Samples = List<(Sample, Bool)> where it.size <= 24
+
+// The Bool says whether a full stop follows.
+fn text_of(words: [(Sample, Bool)]) -> Text {
+  words.map(((word, stops)) => word.name + if stops { ". " } else { " " }).join("")
+}
+
+test "a long stretch of a reading is warned of, wherever the reading's full stops are" (
+  before: Samples,
+  taken: Samples,
+  after: Samples,
+  own: Samples,
+) {
+  if taken.sum(word => word.0.weight) < 8 { return }
+  draft = text_of(own) + text_of(taken).replace(".", "")
+  checked = review_of(draft, [text_of(after), text_of(before + taken + after)], ["tide"])
+  expect not checked.categories[own.size..].has(:unmatched)
+
+  linked = checked.warnings.flat_map(warning => warning.links.map(link => link.draft))
+  expect Set.of(linked).size == linked.size
+  for warning in checked.warnings {
+    expect checked.sentences.any(sentence => warning.links.all(link => sentence.has(link.draft)))
+  }
+}
