@@ -199,7 +199,11 @@ fn check_words(draft: Prose, quoted: Span, credited: [Int], sources: [Source]) -
 
   whole = check_together(draft.words, [quoted], credited, sources)
   if whole[0].is_credited() { return whole }
-  parts = check_lines(draft, lines_of(draft, quoted), credited, sources)
+
+  // If it has no cuts, looking for its parts would only read the sources again.
+  lines = lines_of(draft, quoted)
+  if lines == [quoted] and parts_of(draft, quoted) == [quoted] { return whole }
+  parts = check_lines(draft, lines, credited, sources)
   if whole[0].standing is :not_found or parts.any(part => part.is_credited()) {
     parts
   } else {
