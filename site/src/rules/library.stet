@@ -18,6 +18,7 @@ pub type Library {
   entries: List<Entry>,
   index: Index,
 }
+  claim @concordance.is_complete(@sources)
 
 pub fn Library.new(readings: [Reading]) -> Library {
   // The sources are the readings that were given, and nothing else.

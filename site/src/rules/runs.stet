@@ -4,10 +4,11 @@ import ../matching/alignment { Link }
 import ../matching/closeness { Weight, least_run_weight }
 import ../text/prose { Word }
 import ../text/span { Span }
-import ./concordance { phrase_size }
+import ./concordance { Place, phrase_size }
 import ./library { Library }
 import ./sources { Passage, Source }
-import ./warnings { Warning }
+import ./verdict { is_warned_of }
+import ./warnings { Warning, is_backed }
 
 // A draft's words, with what each weighs, and whether it's `free` to be part of a run.
 pub data Weighed { words: [Word], weights: [Weight], free: [Bool] }
@@ -15,28 +16,99 @@ pub data Weighed { words: [Word], weights: [Weight], free: [Bool] }
 // Some of the draft's words, which a source has `shift` positions further on.
 pub data Run { words: Span, source: Int, shift: Int }
 
+spec fn is_repeated(draft: Weighed, at: Int, original: [Word], shift: Int) -> Bool {
+  0 <= at < min(draft.words.size, draft.free.size)
+    and 0 <= at + shift < original.size
+    and draft.free[at]
+    and draft.words[at].key == original[at + shift].key
+}
+
+spec fn is_verbatim(run: Run, draft: Weighed, sources: [Source]) -> Bool {
+  0 <= run.source < sources.size and every at in run.words.start..run.words.end {
+    is_repeated(draft, at, sources[run.source].prose.words, run.shift)
+  }
+}
+
+spec fn is_long(words: Span, weights: [Weight]) -> Bool {
+  0 <= words.start <= words.end <= weights.size and weights[words.start..words.end].sum() >= 8
+}
+
+// The sentence has two or more of these words, or has no others.
+pub spec fn reaches_into(words: Span, sentence: Span) -> Bool {
+  min(words.end, sentence.end) - max(words.start, sentence.start) >= 2 or words.covers(sentence)
+}
+
+// Whether a run calls for a warning of the word at `at`.
+pub spec fn convicts(run: Run, at: Int, sentence: Span, draft: Weighed, sources: [Source]) -> Bool {
+  opaque
+  run.words.has(at)
+    and sentence.has(at)
+    and reaches_into(run.words, sentence)
+    and is_verbatim(run, draft, sources)
+    and is_long(run.words, draft.weights)
+}
+
 // Each warning is for one sentence, and just for words that are still `unmatched`.
 pub fn missed_runs(
   draft: Weighed,
   sentences: [Span],
-  take unmatched: List<Bool>,
+  unmatched: [Bool],
   library: Library,
 ) -> List<Warning> {
-  var warnings = List<Warning>()
-  for sentence in sentences {
-    for at in sentence.start..sentence.end {
-      if not unmatched[at] { continue }
-      run = run_through(draft, at, sentence, library) else continue
-      rest = Span { start: at, end: min(run.words.end, sentence.end) }
-      warnings.push(warning_for(Run { ..run, words: rest }, unmatched, library.sources))
-      for done in rest.start..rest.end { unmatched[done] = false }
+  claim every warning in result { is_backed(warning, draft.words, library.sources) }
+  claim every sentence in sentences {
+    misses_none(result, sentence, sentence.end, unmatched, draft, library.sources)
+  }
+
+  sentences.flat_map(sentence => missed_in(draft, sentence, unmatched, library))
+}
+
+// The warnings have every word before `end` that was unmatched, and that any run convicts.
+pub spec fn misses_none(
+  warnings: [Warning],
+  sentence: Span,
+  end: Int,
+  unmatched: [Bool],
+  draft: Weighed,
+  sources: [Source],
+) -> Bool {
+  every at in 0..min(end, unmatched.size) {
+    every run: Run {
+      if unmatched[at] and convicts(run, at, sentence, draft, sources) {
+        is_warned_of(warnings, at)
+      }
     }
+  }
+}
+
+fn missed_in(draft: Weighed, sentence: Span, unmatched: [Bool], library: Library) -> List<Warning> {
+  claim every warning in result { is_backed(warning, draft.words, library.sources) }
+  claim misses_none(result, sentence, sentence.end, unmatched, draft, library.sources)
+
+  var warnings = List<Warning>(), done = sentence.start
+  for at in sentence.start..sentence.end {
+    invariant misses_none(warnings, sentence, max(at, done), unmatched, draft, library.sources)
+
+    if at < done or not unmatched[at] { continue }
+    run = run_through(draft, at, sentence, library) else continue
+    done = min(run.words.end, sentence.end)
+    rest = Run { ..run, words: Span { start: at, end: done } }
+    warnings.push(warning_for(rest, unmatched, draft, library.sources))
   }
 
   warnings
 }
 
-fn warning_for(run: Run, unmatched: [Bool], sources: [Source]) -> Warning {
+fn warning_for(run: Run, unmatched: [Bool], draft: Weighed, sources: [Source]) -> Warning {
+  proved require is_verbatim(run, draft, sources)
+  proved require run.words.start < run.words.end and unmatched.get(run.words.start) == true
+  claim is_backed(result, draft.words, sources)
+  claim every at in run.words.start..run.words.end {
+    if unmatched.get(at) == true {
+      any link in result.links { link.draft == at }
+    }
+  }
+
   var links = List<Link>()
   for at in run.words.start..run.words.end {
     if unmatched[at] {
@@ -51,26 +123,138 @@ fn warning_for(run: Run, unmatched: [Bool], sources: [Source]) -> Warning {
 
 // A long run that has this word has one of the phrases that it's in.
 fn run_through(draft: Weighed, at: Int, sentence: Span, library: Library) -> Run? {
+  claim match result {
+    some(run) => run.words.has(at) and is_verbatim(run, draft, library.sources)
+    none => every run: Run { not convicts(run, at, sentence, draft, library.sources) }
+  }
+
+  prove every run: Run {
+    if convicts(run, at, sentence, draft, library.sources) {
+      has_phrase_at(run, max(run.words.start, at + 1 - phrase_size))
+        and 0 <= run.words.start
+        and run.words.end <= draft.words.size
+    }
+  } by {
+    has_four_words(run.words, draft.weights)
+    prove is_repeated(draft, run.words.end - 1, library.sources[run.source].prose.words, run.shift)
+  }
+
   for first in max(0, at + 1 - phrase_size)..=min(at, draft.words.size - phrase_size) {
-    for place in library.concordance.places(draft.words, first) {
-      shift = place.at - first
-      words = longest_run(draft, at, library.sources[place.source].prose.words, shift)
-      if words.has(at) and is_worth_warning(draft, words, sentence) {
-        return Run { words, source: place.source, shift }
+    invariant every run: Run {
+      if convicts(run, at, sentence, draft, library.sources) {
+        first <= max(run.words.start, at + 1 - phrase_size)
       }
+    }
+
+    if run_with_phrase(draft, first, at, sentence, library) is some(run) { return run }
+  }
+
+  none
+}
+
+proof fn has_four_words(words: Span, weights: [Weight]) {
+  require is_long(words, weights)
+  claim words.end - words.start >= phrase_size
+}
+
+spec fn has_phrase_at(run: Run, first: Int) -> Bool {
+  run.words.start <= first and first + phrase_size <= run.words.end
+}
+
+fn run_with_phrase(draft: Weighed, first: Int, at: Int, sentence: Span, library: Library) -> Run? {
+  claim match result {
+    some(run) => run.words.has(at) and is_verbatim(run, draft, library.sources)
+    none => every run: Run {
+      not (has_phrase_at(run, first) and convicts(run, at, sentence, draft, library.sources))
+    }
+  }
+
+  places = library.concordance.places(draft.words, first)
+  prove every run: Run {
+    if has_phrase_at(run, first) and is_verbatim(run, draft, library.sources) {
+      any place in places { place.source == run.source and place.at == first + run.shift }
+    }
+  } by {
+    spec original = library.sources[run.source].prose.words
+    prove is_repeated(draft, first, original, run.shift)
+      and is_repeated(draft, first + 1, original, run.shift)
+    prove is_repeated(draft, first + 2, original, run.shift)
+      and is_repeated(draft, first + 3, original, run.shift)
+    prove places.has(Place { source: run.source, at: first + run.shift })
+  }
+
+  for tried, place in places {
+    invariant every run: Run {
+      if convicts(run, at, sentence, draft, library.sources) {
+        every other in places[..tried] {
+          other.source != run.source or other.at != first + run.shift
+        }
+      }
+    }
+
+    if run_along(draft, place.source, place.at - first, at, sentence, library.sources)
+        is some(run) {
+      return run
     }
   }
 
   none
 }
 
+// If any run with this source and shift convicts the word, the longest does.
+fn run_along(
+  draft: Weighed,
+  source: Int,
+  shift: Int,
+  at: Int,
+  sentence: Span,
+  sources: [Source],
+) -> Run? {
+  claim match result {
+    some(run) => run.words.has(at) and is_verbatim(run, draft, sources)
+    none => every run: Run {
+      not (run.source == source
+        and run.shift == shift
+        and convicts(run, at, sentence, draft, sources))
+    }
+  }
+
+  words = longest_run(draft, at, sources[source].prose.words, shift)
+  prove every run: Run {
+    if run.source == source and run.shift == shift and convicts(run, at, sentence, draft, sources) {
+      words.covers(run.words)
+    }
+  }
+
+  if words.has(at) and is_worth_warning(draft, words, sentence) {
+    Run { words, source, shift }
+  } else {
+    none
+  }
+}
+
 // After a copied sentence, the student's own may well begin with the same "The" as the source's.
 fn is_worth_warning(draft: Weighed, run: Span, sentence: Span) -> Bool {
+  claim every part: Span {
+    if 0 <= run.start
+        and run.end <= draft.weights.size
+        and run.covers(part)
+        and is_long(part, draft.weights)
+        and reaches_into(part, sentence) {
+      result
+    }
+  }
+
   shared = min(run.end, sentence.end) - max(run.start, sentence.start)
   shared >= min(2, sentence.size()) and draft.weights[run.start..run.end].sum() >= least_run_weight
 }
 
 fn longest_run(draft: Weighed, at: Int, original: [Word], shift: Int) -> Span {
+  claim result.start <= at <= result.end
+  claim every word in result.start..result.end { is_repeated(draft, word, original, shift) }
+  claim not is_repeated(draft, result.start - 1, original, shift)
+  claim not is_repeated(draft, result.end, original, shift)
+
   var start = at, end = at
   while repeats(draft, end, original, shift) { end += 1 }
   while repeats(draft, start - 1, original, shift) { start -= 1 }

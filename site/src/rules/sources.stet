@@ -13,7 +13,12 @@ pub fn Reading.name(self) -> Text {
 }
 
 // A reading that has been divided into words and sentences.
-pub data Source { reading: Reading, prose: Prose, sentences: List<Span> }
+pub type Source {
+  pub readonly reading: Reading,
+  pub readonly prose: Prose,
+  pub readonly sentences: List<Span>,
+}
+  claim every sentence in @sentences { 0 <= sentence.start and sentence.end <= @prose.words.size }
 
 pub fn Source.new(reading: Reading) -> Source {
   prose = Prose(reading.text)
@@ -22,8 +27,15 @@ pub fn Source.new(reading: Reading) -> Source {
 
 // Widens a span to whole sentences.
 pub fn Source.sentences_around(self, span: Span) -> Span {
-  touched = @sentences.filter(sentence => sentence.overlaps(span))
-  Span { start: touched[0].start, end: touched[touched.size - 1].end }
+  claim result.covers(span)
+  claim result.start >= min(span.start, 0) and result.end <= max(span.end, @prose.words.size)
+
+  var around = span
+  for sentence in @sentences {
+    if sentence.overlaps(span) { around = around.joined(sentence) }
+  }
+
+  around
 }
 
 // Some words of a source, which is given by its position in the list of sources.

@@ -17,6 +17,7 @@ const short_line_bytes = 45
 pub fn sentences_of(prose: Prose, unbroken: [Span] = []) -> List<Span> {
   // Each word is in just one sentence.
   claim every at in 0..prose.words.size { result.count(sentence => sentence.has(at)) == 1 }
+  claim every sentence in result { 0 <= sentence.start < sentence.end <= prose.words.size }
 
   var sentences = List<Span>(), start = 0
   for end in 1..=prose.words.size {
