@@ -1,6 +1,7 @@
 // What the page has to say about each sentence of a draft.
+import ../rules/proposals { least_quotation_size }
 import ../rules/quotations { Quotation }
-import ../rules/review { Review, least_quotation_size }
+import ../rules/review { Review }
 import ../rules/sources { Source }
 import ../text/span { Span }
 import ./comparison { Comparison }

@@ -73,13 +73,50 @@ fn meanings_of(stem: Stem) -> List<Int> {
 
 pub fn is_grammar(key: Str) -> Bool { grammar_words.has(key) }
 
+pub spec fn is_stock(words: [Word], at: Int) -> Bool {
+  any start in 0..min(at + 1, words.size) { has_stock_phrase(words, start, at) }
+}
+
+// Whether a stock phrase begins at `start`, and goes on as far as `last`.
+spec fn has_stock_phrase(words: [Word], start: Int, last: Int) -> Bool {
+  first = words.get(start) else return false
+  phrases = stock_phrases_by_first_word.get(first.key) else return false
+  any phrase in phrases {
+    last < start + phrase.size <= words.size
+      and every i, key in phrase { words[start + i].key == key }
+  }
+}
+
+spec fn are_fair_roles(tokens: [Token], words: [Word]) -> Bool {
+  tokens.size == words.size and every at, token in tokens {
+    if token.role == :stock {
+      is_stock(words, at)
+    } else {
+      (token.role == :grammar) == is_grammar(words[at].key)
+    }
+  }
+}
+
 pub fn tokens_of(words: [Word]) -> List<Token> {
+  // No word is made light of unless one of the lists above says so.
+  claim are_fair_roles(result, words)
+
   var tokens = words.map(token_of)
   for start, word in words {
+    invariant are_fair_roles(tokens, words)
+
     phrases = stock_phrases_by_first_word.get(word.key) else continue
     for phrase in phrases {
+      invariant are_fair_roles(tokens, words)
+
       if not begins_with(words[start..], phrase) { continue }
-      for at in start..start + phrase.size { tokens[at].role = :stock }
+      prove every i, key in phrase { words[start..][i].key == key and words[start + i].key == key }
+      for at in start..start + phrase.size {
+        invariant are_fair_roles(tokens, words)
+
+        prove has_stock_phrase(words, start, at)
+        tokens[at].role = :stock
+      }
     }
   }
 
@@ -87,6 +124,8 @@ pub fn tokens_of(words: [Word]) -> List<Token> {
 }
 
 fn token_of(word: Word) -> Token {
+  claim result.role == if is_grammar(word.key) { Role.grammar } else { Role.content }
+
   Token {
     key: word.key,
     stem: word.stem,
@@ -96,6 +135,8 @@ fn token_of(word: Word) -> Token {
 }
 
 fn begins_with(words: [Word], phrase: [Text]) -> Bool {
+  claim result == (phrase.size <= words.size and every at, key in phrase { words[at].key == key })
+
   if words.size < phrase.size { return false }
   for at, key in phrase {
     if words[at].key != key { return false }

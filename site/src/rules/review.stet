@@ -1,24 +1,19 @@
-// Checks a whole draft against the library.
-import ../matching/alignment { Link }
-import ../matching/closeness { weight }
-import ../matching/vocabulary { Token, tokens_of }
-import ../text/prose { Prose, Word }
+// Checks a whole draft against the library. The page's rules are the claims of Review.new.
+import ../text/prose { Prose }
 import ../text/quote_marks { quoted_spans, turn_slipped_marks }
 import ../text/sentences { sentences_of }
 import ../text/span { Span }
-import ./library { Library, Original }
+import ./library { Library }
+import ./proposals { counts_against, is_long_copy, propose }
 import ./quotations {
   Quotation, check_quotation, is_credited, is_exact, is_truthful, is_well_quoted,
 }
-import ./runs { Weighed, missed_runs }
-import ./searches { Searches, no_searches, search }
-import ./sources { Passage, Source }
+import ./runs { Run }
+import ./searches { Searches, no_searches }
+import ./sources { Source }
 import ./terms { Term, is_listed, is_spelled_out }
-import ./verdict { Category, Verdict, exemptions_of, is_warned_of, judge }
-import ./warnings { Concern, Warning, is_backed }
-
-// Fewer words than this in quotation marks are more likely a figure of speech than a quotation.
-pub const least_quotation_size = 3
+import ./verdict { Category, Verdict, is_warned_of, judge }
+import ./warnings { Warning, is_backed }
 
 pub type Review {
   pub readonly draft: Prose,
@@ -81,43 +76,32 @@ pub fn Review.new(
     if is_spelled_out(listed, result.draft.words, at) { not is_warned_of(result.warnings, at) }
   }
 
+  // No word of a long word-for-word run is left unmatched, whatever the search finds or remembers.
+  claim every run: Run {
+    if is_long_copy(
+      run,
+      result.draft.words,
+      result.quotations,
+      listed.map(term => Term(term)),
+      library.sources,
+    ) {
+      every at in 0..result.categories.size {
+        if counts_against(run, at, result.sentences) {
+          result.categories[at] is :copied | :close | :term
+        }
+      }
+    }
+  }
+
   draft = read_draft(text, library.sources)
   quoted = quoted_spans(draft)
   sentences = sentences_of(draft, quoted)
   quotations = check_quotations(draft, quoted, sentences, library.sources)
   terms = listed.map(term => Term(term))
-  exemptions = exemptions_of(draft.words, quotations, terms)
-  tokens = tokens_to_compare(draft, exemptions)
-  uncredited = quotations.filter_map(quotation => missing_credit(quotation, tokens, library))
-  free = comparable(exemptions, uncredited)
-  (originals, searched) = search(library, tokens, sentences, free, earlier)
-
-  found =
-    uncredited + originals.map(original => noting_misquotation(warning_of(original), quotations))
-  weights = tokens.map(weight)
-  unmatched = still_unmatched(exemptions, found, draft.words, library.sources)
-  missed = missed_runs(Weighed { words: draft.words, weights, free }, sentences, unmatched, library)
-
-  var proposed = found + missed.map(warning => noting_misquotation(warning, quotations))
-  proposed.sort_by(warning => warning.links[0].draft)
+  (proposed, searched) = propose(draft.words, sentences, quotations, terms, library, earlier)
   Verdict { categories, warnings } =
     judge(draft.words, library.sources, quotations, terms, proposed)
   Review { draft, sentences, quotations, categories, warnings, searched }
-}
-
-fn still_unmatched(
-  exemptions: [Category],
-  found: [Warning],
-  draft: [Word],
-  sources: [Source],
-) -> List<Bool> {
-  var unmatched = exemptions.map(category => category == :unmatched)
-  for warning in found {
-    if not warning.has_evidence(draft, sources) { continue }
-    for link in warning.links { unmatched[link.draft] = false }
-  }
-
-  unmatched
 }
 
 fn read_draft(text: Str, sources: [Source]) -> Prose {
@@ -159,56 +143,4 @@ pub fn Review.sentence_at(self, word: Int) -> Span { sentence_with(word, @senten
 
 fn sentence_with(word: Int, sentences: [Span]) -> Span {
   sentences.first_where(sentence => sentence.has(word)) else panic("every word is in a sentence")
-}
-
-// A term still helps to line two sentences up, but adds nothing to the case against one.
-fn tokens_to_compare(draft: Prose, exemptions: [Category]) -> List<Token> {
-  var tokens = tokens_of(draft.words)
-  for at, category in exemptions {
-    if category == :term { tokens[at].role = :stock }
-  }
-
-  tokens
-}
-
-// An exact quotation has been dealt with already, whether it has its credit or not.
-fn comparable(exemptions: [Category], uncredited: [Warning]) -> List<Bool> {
-  var free = exemptions.map(category => category != :quoted)
-  for link in uncredited.flat_map(warning => warning.links) { free[link.draft] = false }
-  free
-}
-
-fn missing_credit(quotation: Quotation, tokens: [Token], library: Library) -> Warning? {
-  :uncredited(passage) = quotation.standing else return none
-  span = quotation.span
-  if tokens[span.start..span.end].count(token => token.role != :stock) < least_quotation_size {
-    return none
-  }
-
-  links = List.filled_by(span.size(), at => {
-    Link { draft: span.start + at, source: passage.span.start + at, likeness: :copied }
-  })
-
-  shown = library.sources[passage.source].sentences_around(passage.span)
-  Warning { concern: :uncredited, passage: Passage { ..passage, span: shown }, links }
-}
-
-fn warning_of(original: Original) -> Warning {
-  concern: Concern = match original.closeness.kind {
-    :copied => :copied
-    :reworded => :reworded
-    :shape => :shape
-  }
-
-  Warning { concern, passage: original.passage, links: original.closeness.links }
-}
-
-fn noting_misquotation(warning: Warning, quotations: [Quotation]) -> Warning {
-  inexact = quotations.filter(quotation => quotation.standing is :not_found)
-  misquoted = warning.links.count(link => inexact.any(quotation => quotation.span.has(link.draft)))
-  if misquoted * 2 > warning.links.size {
-    Warning { ..warning, concern: :misquoted }
-  } else {
-    warning
-  }
 }

@@ -1,4 +1,5 @@
 import ./sources { Reading }
+import ./warnings { Concern }
 
 const original = "During slow-wave sleep, the hippocampus replays the events of the day and transfers them to the neocortex. Tired students recall far less."
 

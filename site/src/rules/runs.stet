@@ -23,13 +23,13 @@ spec fn is_repeated(draft: Weighed, at: Int, original: [Word], shift: Int) -> Bo
     and draft.words[at].key == original[at + shift].key
 }
 
-spec fn is_verbatim(run: Run, draft: Weighed, sources: [Source]) -> Bool {
+pub spec fn is_verbatim(run: Run, draft: Weighed, sources: [Source]) -> Bool {
   0 <= run.source < sources.size and every at in run.words.start..run.words.end {
     is_repeated(draft, at, sources[run.source].prose.words, run.shift)
   }
 }
 
-spec fn is_long(words: Span, weights: [Weight]) -> Bool {
+pub spec fn is_long(words: Span, weights: [Weight]) -> Bool {
   0 <= words.start <= words.end <= weights.size and weights[words.start..words.end].sum() >= 8
 }
 

@@ -1,0 +1,233 @@
+// Gathers the warnings to be judged: for quotations without credit, for what the search finds, and
+// for the long runs that it misses.
+import ../matching/alignment { Link }
+import ../matching/closeness { weight }
+import ../matching/vocabulary { Token, is_grammar, is_stock, tokens_of }
+import ../text/prose { Word }
+import ../text/span { Span }
+import ./library { Library, Original }
+import ./quotations { Quotation, is_credited }
+import ./runs { Run, Weighed, is_long, is_verbatim, missed_runs, reaches_into }
+import ./searches { Searches, search }
+import ./sources { Passage, Source, is_repeated_at }
+import ./terms { Term, is_listed }
+import ./verdict { Category, exemptions_of, is_warned_of }
+import ./warnings { Concern, Warning, is_backed }
+
+// Fewer words than this in quotation marks are more likely a figure of speech than a quotation.
+pub const least_quotation_size = 3
+
+// A source has these words one after another, they weigh enough, and none is in an exact quotation.
+pub spec fn is_long_copy(
+  run: Run,
+  draft: [Word],
+  quotations: [Quotation],
+  terms: [Term],
+  sources: [Source],
+) -> Bool {
+  opaque
+  (start, end) = (run.words.start, run.words.end)
+  0 <= run.source < sources.size
+    and is_repeated_at(draft, run.words, sources[run.source].prose.words, start + run.shift)
+    and range_list(start, end).sum(at => weight_at(draft, terms, at)) >= 8
+    and every at in start..end { not is_exactly_quoted(quotations, at) }
+}
+
+spec fn weight_at(draft: [Word], terms: [Term], at: Int) -> Int {
+  opaque
+  word = draft.get(at) else return 0
+  if is_listed(terms, draft, at) or is_stock(draft, at) {
+    0
+  } else if is_grammar(word.key) {
+    1
+  } else {
+    2
+  }
+}
+
+spec fn is_exactly_quoted(quotations: [Quotation], at: Int) -> Bool {
+  any quotation in quotations {
+    quotation.standing is not :not_found and quotation.span.start <= at < quotation.span.end
+  }
+}
+
+// The word is in the run, and isn't just a lone word of it in a longer sentence.
+pub spec fn counts_against(run: Run, at: Int, sentences: [Span]) -> Bool {
+  run.words.start <= at < run.words.end and any sentence in sentences {
+    sentence.start <= at < sentence.end and reaches_into(run.words, sentence)
+  }
+}
+
+spec fn has_backed_warning(warnings: [Warning], at: Int, draft: [Word], sources: [Source]) -> Bool {
+  any warning in warnings {
+    is_backed(warning, draft, sources) and any link in warning.links { link.draft == at }
+  }
+}
+
+// The warnings are in the draft's order.
+pub fn propose(
+  draft: [Word],
+  sentences: [Span],
+  quotations: [Quotation],
+  terms: [Term],
+  library: Library,
+  earlier: Searches,
+) -> (List<Warning>, Searches) {
+  claim every run: Run {
+    every at in 0..draft.size {
+      if is_long_copy(run, draft, quotations, terms, library.sources)
+          and counts_against(run, at, sentences) {
+        not is_credited(quotations, at)
+          and (is_listed(terms, draft, at)
+            or has_backed_warning(result.0, at, draft, library.sources))
+      }
+    }
+  }
+
+  exemptions = exemptions_of(draft, quotations, terms)
+  tokens = tokens_to_compare(draft, exemptions)
+  uncredited = quotations.filter_map(quotation => missing_credit(quotation, tokens, library))
+  free = comparable(exemptions, uncredited)
+  (originals, searched) = search(library, tokens, sentences, free, earlier)
+  found = uncredited + originals.map(warning_of)
+
+  weights = tokens.map(weight)
+  weighed = Weighed { words: draft, weights, free }
+  prove every at in 0..draft.size { weights[at] >= weight_at(draft, terms, at) }
+  prove every at in 0..draft.size { free[at] or is_exactly_quoted(quotations, at) }
+  proof long_copies_convict(weighed, quotations, terms, library.sources)
+
+  unmatched = still_unmatched(exemptions, found, draft, library.sources)
+  missed = missed_runs(weighed, sentences, unmatched, library)
+  (in_order(found + missed, quotations), searched)
+}
+
+fn in_order(warnings: [Warning], quotations: [Quotation]) -> List<Warning> {
+  claim every warning in warnings {
+    any kept in result {
+      kept.passage == warning.passage and kept.links == warning.links
+    }
+  }
+
+  warnings
+    .map(warning => noting_misquotation(warning, quotations))
+    .sorted_by(warning => warning.links[0].draft)
+}
+
+fn still_unmatched(
+  exemptions: [Category],
+  found: [Warning],
+  draft: [Word],
+  sources: [Source],
+) -> List<Bool> {
+  claim result.size == exemptions.size
+  claim every at, category in exemptions {
+    result[at] == (category == :unmatched and not has_backed_warning(found, at, draft, sources))
+  }
+
+  var unmatched = exemptions.map(category => category == :unmatched)
+  for warning in found {
+    if not warning.has_evidence(draft, sources) { continue }
+    for link in warning.links { unmatched[link.draft] = false }
+  }
+
+  unmatched
+}
+
+// A term still helps to line two sentences up, but adds nothing to the case against one.
+fn tokens_to_compare(draft: [Word], exemptions: [Category]) -> List<Token> {
+  claim result.size == draft.size
+  claim every at, token in result {
+    if token.role == :stock {
+      is_stock(draft, at) or exemptions.get(at) == Category.term
+    } else {
+      (token.role == :grammar) == is_grammar(draft[at].key)
+    }
+  }
+
+  var tokens = tokens_of(draft)
+  for at, category in exemptions {
+    if category == :term { tokens[at].role = :stock }
+  }
+
+  tokens
+}
+
+// An exact quotation has been dealt with already, whether it has its credit or not.
+fn comparable(exemptions: [Category], uncredited: [Warning]) -> List<Bool> {
+  claim result.size == exemptions.size
+  claim every at, category in exemptions {
+    result[at] == (category != :quoted and not is_warned_of(uncredited, at))
+  }
+
+  var free = exemptions.map(category => category != :quoted)
+  for link in uncredited.flat_map(warning => warning.links) { free[link.draft] = false }
+  free
+}
+
+fn missing_credit(quotation: Quotation, tokens: [Token], library: Library) -> Warning? {
+  claim if result is some(warning) {
+    quotation.standing is :uncredited(_)
+      and every link in warning.links { quotation.span.has(link.draft) }
+  }
+
+  :uncredited(passage) = quotation.standing else return none
+  span = quotation.span
+  if tokens[span.start..span.end].count(token => token.role != :stock) < least_quotation_size {
+    return none
+  }
+
+  links = List.filled_by(span.size(), at => {
+    Link { draft: span.start + at, source: passage.span.start + at, likeness: :copied }
+  })
+
+  shown = library.sources[passage.source].sentences_around(passage.span)
+  Warning { concern: :uncredited, passage: Passage { ..passage, span: shown }, links }
+}
+
+fn warning_of(original: Original) -> Warning {
+  concern: Concern = match original.closeness.kind {
+    :copied => :copied
+    :reworded => :reworded
+    :shape => :shape
+  }
+
+  Warning { concern, passage: original.passage, links: original.closeness.links }
+}
+
+fn noting_misquotation(warning: Warning, quotations: [Quotation]) -> Warning {
+  inexact = quotations.filter(quotation => quotation.standing is :not_found)
+  misquoted = warning.links.count(link => inexact.any(quotation => quotation.span.has(link.draft)))
+  if misquoted * 2 > warning.links.size {
+    Warning { ..warning, concern: :misquoted }
+  } else {
+    warning
+  }
+}
+
+proof fn long_copies_convict(
+  draft: Weighed,
+  quotations: [Quotation],
+  terms: [Term],
+  sources: [Source],
+) {
+  require draft.weights.size == draft.words.size and draft.free.size == draft.words.size
+  require every at in 0..draft.words.size { draft.weights[at] >= weight_at(draft.words, terms, at) }
+  require every at in 0..draft.words.size { draft.free[at] or is_exactly_quoted(quotations, at) }
+  claim every run: Run {
+    if is_long_copy(run, draft.words, quotations, terms, sources) {
+      is_verbatim(run, draft, sources) and is_long(run.words, draft.weights)
+    }
+  } by {
+    weighs_no_less(draft, terms, run.words.start, run.words.end)
+  }
+}
+
+proof fn weighs_no_less(draft: Weighed, terms: [Term], start: Int, end: Int) {
+  require 0 <= start <= end <= draft.weights.size
+  require every at in start..end { draft.weights[at] >= weight_at(draft.words, terms, at) }
+  claim draft.weights[start..end].sum()
+    >= range_list(start, end).sum(at => weight_at(draft.words, terms, at))
+
+  if start < end { weighs_no_less(draft, terms, start, end - 1) }
+}
