@@ -6,7 +6,7 @@ import ../matching/vocabulary { Token, is_grammar, is_stock, tokens_of }
 import ../text/prose { Word }
 import ../text/span { Span }
 import ./library { Library, Original }
-import ./quotations { Quotation, is_credited }
+import ./quotations { Quotation, is_credited, is_truthful }
 import ./runs { Run, Weighed, is_long, is_verbatim, missed_runs, reaches_into }
 import ./searches { Searches, search }
 import ./sources { Passage, Source, is_repeated_at }
@@ -58,6 +58,31 @@ pub spec fn counts_against(run: Run, at: Int, sentences: [Span]) -> Bool {
   }
 }
 
+// It's exact, has no credit, and has three words that aren't in a term or a stock phrase.
+pub spec fn needs_credit(quotation: Quotation, draft: [Word], terms: [Term]) -> Bool {
+  opaque
+  quotation.standing is :uncredited(_)
+    and range_list(quotation.span.start, quotation.span.end)
+        .count(at => weight_at(draft, terms, at) > 0)
+      >= 3
+}
+
+spec fn warns_of_missing_credit(
+  warnings: [Warning],
+  draft: [Word],
+  quotations: [Quotation],
+  terms: [Term],
+  sources: [Source],
+) -> Bool {
+  every quotation in quotations {
+    if is_truthful(quotation, draft, sources) and needs_credit(quotation, draft, terms) {
+      every at in quotation.span.start..quotation.span.end {
+        has_backed_warning(warnings, at, draft, sources)
+      }
+    }
+  }
+}
+
 spec fn has_backed_warning(warnings: [Warning], at: Int, draft: [Word], sources: [Source]) -> Bool {
   any warning in warnings {
     is_backed(warning, draft, sources) and any link in warning.links { link.draft == at }
@@ -84,9 +109,21 @@ pub fn propose(
     }
   }
 
+  claim warns_of_missing_credit(result.0, draft, quotations, terms, library.sources)
+
   exemptions = exemptions_of(draft, quotations, terms)
   tokens = tokens_to_compare(draft, exemptions)
-  uncredited = quotations.filter_map(quotation => missing_credit(quotation, tokens, library))
+  uncredited = quotations.filter_map(quotation => missing_credit(quotation, draft, tokens, library))
+  prove every quotation in quotations {
+    if is_truthful(quotation, draft, library.sources) and needs_credit(quotation, draft, terms) {
+      tokens[quotation.span.start..quotation.span.end].count(token => token.role != :stock) >= 3
+    }
+  } by {
+    counts_no_fewer(draft, tokens, terms, quotation.span.start, quotation.span.end)
+  }
+
+  prove warns_of_missing_credit(uncredited, draft, quotations, terms, library.sources)
+
   free = comparable(exemptions, uncredited)
   (originals, searched) = search(library, tokens, sentences, free, earlier)
   found = uncredited + originals.map(warning_of)
@@ -165,10 +202,27 @@ fn comparable(exemptions: [Category], uncredited: [Warning]) -> List<Bool> {
   free
 }
 
-fn missing_credit(quotation: Quotation, tokens: [Token], library: Library) -> Warning? {
+fn missing_credit(
+  quotation: Quotation,
+  draft: [Word],
+  tokens: [Token],
+  library: Library,
+) -> Warning? {
   claim if result is some(warning) {
     quotation.standing is :uncredited(_)
       and every link in warning.links { quotation.span.has(link.draft) }
+  }
+
+  claim if quotation.standing is :uncredited(_)
+      and tokens.size == draft.size
+      and is_truthful(quotation, draft, library.sources)
+      and tokens[quotation.span.start..quotation.span.end].count(token => token.role != :stock)
+        >= 3 {
+    result is some(warning)
+      and is_backed(warning, draft, library.sources)
+      and every at in quotation.span.start..quotation.span.end {
+        warning.links.get(at - quotation.span.start)?.draft == at
+      }
   }
 
   :uncredited(passage) = quotation.standing else return none
@@ -230,4 +284,16 @@ proof fn weighs_no_less(draft: Weighed, terms: [Term], start: Int, end: Int) {
     >= range_list(start, end).sum(at => weight_at(draft.words, terms, at))
 
   if start < end { weighs_no_less(draft, terms, start, end - 1) }
+}
+
+proof fn counts_no_fewer(draft: [Word], tokens: [Token], terms: [Term], start: Int, end: Int) {
+  require 0 <= start <= end <= tokens.size
+  require every at in start..end {
+    tokens[at].role != :stock or weight_at(draft, terms, at) == 0
+  }
+
+  claim tokens[start..end].count(token => token.role != :stock)
+    >= range_list(start, end).count(at => weight_at(draft, terms, at) > 0)
+
+  if start < end { counts_no_fewer(draft, tokens, terms, start, end - 1) }
 }

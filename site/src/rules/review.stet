@@ -4,7 +4,7 @@ import ../text/quote_marks { quoted_spans, turn_slipped_marks }
 import ../text/sentences { sentences_of }
 import ../text/span { Span }
 import ./library { Library }
-import ./proposals { counts_against, is_long_copy, propose }
+import ./proposals { counts_against, is_long_copy, needs_credit, propose }
 import ./quotations {
   Quotation, check_quotation, is_credited, is_exact, is_truthful, is_well_quoted,
 }
@@ -89,6 +89,15 @@ pub fn Review.new(
         if counts_against(run, at, result.sentences) {
           result.categories[at] is :copied | :close | :term
         }
+      }
+    }
+  }
+
+  // Nor do quotation marks without credit hide one.
+  claim every quotation in result.quotations {
+    if needs_credit(quotation, result.draft.words, listed.map(term => Term(term))) {
+      every at, category in result.categories {
+        not (quotation.span.has(at) and category == :unmatched)
       }
     }
   }
