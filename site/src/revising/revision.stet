@@ -15,6 +15,11 @@ pub fn Revision.apply(self, draft: Str) -> Text? {
     any at in 0..=draft.size - @removed.size { is_made_at(self, draft.bytes, revised.bytes, at) }
   }
 
+  // If its words are still in their place, it isn't refused, and it's those that are replaced.
+  claim if draft.slice(@start, @start + @removed.size) == @removed {
+    result is some(revised) and is_made_at(self, draft.bytes, revised.bytes, @start)
+  }
+
   at = try @locate(draft)
   if draft.slice(at, at + @removed.size) != @removed { return none }
   draft[..at] + @added + draft[at + @removed.size..]
