@@ -211,6 +211,7 @@ test "a quotation that would lose a mark's partner is named first" {
 table Piece   | text: Str {
   run         | " towns then lose their fishing income"
   swap        | " when sea temperatures climb, corals eject algae"
+  across      | " live in their tissues coastal towns"
   sign        | " dead zones grew by 40%"
   good        | " “expel the algae” (Lee)"
   page        | " (p. 4)"

@@ -1,0 +1,73 @@
+import ../rules/library { Library }
+import ../rules/sources { Reading }
+import ../text/prose { Prose }
+import ./comparison { Side }
+import ./tints { tint_draft }
+
+const shelf = Library([
+  Reading {
+    id: 1,
+    author: "Lee",
+    text: "Seas warm. “Corals starve.” Fish leave. Coastal towns then lose their income.",
+  },
+  Reading { id: 2, author: "Okafor", text: "Naps help. Tired students recall far less (40%)." },
+])
+
+table Piece | text: Str {
+  run       | " tired students recall far less"
+  swap      | " seaside cities then forfeit their revenue"
+  terse     | " seas warm corals starve"
+  more      | " fish leave coastal"
+  name      | " (Lee)"
+  own       | " café"
+  stop      | "."
+  open      | " “so"
+  close     | "”"
+  straight  | "\""
+  dots      | " …"
+  block     | "\n>"
+  paragraph | "\n\n"
+}
+
+fn review_of(pieces: [Piece]) -> Review {
+  Review(pieces.map(piece => piece.text).join(""), shelf, ["fish"])
+}
+
+fn keys_in(text: Str) -> List<Text> { Prose(text).words.map(word => word.key) }
+
+fn text_of(side: Side) -> Text { side.phrases.map(phrase => phrase.text).join("") }
+
+fn highlighted(side: Side) -> List<Text> {
+  side.phrases.filter(phrase => phrase.thread is not none).flat_map(phrase => keys_in(phrase.text))
+}
+
+test "in any jumble, each warning is laid out once, with just the words that it matched" (
+  pieces: List<Piece>,
+) {
+  review = review_of(pieces)
+  lines = lines_of(review, shelf.sources)
+  expect lines.flat_map(line => line.findings.map(finding => finding.warning))
+    == List.filled_by(review.warnings.size, i => i)
+
+  for line in lines {
+    for finding in line.findings {
+      (warning, shown) = (review.warnings[finding.warning], finding.comparison)
+      source = shelf.sources[warning.passage.source]
+      expect text_of(shown.draft) == line.text.map(piece => piece.text).join("")
+      expect shown.reading_name == source.reading.author
+      expect source.reading.text.contains(text_of(shown.source))
+      expect highlighted(shown.draft)
+        == warning.links.map(link => review.draft.words[link.draft].key)
+      expect highlighted(shown.source) == warning.links
+        .sorted_by(link => link.source)
+        .map(link => source.prose.words[link.source].key)
+    }
+  }
+}
+
+test "in any jumble, each word is tinted with its own category" (pieces: List<Piece>) {
+  review = review_of(pieces)
+  tinted = tint_draft(review)
+  expect tinted.map(piece => piece.text).join("") == review.draft.text
+  expect tinted.flat_map(piece => keys_in(piece.text).map(_ => piece.category)) == review.categories
+}
