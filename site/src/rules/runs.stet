@@ -10,6 +10,9 @@ import ./sources { Passage, Source }
 import ./verdict { is_warned_of }
 import ./warnings { Warning, is_backed }
 
+// A reading may have no full stops, so at most this many words are shown on each side of a run.
+const most_context = 30
+
 // A draft's words, with what each weighs, and whether it's `free` to be part of a run.
 pub data Weighed { words: [Word], weights: [Weight], free: [Bool] }
 
@@ -117,8 +120,13 @@ fn warning_for(run: Run, unmatched: [Bool], draft: Weighed, sources: [Source]) -
   }
 
   theirs = Span { start: run.words.start + run.shift, end: run.words.end + run.shift }
-  passage = Passage { source: run.source, span: sources[run.source].sentences_around(theirs) }
-  Warning { concern: :copied, passage, links }
+  around = sources[run.source].sentences_around(theirs)
+  shown = Span {
+    start: max(around.start, theirs.start - most_context),
+    end: min(around.end, theirs.end + most_context),
+  }
+
+  Warning { concern: :copied, passage: Passage { source: run.source, span: shown }, links }
 }
 
 // A long run that has this word has one of the phrases that it's in.

@@ -55,6 +55,13 @@ test "a run is found when other sentences crowd its own off the shortlist" {
   expect checked.categories[7..].all(category => category == :copied)
 }
 
+test "a reading that has no full stops isn't shown whole" {
+  transcript = List.filled_by(500, i => "w{i}").join(" ")
+  expect review_of("W200 w201. W202 w203.", [transcript]).warnings
+      .map(warning => warning.passage.span)
+    == [Span { start: 170, end: 232 }, Span { start: 172, end: 234 }]
+}
+
 table Sample | weight: Int {
   ebb        | 2
   flow       | 2
