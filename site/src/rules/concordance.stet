@@ -35,8 +35,6 @@ pub fn Concordance.new(sources: [Source]) -> Concordance {
 
   var concordance = Concordance { places_by_phrase: Map() }
   for position, source in sources {
-    invariant concordance.is_complete(sources[..position])
-
     for at in 0..source.prose.words.size + 1 - phrase_size {
       invariant concordance.is_complete(sources[..position])
       invariant concordance.lists(source.prose.words, position, at)

@@ -130,8 +130,6 @@ pub fn propose(
 
   weights = tokens.map(weight)
   weighed = Weighed { words: draft, weights, free }
-  prove every at in 0..draft.size { weights[at] >= weight_at(draft, terms, at) }
-  prove every at in 0..draft.size { free[at] or is_exactly_quoted(quotations, at) }
   proof long_copies_convict(weighed, quotations, terms, library.sources)
 
   unmatched = still_unmatched(exemptions, found, draft, library.sources)

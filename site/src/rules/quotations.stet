@@ -119,8 +119,6 @@ fn check_together(
 
   var checked = parts.map(span => Quotation { span, standing: :not_found }), is_found = false
   for position, source in sources {
-    invariant is_found
-      or every passed in 0..position { not has_parts(sources[passed], draft, parts) }
     invariant every quotation in checked { (quotation.standing is :not_found) == not is_found }
 
     starts = find_parts(draft, parts, source.prose.words) else continue

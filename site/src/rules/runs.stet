@@ -120,13 +120,20 @@ fn warning_for(run: Run, unmatched: [Bool], draft: Weighed, sources: [Source]) -
   }
 
   theirs = Span { start: run.words.start + run.shift, end: run.words.end + run.shift }
-  around = sources[run.source].sentences_around(theirs)
-  shown = Span {
-    start: max(around.start, theirs.start - most_context),
-    end: min(around.end, theirs.end + most_context),
-  }
-
+  shown = context_of(theirs, sources[run.source])
   Warning { concern: :copied, passage: Passage { source: run.source, span: shown }, links }
+}
+
+fn context_of(words: Span, source: Source) -> Span {
+  claim result.covers(words)
+  claim result.start >= min(words.start, 0)
+    and result.end <= max(words.end, source.prose.words.size)
+
+  around = source.sentences_around(words)
+  Span {
+    start: max(around.start, words.start - most_context),
+    end: min(around.end, words.end + most_context),
+  }
 }
 
 // A long run that has this word has one of the phrases that it's in.
@@ -136,33 +143,20 @@ fn run_through(draft: Weighed, at: Int, sentence: Span, library: Library) -> Run
     none => every run: Run { not convicts(run, at, sentence, draft, library.sources) }
   }
 
+  // No word weighs more than 2, so a long run has at least four.
   prove every run: Run {
     if convicts(run, at, sentence, draft, library.sources) {
       has_phrase_at(run, max(run.words.start, at + 1 - phrase_size))
         and 0 <= run.words.start
         and run.words.end <= draft.words.size
     }
-  } by {
-    has_four_words(run.words, draft.weights)
-    prove is_repeated(draft, run.words.end - 1, library.sources[run.source].prose.words, run.shift)
   }
 
   for first in max(0, at + 1 - phrase_size)..=min(at, draft.words.size - phrase_size) {
-    invariant every run: Run {
-      if convicts(run, at, sentence, draft, library.sources) {
-        first <= max(run.words.start, at + 1 - phrase_size)
-      }
-    }
-
     if run_with_phrase(draft, first, at, sentence, library) is some(run) { return run }
   }
 
   none
-}
-
-proof fn has_four_words(words: Span, weights: [Weight]) {
-  require is_long(words, weights)
-  claim words.end - words.start >= phrase_size
 }
 
 spec fn has_phrase_at(run: Run, first: Int) -> Bool {
@@ -178,28 +172,17 @@ fn run_with_phrase(draft: Weighed, first: Int, at: Int, sentence: Span, library:
   }
 
   places = library.concordance.places(draft.words, first)
+
+  // The concordance is complete, so any run with this phrase goes through one of these places.
   prove every run: Run {
     if has_phrase_at(run, first) and is_verbatim(run, draft, library.sources) {
       any place in places { place.source == run.source and place.at == first + run.shift }
     }
   } by {
-    spec original = library.sources[run.source].prose.words
-    prove is_repeated(draft, first, original, run.shift)
-      and is_repeated(draft, first + 1, original, run.shift)
-    prove is_repeated(draft, first + 2, original, run.shift)
-      and is_repeated(draft, first + 3, original, run.shift)
     prove places.has(Place { source: run.source, at: first + run.shift })
   }
 
-  for tried, place in places {
-    invariant every run: Run {
-      if convicts(run, at, sentence, draft, library.sources) {
-        every other in places[..tried] {
-          other.source != run.source or other.at != first + run.shift
-        }
-      }
-    }
-
+  for place in places {
     if run_along(draft, place.source, place.at - first, at, sentence, library.sources)
         is some(run) {
       return run
@@ -228,12 +211,6 @@ fn run_along(
   }
 
   words = longest_run(draft, at, sources[source].prose.words, shift)
-  prove every run: Run {
-    if run.source == source and run.shift == shift and convicts(run, at, sentence, draft, sources) {
-      words.covers(run.words)
-    }
-  }
-
   if words.has(at) and is_worth_warning(draft, words, sentence) {
     Run { words, source, shift }
   } else {

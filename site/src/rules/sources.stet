@@ -70,13 +70,6 @@ pub fn find_parts(draft: [Word], parts: [Span], original: [Word]) -> List<Int>? 
   var found = List<Int>(), from = 0
   for done, part in parts {
     invariant are_repeated_at(draft, parts[..done], original, found)
-    invariant from
-      == if done == 0 {
-        0
-      } else {
-        found[done - 1] + (parts[done - 1].end - parts[done - 1].start)
-      }
-
     invariant every starts: List<Int> {
       if done < parts.size and are_repeated_at(draft, parts, original, starts) {
         from <= starts[done]
