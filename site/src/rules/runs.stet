@@ -114,6 +114,13 @@ fn warning_for(run: Run, unmatched: [Bool], draft: Weighed, sources: [Source]) -
 
   var links = List<Link>()
   for at in run.words.start..run.words.end {
+    // Each link ties a word of the run to the same word in the source.
+    invariant every link in links {
+      run.words.has(link.draft)
+        and link.source == link.draft + run.shift
+        and is_repeated(draft, link.draft, sources[run.source].prose.words, run.shift)
+    }
+
     if unmatched[at] {
       links.push(Link { draft: at, source: at + run.shift, likeness: :copied })
     }
