@@ -104,3 +104,10 @@ test "the plural of a term that ends in s isn't copying" {
   expect tab.texts(css(".backdrop .is-term")) == ["confirmation biases", "anchoring biases"]
   expect figures(tab) == "0% 0 words, 0% 0 words, 0% 0 words, 40% 4 words, 60% 6 words"
 }
+
+test "an invisible letter, such as is used to pad a word count, doesn't break the page" {
+  tab = open_with("My essay \u{3164}. It goes on.")
+  tab.reload()
+  expect tab.value("Your draft") == "My essay \u{3164}. It goes on."
+  expect tab.texts(css(".word-count")) == ["6 words"]
+}
