@@ -20,6 +20,8 @@ pub type Prose {
   }
   // Words that have a space between them are never taken for one.
   claim every word in @words { has_no_space(@text.bytes, word.start, word.end) }
+  // Whatever a word is made of, there's something to compare it by.
+  claim every word in @words { word.key.size > 0 }
 
 // No word is empty, none overlaps another, and all end by the byte at `limit`.
 spec fn are_in_order(words: [Word], limit: Int) -> Bool {
