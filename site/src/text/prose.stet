@@ -61,6 +61,7 @@ pub fn Prose.new(text: Str) -> Prose {
     }
 
     invariant every word in words { has_no_space(text.bytes, word.start, word.end) }
+    invariant every word in words { word.key.size > 0 }
     invariant has_no_space(text.bytes, start, end)
 
     at = done
@@ -109,6 +110,8 @@ fn word_at(text: Str, start: Int, end: Int) -> Word {
 }
 
 fn key_of(spelling: Str) -> Text {
+  claim if spelling.size > 0 { result.size > 0 }
+
   if spelling.bytes.all(byte => byte is 'a'..='z' | 'A'..='Z') { return spelling.lower_ascii() }
 
   var key = ""
@@ -117,7 +120,8 @@ fn key_of(spelling: Str) -> Text {
     key.push_char(if char == '’' { '\'' } else { char })
   }
 
-  key
+  // A few letters are invisible, and a word may have nothing else.
+  if key.is_empty() { spelling } else { key }
 }
 
 // A word just as it was written.
