@@ -1,4 +1,4 @@
-import test_tabs { css, open_tab }
+import test_tabs { BrowserTab, css, open_tab }
 import ../helpers { figures, open_with, towns }
 
 with test_tabs
@@ -79,4 +79,20 @@ test "a term stops counting as copied for as long as it's listed" {
   expect figures(tab) == "0% 0 words, 0% 0 words, 0% 0 words, 22% 2 words, 78% 7 words"
   tab.click(css(".chip-remove"))
   expect tab.count(css(".evidence")) == 1
+}
+
+fn add_bees(tab: BrowserTab) {
+  tab.click("Add a reading")
+  tab.type("Text", bees)
+  tab.type("Author", "Frisch")
+  tab.click("Save reading")
+}
+
+test "saving a reading doesn't overwrite a new one that has taken its id" {
+  (tab, other) = (open_with(""), open_tab("/"))
+  tab.click("Open Lee (2020)")
+  other.click("Remove Lee (2020)")
+  add_bees(other)
+  tab.click("Save reading")
+  expect tab.texts(css(".reading b")) == ["Frisch", "Reefs"]
 }
