@@ -1,5 +1,5 @@
 import test_tabs { BrowserTab, css, open_tab }
-import ../helpers { figures, open_with, towns }
+import ../helpers { figures, lee, open_with, towns }
 
 with test_tabs
 
@@ -95,4 +95,31 @@ test "saving a reading doesn't overwrite a new one that has taken its id" {
   add_bees(other)
   tab.click("Save reading")
   expect tab.texts(css(".reading b")) == ["Frisch", "Reefs"]
+}
+
+type Meanwhile = added | removed | edited | started_over
+
+test "whatever another tab did meanwhile, saving a reading loses none that this tab hadn't seen" {
+  (tab, other) = (open_with(""), open_tab("/"))
+  tab.click("Open Lee (2020)")
+  tab.type("Text", towns)
+  step = each(Meanwhile.added, :removed, :edited, :started_over)
+  match step {
+    :added => {}
+    :removed => other.click("Remove Lee (2020)")
+    :edited => {
+      other.click("Open Lee (2020)")
+      other.type("Text", "A second chapter.")
+      other.click("Save reading")
+    }
+    :started_over => {
+      other.click("Start over")
+      other.click("Erase everything")
+    }
+  }
+
+  if step == :added or each(false, true) { add_bees(other) }
+  unseen = other.texts(css(".opening")).filter(text => text != lee.text)
+  tab.click("Save reading")
+  expect tab.texts(css(".opening")).sorted() == (unseen + [Text(towns)]).sorted()
 }
