@@ -54,10 +54,11 @@ pub fn add_reading(reading: Reading) {
   })
 }
 
-// If another tab has removed the reading meanwhile, it's put back.
-pub fn save_reading(reading: Reading) {
+// Replaces only the very reading that was `opened`. If another tab has changed or removed that
+// meanwhile, this one is added beside whatever is there now.
+pub fn save_reading(opened: Reading, reading: Reading) {
   was_found = @saved_readings.change(it => {
-    at = it.find_where(other => other.id == reading.id) else return false
+    at = it.find(opened) else return false
     it[at] = copy reading
     true
   })

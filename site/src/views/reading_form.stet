@@ -15,7 +15,7 @@ pub view ReadingForm(reading: Reading, on.close) {
     } else if Prose(@edited.author).words.is_empty() {
       complain("Name the author, so that quotations can be credited.", "reading-author")
     } else {
-      desk.save_reading(Reading {
+      desk.save_reading(reading, Reading {
         ..@edited,
         author: @edited.author.trim(),
         year: @edited.year.trim(),
