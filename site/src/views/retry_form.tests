@@ -78,3 +78,13 @@ test "the terms that are offered are those of the hidden sentence" {
   tab.click(css(".concern-reworded button", text: "Hide the source and try again"))
   expect tab.texts(css(".cues mark")) == ["slow-wave sleep", "hippocampus", "neocortex"]
 }
+
+test "the browser asks before a reload would lose a new sentence" {
+  tab = begin_retry()
+  tab.reload()
+  expect tab.browser_messages() == []
+  tab.click("Hide the source and try again")
+  attempt(tab, "People by the sea get poorer too.")
+  tab.reload()
+  expect tab.browser_messages() == ["Leave site?"]
+}

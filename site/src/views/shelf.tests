@@ -123,3 +123,17 @@ test "whatever another tab did meanwhile, saving a reading loses none that this 
   tab.click("Save reading")
   expect tab.texts(css(".opening")).sorted() == (unseen + [Text(towns)]).sorted()
 }
+
+test "the browser asks before a reload would lose what's in the form" {
+  tab = open_with("")
+  tab.click("Add a reading")
+  tab.reload()
+  expect tab.browser_messages() == []
+  tab.click("Add a reading")
+  tab.type("Text", bees)
+  tab.reload()
+  expect tab.browser_messages() == ["Leave site?"]
+  add_bees(tab)
+  tab.reload()
+  expect tab.browser_messages() == ["Leave site?"]
+}
