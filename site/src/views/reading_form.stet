@@ -1,4 +1,5 @@
 import icons { Icon }
+import router
 import uploads
 import widgets/dialog
 import ../desk
@@ -42,6 +43,12 @@ pub view ReadingForm(reading: Reading, on.close) {
         ) {
       await on.close()
     }
+  }
+
+  task guard_entries {
+    run while @edited != reading
+
+    await router.ask_before_leaving("Discard what you’ve entered?")
   }
 
   // The file's text goes after whatever is there, so that nothing that was pasted is lost.

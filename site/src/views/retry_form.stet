@@ -1,4 +1,5 @@
 import icons { Icon }
+import router
 import widgets/dialog
 import ../desk
 import ../display/comparison { Comparison }
@@ -41,6 +42,12 @@ pub view RetryForm(target: Target) {
         ) {
       fixes.cancel()
     }
+  }
+
+  task guard_attempt {
+    run while @has_words
+
+    await router.ask_before_leaving("Discard your new sentence?")
   }
 
   <dialog.AlertDialog class="sheet-of-paper closed-book" aria-label="Try again" on.close={leave()}>
