@@ -162,3 +162,9 @@ test "a cut quotation keeps its credit when another reading has made the same cu
   expect review.categories.map(letter).join("") == "QQQQQQQ."
   expect Review("“{cut}”.", library, []).warnings.map(warning => warning.concern) == [:uncredited]
 }
+
+test "a quotation that's set off has the credit that introduces or signs it" {
+  expect letters("According to Okafor (2021):\n\n> Tired students recall far less.") == "....QQQQQ"
+  expect letters("> Tired students recall far less.\n> — Okafor") == "QQQQQ."
+  expect letters("“Tired students recall far less!” Dr. Okafor warns.") == "QQQQQ..."
+}
