@@ -168,3 +168,46 @@ test "a quotation that's set off has the credit that introduces or signs it" {
   expect letters("> Tired students recall far less.\n> — Okafor") == "QQQQQ."
   expect letters("“Tired students recall far less!” Dr. Okafor warns.") == "QQQQQ..."
 }
+
+// The letters of just the five words that begin with "Tired".
+fn tired_letters(draft: Str) -> Text {
+  start = Prose(draft).words.find_where(word => word.key == "tired") else panic("it's in the draft")
+  letters(draft)[start..start + 5]
+}
+
+fn any_setting_off() -> Text {
+  each("> Tired students recall far less.", "“Tired students recall far less.”")
+}
+
+test "however a quotation is introduced, it has credit just if the author is named there" {
+  name = each("Okafor", "Smith")
+  lead = each("{name} writes", "According to {name} (2021)", "As {name} (2021, p. 4)", "**{name}**")
+  draft = "{lead}{each(":", ",", " :")}{each(" \n", "\n", "\n\n", "\n\n\n")}{any_setting_off()}"
+  expect tired_letters(draft) == if name == "Okafor" { "QQQQQ" } else { "CCCCC" }
+}
+
+test "however a quotation is signed, it has credit just if the author is named there" {
+  surname = each("Okafor", "Smith")
+  name = each("", "Amara ", "Dr. ", "A. N. ", "Ruiz and ") + surname
+  signature = each("— {name}", "–{name}, The Night Shift", "-- {name} (2021)", "({name}, 2021)")
+  quotation = any_setting_off()
+  between = if quotation[0] == '>' {
+    each(" ", "\n", "\n\n", "\n> ", "\n>\n> ")
+  } else {
+    each(" ", "\n", "\n\n")
+  }
+
+  expect tired_letters(quotation + between + signature)
+    == if surname == "Okafor" { "QQQQQ" } else { "CCCCC" }
+}
+
+test "a name in the student's next sentence or paragraph isn't a signature" {
+  next = each(" Unlike Okafor I nap.", " I like Okafor.", "\n\nOkafor naps.", "\n\n- Okafor naps.")
+  expect tired_letters("“Tired students recall far less.”{next}") == "CCCCC"
+  expect tired_letters("“Tired students recall far less!” Yes. Okafor naps.") == "CCCCC"
+}
+
+test "a block's line that begins with a dash may be the reading's own" {
+  expect letters("Okafor:\n> — Tired students\n> — Recall far less") == ".QQQQQ"
+  expect letters("Okafor:\n> To the neocortex. — Tired students recall far less.") == ".QQQQQQQQ"
+}
