@@ -1,6 +1,7 @@
 // Decides which readings a draft gives the credit for a quotation.
 import ../text/citations { Citation, citations_in }
 import ../text/prose { Prose }
+import ../text/sentences { is_abbreviation }
 import ../text/span { Span }
 import ./sources { Reading, Source }
 
@@ -18,12 +19,11 @@ pub fn credited_sources(
 
   // A quotation that begins a paragraph may have been introduced at the end of the one before.
   var start = sentence.start
-  if start > 0 and draft.gap_before(start).starts_with(":") { start -= 1 }
+  ending = draft.gap_before(start).cut('\n').0
+  if start > 0 and (ending.has(':') or ending.has(',')) { start -= 1 }
   while start > 0 and not draft.follows_blank_line(start) { start -= 1 }
 
-  // The name may also come straight after the quotation's own full stop, as in: "Why?" Lee asks.
-  is_followed = quoted.end < draft.words.size and not draft.follows_blank_line(quoted.end)
-  end = if is_followed { quoted.end + 1 } else { quoted.end }
+  end = signature_end(draft, quoted.end)
   cited = citations_in(draft, sentence).filter(citation => {
     citation.name.size() > 0 and citation.year.size() > 0 and not citation.name.overlaps(quoted)
   })
@@ -31,6 +31,26 @@ pub fn credited_sources(
   named_sources(draft, Span { start, end }, quoted, sources).filter(position => {
     cited.all(citation => cites_title(draft, citation, sources[position].reading))
   })
+}
+
+// The name may come straight after the quotation's own full stop, as in: "Why?" Dr. Lee asks.
+fn signature_end(draft: Prose, start: Int) -> Int {
+  if start == draft.words.size { return start }
+  gap = draft.gap_before(start)
+  is_set_off = draft.follows_dash(start) or gap.ends_with("(")
+  if draft.follows_blank_line(start) and not is_set_off { return start }
+
+  // After a plain full stop, a second word is too likely to be in something like "Unlike Lee".
+  if not is_set_off and not gap.has('?') and not gap.has('!') { return start + 1 }
+  var end = start + 1
+  while end < draft.words.size and continues_name(draft, end) { end += 1 }
+  end
+}
+
+fn continues_name(draft: Prose, at: Int) -> Bool {
+  gap = draft.gap_before(at)
+  (gap is " " | " & " or gap is "." | ". " and is_abbreviation(draft, at - 1))
+    and (draft.is_capitalized(at) or draft.words[at].key == "and")
 }
 
 // A title may be cut short, and lose its article, as in "(Night Shift, 2021)".

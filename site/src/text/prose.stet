@@ -147,3 +147,7 @@ pub fn Prose.is_capitalized(self, at: Int) -> Bool {
 }
 
 pub fn Prose.follows_blank_line(self, at: Int) -> Bool { @gap_before(at).count("\n") > 1 }
+
+pub fn Prose.follows_dash(self, at: Int) -> Bool {
+  ["—", "–", "--"].any(dash => @gap_before(at).trim_end().ends_with(dash))
+}

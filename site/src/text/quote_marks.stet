@@ -210,7 +210,10 @@ fn block_spans(prose: Prose) -> List<Span> {
       if is_in_block and not was_in_block { spans.push(Span { start: at, end: at }) }
     }
 
-    if is_in_block and opens_citation(prose, at) { is_in_block = false }
+    if is_in_block and (opens_citation(prose, at) or opens_signature(prose, at)) {
+      is_in_block = false
+    }
+
     if is_in_block { spans[spans.size - 1].end = at + 1 }
   }
 
@@ -223,4 +226,14 @@ fn opens_citation(prose: Prose, at: Int) -> Bool {
   rest_of_line = prose.text[prose.words[at].start..].cut('\n').0
   (inside, some(after)) = rest_of_line.cut(')') else return false
   not inside.has('(') and Prose(after).words.is_empty()
+}
+
+// Nor is a name that comes after its full stop and a dash, as in "It sorts. — Amara Lee, 2020".
+fn opens_signature(prose: Prose, at: Int) -> Bool {
+  if at == 0 or not prose.follows_dash(at) { return false }
+  if not prose.gap_before(at).bytes.any(byte => byte is '.' | '!' | '?' | '\n') { return false }
+  name = Prose(prose.text[prose.words[at].start..].cut('\n').0.cut(',').0.cut('(').0)
+  every word in 0..name.words.size {
+    name.is_capitalized(word) or name.words[word].key is "and" | "et" | "al"
+  }
 }

@@ -64,7 +64,7 @@ fn follows_full_stop(prose: Prose, next: Int) -> Bool {
 
 // A single letter is an initial, or the end of something like "e.g.", unless the next word can't
 // be a name, as in "vitamin D. It helps".
-fn is_abbreviation(prose: Prose, at: Int) -> Bool {
+pub fn is_abbreviation(prose: Prose, at: Int) -> Bool {
   key = prose.words[at].key
   if abbreviations.has(key) { return true }
   if key.size > 1 or key[0].is_digit() { return false }
