@@ -190,3 +190,9 @@ test "a cut quotation passes just when its parts can be placed in order" (
   expect checked.all(part => part.is_credited()) == comes_in_order(parts, reading)
   expect is_exact(draft, quoted, sources) == comes_in_order(parts, reading)
 }
+
+test "what stands beside the surname in the author's field isn't taken for it" {
+  expect standings(`King says "it sorts".`, author: "Martin Luther King Jr.") == ["credited 1"]
+  expect standings(`John Smith says "it sorts".`, author: "John F. Kennedy") == ["uncredited 1"]
+  expect standings(`"It sorts" (Smith, 2020).`, author: "Young (2020)") == ["uncredited 1"]
+}
