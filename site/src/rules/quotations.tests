@@ -196,3 +196,25 @@ test "what stands beside the surname in the author's field isn't taken for it" {
   expect standings(`John Smith says "it sorts".`, author: "John F. Kennedy") == ["uncredited 1"]
   expect standings(`"It sorts" (Smith, 2020).`, author: "Young (2020)") == ["uncredited 1"]
 }
+
+test "however an author is entered, the surname gives credit, and a namesake's other parts don't" {
+  before = each("", "Amara ", "Amara N. ", "A. N. ", "Dr. Amara ", "Prof. ")
+  after = each(
+    "",
+    " Jr.",
+    ", Jr.",
+    " III",
+    ", PhD",
+    " (Ed.)",
+    " and colleagues",
+    " 2020",
+    " (2020b)",
+    " AN",
+  )
+  author = "{before}Okafor{after}"
+  expect standings(`Okafor says "it sorts".`, author: author) == ["credited 1"]
+  if after == " AN" { return }  // These might be initials, or a surname in capitals.
+  expect standings(`{before}Smith{after} says "it sorts".`, author: author) == ["uncredited 1"]
+}
+
+expect standings(`Li says "it sorts".`, author: "Wei LI") == ["credited 1"]
