@@ -1,5 +1,5 @@
 // Decides which readings a draft gives the credit for a quotation.
-import ../text/citations { Citation, citations_in }
+import ../text/citations { Citation, citations_in, is_year }
 import ../text/prose { Prose }
 import ../text/sentences { is_abbreviation }
 import ../text/span { Span }
@@ -92,16 +92,32 @@ fn is_name(draft: Prose, at: Int, names: Prose, surname: Int) -> Bool {
     or draft.gap_before(at).ends_with("(")
 }
 
-// The last word of each name in "Amara Okafor & Lee, J. et al.", leaving out initials.
+// The last word of each name in "Dr. Amara N. Okafor Jr. & Lee, J. et al.", leaving out initials.
 fn surnames(names: Prose) -> List<Int> {
-  var found = List<Int>()
+  var found = List<Int>(), is_in_name = false
   for at, word in names.words {
-    if word.key.size == 1 or word.key is "and" | "et" | "al" { continue }
-    if found.last() == at - 1 and names.gap_before(at).is_blank() { _ = found.pop() }
+    follows_initial = at > 0 and names.words[at - 1].key.size == 1
+    gap = names.gap_before(at)
+    if word.key == "and" or not (gap.is_blank() or follows_initial and gap.trim() == ".") {
+      is_in_name = false
+    }
+
+    if word.key.size == 1 or is_beside_name(word.key) { continue }
+
+    // Either word may be the surname in "Lee JK" and "Wei LI".
+    is_unclear = word.key.size <= 3 and names.spelling(at) == word.key.upper_ascii()
+    if is_in_name and not is_unclear { _ = found.pop() }
     found.push(at)
+    is_in_name = true
   }
 
   // An author such as "X" has nothing but an initial to go by.
   if found.is_empty() and not names.words.is_empty() { found.push(names.words.size - 1) }
   found
+}
+
+fn is_beside_name(key: Str) -> Bool {
+  is_year(key)
+    or key is "and" | "et" | "al" | "colleagues" | "others" | "ed" | "eds"
+    or key is "dr" | "prof" | "mr" | "mrs" | "ms" | "jr" | "sr" | "ii" | "iii" | "iv" | "phd" | "md"
 }

@@ -51,13 +51,15 @@ fn read_citation(prose: Prose, part: Span, sentence: Span) -> Citation? {
 // As in "2019", "2019b" or "n.d.".
 fn year_at(prose: Prose, start: Int, part: Span) -> Span {
   size = match prose.words[start..part.end] {
-    [first, ..] if first.key.bytes.skip(0, ascii_set("0123456789")) == 4 => 1
+    [first, ..] if is_year(first.key) => 1
     [first, second, ..] if first.key == "n" and second.key == "d" => 2
     else => 0
   }
 
   Span { start, end: start + size }
 }
+
+pub fn is_year(key: Str) -> Bool { key.bytes.skip(0, ascii_set("0123456789")) == 4 }
 
 // As in "p. xii" or "pp. 4–5". A plain "4" will do at the end of a citation.
 fn page_at(prose: Prose, start: Int, part: Span) -> Span {
