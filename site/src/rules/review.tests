@@ -211,3 +211,9 @@ test "a block's line that begins with a dash may be the reading's own" {
   expect letters("Okafor:\n> — Tired students\n> — Recall far less") == ".QQQQQ"
   expect letters("Okafor:\n> To the neocortex. — Tired students recall far less.") == ".QQQQQQQQ"
 }
+
+test "a block keeps its credit past a line that has only an ellipsis" {
+  expect letters(
+    "Okafor writes:\n\n> The events of the day\n> [...]\n> Tired students recall far less."
+  ) == "..QQQQQQQQQQ"
+}
