@@ -217,3 +217,18 @@ test "a block keeps its credit past a line that has only an ellipsis" {
     "Okafor writes:\n\n> The events of the day\n> [...]\n> Tired students recall far less."
   ) == "..QQQQQQQQQQ"
 }
+
+test "whatever wordless lines a block has, all of it shares its credit or its lack of one" {
+  filler = each(">", "> ", "> [...]", "> …", "> * * *", ">\n> [...]\n>")
+  block = "> The events of the day.\n{filler}\n> Tired students recall far less."
+  expect letters("Okafor:\n\n{block}") == ".QQQQQQQQQQ"
+  expect letters("{block} (Okafor)") == "QQQQQQQQQQ."
+  expect letters(block) == "CCCCCCCCCC"
+}
+
+test "an empty line ends a block" {
+  expect letters("Okafor:\n> The events of the day.\n\n> Tired students recall far less.")
+    == ".QQQQQCCCCC"
+}
+
+expect letters("Okafor:\n> — Tired, students recall far less") == ".QQQQQ"
