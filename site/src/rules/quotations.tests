@@ -155,13 +155,9 @@ test "a quotation can't be spliced from two readings" {
 }
 
 test "a block keeps its order within a line, and from one line to the next over an ellipsis" {
-  cut = each(" … ", " …\n> ", "\n> [...] ")
+  cut = each(" … ", " …\n> ", "\n> [...] ", "\n> [...]\n> ")
   expect standings("Young:\n> It sorts{cut}the brain is") == ["not found", "not found"]
   expect standings("Young:\n> The brain is{cut}it sorts") == ["credited 1", "credited 1"]
-}
-
-test "a line that has no words ends a block" {
-  expect standings("Young:\n> It sorts\n> [...]\n> The brain is") == ["credited 1"]
 }
 
 // With only two words, parts repeat and overlap all the time.

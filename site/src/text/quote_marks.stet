@@ -205,20 +205,25 @@ fn block_spans(prose: Prose) -> List<Span> {
   for at in 0..prose.words.size {
     (first_line, last_line) = prose.gap_before(at).cut_last('\n')
     if at == 0 or last_line is not none {
-      was_in_block = is_in_block and not prose.follows_blank_line(at)
-      is_in_block = (last_line else first_line).trim_start().starts_with(">")
+      wordless_lines = first_line.split('\n').list()[1..]
+      was_in_block = is_in_block and wordless_lines.all(is_block_line)
+      is_in_block = is_block_line(last_line else first_line)
       if is_in_block and not was_in_block { spans.push(Span { start: at, end: at }) }
     }
 
-    if is_in_block and (opens_citation(prose, at) or opens_signature(prose, at)) {
+    if not is_in_block { continue }
+    edit block = spans[spans.size - 1]
+    if opens_citation(prose, at) or block.size() > 0 and opens_signature(prose, at) {
       is_in_block = false
+    } else {
+      block.end = at + 1
     }
-
-    if is_in_block { spans[spans.size - 1].end = at + 1 }
   }
 
   spans
 }
+
+fn is_block_line(line: Str) -> Bool { line.trim_start().starts_with(">") }
 
 // A parenthesis that ends a block's line is its citation, and isn't part of it.
 fn opens_citation(prose: Prose, at: Int) -> Bool {
@@ -230,7 +235,7 @@ fn opens_citation(prose: Prose, at: Int) -> Bool {
 
 // Nor is a name that comes after its full stop and a dash, as in "It sorts. — Amara Lee, 2020".
 fn opens_signature(prose: Prose, at: Int) -> Bool {
-  if at == 0 or not prose.follows_dash(at) { return false }
+  if not prose.follows_dash(at) { return false }
   if not prose.gap_before(at).bytes.any(byte => byte is '.' | '!' | '?' | '\n') { return false }
   name = Prose(prose.text[prose.words[at].start..].cut('\n').0.cut(',').0.cut('(').0)
   every word in 0..name.words.size {
