@@ -232,3 +232,18 @@ test "an empty line ends a block" {
 }
 
 expect letters("Okafor:\n> — Tired, students recall far less") == ".QQQQQ"
+
+fn letters_against(reading: Str, draft: Str, listed: [Text] = []) -> Text {
+  library = Library([Reading { id: 1, author: "Okafor", text: reading }])
+  Review(draft, library, listed).categories.map(letter).join("")
+}
+
+const bees = "The bees' dance shows the so-called 'scouts' where distant flowers grow.\n\nThe others' flights follow."
+
+test "an apostrophe or a new paragraph doesn't cut an exact quotation short" {
+  expect letters_against(bees, "Okafor says 'the bees' dance shows' it.") == "..QQQQ."
+  expect letters("Okafor says 'tired students recall far less' of the pupils', too.")
+    == "..QQQQQ...."
+  expect letters("Okafor: “Transfers them to the neocortex.\n\n“Tired students recall far less.”")
+    == ".QQQQQQQQQQ"
+}
