@@ -247,3 +247,31 @@ test "an apostrophe or a new paragraph doesn't cut an exact quotation short" {
   expect letters("Okafor: “Transfers them to the neocortex.\n\n“Tired students recall far less.”")
     == ".QQQQQQQQQQ"
 }
+
+test "any stretch of a reading is quoted, in any marks, whatever apostrophes are about" {
+  set_time_limit(120s)
+  reading = each(bees, bees.replace(" '", " ‘").replace("'", "’"))
+  prose = Prose(reading)
+  start = each(0..prose.words.size)
+  end = each(start + 1..prose.words.size + 1)
+  words = prose.excerpt(Span { start, end })
+
+  // Half of the reading's own pair of marks would be a stray one.
+  if (start < 6) != (end > 7) and start <= 6 < end { return }
+  (open, close) = each(("“", "”"), ("\"", "\""), ("‘", "’"), ("'", "'"))
+  quotation = open + words.replace("\n\n", "\n\n{each("", open)}") + close
+  after = each(" in her books.", " of wasps' hives.", " of wasps', too.", ", or 'my hunch'.")
+  expect letters_against(reading, "Okafor says {quotation}{after}")
+    == "..{"Q".repeat(end - start)}..."
+}
+
+test "the reading's words between two quotations aren't quoted by the marks on either side" {
+  (open, close) = each(("“", "”"), ("\"", "\""), ("‘", "’"), ("'", "'"))
+  expect letters(
+    "Okafor says {open}the events{close} of the day and transfers them to {open}the neocortex{close}."
+  ) == "..QQCCCCCCCQQ"
+}
+
+test "a mark that's left open doesn't quote what a later paragraph's mark closes, unless it's exact" {
+  expect letters("Okafor says “tired students recall far less.\n\nOh dear.”") == "..CCCCC.."
+}
