@@ -1,6 +1,6 @@
 // Checks a whole draft against the library. The page's rules are the claims of Review.new.
 import ../text/prose { Prose }
-import ../text/quote_marks { quoted_spans, turn_slipped_marks }
+import ../text/quote_marks { pair_exact_marks, quoted_spans, turn_slipped_marks }
 import ../text/sentences { sentences_of }
 import ../text/span { Span }
 import ./library { Library }
@@ -116,7 +116,8 @@ pub fn Review.new(
 fn read_draft(text: Str, sources: [Source]) -> Prose {
   claim result.text == text and result.words == Prose(text).words
 
-  turn_slipped_marks(Prose(text), (prose, span) => is_exact(prose, span, sources))
+  turned = turn_slipped_marks(Prose(text), (prose, span) => is_exact(prose, span, sources))
+  pair_exact_marks(turned, (prose, span) => is_exact(prose, span, sources))
 }
 
 fn check_quotations(

@@ -7,11 +7,17 @@ import ./stems { Stem, stem_of }
 // leaves out case, hyphens and differences of typography.
 pub data Word { start: Int, end: Int, key: Text, stem: Stem }
 
+// Two quotation marks around a reading's exact words. `from` and `to` count bytes, and have both
+// marks between them.
+pub data ExactPair { words: Span, from: Int, to: Int }
+
 pub type Prose {
   pub readonly text: Text,
   pub readonly words: List<Word>,
   // The bytes at which a quotation mark faces the other way than it seems to.
   pub turned_marks: Set<Int> = Set(),
+  // Marks that are known to be partners, whatever is between them.
+  pub exact_pairs: List<ExactPair> = [],
 }
   claim are_in_order(@words, @text.size)
   // Every letter and digit is in a word, and so in exactly one, since no two overlap.

@@ -1,5 +1,5 @@
 // Finds the words that stand between quotation marks.
-import ./prose { Prose }
+import ./prose { ExactPair, Prose }
 import ./span { Span }
 
 type Style = double | single
@@ -41,9 +41,13 @@ pub fn quoted_spans(prose: Prose) -> List<Span> {
 
 // A mark that's never closed quotes nothing, and is forgotten at the end of its paragraph.
 pub fn paired_spans(prose: Prose, within: Span) -> List<Span> {
-  var spans = List<Span>(), marks = List<Mark>()
+  var spans = prose.exact_pairs.map(pair => pair.words).filter(words => within.covers(words))
+  var marks = List<Mark>()
   for at in within.start..=within.end {
-    found = marks_before(prose, at)
+    found = marks_before(prose, at).filter(mark => {
+      not prose.exact_pairs.any(pair => pair.from <= mark.start < pair.to)
+    })
+
     marks += found.filter(mark => not mark.opens)
     if at == within.end or prose.follows_blank_line(at) {
       spans += pair_up(marks)
@@ -78,6 +82,59 @@ fn is_apostrophe(mark: Mark, later: [Mark]) -> Bool {
   if not mark.may_be_apostrophe { return false }
   next = later.first_where(other => other.style == :single and not other.may_be_apostrophe)
   next?.opens == false
+}
+
+// The marks alone can't tell where 'the bees' dance' ends, or whether one that's open at the end
+// of a paragraph is closed in the next. The readings' words can.
+pub fn pair_exact_marks(take prose: Prose, is_exact: fn(Prose, Span) -> Bool) -> Prose {
+  var marks = List<Mark>()
+  for at in 0..=prose.words.size {
+    if prose.gap_before(at) != " " { marks += marks_before(prose, at) }
+  }
+
+  for index, opener in marks {
+    if not opener.opens or opener.start < (prose.exact_pairs.last()?.to else 0) { continue }
+    later = marks[index + 1..].filter(mark => mark.style == opener.style)
+    if is_plainly_closed(prose, opener, later) { continue }
+    closer = last_exact_closer(prose, opener, later, is_exact) else continue
+    words = Span { start: opener.at, end: closer.at }
+    prose.exact_pairs.push(ExactPair { words, from: opener.start, to: closer.end })
+  }
+
+  prose
+}
+
+// Most quotations are, and that spares a search of the readings.
+fn is_plainly_closed(prose: Prose, opener: Mark, later: [Mark]) -> Bool {
+  next = later.first() else return false
+  not next.opens
+    and not next.may_be_apostrophe
+    and every at in opener.at + 1..next.at { not prose.follows_blank_line(at) }
+}
+
+// `later` has the marks of the opener's style that come after it.
+fn last_exact_closer(
+  prose: Prose,
+  opener: Mark,
+  later: [Mark],
+  is_exact: fn(Prose, Span) -> Bool,
+) -> Mark? {
+  var closer: Mark? = none, depth = 0
+  for mark in later {
+    if mark.opens {
+      // Each paragraph of a long quotation may open it again.
+      if not prose.follows_blank_line(mark.at) { depth += 1 }
+    } else if depth > 0 {
+      depth -= 1
+    } else {
+      between = Span { start: opener.at, end: mark.at }
+      if between.size() == 0 or not is_exact(prose, between) { break }
+      closer = mark
+      if not mark.may_be_apostrophe { break }
+    }
+  }
+
+  closer
 }
 
 // Two double marks that have no partners, and have a reading's exact words between them, are a
