@@ -140,3 +140,15 @@ test "so is one that would lose its credit to the new citation" {
   expect tab.texts(css("dialog .alert p"))
     == ["Your quotation “a poor bargain” will no longer count as quoted."]
 }
+
+test "her own words in the midst of the matched ones are named before they go" {
+  tab = open_with(
+    "When ocean temperatures rise, as my uncle saw last June, corals expel the algae that live in their tissues."
+  )
+  tab.click("Quote it")
+  for choice in ["Whole sentence", "Matched words"] {
+    tab.click(choice)
+    expect tab.texts(css("dialog .alert p"))
+      == ["You’ll lose your words “as my uncle saw last June”."]
+  }
+}
