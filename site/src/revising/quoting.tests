@@ -262,3 +262,17 @@ test "in any jumble, no credited quotation is lost without notice" (pieces: List
     expect credited_in(review).all(words => accounted_for.has(words))
   }
 }
+
+test "wherever five words of her own stand, no choice takes them all without notice" {
+  own: List<Text> = ["uncle", "Tomas", "sold", "both", "boats"]
+  first = each(0..=5)
+  second = each(first..=5)
+  (before, between, after) =
+    (own[..first].join(" "), own[first..second].join(" "), own[second..].join(" "))
+  (open, close) = each(("", ""), ("“", "”"), ("> ", ""))
+  draft = "{open}{before} when ocean temperatures rise {between} corals expel the algae that live in their tissues {after}{close}."
+  for extent in target_in(draft).extents(shelf) {
+    (revised, loss) = (quoted_as(draft, extent), target_in(draft).loss(extent, shelf))
+    expect own.any(word => revised.contains(word)) or loss != Loss {}
+  }
+}
