@@ -27,6 +27,7 @@ pub type Extent = matched_words | whole_sentence
 // What a way of quoting would take from the student, which she has to be told first.
 pub data Loss {
   takes_rest: Bool = false,
+  own: List<Text> = [],      // Her own words that would go, if `takes_rest` doesn't say so already
   removed: List<Text> = [],  // Credited quotations that would be replaced
   spoiled: List<Text> = [],  // Those that would stay, but lose their credit or a mark's partner
 }
@@ -79,6 +80,11 @@ pub fn Target.loss(self, extent: Extent, library: Library) -> Loss {
     .filter(quotation => quotation.is_credited())
     .map(quotation => Text(after.draft.excerpt(quotation.span)))
   var loss = Loss { takes_rest: extent == :whole_sentence and @has_own_writing() }
+  own = @own_words(if extent == :whole_sentence { @sentence() } else { @stretch_in_place() })
+  if not loss.takes_rest and own.sum(span => span.size()) >= least_own_words {
+    loss.own = own.map(span => Text(@review.draft.excerpt(span)))
+  }
+
   for quotation in @review.quotations {
     if not quotation.is_credited() { continue }
     words = Text(@review.draft.excerpt(quotation.span))
@@ -104,16 +110,28 @@ fn Target.outcome(self, extent: Extent, library: Library) -> Review {
 // before its first matched word or after its last.
 fn Target.has_own_writing(self) -> Bool {
   (sentence, ours) = (@sentence(), draft_span(@warning.links))
-  cited = citations_in(@review.draft, sentence)
-  var unmatched = 0
-  for at in sentence.start..sentence.end {
-    if ours.has(at) { continue }
-    category = @review.categories[at]
-    if category == :quoted { return true }
-    if category == :unmatched and not cited.any(found => found.span.has(at)) { unmatched += 1 }
+  sides = [Span { ..sentence, end: ours.start }, Span { ..sentence, start: ours.end }]
+  sides.any(side => @review.categories[side.start..side.end].has(:quoted))
+    or sides.flat_map(side => @own_words(side)).sum(span => span.size()) >= least_own_words
+}
+
+// The stretches of unmatched words that aren't citations, in some part of the sentence.
+fn Target.own_words(self, within: Span) -> List<Span> {
+  cited = citations_in(@review.draft, @sentence())
+  var stretches = List<Span>()
+  for at in within.start..within.end {
+    if @review.categories[at] != :unmatched or cited.any(found => found.span.has(at)) { continue }
+    if stretches.last()?.end != at { stretches.push(Span { start: at, end: at }) }
+    stretches[stretches.size - 1].end = at + 1
   }
 
-  unmatched >= least_own_words
+  stretches
+}
+
+// The words that make way for the source's, when they're quoted where they stand.
+fn Target.stretch_in_place(self) -> Span {
+  ours = draft_span(@warning.links)
+  if @marks_around(ours) is none { ours } else { @quoted_part() }
 }
 
 // The stretches in marks that have some of the matched words, but not all.
@@ -124,9 +142,7 @@ fn Target.quotations_in_the_way(self) -> List<Span> {
 
 // Words can't be quoted where they stand if stray marks around them would spoil the result.
 fn Target.can_quote_in_place(self, library: Library) -> Bool {
-  ours = draft_span(@warning.links)
-  first = if @marks_around(ours) is none { ours.start } else { @quoted_part().start }
-  @outcome(:matched_words, library).categories.get(first) == Category.quoted
+  @outcome(:matched_words, library).categories.get(@stretch_in_place().start) == Category.quoted
 }
 
 // A page that the sentence already cites for this reading is kept, unless another is `typed`.

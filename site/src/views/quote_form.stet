@@ -47,11 +47,12 @@ pub view QuoteForm(target: Target) {
 }
 
 view LossNotice(loss: Loss) {
-  if loss.takes_rest or not loss.removed.is_empty() or not loss.spoiled.is_empty() {
+  if loss != (Loss {}) {
     <div class="alert warning loss" role="alert">
       if loss.takes_rest {
         <p>"The rest of your sentence will go, not just the matched words."</p>
       }
+      for i, words in loss.own key i { <p>"You’ll lose your words “{words}”."</p> }
       for i, words in loss.removed key i { <p>"You’ll lose your quotation “{words}”."</p> }
       for i, words in loss.spoiled key i {
         <p>"Your quotation “{words}” will no longer count as quoted."</p>
