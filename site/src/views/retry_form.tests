@@ -88,3 +88,12 @@ test "the browser asks before a reload would lose a new sentence" {
   tab.reload()
   expect tab.browser_messages() == ["Leave site?"]
 }
+
+test "before a new sentence goes in, the student sees all that it will replace" {
+  old_text = "I lived in the U.S. {towns}"
+  tab = open_with(old_text)
+  tab.click("Hide the source and try again")
+  expect not tab.screen().contains("I lived")
+  attempt(tab, "People by the sea get poorer too.")
+  expect tab.has_text(css("dialog"), old_text)
+}
