@@ -97,3 +97,17 @@ test "before a new sentence goes in, the student sees all that it will replace" 
   attempt(tab, "People by the sea get poorer too.")
   expect tab.has_text(css("dialog"), old_text)
 }
+
+test "whatever is taken for the sentence, just what's shown is replaced" {
+  before = each("I dive. ", "We chose plan B. ", "Why? ", "Lee says “expel the algae”, and ", "> ")
+  draft = "{before}{towns.lower_ascii()}{each("", " So I left.")}"
+  tab = open_with(draft)
+  tab.click("Hide the source and try again")
+  (sentence, accept) =
+    each(("Lee counts the cost.", "Put it in my draft"), ("Lee: {corals}", "Use it anyway"))
+  attempt(tab, sentence)
+  shown = tab.texts(css("dialog .replaced p"))
+  expect shown.size == 1
+  tab.click(accept)
+  expect tab.value("Your draft") == draft.replace(shown[0], sentence)
+}
