@@ -62,6 +62,11 @@ pub view RetryForm(target: Target) {
         :too_close(comparisons) => <StillClose comparisons={comparisons}/>
         :clear => <MeaningCheck target={target} sentence={@sentence}/>
       }
+      if @stage is not :writing {
+        <figure class="specimen replaced is-unmatched">
+          <figcaption>"It will replace"</figcaption><p>{target.replacement(@sentence).removed}</p>
+        </figure>
+      }
       <StaleNotice/>
       <footer class="row">
         <button class="ghost aside" on.click={leave()}>"Cancel"</button>

@@ -27,7 +27,8 @@ test "none of the source's words show while the student writes" {
 test "a fresh sentence replaces just the old one, with a citation" {
   tab = begin_retry()
   attempt(tab, " People by the sea get poorer too. ")
-  expect tab.texts(css(".specimen p")) == ["People by the sea get poorer too (Lee, 2020).", towns]
+  expect tab.texts(css(".specimen p"))
+    == ["People by the sea get poorer too (Lee, 2020).", towns, towns]
   tab.click("Put it in my draft")
   expect tab.value("Your draft") == "Lee dives. People by the sea get poorer too (Lee, 2020). Sad."
   expect tab.count(css(".evidence")) == 0
@@ -41,7 +42,7 @@ test "there's no citation if it's turned off, or if the sentence names the autho
   tab.type("Your new sentence", "People suffer!")
   tab.click("End it with (Lee, 2020)")
   tab.press_in("Your new sentence", "enter")
-  expect tab.texts(css(".specimen p")) == ["People suffer!", towns]
+  expect tab.texts(css(".specimen p")) == ["People suffer!", towns, towns]
 }
 
 test "an attempt is compared with all of the readings, and can be kept anyway" {
