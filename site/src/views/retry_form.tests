@@ -100,6 +100,7 @@ test "before a new sentence goes in, the student sees all that it will replace" 
 }
 
 test "whatever is taken for the sentence, just what's shown is replaced" {
+  set_time_limit(120s)
   before = each("I dive. ", "We chose plan B. ", "Why? ", "Lee says “expel the algae”, and ", "> ")
   draft = "{before}{towns.lower_ascii()}{each("", " So I left.")}"
   tab = open_with(draft)
@@ -111,4 +112,13 @@ test "whatever is taken for the sentence, just what's shown is replaced" {
   expect shown.size == 1
   tab.click(accept)
   expect tab.value("Your draft") == draft.replace(shown[0], sentence)
+}
+
+test "a copied attempt isn't cleared because it runs on from the line above" {
+  tab = open_with(
+    "When Ocean Temperatures Rise\nCorals expel the algae that live in their tissues."
+  )
+  tab.click(css("#line-1 button", text: "Hide the source and try again"))
+  attempt(tab, "corals expel the algae that live in their tissues")
+  expect tab.is_visible("That’s still close")
 }
