@@ -36,11 +36,12 @@ pub fn warnings_for(
 
   var comparisons = List<Comparison>()
   for warning in tried.warnings {
-    first = warning.links[0].draft
-    if 0 <= tried.draft.words[first].start - revision.start < sentence.size {
-      source = library.sources[warning.passage.source]
-      comparisons.push(Comparison(warning, tried.draft, tried.sentence_at(first), source))
-    }
+    link = warning.links.first_where(link => {
+      0 <= tried.draft.words[link.draft].start - revision.start < sentence.size
+    }) else continue
+
+    source = library.sources[warning.passage.source]
+    comparisons.push(Comparison(warning, tried.draft, tried.sentence_at(link.draft), source))
   }
 
   comparisons
