@@ -276,3 +276,17 @@ test "wherever five words of her own stand, no choice takes them all without not
     expect own.any(word => revised.contains(word)) or loss != Loss {}
   }
 }
+
+test "a title, the next item's number and the sentences around aren't part of the one that's quoted" {
+  exact = "According to Lee (2020), “Coastal towns then lose their fishing income.”"
+  (before, after) = each(
+    ("In the '90s we lived by the sea. ", ". My parents' boat was sold."),
+    ("Why Coral Bleaching Matters to Coastal Communities\n", "."),
+    ("1. ", "\n2. Fish leave"),
+    ("it was bad.  ", "."),
+  )
+  expect quoted_as(
+    "{before}coastal towns then lose their fishing income{after}".replace("\ncoastal", "\nCoastal"),
+    :whole_sentence,
+  ) == before + exact + after.trim_prefix(".")
+}
