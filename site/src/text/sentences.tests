@@ -30,3 +30,25 @@ test "any text can be divided" (text: Text) { _ = split(text) }
 
 expect split("Ask J. A. Lee about vitamin D. It helps.")
   == ["Ask J. A. Lee about vitamin D", "It helps"]
+
+test "however two sentences are set apart, and whatever apostrophes they have, they're two" {
+  first = each(
+    "We left",
+    "In the '90s we left",
+    "In the ‘90s we left",
+    "Why the Town That We Grew Up in Lost All Its Boats",
+  )
+  second = each("Nobody stayed", "Our parents' boat sank", "Our parents’ boat sank")
+  between = each(". ", ".  ", ".\n", "\n", " \n", "\n\n", "\n- ", "! ")
+  expect split(first + between + second) == [first, second]
+  expect split(first + each(". ", ".  ", ".\u{a0} ") + second.lower_ascii())
+    == [first, second.lower_ascii()]
+  expect split(first + each("\n2. ", "\n 10) ") + second)[0] == first
+}
+
+test "a line that was wrapped before a name or a year goes on" {
+  expect split("Yes. This line was wrapped by a program that came from\nOslo").size == 2
+  expect split("This line was wrapped by a program that came from cold,\nNorwegian hands").size == 1
+  expect split("It was so. And this line was wrapped by a program called\nAcrobat").size == 2
+  expect split("This line was wrapped by a program that was made in\n1995. It works").size == 2
+}
