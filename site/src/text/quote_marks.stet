@@ -224,6 +224,7 @@ fn all_marks_before(prose: Prose, at: Int) -> List<Mark> {
     (before, after) = (gap[..offset], gap[offset + char.utf8_size()..])
     offset += char.utf8_size()
     style = style_of(char) else continue
+    if style == :single and after.is_empty() and is_decade(prose, at) { continue }
 
     touches_previous = at > 0 and not has_space(before) and not before.ends_with("—")
     touches_next = at < prose.words.size and (not has_space(after) or begins_with_ellipsis(after))
@@ -249,6 +250,12 @@ fn all_marks_before(prose: Prose, at: Int) -> List<Mark> {
   }
 
   marks
+}
+
+// The mark in "the '90s" is an apostrophe.
+fn is_decade(prose: Prose, at: Int) -> Bool {
+  word = prose.words.get(at) else return false
+  word.key.size == 3 and word.key[0].is_digit() and word.key.ends_with("0s")
 }
 
 fn begins_with_ellipsis(text: Str) -> Bool { text.starts_with("…") or text.starts_with("...") }

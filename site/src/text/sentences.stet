@@ -59,7 +59,7 @@ fn follows_full_stop(prose: Prose, next: Int) -> Bool {
   if gap.starts_with(".") and is_abbreviation(prose, next - 1) { return false }
 
   // Someone who types without capitals still ends her sentences with a plain full stop.
-  prose.is_capitalized(next) or gap == ". " or gap.contains("\n")
+  prose.is_capitalized(next) or unicode.trim(gap) == "." and stop == 0 or gap.contains("\n")
 }
 
 // A single letter is an initial, or the end of something like "e.g.", unless the next word can't
@@ -87,10 +87,27 @@ fn citation_end(prose: Prose, start: Int) -> Int? {
 // Headings and the items of a list have no full stop.
 fn is_own_line(prose: Prose, sentence: Span) -> Bool {
   (_, some(indent)) = prose.gap_before(sentence.end).cut_last('\n') else return false
-  if indent.trim() is "-" | "*" | "•" { return true }
+  if indent.trim() is "-" | "*" | "•" or is_item_number(prose, sentence.end) { return true }
+  if not prose.is_capitalized(sentence.end) { return false }
   before = prose.text[..prose.words[sentence.end - 1].end]
   line = before.cut_last('\n').1 else before
-  line.size < short_line_bytes and prose.is_capitalized(sentence.end)
+  line.size < short_line_bytes or is_title(prose, sentence)
+}
+
+// As in "2." or "10)".
+fn is_item_number(prose: Prose, at: Int) -> Bool {
+  key = prose.words[at].key
+  key.size <= 2
+    and key[0].is_digit()
+    and [". ", ") "].any(sign => prose.gap_before(at + 1).starts_with(sign))
+}
+
+// It fills one line, and doesn't end as if there were more to come.
+fn is_title(prose: Prose, sentence: Span) -> Bool {
+  (sentence.start == 0 or prose.gap_before(sentence.start).has('\n'))
+    and prose.gap_before(sentence.end).is_blank()
+    and not is_grammar(prose.words[sentence.end - 1].key)
+    and not prose.excerpt(sentence).has('\n')
 }
 
 // Where some words begin and end in the text, along with the punctuation that belongs to them.
