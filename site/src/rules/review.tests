@@ -275,3 +275,10 @@ test "the reading's words between two quotations aren't quoted by the marks on e
 test "a mark that's left open doesn't quote what a later paragraph's mark closes, unless it's exact" {
   expect letters("Okafor says “tired students recall far less.\n\nOh dear.”") == "..CCCCC.."
 }
+
+test "a quotation is exact when it's typed with a keyboard's hyphens, and a range isn't a number" {
+  expect letters_against("Adults need 7–9 hours.", `Okafor: "adults need 7-9 hours".`) == ".QQQQQ"
+  expect letters_against("Few cross the blood–brain barrier.", `Okafor: "the blood-brain barrier".`)
+    == ".QQQ"
+  expect letters_against("Adults need 7-9 hours.", `Okafor: "adults need 79 hours".`) == "....."
+}
