@@ -282,3 +282,30 @@ test "a quotation is exact when it's typed with a keyboard's hyphens, and a rang
     == ".QQQ"
   expect letters_against("Adults need 7-9 hours.", `Okafor: "adults need 79 hours".`) == "....."
 }
+
+fn signs_of(signs: [Text]) -> List<Text> { signs }
+
+test "however the reading and the draft are typeset, the same words are an exact quotation" {
+  (before, signs, after) = each(
+    ("adults need 7", signs_of(["-", "–", "‐", "‑", " – ", "-\n", "−"]), "9 hours"),
+    ("the blood", signs_of(["-", "–", "‐", "‑", "-\n", "–\n"]), "brain barrier"),
+    ("the day", signs_of(["'", "’", "ʼ", "´", "`"]), "s events"),
+    (
+      "their photo",
+      signs_of(["", "\u{ad}", "-\n", "-\r\n", "‐\n", "\u{ad}\n", "\u{ad}\r\n"]),
+      "synthesis",
+    ),
+    ("they sleep", signs_of(["—", "–", " – ", " - ", "--"]), "and they dream"),
+  )
+  (theirs, ours) = (signs[each(0..signs.size)], signs[each(0..signs.size)])
+  expect letters_against(before + theirs + after, "“{before}{ours}{after}” (Okafor)")
+      .trim_chars(ascii_set("Q"))
+    == "."
+}
+
+test "however an ellipsis is typeset, it cuts a quotation" {
+  dots =
+    each(".", "") + each("…", "...", ". . .", ".\u{a0}.\u{a0}.", ".\u{2009}.\u{2009}.", ". .\n.")
+  expect letters("“The events of the day{each("", " ")}{dots} tired students” (Okafor)")
+    == "QQQQQQQ."
+}
