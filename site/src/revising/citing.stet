@@ -77,7 +77,13 @@ pub fn tidy(words: Str, context: Str) -> Text {
 
 // A word that was broken over two lines keeps its hyphen only if `context` spells it with one.
 fn join_broken_words(words: Str, context: Str) -> Text {
-  parts = words.replace("-\r\n", "-\n").split_text("-\n")
+  parts = words
+    .replace("\r\n", "\n")
+    .replace("\u{ad}\n", "")
+    .replace("–\n", "–")
+    .replace("‐\n", "-\n")
+    .replace("‑\n", "-\n")
+    .split_text("-\n")
   var joined: Text = parts[0]
   for part in parts[1..] {
     head = unicode.split_suffix_where(joined, unicode.is_letter).1

@@ -300,4 +300,4 @@ fn divide(draft: Prose, words: Span, is_cut: fn(Str) -> Bool) -> List<Span> {
   pieces
 }
 
-fn has_ellipsis(gap: Str) -> Bool { ["…", "...", ". . ."].any(sign => gap.contains(sign)) }
+fn has_ellipsis(gap: Str) -> Bool { gap.contains("…") or gap.count(".") >= 3 }

@@ -1,5 +1,6 @@
 // Splits a text into words, and remembers where each one came from.
 import unicode
+import ../matching/vocabulary { is_grammar }
 import ./span { Span }
 import ./stems { Stem, stem_of }
 
@@ -98,15 +99,24 @@ fn is_word_part(char: Char, is_in_word: Bool = false) -> Bool {
 }
 
 // Whether what's between two letters or digits leaves them in one word. A hyphen at the end of a
-// line does, since text from a PDF is full of those, and so does the bracket in "[t]he".
+// line does, since text from a PDF is full of those, and so does the bracket in "[t]he". But "7-9"
+// is two numbers.
 fn joins(text: Str, start: Int, end: Int) -> Bool {
   claim if result { has_no_space(text.bytes, start, end) }
 
-  if text[start..end].has(' ') { return false }
-  match text[start..end] {
-    "'" | "’" | "-" | "‐" | "‑" | "-\n" | "-\r\n" | "]" => true
-    "." | "," => text[start - 1].is_digit() and text[end].is_digit()
-    else => text[start..end].char_list().all(unicode.is_default_ignorable)
+  between = text[start..end]
+  if between.has(' ') { return false }
+  is_in_figures = text[start - 1].is_digit() and text[end].is_digit()
+  match between.trim_suffix("\n").trim_suffix("\r") {
+    "-" | "‐" | "‑" | "\u{ad}" if not is_in_figures => true
+    // This is a hyphen in "blood–brain", and a dash in "sleep–and dream".
+    "–" => not is_in_figures
+      and not is_grammar(unicode.split_prefix_where(text[end..], unicode.is_letter).0)
+    else => match between {
+      "'" | "’" | "´" | "`" | "]" => true
+      "." | "," => is_in_figures
+      else => between.char_list().all(unicode.is_default_ignorable)
+    }
   }
 }
 
@@ -121,9 +131,12 @@ fn key_of(spelling: Str) -> Text {
   if spelling.bytes.all(byte => byte is 'a'..='z' | 'A'..='Z') { return spelling.lower_ascii() }
 
   var key = ""
-  for char in unicode.nfkc(unicode.lower(spelling)).chars {
-    if char is '-' | '‐' | ']' | '\r' | '\n' or unicode.is_default_ignorable(char) { continue }
-    key.push_char(if char == '’' { '\'' } else { char })
+  for char in unicode.nfkc(unicode.lower(spelling).replace("´", "'")).chars {
+    if char is '-' | '‐' | '–' | ']' | '\r' | '\n' or unicode.is_default_ignorable(char) {
+      continue
+    }
+
+    key.push_char(if char is '’' | 'ʼ' | '`' { '\'' } else { char })
   }
 
   // A few letters are invisible, and a word may have nothing else.
