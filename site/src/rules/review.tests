@@ -309,3 +309,8 @@ test "however an ellipsis is typeset, it cuts a quotation" {
   expect letters("“The events of the day{each("", " ")}{dots} tired students” (Okafor)")
     == "QQQQQQQ."
 }
+
+test "a word that's changed in square brackets doesn't make copying of the quotation" {
+  expect letters("Okafor: “The hippocampus replays the events of the day and transfer[red] them”")
+    == ".QQQQQQQQQ..Q"
+}
