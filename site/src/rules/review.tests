@@ -314,3 +314,13 @@ test "a word that's changed in square brackets doesn't make copying of the quota
   expect letters("Okafor: “The hippocampus replays the events of the day and transfer[red] them”")
     == ".QQQQQQQQQ..Q"
 }
+
+test "wherever and however a quotation has square brackets, the rest of it is quoted" {
+  words = "the hippocampus replays the events of the day".words().list()
+  at = each(0..words.size)
+  changed = each("[it]", "[it,]", "[“it”]", "[ it ]", "[of course.]", "{words[at][..2]}[zz]")
+  parts = words[..at].join(" ") + " {changed} " + words[at + 1..].join(" ")
+  review = review_of("Okafor: “{parts.trim()}”")
+  expect review.categories.count(category => category == :quoted) == words.size - 1
+  expect review.quotations.all(quotation => quotation.is_credited())
+}
