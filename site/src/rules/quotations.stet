@@ -270,18 +270,23 @@ fn lines_of(draft: Prose, quoted: Span) -> List<Span> {
   divide(draft, quoted, gap => gap.contains("\n>") and not has_ellipsis(gap))
 }
 
-// What's in square brackets is the student's own, and isn't a part.
+// What's in square brackets is the student's own, and isn't a part. Nor is the "sort" of
+// "sort[ed]".
 fn parts_of(draft: Prose, line: Span) -> List<Span> {
   claim every part in result { line.covers(part) }
-  claim if every at in line.start..line.end { not draft.gap_before(at).has('[') } {
+  claim if every at in line.start..=line.end { not draft.gap_before(at).has('[') } {
     every at in line.start..line.end {
       any part in result { part.has(at) }
     }
   }
 
-  divide(draft, line, gap => has_ellipsis(gap) or gap.has('[') or gap.has(']')).filter(part => {
-    not (draft.gap_before(part.start).has('[') and draft.gap_before(part.end).starts_with("]"))
-  })
+  divide(draft, line, gap => has_ellipsis(gap) or gap.has('[') or gap.has(']'))
+    .filter_map(piece => {
+      (before, after) = (draft.gap_before(piece.start), draft.gap_before(piece.end))
+      if before.has('[') and after.cut('[').0.has(']') { return none }
+      part = if after == "[" { Span { ..piece, end: piece.end - 1 } } else { piece }
+      if part.size() > 0 { part } else { none }
+    })
 }
 
 fn divide(draft: Prose, words: Span, is_cut: fn(Str) -> Bool) -> List<Span> {
