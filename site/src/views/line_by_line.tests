@@ -143,3 +143,9 @@ test "a run that crosses a full stop is shown under each sentence, and can be qu
     == "Bugs “live in their tissues. Coastal towns then” (Lee, 2020) suffer."
   expect tab.count(css(".evidence")) == 0
 }
+
+test "a quotation that has made-up words after a cut gets no tick" {
+  tab = open_with(`Lee says "bleaching is not always fatal … to humans".`)
+  expect tab.texts(css(".note"))
+    == ["Only part of this quotation is in your readings. “to humans” isn’t counted as quoted."]
+}
