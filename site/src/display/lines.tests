@@ -71,3 +71,15 @@ test "in any jumble, each word is tinted with its own category" (pieces: List<Pi
   expect tinted.map(piece => piece.text).join("") == review.draft.text
   expect tinted.flat_map(piece => keys_in(piece.text).map(_ => piece.category)) == review.categories
 }
+
+test "a quotation gets a tick just when every part of it is the reading's" {
+  (is_real_first, is_real_last) = (each(true, false), each(true, false))
+  made_up = each("sharks", "hungry sharks", "three hungry sharks")
+  first = if is_real_first { "coastal towns" } else { made_up }
+  last = if is_real_last { "their income" } else { made_up }
+  words = first + each(" … ", " [so] ", " [...] ") + last
+  review = Review(each("Lee: “{words}”.", "Lee:\n> {words}"), shelf, [])
+  notes = lines_of(review, shelf.sources).flat_map(line => line.notes)
+  expect notes.any(note => note is :quoted_from(_)) == (is_real_first and is_real_last)
+  expect not notes.is_empty() or not review.categories.has(:quoted)
+}
