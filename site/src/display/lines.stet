@@ -3,11 +3,15 @@ import ../rules/proposals { least_quotation_size }
 import ../rules/quotations { Quotation }
 import ../rules/review { Review }
 import ../rules/sources { Source }
+import ../text/quote_marks { quoted_spans }
 import ../text/span { Span }
 import ./comparison { Comparison }
 import ./tints { Tinted, tint_sentence }
 
-pub type Note = quoted_from(Text) | quotation_not_found
+pub type Note =
+  | quoted_from(Text)
+  | quotation_not_found
+  | part_not_found(Text)  // The rest of its quotation has passed.
 
 // `warning` is a position in the review's warnings.
 pub data Finding { warning: Int, comparison: Comparison }
@@ -18,13 +22,14 @@ pub data Line { position: Int, text: List<Tinted>, findings: List<Finding>, note
 pub fn Line.is_notable(self) -> Bool { not @findings.is_empty() or not @notes.is_empty() }
 
 pub fn lines_of(review: Review, sources: [Source]) -> List<Line> {
+  marked = quoted_spans(review.draft)
   var lines = List<Line>()
   for position, sentence in review.sentences {
     lines.push(Line {
       position,
       text: tint_sentence(review, sentence),
       findings: findings_in(sentence, review, sources),
-      notes: notes_on(sentence, review.quotations, sources),
+      notes: notes_on(marked.filter(span => sentence.has(span.start)), review, sources),
     })
   }
 
@@ -45,18 +50,33 @@ fn findings_in(sentence: Span, review: Review, sources: [Source]) -> List<Findin
   findings
 }
 
-fn notes_on(sentence: Span, quotations: [Quotation], sources: [Source]) -> List<Note> {
+fn notes_on(marked: [Span], review: Review, sources: [Source]) -> List<Note> {
   var notes = List<Note>()
-  for quotation in quotations {
-    if not sentence.has(quotation.span.start) { continue }
-    note: Note = match quotation.standing {
-      :credited(passage) => :quoted_from(sources[passage.source].reading.name())
-      :not_found if quotation.span.size() >= least_quotation_size => :quotation_not_found
-      else => continue
+  for span in marked {
+    parts = review.quotations.filter(quotation => span.has(quotation.span.start))
+    for note in notes_on_parts(parts, review, sources) {
+      if not notes.has(note) { notes.push(note) }
     }
-
-    if not notes.has(note) { notes.push(note) }
   }
 
   notes
+}
+
+// The `parts` are what's between one pair of marks. However short a made-up one is, it costs the
+// others their tick.
+fn notes_on_parts(parts: [Quotation], review: Review, sources: [Source]) -> List<Note> {
+  made_up = parts.filter(part => {
+    part.standing is :not_found
+      and not review.categories[part.span.start..part.span.end].has(:quoted)
+  })
+
+  if not made_up.is_empty() and parts.any(part => part.is_credited()) {
+    return made_up.map(part => Note.part_not_found(review.draft.excerpt(part.span)))
+  }
+
+  parts.filter_map(part => match part.standing {
+    :credited(passage) => Note.quoted_from(sources[passage.source].reading.name())
+    :not_found if part.span.size() >= least_quotation_size => Note.quotation_not_found
+    else => none
+  })
 }

@@ -82,6 +82,10 @@ view Remark(note: Note) {
     :quoted_from(name) => <p class="note success">
       <Icon name={icons.check}/>"Quoted exactly from {name}, with credit."
     </p>
+    :part_not_found(words) => <p class="note muted">
+      <Icon name={icons.info}/>
+      "Only part of this quotation is in your readings. “{words}” isn’t counted as quoted."
+    </p>
     :quotation_not_found => <p class="note muted">
       <Icon name={icons.info}/>
       "This quotation isn’t in your readings word for word, so it isn’t counted as quoted."
