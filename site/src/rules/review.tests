@@ -324,3 +324,8 @@ test "wherever and however a quotation has square brackets, the rest of it is qu
   expect review.categories.count(category => category == :quoted) == words.size - 1
   expect review.quotations.all(quotation => quotation.is_credited())
 }
+
+test "a term that's listed without its hyphen isn't copying" {
+  expect letters("During slow-wave sleep, the hippocampus replays it.", ["slow wave sleep"])[1..3]
+    == "TT"
+}
