@@ -329,3 +329,15 @@ test "a term that's listed without its hyphen isn't copying" {
   expect letters("During slow-wave sleep, the hippocampus replays it.", ["slow wave sleep"])[1..3]
     == "TT"
 }
+
+fn any_hyphenation() -> Text {
+  "long{each(" ", "-", "–")}term{each(" ", "-")}memory{each(" ", "-")}trace"
+}
+
+test "a term is covered however it and the draft are hyphenated, and no part of it is" {
+  listed = any_hyphenation()
+  expect letters("So {any_hyphenation()}{each("", "s")} fade", [listed]).replace("T", "") == ".."
+  expect letters("A long term, or a memory trace", [listed]) == "......."
+}
+
+expect letters("At a level", ["A-level"]) == "..."
