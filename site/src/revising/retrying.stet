@@ -2,7 +2,7 @@
 import ../display/comparison { Comparison }
 import ../rules/library { Library }
 import ../rules/review { Review }
-import ../rules/terms { Term, is_in_term }
+import ../rules/terms { is_in_term, terms_of }
 import ./citing { citation, finish_sentence, mentions }
 import ./quoting { Target }
 
@@ -10,7 +10,7 @@ import ./quoting { Target }
 pub fn cues_for(target: Target, listed: [Text]) -> List<Text> {
   shown = target.warning.passage.span
   listed.filter(text => {
-    just_this = [Term(text)]
+    just_this = terms_of([text])
     any at in shown.start..shown.end { is_in_term(just_this, target.source.prose.words, at) }
   })
 }

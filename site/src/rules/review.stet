@@ -11,7 +11,7 @@ import ./quotations {
 import ./runs { Run }
 import ./searches { Searches, no_searches }
 import ./sources { Source }
-import ./terms { Term, is_listed, is_spelled_out }
+import ./terms { is_listed, is_spelled_out, terms_of }
 import ./verdict { Category, Verdict, is_warned_of, judge }
 import ./warnings { Warning, is_backed }
 
@@ -69,7 +69,7 @@ pub fn Review.new(
   // A word is counted as a term just when it's part of one that she listed, and isn't quoted.
   claim every at, category in result.categories {
     (category == :term)
-      == (is_listed(listed.map(term => Term(term)), result.draft.words, at) and category != :quoted)
+      == (is_listed(terms_of(listed), result.draft.words, at) and category != :quoted)
   }
 
   claim every at in 0..result.draft.words.size {
@@ -78,13 +78,7 @@ pub fn Review.new(
 
   // No word of a long word-for-word run is left unmatched, whatever the search finds or remembers.
   claim every run: Run {
-    if is_long_copy(
-      run,
-      result.draft.words,
-      result.quotations,
-      listed.map(term => Term(term)),
-      library.sources,
-    ) {
+    if is_long_copy(run, result.draft.words, result.quotations, terms_of(listed), library.sources) {
       every at in 0..result.categories.size {
         if counts_against(run, at, result.sentences) {
           result.categories[at] is :copied | :close | :term
@@ -95,7 +89,7 @@ pub fn Review.new(
 
   // Nor do quotation marks without credit hide one.
   claim every quotation in result.quotations {
-    if needs_credit(quotation, result.draft.words, listed.map(term => Term(term))) {
+    if needs_credit(quotation, result.draft.words, terms_of(listed)) {
       every at, category in result.categories {
         not (quotation.span.has(at) and category == :unmatched)
       }
@@ -106,7 +100,7 @@ pub fn Review.new(
   quoted = quoted_spans(draft)
   sentences = sentences_of(draft, quoted)
   quotations = check_quotations(draft, quoted, sentences, library.sources)
-  terms = listed.map(term => Term(term))
+  terms = terms_of(listed)
   (proposed, searched) = propose(draft.words, sentences, quotations, terms, library, earlier)
   Verdict { categories, warnings } =
     judge(draft.words, library.sources, quotations, terms, proposed)

@@ -1,6 +1,11 @@
 // Finds the technical terms that a student has listed, which she's free to use as they are.
+import unicode
+import ../matching/vocabulary { is_grammar }
 import ../text/plurals { plurals_and_singulars }
 import ../text/prose { Prose, Word }
+
+// Each part of a term doubles the ways to hyphenate it.
+const most_hyphenated_parts = 5
 
 pub data Term { words: List<TermWord> }
 
@@ -17,6 +22,27 @@ pub fn Term.new(text: Str) -> Term {
     }),
   }
 }
+
+// Each listed term as it was typed, and then with its hyphens put in or left out.
+pub fn terms_of(listed: [Text]) -> List<Term> {
+  listed.map(text => Term(text))
+    + listed.flat_map(text => hyphenations(text)).map(text => Term(text))
+}
+
+fn hyphenations(text: Str) -> List<Text> {
+  parts = Prose(unicode.split_where(text, is_hyphen).join(" ")).words.map(word => word.key)
+
+  // "A-level" isn't "a level".
+  if not (2 <= parts.size <= most_hyphenated_parts) or is_grammar(parts[0]) { return [] }
+  var spellings: List<Text> = [parts[0]]
+  for part in parts[1..] {
+    spellings = spellings.map(start => "{start} {part}") + spellings.map(start => "{start}-{part}")
+  }
+
+  spellings
+}
+
+fn is_hyphen(char: Char) -> Bool { char is '-' | '‐' | '‑' | '–' }
 
 // A term's plural, or any other form of it, is still the term.
 pub spec fn is_term_at(term: Term, words: [Word], start: Int) -> Bool {
