@@ -149,3 +149,11 @@ test "a quotation that has made-up words after a cut gets no tick" {
   expect tab.texts(css(".note"))
     == ["Only part of this quotation is in your readings. “to humans” isn’t counted as quoted."]
 }
+
+test "copied clauses that were moved aren't said to be in the source's order" {
+  tab = open_with(
+    "In their tissues, when ocean temperatures rise, corals expel the algae that live."
+  )
+  expect tab.texts(css(".evidence h3")) == ["Copied run"]
+  expect tab.texts(css(".evidence header p")) == ["These are the source’s phrases in a new order."]
+}
