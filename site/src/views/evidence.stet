@@ -10,14 +10,14 @@ table title(concern: Concern) -> Str {
 }
 
 table explanation(concern: Concern, has_swaps: Bool, is_reordered: Bool) -> Str {
-  :copied     | _     | _     => "These are the source’s words, in the source’s order."
-  :reworded   | true  | true  => "Words were swapped, and clauses reordered."
-  :reworded   | true  | false => "Words were swapped, but the phrasing is still the source’s."
-  :reworded   | false | true  => "These are the source’s phrases in a new order."
-  :reworded   | false | false => "Only small changes were made."
-  :shape      | _     | _     => "New words were put into the source’s frame."
-  :uncredited | _     | _     => "The words are exact, but their author isn’t named."
-  :misquoted  | _     | _     => "What’s in the quotation marks isn’t quite what the source says."
+  :copied or :reworded | true  | true  => "Words were swapped, and clauses reordered."
+  :copied or :reworded | true  | false => "Words were swapped, but the phrasing is still the source’s."
+  :copied or :reworded | false | true  => "These are the source’s phrases in a new order."
+  :copied              | false | false => "These are the source’s words, in the source’s order."
+  :reworded            | false | false => "Only small changes were made."
+  :shape               | _     | _     => "New words were put into the source’s frame."
+  :uncredited          | _     | _     => "The words are exact, but their author isn’t named."
+  :misquoted           | _     | _     => "What’s in the quotation marks isn’t quite what the source says."
 }
 
 // A warning: the student's sentence, with the source's own words laid under it.
