@@ -292,3 +292,27 @@ test "a title, the next item's number and the sentences around aren't part of th
     :whole_sentence,
   ) == before + exact + after.trim_prefix(".")
 }
+
+fn quoted_from(reading: Str, draft: Str, extent: Extent) -> Review {
+  library = Library([Reading { id: 1, author: "Lee", text: reading }])
+  review = Review(draft, library, [])
+  target = Target { review, warning: review.warnings[0], source: library.sources[0] }
+  Review(
+    target.quote(extent, "", library).apply(draft) else panic("the draft is unchanged"),
+    library,
+    [],
+  )
+}
+
+test "a quotation keeps the source's minus sign, and doesn't run its words together" {
+  expect quoted_from(
+    "Water fell to -5 degrees in the northern bay.",
+    "It was -5 degrees in the northern bay.",
+    :matched_words,
+  ).draft.text == "It was “-5 degrees in the northern bay” (Lee)."
+  expect quoted_from(
+    `Old boats need strong planks of 2"oak.`,
+    "Old boats need strong planks.",
+    :whole_sentence,
+  ).draft.text == "According to Lee, “Old boats need strong planks of 2 oak.”"
+}
