@@ -316,3 +316,22 @@ test "a quotation keeps the source's minus sign, and doesn't run its words toget
     :whole_sentence,
   ).draft.text == "According to Lee, “Old boats need strong planks of 2 oak.”"
 }
+
+test "whatever marks the source's sentence has, all of its words are quoted" {
+  marks: List<Text> = ["", "\"", "“", "”", "„", "«", "»", "'", "’"]
+  (first, second) = (marks[each(0..marks.size)], marks[each(0..marks.size)])
+  (left, right) = each(("", ""), (" ", ""), ("", " "))
+  reading = "Old boats need strong planks, of {first}oak{left}{second}{right}or ash."
+  after = quoted_from(reading, "Old boats need strong planks.", :whole_sentence)
+  expect after.categories[3..] == Prose(reading).words.map(_ => Category.quoted)
+}
+
+test "a number at either end of the matched words keeps its sign inside the marks" {
+  (sign, unit) = (each("", "-", "−", "+", "$", "£", "€", "<", "-$"), each("", "%", "°", "€"))
+  words = "{sign}5 fell in northern bays to 9{unit}"
+  expect quoted_from(
+    "Readings of {words} overall.",
+    "So {words}, sadly.",
+    :matched_words,
+  ).draft.text == "So “{words}” (Lee), sadly."
+}
