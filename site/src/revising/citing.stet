@@ -3,7 +3,7 @@ import unicode
 import ../rules/credit { names_author }
 import ../rules/sources { Reading }
 import ../text/prose { Prose }
-import ../text/quote_marks { is_quote_mark }
+import ../text/quote_marks { is_double_mark, is_quote_mark }
 import ../text/span { Span }
 
 const stops = ascii_set(".!?")
@@ -65,14 +65,31 @@ pub fn cite_quotation(quotation: Str, cited: Str) -> Text {
 // Makes a source's words fit to go between double quotation marks, on one line.
 pub fn tidy(words: Str, context: Str) -> Text {
   unwrapped = join_broken_words(words, context).words().list().join(" ")
-  marks = unwrapped.count("“") + unwrapped.count("”") + unwrapped.count("\"")
+  chars = unwrapped.char_list()
 
   // An excerpt may have caught just one mark of a pair.
-  if marks == 1 {
-    return unwrapped.replace("“", "").replace("”", "").replace("\"", "")
+  has_pairs = chars.count(is_double_mark) > 1
+  var tidied = ""
+  for at, char in chars {
+    if not is_double_mark(char) {
+      tidied.push_char(char)
+      continue
+    }
+
+    if has_pairs { tidied += single_mark(char) }
+
+    // Without a space, the words on either side would now be one.
+    neighbors = [chars.get(at - 1), chars.get(at + 1)]
+    if neighbors.all(next => next.map(unicode.is_word_char) == true) { tidied += " " }
   }
 
-  unwrapped.replace("“", "‘").replace("”", "’").replace("\"", "'")
+  tidied
+}
+
+table single_mark(double: Char) -> Str {
+  '“' or '„' or '«' => "‘"
+  '”' or '»' => "’"
+  else => "'"
 }
 
 // A word that was broken over two lines keeps its hyphen only if `context` spells it with one.

@@ -318,7 +318,7 @@ fn phrase_bounds(prose: Prose, span: Span) -> (Int, Int) {
   var start = prose.words[span.start].start, end = prose.words[span.end - 1].end
   (before, after) = (prose.gap_before(span.start), prose.gap_before(span.end))
   unclosed = prose.excerpt(span).count("(") - prose.excerpt(span).count(")")
-  if before.ends_with("$") or before.ends_with("(") and unclosed < 0 { start -= 1 }
-  if after.starts_with("%") or after.starts_with(")") and unclosed > 0 { end += 1 }
-  (start, end)
+  if before.ends_with("(") and unclosed < 0 { start -= 1 }
+  if after.starts_with(")") and unclosed > 0 { end += 1 }
+  (start - prose.sign_before(span.start).size, end + prose.unit_after(span.end - 1).size)
 }

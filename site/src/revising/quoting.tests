@@ -335,3 +335,14 @@ test "a number at either end of the matched words keeps its sign inside the mark
     :matched_words,
   ).draft.text == "So “{words}” (Lee), sadly."
 }
+
+test "a sign that begins a sentence belongs to it" {
+  sign = each("$", "£", "-", "−")
+  reading = "Boats are old. {sign}5 is the usual price for mending planks."
+  expect quoted_from(
+    reading,
+    "It is the usual price for mending planks. {sign}9 is mine.",
+    :whole_sentence,
+  ).draft.text
+    == "According to Lee, “{sign}5 is the usual price for mending planks.” {sign}9 is mine."
+}

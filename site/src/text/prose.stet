@@ -170,3 +170,17 @@ pub fn Prose.follows_blank_line(self, at: Int) -> Bool { @gap_before(at).count("
 pub fn Prose.follows_dash(self, at: Int) -> Bool {
   ["—", "–", "--"].any(dash => @gap_before(at).trim_end().ends_with(dash))
 }
+
+// As in "-5" or "£5". The hyphen of "7-9" touches the word before it, and isn't a sign.
+pub fn Prose.sign_before(self, at: Int) -> Str {
+  if not @words[at].key[0].is_digit() { return "" }
+  (rest, sign) = unicode.split_suffix_where(@gap_before(at), char => is_unit(char) or char is '-' | '−' | '+' | '<')
+  if at > 0 and rest.is_empty() { unicode.split_suffix_where(sign, is_unit).1 } else { sign }
+}
+
+// As in "40%".
+pub fn Prose.unit_after(self, at: Int) -> Str {
+  unicode.split_prefix_where(@gap_before(at + 1), is_unit).0
+}
+
+fn is_unit(char: Char) -> Bool { char is '$' | '£' | '€' | '¥' | '%' | '°' }

@@ -18,6 +18,8 @@ type Mark {
 
 pub fn is_quote_mark(char: Char) -> Bool { style_of(char) is not none }
 
+pub fn is_double_mark(char: Char) -> Bool { style_of(char) == Style.double }
+
 fn style_of(char: Char) -> Style? {
   match char {
     '"' | '“' | '”' | '„' | '«' | '»' => Style.double

@@ -50,7 +50,7 @@ fn can_end(prose: Prose, sentence: Span, unbroken: [Span]) -> Bool {
 }
 
 fn follows_full_stop(prose: Prose, next: Int) -> Bool {
-  gap = prose.gap_before(next)
+  gap = prose.gap_before(next).trim_suffix(prose.sign_before(next))
   stop = gap.bytes.find_where(byte => byte is '.' | '!' | '?') else return false
   if not gap[stop..].bytes.any(byte => byte.is_space()) and not gap.contains("\u{a0}") {
     return false
@@ -127,8 +127,8 @@ fn opening_punctuation(prose: Prose, at: Int) -> Str {
   for (offset, char) in unicode.char_indices(gap) {
     if char is ' ' | '\t' | '\u{a0}' { after_space = offset + char.utf8_size() }
     start = after_space else continue
-    if is_quote_mark(char) or char is '(' | '[' | '>' | '$' { return gap[start..] }
+    if is_quote_mark(char) or char is '(' | '[' | '>' { return gap[start..] }
   }
 
-  ""
+  prose.sign_before(at)
 }
