@@ -52,3 +52,9 @@ test "a line that was wrapped before a name or a year goes on" {
   expect split("It was so. And this line was wrapped by a program called\nAcrobat").size == 2
   expect split("This line was wrapped by a program that was made in\n1995. It works").size == 2
 }
+
+// Time that grows with the square of the length runs past the limit, and otherwise about a second.
+test "a long transcript that has no full stops is divided in good time" {
+  set_time_limit(30s)
+  expect split("so we went\n".repeat(60_000)).size == 1
+}
