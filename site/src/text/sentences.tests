@@ -56,5 +56,5 @@ test "a line that was wrapped before a name or a year goes on" {
 // Time that grows with the square of the length runs past the limit, and otherwise about a second.
 test "a long transcript that has no full stops is divided in good time" {
   set_time_limit(30s)
-  expect split("so we went\n".repeat(60_000)).size == 1
+  expect split("so we went{each("\n", ", ", " (", ") ", " “")}".repeat(60_000)).size == 1
 }
