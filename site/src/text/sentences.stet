@@ -13,6 +13,9 @@ const abbreviations: List<Text> =
 // A line that's shorter than this ended on purpose, and wasn't just wrapped.
 const short_line_bytes = 45
 
+// In words, for one that comes after its sentence's full stop.
+const longest_citation = 10
+
 // A sentence never ends inside one of the `unbroken` spans.
 pub fn sentences_of(prose: Prose, unbroken: [Span] = []) -> List<Span> {
   // Each word is in just one sentence.
@@ -42,7 +45,7 @@ fn can_end(prose: Prose, sentence: Span, unbroken: [Span]) -> Bool {
   if prose.follows_blank_line(next) or is_own_line(prose, sentence) { return true }
   if follows_full_stop(prose, next) { return citation_end(prose, next) is none }
 
-  for at in sentence.start + 1..next {
+  for at in max(sentence.start + 1, next - longest_citation)..next {
     if citation_end(prose, at) == next and follows_full_stop(prose, at) { return true }
   }
 
@@ -75,7 +78,7 @@ pub fn is_abbreviation(prose: Prose, at: Int) -> Bool {
 // A short parenthesis that has no full stop of its own belongs to the sentence before it.
 fn citation_end(prose: Prose, start: Int) -> Int? {
   if not prose.gap_before(start).ends_with("(") { return none }
-  for at in start + 1..=min(start + 10, prose.words.size) {
+  for at in start + 1..=min(start + longest_citation, prose.words.size) {
     gap = prose.gap_before(at)
     if gap.starts_with(")") { return at }
     if gap.contains(")") { break }
