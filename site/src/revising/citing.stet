@@ -88,8 +88,8 @@ pub fn tidy(words: Str, context: Str) -> Text {
 
 table single_mark(double: Char) -> Str {
   '“' or '„' or '«' => "‘"
-  '”' or '»' => "’"
-  else => "'"
+  '”' or '»'        => "’"
+  else              => "'"
 }
 
 // A word that was broken over two lines keeps its hyphen only if `context` spells it with one.

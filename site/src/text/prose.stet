@@ -174,7 +174,10 @@ pub fn Prose.follows_dash(self, at: Int) -> Bool {
 // As in "-5" or "£5". The hyphen of "7-9" touches the word before it, and isn't a sign.
 pub fn Prose.sign_before(self, at: Int) -> Str {
   if not @words[at].key[0].is_digit() { return "" }
-  (rest, sign) = unicode.split_suffix_where(@gap_before(at), char => is_unit(char) or char is '-' | '−' | '+' | '<')
+  (rest, sign) = unicode.split_suffix_where(
+    @gap_before(at),
+    char => is_unit(char) or char is '-' | '−' | '+' | '<',
+  )
   if at > 0 and rest.is_empty() { unicode.split_suffix_where(sign, is_unit).1 } else { sign }
 }
 
