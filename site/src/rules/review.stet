@@ -12,7 +12,7 @@ import ./runs { Run }
 import ./searches { Searches, no_searches }
 import ./sources { Source }
 import ./terms { is_listed, is_spelled_out, terms_of }
-import ./verdict { Category, Verdict, is_warned_of, judge }
+import ./verdict { Category, Verdict, is_called_copied, is_warned_of, judge }
 import ./warnings { Warning, is_backed }
 
 pub type Review {
@@ -44,6 +44,11 @@ pub fn Review.new(
 
   // Every warning has actual words of a given reading to show.
   claim every warning in result.warnings { is_backed(warning, result.draft.words, library.sources) }
+
+  // A word that's counted as copied is the very word that its warning shows, and not a synonym.
+  claim every at, category in result.categories {
+    if category == :copied { is_called_copied(result.warnings, at) }
+  }
 
   // Without readings, the page says nothing of where a word came from.
   claim if library.sources.is_empty() {

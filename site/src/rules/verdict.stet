@@ -19,6 +19,12 @@ pub spec fn is_warned_of(warnings: [Warning], at: Int) -> Bool {
   }
 }
 
+pub spec fn is_called_copied(warnings: [Warning], at: Int) -> Bool {
+  any warning in warnings {
+    any link in warning.links { link.draft == at and link.likeness == :copied }
+  }
+}
+
 pub fn judge(
   draft: [Word],
   sources: [Source],
@@ -39,6 +45,10 @@ pub fn judge(
 
   claim every at in 0..draft.size {
     (result.categories[at] is :copied | :close) == is_warned_of(result.warnings, at)
+  }
+
+  claim every at in 0..draft.size {
+    if result.categories[at] == :copied { is_called_copied(result.warnings, at) }
   }
 
   // Every warning has actual words of a given source to show.
@@ -106,6 +116,12 @@ fn mark(edit categories: List<Category>, links: [Link]) {
       categories[at] is :copied | :close
     } else {
       categories[at] == (old categories)[at]
+    }
+  }
+
+  claim every at in 0..categories.size {
+    if categories[at] == :copied and (old categories)[at] != :copied {
+      any link in links { link.draft == at and link.likeness == :copied }
     }
   }
 
