@@ -46,6 +46,20 @@ pub spec fn is_truthful(quotation: Quotation, draft: [Word], sources: [Source]) 
   }
 }
 
+// The words between these marks have no cuts, and a source has them.
+pub spec fn is_uncut_copy(draft: Prose, marked: Span, sources: [Source]) -> Bool {
+  opaque
+  lines_of(draft, marked) == [marked]
+    and parts_of(draft, marked) == [marked]
+    and any source in sources { has_parts(source, draft.words, [marked]) }
+}
+
+pub spec fn is_recognized(quotations: [Quotation], marked: Span) -> Bool {
+  any quotation in quotations {
+    quotation.span == marked and quotation.standing is not :not_found
+  }
+}
+
 // The word at `at` is in one of the parts that the sources have, and a credited one has them all.
 spec fn is_in_passing_part(
   draft: [Word],
@@ -195,6 +209,8 @@ fn check_words(draft: Prose, quoted: Span, credited: [Int], sources: [Source]) -
     is_credited(result, at) == passes(draft, quoted, credited, sources, at)
   }
 
+  claim if is_uncut_copy(draft, quoted, sources) { is_recognized(result, quoted) }
+
   whole = check_together(draft.words, [quoted], credited, sources)
   if whole[0].is_credited() { return whole }
 
@@ -221,6 +237,8 @@ fn check_marked(draft: Prose, marked: Span, sentence: Span, sources: [Source]) -
     is_credited(result, at) == passes_with_credit(draft, marked, sentence, sources, at)
   }
 
+  claim if is_uncut_copy(draft, marked, sources) { is_recognized(result, marked) }
+
   check_words(draft, marked, credited_sources(draft, marked, sentence, sources), sources)
 }
 
@@ -235,6 +253,8 @@ pub fn check_quotation(
   claim every at: Int {
     is_credited(result, at) == is_well_quoted(draft, quoted, sentence, sources, at)
   }
+
+  claim if is_uncut_copy(draft, quoted, sources) { is_recognized(result, quoted) }
 
   parts = check_marked(draft, quoted, sentence, sources)
   inner = check_within(draft, quoted, sentence, sources).filter(found => {

@@ -6,7 +6,8 @@ import ../text/span { Span }
 import ./library { Library }
 import ./proposals { counts_against, is_long_copy, needs_credit, propose }
 import ./quotations {
-  Quotation, check_quotation, is_credited, is_exact, is_truthful, is_well_quoted,
+  Quotation, check_quotation, is_credited, is_exact, is_recognized, is_truthful, is_uncut_copy,
+  is_well_quoted,
 }
 import ./runs { Run }
 import ./searches { Searches, no_searches }
@@ -93,6 +94,12 @@ pub fn Review.new(
   }
 
   // Nor do quotation marks without credit hide one.
+  claim every marked in quoted_spans(result.draft) {
+    if is_uncut_copy(result.draft, marked, library.sources) {
+      is_recognized(result.quotations, marked)
+    }
+  }
+
   claim every quotation in result.quotations {
     if needs_credit(quotation, result.draft.words, terms_of(listed)) {
       every at, category in result.categories {
@@ -128,6 +135,10 @@ fn check_quotations(
   claim every quotation in result { is_truthful(quotation, draft.words, sources) }
   claim every at: Int {
     is_credited(result, at) == is_in_good_quotation(draft, quoted, sentences, sources, at)
+  }
+
+  claim every marked in quoted {
+    if is_uncut_copy(draft, marked, sources) { is_recognized(result, marked) }
   }
 
   quoted.flat_map(
