@@ -346,3 +346,9 @@ test "a sign that begins a sentence belongs to it" {
   ).draft.text
     == "According to Lee, “{sign}5 is the usual price for mending planks.” {sign}9 is mine."
 }
+
+test "a signature keeps its dash when the quotation gets its credit" {
+  signature = "{each("—", "–", "--")} Smith"
+  expect quoted("> Coastal towns then lose their fishing income. {signature}")
+    == "According to Lee (2020), “Coastal towns then lose their fishing income.” {signature}"
+}

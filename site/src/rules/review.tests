@@ -341,3 +341,8 @@ test "a term is covered however it and the draft are hyphenated, and no part of 
 }
 
 expect letters("At a level", ["A-level"]) == "..."
+
+test "single marks around exact words don't take a double mark from its partner" {
+  expect letters("Okafor says “to the neocortex ‘.”\n\nTired students’ turn.")[..5] == "..QQQ"
+  expect letters("Okafor says “to the ‘neocortex” tired students’ way.")[..5] == "..QQQ"
+}
