@@ -131,6 +131,9 @@ fn opening_punctuation(prose: Prose, at: Int) -> Str {
     if char is ' ' | '\t' | '\u{a0}' { after_space = offset + char.utf8_size() }
     start = after_space else continue
     if is_quote_mark(char) or char is '(' | '[' | '>' { return gap[start..] }
+
+    // In the middle of a line, a dash isn't a list's.
+    if at > 0 and last_line is none and prose.follows_dash(at) { return gap[start..] }
   }
 
   prose.sign_before(at)
