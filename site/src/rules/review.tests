@@ -344,5 +344,6 @@ expect letters("At a level", ["A-level"]) == "..."
 
 test "single marks around exact words don't take a double mark from its partner" {
   expect letters("Okafor says “to the neocortex ‘.”\n\nTired students’ turn.")[..5] == "..QQQ"
+  expect letters("Okafor says “to the neocortex ‘.”\n\nTired «students’ turn.")[..5] == "..QQQ"
   expect letters("Okafor says “to the ‘neocortex” tired students’ way.")[..5] == "..QQQ"
 }

@@ -99,16 +99,15 @@ pub fn pair_exact_marks(take prose: Prose, is_exact: fn(Prose, Span) -> Bool) ->
     later = marks[index + 1..].filter(mark => mark.style == opener.style)
     if is_plainly_closed(prose, opener, later) { continue }
     closer = last_exact_closer(prose, opener, later, is_exact) else continue
-    if splits_double_pair(prose, opener, closer) { continue }
+
+    // Single marks can't take a double one from its partner.
+    inner = marks.filter(mark => mark.style == :double and opener.start < mark.start < closer.start)
+    if opener.style == :single and not without_partners(inner).is_empty() { continue }
     words = Span { start: opener.at, end: closer.at }
     prose.exact_pairs.push(ExactPair { words, from: opener.start, to: closer.end })
   }
 
   prose
-}
-
-fn splits_double_pair(prose: Prose, opener: Mark, closer: Mark) -> Bool {
-  opener.style == :single and prose.text[opener.end..closer.start].char_list().count(is_double_mark) % 2 == 1
 }
 
 // Most quotations are, and that spares a search of the readings.
