@@ -65,25 +65,25 @@ pub fn cite_quotation(quotation: Str, cited: Str) -> Text {
 // Makes a source's words fit to go between double quotation marks, on one line.
 pub fn tidy(words: Str, context: Str) -> Text {
   unwrapped = join_broken_words(words, context).words().list().join(" ")
-  chars = unwrapped.char_list()
+  tidied = without_double_marks(unwrapped, "")
 
+  // A mark may be all that keeps two words apart.
+  if Prose(tidied).words.size == Prose(unwrapped).words.size { tidied } else { without_double_marks(unwrapped, " ").words().list().join(" ") }
+}
+
+fn without_double_marks(words: Str, spacer: Str) -> Text {
   // An excerpt may have caught just one mark of a pair.
-  has_pairs = chars.count(is_double_mark) > 1
-  var tidied = ""
-  for at, char in chars {
-    if not is_double_mark(char) {
-      tidied.push_char(char)
-      continue
+  has_pairs = words.char_list().count(is_double_mark) > 1
+  var changed = ""
+  for char in words.chars {
+    if is_double_mark(char) {
+      changed += if has_pairs { single_mark(char) + spacer } else { spacer }
+    } else {
+      changed.push_char(char)
     }
-
-    if has_pairs { tidied += single_mark(char) }
-
-    // Without a space, the words on either side would now be one.
-    neighbors = [chars.get(at - 1), chars.get(at + 1)]
-    if neighbors.all(next => next.map(unicode.is_word_char) == true) { tidied += " " }
   }
 
-  tidied
+  changed
 }
 
 table single_mark(double: Char) -> Str {

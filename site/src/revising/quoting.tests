@@ -320,8 +320,8 @@ test "a quotation keeps the source's minus sign, and doesn't run its words toget
 test "whatever marks the source's sentence has, all of its words are quoted" {
   marks: List<Text> = ["", "\"", "“", "”", "„", "«", "»", "'", "’"]
   (first, second) = (marks[each(0..marks.size)], marks[each(0..marks.size)])
-  (left, right) = each(("", ""), (" ", ""), ("", " "))
-  reading = "Old boats need strong planks, of {first}oak{left}{second}{right}or ash."
+  (left, right) = each(("", ""), (" ", ""), ("", " "), ("-", ""), ("", "–"))
+  reading = "Old boats need strong planks, of {first}oak{left}{second}{right}ash wood."
   after = quoted_from(reading, "Old boats need strong planks.", :whole_sentence)
   expect after.categories[3..] == Prose(reading).words.map(_ => Category.quoted)
 }
