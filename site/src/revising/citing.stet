@@ -68,7 +68,11 @@ pub fn tidy(words: Str, context: Str) -> Text {
   tidied = without_double_marks(unwrapped, "")
 
   // A mark may be all that keeps two words apart.
-  if Prose(tidied).words.size == Prose(unwrapped).words.size { tidied } else { without_double_marks(unwrapped, " ").words().list().join(" ") }
+  if Prose(tidied).words.size == Prose(unwrapped).words.size {
+    tidied
+  } else {
+    without_double_marks(unwrapped, " ").words().list().join(" ")
+  }
 }
 
 fn without_double_marks(words: Str, spacer: Str) -> Text {

@@ -10,7 +10,7 @@ import ./quoting { Target }
 pub fn cues_for(target: Target, listed: [Text]) -> List<Text> {
   shown = target.warning.passage.span
   listed.filter(text => {
-    just_this = terms_of([text])
+    just_this = terms_of([text], target.source.prose.words)
     any at in shown.start..shown.end { is_in_term(just_this, target.source.prose.words, at) }
   })
 }

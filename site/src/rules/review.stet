@@ -75,7 +75,8 @@ pub fn Review.new(
   // A word is counted as a term just when it's part of one that she listed, and isn't quoted.
   claim every at, category in result.categories {
     (category == :term)
-      == (is_listed(terms_of(listed), result.draft.words, at) and category != :quoted)
+      == (is_listed(terms_of(listed, result.draft.words), result.draft.words, at)
+        and category != :quoted)
   }
 
   claim every at in 0..result.draft.words.size {
@@ -84,7 +85,13 @@ pub fn Review.new(
 
   // No word of a long word-for-word run is left unmatched, whatever the search finds or remembers.
   claim every run: Run {
-    if is_long_copy(run, result.draft.words, result.quotations, terms_of(listed), library.sources) {
+    if is_long_copy(
+      run,
+      result.draft.words,
+      result.quotations,
+      terms_of(listed, result.draft.words),
+      library.sources,
+    ) {
       every at in 0..result.categories.size {
         if counts_against(run, at, result.sentences) {
           result.categories[at] is :copied | :close | :term
@@ -101,7 +108,7 @@ pub fn Review.new(
   }
 
   claim every quotation in result.quotations {
-    if needs_credit(quotation, result.draft.words, terms_of(listed)) {
+    if needs_credit(quotation, result.draft.words, terms_of(listed, result.draft.words)) {
       every at, category in result.categories {
         not (quotation.span.has(at) and category == :unmatched)
       }
@@ -112,7 +119,7 @@ pub fn Review.new(
   quoted = quoted_spans(draft)
   sentences = sentences_of(draft, quoted)
   quotations = check_quotations(draft, quoted, sentences, library.sources)
-  terms = terms_of(listed)
+  terms = terms_of(listed, draft.words)
   (proposed, searched) = propose(draft.words, sentences, quotations, terms, library, earlier)
   Verdict { categories, warnings } =
     judge(draft.words, library.sources, quotations, terms, proposed)

@@ -23,10 +23,12 @@ pub fn Term.new(text: Str) -> Term {
   }
 }
 
-// Each listed term as it was typed, and then with its hyphens put in or left out.
-pub fn terms_of(listed: [Text]) -> List<Term> {
+// Each listed term as it was typed, and then with its hyphens put in or left out. Most of those
+// aren't among the `words`, and would only slow down every later search.
+pub fn terms_of(listed: [Text], words: [Word]) -> List<Term> {
+  respelled = listed.flat_map(text => hyphenations(text)).map(text => Term(text))
   listed.map(text => Term(text))
-    + listed.flat_map(text => hyphenations(text)).map(text => Term(text))
+    + respelled.filter(term => any start in 0..words.size { occurs(term, words, start) })
 }
 
 fn hyphenations(text: Str) -> List<Text> {
