@@ -341,6 +341,7 @@ test "a term is covered however it and the draft are hyphenated, and no part of 
 }
 
 expect letters("At a level", ["A-level"]) == "..."
+expect letters("Grown in-vitro", ["in vitro"]) == ".T"
 
 test "single marks around exact words don't take a double mark from its partner" {
   expect letters("Okafor says “to the neocortex ‘.”\n\nTired students’ turn.")[..5] == "..QQQ"

@@ -1,6 +1,5 @@
 // Finds the technical terms that a student has listed, which she's free to use as they are.
 import unicode
-import ../matching/vocabulary { is_grammar }
 import ../text/plurals { plurals_and_singulars }
 import ../text/prose { Prose, Word }
 
@@ -35,7 +34,7 @@ fn hyphenations(text: Str) -> List<Text> {
   parts = Prose(unicode.split_where(text, is_hyphen).join(" ")).words.map(word => word.key)
 
   // "A-level" isn't "a level".
-  if not (2 <= parts.size <= most_hyphenated_parts) or is_grammar(parts[0]) { return [] }
+  if not (2 <= parts.size <= most_hyphenated_parts) or parts[0] == "a" { return [] }
   var spellings: List<Text> = [parts[0]]
   for part in parts[1..] {
     spellings = spellings.map(start => "{start} {part}") + spellings.map(start => "{start}-{part}")
