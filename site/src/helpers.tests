@@ -1,5 +1,9 @@
 import json
 import test_tabs { BrowserTab, css, open_blank_tab }
+import ./display/lines { lines_of }
+import ./revising/quoting { Extent, Target }
+import ./rules/library { Library }
+import ./rules/review { Review }
 import ./rules/sources { Reading }
 
 pub const corals =
@@ -15,9 +19,16 @@ pub const lee = Reading {
   text: "{corals} {towns} Bleaching is not always fatal to the colony.",
 }
 
-// Opens the page with one short reading, by Lee.
-pub fn open_with(draft: Str, terms: List<Text> = []) -> BrowserTab {
-  readings: List<Reading> = [lee]
+// Some of Lee's words, without and with their marks.
+pub const expel = "corals expel the algae that live in their tissues"
+pub const q = "\"{expel}\""
+
+// Opens the page with one short reading by Lee, unless it's given others.
+pub fn open_with(
+  draft: Str,
+  terms: List<Text> = [],
+  readings: List<Reading> = [lee],
+) -> BrowserTab {
   tab = open_blank_tab()
   tab.store(:local, "readings", json.encode(readings))
   tab.store(:local, "terms", `{"terms": ` + json.encode(terms) + "}")
@@ -28,3 +39,20 @@ pub fn open_with(draft: Str, terms: List<Text> = []) -> BrowserTab {
 
 // The summary's figures: quoted, copied, closely paraphrased, technical terms and unmatched.
 pub fn figures(tab: BrowserTab) -> Text { tab.texts(css(".totals dd")).join(", ") }
+
+// Whether the page would say "Quoted exactly, with credit" anywhere in the draft.
+pub fn has_tick(draft: Str, readings: List<Reading> = [lee]) -> Bool {
+  library = Library(readings)
+  lines_of(Review(draft, library, []), library.sources).any(line => {
+    line.notes.any(note => note is :quoted_from(_))
+  })
+}
+
+// The draft after Quote it has been used on its first warning.
+pub fn mended(draft: Str, extent: Extent, readings: List<Reading> = [lee]) -> Text {
+  library = Library(readings)
+  review = Review(draft, library, [])
+  warning = review.warnings[0]
+  target = Target { review, warning, source: library.sources[warning.passage.source] }
+  target.quote(extent, "", library).apply(draft) else panic("the draft is unchanged")
+}

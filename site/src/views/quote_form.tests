@@ -1,5 +1,5 @@
 import test_tabs { css, open_tab }
-import ../helpers { figures, open_with, towns }
+import ../helpers { expel, figures, open_with, towns }
 
 with test_tabs
 
@@ -151,4 +151,15 @@ test "her own words in the midst of the matched ones are named before they go" {
     expect tab.texts(css("dialog .alert p"))
       == ["You’ll lose your words “as my uncle saw last June”."]
   }
+}
+
+test "'cause opens no quotation, so Quote it keeps her words up to the next apostrophe" {
+  tab = open_with("I went 'cause {expel}, and my parents' boat was free.")
+  expect tab.texts(css(".evidence h3")) == ["Copied run"]
+  expect figures(tab) == "0% 0 words, 50% 9 words, 0% 0 words, 0% 0 words, 50% 9 words"
+  tab.click("Quote it")
+  tab.click("Matched words")
+  tab.click("Put it in my draft")
+  expect tab.value("Your draft")
+    == "I went 'cause “{expel}” (Lee, 2020), and my parents' boat was free."
 }
