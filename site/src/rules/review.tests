@@ -348,3 +348,31 @@ test "single marks around exact words don't take a double mark from its partner"
   expect letters("Okafor says “to the neocortex ‘.”\n\nTired «students’ turn.")[..5] == "..QQQ"
   expect letters("Okafor says “to the ‘neocortex” tired students’ way.")[..5] == "..QQQ"
 }
+
+fn any_clipped_word() -> Text { each("cause", "Cause", "em", "til", "tis", "Tis") }
+
+test "the mark before a clipped word changes nothing in how her sentence is judged" {
+  (mark, word) = (each("'", "‘", "’"), any_clipped_word())
+  (before, after) = each(
+    ("I nap", "tired students recall far less, and my parents' bed is free."),
+    ("Okafor naps", "tired students recall far less, as do my parents’, too."),
+    ("Okafor naps", "'tired students recall far less' in my parents' view."),
+    ("Okafor says 'tired students recall", "far less' now."),
+  )
+  (marked, bare) = ("{before} {mark}{word} {after}", "{before} {word} {after}")
+  expect review_of(marked).quotations == review_of(bare).quotations
+  expect review_of(marked).warnings == review_of(bare).warnings
+}
+
+test "a reading's exact words are quoted, though they begin with a clipped word or have one" {
+  word = any_clipped_word()
+  (open, close) = each(("'", "'"), ("‘", "’"), ("“", "”"))
+  words = each(
+    "{word} and effect differ",
+    "{word} bees' dances differ",
+    "so '{word} effects differ",
+    "so ‘{word} effects’ differ",
+  )
+  expect letters_against("Well, {words} here.", "Okafor says {open}{words}{close} of wasps' hives.")
+    == "..QQQQ..."
+}
