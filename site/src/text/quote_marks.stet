@@ -14,6 +14,7 @@ type Mark {
   ends_word: Bool,  // It touches the word before it, and not the next.
   follows_blank_line: Bool,
   may_be_apostrophe: Bool,
+  clips_word: Bool,  // As in 'cause. It opens a reading's exact words, or else nothing.
 }
 
 pub fn is_quote_mark(char: Char) -> Bool { style_of(char) is not none }
@@ -91,13 +92,13 @@ fn is_apostrophe(mark: Mark, later: [Mark]) -> Bool {
 pub fn pair_exact_marks(take prose: Prose, is_exact: fn(Prose, Span) -> Bool) -> Prose {
   var marks = List<Mark>()
   for at in 0..=prose.words.size {
-    if prose.gap_before(at) != " " { marks += marks_before(prose, at) }
+    if prose.gap_before(at) != " " { marks += possible_marks_before(prose, at) }
   }
 
   for index, opener in marks {
     if not opener.opens or opener.start < (prose.exact_pairs.last()?.to else 0) { continue }
     later = marks[index + 1..].filter(mark => mark.style == opener.style)
-    if is_plainly_closed(prose, opener, later) { continue }
+    if not opener.clips_word and is_plainly_closed(prose, opener, later) { continue }
     closer = last_exact_closer(prose, opener, later, is_exact) else continue
 
     // Single marks can't take a double one from its partner.
@@ -125,9 +126,11 @@ fn last_exact_closer(
   later: [Mark],
   is_exact: fn(Prose, Span) -> Bool,
 ) -> Mark? {
-  var closer: Mark? = none, depth = 0
+  var closer: Mark? = none, depth = 0, may_be_nested = false
   for mark in later {
-    if mark.opens {
+    if mark.clips_word {
+      may_be_nested = true
+    } else if mark.opens {
       // Each paragraph of a long quotation may open it again.
       if not prose.follows_blank_line(mark.at) { depth += 1 }
     } else if depth > 0 {
@@ -136,7 +139,7 @@ fn last_exact_closer(
       between = Span { start: opener.at, end: mark.at }
       if between.size() == 0 or not is_exact(prose, between) { break }
       closer = mark
-      if not mark.may_be_apostrophe { break }
+      if not mark.may_be_apostrophe and not may_be_nested { break }
     }
   }
 
@@ -218,8 +221,14 @@ pub fn mark_bounds(prose: Prose, quoted: Span) -> List<(Int, Int)> {
   (opening + closing).map(mark => (mark.start, mark.end))
 }
 
-// A mark in the next paragraph comes too late to close anything.
 fn marks_before(prose: Prose, at: Int) -> List<Mark> {
+  possible_marks_before(prose, at).filter(mark => {
+    not mark.clips_word or prose.exact_pairs.any(pair => pair.from == mark.start)
+  })
+}
+
+// A mark in the next paragraph comes too late to close anything.
+fn possible_marks_before(prose: Prose, at: Int) -> List<Mark> {
   all_marks_before(prose, at).filter(mark => mark.opens or not mark.follows_blank_line)
 }
 
@@ -241,6 +250,9 @@ fn all_marks_before(prose: Prose, at: Int) -> List<Mark> {
       else => touches_next and (not touches_previous or before == ":")
     }
 
+    clips_word = style == :single and after.is_empty() and is_clipped(prose, at)
+    if clips_word and not seems_to_open { continue }
+
     start = prose.gap_start(at) + before.size
     may_be_apostrophe = gap is "' " | "’ " and at > 0 and prose.words[at - 1].key.ends_with("s")
     marks.push(Mark {
@@ -252,6 +264,7 @@ fn all_marks_before(prose: Prose, at: Int) -> List<Mark> {
       ends_word: touches_previous and not touches_next,
       follows_blank_line: before.count("\n") > 1,
       may_be_apostrophe,
+      clips_word,
     })
   }
 
@@ -262,6 +275,11 @@ fn all_marks_before(prose: Prose, at: Int) -> List<Mark> {
 fn is_decade(prose: Prose, at: Int) -> Bool {
   word = prose.words.get(at) else return false
   word.key.size == 3 and word.key[0].is_digit() and word.key.ends_with("0s")
+}
+
+fn is_clipped(prose: Prose, at: Int) -> Bool {
+  word = prose.words.get(at) else return false
+  word.key is "cause" | "em" | "til" | "tis"
 }
 
 fn begins_with_ellipsis(text: Str) -> Bool { text.starts_with("…") or text.starts_with("...") }
