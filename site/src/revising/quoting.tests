@@ -352,3 +352,9 @@ test "a signature keeps its dash when the quotation gets its credit" {
   expect quoted("> Coastal towns then lose their fishing income. {signature}")
     == "According to Lee (2020), “Coastal towns then lose their fishing income.” {signature}"
 }
+
+test "a date doesn't take the reading's page" {
+  date = each("March 2016", "Spring 2016")
+  expect quoted_as("Lee says that later ({date}) {paraphrase} (p. 4).", :whole_sentence)
+    .ends_with("income” (p. 4).")
+}
