@@ -37,7 +37,7 @@ fn is_for_reading(cited: Citation, target: Target, borrowed: Span, sources: [Sou
   }
 
   sentence = review.sentence_at(borrowed.start)
-  dated = citations_in(draft, sentence).filter(other => other.year.size() > 0)
+  dated = citations_in(draft, sentence).filter(other => other.has_name_and_year(draft))
   for at in reverse sentence.start..cited.span.start {
     if dated.first_where(other => other.name.has(at)) is some(named) {
       return names(draft, named.name, reading) or cites_title(draft, named, reading)

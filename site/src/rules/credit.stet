@@ -25,7 +25,7 @@ pub fn credited_sources(
 
   end = signature_end(draft, quoted.end)
   cited = citations_in(draft, sentence).filter(citation => {
-    citation.name.size() > 0 and citation.year.size() > 0 and not citation.name.overlaps(quoted)
+    citation.has_name_and_year(draft) and not citation.name.overlaps(quoted)
   })
 
   named_sources(draft, Span { start, end }, quoted, sources).filter(position => {

@@ -1,10 +1,27 @@
 // Reads citations such as "(Lee, 2020, p. 4)", "Lee (2020)" and "(p. 4)".
+import unicode
 import ../matching/vocabulary { is_grammar }
 import ./prose { Prose }
 import ./span { Span }
 
+const months_and_seasons: List<Text> = """
+  january february march april may june july august september october november december
+  jan feb mar apr jun jul aug sep sept oct nov dec spring summer autumn fall winter
+  """.words().list().map(word => Text(word))
+
 // A part that's left out is an empty span, at the place where it would go.
 pub data Citation { span: Span, name: Span, year: Span, page: Span }
+
+// Whether it cites someone by name and year. "(March, 2016)" does, but "(March 2016)" and
+// "(Late March–April 2016)" are only dates.
+pub fn Citation.has_name_and_year(self, prose: Prose) -> Bool {
+  if @name.size() == 0 or @year.size() == 0 { return false }
+  name = unicode.lower(prose.excerpt(@name) + prose.gap_before(@year.start))
+  if name.has(',') { return true }
+  parts = unicode.split_where(name, char => not unicode.is_letter(char))
+    .filter(part => part is not ("" | "early" | "mid" | "late" | "last" | "and"))
+  parts.is_empty() or not parts.all(part => months_and_seasons.has(part))
+}
 
 // A parenthesis may hold several, with semicolons between them.
 pub fn citations_in(prose: Prose, sentence: Span) -> List<Citation> {
