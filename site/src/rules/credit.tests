@@ -1,4 +1,4 @@
-import ../helpers { has_tick, lee, q }
+import ../helpers { expel, has_tick, lee, q }
 
 test "a date after the author's name costs a quotation no credit" {
   expect has_tick("Lee studies reefs. After the heatwave (March 2016), she wrote that {q}.")
@@ -30,4 +30,12 @@ test "a comma, or another name beside it, makes an author of a month" {
 test "a month or a season still credits an author of that name" {
   author = any_month_or_season()
   expect has_tick("We know that {q} ({author} 2020).", readings: [Reading { ..lee, author }])
+}
+
+test "a name from lines above gives no credit, in a draft that has no blank lines" {
+  expect not has_tick("Lee studies reefs.\nMy town is small.\nWe know that {q}.")
+  expect has_tick("Lee studies reefs. My town is small. We know that {q}.")
+  expect has_tick("Lee studies reefs. She writes\nthat {q}.")
+  expect has_tick("Lee writes:\n{q}.")
+  expect has_tick("Lee studies reefs.\n> {expel}.")
 }
