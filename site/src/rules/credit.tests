@@ -39,3 +39,37 @@ test "a name from lines above gives no credit, in a draft that has no blank line
   expect has_tick("Lee writes:\n{q}.")
   expect has_tick("Lee studies reefs.\n> {expel}.")
 }
+
+fn any_line_break() -> Text { each("\n", " \n", "\r\n", "\n  ") }
+
+fn any_ending() -> Text {
+  each(".", "?", "!", " (p. 4).", ". (p. 4)", ` "well."`, ` "well".`, " (as I do.)")
+}
+
+test "however a sentence is finished, a line break after it ends the paragraph" {
+  first = "Lee studies reefs{any_ending()}"
+  rest = each("We know that {q}.", "{q}.", "It's so. We know that {q}.", "She writes:\n{q}.")
+  expect not has_tick(first + any_line_break() + rest)
+  expect has_tick("{first} {rest}")
+}
+
+test "wherever a line is wrapped inside a sentence or a quotation, the credit stays" {
+  words = `Lee et al. study reefs, fish etc. and told Dr. Rao "It is bad. It is hot." She asks "why?" and tells Nature... that "Corals expel the algae".`.words()
+    .list()
+  at = each(1..words.size)
+  draft = words[..at].join(" ") + any_line_break() + words[at..].join(" ")
+  expect has_tick(draft) == (words[at] != "She")
+}
+
+test "a block takes credit from the paragraph directly above it, and from no other" {
+  (ending, block) = (any_ending(), each("> {expel}.", "> Oh dear. (p. 3)\n> {expel}."))
+  expect has_tick("Lee studies reefs{ending} My town is small.\n{block}")
+  expect has_tick("My town is small.\nLee studies reefs{ending}\n{block}")
+  expect not has_tick("Lee studies reefs{ending}\nMy town is small.\n{block}")
+}
+
+test "the line under a quotation gives credit if it's a signature, and not if it's a sentence" {
+  quotation = each("> {expel}.", "{q}.", "“{expel}.”") + any_line_break()
+  expect has_tick(quotation + each("— Lee", "(Lee, 2020)", "- Lee", "Lee", "Lee (2020, p. 4)"))
+  expect not has_tick(quotation + each("Lee studies reefs.", "Lee (2020) studies reefs."))
+}
