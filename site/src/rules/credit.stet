@@ -1,7 +1,9 @@
 // Decides which readings a draft gives the credit for a quotation.
+import ../matching/vocabulary { is_grammar }
 import ../text/citations { Citation, citations_in, is_year }
 import ../text/prose { Prose }
-import ../text/sentences { is_abbreviation }
+import ../text/quote_marks { is_block_line }
+import ../text/sentences { finishes_line, is_abbreviation, sentence_with }
 import ../text/span { Span }
 import ./sources { Reading, Source }
 
@@ -11,19 +13,14 @@ import ./sources { Reading, Source }
 pub fn credited_sources(
   draft: Prose,
   quoted: Span,
-  sentence: Span,
+  sentences: [Span],
   sources: [Source],
 ) -> List<Int> {
+  sentence = sentence_with(quoted.start, sentences)
   named = named_sources(draft, sentence, quoted, sources)
   if not named.is_empty() { return named }
 
-  // A quotation that begins a paragraph may have been introduced at the end of the one before.
-  var start = sentence.start
-  ending = draft.gap_before(start).cut('\n').0
-  if start > 0 and (ending.has(':') or ending.has(',')) { start -= 1 }
-  while start > 0 and not draft.follows_blank_line(start) { start -= 1 }
-
-  end = signature_end(draft, quoted.end)
+  (start, end) = (lead_up_start(draft, sentence, sentences), signature_end(draft, quoted, sentence))
   cited = citations_in(draft, sentence).filter(citation => {
     citation.has_name_and_year(draft) and not citation.name.overlaps(quoted)
   })
@@ -33,18 +30,51 @@ pub fn credited_sources(
   })
 }
 
+// Where a sentence's paragraph begins. If it begins with this sentence, the end of the paragraph
+// before may introduce it, and then that one counts too.
+fn lead_up_start(draft: Prose, sentence: Span, sentences: [Span]) -> Int {
+  ending = draft.gap_before(sentence.start).cut('\n').0
+  is_introduced = ending.has(':') or ending.has(',')
+  limit = if is_introduced { sentence.start - 1 } else { sentence.start }
+  sentences.last_where(earlier => earlier.end <= limit and ends_paragraph(draft, earlier))?.end
+    else 0
+}
+
+// A block belongs to the paragraph directly above it.
+fn ends_paragraph(draft: Prose, sentence: Span) -> Bool {
+  (_, some(margin)) = draft.gap_before(sentence.end).cut_last('\n') else return false
+  draft.follows_blank_line(sentence.end)
+    or finishes_line(draft, sentence) and not is_block_line(margin)
+}
+
 // The name may come straight after the quotation's own full stop, as in: "Why?" Dr. Lee asks.
-fn signature_end(draft: Prose, start: Int) -> Int {
+fn signature_end(draft: Prose, quoted: Span, sentence: Span) -> Int {
+  start = quoted.end
   if start == draft.words.size { return start }
   gap = draft.gap_before(start)
   is_set_off = draft.follows_dash(start) or gap.ends_with("(")
   if draft.follows_blank_line(start) and not is_set_off { return start }
 
   // After a plain full stop, a second word is too likely to be in something like "Unlike Lee".
-  if not is_set_off and not gap.has('?') and not gap.has('!') { return start + 1 }
+  if not is_set_off and not gap.has('?') and not gap.has('!') {
+    is_next_paragraph = sentence.end == start and finishes_line(draft, sentence)
+    return if is_next_paragraph and not is_signature_line(draft, start) { start } else { start + 1 }
+  }
+
   var end = start + 1
   while end < draft.words.size and continues_name(draft, end) { end += 1 }
   end
+}
+
+// The line has a name, and perhaps a title, a year or a page, but isn't a sentence.
+fn is_signature_line(draft: Prose, start: Int) -> Bool {
+  line = Prose(draft.text[draft.words[start].start..].cut('\n').0)
+  every at, word in line.words {
+    line.is_capitalized(at)
+      or is_grammar(word.key)
+      or word.key[0].is_digit()
+      or word.key is "et" | "al" | "p" | "pp"
+  }
 }
 
 fn continues_name(draft: Prose, at: Int) -> Bool {

@@ -43,11 +43,11 @@ test "a name from lines above gives no credit, in a draft that has no blank line
 fn any_line_break() -> Text { each("\n", " \n", "\r\n", "\n  ") }
 
 fn any_ending() -> Text {
-  each(".", "?", "!", " (p. 4).", ". (p. 4)", ` "well."`, ` "well".`, " (as I do.)")
+  each(".", "?", "!", " (p. 4).", ". (p. 4)", ".[3][4]", ` "well."`, ` "well".`, " (as I do.)")
 }
 
 test "however a sentence is finished, a line break after it ends the paragraph" {
-  first = "Lee studies reefs{any_ending()}"
+  first = "Lee studies reefs{each("", " in the warm and shallow seas of the south")}{any_ending()}"
   rest = each("We know that {q}.", "{q}.", "It's so. We know that {q}.", "She writes:\n{q}.")
   expect not has_tick(first + any_line_break() + rest)
   expect has_tick("{first} {rest}")

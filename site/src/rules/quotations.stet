@@ -84,26 +84,26 @@ spec fn passes(draft: Prose, marked: Span, credited: [Int], sources: [Source], a
 spec fn passes_with_credit(
   draft: Prose,
   marked: Span,
-  sentence: Span,
+  sentences: [Span],
   sources: [Source],
   at: Int,
 ) -> Bool {
   opaque
-  passes(draft, marked, credited_sources(draft, marked, sentence, sources), sources, at)
+  passes(draft, marked, credited_sources(draft, marked, sentences, sources), sources, at)
 }
 
 // Whether the word at `at` is quoted exactly and with credit, by these marks or a pair inside them.
 pub spec fn is_well_quoted(
   draft: Prose,
   marked: Span,
-  sentence: Span,
+  sentences: [Span],
   sources: [Source],
   at: Int,
 ) -> Bool {
   opaque
-  passes_with_credit(draft, marked, sentence, sources, at)
+  passes_with_credit(draft, marked, sentences, sources, at)
     or any inner in paired_spans(draft, marked) {
-      passes_with_credit(draft, inner, sentence, sources, at)
+      passes_with_credit(draft, inner, sentences, sources, at)
     }
 }
 
@@ -231,33 +231,38 @@ pub fn is_exact(draft: Prose, words: Span, sources: [Source]) -> Bool {
   not parts.is_empty() and parts.all(part => part.standing is not :not_found)
 }
 
-fn check_marked(draft: Prose, marked: Span, sentence: Span, sources: [Source]) -> List<Quotation> {
-  claim every quotation in result { is_truthful(quotation, draft.words, sources) }
-  claim every at: Int {
-    is_credited(result, at) == passes_with_credit(draft, marked, sentence, sources, at)
-  }
-
-  claim if is_uncut_copy(draft, marked, sources) { is_recognized(result, marked) }
-
-  check_words(draft, marked, credited_sources(draft, marked, sentence, sources), sources)
-}
-
-// Checks the words between one pair of quotation marks, which stand in `sentence`.
-pub fn check_quotation(
+fn check_marked(
   draft: Prose,
-  quoted: Span,
-  sentence: Span,
+  marked: Span,
+  sentences: [Span],
   sources: [Source],
 ) -> List<Quotation> {
   claim every quotation in result { is_truthful(quotation, draft.words, sources) }
   claim every at: Int {
-    is_credited(result, at) == is_well_quoted(draft, quoted, sentence, sources, at)
+    is_credited(result, at) == passes_with_credit(draft, marked, sentences, sources, at)
+  }
+
+  claim if is_uncut_copy(draft, marked, sources) { is_recognized(result, marked) }
+
+  check_words(draft, marked, credited_sources(draft, marked, sentences, sources), sources)
+}
+
+// Checks the words between one pair of quotation marks. The `sentences` are all of the draft's.
+pub fn check_quotation(
+  draft: Prose,
+  quoted: Span,
+  sentences: [Span],
+  sources: [Source],
+) -> List<Quotation> {
+  claim every quotation in result { is_truthful(quotation, draft.words, sources) }
+  claim every at: Int {
+    is_credited(result, at) == is_well_quoted(draft, quoted, sentences, sources, at)
   }
 
   claim if is_uncut_copy(draft, quoted, sources) { is_recognized(result, quoted) }
 
-  parts = check_marked(draft, quoted, sentence, sources)
-  inner = check_within(draft, quoted, sentence, sources).filter(found => {
+  parts = check_marked(draft, quoted, sentences, sources)
+  inner = check_within(draft, quoted, sentences, sources).filter(found => {
     found.is_credited()
       and found.span.size() > 0
       and not parts.any(part => part.is_credited() and part.span.covers(found.span))
@@ -267,16 +272,21 @@ pub fn check_quotation(
 }
 
 // Two stray apostrophes can look like a quotation, and mustn't spoil a good one between them.
-fn check_within(draft: Prose, outer: Span, sentence: Span, sources: [Source]) -> List<Quotation> {
+fn check_within(
+  draft: Prose,
+  outer: Span,
+  sentences: [Span],
+  sources: [Source],
+) -> List<Quotation> {
   claim every quotation in result { is_truthful(quotation, draft.words, sources) }
   claim every at: Int {
     is_credited(result, at) == any inner in paired_spans(draft, outer) {
-      inner != outer and passes_with_credit(draft, inner, sentence, sources, at)
+      inner != outer and passes_with_credit(draft, inner, sentences, sources, at)
     }
   }
 
   paired_spans(draft, outer).flat_map(inner => {
-    if inner == outer { List<Quotation>() } else { check_marked(draft, inner, sentence, sources) }
+    if inner == outer { List<Quotation>() } else { check_marked(draft, inner, sentences, sources) }
   })
 }
 

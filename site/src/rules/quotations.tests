@@ -15,12 +15,12 @@ fn standings(text: Str, author: Str = "Young") -> List<Text> {
   ]
   draft = Prose(text)
   quoted = quoted_spans(draft)[0]
-  sentence = sentences_of(draft, [quoted]).filter(span => span.covers(quoted))[0]
-  check_quotation(draft, quoted, sentence, sources).map(part => match part.standing {
-    :credited(passage) => "credited {passage.source}"
-    :uncredited(passage) => "uncredited {passage.source}"
-    :not_found => "not found"
-  })
+  check_quotation(draft, quoted, sentences_of(draft, [quoted]), sources)
+    .map(part => match part.standing {
+      :credited(passage) => "credited {passage.source}"
+      :uncredited(passage) => "uncredited {passage.source}"
+      :not_found => "not found"
+    })
 }
 
 test "the usual ways to give credit all count" {
@@ -182,7 +182,7 @@ test "a cut quotation passes just when its parts can be placed in order" (
   sources = [Source(Reading { id: 1, author: "Lee", text: spelled(reading) })]
   draft = Prose("Lee: “{parts.map(part => spelled(part)).join(" … ")}”")
   (quoted, sentence) = (quoted_spans(draft)[0], Span { start: 0, end: draft.words.size })
-  checked = check_quotation(draft, quoted, sentence, sources)
+  checked = check_quotation(draft, quoted, [sentence], sources)
   expect checked.all(part => part.is_credited()) == comes_in_order(parts, reading)
   expect is_exact(draft, quoted, sources) == comes_in_order(parts, reading)
 }

@@ -1,7 +1,7 @@
 // Checks a whole draft against the library. The page's rules are the claims of Review.new.
 import ../text/prose { Prose }
 import ../text/quote_marks { pair_exact_marks, quoted_spans, turn_slipped_marks }
-import ../text/sentences { sentences_of }
+import ../text/sentences { sentence_with, sentences_of }
 import ../text/span { Span }
 import ./library { Library }
 import ./proposals { counts_against, is_long_copy, needs_credit, propose }
@@ -148,9 +148,7 @@ fn check_quotations(
     if is_uncut_copy(draft, marked, sources) { is_recognized(result, marked) }
   }
 
-  quoted.flat_map(
-    marked => check_quotation(draft, marked, sentence_with(marked.start, sentences), sources)
-  )
+  quoted.flat_map(marked => check_quotation(draft, marked, sentences, sources))
 }
 
 spec fn is_in_good_quotation(
@@ -161,13 +159,7 @@ spec fn is_in_good_quotation(
   at: Int,
 ) -> Bool {
   opaque
-  any marked in quoted {
-    is_well_quoted(draft, marked, sentence_with(marked.start, sentences), sources, at)
-  }
+  any marked in quoted { is_well_quoted(draft, marked, sentences, sources, at) }
 }
 
 pub fn Review.sentence_at(self, word: Int) -> Span { sentence_with(word, @sentences) }
-
-fn sentence_with(word: Int, sentences: [Span]) -> Span {
-  sentences.first_where(sentence => sentence.has(word)) else panic("every word is in a sentence")
-}

@@ -311,7 +311,7 @@ fn block_spans(prose: Prose) -> List<Span> {
   spans
 }
 
-fn is_block_line(line: Str) -> Bool { line.trim_start().starts_with(">") }
+pub fn is_block_line(line: Str) -> Bool { line.trim_start().starts_with(">") }
 
 // A parenthesis that ends a block's line is its citation, and isn't part of it.
 fn opens_citation(prose: Prose, at: Int) -> Bool {

@@ -38,6 +38,10 @@ pub fn sentences_of(prose: Prose, unbroken: [Span] = []) -> List<Span> {
   sentences
 }
 
+pub fn sentence_with(word: Int, sentences: [Span]) -> Span {
+  sentences.first_where(sentence => sentence.has(word)) else panic("every word is in a sentence")
+}
+
 fn can_end(prose: Prose, sentence: Span, unbroken: [Span]) -> Bool {
   next = sentence.end
   if prose.gap_before(next) == " " { return false }
@@ -49,12 +53,43 @@ fn can_end(prose: Prose, sentence: Span, unbroken: [Span]) -> Bool {
     if citation_end(prose, at) == next and follows_full_stop(prose, at) { return true }
   }
 
+  ends_line_with_citation(prose, sentence)
+}
+
+// The line has something like "(p. 4)" or "[3]" after its full stop.
+fn ends_line_with_citation(prose: Prose, sentence: Span) -> Bool {
+  (ending, some(_)) = prose.gap_before(sentence.end).cut('\n') else return false
+  if ending.trim() is not (")" | "]") { return false }
+  for at in reverse max(sentence.start + 1, sentence.end - longest_citation)..sentence.end {
+    gap = prose.gap_before(at)
+    if not (gap.ends_with("(") or gap.ends_with("[")) { continue }
+    if gap.bytes.any(is_stop) {
+      return not (gap.starts_with(".") and is_abbreviation(prose, at - 1))
+    }
+
+    if not (gap.has(')') or gap.has(']')) { break }
+  }
+
   false
+}
+
+fn is_stop(byte: u8) -> Bool { byte is '.' | '!' | '?' }
+
+// Whether a sentence that isn't the text's last is finished, and has a line break after it. A
+// heading isn't finished, and nor is a short line that was only wrapped.
+pub fn finishes_line(prose: Prose, sentence: Span) -> Bool {
+  next = sentence.end
+  (ending, some(_)) = prose.gap_before(next).cut('\n') else return false
+  may_go_on = ending.contains("..")
+    or ["?", "!"].any(stop => ending.contains(stop) and not ending.trim().ends_with(stop))
+    or prose.words[next - 1].key == "etc"
+  if may_go_on and not prose.is_capitalized(next) { return false }
+  follows_full_stop(prose, next) or ends_line_with_citation(prose, sentence)
 }
 
 fn follows_full_stop(prose: Prose, next: Int) -> Bool {
   gap = prose.gap_before(next).trim_suffix(prose.sign_before(next))
-  stop = gap.bytes.find_where(byte => byte is '.' | '!' | '?') else return false
+  stop = gap.bytes.find_where(is_stop) else return false
   if not gap[stop..].bytes.any(byte => byte.is_space()) and not gap.contains("\u{a0}") {
     return false
   }
