@@ -19,6 +19,13 @@ pub const lee = Reading {
   text: "{corals} {towns} Bleaching is not always fatal to the colony.",
 }
 
+pub const earlier_lee = Reading {
+  id: 2,
+  author: "Lee",
+  year: "2019",
+  text: "Parrotfish graze on the seaweed that would smother young corals.",
+}
+
 // Some of Lee's words, without and with their marks.
 pub const expel = "corals expel the algae that live in their tissues"
 pub const q = "\"{expel}\""

@@ -1,5 +1,5 @@
 import test_tabs { css, open_tab }
-import ../helpers { expel, figures, open_with, towns }
+import ../helpers { earlier_lee, expel, figures, lee, open_with, q, towns }
 
 with test_tabs
 
@@ -162,4 +162,17 @@ test "'cause opens no quotation, so Quote it keeps her words up to the next apos
   tab.click("Put it in my draft")
   expect tab.value("Your draft")
     == "I went 'cause “{expel}” (Lee, 2020), and my parents' boat was free."
+}
+
+test "citing the wrong one of two readings gives no credit, until the right year is added" {
+  lead = each("We know that", "Lee says")
+  tab = open_with("{lead} {q} (Lee, 2019).", readings: [lee, earlier_lee])
+  expect tab.texts(css(".evidence h3")) == ["Quotation without credit"]
+  expect tab.texts(css(".evidence header p"))
+    == ["The words are exact, but they’re cited with the year of another reading."]
+  expect tab.texts(css(".note")) == []
+  tab.click("Add the credit")
+  tab.click("Put it in my draft")
+  expect tab.value("Your draft") == "{lead} {q} (Lee, 2020) (Lee, 2019)."
+  expect tab.texts(css(".note")) == ["Quoted exactly from Lee (2020), with credit."]
 }
