@@ -1,4 +1,4 @@
-import ../helpers { expel, has_tick, lee, q }
+import ../helpers { earlier_lee, expel, has_tick, lee, mended, q }
 
 test "a date after the author's name costs a quotation no credit" {
   expect has_tick("Lee studies reefs. After the heatwave (March 2016), she wrote that {q}.")
@@ -72,4 +72,87 @@ test "the line under a quotation gives credit if it's a signature, and not if it
   quotation = each("> {expel}.", "{q}.", "“{expel}.”") + any_line_break()
   expect has_tick(quotation + each("— Lee", "(Lee, 2020)", "- Lee", "Lee", "Lee (2020, p. 4)"))
   expect not has_tick(quotation + each("Lee studies reefs.", "Lee (2020) studies reefs."))
+}
+
+const both_lees: List<Reading> = [lee, earlier_lee]
+
+test "no year, or the right one among others, is credit, and so is any year if Lee has one reading" {
+  expect has_tick(each("Lee says {q}.", "We know that {q} (Lee, 2019, 2020)."), readings: both_lees)
+  draft = each("We know that {q}", "Lee says {q}")
+    + each(" (Lee, 2019).", " (Lee, 2019, 2020).", " (Lee).")
+  expect has_tick(draft) and has_tick("Lee says {q}.")
+}
+
+// A draft that quotes Lee, and cites her with these `years` in any of the usual places.
+fn any_dating(years: Str) -> Text {
+  name = each("Lee", "Amara Lee", "Lee et al.", "Lee and Rao", "Lee, Diaz & Rao")
+  each(
+    "We know that {q} ({name}, {years}).",
+    "Lee says {q}. (see {name} {years}, p. 2020; Smith, 2020)",
+    "{name} ({years}: 4) and Smith (2020) say {q}.",
+    "In 2020, {name} ({years}) said {q}.",
+    "{name} says {q} ({years}, p. 4).",
+    "Lee (2020) studies reefs. We know that {q} ({name}, {years}).",
+    "I like {name} ({years}). She says {q}.",
+    "According to {name} ({years}):\n\n> {expel}.",
+    "> {expel}. ({name}, {years})",
+    "> {expel}.\n\n— {name} ({years})",
+    "> {expel}.\n> — {name}, {years}",
+  )
+}
+
+test "however Lee is cited, credit fails just if her other reading's year is there without this one's" {
+  (years, has_credit) = each(
+    ("2019", false),
+    ("2011, 2019", false),
+    ("2020", true),
+    ("2011", true),
+    ("2021", true),
+    ("2019, 2020", true),
+    ("2020; 2019", true),
+    ("2019 and 2020", true),
+  )
+  by_another = Reading { ..earlier_lee, id: 3, author: "Okafor", year: "2021" }
+  expect has_tick(any_dating(years), readings: both_lees + [by_another]) == has_credit
+}
+
+test "a year that isn't cited with Lee in the text that gives the credit takes none away" {
+  draft = each(
+    "Unlike Lee, Smith (2019) hates that {q}.",
+    "I like Lee. Smith (2019) doesn't. She says {q}.",
+    "For Lee, 2019 was when {q}.",
+    "In 2019 Lee said {q} (p. 2019).",
+    "Lee (2019) studies fish. Lee says {q}.",
+    "Lee (2019) studies fish.\nLee likes reefs. She says {q}.",
+    "Lee says {q}. Lee (2019) studies fish.",
+    "Lee (2019) studied fish, and later wrote {q} (2020).",
+  )
+  expect has_tick(draft, readings: both_lees)
+}
+
+test "whichever two years her readings have, Quote it cites the right one and gets a tick" {
+  (right, wrong) = each(
+    ("2020", "2019"),
+    ("2020b", "2020a"),
+    ("2020", "2020b"),
+    ("2020", "n.d."),
+    ("", "2019"),
+    ("in press", "2019"),
+  )
+  author = each("Lee", "Dr. Amara Lee Jr.", "Lee and others")
+  readings: List<Reading> = [
+    Reading { ..lee, author, year: right },
+    Reading { ..earlier_lee, year: wrong },
+  ]
+  words = each(q, expel)
+  draft = each(
+    "So {words} (Lee, {wrong}).",
+    "So {words} (Lee, {wrong}, p. 4).",
+    "Lee ({wrong}) says {words} (p. 4).",
+    "Lee ({wrong}) studies fish. She says {words}.",
+  )
+  expect not has_tick(draft, readings: readings)
+  revised = mended(draft, each(:matched_words, :whole_sentence), readings: readings)
+  expect has_tick(revised, readings: readings) and revised.contains(right)
+  expect not revised.contains("{right}, p. 4") or right.is_empty()
 }
