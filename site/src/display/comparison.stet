@@ -1,6 +1,7 @@
 // Lays a sentence beside its original, with a thread between each pair of matching phrases.
 import ../matching/alignment { Likeness, Link }
 import ../matching/vocabulary { is_grammar }
+import ../rules/credit { author_years }
 import ../rules/sources { Source }
 import ../rules/warnings { Concern, Warning }
 import ../text/prose { Prose }
@@ -30,6 +31,7 @@ pub data Comparison {
   threads: List<Thread>,
   swaps: List<Swap>,
   is_reordered: Bool,
+  has_wrong_year: Bool,  // The author is cited, and yet the quotation has no credit.
 }
 
 // Words that follow one another in both sentences, and match in the same way.
@@ -43,6 +45,7 @@ pub fn Comparison.new(
 ) -> Comparison {
   runs = runs_of(warning.links)
   shown = warning.passage.span
+  matched = runs[0].draft.joined(runs[runs.size - 1].draft)
   Comparison {
     concern: warning.concern,
     reading_name: source.reading.name(),
@@ -55,6 +58,8 @@ pub fn Comparison.new(
     }),
     swaps: swaps_of(runs, draft, source.prose),
     is_reordered: runs != runs.sorted_by(run => run.source.start),
+    has_wrong_year: warning.concern == :uncredited
+      and not author_years(draft, sentence, matched, source.reading.author).is_empty(),
   }
 }
 

@@ -1,13 +1,13 @@
 // Turns a warning into a credited, exact quotation.
 import unicode
 import ../matching/alignment { Link }
-import ../rules/credit { names_author }
+import ../rules/credit { cites_other_reading, names_author }
 import ../rules/library { Library }
 import ../rules/review { Review }
-import ../rules/sources { Source }
+import ../rules/sources { Reading, Source }
 import ../rules/verdict { Category }
 import ../rules/warnings { Warning }
-import ../text/citations { Citation, citations_in }
+import ../text/citations { Citation, citations_in, no_date }
 import ../text/prose { Prose }
 import ../text/quote_marks { mark_bounds, quoted_spans }
 import ../text/sentences { bounds_of }
@@ -35,7 +35,8 @@ pub data Loss {
 // Puts `text` in the place of the draft's bytes from `start` to `end`.
 type Edit { start: Int, end: Int, text: Text }
 
-type Page { typed: Text, cited: Citation? }
+// If the sentence cites the author's other reading, its name and its pages are that one's.
+type Page { typed: Text, cited: Citation?, is_other_reading_cited: Bool }
 
 fn Page.text(self, draft: Prose) -> Text {
   if @typed.is_blank() and @cited is some(cited) { draft.excerpt(cited.page) } else { @typed }
@@ -148,7 +149,11 @@ fn Target.can_quote_in_place(self, library: Library) -> Bool {
 // A page that the sentence already cites for this reading is kept, unless another is `typed`.
 pub fn Target.quote(self, extent: Extent, typed: Str, library: Library) -> Revision {
   ours = draft_span(@warning.links)
-  page = Page { typed, cited: page_citation(self, ours, library.sources) }
+  words = @marks_around(ours) else ours
+  is_other_reading_cited =
+    cites_other_reading(@review.draft, @sentence(), words, @source.reading, library.sources)
+  cited = if is_other_reading_cited { none } else { page_citation(self, ours, library.sources) }
+  page = Page { typed, cited, is_other_reading_cited }
   if extent == :whole_sentence {
     return @replacement(@introduce_original(page.text(@review.draft)))
   }
@@ -251,6 +256,11 @@ fn Target.meant_by(self, part: Span) -> Span {
 // The citation to put after the `quoted` words, and any change to one that the sentence has.
 fn Target.citation_for(self, quoted: Span, page: Page) -> (Text, List<Edit>) {
   (draft, reading) = (@review.draft, @source.reading)
+  if page.is_other_reading_cited {
+    year: Text = if reading.year.is_empty() { no_date } else { reading.year }
+    return (citation(Reading { ..reading, year }, page.typed), [])
+  }
+
   is_named = names_author(draft, @sentence(), quoted, reading.author)
   if page.cited is some(cited) and not cited.span.overlaps(quoted) {
     if serves_other_quotation(cited, self, quoted) or is_named and page.typed.is_blank() {

@@ -1,6 +1,6 @@
 // Decides which readings a draft gives the credit for a quotation.
 import ../matching/vocabulary { is_grammar }
-import ../text/citations { Citation, citations_in, is_year }
+import ../text/citations { Citation, citations_in, is_year, no_date, years_cited, years_from }
 import ../text/prose { Prose }
 import ../text/quote_marks { is_block_line }
 import ../text/sentences { finishes_line, is_abbreviation, sentence_with }
@@ -9,7 +9,8 @@ import ./sources { Reading, Source }
 
 // The sources whose authors the quotation's own sentence names. If it names none, the credit goes
 // to those named earlier in the paragraph, as in: Lee disagrees. She writes, "…" (p. 4).
-// But a sentence that cites someone else by name and year has put the words down to them.
+// But a sentence that cites someone else by name and year has put the words down to them, and a
+// name that's cited with the year of its author's other reading has put them down to that.
 pub fn credited_sources(
   draft: Prose,
   quoted: Span,
@@ -18,16 +19,75 @@ pub fn credited_sources(
 ) -> List<Int> {
   sentence = sentence_with(quoted.start, sentences)
   named = named_sources(draft, sentence, quoted, sources)
-  if not named.is_empty() { return named }
+  if not named.is_empty() {
+    return named.filter(position => {
+      not cites_other_reading(draft, sentence, quoted, sources[position].reading, sources)
+    })
+  }
 
-  (start, end) = (lead_up_start(draft, sentence, sentences), signature_end(draft, quoted, sentence))
+  around = Span {
+    start: lead_up_start(draft, sentence, sentences),
+    end: signature_end(draft, quoted, sentence),
+  }
+
   cited = citations_in(draft, sentence).filter(citation => {
     citation.has_name_and_year(draft) and not citation.name.overlaps(quoted)
   })
 
-  named_sources(draft, Span { start, end }, quoted, sources).filter(position => {
-    cited.all(citation => cites_title(draft, citation, sources[position].reading))
+  named_sources(draft, around, quoted, sources).filter(position => {
+    reading = sources[position].reading
+    cited.all(citation => cites_title(draft, citation, reading))
+      and not cites_other_reading(draft, around, quoted, reading, sources)
   })
+}
+
+// Whether the words `within` cite the author with the year of another of her readings, and not
+// with this one's.
+pub fn cites_other_reading(
+  draft: Prose,
+  within: Span,
+  quoted: Span,
+  reading: Reading,
+  sources: [Source],
+) -> Bool {
+  var cites_other = false
+  for (name, year) in author_years(draft, within, quoted, reading.author) {
+    own = year_fit(year, reading)
+    has_better = sources.any(source => {
+      year_fit(year, source.reading) > own
+        and names_author(draft, Span { start: name, end: name + 1 }, quoted, source.reading.author)
+    })
+
+    if own > 0 and not has_better { return false }
+    cites_other = cites_other or has_better
+  }
+
+  // Quote it writes the author and the year as they were entered, which may be "in press".
+  as_entered = "({reading.author}, {if reading.year.is_empty() { no_date } else { reading.year }}"
+  text = draft.excerpt(within) + draft.gap_before(within.end)
+  cites_other and not text.contains("{as_entered})") and not text.contains("{as_entered},")
+}
+
+// Each year that the author is cited with, and where her name is. A year that has no name is hers
+// if it comes straight after the quotation.
+pub fn author_years(draft: Prose, within: Span, quoted: Span, author: Str) -> List<(Int, Text)> {
+  is_cited = draft.gap_before(quoted.end).ends_with("(")
+  name_places(draft, within, quoted, author).flat_map(name => {
+    var years = years_cited(draft, name)
+    if is_cited { years += years_from(draft, quoted.end) }
+    years.map(year => (name, year))
+  })
+}
+
+// "2020b" fits a reading of 2020b best, one of 2020 less well, and one of 2019 not at all.
+fn year_fit(cited: Str, reading: Reading) -> Int {
+  if cited == no_date {
+    return if reading.year.is_empty() or reading.year.starts_with("n.d") { 2 } else { 0 }
+  }
+
+  years = Prose(reading.year).words.map(word => word.key)
+  if years.has(cited) { return 2 }
+  if years.any(year => year.starts_with(cited[..4])) { 1 } else { 0 }
 }
 
 // Where a sentence's paragraph begins. If it begins with this sentence, the end of the paragraph
@@ -101,14 +161,19 @@ fn named_sources(draft: Prose, within: Span, except: Span, sources: [Source]) ->
 }
 
 pub fn names_author(draft: Prose, within: Span, except: Span, author: Str) -> Bool {
+  not name_places(draft, within, except, author).is_empty()
+}
+
+fn name_places(draft: Prose, within: Span, except: Span, author: Str) -> List<Int> {
   names = Prose(author)
+  var places = List<Int>()
   for surname in surnames(names) {
     for at in within.start..within.end {
-      if not except.has(at) and is_name(draft, at, names, surname) { return true }
+      if not except.has(at) and is_name(draft, at, names, surname) { places.push(at) }
     }
   }
 
-  false
+  places
 }
 
 // "young people" doesn't credit someone called Young, but "(young, 2020)" does.

@@ -2,12 +2,15 @@
 import unicode
 import ../matching/vocabulary { is_grammar }
 import ./prose { Prose }
+import ./sentences { is_abbreviation }
 import ./span { Span }
 
 const months_and_seasons: List<Text> = """
   january february march april may june july august september october november december
   jan feb mar apr jun jul aug sep sept oct nov dec spring summer autumn fall winter
   """.words().list().map(word => Text(word))
+
+pub const no_date = "n.d."
 
 // A part that's left out is an empty span, at the place where it would go.
 pub data Citation { span: Span, name: Span, year: Span, page: Span }
@@ -63,6 +66,64 @@ fn read_citation(prose: Prose, part: Span, sentence: Span) -> Citation? {
   is_all_of_part = name.size() > 0 and start == part.start and page.end == part.end
   if year.size() == 0 and not has_label and not is_all_of_part { return none }
   Citation { span: Span { start, end: page.end }, name, year, page }
+}
+
+// The years that go with the name at `name`, as in "Lee et al. (2019)", "(Lee, 2019, 2020)" or
+// "— Lee, 2019".
+pub fn years_cited(prose: Prose, name: Int) -> List<Text> {
+  var is_someone_else = false
+  for at in name + 1..prose.words.size {
+    (key, gap) = (prose.words[at].key, prose.gap_before(at))
+    if not gap.char_list().all(may_be_in_citation) or prose.follows_blank_line(at) { break }
+    if gap.has('.') and not is_abbreviation(prose, at - 1) { break }
+
+    years = years_from(prose, at)
+    if not years.is_empty() {
+      if is_in_parentheses(prose, at) and not gap.has('(') { return years }
+
+      // These aren't Lee's: "Unlike Lee, Smith (2019) says" and "For Lee, 2019 was".
+      is_subject = gap.trim() == "," and prose.gap_before(at + 1) == " "
+      return if is_someone_else or is_subject { [] } else { years }
+    }
+
+    if key is "and" | "et" or gap.has('&') {
+      is_someone_else = false
+    } else if key.size > 1 and key is not ("al" | "colleagues" | "others" | "jr" | "sr") {
+      if not prose.is_capitalized(at) or gap.has('(') { break }
+      is_someone_else = is_someone_else or gap.has(',')
+    }
+  }
+
+  []
+}
+
+fn may_be_in_citation(char: Char) -> Bool {
+  char is ' ' | '\u{a0}' | '\r' | '\n' | ',' | '.' | '&' | '(' | '\'' | '’' | '*'
+}
+
+fn is_in_parentheses(prose: Prose, at: Int) -> Bool {
+  prose.text[prose.words[at].end..].bytes.first_where(byte => byte is '(' | ')') == ')'
+}
+
+// The list of years that begins at `start`, if one does, without their pages.
+pub fn years_from(prose: Prose, start: Int) -> List<Text> {
+  rest = Span { start, end: prose.words.size }
+  var years = List<Text>(), at = start
+  while at < rest.end and (at == start or not prose.gap_before(at).has(')')) {
+    (key, year) = (prose.words[at].key, year_at(prose, at, rest))
+    if year.size() > 0 {
+      years.push(if year.size() == 1 { key } else { no_date })
+      at = year.end
+    } else if at > start and is_labeled_page(prose, at, rest) {
+      at += 2
+    } else if at > start and (key == "and" or key[0].is_digit()) {
+      at += 1
+    } else {
+      break
+    }
+  }
+
+  years
 }
 
 // As in "2019", "2019b" or "n.d.".

@@ -29,7 +29,11 @@ pub view Evidence(comparison: Comparison, children: view()) {
     <header>
       <h3>{title(comparison.concern)}</h3>
       <p>
-        {explanation(comparison.concern, not comparison.swaps.is_empty(), comparison.is_reordered)}
+        if comparison.has_wrong_year {
+          "The words are exact, but they’re cited with the year of another reading."
+        } else {
+          {explanation(comparison.concern, not comparison.swaps.is_empty(), comparison.is_reordered)}
+        }
       </p>
     </header>
     <p class="yours">
