@@ -26,6 +26,13 @@ pub const earlier_lee = Reading {
   text: "Parrotfish graze on the seaweed that would smother young corals.",
 }
 
+pub const rao = Reading {
+  id: 3,
+  author: "Rao",
+  year: "2020",
+  text: "Winter temperatures fell to -5 degrees in the valleys. The gap was significant at p < .05 in both trials. Entry costs $40 for adults, and prices rose 5% last year.",
+}
+
 // Some of Lee's words, without and with their marks.
 pub const expel = "corals expel the algae that live in their tissues"
 pub const q = "\"{expel}\""

@@ -1,5 +1,5 @@
 import test_tabs { css, open_tab }
-import ../helpers { earlier_lee, expel, figures, lee, open_with, q, towns }
+import ../helpers { earlier_lee, expel, figures, lee, open_with, q, rao, towns }
 
 with test_tabs
 
@@ -175,4 +175,41 @@ test "citing the wrong one of two readings gives no credit, until the right year
   tab.click("Put it in my draft")
   expect tab.value("Your draft") == "{lead} {q} (Lee, 2020) (Lee, 2019)."
   expect tab.texts(css(".note")) == ["Quoted exactly from Lee (2020), with credit."]
+}
+
+test "a quotation with a changed sign is inexact, and can be corrected" {
+  (wrong, right) = each(
+    (
+      "temperatures fell to 5 degrees in the valleys",
+      "temperatures fell to -5 degrees in the valleys",
+    ),
+    ("5 degrees in the valleys", "-5 degrees in the valleys"),
+    (
+      "the gap was significant at p > .05 in both trials",
+      "the gap was significant at p < .05 in both trials",
+    ),
+    ("entry costs £40 for adults", "entry costs $40 for adults"),
+    ("for adults, and prices rose 5 last year", "for adults, and prices rose 5% last year"),
+  )
+  tab = open_with("Rao says \"{wrong}\".", readings: [rao])
+  expect tab.texts(css(".evidence h3")) == ["Inexact quotation"] and tab.count(css(".success")) == 0
+  tab.click("Correct the quotation")
+  tab.click("Put it in my draft")
+  expect tab.value("Your draft") == "Rao says \"{right}\"."
+  expect tab.texts(css(".note")) == ["Quoted exactly from Rao (2020), with credit."]
+}
+
+test "a sign that's only typed differently keeps its tick, and one that's changed hides no copying" {
+  tab = open_with(
+    each(
+      `Rao says "temperatures fell to −5 degrees in the valleys".`,
+      `Rao says "the gap was significant at p<.05 in both trials".`,
+      "Rao writes:\n> Winter temperatures fell to\n> -5 degrees in the valleys.",
+    ),
+    readings: [rao],
+  )
+  expect tab.texts(css(".note")) == ["Quoted exactly from Rao (2020), with credit."]
+  tab.type("Your draft", "Oddly, winter temperatures fell to 5 degrees in the valleys.")
+  expect tab.texts(css(".evidence h3")) == ["Copied run"]
+  expect figures(tab) == "0% 0 words, 90% 9 words, 0% 0 words, 0% 0 words, 10% 1 word"
 }
