@@ -2,7 +2,7 @@
 import ../rules/proposals { least_quotation_size }
 import ../rules/quotations { Quotation }
 import ../rules/review { Review }
-import ../rules/sources { Source }
+import ../rules/sources { Source, has_wrong_signs }
 import ../text/quote_marks { quoted_spans }
 import ../text/span { Span }
 import ./comparison { Comparison }
@@ -63,11 +63,12 @@ fn notes_on(marked: [Span], review: Review, sources: [Source]) -> List<Note> {
 }
 
 // The `parts` are what's between one pair of marks. However short a made-up one is, it costs the
-// others their tick.
+// others their tick. So does one with a wrong sign, even if there's a good quotation inside it.
 fn notes_on_parts(parts: [Quotation], review: Review, sources: [Source]) -> List<Note> {
   made_up = parts.filter(part => {
     part.standing is :not_found
-      and not review.categories[part.span.start..part.span.end].has(:quoted)
+      and (not review.categories[part.span.start..part.span.end].has(:quoted)
+        or has_wrong_signs(review.draft.words, part.span, sources))
   })
 
   if not made_up.is_empty() and parts.any(part => part.is_credited()) {

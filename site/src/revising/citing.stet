@@ -101,9 +101,11 @@ fn join_broken_words(words: Str, context: Str) -> Text {
   parts = words
     .replace("\r\n", "\n")
     .replace("\u{ad}\n", "")
-    .replace("–\n", "–")
     .replace("‐\n", "-\n")
     .replace("‑\n", "-\n")
+    .replace(" -\n", " - ")  // Against the next line's number, a dash would be a minus.
+    .replace(" –\n", " – ")
+    .replace("–\n", "–")
     .split_text("-\n")
   var joined: Text = parts[0]
   for part in parts[1..] {

@@ -11,6 +11,7 @@ import ../text/citations { Citation, citations_in, no_date }
 import ../text/prose { Prose }
 import ../text/quote_marks { mark_bounds, quoted_spans }
 import ../text/sentences { bounds_of }
+import ../text/signs { comparison_ending, comparison_starting, without_margins }
 import ../text/span { Span }
 import ./citing { citation, cite_quotation, has_stop, reference, tidy }
 import ./pages { page_citation, serves_other_quotation }
@@ -170,7 +171,8 @@ fn Target.marks_around(self, words: Span) -> Span? {
 
 fn Target.introduce_original(self, page: Str) -> Text {
   cited = citation(@source.reading, page, is_named: true)
-  words = @tidied(@original()).trim_end_chars(ascii_set(".,;:"))
+  (start, end) = bounds_of(@source.prose, @warning.passage.span)
+  words = @tidied(without_margins(@source.prose.text, start, end)).trim_end_chars(ascii_set(".,;:"))
   ending = if not cited.is_empty() { "”{cited}." } else if has_stop(words) { "”" } else { ".”" }
   "According to {@source.reading.name()}, “{words}{ending}"
 }
@@ -189,7 +191,7 @@ fn Target.quote_in_place(self, page: Page) -> Revision {
 
   (start, end) = phrase_bounds(@review.draft, ours)
   (cited, edits) = @citation_for(ours, page)
-  text = "“{@source_words(theirs, ours)}”{cited}"
+  text = "“{@source_words(theirs, ours, phrase_bounds(@source.prose, theirs))}”{cited}"
   old_marks = @quotations_in_the_way()
     .flat_map(span => mark_bounds(@review.draft, span))
     .map(((from, to)) => Edit { start: from, end: to, text: "" })
@@ -213,11 +215,12 @@ fn Target.is_shared_term(self, ours: Int, theirs: Int) -> Bool {
 fn Target.mend_quotation(self, quoted: Span, page: Page) -> Revision {
   draft = @review.draft
   ours = @quoted_part()
-  (start, end) = phrase_bounds(draft, ours)
+  (start, end) = @compared_bounds(draft, ours, ours)
   words: Text = if @warning.concern == :uncredited {
     draft.text[start..end]
   } else {
-    @source_words(@meant_by(ours), ours)
+    theirs = @meant_by(ours)
+    @source_words(theirs, ours, @compared_bounds(@source.prose, theirs, ours))
   }
 
   closed = max(end, bounds_of(draft, quoted).1)
@@ -226,6 +229,21 @@ fn Target.mend_quotation(self, quoted: Span, page: Page) -> Revision {
   touches_next = draft.words.get(quoted.end)?.start == closed
   text = if touches_next and mended.ends_with(")") { "{mended} " } else { mended }
   @splice(edits + [Edit { start, end: closed, text }])
+}
+
+// A phrase's bounds in either text, with the comparison at each end where `ours` has one.
+fn Target.compared_bounds(self, prose: Prose, phrase: Span, ours: Span) -> (Int, Int) {
+  var (start, end) = phrase_bounds(prose, phrase)
+  words = @review.draft.words
+  if not words[ours.start].signs.lead.is_empty() {
+    start -= comparison_ending(prose.text[..start]).size
+  }
+
+  if not words[ours.end - 1].signs.trail.is_empty() {
+    end += comparison_starting(prose.text[end..]).size
+  }
+
+  (start, end)
 }
 
 // The matched words, widened as far as the quotation marks, ellipses or brackets around them.
@@ -276,9 +294,8 @@ fn Target.citation_for(self, quoted: Span, page: Page) -> (Text, List<Edit>) {
 }
 
 // The source's words, with the capital or small first letter that suits their place in the draft.
-fn Target.source_words(self, theirs: Span, ours: Span) -> Text {
-  (start, end) = phrase_bounds(@source.prose, theirs)
-  words = @source.prose.text[start..end]
+fn Target.source_words(self, theirs: Span, ours: Span, bounds: (Int, Int)) -> Text {
+  words = without_margins(@source.prose.text, bounds.0, bounds.1)
   if @review.draft.words[ours.start].key == @source.prose.words[theirs.start].key {
     return @tidied(
       words.replace_first(@source.prose.spelling(theirs.start), @review.draft.spelling(ours.start))

@@ -3,7 +3,7 @@ import ../text/prose { Prose, Word }
 import ../text/quote_marks { paired_spans }
 import ../text/span { Span }
 import ./credit { credited_sources }
-import ./sources { Passage, Source, are_repeated_at, find_parts, is_repeated_at }
+import ./sources { Passage, Source, are_repeated_at, find_parts, has_wrong_signs, is_exact_at }
 
 pub type Standing =
   | credited(Passage)
@@ -28,7 +28,7 @@ spec fn has_parts(source: Source, draft: [Word], parts: [Span]) -> Bool {
 spec fn is_original(passage: Passage, draft: [Word], part: Span, sources: [Source]) -> Bool {
   0 <= passage.source < sources.size
     and passage.span.end - passage.span.start == part.end - part.start
-    and is_repeated_at(draft, part, sources[passage.source].prose.words, passage.span.start)
+    and is_exact_at(draft, part, sources[passage.source].prose.words, passage.span.start)
 }
 
 spec fn have_credit(draft: [Word], parts: [Span], credited: [Int], sources: [Source]) -> Bool {
@@ -37,7 +37,7 @@ spec fn have_credit(draft: [Word], parts: [Span], credited: [Int], sources: [Sou
   }
 }
 
-// The passage that a quotation is put down to has its words.
+// The passage that a quotation is put down to has its words and its signs.
 pub spec fn is_truthful(quotation: Quotation, draft: [Word], sources: [Source]) -> Bool {
   match quotation.standing {
     :credited(passage) | :uncredited(passage) =>
@@ -49,7 +49,7 @@ pub spec fn is_truthful(quotation: Quotation, draft: [Word], sources: [Source]) 
 // The words between these marks have no cuts, and a source has them.
 pub spec fn is_uncut_copy(draft: Prose, marked: Span, sources: [Source]) -> Bool {
   opaque
-  lines_of(draft, marked) == [marked]
+  lines_of(draft, marked, sources) == [marked]
     and parts_of(draft, marked) == [marked]
     and any source in sources { has_parts(source, draft.words, [marked]) }
 }
@@ -76,7 +76,7 @@ spec fn is_in_passing_part(
 // What's between one pair of marks passes as a whole, or else in its parts.
 spec fn passes(draft: Prose, marked: Span, credited: [Int], sources: [Source], at: Int) -> Bool {
   marked.has(at) and have_credit(draft.words, [marked], credited, sources)
-    or any line in lines_of(draft, marked) {
+    or any line in lines_of(draft, marked, sources) {
       is_in_passing_part(draft.words, parts_of(draft, line), credited, sources, at)
     }
 }
@@ -215,7 +215,7 @@ fn check_words(draft: Prose, quoted: Span, credited: [Int], sources: [Source]) -
   if whole[0].is_credited() { return whole }
 
   // If it has no cuts, looking for its parts would only read the sources again.
-  lines = lines_of(draft, quoted)
+  lines = lines_of(draft, quoted, sources)
   if lines == [quoted] and parts_of(draft, quoted) == [quoted] { return whole }
   parts = check_lines(draft, lines, credited, sources)
   if whole[0].standing is :not_found or parts.any(part => part.is_credited()) {
@@ -290,14 +290,16 @@ fn check_within(
   })
 }
 
-// An ellipsis carries a block's quotation on to its next line.
-fn lines_of(draft: Prose, quoted: Span) -> List<Span> {
+// An ellipsis carries a block's quotation on to its next line. So does a reading that has the lines
+// together, or a sign could be lost between two of them.
+fn lines_of(draft: Prose, quoted: Span, sources: [Source]) -> List<Span> {
   claim every line in result { quoted.covers(line) }
   claim every at in quoted.start..quoted.end {
     any line in result { line.has(at) }
   }
 
-  divide(draft, quoted, gap => gap.contains("\n>") and not has_ellipsis(gap))
+  lines = divide(draft, quoted, gap => gap.contains("\n>") and not has_ellipsis(gap))
+  if lines.size > 1 and has_wrong_signs(draft.words, quoted, sources) { [quoted] } else { lines }
 }
 
 // What's in square brackets is the student's own, and isn't a part. Nor is the "sort" of

@@ -245,7 +245,7 @@ test "wherever a number is in a quotation, the tick is given just for the readin
     `Rao says "scores fell to # across northern valleys".`,
     `Rao says "# across northern valleys today".`,
     `Rao says "winter scores fell to #".`,
-    `Rao says "so-called 'winter scores' fell to #".`,
+    `Rao says "so-called 'winter scores' fell to # across northern valleys".`,
     `Rao says 'the bees' so-called winter scores fell to # across'.`,
     `Rao says "the bees … # across northern valleys today".`,
     "Rao:\n> winter scores fell to\n> # across northern valleys",

@@ -11,7 +11,7 @@ import ./quotations {
 }
 import ./runs { Run }
 import ./searches { Searches, no_searches }
-import ./sources { Source }
+import ./sources { Source, has_wrong_signs }
 import ./terms { is_listed, is_spelled_out, terms_of }
 import ./verdict { Category, Verdict, is_called_copied, is_warned_of, judge }
 import ./warnings { Warning, is_backed }
@@ -72,6 +72,18 @@ pub fn Review.new(
     is_truthful(quotation, result.draft.words, library.sources)
   }
 
+  // A number that's counted as quoted has the very signs that it has in the reading.
+  claim every quotation in result.quotations {
+    if quotation.standing is :credited(passage) {
+      every at in quotation.span.start..quotation.span.end {
+        ours = result.draft.words[at].signs
+        original = library.sources[passage.source].prose.words
+        theirs = original[passage.span.start + (at - quotation.span.start)].signs
+        ours.prefix == theirs.prefix and ours.suffix == theirs.suffix
+      }
+    }
+  }
+
   // A word is counted as a term just when it's part of one that she listed, and isn't quoted.
   claim every at, category in result.categories {
     (category == :term)
@@ -129,8 +141,13 @@ pub fn Review.new(
 fn read_draft(text: Str, sources: [Source]) -> Prose {
   claim result.text == text and result.words == Prose(text).words
 
-  turned = turn_slipped_marks(Prose(text), (prose, span) => is_exact(prose, span, sources))
-  pair_exact_marks(turned, (prose, span) => is_exact(prose, span, sources))
+  turned = turn_slipped_marks(Prose(text), (prose, span) => has_their_words(prose, span, sources))
+  pair_exact_marks(turned, (prose, span) => has_their_words(prose, span, sources))
+}
+
+// A wrong sign makes a quotation inexact, but doesn't change where it ends.
+fn has_their_words(draft: Prose, words: Span, sources: [Source]) -> Bool {
+  is_exact(draft, words, sources) or has_wrong_signs(draft.words, words, sources)
 }
 
 fn check_quotations(

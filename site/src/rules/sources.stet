@@ -2,6 +2,7 @@
 import json { Json }
 import ../text/prose { Prose, Word }
 import ../text/sentences { sentences_of }
+import ../text/signs { Signs }
 import ../text/span { Span }
 
 pub data Reading { key id: Int, author: Text, year: Text = "", title: Text = "", text: Text }
@@ -51,10 +52,24 @@ pub spec fn is_repeated_at(draft: [Word], phrase: Span, original: [Word], start:
     }
 }
 
+// Whether it has the phrase's signs too. A comparison at either end may be left out, but not changed.
+pub spec fn is_exact_at(draft: [Word], phrase: Span, original: [Word], start: Int) -> Bool {
+  is_repeated_at(draft, phrase, original, start) and every at in phrase.start..phrase.end {
+    keeps_signs(draft[at].signs, original[start + (at - phrase.start)].signs, at, phrase)
+  }
+}
+
+fn keeps_signs(ours: Signs, theirs: Signs, at: Int, phrase: Span) -> Bool {
+  ours.prefix == theirs.prefix
+    and ours.suffix == theirs.suffix
+    and (if at == phrase.start { theirs.before.ends_with(ours.lead) } else { ours.before == theirs.before })
+    and (at != phrase.end - 1 or theirs.after.starts_with(ours.trail))
+}
+
 // Whether it has each of the `parts` at its place in `starts`, and each after the one before.
 pub spec fn are_repeated_at(draft: [Word], parts: [Span], original: [Word], starts: [Int]) -> Bool {
   starts.size == parts.size and every i, part in parts {
-    is_repeated_at(draft, part, original, starts[i])
+    is_exact_at(draft, part, original, starts[i])
       and (i == 0 or starts[i - 1] + (parts[i - 1].end - parts[i - 1].start) <= starts[i])
   }
 }
@@ -87,18 +102,41 @@ pub fn find_parts(draft: [Word], parts: [Span], original: [Word]) -> List<Int>? 
 fn find_phrase(draft: [Word], phrase: Span, original: [Word], from: Int) -> Int? {
   require 0 <= phrase.start <= phrase.end <= draft.size and from >= 0
   claim if result is some(start) {
-    start >= from and is_repeated_at(draft, phrase, original, start)
+    start >= from and is_exact_at(draft, phrase, original, start)
   }
 
   claim every start in from..(result else original.size + 1) {
-    not is_repeated_at(draft, phrase, original, start)
+    not is_exact_at(draft, phrase, original, start)
   }
 
   for start in from..=original.size - phrase.size() {
-    if repeats(draft, phrase, original, start) { return start }
+    if repeats(draft, phrase, original, start) and has_signs(draft, phrase, original, start) {
+      return start
+    }
   }
 
   none
+}
+
+// Whether the sources have these words, but nowhere with the draft's signs.
+pub fn has_wrong_signs(draft: [Word], phrase: Span, sources: [Source]) -> Bool {
+  var is_repeated = false
+  for source in sources {
+    original = source.prose.words
+    for start in 0..=original.size - phrase.size() {
+      if not repeats(draft, phrase, original, start) { continue }
+      if has_signs(draft, phrase, original, start) { return false }
+      is_repeated = true
+    }
+  }
+
+  is_repeated
+}
+
+fn has_signs(draft: [Word], phrase: Span, original: [Word], start: Int) -> Bool {
+  every at in phrase.start..phrase.end {
+    keeps_signs(draft[at].signs, original[start + (at - phrase.start)].signs, at, phrase)
+  }
 }
 
 fn repeats(draft: [Word], phrase: Span, original: [Word], start: Int) -> Bool {

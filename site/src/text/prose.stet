@@ -1,12 +1,13 @@
 // Splits a text into words, and remembers where each one came from.
 import unicode
 import ../matching/vocabulary { is_grammar }
+import ./signs { Signs, sign_at, unit_starting }
 import ./span { Span }
 import ./stems { Stem, stem_of }
 
 // `start` and `end` count bytes. Two words are the same word if they have the same `key`, which
 // leaves out case, hyphens and differences of typography.
-pub data Word { start: Int, end: Int, key: Text, stem: Stem }
+pub data Word { start: Int, end: Int, key: Text, stem: Stem, signs: Signs }
 
 // Two quotation marks around a reading's exact words. `from` and `to` count bytes, and have both
 // marks between them.
@@ -78,14 +79,17 @@ pub fn Prose.new(text: Str) -> Prose {
     if end == 0 {
       start = at
     } else if at > end and not joins(text, end, at) {
-      words.push(word_at(text, start, end))
+      words.push(word_at(text, words.last()?.end else 0, start, end, at))
       start = at
     }
 
     end = at + char.utf8_size()
   }
 
-  if end > 0 { words.push(word_at(text, start, end)) }
+  if end > 0 {
+    words.push(word_at(text, words.last()?.end else 0, start, end, text.size))
+  }
+
   Prose { text, words }
 }
 
@@ -120,9 +124,10 @@ fn joins(text: Str, start: Int, end: Int) -> Bool {
   }
 }
 
-fn word_at(text: Str, start: Int, end: Int) -> Word {
+// The word before it ends at `from`, and the next begins at `to`.
+fn word_at(text: Str, from: Int, start: Int, end: Int, to: Int) -> Word {
   key = key_of(text[start..end])
-  Word { start, end, stem: stem_of(key), key }
+  Word { start, end, stem: stem_of(key), key, signs: Signs(text, from, start, end, to) }
 }
 
 fn key_of(spelling: Str) -> Text {
@@ -172,18 +177,7 @@ pub fn Prose.follows_dash(self, at: Int) -> Bool {
 }
 
 // As in "-5" or "£5". The hyphen of "7-9" touches the word before it, and isn't a sign.
-pub fn Prose.sign_before(self, at: Int) -> Str {
-  if not @words[at].key[0].is_digit() { return "" }
-  (rest, sign) = unicode.split_suffix_where(
-    @gap_before(at),
-    char => is_unit(char) or char is '-' | '−' | '+' | '<',
-  )
-  if at > 0 and rest.is_empty() { unicode.split_suffix_where(sign, is_unit).1 } else { sign }
-}
+pub fn Prose.sign_before(self, at: Int) -> Str { sign_at(@text, @gap_start(at), @words[at].start) }
 
 // As in "40%".
-pub fn Prose.unit_after(self, at: Int) -> Str {
-  unicode.split_prefix_where(@gap_before(at + 1), is_unit).0
-}
-
-fn is_unit(char: Char) -> Bool { char is '$' | '£' | '€' | '¥' | '%' | '°' }
+pub fn Prose.unit_after(self, at: Int) -> Str { unit_starting(@gap_before(at + 1)) }
