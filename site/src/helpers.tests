@@ -33,6 +33,13 @@ pub const rao = Reading {
   text: "Winter temperatures fell to -5 degrees in the valleys. The gap was significant at p < .05 in both trials. Entry costs $40 for adults, and prices rose 5% last year.",
 }
 
+pub const diaz = Reading {
+  id: 4,
+  author: "Diaz",
+  year: "2021",
+  text: "Bees visit the or- chards that line the river.[3] Fruit growers[4, 5] then earn a steady income. Both pre- and post-war surveys found the same pattern.",
+}
+
 // Some of Lee's words, without and with their marks.
 pub const expel = "corals expel the algae that live in their tissues"
 pub const q = "\"{expel}\""

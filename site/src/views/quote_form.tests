@@ -1,5 +1,5 @@
 import test_tabs { css, open_tab }
-import ../helpers { earlier_lee, expel, figures, lee, open_with, q, rao, towns }
+import ../helpers { diaz, earlier_lee, expel, figures, lee, open_with, q, rao, towns }
 
 with test_tabs
 
@@ -212,4 +212,41 @@ test "a sign that's only typed differently keeps its tick, and one that's change
   tab.type("Your draft", "Oddly, winter temperatures fell to 5 degrees in the valleys.")
   expect tab.texts(css(".evidence h3")) == ["Copied run"]
   expect figures(tab) == "0% 0 words, 90% 9 words, 0% 0 words, 0% 0 words, 10% 1 word"
+}
+
+test "a quotation may leave out a reading's footnote numbers and broken words, or keep them" {
+  whole = `Diaz says "bees visit the orchards that line the river. Fruit growers then earn a steady income".`
+  tab = open_with(whole, readings: [diaz])
+  expect figures(tab) == "88% 15 words, 0% 0 words, 0% 0 words, 0% 0 words, 12% 2 words"
+  for other in [
+    whole,
+    `Diaz says "bees visit the or- chards that line the river.[3] Fruit growers[4, 5] then earn a steady income".`,
+    `Diaz says "both pre- and post-war surveys found the same pattern".`,
+  ] {
+    tab.type("Your draft", other)
+    expect tab.count(css(".evidence")) == 0
+    expect tab.texts(css(".note")) == ["Quoted exactly from Diaz (2021), with credit."]
+  }
+}
+
+test "Quote it leaves out footnote numbers and writes words whole, but the original is as pasted" {
+  tab = open_with("Happily, fruit growers then earn a steady income.", readings: [diaz])
+  expect figures(tab) == "0% 0 words, 88% 7 words, 0% 0 words, 0% 0 words, 12% 1 word"
+  expect tab.texts(css(".original")) == ["Fruit growers[4, 5] then earn a steady income."]
+  tab.click("Quote it")
+  tab.click("Matched words")
+  expect tab.texts(css(".specimen.is-quoted p"))
+    == ["Happily, “fruit growers then earn a steady income” (Diaz, 2021)."]
+  tab.click("Whole sentence")
+  expect tab.texts(css(".specimen.is-quoted p"))
+    == ["According to Diaz (2021), “Fruit growers then earn a steady income.”"]
+  tab.click("Cancel")
+
+  tab.type("Your draft", "Happily, bees visit the orchards that line the river.")
+  expect tab.texts(css(".original")) == ["Bees visit the or- chards that line the river.[3]"]
+  tab.click("Quote it")
+  tab.click("Matched words")
+  tab.click("Put it in my draft")
+  expect tab.value("Your draft")
+    == "Happily, “bees visit the orchards that line the river” (Diaz, 2021)."
 }
