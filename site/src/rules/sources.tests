@@ -1,0 +1,100 @@
+import ../helpers { has_tick, mended }
+import ../revising/quoting { Extent }
+import ./library { Library }
+import ./review { Review }
+
+const clean = "Honey bees visit orchards. Fruit growers then earn steady incomes."
+
+// What pasting can do to a word of a reading.
+table Blemish | footnote: Str {
+  intact      | ""
+  broken      | ""
+  number      | "[3]"
+  spaced      | " [12]"
+  list        | "[4, 5]"
+  range       | " [4–6]"
+  several     | "[7][8,9-11]"
+  joined      | " [1], [2]"
+}
+
+// The Bool says whether a draft keeps the blemish.
+type Blemishes = List<(Blemish, Bool)> where it.size == 10
+
+fn pasted(blemishes: Blemishes, is_draft: Bool = false) -> Text {
+  var words = List<Text>()
+  for at, word in clean.words().list() {
+    (blemish, is_kept) = blemishes[at]
+    words.push(
+      if is_draft and not is_kept {
+        word
+      } else if blemish == :broken {
+        "{word[..3]}- {word[3..]}"
+      } else {
+        word + blemish.footnote
+      }
+    )
+  }
+
+  words.join(" ")
+}
+
+fn by_diaz(text: Text) -> List<Reading> { [Reading { id: 1, author: "Diaz", text }] }
+
+fn review_of(draft: Str, reading: Text) -> Review { Review(draft, Library(by_diaz(reading)), []) }
+
+test "whichever blemishes a draft keeps, it's judged as if it and the reading were clean" (
+  blemishes: Blemishes,
+) {
+  frame = each("So #", "Diaz says “#”", "They say “#”", `Diaz says "#"`, "Diaz:\n> #")
+  draft = frame.replace("#", pasted(blemishes, is_draft: true))
+  (review, plain) =
+    (review_of(draft, pasted(blemishes)), review_of(frame.replace("#", clean), clean))
+  expect review.categories == plain.categories and review.sentences == plain.sentences
+  expect review.quotations == plain.quotations and review.warnings == plain.warnings
+}
+
+test "whatever blemishes a reading has, Quote it writes what it would from a clean one" (
+  blemishes: Blemishes,
+) {
+  (draft, extent) = (
+    each(
+      "So honey bees visit orchards, fruit growers then earn steady incomes.",
+      "So fruit growers then earn steady incomes.",
+      "So honey bees visit orchards.",
+      "“Honey bees visit farms. Fruit growers then earn steady incomes.”",
+    ),
+    each(Extent.matched_words, :whole_sentence),
+  )
+  expect mended(draft, extent, readings: by_diaz(pasted(blemishes)))
+    == mended(draft, extent, readings: by_diaz(clean))
+}
+
+test "a footnote doesn't hide a sentence's end, or make one" {
+  note = each("[3]", " [4, 5]", "[4–6][7]")
+  (first, last) = each(("Bees fly.", ""), ("Bees fly", "."), ("“Bees fly.”", ""), ("Bees fly?", ""))
+  next = each(" Ants walk.", "\nAnts walk.", " ants walk.")
+  expect Source(by_diaz(first + note + last + next)[0]).sentences
+    == Source(by_diaz(first + last + next)[0]).sentences
+  expect Source(by_diaz("Lee et al.{note} Found that bees{note} fly.")[0]).sentences.size == 1
+}
+
+test "other brackets and hyphens in a reading have to be quoted" {
+  (theirs, ours) = each(
+    ("pre- and post-war", "preand post-war"),
+    ("long-term", "long term"),
+    ("long - term", "longterm"),
+    ("5- 9", "59"),
+    ("old [3 more]", "old"),
+    ("old [0.5, 0.9]", "old"),
+    ("old [-5]", "old"),
+    ("old (3)", "old"),
+  )
+  readings = by_diaz("We ran {theirs} surveys.")
+  expect has_tick("Diaz says “ran {theirs} surveys”.", readings: readings)
+  expect not has_tick("Diaz says “ran {ours} surveys”.", readings: readings)
+}
+
+test "her own bracketed numbers and hyphens are words as ever" {
+  draft = "My growers [7] and aunts [4, 5] like first- class pears."
+  expect review_of(draft, "Fruit growers[4, 5] tend or- chards.").categories.size == 11
+}
