@@ -64,9 +64,8 @@ pub fn figures(tab: BrowserTab) -> Text { tab.texts(css(".totals dd")).join(", "
 // Whether the page would say "Quoted exactly, with credit" anywhere in the draft.
 pub fn has_tick(draft: Str, readings: List<Reading> = [lee]) -> Bool {
   library = Library(readings)
-  lines_of(Review(draft, library, []), library.sources).any(line => {
-    line.notes.any(note => note is :quoted_from(_))
-  })
+  lines_of(Review(draft, library, []), library.sources)
+    .any(line => { line.notes.any(note => note is :quoted_from(_)) })
 }
 
 // The draft after Quote it has been used on its first warning.

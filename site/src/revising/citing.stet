@@ -2,6 +2,7 @@
 import unicode
 import ../rules/credit { names_author }
 import ../rules/sources { Reading }
+import ../text/debris { with_lines_broken, without_footnotes }
 import ../text/prose { Prose }
 import ../text/quote_marks { is_double_mark, is_quote_mark }
 import ../text/span { Span }
@@ -62,9 +63,10 @@ pub fn cite_quotation(quotation: Str, cited: Str) -> Text {
   words + closing + cited + after
 }
 
-// Makes a source's words fit to go between double quotation marks, on one line.
+// Makes a source's words fit to go between double quotation marks, on one line and without debris.
 pub fn tidy(words: Str, context: Str) -> Text {
-  unwrapped = join_broken_words(words, context).words().list().join(" ")
+  plain = without_footnotes(with_lines_broken(words))
+  unwrapped = join_broken_words(plain, context).words().list().join(" ")
   tidied = without_double_marks(unwrapped, "")
 
   // A mark may be all that keeps two words apart.

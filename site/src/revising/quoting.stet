@@ -8,6 +8,7 @@ import ../rules/sources { Reading, Source }
 import ../rules/verdict { Category }
 import ../rules/warnings { Warning }
 import ../text/citations { Citation, citations_in, no_date }
+import ../text/debris { without_footnotes }
 import ../text/prose { Prose }
 import ../text/quote_marks { mark_bounds, quoted_spans }
 import ../text/sentences { bounds_of }
@@ -225,7 +226,7 @@ fn Target.mend_quotation(self, quoted: Span, page: Page) -> Revision {
 
   closed = max(end, bounds_of(draft, quoted).1)
   (cited, edits) = @citation_for(quoted, page)
-  mended = cite_quotation(words + draft.text[end..closed], cited)
+  mended = cite_quotation(words + without_footnotes(draft.text[end..closed]).trim_end(), cited)
   touches_next = draft.words.get(quoted.end)?.start == closed
   text = if touches_next and mended.ends_with(")") { "{mended} " } else { mended }
   @splice(edits + [Edit { start, end: closed, text }])
@@ -297,9 +298,9 @@ fn Target.citation_for(self, quoted: Span, page: Page) -> (Text, List<Edit>) {
 fn Target.source_words(self, theirs: Span, ours: Span, bounds: (Int, Int)) -> Text {
   words = without_margins(@source.prose.text, bounds.0, bounds.1)
   if @review.draft.words[ours.start].key == @source.prose.words[theirs.start].key {
-    return @tidied(
-      words.replace_first(@source.prose.spelling(theirs.start), @review.draft.spelling(ours.start))
-    )
+    // She may have kept a broken word, and wrapped her line there.
+    spelling = @review.draft.spelling(ours.start).replace(">", "").words().list().join("\n")
+    return @tidied(words.replace_first(@source.prose.spelling(theirs.start), spelling))
   }
 
   initial = words.first_chars(1)

@@ -93,7 +93,8 @@ fn year_fit(cited: Str, reading: Reading) -> Int {
 // Where a sentence's paragraph begins. If it begins with this sentence, the end of the paragraph
 // before may introduce it, and then that one counts too.
 fn lead_up_start(draft: Prose, sentence: Span, sentences: [Span]) -> Int {
-  ending = draft.gap_before(sentence.start).cut('\n').0
+  gap = draft.punctuation_before(sentence.start)
+  ending = gap.cut('\n').0
   is_introduced = ending.has(':') or ending.has(',')
   limit = if is_introduced { sentence.start - 1 } else { sentence.start }
   sentences.last_where(earlier => earlier.end <= limit and ends_paragraph(draft, earlier))?.end

@@ -306,7 +306,7 @@ fn lines_of(draft: Prose, quoted: Span, sources: [Source]) -> List<Span> {
 // "sort[ed]".
 fn parts_of(draft: Prose, line: Span) -> List<Span> {
   claim every part in result { line.covers(part) }
-  claim if every at in line.start..=line.end { not draft.gap_before(at).has('[') } {
+  claim if every at in line.start..=line.end { not draft.punctuation_before(at).has('[') } {
     every at in line.start..line.end {
       any part in result { part.has(at) }
     }
@@ -314,7 +314,7 @@ fn parts_of(draft: Prose, line: Span) -> List<Span> {
 
   divide(draft, line, gap => has_ellipsis(gap) or gap.has('[') or gap.has(']'))
     .filter_map(piece => {
-      (before, after) = (draft.gap_before(piece.start), draft.gap_before(piece.end))
+      (before, after) = (draft.punctuation_before(piece.start), draft.punctuation_before(piece.end))
       if before.has('[') and after.cut('[').0.has(']') { return none }
       part = if after == "[" { Span { ..piece, end: piece.end - 1 } } else { piece }
       if part.size() > 0 { part } else { none }
@@ -329,7 +329,7 @@ fn divide(draft: Prose, words: Span, is_cut: fn(Str) -> Bool) -> List<Span> {
 
   var pieces = List<Span>(), start = words.start
   for end in words.start + 1..=words.end {
-    if end < words.end and not is_cut(draft.gap_before(end)) { continue }
+    if end < words.end and not is_cut(draft.punctuation_before(end)) { continue }
     pieces.push(Span { start, end })
     start = end
   }

@@ -11,7 +11,7 @@ import ./quotations {
 }
 import ./runs { Run }
 import ./searches { Searches, no_searches }
-import ./sources { Source, has_wrong_signs }
+import ./sources { Source, has_wrong_signs, kept_debris }
 import ./terms { is_listed, is_spelled_out, terms_of }
 import ./verdict { Category, Verdict, is_called_copied, is_warned_of, judge }
 import ./warnings { Warning, is_backed }
@@ -41,7 +41,8 @@ pub fn Review.new(
   earlier: Searches = no_searches,
 ) -> Review {
   // What's reviewed is the student's text.
-  claim result.draft.text == text and result.draft.words == Prose(text).words
+  claim result.draft.text == text
+  claim result.draft.words == Prose(text, debris: kept_debris(text, library.sources)).words
 
   // Every warning has actual words of a given reading to show.
   claim every warning in result.warnings { is_backed(warning, result.draft.words, library.sources) }
@@ -139,9 +140,11 @@ pub fn Review.new(
 }
 
 fn read_draft(text: Str, sources: [Source]) -> Prose {
-  claim result.text == text and result.words == Prose(text).words
+  claim result.text == text
+    and result.words == Prose(text, debris: kept_debris(text, sources)).words
 
-  turned = turn_slipped_marks(Prose(text), (prose, span) => has_their_words(prose, span, sources))
+  draft = Prose(text, debris: kept_debris(text, sources))
+  turned = turn_slipped_marks(draft, (prose, span) => has_their_words(prose, span, sources))
   pair_exact_marks(turned, (prose, span) => has_their_words(prose, span, sources))
 }
 

@@ -1,5 +1,6 @@
 // The readings that a student has given, and the search for exact words in them.
 import json { Json }
+import ../text/debris { bytes_of, debris_in }
 import ../text/prose { Prose, Word }
 import ../text/sentences { sentences_of }
 import ../text/signs { Signs }
@@ -18,12 +19,29 @@ pub type Source {
   pub readonly reading: Reading,
   pub readonly prose: Prose,
   pub readonly sentences: List<Span>,
+  scrap_keys: Set<Text>,
 }
   claim every sentence in @sentences { 0 <= sentence.start and sentence.end <= @prose.words.size }
 
 pub fn Source.new(reading: Reading) -> Source {
-  prose = Prose(reading.text)
-  Source { reading, sentences: sentences_of(prose), prose }
+  debris = debris_in(reading.text)
+  prose = Prose(reading.text, debris: bytes_of(debris))
+  scrap_keys = Set.of(debris.map(scrap => prose.key_of_scrap(scrap)))
+  Source { reading, sentences: sentences_of(prose), prose, scrap_keys }
+}
+
+// The bytes of the readings' debris that a draft has kept. Whatever else looks like it is her own.
+pub fn kept_debris(draft: Str, sources: [Source]) -> Set<Int> {
+  claim if every source in sources { source.scrap_keys.is_empty() } { result.is_empty() }
+
+  if sources.all(source => source.scrap_keys.is_empty()) { return Set() }
+  possible = debris_in(draft, may_be_wrapped: true)
+  if possible.is_empty() { return Set() }
+  prose = Prose(draft, debris: bytes_of(possible))
+  bytes_of(possible.filter(scrap => {
+    key = prose.key_of_scrap(scrap)
+    sources.any(source => source.scrap_keys.has(key))
+  }))
 }
 
 // Widens a span to whole sentences.
@@ -52,7 +70,8 @@ pub spec fn is_repeated_at(draft: [Word], phrase: Span, original: [Word], start:
     }
 }
 
-// Whether it has the phrase's signs too. A comparison at either end may be left out, but not changed.
+// Whether it has the phrase's signs too. A comparison at either end may be left out, but not
+// changed.
 pub spec fn is_exact_at(draft: [Word], phrase: Span, original: [Word], start: Int) -> Bool {
   is_repeated_at(draft, phrase, original, start) and every at in phrase.start..phrase.end {
     keeps_signs(draft[at].signs, original[start + (at - phrase.start)].signs, at, phrase)
@@ -62,7 +81,11 @@ pub spec fn is_exact_at(draft: [Word], phrase: Span, original: [Word], start: In
 fn keeps_signs(ours: Signs, theirs: Signs, at: Int, phrase: Span) -> Bool {
   ours.prefix == theirs.prefix
     and ours.suffix == theirs.suffix
-    and (if at == phrase.start { theirs.before.ends_with(ours.lead) } else { ours.before == theirs.before })
+    and (if at == phrase.start {
+      theirs.before.ends_with(ours.lead)
+    } else {
+      ours.before == theirs.before
+    })
     and (at != phrase.end - 1 or theirs.after.starts_with(ours.trail))
 }
 

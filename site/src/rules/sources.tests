@@ -28,7 +28,7 @@ fn pasted(blemishes: Blemishes, is_draft: Bool = false) -> Text {
       if is_draft and not is_kept {
         word
       } else if blemish == :broken {
-        "{word[..3]}- {word[3..]}"
+        "{word[..2]}- {word[2..]}"
       } else {
         word + blemish.footnote
       }
@@ -81,6 +81,7 @@ test "a footnote doesn't hide a sentence's end, or make one" {
 test "other brackets and hyphens in a reading have to be quoted" {
   (theirs, ours) = each(
     ("pre- and post-war", "preand post-war"),
+    ("fru- it", "fruit"),
     ("long-term", "long term"),
     ("long - term", "longterm"),
     ("5- 9", "59"),

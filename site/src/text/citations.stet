@@ -8,7 +8,9 @@ import ./span { Span }
 const months_and_seasons: List<Text> = """
   january february march april may june july august september october november december
   jan feb mar apr jun jul aug sep sept oct nov dec spring summer autumn fall winter
-  """.words().list().map(word => Text(word))
+  """.words()
+  .list()
+  .map(word => Text(word))
 
 pub const no_date = "n.d."
 
@@ -21,7 +23,8 @@ pub fn Citation.has_name_and_year(self, prose: Prose) -> Bool {
   if @name.size() == 0 or @year.size() == 0 { return false }
   name = unicode.lower(prose.excerpt(@name) + prose.gap_before(@year.start))
   if name.has(',') { return true }
-  parts = unicode.split_where(name, char => not unicode.is_letter(char))
+  parts = unicode
+    .split_where(name, char => not unicode.is_letter(char))
     .filter(part => part is not ("" | "early" | "mid" | "late" | "last" | "and"))
   parts.is_empty() or not parts.all(part => months_and_seasons.has(part))
 }

@@ -1,6 +1,7 @@
 // Splits a text into words, and remembers where each one came from.
 import unicode
 import ../matching/vocabulary { is_grammar }
+import ./debris { Scrap, without_footnotes }
 import ./signs { Signs, sign_at, unit_starting }
 import ./span { Span }
 import ./stems { Stem, stem_of }
@@ -16,18 +17,23 @@ pub data ExactPair { words: Span, from: Int, to: Int }
 pub type Prose {
   pub readonly text: Text,
   pub readonly words: List<Word>,
+  // The bytes of the footnotes that are passed over, and of the breaks that are inside words.
+  pub readonly debris: Set<Int>,
   // The bytes at which a quotation mark faces the other way than it seems to.
   pub turned_marks: Set<Int> = Set(),
   // Marks that are known to be partners, whatever is between them.
   pub exact_pairs: List<ExactPair> = [],
 }
   claim are_in_order(@words, @text.size)
-  // Every letter and digit is in a word, and so in exactly one, since no two overlap.
+  // Every letter and digit is in a word, and so in exactly one, since no two overlap. Only a
+  // footnote's digits aren't.
   claim every at in 0..@text.size {
-    if letter_size(@text, at) is some(size) { is_in_word(@words, at, at + size) }
+    if letter_size(@text, at) is some(size) {
+      is_in_word(@words, at, at + size) or @text[at].is_digit() and @debris.has(at)
+    }
   }
-  // Words that have a space between them are never taken for one.
-  claim every word in @words { has_no_space(@text.bytes, word.start, word.end) }
+  // Words that have a space between them are never taken for one, unless that's a break.
+  claim every word in @words { has_no_space(@text.bytes, word.start, word.end, @debris) }
   // Whatever a word is made of, there's something to compare it by.
   claim every word in @words { word.key.size > 0 }
 
@@ -50,12 +56,12 @@ spec fn is_in_word(words: [Word], start: Int, end: Int) -> Bool {
   any word in words { word.start <= start and end <= word.end }
 }
 
-spec fn has_no_space(text: [u8], start: Int, end: Int) -> Bool {
-  every at, byte in text { not (start <= at < end and byte == ' ') }
+spec fn has_no_space(text: [u8], start: Int, end: Int, except: Set<Int>) -> Bool {
+  every at, byte in text { not (start <= at < end and byte == ' ') or except.has(at) }
 }
 
-pub fn Prose.new(text: Str) -> Prose {
-  claim result.text == text
+pub fn Prose.new(text: Str, debris: Set<Int> = Set()) -> Prose {
+  claim result.text == text and result.debris == debris
 
   var words = List<Word>(), start = 0, end = 0, done = 0
   for char in text.chars {
@@ -64,21 +70,24 @@ pub fn Prose.new(text: Str) -> Prose {
     invariant are_in_order(words, start)
     invariant every byte in 0..done {
       if letter_size(text, byte) is some(size) {
-        is_in_word(words, byte, byte + size) or start <= byte and byte + size <= end
+        is_in_word(words, byte, byte + size)
+          or start <= byte and byte + size <= end
+          or text[byte].is_digit() and debris.has(byte)
       }
     }
 
-    invariant every word in words { has_no_space(text.bytes, word.start, word.end) }
+    invariant every word in words { has_no_space(text.bytes, word.start, word.end, debris) }
     invariant every word in words { word.key.size > 0 }
-    invariant has_no_space(text.bytes, start, end)
+    invariant has_no_space(text.bytes, start, end, debris)
 
     at = done
     done += char.utf8_size()
     prove every byte in at + 1..done { letter_size(text, byte) is none }
     if not is_word_part(char, is_in_word: 0 < end == at) { continue }
+    if text[at].is_digit() and debris.has(at) { continue }
     if end == 0 {
       start = at
-    } else if at > end and not joins(text, end, at) {
+    } else if at > end and not joins(text, end, at, debris) {
       words.push(word_at(text, words.last()?.end else 0, start, end, at))
       start = at
     }
@@ -90,7 +99,7 @@ pub fn Prose.new(text: Str) -> Prose {
     words.push(word_at(text, words.last()?.end else 0, start, end, text.size))
   }
 
-  Prose { text, words }
+  Prose { text, words, debris }
 }
 
 // An accent that's typed as a mark of its own can continue a word, but can't begin one.
@@ -105,10 +114,11 @@ fn is_word_part(char: Char, is_in_word: Bool = false) -> Bool {
 // Whether what's between two letters or digits leaves them in one word. A hyphen at the end of a
 // line does, since text from a PDF is full of those, and so does the bracket in "[t]he". But "7-9"
 // is two numbers.
-fn joins(text: Str, start: Int, end: Int) -> Bool {
-  claim if result { has_no_space(text.bytes, start, end) }
+fn joins(text: Str, start: Int, end: Int, debris: Set<Int>) -> Bool {
+  claim if result { has_no_space(text.bytes, start, end, debris) }
 
   between = text[start..end]
+  if not between.has('[') and every at in start..end { debris.has(at) } { return true }
   if between.has(' ') { return false }
   is_in_figures = text[start - 1].is_digit() and text[end].is_digit()
   match between.trim_suffix("\n").trim_suffix("\r") {
@@ -137,7 +147,8 @@ fn key_of(spelling: Str) -> Text {
 
   var key = ""
   for char in unicode.nfkc(unicode.lower(spelling).replace("´", "'")).chars {
-    if char is '-' | '‐' | '–' | ']' | '\r' | '\n' or unicode.is_default_ignorable(char) {
+    if char is '-' | '‐' | '–' | ']' | '\r' | '\n' | ' ' | '>'
+        or unicode.is_default_ignorable(char) {
       continue
     }
 
@@ -160,6 +171,20 @@ pub fn Prose.excerpt(self, span: Span) -> Str {
 pub fn Prose.gap_before(self, at: Int) -> Str {
   end = if at == @words.size { @text.size } else { @words[at].start }
   @text[@gap_start(at)..end]
+}
+
+// The same, without any footnotes.
+pub fn Prose.punctuation_before(self, at: Int) -> Text {
+  gap = @gap_before(at)
+  if gap.has('[') { without_footnotes(gap) } else { gap }
+}
+
+// What a scrap of this text's debris has in common with a copy of it: the word that it breaks, or
+// the word that it follows and its numbers.
+pub fn Prose.key_of_scrap(self, scrap: Scrap) -> Text {
+  last = @words[..@words.partition_point(word => word.start < scrap.start)].last()?.key else ""
+  numbers = unicode.split_where(@text[scrap.start..scrap.end], char => not char.is_digit())
+  ([last] + numbers.filter(number => not number.is_empty())).join(" ")
 }
 
 pub fn Prose.gap_start(self, at: Int) -> Int {

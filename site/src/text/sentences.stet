@@ -79,7 +79,8 @@ fn is_stop(byte: u8) -> Bool { byte is '.' | '!' | '?' }
 // heading isn't finished, and nor is a short line that was only wrapped.
 pub fn finishes_line(prose: Prose, sentence: Span) -> Bool {
   next = sentence.end
-  (ending, some(_)) = prose.gap_before(next).cut('\n') else return false
+  gap = prose.punctuation_before(next)
+  (ending, some(_)) = gap.cut('\n') else return false
   may_go_on = ending.contains("..")
     or ["?", "!"].any(stop => ending.contains(stop) and not ending.trim().ends_with(stop))
     or prose.words[next - 1].key == "etc"
@@ -88,7 +89,8 @@ pub fn finishes_line(prose: Prose, sentence: Span) -> Bool {
 }
 
 fn follows_full_stop(prose: Prose, next: Int) -> Bool {
-  gap = prose.gap_before(next).trim_suffix(prose.sign_before(next))
+  punctuation = prose.punctuation_before(next)
+  gap = punctuation.trim_suffix(prose.sign_before(next))
   stop = gap.bytes.find_where(is_stop) else return false
   if not gap[stop..].bytes.any(byte => byte.is_space()) and not gap.contains("\u{a0}") {
     return false
@@ -143,7 +145,7 @@ fn is_item_number(prose: Prose, at: Int) -> Bool {
 // It fills one line, and doesn't end as if there were more to come.
 fn is_title(prose: Prose, sentence: Span) -> Bool {
   (sentence.start == 0 or prose.gap_before(sentence.start).has('\n'))
-    and prose.gap_before(sentence.end).is_blank()
+    and prose.punctuation_before(sentence.end).is_blank()
     and not is_grammar(prose.words[sentence.end - 1].key)
     and not prose.excerpt(sentence).has('\n')
 }
@@ -165,6 +167,10 @@ fn opening_punctuation(prose: Prose, at: Int) -> Str {
   for (offset, char) in unicode.char_indices(gap) {
     if char is ' ' | '\t' | '\u{a0}' { after_space = offset + char.utf8_size() }
     start = after_space else continue
+
+    // A footnote goes with the words before it.
+    is_footnote = prose.debris.has(prose.words[at].start - gap.size + offset)
+    if is_footnote and at > 0 and last_line is none { continue }
     if is_quote_mark(char) or char is '(' | '[' | '>' { return gap[start..] }
 
     // In the middle of a line, a dash isn't a list's.

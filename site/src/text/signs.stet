@@ -1,7 +1,8 @@
 // Reads the signs around a word, which an exact quotation has to keep and a copied run needn't.
 import unicode
 
-// Each has nothing but signs in it, and every kind of minus is "-". A comparison is <, >, ≤, ≥ or =.
+// Each has nothing but signs in it, and every kind of minus is "-". A comparison is <, >, ≤, ≥ or
+// =.
 pub data Signs {
   // The minus, currency sign or % that touches a number on either side, and belongs to it.
   prefix: Text = "",
@@ -61,7 +62,12 @@ pub fn sign_at(text: Str, from: Int, start: Int) -> Str {
   (rest, run) =
     unicode.split_suffix_where(bare, char => is_unit(char) or is_minus(char) or char is '+' | '<')
   touches_word = from > 0 and rest is "" | ")" | "."
-  sign = if touches_word { after_link(run, text[from - 1].is_digit()) } else { run.trim_prefix("--") }
+  sign = if touches_word {
+    after_link(run, text[from - 1].is_digit())
+  } else {
+    run.trim_prefix("--")
+  }
+
   gap[bare.size - sign.size..]
 }
 

@@ -32,7 +32,13 @@ pub view Evidence(comparison: Comparison, children: view()) {
         if comparison.has_wrong_year {
           "The words are exact, but they’re cited with the year of another reading."
         } else {
-          {explanation(comparison.concern, not comparison.swaps.is_empty(), comparison.is_reordered)}
+          {
+            explanation(
+              comparison.concern,
+              not comparison.swaps.is_empty(),
+              comparison.is_reordered,
+            )
+          }
         }
       </p>
     </header>
