@@ -3,7 +3,6 @@ import json { Json }
 import ../text/debris { bytes_of, debris_in }
 import ../text/prose { Prose, Word }
 import ../text/sentences { sentences_of }
-import ../text/signs { Signs }
 import ../text/span { Span }
 
 pub data Reading { key id: Int, author: Text, year: Text = "", title: Text = "", text: Text }
@@ -70,23 +69,22 @@ pub spec fn is_repeated_at(draft: [Word], phrase: Span, original: [Word], start:
     }
 }
 
-// Whether it has the phrase's signs too. A comparison at either end may be left out, but not
-// changed.
+// Whether it has the phrase's signs too.
 pub spec fn is_exact_at(draft: [Word], phrase: Span, original: [Word], start: Int) -> Bool {
-  is_repeated_at(draft, phrase, original, start) and every at in phrase.start..phrase.end {
-    keeps_signs(draft[at].signs, original[start + (at - phrase.start)].signs, at, phrase)
-  }
+  is_repeated_at(draft, phrase, original, start) and has_signs_at(draft, phrase, original, start)
 }
 
-fn keeps_signs(ours: Signs, theirs: Signs, at: Int, phrase: Span) -> Bool {
-  ours.prefix == theirs.prefix
-    and ours.suffix == theirs.suffix
-    and (if at == phrase.start {
-      theirs.before.ends_with(ours.lead)
-    } else {
-      ours.before == theirs.before
-    })
-    and (at != phrase.end - 1 or theirs.after.starts_with(ours.trail))
+// A comparison at either end may be left out, but not changed.
+spec fn has_signs_at(draft: [Word], phrase: Span, original: [Word], start: Int) -> Bool {
+  opaque
+  every at in phrase.start..phrase.end {
+    (ours, theirs) = (draft[at].signs, original[start + (at - phrase.start)].signs)
+    ours.prefix == theirs.prefix
+      and ours.suffix == theirs.suffix
+      and (at == phrase.start or ours.before == theirs.before)
+      and (at > phrase.start or theirs.before.ends_with(ours.lead))
+      and (at < phrase.end - 1 or theirs.after.starts_with(ours.trail))
+  }
 }
 
 // Whether it has each of the `parts` at its place in `starts`, and each after the one before.
@@ -133,7 +131,7 @@ fn find_phrase(draft: [Word], phrase: Span, original: [Word], from: Int) -> Int?
   }
 
   for start in from..=original.size - phrase.size() {
-    if repeats(draft, phrase, original, start) and has_signs(draft, phrase, original, start) {
+    if repeats(draft, phrase, original, start) and keeps_signs(draft, phrase, original, start) {
       return start
     }
   }
@@ -148,7 +146,7 @@ pub fn has_wrong_signs(draft: [Word], phrase: Span, sources: [Source]) -> Bool {
     original = source.prose.words
     for start in 0..=original.size - phrase.size() {
       if not repeats(draft, phrase, original, start) { continue }
-      if has_signs(draft, phrase, original, start) { return false }
+      if keeps_signs(draft, phrase, original, start) { return false }
       is_repeated = true
     }
   }
@@ -156,10 +154,21 @@ pub fn has_wrong_signs(draft: [Word], phrase: Span, sources: [Source]) -> Bool {
   is_repeated
 }
 
-fn has_signs(draft: [Word], phrase: Span, original: [Word], start: Int) -> Bool {
-  every at in phrase.start..phrase.end {
-    keeps_signs(draft[at].signs, original[start + (at - phrase.start)].signs, at, phrase)
+fn keeps_signs(draft: [Word], phrase: Span, original: [Word], start: Int) -> Bool {
+  require 0 <= phrase.start <= phrase.end <= draft.size
+  require 0 <= start and start + (phrase.end - phrase.start) <= original.size
+  claim result == has_signs_at(draft, phrase, original, start)
+
+  shift = start - phrase.start
+  for at in phrase.start..phrase.end {
+    (ours, theirs) = (draft[at].signs, original[at + shift].signs)
+    if ours.prefix != theirs.prefix or ours.suffix != theirs.suffix { return false }
+    if at == phrase.start and not theirs.before.ends_with(ours.lead) { return false }
+    if at > phrase.start and ours.before != theirs.before { return false }
+    if at == phrase.end - 1 and not theirs.after.starts_with(ours.trail) { return false }
   }
+
+  true
 }
 
 fn repeats(draft: [Word], phrase: Span, original: [Word], start: Int) -> Bool {
