@@ -2,7 +2,7 @@
 import unicode
 import ../rules/credit { names_author }
 import ../rules/sources { Reading }
-import ../text/debris { with_lines_broken, without_footnotes }
+import ../text/debris { replace_breaks, without_footnotes }
 import ../text/prose { Prose }
 import ../text/quote_marks { is_double_mark, is_quote_mark }
 import ../text/span { Span }
@@ -65,8 +65,11 @@ pub fn cite_quotation(quotation: Str, cited: Str) -> Text {
 
 // Makes a source's words fit to go between double quotation marks, on one line and without debris.
 pub fn tidy(words: Str, context: Str) -> Text {
-  plain = without_footnotes(with_lines_broken(words))
-  unwrapped = join_broken_words(plain, context).words().list().join(" ")
+  plain = without_footnotes(replace_breaks(words, hyphen => "{hyphen}\n"))
+  one_line = join_broken_words(plain, context).words().list().join(" ")
+
+  // What looks like a break only now, as "so-  far" does, is a dash.
+  unwrapped = replace_breaks(one_line, hyphen => " {hyphen} ")
   tidied = without_double_marks(unwrapped, "")
 
   // A mark may be all that keeps two words apart.
@@ -100,13 +103,10 @@ table single_mark(double: Char) -> Str {
 
 // A word that was broken over two lines keeps its hyphen only if `context` spells it with one.
 fn join_broken_words(words: Str, context: Str) -> Text {
-  parts = words
-    .replace("\r\n", "\n")
+  parts = keep_loose_dashes_apart(words.replace("\r\n", "\n"))
     .replace("\u{ad}\n", "")
     .replace("‐\n", "-\n")
     .replace("‑\n", "-\n")
-    .replace(" -\n", " - ")  // Against the next line's number, a dash would be a minus.
-    .replace(" –\n", " – ")
     .replace("–\n", "–")
     .split_text("-\n")
   var joined: Text = parts[0]
@@ -118,4 +118,23 @@ fn join_broken_words(words: Str, context: Str) -> Text {
   }
 
   joined
+}
+
+// A dash at a line's end is only closed up between two words. Anywhere else, it could turn into
+// the minus of the next line's number.
+fn keep_loose_dashes_apart(words: Str) -> Text {
+  var changed = ""
+  for at, line in words.split('\n').list() {
+    if at > 0 {
+      ending = unicode.split_suffix_where(changed, char => not unicode.is_word_char(char)).1
+      is_between_words = ending != changed
+        and ending.char_count() == 1
+        and line.first_chars(1).char_list().any(unicode.is_word_char)
+      changed += if is_between_words { "\n" } else { " " }
+    }
+
+    changed += line
+  }
+
+  changed
 }

@@ -298,9 +298,9 @@ fn Target.citation_for(self, quoted: Span, page: Page) -> (Text, List<Edit>) {
 fn Target.source_words(self, theirs: Span, ours: Span, bounds: (Int, Int)) -> Text {
   words = without_margins(@source.prose.text, bounds.0, bounds.1)
   if @review.draft.words[ours.start].key == @source.prose.words[theirs.start].key {
-    // She may have kept a broken word, and wrapped her line there.
-    spelling = @review.draft.spelling(ours.start).replace(">", "").words().list().join("\n")
-    return @tidied(words.replace_first(@source.prose.spelling(theirs.start), spelling))
+    return @tidied(
+      words.replace_first(@source.prose.spelling(theirs.start), @review.draft.spelling(ours.start))
+    )
   }
 
   initial = words.first_chars(1)

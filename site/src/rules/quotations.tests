@@ -304,7 +304,7 @@ test "a dash between two words or numbers isn't a minus" {
 }
 
 test "a block's > isn't a sign, in the draft or in the reading" {
-  margins: List<Text> = ["", "> ", ">", ">> ", "> > "]
+  margins: List<Text> = ["", "> ", ">", " > ", ">> ", "> > "]
   (theirs, ours) = (margins[each(0..margins.size)], margins[each(1..margins.size)])
   readings = by_rao("{theirs}9 scores fell to\n{theirs}5 points in\n{theirs}northern valleys.")
   block = "Rao writes\n{ours}9 scores fell to\n{ours}5 points in\n{ours}northern valleys."

@@ -1,5 +1,5 @@
 import ../helpers { has_tick, mended }
-import ../revising/quoting { Extent }
+import ../revising/quoting { Extent, Target }
 import ./library { Library }
 import ./review { Review }
 
@@ -98,4 +98,80 @@ test "other brackets and hyphens in a reading have to be quoted" {
 test "her own bracketed numbers and hyphens are words as ever" {
   draft = "My growers [7] and aunts [4, 5] like first- class pears."
   expect review_of(draft, "Fruit growers[4, 5] tend or- chards.").categories.size == 11
+}
+
+table Piece | text: Str {
+  word      | " bees"
+  ending    | "wax"
+  small     | " and"
+  number    | "5"
+  space     | " "
+  line      | "\n"
+  stop      | "."
+  hyphen    | "-"
+  dash      | "–"
+  dollar    | "$"
+  percent   | "%"
+  less      | "<"
+  greater   | ">"
+  footnote  | "[3]"
+  open      | "("
+  close     | ")"
+}
+
+fn jumbled(pieces: [Piece]) -> Text {
+  "Fruit growers earn incomes {pieces.map(piece => piece.text).join("")} near rivers daily."
+}
+
+test "whatever signs and debris a reading has, a copy of it is warned of, or else is quoted" (
+  pieces: List<Piece>,
+) {
+  reading = jumbled(pieces)
+  expect not review_of(reading, reading).categories[..4].has(:unmatched)
+  quoted = "Diaz says “{reading}”"
+  expect review_of(quoted, reading).categories[2..].all(category => category == :quoted)
+}
+
+test "whatever signs and debris a reading has, what Quote it writes is exact" (
+  pieces: List<Piece>,
+) {
+  reading = jumbled(pieces)
+  library = Library(by_diaz(reading))
+  for draft in [reading, "“{reading.replace("incomes", "wages")}”"] {
+    review = Review(draft, library, [])
+    for warning in review.warnings {
+      target = Target { review, warning, source: library.sources[0] }
+      for extent in target.extents(library) {
+        revised = target.quote(extent, "", library).apply(draft) else panic("it's unchanged")
+        expect Review(revised, library, []).categories.has(:quoted)
+      }
+    }
+  }
+}
+
+test "a broken word may be wrapped at its space, in the reading or the draft" {
+  spaces: List<Text> = [" ", " \n", "\n> "]
+  (theirs, ours) = (spaces[each(0..spaces.size)], spaces[each(0..spaces.size)])
+  readings = by_diaz("Or-{theirs}chards line the ri-{theirs}ver banks.")
+  expect has_tick("Diaz: “or-{ours}chards line the ri-{ours}ver”", readings: readings)
+  expect mended("Or-{ours}chards line the river banks.", :matched_words, readings: readings)
+    == "“Orchards line the river banks” (Diaz)."
+}
+
+test "leaving a footnote out doesn't give a number a sign, or join it to a word" {
+  around = each(" –", "–") + "[3]" + each("<5", "$5", ".5", "5", "\n5")
+  readings = by_diaz("Fruit growers earn{around} near rivers.")
+  expect has_tick(mended(readings[0].text, :whole_sentence, readings: readings), readings: readings)
+}
+
+test "unwrapping a line neither gives a number a minus nor takes one away" {
+  wrap = each("(so) )", "so ", "5") + each("-", "–") + "\n" + each("5", "-5")
+  readings = by_diaz("Fruit growers earn incomes {wrap} near rivers.")
+  expect has_tick(mended(readings[0].text, :whole_sentence, readings: readings), readings: readings)
+}
+
+test "a hyphen and two spaces break no word, even after Quote it has tidied them" {
+  readings = by_diaz("Fruit growers earn incomes from or-  chards, or- chards.")
+  expect mended("Fruit growers earn incomes.", :whole_sentence, readings: readings)
+    == "According to Diaz, “Fruit growers earn incomes from or - chards, orchards.”"
 }

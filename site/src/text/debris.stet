@@ -3,17 +3,12 @@
 import unicode
 import ../matching/vocabulary { is_grammar }
 
-pub type Kind = footnote | word_break
-
-// `start` and `end` count bytes.
-pub data Scrap { kind: Kind, start: Int, end: Int }
+// A footnote or a break. `start` and `end` count bytes.
+pub data Scrap { start: Int, end: Int }
 
 const spaces = ascii_set(" ")
 
-// If the text is a copy, its lines `may_be_wrapped` anew, even where a word was broken.
-pub fn debris_in(text: Str, may_be_wrapped: Bool = false) -> List<Scrap> {
-  footnotes_in(text) + breaks_in(text, may_be_wrapped)
-}
+pub fn debris_in(text: Str) -> List<Scrap> { footnotes_in(text) + breaks_in(text) }
 
 pub fn bytes_of(debris: [Scrap]) -> Set<Int> {
   var bytes = Set<Int>()
@@ -33,7 +28,7 @@ fn footnotes_in(text: Str) -> List<Scrap> {
     numbers = unicode.trim(inside)
     if not rest.starts_with("]") or numbers.is_empty() { continue }
     if numbers[0].is_digit() and numbers[numbers.size - 1].is_digit() {
-      found.push(Scrap { kind: :footnote, start, end: start + inside.size + 2 })
+      found.push(Scrap { start, end: start + inside.size + 2 })
     }
   }
 
@@ -45,7 +40,8 @@ fn may_be_in_footnote(char: Char) -> Bool {
 }
 
 // A hyphen and one space between letters, unless a small word follows, as in "pre- and post-war".
-fn breaks_in(text: Str, may_be_wrapped: Bool) -> List<Scrap> {
+// The line may have been wrapped at that space, in a block or not.
+fn breaks_in(text: Str) -> List<Scrap> {
   var found = List<Scrap>()
   for (start, hyphen) in unicode.char_indices(text) {
     if hyphen is not ('-' | '‐' | '‑' | '\u{ad}') { continue }
@@ -53,42 +49,52 @@ fn breaks_in(text: Str, may_be_wrapped: Bool) -> List<Scrap> {
       text[start + hyphen.utf8_size()..],
       char => char is ' ' | '\r' | '\n' | '>',
     )
-    if not (space == " " or may_be_wrapped and space.count("\n") == 1) { continue }
+    if not (space == " " or space.count("\n") == 1 and space is not ("\n" | "\r\n")) { continue }
 
     head = unicode.split_suffix_where(text[..start], unicode.is_letter).1
     tail = unicode.split_prefix_where(rest, char => unicode.is_letter(char) or char == '-').0
     if head.is_empty() or tail.is_empty() or tail[0] == '-' { continue }
     if not is_grammar(unicode.lower(tail)) {
-      found.push(Scrap { kind: :word_break, start, end: text.size - rest.size })
+      found.push(Scrap { start, end: text.size - rest.size })
     }
   }
 
   found
 }
 
-// The text as it would have been without its footnotes. One that a word may follow leaves a space.
+// The text as it would have been without its footnotes.
 pub fn without_footnotes(text: Str) -> Text {
   var kept = "", done = 0
   for footnote in footnotes_in(text) {
     before = text[done..footnote.start]
     is_in_list = done > 0 and before.trim() is "," | "-" | "–"
-    if not is_in_list { kept += before.trim_end_chars(spaces) }
+    if not is_in_list { kept += before }
+    kept.truncate(kept.trim_end_chars(spaces).size)
     done = footnote.end
-
-    next = unicode.split_prefix_where(text[done..], char => char is '\'' | '’' | '-' | '(' | '“').1
-    if done == text.size or next.first_chars(1).char_list().any(unicode.is_word_char) {
-      kept += " "
-    }
+    if needs_space(text[done..]) or kept.ends_with("-") or kept.ends_with("–") { kept += " " }
   }
 
   kept + text[done..]
 }
 
-// Ends the line at each break, as the page that the text was copied from did.
-pub fn with_lines_broken(text: Str) -> Text {
+// Whether what follows a footnote would run into the word before it, as a word or a sign could.
+fn needs_space(rest: Str) -> Bool {
+  (closing, after) = unicode.split_prefix_where(
+    rest,
+    char => char is '.' | ',' | ';' | ':' | '!' | '?' | ')' | '"' | '”' | '\'' | '’',
+  )
+  if after.is_empty() {
+    closing.is_empty()
+  } else {
+    not (after[0].is_space() or after.starts_with("—"))
+  }
+}
+
+// Puts something else in the place of each break, given its hyphen.
+pub fn replace_breaks(text: Str, replacement: fn(Str) -> Text) -> Text {
   var changed = "", done = 0
-  for scrap in breaks_in(text, false) {
-    changed += "{text[done..scrap.end - 1]}\n"
+  for scrap in breaks_in(text) {
+    changed += text[done..scrap.start] + replacement(text[scrap.start..].first_chars(1))
     done = scrap.end
   }
 

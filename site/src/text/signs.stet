@@ -98,7 +98,15 @@ pub fn comparison_starting(text: Str) -> Str {
 pub fn without_margins(text: Str, start: Int, end: Int) -> Text {
   var kept = "", at = start
   for line in text[start..end].split_inclusive('\n') {
-    margin = if at == 0 or text[at - 1] == '\n' { min(margin_size(text, at), line.size) } else { 0 }
+    // The first line may begin partway through its margin.
+    above = unicode.split_suffix_where(text[..at], may_be_in_margin).0
+    begins_line = above.is_empty() or above.ends_with("\n")
+    margin = if begins_line {
+      min(above.size + margin_size(text, above.size) - at, line.size)
+    } else {
+      0
+    }
+
     kept += if margin > 0 { " {line[margin..]}" } else { line }
     at += line.size
   }
@@ -119,9 +127,9 @@ fn margin_size(text: Str, line_start: Int) -> Int {
   if is_wrapped { margin.cut_last('>').0.size } else { margin.size }
 }
 
-fn split_margin(line: Str) -> (Str, Str) {
-  unicode.split_prefix_where(line, char => is_space(char) or char == '>')
-}
+fn split_margin(line: Str) -> (Str, Str) { unicode.split_prefix_where(line, may_be_in_margin) }
+
+fn may_be_in_margin(char: Char) -> Bool { is_space(char) or char == '>' }
 
 fn is_minus(char: Char) -> Bool { char is '-' | '‐' | '‑' | '–' | '−' }
 
