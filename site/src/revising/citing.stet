@@ -123,17 +123,15 @@ fn join_broken_words(words: Str, context: Str) -> Text {
 // A dash at a line's end is only closed up between two words. Anywhere else, it could turn into
 // the minus of the next line's number.
 fn keep_loose_dashes_apart(words: Str) -> Text {
-  var changed = ""
-  for at, line in words.split('\n').list() {
-    if at > 0 {
-      ending = unicode.split_suffix_where(changed, char => not unicode.is_word_char(char)).1
-      is_between_words = ending != changed
-        and ending.char_count() == 1
-        and line.first_chars(1).char_list().any(unicode.is_word_char)
-      changed += if is_between_words { "\n" } else { " " }
-    }
-
-    changed += line
+  lines = words.split('\n').list()
+  var changed: Text = lines[0]
+  for at in 1..lines.size {
+    (word, ending) =
+      unicode.split_suffix_where(lines[at - 1], char => not unicode.is_word_char(char))
+    is_between_words = not word.is_empty()
+      and ending.char_count() == 1
+      and lines[at].first_chars(1).char_list().any(unicode.is_word_char)
+    changed += if is_between_words { "\n{lines[at]}" } else { " {lines[at]}" }
   }
 
   changed

@@ -226,7 +226,9 @@ fn Target.mend_quotation(self, quoted: Span, page: Page) -> Revision {
 
   closed = max(end, bounds_of(draft, quoted).1)
   (cited, edits) = @citation_for(quoted, page)
-  mended = cite_quotation(words + without_footnotes(draft.text[end..closed]).trim_end(), cited)
+  last = max(end, draft.words[quoted.end - 1].end)
+  closing = without_footnotes(draft.text[last..closed])
+  mended = cite_quotation(words + draft.text[end..last] + closing.trim_end(), cited)
   touches_next = draft.words.get(quoted.end)?.start == closed
   text = if touches_next and mended.ends_with(")") { "{mended} " } else { mended }
   @splice(edits + [Edit { start, end: closed, text }])

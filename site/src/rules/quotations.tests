@@ -303,6 +303,8 @@ test "a dash between two words or numbers isn't a minus" {
   expect has_tick(revised, readings: readings)
 }
 
+expect has_tick("Rao says “5 points in all”.", readings: by_rao("It fell----5 points in all."))
+
 test "a block's > isn't a sign, in the draft or in the reading" {
   margins: List<Text> = ["", "> ", ">", " > ", ">> ", "> > "]
   (theirs, ours) = (margins[each(0..margins.size)], margins[each(1..margins.size)])

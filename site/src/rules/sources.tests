@@ -159,7 +159,7 @@ test "a broken word may be wrapped at its space, in the reading or the draft" {
 }
 
 test "leaving a footnote out doesn't give a number a sign, or join it to a word" {
-  around = each(" –", "–") + "[3]" + each("<5", "$5", ".5", "5", "\n5")
+  around = each(" –", "–") + each("[3]", "[3][4]") + each("<5", "$5", ".5", "5", "\n5")
   readings = by_diaz("Fruit growers earn{around} near rivers.")
   expect has_tick(mended(readings[0].text, :whole_sentence, readings: readings), readings: readings)
 }
@@ -174,4 +174,12 @@ test "a hyphen and two spaces break no word, even after Quote it has tidied them
   readings = by_diaz("Fruit growers earn incomes from or-  chards, or- chards.")
   expect mended("Fruit growers earn incomes.", :whole_sentence, readings: readings)
     == "According to Diaz, “Fruit growers earn incomes from or - chards, orchards.”"
+}
+
+test "adding the credit drops a footnote that's left at the end, unless it's her own" {
+  readings = by_diaz("Fruit growers earn incomes.[3]")
+  expect mended("> Fruit growers earn incomes.[3]", :matched_words, readings: readings)
+    == "> Fruit growers earn incomes. (Diaz)"
+  expect mended("> Fruit growers earn incomes [7]", :matched_words, readings: readings)
+    == "> Fruit growers earn incomes [7]. (Diaz)"
 }

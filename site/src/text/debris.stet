@@ -64,17 +64,20 @@ fn breaks_in(text: Str) -> List<Scrap> {
 
 // The text as it would have been without its footnotes.
 pub fn without_footnotes(text: Str) -> Text {
-  var kept = "", done = 0
+  var kept = "", done = 0, spacer = "", is_after_dash = false
   for footnote in footnotes_in(text) {
-    before = text[done..footnote.start]
-    is_in_list = done > 0 and before.trim() is "," | "-" | "–"
-    if not is_in_list { kept += before }
-    kept.truncate(kept.trim_end_chars(spaces).size)
+    before = text[done..footnote.start].trim_end_chars(spaces)
+    is_in_list = done > 0 and before.trim_start_chars(spaces) is "" | "," | "-" | "–"
+    if not is_in_list {
+      kept += spacer + before
+      is_after_dash = before.ends_with("-") or before.ends_with("–")
+    }
+
     done = footnote.end
-    if needs_space(text[done..]) or kept.ends_with("-") or kept.ends_with("–") { kept += " " }
+    spacer = if is_after_dash or needs_space(text[done..]) { " " } else { "" }
   }
 
-  kept + text[done..]
+  kept + spacer + text[done..]
 }
 
 // Whether what follows a footnote would run into the word before it, as a word or a sign could.

@@ -62,12 +62,8 @@ pub fn sign_at(text: Str, from: Int, start: Int) -> Str {
   (rest, run) =
     unicode.split_suffix_where(bare, char => is_unit(char) or is_minus(char) or char is '+' | '<')
   touches_word = from > 0 and rest is "" | ")" | "."
-  sign = if touches_word {
-    after_link(run, text[from - 1].is_digit())
-  } else {
-    run.trim_prefix("--")
-  }
-
+  var sign = if touches_word { after_link(run, text[from - 1].is_digit()) } else { run }
+  while sign.starts_with("--") { sign = sign[2..] }  // That's a dash.
   gap[bare.size - sign.size..]
 }
 
