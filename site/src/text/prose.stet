@@ -118,6 +118,7 @@ fn joins(text: Str, start: Int, end: Int, debris: Set<Int>) -> Bool {
   claim if result { has_no_space(text.bytes, start, end, debris) }
 
   between = text[start..end]
+  if between == " " { return false }
   if not between.has('[') and every at in start..end { debris.has(at) } { return true }
   if between.has(' ') { return false }
   is_in_figures = text[start - 1].is_digit() and text[end].is_digit()

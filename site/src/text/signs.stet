@@ -1,6 +1,8 @@
 // Reads the signs around a word, which an exact quotation has to keep and a copied run needn't.
 import unicode
 
+const plain_punctuation = ascii_set(" \r\n.,;:!?'\"()")
+
 // Each has nothing but signs in it, and every kind of minus is "-". A comparison is <, >, ≤, ≥ or
 // =.
 pub data Signs {
@@ -17,7 +19,11 @@ pub data Signs {
 
 // The word is from `start` to `end`, and the gaps around it reach to `from` and `to`.
 pub fn Signs.new(text: Str, from: Int, start: Int, end: Int, to: Int) -> Signs {
-  if text[from..start] == " " and text[end..to] == " " { return Signs {} }
+  // Most words have none, and the whole draft is read at each keystroke.
+  bytes = text.bytes
+  if bytes.skip(from, plain_punctuation) >= start and bytes.skip(end, plain_punctuation) >= to {
+    return Signs {}
+  }
 
   sign = sign_at(text, from, start)
   is_number = text[start].is_digit() or text[end - 1].is_digit()
