@@ -376,3 +376,9 @@ test "a reading's exact words are quoted, though they begin with a clipped word 
   expect letters_against("Well, {words} here.", "Okafor says {open}{words}{close} of wasps' hives.")
     == "..QQQQ..."
 }
+
+test "a term that has a number in brackets is covered, though the reading's is taken for a footnote" {
+  term = each("calix[4]arene", "[2,2]paracyclophane rings", "vitamin [12] tablets")
+  text = "Chemists mixed {term} with warm salty water."
+  expect letters_against(text, text, [term]) == "CCTTCCCC"
+}

@@ -1,5 +1,6 @@
 // Finds the technical terms that a student has listed, which she's free to use as they are.
 import unicode
+import ../text/debris { without_footnotes }
 import ../text/plurals { plurals_and_singulars }
 import ../text/prose { Prose, Word }
 
@@ -25,7 +26,9 @@ pub fn Term.new(text: Str) -> Term {
 // Each listed term as it was typed, and then with its hyphens put in or left out. Most of those
 // aren't among the `words`, and would only slow down every later search.
 pub fn terms_of(listed: [Text], words: [Word]) -> List<Term> {
-  respelled = listed.flat_map(text => hyphenations(text)).map(text => Term(text))
+  // The number in "calix[4]arene" is passed over if a reading has it, as a footnote's would be.
+  unnumbered = listed.filter(text => text.has('[')).map(text => without_footnotes(text))
+  respelled = (listed.flat_map(text => hyphenations(text)) + unnumbered).map(text => Term(text))
   listed.map(text => Term(text))
     + respelled.filter(term => any start in 0..words.size { occurs(term, words, start) })
 }
