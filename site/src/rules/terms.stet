@@ -26,11 +26,16 @@ pub fn Term.new(text: Str) -> Term {
 // Each listed term as it was typed, and then with its hyphens put in or left out. Most of those
 // aren't among the `words`, and would only slow down every later search.
 pub fn terms_of(listed: [Text], words: [Word]) -> List<Term> {
-  // The number in "calix[4]arene" is passed over if a reading has it, as a footnote's would be.
-  unnumbered = listed.filter(text => text.has('[')).map(text => without_footnotes(text))
-  respelled = (listed.flat_map(text => hyphenations(text)) + unnumbered).map(text => Term(text))
+  respelled = listed.flat_map(text => respellings(text)).map(text => Term(text))
   listed.map(text => Term(text))
     + respelled.filter(term => any start in 0..words.size { occurs(term, words, start) })
+}
+
+// The number in "calix[4]arene" is passed over if a reading has it, as a footnote's would be.
+fn respellings(text: Str) -> List<Text> {
+  var spellings = hyphenations(text)
+  if text.has('[') { spellings.push(without_footnotes(text)) }
+  spellings
 }
 
 fn hyphenations(text: Str) -> List<Text> {
