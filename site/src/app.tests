@@ -70,7 +70,7 @@ test "work goes on when the browser's storage is full" {
   tab.type("Your draft", "Bees dance to share the location of food.")
   tab.click("Quote it")
   tab.click("Put it in my draft")
-  expect tab.value("Your draft") == "Bees “dance to share the location of” (Frisch) food."
+  expect tab.value("Your draft") == "Bees “dance to share the location of” (Frisch, n.d.) food."
 }
 
 test "random use never breaks the page" {

@@ -8,6 +8,7 @@ import ./rules/library { Library }
 import ./rules/review { Review }
 import ./rules/searches { no_searches }
 import ./rules/sources { Reading }
+import ./rules/styles { Style }
 
 data Glossary { terms: List<Text> }
 Glossary is Json
@@ -16,10 +17,12 @@ Glossary is Json
 live saved_readings = storage.slot("readings", example.readings)
 live saved_terms = storage.slot("terms", Glossary { terms: example.terms })
 live saved_draft = storage.slot("draft", example.draft, area: :unsent)
+live saved_style = storage.slot("style", Style.apa)
 
 pub live readings: List<Reading> = @saved_readings.value
 pub live terms: List<Text> = @saved_terms.value.terms
 pub live draft: Text = @saved_draft.value
+pub live style: Style = @saved_style.value
 
 // What the search found before the latest keystroke.
 var earlier = no_searches
@@ -27,7 +30,10 @@ var earlier = no_searches
 pub live shelf = Library(@readings)
 pub live checked = Review(@draft, @shelf, @terms, earlier: @earlier)
 
-pub live has_example_readings = @readings == example.readings
+// The example may have been saved before authors had kinds.
+pub live has_example_readings =
+  @readings.map(reading => Reading { ..reading, author_kind: :people }) == example.readings
+
 pub live is_example = @has_example_readings and @terms == example.terms and @draft == example.draft
 pub live is_empty = @readings.is_empty() and @terms.is_empty() and @draft.is_blank()
 
@@ -45,6 +51,8 @@ pub fn revise(revision: Revision) -> Bool {
 }
 
 pub fn set_terms(listed: List<Text>) { @saved_terms.set(Glossary { terms: listed }) }
+
+pub fn set_style(chosen: Style) { @saved_style.set(chosen) }
 
 // Gives the reading a new id, since another may have taken its old one.
 pub fn add_reading(reading: Reading) {

@@ -5,6 +5,7 @@ pub const readings: List<Reading> = [
   Reading {
     id: 1,
     author: "Okafor",
+    author_kind: :people,
     year: "2021",
     title: "The Night Shift of the Brain",
     text: unwrap(okafor),
@@ -12,6 +13,7 @@ pub const readings: List<Reading> = [
   Reading {
     id: 2,
     author: "Lindqvist & Rao",
+    author_kind: :people,
     year: "2019",
     title: "What the All-Nighter Costs",
     text: unwrap(lindqvist),

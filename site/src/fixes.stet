@@ -19,7 +19,11 @@ pub var is_stale = false
 pub fn begin(remedy: Remedy, position: Int) {
   warning = desk.checked.warnings[position]
   source = desk.shelf.sources[warning.passage.source]
-  @current = Fix { remedy, target: Target { review: desk.checked, warning, source } }
+  @current = Fix {
+    remedy,
+    target: Target { review: desk.checked, warning, source, style: desk.style },
+  }
+
   @is_stale = false
 }
 

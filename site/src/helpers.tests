@@ -5,6 +5,7 @@ import ./revising/quoting { Extent, Target }
 import ./rules/library { Library }
 import ./rules/review { Review }
 import ./rules/sources { Reading }
+import ./rules/styles { Style }
 
 pub const corals =
   "When ocean temperatures rise, corals expel the algae that live in their tissues."
@@ -14,6 +15,7 @@ pub const towns = "Coastal towns then lose their fishing income."
 pub const lee = Reading {
   id: 1,
   author: "Lee",
+  author_kind: :people,
   year: "2020",
   title: "Reefs",
   text: "{corals} {towns} Bleaching is not always fatal to the colony.",
@@ -22,6 +24,7 @@ pub const lee = Reading {
 pub const earlier_lee = Reading {
   id: 2,
   author: "Lee",
+  author_kind: :people,
   year: "2019",
   text: "Parrotfish graze on the seaweed that would smother young corals.",
 }
@@ -29,6 +32,7 @@ pub const earlier_lee = Reading {
 pub const rao = Reading {
   id: 3,
   author: "Rao",
+  author_kind: :people,
   year: "2020",
   text: "Winter temperatures fell to -5 degrees in the valleys. The gap was significant at p < .05 in both trials. Entry costs $40 for adults, and prices rose 5% last year.",
 }
@@ -36,13 +40,23 @@ pub const rao = Reading {
 pub const diaz = Reading {
   id: 4,
   author: "Diaz",
+  author_kind: :people,
   year: "2021",
   text: "Bees visit the or- chards that line the river.[3] Fruit growers[4, 5] then earn a steady income. Both pre- and post-war surveys found the same pattern.",
+}
+
+pub const who = Reading {
+  ..lee,
+  author: "World Health Organization",
+  author_kind: :organization,
+  short_name: "WHO",
 }
 
 // Some of Lee's words, without and with their marks.
 pub const expel = "corals expel the algae that live in their tissues"
 pub const q = "\"{expel}\""
+pub const curly = "“{expel}”"
+pub const sadly = "Sadly, {expel}."
 
 // Opens the page with one short reading by Lee, unless it's given others.
 pub fn open_with(
@@ -69,10 +83,16 @@ pub fn has_tick(draft: Str, readings: List<Reading> = [lee]) -> Bool {
 }
 
 // The draft after Quote it has been used on its first warning.
-pub fn mended(draft: Str, extent: Extent, readings: List<Reading> = [lee]) -> Text {
+pub fn mended(
+  draft: Str,
+  extent: Extent,
+  readings: List<Reading> = [lee],
+  style: Style = :apa,
+  page: Str = "",
+) -> Text {
   library = Library(readings)
   review = Review(draft, library, [])
   warning = review.warnings[0]
-  target = Target { review, warning, source: library.sources[warning.passage.source] }
-  target.quote(extent, "", library).apply(draft) else panic("the draft is unchanged")
+  target = Target { review, warning, source: library.sources[warning.passage.source], style }
+  target.quote(extent, page, library).apply(draft) else panic("the draft is unchanged")
 }

@@ -59,7 +59,7 @@ pub fn Comparison.new(
     swaps: swaps_of(runs, draft, source.prose),
     is_reordered: runs != runs.sorted_by(run => run.source.start),
     has_wrong_year: warning.concern == :uncredited
-      and not author_years(draft, sentence, matched, source.reading.author).is_empty(),
+      and not author_years(draft, sentence, matched, source).is_empty(),
   }
 }
 

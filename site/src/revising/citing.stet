@@ -1,7 +1,6 @@
-// Writes citations, in the author-and-year style.
+// Fits quotations and their citations into a sentence.
 import unicode
-import ../rules/credit { names_author }
-import ../rules/sources { Reading }
+import ../rules/sources { Source }
 import ../text/debris { replace_breaks, without_footnotes }
 import ../text/prose { Prose }
 import ../text/quote_marks { is_double_mark, is_quote_mark }
@@ -9,34 +8,14 @@ import ../text/span { Span }
 
 const stops = ascii_set(".!?")
 
-// As in " (Lee, 2020, p. 4)". If the author `is_named` already, only the page is left to give.
-pub fn citation(reading: Reading, page: Str, is_named: Bool = false) -> Text {
-  inside = reference(reading, page, is_named)
+// As in " (Lee, 2020, p. 4)", or nothing if there's nothing to put `inside`.
+pub fn bracketed(inside: Str) -> Text {
   if inside.is_empty() { "" } else { " ({inside})" }
 }
 
-// What goes between a citation's brackets.
-pub fn reference(reading: Reading, page: Str, is_named: Bool) -> Text {
-  var parts: List<Text> = if is_named { [] } else { [reading.author, reading.year] }
-  parts.push(locator(page.trim()))
-  parts.retain(part => not part.is_empty())
-  parts.join(", ")
-}
-
-// Something like "para. 3" is left as it was typed.
-fn locator(page: Str) -> Text {
-  if page.is_empty() or not page[0].is_digit() { return page }
-  if page.contains("-") or page.contains("–") { "pp. {page}" } else { "p. {page}" }
-}
-
-pub fn mentions(text: Str, reading: Reading) -> Bool {
+pub fn mentions(text: Str, source: Source) -> Bool {
   prose = Prose(text)
-  names_author(
-    prose,
-    Span { start: 0, end: prose.words.size },
-    Span { start: 0, end: 0 },
-    reading.author,
-  )
+  source.byline.is_named(prose, Span { start: 0, end: prose.words.size })
 }
 
 // Ends a sentence with a citation, which may be empty, and a full stop if it needs one.

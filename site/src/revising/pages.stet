@@ -1,30 +1,79 @@
-// Finds the page that a sentence already cites for the reading that it borrows from.
-import ../rules/credit { cites_title, names_author }
+// Finds what a sentence already cites for the reading that it borrows from.
+import ../rules/credit { author_years, cites_title, has_year_as_entered, year_fit }
 import ../rules/sources { Reading, Source }
-import ../text/citations { Citation, citations_in }
+import ../text/citations { Citation, citations_in, is_in_parentheses, years_from }
 import ../text/prose { Prose }
 import ../text/span { Span }
 import ./quoting { Target }
 
-// Of several, it's the first from `borrowed` on, or else the last one before.
-pub fn page_citation(target: Target, borrowed: Span, sources: [Source]) -> Citation? {
+// The citations in the sentence that has the `borrowed` words. In MLA a number alone is a page, if
+// it comes straight after them or ends the sentence.
+pub fn citations_around(target: Target, borrowed: Span) -> List<Citation> {
+  (draft, byline) = (target.review.draft, target.source.byline)
   sentence = target.review.sentence_at(borrowed.start)
-  found = citations_in(target.review.draft, sentence).filter(cited => {
-    cited.page.size() > 0 and is_for_reading(cited, target, borrowed, sources)
+  names = byline.places(draft, sentence).map(place => byline.naming(draft, place).words)
+  usual = citations_in(draft, sentence, names: names)
+  citations_in(draft, sentence, names: names, has_plain_pages: target.style == :mla)
+    .filter(cited => {
+      usual.has(cited) or cited.span.start == borrowed.end or cited.span.end == sentence.end
+    })
+}
+
+// Of several that have a page, it's the first from `borrowed` on, or else the last one before.
+// Failing those, it's one that names the author straight after the words.
+pub fn own_citation(target: Target, borrowed: Span, sources: [Source]) -> Citation? {
+  own = citations_around(target, borrowed)
+    .filter(cited => is_for_reading(cited, target, borrowed, sources))
+  paged = own.filter(cited => cited.page.size() > 0)
+  paged.first_where(cited => cited.page.start >= borrowed.start)
+    else paged.last()
+    else own.first_where(cited => {
+      cited.span.start == borrowed.end and is_only_ours(cited, target)
+    })
+}
+
+// Whether the citation has its name between its brackets, and nothing that the reading's own lacks.
+pub fn is_only_ours(cited: Citation, target: Target) -> Bool {
+  (draft, source) = (target.review.draft, target.source)
+  place = source.byline.places(draft, cited.name).first() else return false
+  is_in_parentheses(draft, cited.name.start)
+    and source.byline.naming(draft, place).words.covers(cited.name)
+    and not has_foreign_year(cited, target)
+}
+
+// A year that she has given for a reading that has none is hers to keep.
+pub fn has_foreign_year(cited: Citation, target: Target) -> Bool {
+  cited.year.size() > 0
+    and years_from(target.review.draft, cited.year.start)
+      .any(year => year_fit(year, target.source.reading) == 0)
+}
+
+// Whether the sentence has all that the style's citation would, apart from the page.
+pub fn gives_the_rest(target: Target, quoted: Span, sources: [Source]) -> Bool {
+  (draft, source) = (target.review.draft, target.source)
+  sentence = target.review.sentence_at(quoted.start)
+  places = source.byline.places(draft, sentence, except: quoted).filter(place => {
+    source.byline.naming(draft, place).has_all
+      and not source.byline.is_outdone(draft, place, sources)
   })
 
-  found.first_where(cited => cited.page.start >= borrowed.start) else found.last()
+  if places.is_empty() or target.style == :mla { return not places.is_empty() }
+  author_years(draft, sentence, quoted, source)
+      .any(((name, year)) => places.has(name) and year_fit(year, source.reading) == 2)
+    or has_year_as_entered(draft, sentence, source)
 }
 
 fn is_for_reading(cited: Citation, target: Target, borrowed: Span, sources: [Source]) -> Bool {
-  (review, reading) = (target.review, target.source.reading)
+  (review, reading, byline) = (target.review, target.source.reading, target.source.byline)
   draft = review.draft
 
   // The reading may have citations of its own among the words that were taken from it.
-  if review.categories[cited.page.start] is :quoted | :copied { return false }
+  if review.categories[cited.span.end - 1] is :quoted | :copied { return false }
   if has_other_year(draft, cited, reading) { return false }
   if cited.name.size() > 0 {
-    return names(draft, cited.name, reading) or cites_title(draft, cited, reading)
+    return byline.places(draft, cited.name)
+        .any(place => not byline.is_outdone(draft, place, sources))
+      or cites_title(draft, cited, reading)
   }
 
   // A page with no name goes with the quotation that it follows, or else with the last name.
@@ -40,12 +89,12 @@ fn is_for_reading(cited: Citation, target: Target, borrowed: Span, sources: [Sou
   dated = citations_in(draft, sentence).filter(other => other.has_name_and_year(draft))
   for at in reverse sentence.start..cited.span.start {
     if dated.first_where(other => other.name.has(at)) is some(named) {
-      return names(draft, named.name, reading) or cites_title(draft, named, reading)
+      return byline.is_named(draft, named.name) or cites_title(draft, named, reading)
     }
 
     word = Span { start: at, end: at + 1 }
-    if names(draft, word, reading) { return true }
-    if sources.any(source => names(draft, word, source.reading)) { return false }
+    if byline.is_named(draft, word) { return true }
+    if sources.any(source => source.byline.is_named(draft, word)) { return false }
   }
 
   true
@@ -55,10 +104,6 @@ fn has_other_year(draft: Prose, cited: Citation, reading: Reading) -> Bool {
   cited.year.size() > 0
     and not reading.year.is_empty()
     and not reading.year.contains(draft.excerpt(cited.year).first_chars(4))
-}
-
-fn names(draft: Prose, words: Span, reading: Reading) -> Bool {
-  names_author(draft, words, Span { start: 0, end: 0 }, reading.author)
 }
 
 // Whether the page may be that of a quotation besides the `borrowed` words, and so has to stay.

@@ -1,28 +1,32 @@
 // Turns a warning into a credited, exact quotation.
 import unicode
 import ../matching/alignment { Link }
-import ../rules/credit { cites_other_reading, names_author }
+import ../rules/credit { cites_other_reading }
 import ../rules/library { Library }
 import ../rules/review { Review }
-import ../rules/sources { Reading, Source }
+import ../rules/sources { Source }
+import ../rules/styles { Form, Style }
 import ../rules/verdict { Category }
 import ../rules/warnings { Warning }
-import ../text/citations { Citation, citations_in, no_date }
+import ../text/citations { Citation, is_in_parentheses }
 import ../text/debris { without_footnotes }
 import ../text/prose { Prose }
 import ../text/quote_marks { mark_bounds, quoted_spans }
-import ../text/sentences { bounds_of }
+import ../text/sentences { bounds_of, citation_tail }
 import ../text/signs { comparison_ending, comparison_starting, without_margins }
 import ../text/span { Span }
-import ./citing { citation, cite_quotation, has_stop, reference, tidy }
-import ./pages { page_citation, serves_other_quotation }
+import ./citing { bracketed, cite_quotation, has_stop, tidy }
+import ./pages {
+  citations_around, gives_the_rest, has_foreign_year, is_only_ours, own_citation,
+  serves_other_quotation,
+}
 import ./revision { Revision }
 
 // With this many words of the student's own, a sentence is more than a paraphrase.
 const least_own_words = 5
 
 // A warning, with everything that it was about at the time.
-pub data Target { review: Review, warning: Warning, source: Source }
+pub data Target { review: Review, warning: Warning, source: Source, style: Style = :apa }
 
 pub type Extent = matched_words | whole_sentence
 
@@ -37,12 +41,25 @@ pub data Loss {
 // Puts `text` in the place of the draft's bytes from `start` to `end`.
 type Edit { start: Int, end: Int, text: Text }
 
-// If the sentence cites the author's other reading, its name and its pages are that one's.
-type Page { typed: Text, cited: Citation?, is_other_reading_cited: Bool }
+// How a quotation is to be cited. `cited` is what the sentence has for the reading already.
+type Plan { form: Form, typed: Text, cited: Citation? = none, is_rest_given: Bool = false }
 
-fn Page.text(self, draft: Prose) -> Text {
-  if @typed.is_blank() and @cited is some(cited) { draft.excerpt(cited.page) } else { @typed }
+fn Plan.page(self, draft: Prose) -> Text {
+  if @typed.is_blank() and @cited is some(cited) and cited.page.size() > 0 {
+    draft.excerpt(cited.page)
+  } else {
+    @typed
+  }
 }
+
+fn Plan.citation(self, page: Str) -> Text {
+  bracketed(if @is_rest_given { @form.style.locator(page) } else { @form.citation(page: page) })
+}
+
+// A revision, and the byte of the revised draft at which its quotation begins.
+type Quoted { revision: Revision, start: Int }
+
+pub fn Target.form(self) -> Form { Form(@source, @style) }
 
 fn Target.sentence(self) -> Span { @review.sentence_at(@warning.links[0].draft) }
 
@@ -78,7 +95,7 @@ pub fn Target.loss(self, extent: Extent, library: Library) -> Loss {
     :matched_words => @quotations_in_the_way() + [@quoted_part()]
   }
 
-  after = @outcome(extent, library)
+  after = @outcome(@quote(extent, "", library), library)
   var surviving = after.quotations
     .filter(quotation => quotation.is_credited())
     .map(quotation => Text(after.draft.excerpt(quotation.span)))
@@ -103,9 +120,8 @@ pub fn Target.loss(self, extent: Extent, library: Library) -> Loss {
   loss
 }
 
-fn Target.outcome(self, extent: Extent, library: Library) -> Review {
-  revised = @quote(extent, "", library).apply(@review.draft.text)
-    else panic("it was planned for this draft")
+fn Target.outcome(self, revision: Revision, library: Library) -> Review {
+  revised = revision.apply(@review.draft.text) else panic("it was planned for this draft")
   Review(revised, library, [], earlier: @review.searched)
 }
 
@@ -120,7 +136,7 @@ fn Target.has_own_writing(self) -> Bool {
 
 // The stretches of unmatched words that aren't citations, in some part of the sentence.
 fn Target.own_words(self, within: Span) -> List<Span> {
-  cited = citations_in(@review.draft, @sentence())
+  cited = citations_around(self, @borrowed())
   var stretches = List<Span>()
   for at in within.start..within.end {
     if @review.categories[at] != :unmatched or cited.any(found => found.span.has(at)) { continue }
@@ -145,40 +161,55 @@ fn Target.quotations_in_the_way(self) -> List<Span> {
 
 // Words can't be quoted where they stand if stray marks around them would spoil the result.
 fn Target.can_quote_in_place(self, library: Library) -> Bool {
-  @outcome(:matched_words, library).categories.get(@stretch_in_place().start) == Category.quoted
+  quoted = @quoted(:matched_words, "", library)
+  after = @outcome(quoted.revision, library)
+  after.categories.get(after.draft.words.partition_point(word => word.end <= quoted.start))
+    == Category.quoted
 }
 
 // A page that the sentence already cites for this reading is kept, unless another is `typed`.
 pub fn Target.quote(self, extent: Extent, typed: Str, library: Library) -> Revision {
-  ours = draft_span(@warning.links)
-  words = @marks_around(ours) else ours
-  is_other_reading_cited =
-    cites_other_reading(@review.draft, @sentence(), words, @source.reading, library.sources)
-  cited = if is_other_reading_cited { none } else { page_citation(self, ours, library.sources) }
-  page = Page { typed, cited, is_other_reading_cited }
-  if extent == :whole_sentence {
-    return @replacement(@introduce_original(page.text(@review.draft)))
+  @quoted(extent, typed, library).revision
+}
+
+fn Target.quoted(self, extent: Extent, typed: Str, library: Library) -> Quoted {
+  (words, sources) = (@borrowed(), library.sources)
+  var plan = Plan { form: @form(), typed }
+
+  // If the sentence cites the author's other reading, its name and its pages are that one's.
+  if not cites_other_reading(@review.draft, @sentence(), words, @source, sources) {
+    plan.cited = own_citation(self, words, sources)
+    plan.is_rest_given = gives_the_rest(self, words, sources)
   }
 
-  match @marks_around(ours) {
-    some(quoted) => @mend_quotation(quoted, page)
-    none => @quote_in_place(page)
+  if extent == :whole_sentence { return @introduce_original(plan) }
+  match @marks_around(words) {
+    some(quoted) => @mend_quotation(quoted, plan)
+    none => @quote_in_place(plan)
   }
+}
+
+// The matched words, or all that's between the marks that are around them.
+fn Target.borrowed(self) -> Span {
+  ours = draft_span(@warning.links)
+  @marks_around(ours) else ours
 }
 
 fn Target.marks_around(self, words: Span) -> Span? {
   quoted_spans(@review.draft).first_where(span => span.covers(words))
 }
 
-fn Target.introduce_original(self, page: Str) -> Text {
-  cited = citation(@source.reading, page, is_named: true)
+fn Target.introduce_original(self, plan: Plan) -> Quoted {
+  cited = Plan { ..plan, is_rest_given: true }.citation(plan.page(@review.draft))
   (start, end) = bounds_of(@source.prose, @warning.passage.span)
   words = @tidied(without_margins(@source.prose.text, start, end)).trim_end_chars(ascii_set(".,;:"))
   ending = if not cited.is_empty() { "”{cited}." } else if has_stop(words) { "”" } else { ".”" }
-  "According to {@source.reading.name()}, “{words}{ending}"
+  opening = "According to {plan.form.in_sentence()}, “"
+  revision = @replacement(opening + words + ending)
+  Quoted { revision, start: revision.start + opening.size }
 }
 
-fn Target.quote_in_place(self, page: Page) -> Revision {
+fn Target.quote_in_place(self, plan: Plan) -> Quoted {
   var ours = draft_span(@warning.links), theirs = source_span(@warning.links)
   while @is_shared_term(ours.start - 1, theirs.start - 1) {
     ours.start -= 1
@@ -191,15 +222,14 @@ fn Target.quote_in_place(self, page: Page) -> Revision {
   }
 
   (start, end) = phrase_bounds(@review.draft, ours)
-  (cited, edits) = @citation_for(ours, page)
+  (cited, edits) = @citation_for(ours, plan)
   text = "“{@source_words(theirs, ours, phrase_bounds(@source.prose, theirs))}”{cited}"
   old_marks = @quotations_in_the_way()
     .flat_map(span => mark_bounds(@review.draft, span))
     .map(((from, to)) => Edit { start: from, end: to, text: "" })
   @splice(
-    old_marks.filter(mark => mark.end <= start or end <= mark.start)
-      + edits
-      + [Edit { start, end, text }]
+    Edit { start, end, text },
+    old_marks.filter(mark => mark.end <= start or end <= mark.start) + edits,
   )
 }
 
@@ -213,7 +243,7 @@ fn Target.is_shared_term(self, ours: Int, theirs: Int) -> Bool {
 }
 
 // The marks are there already, so this corrects the words between them and adds any missing credit.
-fn Target.mend_quotation(self, quoted: Span, page: Page) -> Revision {
+fn Target.mend_quotation(self, quoted: Span, plan: Plan) -> Quoted {
   draft = @review.draft
   ours = @quoted_part()
   (start, end) = @compared_bounds(draft, ours, ours)
@@ -225,13 +255,13 @@ fn Target.mend_quotation(self, quoted: Span, page: Page) -> Revision {
   }
 
   closed = max(end, bounds_of(draft, quoted).1)
-  (cited, edits) = @citation_for(quoted, page)
+  (cited, edits) = @citation_for(quoted, plan)
   last = max(end, draft.words[quoted.end - 1].end)
   closing = without_footnotes(draft.text[last..closed])
   mended = cite_quotation(words + draft.text[end..last] + closing.trim_end(), cited)
   touches_next = draft.words.get(quoted.end)?.start == closed
   text = if touches_next and mended.ends_with(")") { "{mended} " } else { mended }
-  @splice(edits + [Edit { start, end: closed, text }])
+  @splice(Edit { start, end: closed, text }, edits)
 }
 
 // A phrase's bounds in either text, with the comparison at each end where `ours` has one.
@@ -275,25 +305,34 @@ fn Target.meant_by(self, part: Span) -> Span {
 }
 
 // The citation to put after the `quoted` words, and any change to one that the sentence has.
-fn Target.citation_for(self, quoted: Span, page: Page) -> (Text, List<Edit>) {
-  (draft, reading) = (@review.draft, @source.reading)
-  if page.is_other_reading_cited {
-    year: Text = if reading.year.is_empty() { no_date } else { reading.year }
-    return (citation(Reading { ..reading, year }, page.typed), [])
+fn Target.citation_for(self, quoted: Span, plan: Plan) -> (Text, List<Edit>) {
+  (draft, page) = (@review.draft, plan.page(@review.draft))
+  cited = plan.cited else return (plan.citation(page), [])
+  if cited.span.overlaps(quoted) { return (plan.citation(page), []) }
+  if serves_other_quotation(cited, self, quoted) or plan.is_rest_given and plan.typed.is_blank() {
+    return (plan.citation(plan.typed), [])
   }
 
-  is_named = names_author(draft, @sentence(), quoted, reading.author)
-  if page.cited is some(cited) and not cited.span.overlaps(quoted) {
-    if serves_other_quotation(cited, self, quoted) or is_named and page.typed.is_blank() {
-      return (citation(reading, page.typed, is_named: is_named), [])
-    }
-
-    part = if is_named { cited.page } else { cited.year.joined(cited.page) }
-    (start, end) = (draft.words[part.start].start, draft.words[part.end - 1].end)
-    return ("", [Edit { start, end, text: reference(reading, page.text(draft), is_named) }])
+  if is_only_ours(cited, self) {
+    return ("", [rewording(draft, cited.name.joined(cited.page), plan.form.citation(page: page))])
   }
 
-  (citation(reading, page.text(draft), is_named: is_named), [])
+  figures = cited.year.joined(cited.page)
+  has_name = cited.name.size() > 0 and is_in_parentheses(draft, cited.name.start)
+  if not plan.is_rest_given and not has_name and not has_foreign_year(cited, self) {
+    return ("", [rewording(draft, figures, plan.form.citation(page: page))])
+  }
+
+  // Only the page is changed. After a year, it needs its "p." in either style.
+  style: Style = if cited.year.size() > 0 { :apa } else { plan.form.style }
+  if plan.typed.is_blank() { return (plan.citation(""), []) }
+  (plan.citation(""), [rewording(draft, cited.page, style.locator(page))])
+}
+
+// Puts `text` in the place of some of a citation's words.
+fn rewording(draft: Prose, words: Span, text: Text) -> Edit {
+  end = draft.words[words.end - 1].end + citation_tail(draft, words.end).size
+  Edit { start: draft.words[words.start].start, end, text }
 }
 
 // The source's words, with the capital or small first letter that suits their place in the draft.
@@ -319,9 +358,9 @@ fn Target.tidied(self, words: Str) -> Text {
   tidy(words, "{@review.draft.text} {@source.prose.text}")
 }
 
-// Revises the sentence by making one or more edits that don't overlap.
-fn Target.splice(self, take edits: List<Edit>) -> Revision {
-  edits.sort_by(change => change.start)
+// Revises the sentence by putting in the quotation, and making any other edits. None overlap.
+fn Target.splice(self, quotation: Edit, others: [Edit]) -> Quoted {
+  edits = (others + [quotation]).sorted_by(change => change.start)
   bounds = bounds_of(@review.draft, @sentence())
   (start, end) = (min(bounds.0, edits[0].start), max(bounds.1, edits[edits.size - 1].end))
   draft = @review.draft.text
@@ -331,7 +370,13 @@ fn Target.splice(self, take edits: List<Edit>) -> Revision {
     done = change.end
   }
 
-  Revision { start, removed: draft[start..end], added: added + draft[done..end] }
+  shift = others
+    .filter(change => change.start < quotation.start)
+    .sum(change => change.text.size - (change.end - change.start))
+  Quoted {
+    revision: Revision { start, removed: draft[start..end], added: added + draft[done..end] },
+    start: quotation.start + shift,
+  }
 }
 
 fn draft_span(links: [Link]) -> Span { span_of(links.map(link => link.draft)) }

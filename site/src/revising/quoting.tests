@@ -31,9 +31,9 @@ test "a copied run is quoted where it stands, along with a term that it begins w
     == "I dive. “Corals expel the algae that live” (Lee, 2020, p. 4) there. Sad."
 }
 
-test "an author who's named already isn't cited again" {
-  expect quoted("Lee says coastal towns then lose their fishing income.")
-    == "Lee says “coastal towns then lose their fishing income”."
+test "an author who's named already with her year isn't cited again" {
+  expect quoted("Lee (2020) says coastal towns then lose their fishing income.")
+    == "Lee (2020) says “coastal towns then lose their fishing income”."
 }
 
 test "a close paraphrase gives way to the source's whole sentence" {
@@ -73,7 +73,7 @@ test "a mark that opens the next sentence stays with it" {
 
 test "an inexact quotation is corrected, even at its edge or over two sentences" {
   expect quoted(`"Coastal towns then lose their fishing boats" (Lee).`)
-    == `"Coastal towns then lose their fishing income" (Lee).`
+    == `"Coastal towns then lose their fishing income" (Lee, 2020).`
   expect quoted(
     `They "expel the algae that live in their skin. Coastal towns then lose their fishing income".`
   )
@@ -185,7 +185,7 @@ test "a page that's cited for something else isn't given to the reading" {
 test "a citation that has a page is completed or corrected where it stands" {
   exact = "“towns then lose their fishing income”"
   expect quoted_as("So {paraphrase} (p. 4).", :matched_words) == "So {exact} (Lee, 2020, p. 4)."
-  expect quoted_as("So {paraphrase} (Lee 4).", :matched_words) == "So {exact} (Lee 4)."
+  expect quoted_as("So {paraphrase} (Lee 4).", :matched_words) == "So {exact} (Lee, 2020, p. 4)."
   expect quoted_as("In Reefs (2020, p. 4), {paraphrase}.", :matched_words)
     == "In Reefs (Lee, 2020, p. 4), {exact}."
   expect quoted_as("So {paraphrase} (Lee, 2020, p. 4).", :matched_words, page: "7")
@@ -200,7 +200,7 @@ test "a citation that has a page is completed or corrected where it stands" {
 test "another quotation keeps its own page" {
   draft = "Lee says “expel the algae” (p. 3), and {paraphrase}"
   expect quoted("{draft}.", page: "7")
-    == "Lee says “expel the algae” (p. 3), and “towns then lose their fishing income” (p. 7)."
+    == "Lee says “expel the algae” (p. 3), and “towns then lose their fishing income” (Lee, 2020, p. 7)."
   expect quoted("{draft} (p. 4).", page: "7") == quoted("{draft}.", page: "7")
   expect quoted_as("{draft} (p. 4).", :whole_sentence).ends_with("income” (p. 4).")
 }
@@ -309,12 +309,12 @@ test "a quotation keeps the source's minus sign, and doesn't run its words toget
     "Water fell to -5 degrees in the northern bay.",
     "It was -5 degrees in the northern bay.",
     :matched_words,
-  ).draft.text == "It was “-5 degrees in the northern bay” (Lee)."
+  ).draft.text == "It was “-5 degrees in the northern bay” (Lee, n.d.)."
   expect quoted_from(
     `Old boats need strong planks of 2"oak.`,
     "Old boats need strong planks.",
     :whole_sentence,
-  ).draft.text == "According to Lee, “Old boats need strong planks of 2 oak.”"
+  ).draft.text == "According to Lee (n.d.), “Old boats need strong planks of 2 oak.”"
 }
 
 test "whatever marks the source's sentence has, all of its words are quoted" {
@@ -323,7 +323,7 @@ test "whatever marks the source's sentence has, all of its words are quoted" {
   (left, right) = each(("", ""), (" ", ""), ("", " "), ("-", ""), ("", "–"))
   reading = "Old boats need strong planks, of {first}oak{left}{second}{right}ash wood."
   after = quoted_from(reading, "Old boats need strong planks.", :whole_sentence)
-  expect after.categories[3..] == Prose(reading).words.map(_ => Category.quoted)
+  expect after.categories[5..] == Prose(reading).words.map(_ => Category.quoted)
 }
 
 test "a number at either end of the matched words keeps its sign inside the marks" {
@@ -333,7 +333,7 @@ test "a number at either end of the matched words keeps its sign inside the mark
     "Readings of {words} overall.",
     "So {words}, sadly.",
     :matched_words,
-  ).draft.text == "So “{words}” (Lee), sadly."
+  ).draft.text == "So “{words}” (Lee, n.d.), sadly."
 }
 
 test "a sign that begins a sentence belongs to it" {
@@ -344,7 +344,7 @@ test "a sign that begins a sentence belongs to it" {
     "It is the usual price for mending planks. {sign}9 is mine.",
     :whole_sentence,
   ).draft.text
-    == "According to Lee, “{sign}5 is the usual price for mending planks.” {sign}9 is mine."
+    == "According to Lee (n.d.), “{sign}5 is the usual price for mending planks.” {sign}9 is mine."
 }
 
 test "a signature keeps its dash when the quotation gets its credit" {

@@ -3,7 +3,7 @@ import ../display/comparison { Comparison }
 import ../rules/library { Library }
 import ../rules/review { Review }
 import ../rules/terms { is_in_term, terms_of }
-import ./citing { citation, finish_sentence, mentions }
+import ./citing { bracketed, finish_sentence, mentions }
 import ./quoting { Target }
 
 // The listed terms that the original uses. They're a reminder that gives none of its wording away.
@@ -17,8 +17,8 @@ pub fn cues_for(target: Target, listed: [Text]) -> List<Text> {
 
 // The attempt as it would go into the draft.
 pub fn finished(target: Target, attempt: Str, adds_citation: Bool) -> Text {
-  reading = target.source.reading
-  cited = if adds_citation and not mentions(attempt, reading) { citation(reading, "") } else { "" }
+  is_cited = adds_citation and not mentions(attempt, target.source)
+  cited = if is_cited { bracketed(target.form().citation()) } else { "" }
   finish_sentence(attempt.trim(), cited)
 }
 

@@ -1,11 +1,12 @@
 // Decides which readings a draft gives the credit for a quotation.
 import ../matching/vocabulary { is_grammar }
-import ../text/citations { Citation, citations_in, is_year, no_date, years_cited, years_from }
+import ../text/citations { Citation, citations_in, no_date, years_cited, years_from }
 import ../text/prose { Prose }
 import ../text/quote_marks { is_block_line }
 import ../text/sentences { finishes_line, is_abbreviation, sentence_with }
 import ../text/span { Span }
 import ./sources { Reading, Source }
+import ./styles { Form }
 
 // The sources whose authors the quotation's own sentence names. If it names none, the credit goes
 // to those named earlier in the paragraph, as in: Lee disagrees. She writes, "…" (p. 4).
@@ -21,7 +22,7 @@ pub fn credited_sources(
   named = named_sources(draft, sentence, quoted, sources)
   if not named.is_empty() {
     return named.filter(position => {
-      not cites_other_reading(draft, sentence, quoted, sources[position].reading, sources)
+      not cites_other_reading(draft, sentence, quoted, sources[position], sources)
     })
   }
 
@@ -35,9 +36,9 @@ pub fn credited_sources(
   })
 
   named_sources(draft, around, quoted, sources).filter(position => {
-    reading = sources[position].reading
-    cited.all(citation => cites_title(draft, citation, reading))
-      and not cites_other_reading(draft, around, quoted, reading, sources)
+    source = sources[position]
+    cited.all(citation => cites_title(draft, citation, source.reading))
+      and not cites_other_reading(draft, around, quoted, source, sources)
   })
 }
 
@@ -47,40 +48,58 @@ pub fn cites_other_reading(
   draft: Prose,
   within: Span,
   quoted: Span,
-  reading: Reading,
+  source: Source,
   sources: [Source],
 ) -> Bool {
+  reading = source.reading
   var cites_other = false
-  for (name, year) in author_years(draft, within, quoted, reading.author) {
+  for (name, year) in author_years(draft, within, quoted, source) {
     own = year_fit(year, reading)
-    has_better = sources.any(source => {
-      year_fit(year, source.reading) > own
-        and names_author(draft, Span { start: name, end: name + 1 }, quoted, source.reading.author)
+    has_better = sources.any(other => {
+      year_fit(year, other.reading) > own and other.byline.is_named(draft, name)
     })
 
     if own > 0 and not has_better { return false }
     cites_other = cites_other or has_better
   }
 
-  // Quote it writes the author and the year as they were entered, which may be "in press".
-  as_entered = "({reading.author}, {if reading.year.is_empty() { no_date } else { reading.year }}"
+  cites_other and not has_year_as_entered(draft, within, source)
+}
+
+// Quote it writes the year as it was entered, which may be "in press". It used to write the author
+// that way too.
+pub fn has_year_as_entered(draft: Prose, within: Span, source: Source) -> Bool {
+  form = Form(source, :apa)
   text = draft.excerpt(within) + draft.gap_before(within.end)
-  cites_other and not text.contains("{as_entered})") and not text.contains("{as_entered},")
+  openings = [
+    "({form.names}, ",
+    "; {form.names}, ",
+    "{form.subject} (",
+    "({source.reading.author}, ",
+  ]
+  openings.any(opening => {
+    text.contains("{opening}{form.year})") or text.contains("{opening}{form.year},")
+  })
 }
 
 // Each year that the author is cited with, and where her name is. A year that has no name is hers
 // if it comes straight after the quotation.
-pub fn author_years(draft: Prose, within: Span, quoted: Span, author: Str) -> List<(Int, Text)> {
+pub fn author_years(
+  draft: Prose,
+  within: Span,
+  quoted: Span,
+  source: Source,
+) -> List<(Span, Text)> {
   is_cited = draft.gap_before(quoted.end).ends_with("(")
-  name_places(draft, within, quoted, author).flat_map(name => {
-    var years = years_cited(draft, name)
+  source.byline.places(draft, within, except: quoted).flat_map(name => {
+    var years = years_cited(draft, name.end - 1)
     if is_cited { years += years_from(draft, quoted.end) }
     years.map(year => (name, year))
   })
 }
 
 // "2020b" fits a reading of 2020b best, one of 2020 less well, and one of 2019 not at all.
-fn year_fit(cited: Str, reading: Reading) -> Int {
+pub fn year_fit(cited: Str, reading: Reading) -> Int {
   if cited == no_date {
     return if reading.year.is_empty() or reading.year.starts_with("n.d") { 2 } else { 0 }
   }
@@ -155,65 +174,8 @@ pub fn cites_title(draft: Prose, citation: Citation, reading: Reading) -> Bool {
 fn named_sources(draft: Prose, within: Span, except: Span, sources: [Source]) -> List<Int> {
   var named = List<Int>()
   for position, source in sources {
-    if names_author(draft, within, except, source.reading.author) { named.push(position) }
+    if source.byline.is_named(draft, within, except: except) { named.push(position) }
   }
 
   named
-}
-
-pub fn names_author(draft: Prose, within: Span, except: Span, author: Str) -> Bool {
-  not name_places(draft, within, except, author).is_empty()
-}
-
-fn name_places(draft: Prose, within: Span, except: Span, author: Str) -> List<Int> {
-  names = Prose(author)
-  var places = List<Int>()
-  for surname in surnames(names) {
-    for at in within.start..within.end {
-      if not except.has(at) and is_name(draft, at, names, surname) { places.push(at) }
-    }
-  }
-
-  places
-}
-
-// "young people" doesn't credit someone called Young, but "(young, 2020)" does.
-fn is_name(draft: Prose, at: Int, names: Prose, surname: Int) -> Bool {
-  if draft.words[at].key.trim_suffix("'s") != names.words[surname].key.trim_suffix("'s") {
-    return false
-  }
-
-  draft.is_capitalized(at)
-    or not names.is_capitalized(surname)
-    or draft.gap_before(at).ends_with("(")
-}
-
-// The last word of each name in "Dr. Amara N. Okafor Jr. & Lee, J. et al.", leaving out initials.
-fn surnames(names: Prose) -> List<Int> {
-  var found = List<Int>(), is_in_name = false
-  for at, word in names.words {
-    follows_initial = at > 0 and names.words[at - 1].key.size == 1
-    gap = names.gap_before(at)
-    if word.key == "and" or not (gap.is_blank() or follows_initial and gap.trim() == ".") {
-      is_in_name = false
-    }
-
-    if word.key.size == 1 or is_beside_name(word.key) { continue }
-
-    // Either word may be the surname in "Lee JK" and "Wei LI".
-    is_unclear = word.key.size <= 3 and names.spelling(at) == word.key.upper_ascii()
-    if is_in_name and not is_unclear { _ = found.pop() }
-    found.push(at)
-    is_in_name = true
-  }
-
-  // An author such as "X" has nothing but an initial to go by.
-  if found.is_empty() and not names.words.is_empty() { found.push(names.words.size - 1) }
-  found
-}
-
-fn is_beside_name(key: Str) -> Bool {
-  is_year(key)
-    or key is "and" | "et" | "al" | "colleagues" | "others" | "ed" | "eds"
-    or key is "dr" | "prof" | "mr" | "mrs" | "ms" | "jr" | "sr" | "ii" | "iii" | "iv" | "phd" | "md"
 }

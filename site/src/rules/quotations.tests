@@ -1,7 +1,7 @@
 import ../helpers { has_tick, mended }
 import ../text/quote_marks { quoted_spans }
 import ../text/sentences { sentences_of }
-import ./sources { Reading }
+import ./sources { AuthorKind, Reading }
 
 // The standing of each part of the draft's first quotation.
 fn standings(text: Str, author: Str = "Young") -> List<Text> {
@@ -10,6 +10,7 @@ fn standings(text: Str, author: Str = "Young") -> List<Text> {
     Source(Reading {
       id: 2,
       author,
+      author_kind: each(AuthorKind.as_typed, :people),
       title: "The Night Shift: A reply to Smith",
       text: "The brain is never idle. It sorts the day's events by night.",
     }),
@@ -315,5 +316,5 @@ test "a block's > isn't a sign, in the draft or in the reading" {
   expect not has_tick("Rao says “fell to > 5 points in northern”.", readings: readings)
   revised =
     mended("Scores fell to 5 points in northern valleys.", :whole_sentence, readings: readings)
-  expect revised == "According to Rao, “9 scores fell to 5 points in northern valleys.”"
+  expect revised == "According to Rao (n.d.), “9 scores fell to 5 points in northern valleys.”"
 }

@@ -4,8 +4,22 @@ import ../text/debris { bytes_of, debris_in }
 import ../text/prose { Prose, Word }
 import ../text/sentences { sentences_of }
 import ../text/span { Span }
+import ./bylines { Byline }
 
-pub data Reading { key id: Int, author: Text, year: Text = "", title: Text = "", text: Text }
+// A reading that was saved before authors were read has its own written `as_typed`.
+pub type AuthorKind = as_typed | people | organization
+pub AuthorKind is Json
+
+pub data Reading {
+  key id: Int,
+  author: Text,
+  author_kind: AuthorKind = :as_typed,
+  short_name: Text = "",
+  year: Text = "",
+  title: Text = "",
+  text: Text,
+}
+
 pub Reading is Json
 
 // As in "Okafor (2021)".
@@ -16,6 +30,7 @@ pub fn Reading.name(self) -> Text {
 // A reading that has been divided into words and sentences.
 pub type Source {
   pub readonly reading: Reading,
+  pub readonly byline: Byline,
   pub readonly prose: Prose,
   pub readonly sentences: List<Span>,
   scrap_keys: Set<Text>,
@@ -26,7 +41,7 @@ pub fn Source.new(reading: Reading) -> Source {
   debris = debris_in(reading.text)
   prose = Prose(reading.text, debris: bytes_of(debris))
   scrap_keys = Set.of(debris.map(scrap => prose.key_of_scrap(scrap)))
-  Source { reading, sentences: sentences_of(prose), prose, scrap_keys }
+  Source { reading, byline: Byline(reading), sentences: sentences_of(prose), prose, scrap_keys }
 }
 
 // The bytes of the readings' debris that a draft has kept. Whatever else looks like it is her own.

@@ -155,7 +155,7 @@ test "a broken word may be wrapped at its space, in the reading or the draft" {
   readings = by_diaz("Or-{theirs}chards line the ri-{theirs}ver banks.")
   expect has_tick("Diaz: “or-{ours}chards line the ri-{ours}ver”", readings: readings)
   expect mended("Or-{ours}chards line the river banks.", :matched_words, readings: readings)
-    == "“Orchards line the river banks” (Diaz)."
+    == "“Orchards line the river banks” (Diaz, n.d.)."
 }
 
 test "leaving a footnote out doesn't give a number a sign, or join it to a word" {
@@ -173,13 +173,13 @@ test "unwrapping a line neither gives a number a minus nor takes one away" {
 test "a hyphen and two spaces break no word, even after Quote it has tidied them" {
   readings = by_diaz("Fruit growers earn incomes from or-  chards, or- chards.")
   expect mended("Fruit growers earn incomes.", :whole_sentence, readings: readings)
-    == "According to Diaz, “Fruit growers earn incomes from or - chards, orchards.”"
+    == "According to Diaz (n.d.), “Fruit growers earn incomes from or - chards, orchards.”"
 }
 
 test "adding the credit drops a footnote that's left at the end, unless it's her own" {
   readings = by_diaz("Fruit growers earn incomes.[3]")
   expect mended("> Fruit growers earn incomes.[3]", :matched_words, readings: readings)
-    == "> Fruit growers earn incomes. (Diaz)"
+    == "> Fruit growers earn incomes. (Diaz, n.d.)"
   expect mended("> Fruit growers earn incomes [7]", :matched_words, readings: readings)
-    == "> Fruit growers earn incomes [7]. (Diaz)"
+    == "> Fruit growers earn incomes [7]. (Diaz, n.d.)"
 }

@@ -29,11 +29,17 @@ pub fn Citation.has_name_and_year(self, prose: Prose) -> Bool {
   parts.is_empty() or not parts.all(part => months_and_seasons.has(part))
 }
 
-// A parenthesis may hold several, with semicolons between them.
-pub fn citations_in(prose: Prose, sentence: Span) -> List<Citation> {
+// A parenthesis may hold several, with semicolons between them. The `names` are taken for names
+// whatever they look like, and "(4)" is a citation only if the style `has_plain_pages`.
+pub fn citations_in(
+  prose: Prose,
+  sentence: Span,
+  names: [Span] = [],
+  has_plain_pages: Bool = false,
+) -> List<Citation> {
   var parts = List<Span>(), is_inside = false
   for at in sentence.start..sentence.end {
-    gap = prose.gap_before(at)
+    gap = if names.any(name => name.start < at < name.end) { " " } else { prose.gap_before(at) }
     if gap.bytes.last_where(byte => byte is '(' | ')') is some(bracket) {
       is_inside = bracket == '('
     }
@@ -43,20 +49,27 @@ pub fn citations_in(prose: Prose, sentence: Span) -> List<Citation> {
     parts[parts.size - 1].end = at + 1
   }
 
-  parts.filter_map(part => read_citation(prose, part, sentence))
+  parts.filter_map(part => read_citation(prose, part, sentence, names, has_plain_pages))
 }
 
-fn read_citation(prose: Prose, part: Span, sentence: Span) -> Citation? {
+fn read_citation(
+  prose: Prose,
+  part: Span,
+  sentence: Span,
+  names: [Span],
+  has_plain_pages: Bool,
+) -> Citation? {
   var figures = part.start
   while figures < part.end
-      and year_at(prose, figures, part).size() + page_at(prose, figures, part).size() == 0 {
+      and (names.any(name => name.has(figures))
+        or year_at(prose, figures, part).size() + page_at(prose, figures, part).size() == 0) {
     figures += 1
   }
 
   year = year_at(prose, figures, part)
   page = page_at(prose, year.end, part)
   is_name_outside = figures == part.start and year.size() > 0 and may_follow_name(prose, figures)
-  name = name_ending(prose, Span {
+  name = name_ending(prose, names, Span {
     start: if is_name_outside { sentence.start } else { part.start },
     end: figures,
   })
@@ -66,7 +79,8 @@ fn read_citation(prose: Prose, part: Span, sentence: Span) -> Citation? {
 
   // "(Lee)" and "(Lee 4)" are citations, but "(4)" and "(as in Oslo)" aren't.
   has_label = is_labeled_page(prose, page.start, part)
-  is_all_of_part = name.size() > 0 and start == part.start and page.end == part.end
+  is_all_of_part =
+    (name.size() > 0 or has_plain_pages) and start == part.start and page.end == part.end
   if year.size() == 0 and not has_label and not is_all_of_part { return none }
   Citation { span: Span { start, end: page.end }, name, year, page }
 }
@@ -104,7 +118,7 @@ fn may_be_in_citation(char: Char) -> Bool {
   char is ' ' | '\u{a0}' | '\r' | '\n' | ',' | '.' | '&' | '(' | '\'' | '’' | '*'
 }
 
-fn is_in_parentheses(prose: Prose, at: Int) -> Bool {
+pub fn is_in_parentheses(prose: Prose, at: Int) -> Bool {
   prose.text[prose.words[at].end..].bytes.first_where(byte => byte is '(' | ')') == ')'
 }
 
@@ -162,9 +176,15 @@ fn page_at(prose: Prose, start: Int, part: Span) -> Span {
 // With its comma, the "P." of "Smith, P., 2019" is an initial.
 fn is_labeled_page(prose: Prose, at: Int, part: Span) -> Bool {
   [label, number, ..] = prose.words[at..part.end] else return false
-  label.key is "p" | "pp" | "pg" | "page" | "pages" | "para" | "paras" | "ch" | "chapter"
+  (is_page_label(label.key) or label.key is "para" | "paras" | "ch" | "chapter")
     and not prose.gap_before(at + 1).has(',')
-    and (number.key[0].is_digit() or number.key.trim_chars(ascii_set("ivxl")).is_empty())
+    and is_page_number(number.key)
+}
+
+pub fn is_page_label(key: Str) -> Bool { key is "p" | "pp" | "pg" | "page" | "pages" }
+
+pub fn is_page_number(text: Str) -> Bool {
+  not text.is_empty() and (text[0].is_digit() or text.trim_chars(ascii_set("ivxl")).is_empty())
 }
 
 fn is_signal(key: Str) -> Bool { key is "see" | "also" | "cf" | "e" | "g" | "ibid" }
@@ -175,12 +195,15 @@ fn may_follow_name(prose: Prose, at: Int) -> Bool {
 }
 
 // The name that these words end with, such as "Smith", "Smith and Ruiz" or "Smith, J. et al.".
-fn name_ending(prose: Prose, words: Span) -> Span {
+fn name_ending(prose: Prose, names: [Span], words: Span) -> Span {
   var start = words.end
   for at in reverse words.start..words.end {
     key = prose.words[at].key
-    if key.size == 1 or key is "and" | "et" | "al" | "colleagues" { continue }
-    if not looks_like_name(prose, at) { break }
+    if not names.any(name => name.has(at)) {
+      if key.size == 1 or key is "and" | "et" | "al" | "colleagues" { continue }
+      if not looks_like_name(prose, at) { break }
+    }
+
     start = at
   }
 

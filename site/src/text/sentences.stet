@@ -58,7 +58,7 @@ fn can_end(prose: Prose, sentence: Span, unbroken: [Span]) -> Bool {
 
 // The line has something like "(p. 4)" or "[3]" after its full stop.
 fn ends_line_with_citation(prose: Prose, sentence: Span) -> Bool {
-  (ending, some(_)) = prose.gap_before(sentence.end).cut('\n') else return false
+  (ending, some(_)) = gap_after_citation(prose, sentence.end).cut('\n') else return false
   if ending.trim() is not (")" | "]") { return false }
   for at in reverse max(sentence.start + 1, sentence.end - longest_citation)..sentence.end {
     gap = prose.gap_before(at)
@@ -90,7 +90,7 @@ pub fn finishes_line(prose: Prose, sentence: Span) -> Bool {
 
 fn follows_full_stop(prose: Prose, next: Int) -> Bool {
   punctuation = prose.punctuation_before(next)
-  gap = punctuation.trim_suffix(prose.sign_before(next))
+  gap = punctuation.trim_prefix(citation_tail(prose, next)).trim_suffix(prose.sign_before(next))
   stop = gap.bytes.find_where(is_stop) else return false
   if not gap[stop..].bytes.any(byte => byte.is_space()) and not gap.contains("\u{a0}") {
     return false
@@ -116,12 +116,24 @@ pub fn is_abbreviation(prose: Prose, at: Int) -> Bool {
 fn citation_end(prose: Prose, start: Int) -> Int? {
   if not prose.gap_before(start).ends_with("(") { return none }
   for at in start + 1..=min(start + longest_citation, prose.words.size) {
-    gap = prose.gap_before(at)
+    gap = gap_after_citation(prose, at)
     if gap.starts_with(")") { return at }
     if gap.contains(")") { break }
   }
 
   none
+}
+
+// What's left of a citation after its last word, as the stop is in "(Lee et al.)" or "(Lee, n.d.)".
+pub fn citation_tail(prose: Prose, end: Int) -> Str {
+  gap = prose.gap_before(end)
+  if not gap.starts_with(".)") and not gap.starts_with(".;") { return "" }
+  key = prose.words[end - 1].key
+  if key == "al" or key == "d" and prose.gap_before(end - 1) == "." { "." } else { "" }
+}
+
+fn gap_after_citation(prose: Prose, end: Int) -> Str {
+  prose.gap_before(end).trim_prefix(citation_tail(prose, end))
 }
 
 // Headings and the items of a list have no full stop.

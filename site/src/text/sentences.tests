@@ -58,3 +58,10 @@ test "a long transcript that has no full stops is divided in good time" {
   set_time_limit(30s)
   expect split("so we went{each("\n", ", ", " (", ") ", " “")}".repeat(60_000)).size == 1
 }
+
+test "the stop in “n.d.” or “et al.” neither ends a sentence nor hides its end" {
+  cited = each("(Lee, n.d.)", "(Lee et al.)")
+  expect split("It works {cited}. It sorts.")[1] == "It sorts"
+  expect split("It works {cited} Tom says.").size == 1
+  expect split("She says “It works.” {cited}{each(" ", "\n")}I agree.")[1..] == ["I agree"]
+}

@@ -3,6 +3,7 @@ import icons { Icon }
 import widgets/toasts
 import ../caret
 import ../desk
+import ../rules/styles { Style }
 import ./editor { Editor }
 import ./totals { Totals }
 
@@ -12,6 +13,7 @@ pub view Drafting() {
       <h2>"Draft"</h2>
       <p class="word-count">{desk.checked.categories.size.with_noun("word", "words")}</p>
       <div class="row end">
+        <StyleChoice/>
         if caret.warned_sentence is some(position) {
           <button class="small" on.click={Window.scroll_into_view("line-{position}")}>
             "See the original"
@@ -38,6 +40,16 @@ pub view Drafting() {
     <Editor/>
     <Totals/>
   </section>
+}
+
+view StyleChoice() {
+  <div class="segmented" role="group" aria-label="Citation style">
+    for style in Style.all {
+      <button class="small" aria-pressed={desk.style == style} on.click={desk.set_style(style)}>
+        {style.label}
+      </button>
+    }
+  </div>
 }
 
 action copy_draft() {

@@ -69,7 +69,8 @@ test "“says” isn't a swap for “not”" {
   tab.click("Quote it")
   tab.click("Matched words")
   tab.click("Put it in my draft")
-  expect tab.value("Your draft") == "Lee says “bleaching is not always fatal to the colony”."
+  expect tab.value("Your draft")
+    == "Lee says “bleaching is not always fatal to the colony” (Lee, 2020)."
 }
 
 test "a slip in a quotation's marks doesn't make it copying" {

@@ -78,7 +78,7 @@ test "a sentence with much of the student's own keeps it, unless she chooses oth
     "I grew up by the sea, and seaside cities then forfeit their fishing revenue, which is why my uncle sold his boat."
   )
   tab.click("Quote it")
-  expect tab.texts(css("[aria-pressed=true]")) == ["Matched words"]
+  expect tab.texts(css("dialog [aria-pressed=true]")) == ["Matched words"]
   tab.click("Whole sentence")
   expect tab.texts(css("dialog .alert"))
     == ["The rest of your sentence will go, not just the matched words."]
@@ -94,7 +94,7 @@ test "a credited quotation elsewhere in the sentence is kept" {
     `Lee says "corals expel the algae", and seaside cities then forfeit their fishing revenue.`
   )
   tab.click("Quote it")
-  expect tab.texts(css("[aria-pressed=true]")) == ["Matched words"]
+  expect tab.texts(css("dialog [aria-pressed=true]")) == ["Matched words"]
   tab.click("Put it in my draft")
   expect tab.texts(css(".backdrop .is-quoted"))
     == ["corals expel the algae", "towns then lose their fishing income"]
@@ -103,7 +103,7 @@ test "a credited quotation elsewhere in the sentence is kept" {
 test "a page that the sentence cites is kept" {
   tab = open_with("Seaside cities then forfeit their fishing revenue (Lee, 2020, p. 4).")
   tab.click("Quote it")
-  expect tab.texts(css("[aria-pressed=true]")) == ["Whole sentence"]
+  expect tab.texts(css("dialog [aria-pressed=true]")) == ["Whole sentence"]
   expect tab.texts(css("dialog .alert")) == []
   tab.click("Put it in my draft")
   expect tab.value("Your draft")
@@ -136,7 +136,7 @@ test "so is one that would lose its credit to the new citation" {
     `Rao studies sleep. She calls it "a poor bargain", as sleep turns fragile traces into knowledge.`,
   )
   tab.click("Quote it")
-  expect tab.texts(css("[aria-pressed=true]")) == ["Matched words"]
+  expect tab.texts(css("dialog [aria-pressed=true]")) == ["Matched words"]
   expect tab.texts(css("dialog .alert p"))
     == ["Your quotation “a poor bargain” will no longer count as quoted."]
 }
@@ -195,7 +195,7 @@ test "a quotation with a changed sign is inexact, and can be corrected" {
   expect tab.texts(css(".evidence h3")) == ["Inexact quotation"] and tab.count(css(".success")) == 0
   tab.click("Correct the quotation")
   tab.click("Put it in my draft")
-  expect tab.value("Your draft") == "Rao says \"{right}\"."
+  expect tab.value("Your draft") == "Rao says \"{right}\" (Rao, 2020)."
   expect tab.texts(css(".note")) == ["Quoted exactly from Rao (2020), with credit."]
 }
 
@@ -249,4 +249,20 @@ test "Quote it leaves out footnote numbers and writes words whole, but the origi
   tab.click("Put it in my draft")
   expect tab.value("Your draft")
     == "Happily, “bees visit the orchards that line the river” (Diaz, 2021)."
+}
+
+test "Quote it, Add the credit and a new sentence all follow the style that she has chosen" {
+  tab = open_with("{draft} They “expel the algae”.")
+  tab.click("MLA")
+  tab.click(css(".concern-copied button", text: "Hide the source and try again"))
+  expect tab.is_visible("End it with (Lee)")
+  tab.click("Cancel")
+  tab.click("Quote it")
+  tab.type("Page", "4–6")
+  tab.click("Put it in my draft")
+  expect tab.value("Your draft").contains("income” (Lee 4–6) as well.")
+  tab.type("Your draft", "They “expel the algae”.")
+  tab.click("Add the credit")
+  tab.click("Put it in my draft")
+  expect tab.value("Your draft") == "They “expel the algae” (Lee)."
 }

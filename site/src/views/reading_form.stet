@@ -3,12 +3,22 @@ import router
 import uploads
 import widgets/dialog
 import ../desk
-import ../rules/sources { Reading }
+import ../rules/sources { Reading, Source }
+import ../rules/styles { Form }
 import ../text/prose { Prose }
 
 pub view ReadingForm(reading: Reading, on.close) {
   var edited = reading
   var problem = ""
+  live is_organization = @edited.author_kind == :organization
+  live finished = Reading {
+    ..@edited,
+    author: @edited.author.trim(),
+    author_kind: if @is_organization { :organization } else { :people },
+    short_name: if @is_organization { @edited.short_name.trim() } else { "" },
+    year: @edited.year.trim(),
+    title: @edited.title.trim(),
+  }
 
   fn save() {
     if @edited.text.is_blank() {
@@ -16,13 +26,7 @@ pub view ReadingForm(reading: Reading, on.close) {
     } else if Prose(@edited.author).words.is_empty() {
       complain("Name the author, so that quotations can be credited.", "reading-author")
     } else {
-      desk.save_reading(reading, Reading {
-        ..@edited,
-        author: @edited.author.trim(),
-        year: @edited.year.trim(),
-        title: @edited.title.trim(),
-      })
-
+      desk.save_reading(reading, @finished)
       on.close()
     }
   }
@@ -84,14 +88,27 @@ pub view ReadingForm(reading: Reading, on.close) {
       </uploads.DropZone>
       <div class="details">
         <label>
-          "Author" <input id="reading-author" placeholder="Surname" value={edit @edited.author}/>
+          "Author" <input id="reading-author" placeholder="Name" value={edit @edited.author}/>
         </label>
         <label class="year">"Year" <input placeholder="Optional" value={edit @edited.year}/></label>
         <label>"Title" <input placeholder="Optional" value={edit @edited.title}/></label>
       </div>
-      <small class="muted">
-        "Write the author as you’d cite them, such as “Okafor”, “Lee & Rao” or “UNICEF”."
-      </small>
+      <div class="details">
+        <label class="kind">
+          <input
+            type="checkbox"
+            checked={@is_organization}
+            on.change={@edited.author_kind = if checked { :organization } else { :people }}
+          />
+          "The author is an organization"
+        </label>
+        if @is_organization {
+          <label>
+            "Short name" <input placeholder="Optional" value={edit @edited.short_name}/>
+          </label>
+        }
+      </div>
+      <Preview reading={Reading { ..@finished, text: "" }}/>
       if not @problem.is_empty() { <p class="alert danger" role="alert">{@problem}</p> }
       <footer>
         <uploads.FileButton
@@ -106,4 +123,15 @@ pub view ReadingForm(reading: Reading, on.close) {
       </footer>
     </form>
   </dialog.AlertDialog>
+}
+
+view Preview(reading: Reading) {
+  <small class="preview muted" role="status">
+    if Prose(reading.author).words.is_empty() {
+      "Write the authors as “Jin Lee and Priya Rao”, or as “Lee, Jin; Rao, Priya”."
+    } else {
+      "In {desk.style.label}, this is cited as "
+      <b>"({Form(Source(reading), desk.style).citation()})"</b>"."
+    }
+  </small>
 }

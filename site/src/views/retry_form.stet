@@ -4,7 +4,7 @@ import widgets/dialog
 import ../desk
 import ../display/comparison { Comparison }
 import ../fixes
-import ../revising/citing { citation, mentions }
+import ../revising/citing { mentions }
 import ../revising/quoting { Target }
 import ../revising/retrying { cues_for, finished, warnings_for }
 import ../text/prose { Prose }
@@ -110,9 +110,10 @@ view Writing(target: Target, edit attempt: Text, edit adds_citation: Bool, on.do
       for i, cue in @cues key i { <mark class="is-term">{cue}</mark> }
     </p>
   }
-  if not mentions(@attempt, reading) {
+  if not mentions(@attempt, target.source) {
     <label>
-      <input type="checkbox" checked={edit @adds_citation}/>"End it with{citation(reading, "")}"
+      <input type="checkbox" checked={edit @adds_citation}/>
+      "End it with ({target.form().citation()})"
     </label>
   }
 }

@@ -1,5 +1,5 @@
 import test_tabs { BrowserTab, css, open_tab }
-import ../helpers { figures, lee, open_with, towns }
+import ../helpers { figures, lee, open_with, q, towns }
 
 with test_tabs
 
@@ -136,4 +136,47 @@ test "the browser asks before a reload would lose what's in the form" {
   add_bees(tab)
   tab.reload()
   expect tab.browser_messages() == ["Leave site?"]
+}
+
+test "an author can be marked as an organization, which is kept along with its short name" {
+  tab = open_with("The WHO says {q}.")
+  tab.click("Open Lee (2020)")
+  tab.type("Author", "World Health Organization")
+  expect not tab.is_visible("Short name")
+  tab.click("The author is an organization")
+  tab.type("Short name", " WHO ")
+  tab.click("Save reading")
+  tab.reload()
+  expect tab.count(css(".note.success")) == 1
+  tab.click("Open World Health Organization (2020)")
+  expect tab.is_checked("The author is an organization") and tab.value("Short name") == "WHO"
+  tab.click("The author is an organization")
+  tab.click("Save reading")
+  expect tab.texts(css(".evidence h3")) == ["Quotation without credit"]
+}
+
+test "the form previews the citation, in her style" {
+  tab = open_with("")
+  tab.click("MLA")
+  tab.click("Add a reading")
+  tab.type("Author", "Food and Agriculture Organization")
+  expect tab.texts(css(".preview b")) == ["(Food and Organization)"]
+  tab.click("The author is an organization")
+  expect tab.texts(css(".preview b")) == ["(Food and Agriculture Organization)"]
+}
+
+test "an author who was saved before there were styles is written as typed, until she's saved again" {
+  tab = open_with("So {q}.")
+  tab.store(
+    :local,
+    "readings",
+    `[{"id": 1, "author": "Lee, J.", "year": "2020", "text": "` + lee.text + `"}]`,
+  )
+  tab.click("Add the credit")
+  expect tab.texts(css(".specimen.is-quoted p")) == ["So {q} (Lee, J., 2020)."]
+  tab.click("Cancel")
+  tab.click("Open Lee, J. (2020)")
+  tab.click("Save reading")
+  tab.click("Add the credit")
+  expect tab.texts(css(".specimen.is-quoted p")) == ["So {q} (Lee, 2020)."]
 }

@@ -1,0 +1,179 @@
+// Who wrote a reading, and where a draft names them.
+import ../text/authors { Author, Authors, authors_of, surnames_in }
+import ../text/citations { is_in_parentheses }
+import ../text/prose { Prose, Word }
+import ../text/sentences { is_abbreviation }
+import ../text/span { Span }
+import ./sources { Reading, Source }
+
+pub type Byline {
+  pub readonly authors: Authors,
+  // Any of these gives credit, and so does an organization's short name.
+  names: List<Prose>,
+  short_name: Prose,
+  // Each person's surname, and all else that may stand beside them. An organization has neither.
+  surnames: List<Prose>,
+  other_words: Prose,
+}
+
+// A mention of some authors. Its `core` goes from the first surname to the last, or to "et al.".
+pub data Naming { words: Span, core: Span, has_all: Bool }
+
+pub fn Byline.new(reading: Reading) -> Byline {
+  is_organization = reading.author_kind == :organization
+  authors = if is_organization {
+    Authors { named: [Author { surname: reading.author, known_as: whole_names(reading.author) }] }
+  } else {
+    authors_of(reading.author)
+  }
+
+  names = if reading.author_kind == :as_typed {
+    surnames_in(reading.author)
+  } else {
+    authors.named.flat_map(author => author.known_as)
+  }
+
+  short_name = Prose(if is_organization { reading.short_name[..] } else { "" })
+  people: List<Author> = if is_organization { [] } else { authors.named }
+  Byline {
+    authors,
+    names: names.map(name => Prose(name)),
+    short_name,
+    surnames: people.map(person => Prose(person.surname)),
+    other_words: Prose(people.map(one => "{one.given} {one.initials()} {one.suffix}").join(" ")),
+  }
+}
+
+// A name is still whole if "and" is written for &, or if it has lost its "The".
+fn whole_names(name: Str) -> List<Text> {
+  bare = name.trim_prefix("The ")
+  kept = if bare.has(' ') { bare } else { name }
+  var names = List<Text>()
+  for spelling in [Text(kept), kept.replace("&", " and "), kept.replace(" and ", " & ")] {
+    if not names.has(spelling) { names.push(spelling) }
+  }
+
+  names
+}
+
+// Each place at which the words `within` name an author. An organization's name may go on past
+// them, since a full stop in it can be taken for a sentence's.
+pub fn Byline.places(self, draft: Prose, within: Span, except: Span = nowhere) -> List<Span> {
+  var places = List<Span>()
+  for name in @names {
+    places += places_of(name, draft, within).filter(place => has_its_capital(name, draft, place))
+  }
+
+  places += places_of(@short_name, draft, within).filter(place => {
+    every at, _ in @short_name.words {
+      draft.spelling(place.start + at).trim_suffix("'s").trim_suffix("’s")
+        == @short_name.spelling(at).trim_suffix("'s").trim_suffix("’s")
+    }
+  })
+
+  places.filter(place => not place.overlaps(except))
+}
+
+const nowhere = Span { start: 0, end: 0 }
+
+pub fn Byline.is_named(self, draft: Prose, within: Span, except: Span = nowhere) -> Bool {
+  not @places(draft, within, except: except).is_empty()
+}
+
+fn places_of(name: Prose, draft: Prose, within: Span) -> List<Span> {
+  size = name.words.size
+  if size == 0 or within.size() == 0 { return [] }
+  var places = List<Span>()
+  for start in max(0, within.start + 1 - size)..min(within.end, draft.words.size + 1 - size) {
+    is_there = every at, word in name.words { is_same(draft.words[start + at], word) }
+    if is_there { places.push(Span { start, end: start + size }) }
+  }
+
+  places
+}
+
+fn is_same(ours: Word, theirs: Word) -> Bool {
+  ours.key.trim_suffix("'s") == theirs.key.trim_suffix("'s")
+}
+
+// "young people" doesn't credit someone called Young, but "(young, 2020)" does.
+fn has_its_capital(name: Prose, draft: Prose, place: Span) -> Bool {
+  not name.is_capitalized(0)
+    or draft.gap_before(place.start).ends_with("(")
+    or any at in place.start..place.end { draft.is_capitalized(at) }
+}
+
+// The whole mention that one of the `places` is part of, such as "Jin Lee and Priya Rao".
+pub fn Byline.naming(self, draft: Prose, place: Span) -> Naming {
+  if @surnames.is_empty() { return Naming { words: place, core: place, has_all: true } }
+  var words = place, core = place
+  for at in reverse 0..place.start {
+    if not joins_names(draft, at + 1) or not @may_name(draft, at) { break }
+    if draft.words[at].key != "and" { words.start = at }
+    if @is_surname(draft, at) { core.start = at }
+  }
+
+  for at in place.end..draft.words.size {
+    if not joins_names(draft, at) or not @may_name(draft, at) { break }
+    if draft.words[at].key != "and" { words.end = at + 1 }
+    if @is_surname(draft, at) or @is_for_others(draft, at) { core.end = at + 1 }
+  }
+
+  given = draft.words[core.start..core.end]
+  are_given = @surnames.map(name => name.words.all(part => given.any(word => is_same(word, part))))
+
+  // "Unlike Lee, Rao says" isn't a list.
+  is_list = given.any(word => word.key == "and") or draft.excerpt(core).has('&')
+  has_all = if @is_for_others(draft, core.end - 1) {
+    are_given[0]
+  } else {
+    not are_given.has(false) and not @authors.has_others and (are_given.size == 1 or is_list)
+  }
+
+  Naming { words, core, has_all }
+}
+
+// Whether what comes before a word could be inside a list of names.
+fn joins_names(draft: Prose, at: Int) -> Bool {
+  gap = draft.gap_before(at)
+  not draft.follows_blank_line(at)
+    and gap.char_list().all(char => char is ' ' | '\u{a0}' | '\r' | '\n' | ',' | '&' | '.' | '-')
+    and (not gap.has('.') or is_abbreviation(draft, at - 1))
+}
+
+fn Byline.may_name(self, draft: Prose, at: Int) -> Bool {
+  draft.words[at].key == "and"
+    or @is_surname(draft, at)
+    or has_word(@other_words, draft, at)
+    or @is_for_others(draft, at)
+}
+
+fn Byline.is_surname(self, draft: Prose, at: Int) -> Bool {
+  @surnames.any(name => has_word(name, draft, at))
+}
+
+fn Byline.is_for_others(self, draft: Prose, at: Int) -> Bool {
+  @authors.are_many() and draft.words[at].key is "et" | "al" | "colleagues" | "others"
+}
+
+fn has_word(name: Prose, draft: Prose, at: Int) -> Bool {
+  any part, word in name.words {
+    is_same(draft.words[at], word) and (draft.is_capitalized(at) or not name.is_capitalized(part))
+  }
+}
+
+// Whether a name is better taken for other authors than these. "Lee and Rao" is for their joint
+// reading and not for Lee's own, and "(Lee)" is the other way round. A bare "Lee" may be either.
+pub fn Byline.is_outdone(self, draft: Prose, place: Span, sources: [Source]) -> Bool {
+  ours = @naming(draft, place)
+  is_cited =
+    is_in_parentheses(draft, place.start) or draft.gap_before(ours.words.end).ends_with("(")
+  sources.any(source => {
+    theirs =
+      source.byline.naming(draft, source.byline.places(draft, place).first() else return false)
+    theirs.has_all
+      and theirs.core.covers(ours.core)
+      and (not ours.words.covers(theirs.core)
+        or not ours.has_all and (theirs.core.size() > 1 or is_cited))
+  })
+}
