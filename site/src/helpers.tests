@@ -29,6 +29,8 @@ pub const earlier_lee = Reading {
   text: "Parrotfish graze on the seaweed that would smother young corals.",
 }
 
+pub const grazers = Reading { ..earlier_lee, author: "Jin Lee", title: "Grazers" }
+
 pub const rao = Reading {
   id: 3,
   author: "Rao",
@@ -50,6 +52,16 @@ pub const who = Reading {
   author: "World Health Organization",
   author_kind: :organization,
   short_name: "WHO",
+}
+
+pub const long_title = "Why warming oceans make corals expel their algae"
+
+// A reading whose title is its first line too.
+pub const titled = Reading {
+  ..lee,
+  author: "Jin Lee",
+  title: long_title,
+  text: "{long_title}\n{corals} {towns}",
 }
 
 // Some of Lee's words, without and with their marks.

@@ -1,7 +1,7 @@
 // Lays a sentence beside its original, with a thread between each pair of matching phrases.
 import ../matching/alignment { Likeness, Link }
 import ../matching/vocabulary { is_grammar }
-import ../rules/credit { author_years }
+import ../rules/credit { Detail, miscited_by }
 import ../rules/sources { Source }
 import ../rules/warnings { Concern, Warning }
 import ../text/prose { Prose }
@@ -31,7 +31,7 @@ pub data Comparison {
   threads: List<Thread>,
   swaps: List<Swap>,
   is_reordered: Bool,
-  has_wrong_year: Bool,  // The author is cited, and yet the quotation has no credit.
+  wrong_detail: Detail?,  // The author is cited, and yet the quotation has no credit.
 }
 
 // Words that follow one another in both sentences, and match in the same way.
@@ -41,8 +41,9 @@ pub fn Comparison.new(
   warning: Warning,
   draft: Prose,
   sentence: Span,
-  source: Source,
+  sources: [Source],
 ) -> Comparison {
+  source = sources[warning.passage.source]
   runs = runs_of(warning.links)
   shown = warning.passage.span
   matched = runs[0].draft.joined(runs[runs.size - 1].draft)
@@ -58,8 +59,11 @@ pub fn Comparison.new(
     }),
     swaps: swaps_of(runs, draft, source.prose),
     is_reordered: runs != runs.sorted_by(run => run.source.start),
-    has_wrong_year: warning.concern == :uncredited
-      and not author_years(draft, sentence, matched, source).is_empty(),
+    wrong_detail: if warning.concern == :uncredited {
+      miscited_by(draft, sentence, matched, source, sources)
+    } else {
+      none
+    },
   }
 }
 

@@ -40,10 +40,9 @@ fn findings_in(sentence: Span, review: Review, sources: [Source]) -> List<Findin
   var findings = List<Finding>()
   for position, warning in review.warnings {
     if not sentence.has(warning.links[0].draft) { continue }
-    source = sources[warning.passage.source]
     findings.push(Finding {
       warning: position,
-      comparison: Comparison(warning, review.draft, sentence, source),
+      comparison: Comparison(warning, review.draft, sentence, sources),
     })
   }
 

@@ -1,7 +1,10 @@
-import ../helpers { curly, expel, has_tick, lee, mended, sadly, who }
-import ../rules/sources { Reading }
+import ../helpers { curly, expel, grazers, has_tick, lee, mended, sadly, who }
+import ../display/lines { lines_of }
+import ../rules/library { Library }
+import ../rules/review { Review }
+import ../rules/sources { AuthorKind, Reading }
 import ../rules/styles { Style }
-import ./quoting { Extent }
+import ./quoting { Extent, Target }
 
 // The draft after Quote it in APA, and then in MLA.
 fn quoted(
@@ -111,4 +114,113 @@ test "a page in MLA's form is kept by both choices, unless another is typed" {
   typed = quoted(draft, readings: [reading], page: "7", extent: extent)[1]
   expect kept.count("4") == 1 and kept.count(reading.author) == 1
   expect typed == kept.replace("4", "7")
+}
+
+test "in MLA, readings that would share a citation add their titles" {
+  readings: List<Reading> = [lee, grazers]
+  expect quoted(sadly, readings: readings, page: "4")
+    == ["Sadly, {curly} (Lee, 2020, p. 4).", "Sadly, {curly} (Lee, “Reefs” 4)."]
+  expect quoted("Lee says {expel}{each("", " (4)")}.", readings: readings, page: "4")[1]
+    == "Lee says {curly} (Lee, “Reefs” 4)."
+  expect quoted("In “Reefs”, Lee says {expel}.", readings: readings, page: "4")[1]
+    == "In “Reefs”, Lee says {curly} (4)."
+  expect quoted("So {expel} ({each("Lee, ", "")}“Reefs” 9).", readings: readings, page: "4")
+    == ["So {curly} (Lee, 2020, p. 4).", "So {curly} (Lee, “Reefs” 4)."]
+  expect quoted("So {expel} (Lee, “Reefs” 4).", readings: readings, extent: :whole_sentence)[1]
+    .ends_with("tissues” (Lee, “Reefs” 4).")
+}
+
+test "a citation says more than its style asks, if it would otherwise be taken for another's" {
+  joint = Reading { ..grazers, author: "Lee and Rao" }
+  expect quoted(sadly, readings: [lee, joint], page: "2019")[1]
+    == "Sadly, {curly} (Lee, “Reefs” 2019)."
+  expect quoted("Lee (2019) says {expel}.", readings: [Reading { ..lee, title: "" }, grazers])[1]
+    == "Lee (2019) says {curly} (Lee, 2020)."
+}
+
+table Who | author: Str               | kind: AuthorKind {
+  alone   | "Jin Lee"                 | :people
+  two     | "Lee, J., & Rao, P."      | :people
+  three   | "Lee, Rao & Chen"         | :people
+  other   | "Dr. P. Rao Jr."          | :people
+  earlier | "Lee, Jin (Ed.)"          | :as_typed
+  company | "Lee Bros. Fishing, Inc." | :organization
+}
+
+table Work | year: Str  | title: Str {
+  plain    | "2020"     | "Reefs"
+  lettered | "2020b"    | "Reefs: Why? A “new” reply to Rao (2019)"
+  older    | "2019"     | "The '68 divers' 5\" knives"
+  numbered | "2020"     | "2019"
+  undated  | ""         | "When ocean temperatures rise, corals expel the algae that live there"
+  untitled | "in press" | ""
+}
+
+table Frame | text: Str {
+  bare      | "So #."
+  named     | "Lee says # (4)."
+  dated     | "Unlike Rao (2019), Lee (2020) says #."
+  misdated  | "So # (Lee, 2019, p. 7). We agree."
+  mistitled | "So # (Lee, “Reefs” 7)."
+  marked    | "Rao says “#.” Then we left."
+  miscited  | "Lee (2019) says “#” (Lee, “Reefs”)."
+  block     | "Rao:\n> #.\nWe agree."
+}
+
+table Page | text: Str {
+  blank    | ""
+  plain    | "4"
+  long     | "2019"
+  odd      | "slide 4"
+}
+
+fn reading_of(id: Int, author: Who, work: Work, text: Str) -> Reading {
+  Reading {
+    id,
+    author: author.author,
+    author_kind: author.kind,
+    year: work.year,
+    title: work.title,
+    text,
+  }
+}
+
+test "whatever two readings are called, what Quote it writes gets a tick for the right one" (
+  first: (Who, Work),
+  second: (Who, Work),
+  frame: Frame,
+  page: Page,
+  style: Style,
+) {
+  library = Library([
+    reading_of(1, first.0, first.1, grazers.text),
+    reading_of(2, second.0, second.1, lee.text),
+  ])
+  draft = frame.text.replace("#", expel)
+  review = Review(draft, library, [])
+  warning = review.warnings.first() else return
+  target = Target { review, warning, source: library.sources[1], style }
+  for extent in target.extents(library) {
+    revised = target.quote(extent, page.text, library).apply(draft) else panic("it's unchanged")
+    after = Review(revised, library, [])
+    expect after.warnings == []
+    expect lines_of(after, library.sources)
+      .flat_map(line => line.notes)
+      .has(:quoted_from(target.source.reading.name()))
+  }
+}
+
+test "if two readings have the words, the tick is for the one that was quoted" {
+  (author, year) = each(("Lee", "2019"), ("Lee and Rao", "2020"), ("Rao", "2018"))
+  first = Reading { ..grazers, author, year, text: "Fish graze, and {expel} too." }
+  library = Library([first, lee])
+  draft = "{each("", "{author} ({year}) agrees that ")}sea heat soars and {expel}."
+  review = Review(draft, Library([lee]), [])
+  style = each(Style.apa, :mla)
+  target = Target { review, warning: review.warnings[0], source: library.sources[1], style }
+  revised = target.quote(each(:matched_words, :whole_sentence), "", library).apply(draft)
+    else panic("it's unchanged")
+  expect Review(revised, library, []).quotations.any(quotation => {
+    quotation.standing is :credited(passage) and passage.source == 1
+  })
 }

@@ -1,6 +1,9 @@
 // Finds what a sentence already cites for the reading that it borrows from.
-import ../rules/credit { author_years, cites_title, has_year_as_entered, year_fit }
+import ../rules/clues { Clue, cited_titles, named_sources, year_fit, years_for }
+import ../rules/credit { cites_title, has_year_as_entered }
 import ../rules/sources { Reading, Source }
+import ../rules/styles { Form }
+import ../rules/titles { citation_starts, cited_title, titles_in_prose }
 import ../text/citations { Citation, citations_in, is_in_parentheses, years_from }
 import ../text/prose { Prose }
 import ../text/span { Span }
@@ -32,13 +35,17 @@ pub fn own_citation(target: Target, borrowed: Span, sources: [Source]) -> Citati
     })
 }
 
-// Whether the citation has its name between its brackets, and nothing that the reading's own lacks.
+// Whether the citation has a name or a title between its brackets, and nothing that isn't the
+// reading's.
 pub fn is_only_ours(cited: Citation, target: Target) -> Bool {
   (draft, source) = (target.review.draft, target.source)
-  place = source.byline.places(draft, cited.name).first() else return false
-  is_in_parentheses(draft, cited.name.start)
-    and source.byline.naming(draft, place).words.covers(cited.name)
+  title = cited_title(draft, cited.span.start, source)
+  name = source.byline.places(draft, cited.name).first()
+  cited.name.size() > 0
+    and is_in_parentheses(draft, cited.name.end - 1)
     and not has_foreign_year(cited, target)
+    and (title?.words.end == cited.name.end
+      or name is some(place) and source.byline.naming(draft, place).words.covers(cited.name))
 }
 
 // A year that she has given for a reading that has none is hers to keep.
@@ -48,19 +55,47 @@ pub fn has_foreign_year(cited: Citation, target: Target) -> Bool {
       .any(year => year_fit(year, target.source.reading) == 0)
 }
 
-// Whether the sentence has all that the style's citation would, apart from the page.
-pub fn gives_the_rest(target: Target, quoted: Span, sources: [Source]) -> Bool {
+// Whether the sentence has all that the form's citation would, apart from the page.
+pub fn gives_the_rest(target: Target, form: Form, quoted: Span, sources: [Source]) -> Bool {
   (draft, source) = (target.review.draft, target.source)
   sentence = target.review.sentence_at(quoted.start)
-  places = source.byline.places(draft, sentence, except: quoted).filter(place => {
-    source.byline.naming(draft, place).has_all
-      and not source.byline.is_outdone(draft, place, sources)
+  names = source.byline.places(draft, sentence, except: quoted).filter(name => {
+    source.byline.naming(draft, name).has_all
+      and not source.byline.is_outdone(draft, name, sources)
+      and not draft.is_label(name.start)
   })
 
-  if places.is_empty() or target.style == :mla { return not places.is_empty() }
-  author_years(draft, sentence, quoted, source)
-      .any(((name, year)) => places.has(name) and year_fit(year, source.reading) == 2)
-    or has_year_as_entered(draft, sentence, source)
+  if names.is_empty() { return false }
+  if form.style == :apa {
+    years = names.flat_map(name => years_for(draft, name, quoted))
+    return years.any(year => year_fit(year, source.reading) == 2)
+      or has_year_as_entered(draft, sentence, source)
+  }
+
+  titles = citation_starts(draft, sentence).filter_map(start => cited_title(draft, start, source))
+    + titles_in_prose(draft, sentence, source)
+  form.title.is_empty() or titles.any(title => not title.words.overlaps(quoted))
+}
+
+// Whether the citation has the year or the title of another reading by the author.
+pub fn is_for_other_reading(cited: Citation, target: Target, sources: [Source]) -> Bool {
+  (draft, source) = (target.review.draft, target.source)
+  sentence = target.review.sentence_at(cited.span.start)
+  name = source.byline.places(draft, cited.name).first()
+    else source.byline.places(draft, Span { start: 0, end: sentence.end }).last()
+    else return false
+  rivals = named_sources(draft, name, sources)
+  title = cited_titles(draft, cited.span, rivals, sources).first()
+  years = if cited.year.size() > 0 { years_from(draft, cited.year.start) } else { [] }
+  is_nameless = cited.name.size() == 0 or title?.words.start == cited.name.start
+  if not cited.name.overlaps(name) and not is_nameless or years.size > 1 { return false }
+
+  clue = Clue { year: years.first() else "", title: title?.words.start }
+  own = clue.fit(draft, source)
+  rivals.any(rival => {
+    theirs = clue.fit(draft, sources[rival])
+    theirs.year > own.year or theirs.title > own.title
+  })
 }
 
 fn is_for_reading(cited: Citation, target: Target, borrowed: Span, sources: [Source]) -> Bool {
@@ -69,11 +104,15 @@ fn is_for_reading(cited: Citation, target: Target, borrowed: Span, sources: [Sou
 
   // The reading may have citations of its own among the words that were taken from it.
   if review.categories[cited.span.end - 1] is :quoted | :copied { return false }
-  if has_other_year(draft, cited, reading) { return false }
+  if has_other_year(draft, cited, reading) or is_for_other_reading(cited, target, sources) {
+    return false
+  }
+
   if cited.name.size() > 0 {
     return byline.places(draft, cited.name)
         .any(place => not byline.is_outdone(draft, place, sources))
       or cites_title(draft, cited, reading)
+      or cited_title(draft, cited.span.start, target.source) is not none
   }
 
   // A page with no name goes with the quotation that it follows, or else with the last name.

@@ -1,17 +1,18 @@
 // Turns a warning into a credited, exact quotation.
 import unicode
 import ../matching/alignment { Link }
-import ../rules/credit { cites_other_reading }
+import ../rules/clues { named_sources }
+import ../rules/credit { miscited_by }
 import ../rules/library { Library }
 import ../rules/review { Review }
 import ../rules/sources { Source }
-import ../rules/styles { Form, Style }
+import ../rules/styles { Form, Style, title_of }
 import ../rules/verdict { Category }
 import ../rules/warnings { Warning }
 import ../text/citations { Citation, is_in_parentheses }
 import ../text/debris { without_footnotes }
 import ../text/prose { Prose }
-import ../text/quote_marks { mark_bounds, quoted_spans }
+import ../text/quote_marks { is_quote_mark, mark_bounds, quoted_spans }
 import ../text/sentences { bounds_of, citation_tail }
 import ../text/signs { comparison_ending, comparison_starting, without_margins }
 import ../text/span { Span }
@@ -59,7 +60,11 @@ fn Plan.citation(self, page: Str) -> Text {
 // A revision, and the byte of the revised draft at which its quotation begins.
 type Quoted { revision: Revision, start: Int }
 
-pub fn Target.form(self) -> Form { Form(@source, @style) }
+fn Quoted.first_word(self, after: Review) -> Int {
+  after.draft.words.partition_point(word => word.end <= @start)
+}
+
+pub fn Target.form(self, library: Library) -> Form { Form(@source, library.sources, @style) }
 
 fn Target.sentence(self) -> Span { @review.sentence_at(@warning.links[0].draft) }
 
@@ -163,8 +168,7 @@ fn Target.quotations_in_the_way(self) -> List<Span> {
 fn Target.can_quote_in_place(self, library: Library) -> Bool {
   quoted = @quoted(:matched_words, "", library)
   after = @outcome(quoted.revision, library)
-  after.categories.get(after.draft.words.partition_point(word => word.end <= quoted.start))
-    == Category.quoted
+  after.categories.get(quoted.first_word(after)) == Category.quoted
 }
 
 // A page that the sentence already cites for this reading is kept, unless another is `typed`.
@@ -173,17 +177,51 @@ pub fn Target.quote(self, extent: Extent, typed: Str, library: Library) -> Revis
 }
 
 fn Target.quoted(self, extent: Extent, typed: Str, library: Library) -> Quoted {
-  (words, sources) = (@borrowed(), library.sources)
-  var plan = Plan { form: @form(), typed }
+  plan = @usual_plan(extent, typed, library)
+  usual = @carry_out(plan, extent)
+  written = Prose(usual.revision.added)
+  named = named_sources(written, Span { start: 0, end: written.words.size }, library.sources)
+  if named.size < 2 or @gets_tick(usual, library) { return usual }
 
-  // If the sentence cites the author's other reading, its name and its pages are that one's.
-  if not cites_other_reading(@review.draft, @sentence(), words, @source, sources) {
-    plan.cited = own_citation(self, words, sources)
-    plan.is_rest_given = gives_the_rest(self, words, sources)
+  // Another reading could be meant, so the citation says more, until it's plain which.
+  title = title_of(@source)
+  dated = Form(@source, [], :apa)
+  for form in [plan.form, Form { ..plan.form, title }, dated, Form { ..dated, title }] {
+    fuller = @carry_out(Plan { form, typed: plan.page(@review.draft) }, extent)
+    if @gets_tick(fuller, library) { return fuller }
   }
 
+  usual
+}
+
+fn Target.gets_tick(self, quoted: Quoted, library: Library) -> Bool {
+  after = @outcome(quoted.revision, library)
+  first = quoted.first_word(after)
+  after.quotations.any(quotation => {
+    quotation.span.has(first)
+      and quotation.standing is :credited(passage)
+      and library.sources[passage.source].reading == @source.reading
+  })
+}
+
+fn Target.usual_plan(self, extent: Extent, typed: Str, library: Library) -> Plan {
+  (words, sources) = (@borrowed(), library.sources)
+  var plan = Plan { form: @form(library), typed }
+
+  // If the sentence cites the author's other reading, its name and its pages are that one's.
+  if miscited_by(@review.draft, @sentence(), words, @source, sources) is none {
+    plan.cited = own_citation(self, words, sources)
+    plan.is_rest_given = gives_the_rest(self, plan.form, words, sources)
+  }
+
+  // "According to" gives everything but a title.
+  if extent == :whole_sentence { plan.is_rest_given = plan.form.title.is_empty() }
+  plan
+}
+
+fn Target.carry_out(self, plan: Plan, extent: Extent) -> Quoted {
   if extent == :whole_sentence { return @introduce_original(plan) }
-  match @marks_around(words) {
+  match @marks_around(@borrowed()) {
     some(quoted) => @mend_quotation(quoted, plan)
     none => @quote_in_place(plan)
   }
@@ -200,7 +238,7 @@ fn Target.marks_around(self, words: Span) -> Span? {
 }
 
 fn Target.introduce_original(self, plan: Plan) -> Quoted {
-  cited = Plan { ..plan, is_rest_given: true }.citation(plan.page(@review.draft))
+  cited = plan.citation(plan.page(@review.draft))
   (start, end) = bounds_of(@source.prose, @warning.passage.span)
   words = @tidied(without_margins(@source.prose.text, start, end)).trim_end_chars(ascii_set(".,;:"))
   ending = if not cited.is_empty() { "”{cited}." } else if has_stop(words) { "”" } else { ".”" }
@@ -332,7 +370,11 @@ fn Target.citation_for(self, quoted: Span, plan: Plan) -> (Text, List<Edit>) {
 // Puts `text` in the place of some of a citation's words.
 fn rewording(draft: Prose, words: Span, text: Text) -> Edit {
   end = draft.words[words.end - 1].end + citation_tail(draft, words.end).size
-  Edit { start: draft.words[words.start].start, end, text }
+  marks = unicode.split_suffix_where(
+    draft.gap_before(words.start),
+    char => is_quote_mark(char) or char == '*',
+  ).1
+  Edit { start: draft.words[words.start].start - marks.size, end, text }
 }
 
 // The source's words, with the capital or small first letter that suits their place in the draft.

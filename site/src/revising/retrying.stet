@@ -16,9 +16,9 @@ pub fn cues_for(target: Target, listed: [Text]) -> List<Text> {
 }
 
 // The attempt as it would go into the draft.
-pub fn finished(target: Target, attempt: Str, adds_citation: Bool) -> Text {
+pub fn finished(target: Target, attempt: Str, adds_citation: Bool, library: Library) -> Text {
   is_cited = adds_citation and not mentions(attempt, target.source)
-  cited = if is_cited { bracketed(target.form().citation()) } else { "" }
+  cited = if is_cited { bracketed(target.form(library).citation()) } else { "" }
   finish_sentence(attempt.trim(), cited)
 }
 
@@ -40,8 +40,9 @@ pub fn warnings_for(
       0 <= tried.draft.words[link.draft].start - revision.start < sentence.size
     }) else continue
 
-    source = library.sources[warning.passage.source]
-    comparisons.push(Comparison(warning, tried.draft, tried.sentence_at(link.draft), source))
+    comparisons.push(
+      Comparison(warning, tried.draft, tried.sentence_at(link.draft), library.sources)
+    )
   }
 
   comparisons

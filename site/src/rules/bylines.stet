@@ -14,6 +14,7 @@ pub type Byline {
   // Each person's surname, and all else that may stand beside them. An organization has neither.
   surnames: List<Prose>,
   other_words: Prose,
+  typed: Prose,
 }
 
 // A mention of some authors. Its `core` goes from the first surname to the last, or to "et al.".
@@ -41,6 +42,7 @@ pub fn Byline.new(reading: Reading) -> Byline {
     short_name,
     surnames: people.map(person => Prose(person.surname)),
     other_words: Prose(people.map(one => "{one.given} {one.initials()} {one.suffix}").join(" ")),
+    typed: Prose("{reading.author} {short_name.text}"),
   }
 }
 
@@ -162,18 +164,25 @@ fn has_word(name: Prose, draft: Prose, at: Int) -> Bool {
   }
 }
 
-// Whether a name is better taken for other authors than these. "Lee and Rao" is for their joint
-// reading and not for Lee's own, and "(Lee)" is the other way round. A bare "Lee" may be either.
-pub fn Byline.is_outdone(self, draft: Prose, place: Span, sources: [Source]) -> Bool {
-  ours = @naming(draft, place)
-  is_cited =
-    is_in_parentheses(draft, place.start) or draft.gap_before(ours.words.end).ends_with("(")
-  sources.any(source => {
-    theirs =
-      source.byline.naming(draft, source.byline.places(draft, place).first() else return false)
-    theirs.has_all
-      and theirs.core.covers(ours.core)
-      and (not ours.words.covers(theirs.core)
-        or not ours.has_all and (theirs.core.size() > 1 or is_cited))
-  })
+// Whether a word could be part of the authors' names, however they're written.
+pub fn Byline.has_part(self, draft: Prose, at: Int) -> Bool {
+  @typed.words.any(word => is_same(draft.words[at], word)) or @may_name(draft, at)
+}
+
+// Whether a name is better taken for these authors than for the `other` ones. "Lee and Rao" is for
+// their joint reading and not for Lee's own, and "(Lee)" is the other way round. A bare "Lee" may
+// be either.
+pub fn Byline.outdoes(self, other: Byline, draft: Prose, name: Span) -> Bool {
+  ours = @naming(draft, @places(draft, name).first() else return false)
+  theirs = other.naming(draft, other.places(draft, name).first() else return false)
+  if not ours.has_all or not ours.core.covers(theirs.core) { return false }
+  if not theirs.words.covers(ours.core) { return true }
+  not theirs.has_all
+    and (ours.core.size() > 1
+      or draft.gap_before(ours.words.end).ends_with("(")
+      or is_in_parentheses(draft, name.start))
+}
+
+pub fn Byline.is_outdone(self, draft: Prose, name: Span, sources: [Source]) -> Bool {
+  sources.any(source => source.byline.outdoes(self, draft, name))
 }

@@ -1,17 +1,19 @@
 // Decides which readings a draft gives the credit for a quotation.
 import ../matching/vocabulary { is_grammar }
-import ../text/citations { Citation, citations_in, no_date, years_cited, years_from }
+import ../text/citations { Citation, citations_in }
 import ../text/prose { Prose }
 import ../text/quote_marks { is_block_line }
 import ../text/sentences { finishes_line, is_abbreviation, sentence_with }
 import ../text/span { Span }
+import ./clues { Clue, Fit, cited_titles, clues_for, named_sources }
 import ./sources { Reading, Source }
 import ./styles { Form }
+import ./titles { Title, titles_in_prose }
 
 // The sources whose authors the quotation's own sentence names. If it names none, the credit goes
 // to those named earlier in the paragraph, as in: Lee disagrees. She writes, "…" (p. 4).
 // But a sentence that cites someone else by name and year has put the words down to them, and a
-// name that's cited with the year of its author's other reading has put them down to that.
+// name that's cited with the year or title of its author's other reading has put them down to that.
 pub fn credited_sources(
   draft: Prose,
   quoted: Span,
@@ -19,11 +21,9 @@ pub fn credited_sources(
   sources: [Source],
 ) -> List<Int> {
   sentence = sentence_with(quoted.start, sentences)
-  named = named_sources(draft, sentence, quoted, sources)
+  named = named_sources(draft, sentence, sources, except: quoted)
   if not named.is_empty() {
-    return named.filter(position => {
-      not cites_other_reading(draft, sentence, quoted, sources[position], sources)
-    })
+    return rightly_cited(draft, sentence, quoted, named, sources)
   }
 
   around = Span {
@@ -35,41 +35,103 @@ pub fn credited_sources(
     citation.has_name_and_year(draft) and not citation.name.overlaps(quoted)
   })
 
-  named_sources(draft, around, quoted, sources).filter(position => {
-    source = sources[position]
-    cited.all(citation => cites_title(draft, citation, source.reading))
-      and not cites_other_reading(draft, around, quoted, source, sources)
+  named_around = named_sources(draft, around, sources, except: quoted).filter(position => {
+    cited.all(citation => cites_title(draft, citation, sources[position].reading))
   })
+
+  rightly_cited(draft, around, quoted, named_around, sources)
 }
 
-// Whether the words `within` cite the author with the year of another of her readings, and not
-// with this one's.
-pub fn cites_other_reading(
+// Two readings may both have the words, so the one that's likeliest to be meant comes first.
+fn rightly_cited(
+  draft: Prose,
+  within: Span,
+  quoted: Span,
+  named: [Int],
+  sources: [Source],
+) -> List<Int> {
+  credited = named.filter(position => {
+    miscited_by(draft, within, quoted, sources[position], sources) is none
+  })
+
+  if credited.size < 2 { return credited }
+  titles = cited_titles(draft, within, credited, sources)
+  ranks = Map.of(credited, position => {
+    byline = sources[position].byline
+    meant = byline.places(draft, within, except: quoted).filter(name => {
+      rivals = named_sources(draft, name, sources)
+      clues_for(draft, name, titles, quoted)
+        .any(clue => clue.best(draft, name, rivals, sources).has(position))
+    })
+
+    is_next = meant.any(name => byline.naming(draft, name).words.start == quoted.end)
+    (position, if is_next { 0 } else if not meant.is_empty() { 1 } else { 2 })
+  })
+
+  credited.sorted_by(position => ranks.get(position) else panic("each has a rank"))
+}
+
+pub type Detail = year | title
+
+// What the words `within` cite the author with that's another of her readings', if they don't cite
+// this one too.
+pub fn miscited_by(
   draft: Prose,
   within: Span,
   quoted: Span,
   source: Source,
   sources: [Source],
-) -> Bool {
-  reading = source.reading
-  var cites_other = false
-  for (name, year) in author_years(draft, within, quoted, source) {
-    own = year_fit(year, reading)
-    has_better = sources.any(other => {
-      year_fit(year, other.reading) > own and other.byline.is_named(draft, name)
+) -> Detail? {
+  var wrong: Detail? = none
+  for name in source.byline.places(draft, within, except: quoted) {
+    rivals = named_sources(draft, name, sources)
+    if rivals.size < 2 { continue }
+    titles = titles_around(draft, within, quoted, rivals, sources)
+    retitled = rivals.filter(rival => {
+      titles.any(title => {
+        start = title.words.start
+        sources[rival].title.fit(draft, start) > source.title.fit(draft, start)
+      })
     })
 
-    if own > 0 and not has_better { return false }
-    cites_other = cites_other or has_better
+    // A title needs no name beside it, since it says by itself which reading it is.
+    nameless = titles.filter(title => title.lead.size() == 0)
+    for clue in clues_for(draft, name, titles, quoted)
+        + nameless.map(title => Clue { title: title.words.start }) {
+      own = clue.fit(draft, source)
+      theirs = rivals.map(rival => clue.fit(draft, sources[rival]))
+      if theirs.any(fit => fit.year > own.year) {
+        wrong = :year
+      } else if theirs.any(fit => fit.title > own.title) {
+        wrong = :title
+      } else if own != (Fit { year: 0, title: 0 })
+          and not retitled.any(rival => clue.fit(draft, sources[rival]) == own) {
+        // A year that both readings have doesn't make up for the other's title.
+        return none
+      }
+    }
   }
 
-  cites_other and not has_year_as_entered(draft, within, source)
+  if wrong == Detail.year and has_year_as_entered(draft, within, source) { none } else { wrong }
+}
+
+fn titles_around(
+  draft: Prose,
+  within: Span,
+  quoted: Span,
+  named: [Int],
+  sources: [Source],
+) -> List<Title> {
+  reach = Span { ..within, end: min(max(within.end, quoted.end + 1), draft.words.size) }
+  titles = cited_titles(draft, reach, named, sources)
+    + named.flat_map(position => titles_in_prose(draft, within, sources[position]))
+  titles.filter(title => not title.words.overlaps(quoted))
 }
 
 // Quote it writes the year as it was entered, which may be "in press". It used to write the author
 // that way too.
 pub fn has_year_as_entered(draft: Prose, within: Span, source: Source) -> Bool {
-  form = Form(source, :apa)
+  form = Form(source, [], :apa)
   text = draft.excerpt(within) + draft.gap_before(within.end)
   openings = [
     "({form.names}, ",
@@ -80,33 +142,6 @@ pub fn has_year_as_entered(draft: Prose, within: Span, source: Source) -> Bool {
   openings.any(opening => {
     text.contains("{opening}{form.year})") or text.contains("{opening}{form.year},")
   })
-}
-
-// Each year that the author is cited with, and where her name is. A year that has no name is hers
-// if it comes straight after the quotation.
-pub fn author_years(
-  draft: Prose,
-  within: Span,
-  quoted: Span,
-  source: Source,
-) -> List<(Span, Text)> {
-  is_cited = draft.gap_before(quoted.end).ends_with("(")
-  source.byline.places(draft, within, except: quoted).flat_map(name => {
-    var years = years_cited(draft, name.end - 1)
-    if is_cited { years += years_from(draft, quoted.end) }
-    years.map(year => (name, year))
-  })
-}
-
-// "2020b" fits a reading of 2020b best, one of 2020 less well, and one of 2019 not at all.
-pub fn year_fit(cited: Str, reading: Reading) -> Int {
-  if cited == no_date {
-    return if reading.year.is_empty() or reading.year.starts_with("n.d") { 2 } else { 0 }
-  }
-
-  years = Prose(reading.year).words.map(word => word.key)
-  if years.has(cited) { return 2 }
-  if years.any(year => year.starts_with(cited[..4])) { 1 } else { 0 }
 }
 
 // Where a sentence's paragraph begins. If it begins with this sentence, the end of the paragraph
@@ -169,13 +204,4 @@ pub fn cites_title(draft: Prose, citation: Citation, reading: Reading) -> Bool {
   if title.first() is some("a" | "an" | "the") { title.remove(0) }
   before = draft.words[..citation.name.end].last_items(title.size).map(word => word.key)
   any size in 1..=title.size { before.ends_with(title[..size]) }
-}
-
-fn named_sources(draft: Prose, within: Span, except: Span, sources: [Source]) -> List<Int> {
-  var named = List<Int>()
-  for position, source in sources {
-    if source.byline.is_named(draft, within, except: except) { named.push(position) }
-  }
-
-  named
 }

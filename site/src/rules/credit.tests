@@ -1,4 +1,4 @@
-import ../helpers { earlier_lee, expel, has_tick, lee, mended, q }
+import ../helpers { earlier_lee, expel, grazers, has_tick, lee, mended, q }
 
 test "a date after the author's name costs a quotation no credit" {
   expect has_tick("Lee studies reefs. After the heatwave (March 2016), she wrote that {q}.")
@@ -155,4 +155,49 @@ test "whichever two years her readings have, Quote it cites the right one and ge
   revised = mended(draft, each(:matched_words, :whole_sentence), readings: readings)
   expect has_tick(revised, readings: readings) and revised.contains(right)
   expect not revised.contains("{right}, p. 4") or right.is_empty()
+}
+
+// A draft that quotes Lee, and cites her with this `title` in any of the usual places.
+fn any_titling(title: Str) -> Text {
+  marked = each("“{title}”", "\"{title}\"", "*{title}*")
+  each(
+    "We know that {q} (Lee, {marked} 4).",
+    "We know that {q} (see Lee, {marked}; Smith 4).",
+    "We know that {q} (Lee, {title} 4).",
+    "Lee says {q} ({marked} 4).",
+    "Lee studies reefs. She says {q} ({marked}).",
+    "In {marked}, Lee says {q}.",
+    "> {expel}. (Lee, {marked} 4)",
+  )
+}
+
+test "however Lee is cited, this reading's title gives credit, whole or cut short" {
+  readings: List<Reading> = [
+    Reading { ..lee, title: "The Reefs of Palau" },
+    Reading { ..grazers, title: "Grazers: A study", year: each("2019", "2020") },
+  ]
+  expect has_tick(any_titling(each("The Reefs of Palau", "Reefs", "Other")), readings: readings)
+}
+
+test "however Lee is cited, her other reading's title gives none" {
+  readings: List<Reading> = [lee, Reading { ..grazers, title: "Grazers: A study" }]
+  expect not has_tick(any_titling(each("Grazers: A study", "Grazers")), readings: readings)
+}
+
+test "a title that begins another is told from it, and a year that both have decides nothing" {
+  readings: List<Reading> = [lee, Reading { ..grazers, title: "Reefs at Risk", year: "2020" }]
+  expect has_tick("So {q} (Lee, “Reefs” 4).", readings: readings)
+  expect not has_tick(
+    "{each("So", "Lee (2020) says")} {q} (Lee, “Reefs at Risk” 4).",
+    readings: readings,
+  )
+}
+
+test "a word that's also a title takes no credit away, and nor does one title among two" {
+  draft = each(
+    "Grazers matter, and Lee says {q}.",
+    "Lee likes “grazers”, and says {q}.",
+    "So {q} (Lee, “Grazers” 4; Lee, “Reefs” 9).",
+  )
+  expect has_tick(draft, readings: [lee, grazers])
 }

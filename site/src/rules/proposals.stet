@@ -17,11 +17,13 @@ import ./warnings { Concern, Warning, is_backed }
 // Fewer words than this in quotation marks are more likely a figure of speech than a quotation.
 pub const least_quotation_size = 3
 
-// A source has these words one after another, they weigh enough, and none is in an exact quotation.
+// A source has these words one after another, they weigh enough, and none is in an exact quotation
+// or a label.
 pub spec fn is_long_copy(
   run: Run,
   draft: [Word],
   quotations: [Quotation],
+  labels: [Span],
   terms: [Term],
   sources: [Source],
 ) -> Bool {
@@ -30,7 +32,9 @@ pub spec fn is_long_copy(
   0 <= run.source < sources.size
     and is_repeated_at(draft, run.words, sources[run.source].prose.words, start + run.shift)
     and range_list(start, end).sum(at => weight_at(draft, terms, at)) >= 8
-    and every at in start..end { not is_exactly_quoted(quotations, at) }
+    and every at in start..end {
+      not is_exactly_quoted(quotations, at) and not is_labeled(labels, at)
+    }
 }
 
 spec fn weight_at(draft: [Word], terms: [Term], at: Int) -> Int {
@@ -49,6 +53,10 @@ spec fn is_exactly_quoted(quotations: [Quotation], at: Int) -> Bool {
   any quotation in quotations {
     quotation.standing is not :not_found and quotation.span.start <= at < quotation.span.end
   }
+}
+
+pub spec fn is_labeled(labels: [Span], at: Int) -> Bool {
+  any label in labels { label.start <= at < label.end }
 }
 
 // The word is in the run, and isn't just a lone word of it in a longer sentence.
@@ -94,13 +102,14 @@ pub fn propose(
   draft: [Word],
   sentences: [Span],
   quotations: [Quotation],
+  labels: [Span],
   terms: [Term],
   library: Library,
   earlier: Searches,
 ) -> (List<Warning>, Searches) {
   claim every run: Run {
     every at in 0..draft.size {
-      if is_long_copy(run, draft, quotations, terms, library.sources)
+      if is_long_copy(run, draft, quotations, labels, terms, library.sources)
           and counts_against(run, at, sentences) {
         not is_credited(quotations, at)
           and (is_listed(terms, draft, at)
@@ -124,13 +133,13 @@ pub fn propose(
 
   prove warns_of_missing_credit(uncredited, draft, quotations, terms, library.sources)
 
-  free = comparable(exemptions, uncredited)
+  free = comparable(exemptions, uncredited, labels)
   (originals, searched) = search(library, tokens, sentences, free, earlier)
   found = uncredited + originals.map(warning_of)
 
   weights = tokens.map(weight)
   weighed = Weighed { words: draft, weights, free }
-  proof long_copies_convict(weighed, quotations, terms, library.sources)
+  proof long_copies_convict(weighed, quotations, labels, terms, library.sources)
 
   unmatched = still_unmatched(exemptions, found, draft, library.sources)
   missed = missed_runs(weighed, sentences, unmatched, library)
@@ -189,14 +198,19 @@ fn tokens_to_compare(draft: [Word], exemptions: [Category]) -> List<Token> {
 }
 
 // An exact quotation has been dealt with already, whether it has its credit or not.
-fn comparable(exemptions: [Category], uncredited: [Warning]) -> List<Bool> {
+fn comparable(exemptions: [Category], uncredited: [Warning], labels: [Span]) -> List<Bool> {
   claim result.size == exemptions.size
   claim every at, category in exemptions {
-    result[at] == (category != :quoted and not is_warned_of(uncredited, at))
+    result[at]
+      == (category != :quoted and not is_warned_of(uncredited, at) and not is_labeled(labels, at))
   }
 
   var free = exemptions.map(category => category != :quoted)
   for link in uncredited.flat_map(warning => warning.links) { free[link.draft] = false }
+  for label in labels {
+    for at in label.start..label.end { free[at] = false }
+  }
+
   free
 }
 
@@ -260,14 +274,18 @@ fn noting_misquotation(warning: Warning, quotations: [Quotation]) -> Warning {
 proof fn long_copies_convict(
   draft: Weighed,
   quotations: [Quotation],
+  labels: [Span],
   terms: [Term],
   sources: [Source],
 ) {
   require draft.weights.size == draft.words.size and draft.free.size == draft.words.size
   require every at in 0..draft.words.size { draft.weights[at] >= weight_at(draft.words, terms, at) }
-  require every at in 0..draft.words.size { draft.free[at] or is_exactly_quoted(quotations, at) }
+  require every at in 0..draft.words.size {
+    draft.free[at] or is_exactly_quoted(quotations, at) or is_labeled(labels, at)
+  }
+
   claim every run: Run {
-    if is_long_copy(run, draft.words, quotations, terms, sources) {
+    if is_long_copy(run, draft.words, quotations, labels, terms, sources) {
       is_verbatim(run, draft, sources) and is_long(run.words, draft.weights)
     }
   } by {

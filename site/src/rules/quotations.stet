@@ -108,7 +108,7 @@ pub spec fn is_well_quoted(
 }
 
 // The parts stand or fall together. `credited` has the positions of the sources that the draft
-// names for them.
+// names for them, with the likeliest first.
 fn check_together(
   draft: [Word],
   parts: [Span],
@@ -131,17 +131,19 @@ fn check_together(
     }
   }
 
-  var checked = parts.map(span => Quotation { span, standing: :not_found }), is_found = false
-  for position, source in sources {
-    invariant every quotation in checked { (quotation.standing is :not_found) == not is_found }
-
+  for position in credited {
+    source = sources.get(position) else continue
     starts = find_parts(draft, parts, source.prose.words) else continue
-    if credited.has(position) { return found_at(parts, starts, position, is_credited: true) }
-    if not is_found { checked = found_at(parts, starts, position) }
-    is_found = true
+    return found_at(parts, starts, position, is_credited: true)
   }
 
-  checked
+  for position, source in sources {
+    if credited.has(position) { continue }
+    starts = find_parts(draft, parts, source.prose.words) else continue
+    return found_at(parts, starts, position)
+  }
+
+  parts.map(span => Quotation { span, standing: :not_found })
 }
 
 fn found_at(

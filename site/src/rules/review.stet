@@ -3,6 +3,7 @@ import ../text/prose { Prose }
 import ../text/quote_marks { pair_exact_marks, quoted_spans, turn_slipped_marks }
 import ../text/sentences { sentence_with, sentences_of }
 import ../text/span { Span }
+import ./labels { labels_in }
 import ./library { Library }
 import ./proposals { counts_against, is_long_copy, needs_credit, propose }
 import ./quotations {
@@ -97,11 +98,13 @@ pub fn Review.new(
   }
 
   // No word of a long word-for-word run is left unmatched, whatever the search finds or remembers.
+  // Only an exact quotation or a label ends one.
   claim every run: Run {
     if is_long_copy(
       run,
       result.draft.words,
       result.quotations,
+      result.draft.labels,
       terms_of(listed, result.draft.words),
       library.sources,
     ) {
@@ -130,10 +133,11 @@ pub fn Review.new(
 
   draft = read_draft(text, library.sources)
   quoted = quoted_spans(draft)
-  sentences = sentences_of(draft, quoted)
+  sentences = sentences_of(draft, quoted + draft.labels)
   quotations = check_quotations(draft, quoted, sentences, library.sources)
   terms = terms_of(listed, draft.words)
-  (proposed, searched) = propose(draft.words, sentences, quotations, terms, library, earlier)
+  (proposed, searched) =
+    propose(draft.words, sentences, quotations, draft.labels, terms, library, earlier)
   Verdict { categories, warnings } =
     judge(draft.words, library.sources, quotations, terms, proposed)
   Review { draft, sentences, quotations, categories, warnings, searched }
@@ -145,7 +149,9 @@ fn read_draft(text: Str, sources: [Source]) -> Prose {
 
   draft = Prose(text, debris: kept_debris(text, sources))
   turned = turn_slipped_marks(draft, (prose, span) => has_their_words(prose, span, sources))
-  pair_exact_marks(turned, (prose, span) => has_their_words(prose, span, sources))
+  var paired = pair_exact_marks(turned, (prose, span) => has_their_words(prose, span, sources))
+  paired.labels = labels_in(paired, sources)
+  paired
 }
 
 // A wrong sign makes a quotation inexact, but doesn't change where it ends.

@@ -5,6 +5,7 @@ import ../text/prose { Prose, Word }
 import ../text/sentences { sentences_of }
 import ../text/span { Span }
 import ./bylines { Byline }
+import ./titles { Phrase }
 
 // A reading that was saved before authors were read has its own written `as_typed`.
 pub type AuthorKind = as_typed | people | organization
@@ -31,6 +32,7 @@ pub fn Reading.name(self) -> Text {
 pub type Source {
   pub readonly reading: Reading,
   pub readonly byline: Byline,
+  pub readonly title: Phrase,
   pub readonly prose: Prose,
   pub readonly sentences: List<Span>,
   scrap_keys: Set<Text>,
@@ -41,7 +43,14 @@ pub fn Source.new(reading: Reading) -> Source {
   debris = debris_in(reading.text)
   prose = Prose(reading.text, debris: bytes_of(debris))
   scrap_keys = Set.of(debris.map(scrap => prose.key_of_scrap(scrap)))
-  Source { reading, byline: Byline(reading), sentences: sentences_of(prose), prose, scrap_keys }
+  Source {
+    reading,
+    byline: Byline(reading),
+    title: Phrase(reading.title),
+    sentences: sentences_of(prose),
+    prose,
+    scrap_keys,
+  }
 }
 
 // The bytes of the readings' debris that a draft has kept. Whatever else looks like it is her own.

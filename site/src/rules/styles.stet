@@ -1,5 +1,6 @@
 // How each style cites a reading.
 import json { Json }
+import unicode
 import ../text/citations { is_page_label, is_page_number, no_date }
 import ./sources { Source }
 
@@ -10,15 +11,55 @@ pub table Style | label: Str {
 
 pub Style is Json
 
-// The authors are written as `names` between brackets, and as `subject` in a sentence.
-pub data Form { style: Style, names: Text, subject: Text, year: Text }
+// The authors are written as `names` between brackets, and as `subject` in a sentence. The `title`
+// is empty unless the citation needs it.
+pub data Form { style: Style, names: Text, subject: Text, year: Text, title: Text }
 
-pub fn Form.new(source: Source, style: Style) -> Form {
+// The source is one of the `sources`.
+pub fn Form.new(source: Source, sources: [Source], style: Style) -> Form {
+  needs_title = style == :mla and sources.count(other => have_same_names(source, other)) > 1
   Form {
     style,
     names: names_of(source, if style == :apa { "&" } else { "and" }),
     subject: names_of(source, "and"),
-    year: if source.reading.year.is_empty() { no_date } else { source.reading.year },
+    year: year_of(source),
+    title: if needs_title { title_of(source) } else { "" },
+  }
+}
+
+pub fn year_of(source: Source) -> Text {
+  if source.reading.year.is_empty() { no_date } else { source.reading.year }
+}
+
+pub fn title_of(source: Source) -> Text {
+  if source.title.key().is_empty() { "" } else { source.reading.title }
+}
+
+fn have_same_names(one: Source, other: Source) -> Bool {
+  one.reading.author == other.reading.author
+    or unicode.equals_no_case(names_of(one, "and"), names_of(other, "and"))
+}
+
+// The citations that don't say which reading they're for. In MLA, that includes one that has no
+// title beside one that has.
+pub fn ambiguous_forms(sources: [Source], style: Style) -> List<Form> {
+  var forms = List<Form>(), told = Set<Int>()
+  for position, source in sources {
+    if told.has(position) { continue }
+    alike =
+      List.filled_by(sources.size, at => at).filter(at => are_alike(source, sources[at], style))
+    if alike.size > 1 { forms.push(Form(source, sources, style)) }
+    for at in alike { told.add(at) }
+  }
+
+  forms
+}
+
+fn are_alike(one: Source, other: Source, style: Style) -> Bool {
+  if not have_same_names(one, other) { return false }
+  match style {
+    :apa => unicode.equals_no_case(year_of(one), year_of(other))
+    :mla => one.title.key() == other.title.key() or one.title.key().is_empty()
   }
 }
 
@@ -31,7 +72,9 @@ fn names_of(source: Source, conjunction: Str) -> Text {
 
 // What goes between a citation's brackets, as in "Lee, 2020, p. 4" or "Lee 4".
 pub fn Form.citation(self, page: Str = "") -> Text {
-  work = if @style == :apa { "{@names}, {@year}" } else { @names }
+  var work = @names
+  if @style == :apa { work += ", {@year}" }
+  if not @title.is_empty() { work += ", “{@title}”" }
   place = @style.locator(page)
   if place.is_empty() { return work }
   if @style == :mla and is_page_number(place) { "{work} {place}" } else { "{work}, {place}" }

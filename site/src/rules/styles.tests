@@ -1,8 +1,8 @@
-import ../helpers { lee, who }
+import ../helpers { grazers, lee, who }
 import ./sources { Reading }
 
 fn cited(reading: Reading, page: Str = "") -> List<Text> {
-  Style.all.map(style => Form(Source(reading), style).citation(page: page))
+  Style.all.map(style => Form(Source(reading), [], style).citation(page: page))
 }
 
 test "each style has its form for one, two and more authors" {
@@ -23,5 +23,19 @@ test "an organization is cited whole, and so is the author of a reading that was
   author = each("World Health Organization", "Food and Agriculture Organization", "Marks & Sons")
   reading = Reading { ..who, author, author_kind: each(:organization, :as_typed) }
   expect cited(reading) == ["{author}, 2020", author]
-  expect Form(Source(reading), :mla).in_sentence() == author
+  expect Form(Source(reading), [], :mla).in_sentence() == author
+}
+
+fn ambiguous(other: Reading) -> List<List<Text>> {
+  sources = [Source(lee), Source(other)]
+  Style.all.map(style => ambiguous_forms(sources, style).map(form => form.citation()))
+}
+
+test "two readings can't be told apart if they'd share a year in APA, or a title in MLA" {
+  expect ambiguous(grazers) == [[], []]
+  expect ambiguous(Reading { ..grazers, year: "2020" }) == [["Lee, 2020"], []]
+  expect ambiguous(Reading { ..grazers, year: "2020b" }) == [[], []]
+  expect ambiguous(Reading { ..grazers, title: "REEFS!" }) == [[], ["Lee, “Reefs”"]]
+  expect ambiguous(Reading { ..grazers, title: "" }) == [[], ["Lee"]]
+  expect ambiguous(Reading { ..lee, author: "Lee and Rao" }) == [[], []]
 }

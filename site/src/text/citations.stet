@@ -2,7 +2,7 @@
 import unicode
 import ../matching/vocabulary { is_grammar }
 import ./prose { Prose }
-import ./sentences { is_abbreviation }
+import ./sentences { gap_after_citation, is_abbreviation }
 import ./span { Span }
 
 const months_and_seasons: List<Text> = """
@@ -29,17 +29,23 @@ pub fn Citation.has_name_and_year(self, prose: Prose) -> Bool {
   parts.is_empty() or not parts.all(part => months_and_seasons.has(part))
 }
 
-// A parenthesis may hold several, with semicolons between them. The `names` are taken for names
-// whatever they look like, and "(4)" is a citation only if the style `has_plain_pages`.
+// A parenthesis may hold several, with semicolons between them. The `names` and the text's labels
+// are taken for names whatever they look like. "(4)" is a citation if the style `has_plain_pages`.
 pub fn citations_in(
   prose: Prose,
   sentence: Span,
   names: [Span] = [],
   has_plain_pages: Bool = false,
 ) -> List<Citation> {
+  known = names + prose.labels.filter(label => label.overlaps(sentence))
   var parts = List<Span>(), is_inside = false
   for at in sentence.start..sentence.end {
-    gap = if names.any(name => name.start < at < name.end) { " " } else { prose.gap_before(at) }
+    gap = if known.any(name => name.start < at < name.end) {
+      " "
+    } else {
+      gap_after_citation(prose, at)
+    }
+
     if gap.bytes.last_where(byte => byte is '(' | ')') is some(bracket) {
       is_inside = bracket == '('
     }
@@ -49,7 +55,7 @@ pub fn citations_in(
     parts[parts.size - 1].end = at + 1
   }
 
-  parts.filter_map(part => read_citation(prose, part, sentence, names, has_plain_pages))
+  parts.filter_map(part => read_citation(prose, part, sentence, known, has_plain_pages))
 }
 
 fn read_citation(
@@ -187,7 +193,7 @@ pub fn is_page_number(text: Str) -> Bool {
   not text.is_empty() and (text[0].is_digit() or text.trim_chars(ascii_set("ivxl")).is_empty())
 }
 
-fn is_signal(key: Str) -> Bool { key is "see" | "also" | "cf" | "e" | "g" | "ibid" }
+pub fn is_signal(key: Str) -> Bool { key is "see" | "also" | "cf" | "e" | "g" | "ibid" }
 
 fn may_follow_name(prose: Prose, at: Int) -> Bool {
   between = prose.gap_before(at).cut('(').0.replace("\u{a0}", " ")

@@ -23,6 +23,8 @@ pub type Prose {
   pub turned_marks: Set<Int> = Set(),
   // Marks that are known to be partners, whatever is between them.
   pub exact_pairs: List<ExactPair> = [],
+  // The names and titles that only say which reading is meant.
+  pub labels: List<Span> = [],
 }
   claim are_in_order(@words, @text.size)
   // Every letter and digit is in a word, and so in exactly one, since no two overlap. Only a
@@ -197,6 +199,8 @@ pub fn Prose.is_capitalized(self, at: Int) -> Bool {
 }
 
 pub fn Prose.follows_blank_line(self, at: Int) -> Bool { @gap_before(at).count("\n") > 1 }
+
+pub fn Prose.is_label(self, at: Int) -> Bool { @labels.any(label => label.has(at)) }
 
 pub fn Prose.follows_dash(self, at: Int) -> Bool {
   ["—", "–", "--"].any(dash => @gap_before(at).trim_end().ends_with(dash))

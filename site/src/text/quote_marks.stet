@@ -29,11 +29,16 @@ fn style_of(char: Char) -> Style? {
   }
 }
 
-// The quoted stretches in order, without those that are nested in another. A line that begins
-// with ">" is a block quotation, and needs no marks.
+// Every stretch that's between marks. A line that begins with ">" is a block quotation, and needs
+// none.
+pub fn marked_spans(prose: Prose) -> List<Span> {
+  paired_spans(prose, Span { start: 0, end: prose.words.size }) + block_spans(prose)
+}
+
+// The quoted stretches in order, without those that are nested in another or have a label.
 pub fn quoted_spans(prose: Prose) -> List<Span> {
-  everything = Span { start: 0, end: prose.words.size }
-  var spans = paired_spans(prose, everything) + block_spans(prose), outermost = List<Span>()
+  var spans = marked_spans(prose), outermost = List<Span>()
+  spans.retain(span => not prose.labels.any(label => label.overlaps(span)))
   spans.sort_by(span => (span.start, -span.end))
   for span in spans {
     if span.size() > 0 and span.start >= (outermost.last()?.end else 0) { outermost.push(span) }

@@ -49,7 +49,7 @@ fn can_end(prose: Prose, sentence: Span, unbroken: [Span]) -> Bool {
   if prose.follows_blank_line(next) or is_own_line(prose, sentence) { return true }
   if follows_full_stop(prose, next) { return citation_end(prose, next) is none }
 
-  for at in max(sentence.start + 1, next - longest_citation)..next {
+  for at in max(sentence.start + 1, next - citation_reach(prose, next))..next {
     if citation_end(prose, at) == next and follows_full_stop(prose, at) { return true }
   }
 
@@ -60,7 +60,8 @@ fn can_end(prose: Prose, sentence: Span, unbroken: [Span]) -> Bool {
 fn ends_line_with_citation(prose: Prose, sentence: Span) -> Bool {
   (ending, some(_)) = gap_after_citation(prose, sentence.end).cut('\n') else return false
   if ending.trim() is not (")" | "]") { return false }
-  for at in reverse max(sentence.start + 1, sentence.end - longest_citation)..sentence.end {
+  reach = citation_reach(prose, sentence.end)
+  for at in reverse max(sentence.start + 1, sentence.end - reach)..sentence.end {
     gap = prose.gap_before(at)
     if not (gap.ends_with("(") or gap.ends_with("[")) { continue }
     if gap.bytes.any(is_stop) {
@@ -115,7 +116,8 @@ pub fn is_abbreviation(prose: Prose, at: Int) -> Bool {
 // A short parenthesis that has no full stop of its own belongs to the sentence before it.
 fn citation_end(prose: Prose, start: Int) -> Int? {
   if not prose.gap_before(start).ends_with("(") { return none }
-  for at in start + 1..=min(start + longest_citation, prose.words.size) {
+  for at in start + 1..=min(start + citation_reach(prose, start), prose.words.size) {
+    if prose.labels.any(label => label.start < at < label.end) { continue }
     gap = gap_after_citation(prose, at)
     if gap.starts_with(")") { return at }
     if gap.contains(")") { break }
@@ -124,15 +126,27 @@ fn citation_end(prose: Prose, start: Int) -> Int? {
   none
 }
 
-// What's left of a citation after its last word, as the stop is in "(Lee et al.)" or "(Lee, n.d.)".
+// How far a citation may go from this word, since a title doesn't count toward its length.
+fn citation_reach(prose: Prose, at: Int) -> Int {
+  near = Span { start: at - longest_citation, end: at + longest_citation }
+  longest_citation + prose.labels.sum(label => if label.overlaps(near) { label.size() } else { 0 })
+}
+
+// What's left of a citation's name after its last word, as in "(Lee et al.)", "(Lee, n.d.)" or
+// "(Lee, “Why?” 4)".
 pub fn citation_tail(prose: Prose, end: Int) -> Str {
   gap = prose.gap_before(end)
-  if not gap.starts_with(".)") and not gap.starts_with(".;") { return "" }
+  if prose.is_label(end - 1) {
+    touching = gap.cut_in(ascii_set(" \r\n")).0
+    return unicode.split_suffix_where(touching, char => not is_quote_mark(char) and char != '*').0
+  }
+
+  if not gap.starts_with(".)") and not gap.starts_with(".;") or end == 0 { return "" }
   key = prose.words[end - 1].key
   if key == "al" or key == "d" and prose.gap_before(end - 1) == "." { "." } else { "" }
 }
 
-fn gap_after_citation(prose: Prose, end: Int) -> Str {
+pub fn gap_after_citation(prose: Prose, end: Int) -> Str {
   prose.gap_before(end).trim_prefix(citation_tail(prose, end))
 }
 

@@ -29,8 +29,8 @@ pub view Evidence(comparison: Comparison, children: view()) {
     <header>
       <h3>{title(comparison.concern)}</h3>
       <p>
-        if comparison.has_wrong_year {
-          "The words are exact, but they’re cited with the year of another reading."
+        if comparison.wrong_detail is some(detail) {
+          "The words are exact, but they’re cited with the {detail.name} of another reading."
         } else {
           {
             explanation(

@@ -1,5 +1,5 @@
 import test_tabs { css, open_tab }
-import ../helpers { diaz, earlier_lee, expel, figures, lee, open_with, q, rao, towns }
+import ../helpers { diaz, earlier_lee, expel, figures, grazers, lee, open_with, q, rao, towns }
 
 with test_tabs
 
@@ -265,4 +265,23 @@ test "Quote it, Add the credit and a new sentence all follow the style that she 
   tab.click("Add the credit")
   tab.click("Put it in my draft")
   expect tab.value("Your draft") == "They “expel the algae” (Lee)."
+}
+
+test "a title in an MLA citation is no quotation, and the other reading's gives no credit" {
+  tab = open_with("Sadly, {expel}.", readings: [lee, grazers])
+  tab.click("MLA")
+  tab.click("Quote it")
+  tab.click("Matched words")
+  tab.type("Page", "4")
+  tab.click("Put it in my draft")
+  expect tab.value("Your draft") == "Sadly, “{expel}” (Lee, “Reefs” 4)."
+  expect figures(tab) == "69% 9 words, 0% 0 words, 0% 0 words, 0% 0 words, 31% 4 words"
+  expect tab.texts(css(".note")) == ["Quoted exactly from Lee (2020), with credit."]
+
+  tab.type("Your draft", "We know that {q} (Lee, “Grazers” 4).")
+  for style in ["MLA", "APA"] {
+    tab.click(style)
+    expect tab.texts(css(".evidence header p"))
+      == ["The words are exact, but they’re cited with the title of another reading."]
+  }
 }

@@ -126,12 +126,17 @@ pub view ReadingForm(reading: Reading, on.close) {
 }
 
 view Preview(reading: Reading) {
+  live others = desk.readings
+    .filter(other => other.id != reading.id)
+    .map(other => Source(Reading { ..other, text: "" }))
+  live citation = Form(Source(reading), @others + [Source(reading)], desk.style).citation()
+
   <small class="preview muted" role="status">
     if Prose(reading.author).words.is_empty() {
       "Write the authors as “Jin Lee and Priya Rao”, or as “Lee, Jin; Rao, Priya”."
     } else {
       "In {desk.style.label}, this is cited as "
-      <b>"({Form(Source(reading), desk.style).citation()})"</b>"."
+      <b>"({@citation})"</b>"."
     }
   </small>
 }

@@ -18,7 +18,7 @@ pub view RetryForm(target: Target) {
   var stage = Stage.writing
   var attempt = ""
   var adds_citation = true
-  live sentence = finished(target, @attempt, @adds_citation)
+  live sentence = finished(target, @attempt, @adds_citation, desk.shelf)
   live has_words = not Prose(@attempt).words.is_empty()
 
   fn check() {
@@ -113,7 +113,7 @@ view Writing(target: Target, edit attempt: Text, edit adds_citation: Bool, on.do
   if not mentions(@attempt, target.source) {
     <label>
       <input type="checkbox" checked={edit @adds_citation}/>
-      "End it with ({target.form().citation()})"
+      "End it with ({target.form(desk.shelf).citation()})"
     </label>
   }
 }

@@ -54,3 +54,5 @@ li { margin: 0; min-width: 0 }
 
 .add button:hover { background: var(--card) }
 .add:only-child button { min-height: 6.5rem }
+
+.ambiguity { margin: 0.6rem 0 0; overflow-wrap: anywhere }

@@ -2,6 +2,7 @@ import icons { Icon }
 import widgets/combobox { MultiSelect, Option }
 import ../desk
 import ../rules/sources { Reading, Source }
+import ../rules/styles { Form, ambiguous_forms }
 import ./reading_form { ReadingForm }
 
 // No saved reading has this id, so saving it adds a new one.
@@ -9,6 +10,7 @@ const blank_reading = Reading { id: 0, author: "", text: "" }
 
 pub view Shelf() {
   var open: Reading? = none
+  live ambiguous = ambiguous_forms(desk.shelf.sources, desk.style)
 
   <div class="shelf">
     <section>
@@ -26,6 +28,7 @@ pub view Shelf() {
           </button>
         </li>
       </ul>
+      for i, form in @ambiguous key i { <Ambiguity form={form}/> }
     </section>
     <Terms/>
   </div>
@@ -53,6 +56,16 @@ view ReadingCard(source: Source, on.open) {
       <Icon name={icons.x}/>
     </button>
   </li>
+}
+
+view Ambiguity(form: Form) {
+  <p class="ambiguity alert warning" role="status">
+    "In {form.style.label}, the page can’t tell your readings apart by ({form.citation()}). "
+    match form.style {
+      :apa => "Give them different years, such as 2020a and 2020b."
+      :mla => "Give them different titles."
+    }
+  </p>
 }
 
 view Terms() {

@@ -1,5 +1,6 @@
 import test_tabs { BrowserTab, css, open_tab }
-import ../helpers { figures, lee, open_with, q, towns }
+import ../helpers { figures, grazers, lee, open_with, q, towns }
+import ../rules/sources { Reading }
 
 with test_tabs
 
@@ -179,4 +180,19 @@ test "an author who was saved before there were styles is written as typed, unti
   tab.click("Save reading")
   tab.click("Add the credit")
   expect tab.texts(css(".specimen.is-quoted p")) == ["So {q} (Lee, 2020)."]
+}
+
+test "the page says so if her style can't tell two readings apart" {
+  tab = open_with("", readings: [lee, Reading { ..grazers, year: "2020" }])
+  expect tab.texts(css(".ambiguity")) == [
+    "In APA, the page can’t tell your readings apart by (Lee, 2020). Give them different years, such as 2020a and 2020b.",
+  ]
+  tab.click("MLA")
+  expect tab.texts(css(".ambiguity")) == []
+  tab.click("Open Lee (2020)")
+  expect tab.texts(css(".preview b")) == ["(Lee, “Reefs”)"]
+  tab.type("Title", "")
+  tab.click("Save reading")
+  expect tab.texts(css(".ambiguity"))
+    == ["In MLA, the page can’t tell your readings apart by (Lee). Give them different titles."]
 }
