@@ -9,23 +9,39 @@ import ../text/prose { Prose }
 import ../text/span { Span }
 import ./quoting { Target }
 
-// The citations in the sentence that has the `borrowed` words. In MLA a number alone is a page, if
-// it comes straight after them or ends the sentence.
-pub fn citations_around(target: Target, borrowed: Span) -> List<Citation> {
-  (draft, byline) = (target.review.draft, target.source.byline)
+// A sentence's citations, whatever the readings' names and titles look like.
+pub fn citations_of(
+  target: Target,
+  sentence: Span,
+  sources: [Source],
+  has_plain_pages: Bool = false,
+) -> List<Citation> {
+  draft = target.review.draft
+  names = sources.flat_map(source => {
+    source.byline.places(draft, sentence).map(place => source.byline.naming(draft, place).words)
+  })
+
+  titles = citation_starts(draft, sentence).flat_map(start => {
+    sources.filter_map(source => cited_title(draft, start, source)?.words)
+  })
+
+  citations_in(draft, sentence, names: names + titles, has_plain_pages: has_plain_pages)
+}
+
+// Those in the sentence that has the `borrowed` words. In MLA a number alone is a page, if it comes
+// straight after them or ends the sentence.
+pub fn citations_around(target: Target, borrowed: Span, sources: [Source]) -> List<Citation> {
   sentence = target.review.sentence_at(borrowed.start)
-  names = byline.places(draft, sentence).map(place => byline.naming(draft, place).words)
-  usual = citations_in(draft, sentence, names: names)
-  citations_in(draft, sentence, names: names, has_plain_pages: target.style == :mla)
-    .filter(cited => {
-      usual.has(cited) or cited.span.start == borrowed.end or cited.span.end == sentence.end
-    })
+  usual = citations_of(target, sentence, sources)
+  citations_of(target, sentence, sources, has_plain_pages: target.style == :mla).filter(cited => {
+    usual.has(cited) or cited.span.start == borrowed.end or cited.span.end == sentence.end
+  })
 }
 
 // Of several that have a page, it's the first from `borrowed` on, or else the last one before.
 // Failing those, it's one that names the author straight after the words.
 pub fn own_citation(target: Target, borrowed: Span, sources: [Source]) -> Citation? {
-  own = citations_around(target, borrowed)
+  own = citations_around(target, borrowed, sources)
     .filter(cited => is_for_reading(cited, target, borrowed, sources))
   paged = own.filter(cited => cited.page.size() > 0)
   paged.first_where(cited => cited.page.start >= borrowed.start)

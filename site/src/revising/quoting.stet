@@ -4,6 +4,7 @@ import ../matching/alignment { Link }
 import ../rules/clues { named_sources }
 import ../rules/credit { miscited_by }
 import ../rules/library { Library }
+import ../rules/quotations { Standing }
 import ../rules/review { Review }
 import ../rules/sources { Source }
 import ../rules/styles { Form, Style, title_of }
@@ -17,6 +18,7 @@ import ../text/sentences { bounds_of, citation_tail }
 import ../text/signs { comparison_ending, comparison_starting, without_margins }
 import ../text/span { Span }
 import ./citing { bracketed, cite_quotation, has_stop, tidy }
+import ./correcting { corrections, names_before, wrong_citation }
 import ./pages {
   citations_around, gives_the_rest, has_foreign_year, is_only_ours, own_citation,
   serves_other_quotation,
@@ -40,10 +42,16 @@ pub data Loss {
 }
 
 // Puts `text` in the place of the draft's bytes from `start` to `end`.
-type Edit { start: Int, end: Int, text: Text }
+pub data Edit { start: Int, end: Int, text: Text }
 
 // How a quotation is to be cited. `cited` is what the sentence has for the reading already.
-type Plan { form: Form, typed: Text, cited: Citation? = none, is_rest_given: Bool = false }
+type Plan {
+  form: Form,
+  typed: Text,
+  cited: Citation? = none,
+  is_rest_given: Bool = false,
+  corrections: List<Edit> = [],
+}
 
 fn Plan.page(self, draft: Prose) -> Text {
   if @typed.is_blank() and @cited is some(cited) and cited.page.size() > 0 {
@@ -84,7 +92,7 @@ pub fn Target.original(self) -> Str {
 pub fn Target.extents(self, library: Library) -> List<Extent> {
   if not @can_quote_in_place(library) { return [:whole_sentence] }
   if @marks_around(draft_span(@warning.links)) is not none { return [:matched_words] }
-  if @has_own_writing() { return [:matched_words, :whole_sentence] }
+  if @has_own_writing(library) { return [:matched_words, :whole_sentence] }
   if not @quotations_in_the_way().is_empty() { return [:whole_sentence] }
 
   if @warning.concern is :reworded | :shape {
@@ -104,8 +112,11 @@ pub fn Target.loss(self, extent: Extent, library: Library) -> Loss {
   var surviving = after.quotations
     .filter(quotation => quotation.is_credited())
     .map(quotation => Text(after.draft.excerpt(quotation.span)))
-  var loss = Loss { takes_rest: extent == :whole_sentence and @has_own_writing() }
-  own = @own_words(if extent == :whole_sentence { @sentence() } else { @stretch_in_place() })
+  var loss = Loss { takes_rest: extent == :whole_sentence and @has_own_writing(library) }
+  own = @own_words(
+    if extent == :whole_sentence { @sentence() } else { @stretch_in_place() },
+    library,
+  )
   if not loss.takes_rest and own.sum(span => span.size()) >= least_own_words {
     loss.own = own.map(span => Text(@review.draft.excerpt(span)))
   }
@@ -132,16 +143,16 @@ fn Target.outcome(self, revision: Revision, library: Library) -> Review {
 
 // Whether the sentence has a credited quotation, or enough unmatched words that aren't citations,
 // before its first matched word or after its last.
-fn Target.has_own_writing(self) -> Bool {
+fn Target.has_own_writing(self, library: Library) -> Bool {
   (sentence, ours) = (@sentence(), draft_span(@warning.links))
   sides = [Span { ..sentence, end: ours.start }, Span { ..sentence, start: ours.end }]
   sides.any(side => @review.categories[side.start..side.end].has(:quoted))
-    or sides.flat_map(side => @own_words(side)).sum(span => span.size()) >= least_own_words
+    or sides.flat_map(side => @own_words(side, library)).sum(span => span.size()) >= least_own_words
 }
 
 // The stretches of unmatched words that aren't citations, in some part of the sentence.
-fn Target.own_words(self, within: Span) -> List<Span> {
-  cited = citations_around(self, @borrowed())
+fn Target.own_words(self, within: Span, library: Library) -> List<Span> {
+  cited = citations_around(self, @borrowed(), library.sources)
   var stretches = List<Span>()
   for at in within.start..within.end {
     if @review.categories[at] != :unmatched or cited.any(found => found.span.has(at)) { continue }
@@ -177,6 +188,7 @@ pub fn Target.quote(self, extent: Extent, typed: Str, library: Library) -> Revis
 }
 
 fn Target.quoted(self, extent: Extent, typed: Str, library: Library) -> Quoted {
+  if extent == :matched_words and @corrected(typed, library) is some(quoted) { return quoted }
   plan = @usual_plan(extent, typed, library)
   usual = @carry_out(plan, extent)
   written = Prose(usual.revision.added)
@@ -195,13 +207,45 @@ fn Target.quoted(self, extent: Extent, typed: Str, library: Library) -> Quoted {
 }
 
 fn Target.gets_tick(self, quoted: Quoted, library: Library) -> Bool {
-  after = @outcome(quoted.revision, library)
+  @has_tick(@outcome(quoted.revision, library), quoted, library)
+}
+
+fn Target.has_tick(self, after: Review, quoted: Quoted, library: Library) -> Bool {
   first = quoted.first_word(after)
   after.quotations.any(quotation => {
     quotation.span.has(first)
       and quotation.standing is :credited(passage)
       and library.sources[passage.source].reading == @source.reading
   })
+}
+
+// A quotation that only lacks its credit gets it from a citation of the wrong reading, once that's
+// corrected, unless another quotation would lose its own.
+fn Target.corrected(self, typed: Str, library: Library) -> Quoted? {
+  if @warning.concern != :uncredited { return none }
+  (words, sources, form) = (@borrowed(), library.sources, @form(library))
+  wrong = try wrong_citation(self, words, sources)
+  var plan = Plan { form, typed: "", is_rest_given: true }
+  var page = Plan { form, typed, cited: wrong }.page(@review.draft)
+
+  // With "Lee (2019) says", a new page belongs after the quotation.
+  if wrong.page.size() == 0 and names_before(wrong, self, sources) is not none {
+    plan = Plan { ..plan, typed, cited: own_citation(self, words, sources) }
+    page = ""
+  }
+
+  plan.corrections = corrections(wrong, form, page, self, sources)
+  quoted = @carry_out(plan, :matched_words)
+  after = @outcome(quoted.revision, library)
+  var kept = ticks_of(after)
+  for tick in ticks_of(@review) { _ = kept.remove(try kept.find(tick)) }
+  if @has_tick(after, quoted, library) { quoted } else { none }
+}
+
+fn ticks_of(review: Review) -> List<Standing> {
+  review.quotations
+    .filter(quotation => quotation.is_credited())
+    .map(quotation => quotation.standing)
 }
 
 fn Target.usual_plan(self, extent: Extent, typed: Str, library: Library) -> Plan {
@@ -299,7 +343,7 @@ fn Target.mend_quotation(self, quoted: Span, plan: Plan) -> Quoted {
   mended = cite_quotation(words + draft.text[end..last] + closing.trim_end(), cited)
   touches_next = draft.words.get(quoted.end)?.start == closed
   text = if touches_next and mended.ends_with(")") { "{mended} " } else { mended }
-  @splice(Edit { start, end: closed, text }, edits)
+  @splice(Edit { start, end: closed, text }, edits + plan.corrections)
 }
 
 // A phrase's bounds in either text, with the comparison at each end where `ours` has one.
@@ -368,7 +412,7 @@ fn Target.citation_for(self, quoted: Span, plan: Plan) -> (Text, List<Edit>) {
 }
 
 // Puts `text` in the place of some of a citation's words.
-fn rewording(draft: Prose, words: Span, text: Text) -> Edit {
+pub fn rewording(draft: Prose, words: Span, text: Text) -> Edit {
   end = draft.words[words.end - 1].end + citation_tail(draft, words.end).size
   marks = unicode.split_suffix_where(
     draft.gap_before(words.start),

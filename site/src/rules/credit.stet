@@ -147,12 +147,15 @@ pub fn has_year_as_entered(draft: Prose, within: Span, source: Source) -> Bool {
 // Where a sentence's paragraph begins. If it begins with this sentence, the end of the paragraph
 // before may introduce it, and then that one counts too.
 fn lead_up_start(draft: Prose, sentence: Span, sentences: [Span]) -> Int {
-  gap = draft.punctuation_before(sentence.start)
-  ending = gap.cut('\n').0
-  is_introduced = ending.has(':') or ending.has(',')
-  limit = if is_introduced { sentence.start - 1 } else { sentence.start }
+  limit = if is_introduced(draft, sentence) { sentence.start - 1 } else { sentence.start }
   sentences.last_where(earlier => earlier.end <= limit and ends_paragraph(draft, earlier))?.end
     else 0
+}
+
+pub fn is_introduced(draft: Prose, sentence: Span) -> Bool {
+  gap = draft.punctuation_before(sentence.start)
+  ending = gap.cut('\n').0
+  ending.has(':') or ending.has(',')
 }
 
 // A block belongs to the paragraph directly above it.

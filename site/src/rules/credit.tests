@@ -1,4 +1,5 @@
 import ../helpers { earlier_lee, expel, grazers, has_tick, lee, mended, q }
+import ../revising/quoting { Extent }
 
 test "a date after the author's name costs a quotation no credit" {
   expect has_tick("Lee studies reefs. After the heatwave (March 2016), she wrote that {q}.")
@@ -152,9 +153,13 @@ test "whichever two years her readings have, Quote it cites the right one and ge
     "Lee ({wrong}) studies fish. She says {words}.",
   )
   expect not has_tick(draft, readings: readings)
-  revised = mended(draft, each(:matched_words, :whole_sentence), readings: readings)
+  extent = each(Extent.matched_words, :whole_sentence)
+  revised = mended(draft, extent, readings: readings)
   expect has_tick(revised, readings: readings) and revised.contains(right)
-  expect not revised.contains("{right}, p. 4") or right.is_empty()
+
+  // Only Add the credit corrects the citation, and so keeps its page.
+  is_kept = words == q and extent == :matched_words and draft.contains("{wrong}, p. 4")
+  expect revised.contains("{right}, p. 4") == is_kept or right.is_empty()
 }
 
 // A draft that quotes Lee, and cites her with this `title` in any of the usual places.

@@ -75,9 +75,18 @@ pub fn Form.citation(self, page: Str = "") -> Text {
   var work = @names
   if @style == :apa { work += ", {@year}" }
   if not @title.is_empty() { work += ", “{@title}”" }
-  place = @style.locator(page)
+  @style.with_page(work, page)
+}
+
+// The same where the names stand just before the brackets. MLA has a title there, or else the year.
+pub fn Form.after_names(self, page: Str) -> Text {
+  if @title.is_empty() { Style.apa.with_page(@year, page) } else { @style.with_page("“{@title}”", page) }
+}
+
+fn Style.with_page(self, work: Str, page: Str) -> Text {
+  place = @locator(page)
   if place.is_empty() { return work }
-  if @style == :mla and is_page_number(place) { "{work} {place}" } else { "{work}, {place}" }
+  if self == :mla and is_page_number(place) { "{work} {place}" } else { "{work}, {place}" }
 }
 
 // As in "Lee and Rao (2020)".

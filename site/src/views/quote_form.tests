@@ -164,7 +164,7 @@ test "'cause opens no quotation, so Quote it keeps her words up to the next apos
     == "I went 'cause “{expel}” (Lee, 2020), and my parents' boat was free."
 }
 
-test "citing the wrong one of two readings gives no credit, until the right year is added" {
+test "citing the wrong one of two readings gives no credit, until the year is corrected" {
   lead = each("We know that", "Lee says")
   tab = open_with("{lead} {q} (Lee, 2019).", readings: [lee, earlier_lee])
   expect tab.texts(css(".evidence h3")) == ["Quotation without credit"]
@@ -173,7 +173,7 @@ test "citing the wrong one of two readings gives no credit, until the right year
   expect tab.texts(css(".note")) == []
   tab.click("Add the credit")
   tab.click("Put it in my draft")
-  expect tab.value("Your draft") == "{lead} {q} (Lee, 2020) (Lee, 2019)."
+  expect tab.value("Your draft") == "{lead} {q} (Lee, 2020)."
   expect tab.texts(css(".note")) == ["Quoted exactly from Lee (2020), with credit."]
 }
 
