@@ -18,6 +18,7 @@ pub const lee = Reading {
   author_kind: :people,
   year: "2020",
   title: "Reefs",
+  published_in: "Ocean Press",
   text: "{corals} {towns} Bleaching is not always fatal to the colony.",
 }
 

@@ -1,11 +1,13 @@
 // Finds the names and titles that only say which reading is meant. Those are neither quotation nor
 // copying.
+import ../text/citations { is_year }
+import ../text/own_list { entries_of }
 import ../text/prose { Prose }
 import ../text/quote_marks { marked_spans }
 import ../text/span { Span }
 import ./quotations { is_exact }
 import ./sources { Source }
-import ./titles { citation_starts, cited_title }
+import ./titles { Phrase, citation_starts, cited_title }
 
 pub fn labels_in(draft: Prose, sources: [Source]) -> List<Span> {
   var found = List<Span>()
@@ -16,7 +18,41 @@ pub fn labels_in(draft: Prose, sources: [Source]) -> List<Span> {
     }
   }
 
+  entries = entries_of(draft)
+  for entry in entries {
+    for source in sources { found += labels_in_entry(draft, entry, entries, source) }
+  }
+
   outside_quotations(draft, found, sources)
+}
+
+// If the entry names the reading's author, these are its authors, title and "Published in". Only
+// the first place counts for the last two, so a title such as "Corals" hides nothing after it.
+fn labels_in_entry(draft: Prose, entry: Span, entries: [Span], source: Source) -> List<Span> {
+  places = source.byline.places(draft, entry)
+  if places.is_empty() { return [] }
+  names = places.map(place => source.byline.naming(draft, place).words)
+    + Phrase(source.reading.author).places(draft, entry)
+
+  // A line may have been wrapped in the title, or just before or after it.
+  ends_with_year = is_year(draft.words[entry.end - 1].key) and draft.gap_before(entry.end).has(')')
+  title = source.title.places(
+    draft,
+    if ends_with_year { Span { ..entry, end: entry.end + 1 } } else { entry },
+  ).first_where(words => not names.any(name => name.covers(words)))
+  var reach = entry
+  if title is some(words) {
+    reach.end = max(entry.end, words.end + 1)
+    if entries.first_where(other => other.has(words.end - 1)) is some(last) {
+      reach = reach.joined(last)
+    }
+  }
+
+  publisher = Phrase(source.reading.published_in).places(draft, reach).first_where(words => {
+    not names.any(name => name.covers(words)) and not (title?.overlaps(words) else false)
+  })
+
+  names + [title, publisher].filter_map(words => words)
 }
 
 // A title that's among a reading's exact words is part of that longer quotation.

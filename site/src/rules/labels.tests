@@ -1,5 +1,5 @@
 import ../display/lines { lines_of }
-import ../helpers { lee, long_title, q, titled }
+import ../helpers { expel, lee, long_title, q, sadly, titled, who }
 import ./library { Library }
 import ./review { Review }
 import ./sources { Reading }
@@ -44,4 +44,68 @@ test "a title's own stops and length don't part a citation from its quotation" {
     "Rao says “corals expel the algae.” (Lee, “{title}”{each("", " 4")}){each(" ", "\n")}I agree."
   review = Review(draft, Library([Reading { ..lee, title }]), [])
   expect review.sentences.size == 2 and review.sentences[1].size() == 2
+}
+
+const entry = "Lee, J. (2020). {long_title}. Ocean Press."
+
+test "a title in her own list isn't copying, but it is without the heading" {
+  expect tally("I like reefs.\nReferences\n{entry}") == (0, 0, 0)
+  expect tally("I like reefs.\n{entry}") == (0, 8, 0)
+  expect tally("I like reefs.\nReferences\n{entry}\n{sadly}") == (0, 9, 0)
+}
+
+test "a heading is a line that says just References, Works Cited or Bibliography" {
+  (heading, is_heading) = each(
+    ("Works Cited", true),
+    ("  BIBLIOGRAPHY\r", true),
+    ("## References:", true),
+    ("**Works cited**", true),
+    ("My references", false),
+    ("References matter", false),
+    ("references.", false),
+    ("Works\nCited", false),
+    ("> References", false),
+  )
+  expect tally("{each("", "I dive.\n", "I dive.\n\n")}{heading}\n{entry}").1
+    == if is_heading { 0 } else { 8 }
+}
+
+test "however an entry is written or wrapped, its authors, title and publisher are passed over" {
+  (author, publisher) = ("Jin Lee, Priya Rao and Mei Chen", "Journal of Warm Shallow Seas")
+  text = "{author}\n{long_title}\n{publisher}, 2020"
+  written = each(
+    "{author}. “{long_title}.” {publisher}, 2020.",
+    "- Lee, Jin, et al. \"{long_title}\", *{publisher}*",
+    "> {author} 2020 {long_title} {publisher}",
+    "Lee, J., Rao, P., &\nChen, M. (2020).\n{long_title}.\n{publisher}.",
+    "Lee, J. (2020). {long_title.replace(" make", "\nMake")}. In {publisher}.",
+    "Lee, J. (2020). {long_title}. Second edition.\n    {publisher}.",
+  )
+  reading = Reading { ..titled, author, published_in: publisher, text }
+  expect tally("Works Cited\n{written}", readings: [reading]) == (0, 0, 0)
+}
+
+test "an organization's long name is passed over in its entry" {
+  author = "Centers for Disease Control and Prevention"
+  readings: List<Reading> = [Reading { ..who, author, text: "By the {author}." }]
+  expect tally("References\n{author}. (2020). Reefs.", readings: readings) == (0, 0, 0)
+}
+
+test "a part of the title is checked as usual, and so is all of it in someone else's entry" {
+  expect tally("References\nLee, J. (2020). Why warming oceans make corals.") == (0, 5, 0)
+  expect tally("References\n{entry}\n{each("Smith, A. (2017). ", "")}{long_title}.") == (0, 8, 0)
+}
+
+test "a note on an entry is checked as usual, even where it has the title's word" {
+  readings: List<Reading> = [Reading { ..lee, title: "Algae" }]
+  expect tally("References\nLee. Algae. She shows that {expel}.", readings: readings) == (0, 9, 0)
+  expect tally("References\nLee{each(". Algae. She", "")} says {q}.", readings: readings)
+    == (9, 0, 1)
+}
+
+test "a title that has a reading's debris in it is still found" {
+  title =
+    each("Calix[4]arene cages hold small warm molecules", "Tiny or- chards feed many wild bees")
+  readings: List<Reading> = [Reading { ..lee, title, text: title }]
+  expect tally("References\nLee. “{title}.”", readings: readings) == (0, 0, 0)
 }

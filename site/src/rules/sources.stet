@@ -18,6 +18,7 @@ pub data Reading {
   short_name: Text = "",
   year: Text = "",
   title: Text = "",
+  published_in: Text = "",
   text: Text,
 }
 

@@ -80,7 +80,11 @@ pub fn Form.citation(self, page: Str = "") -> Text {
 
 // The same where the names stand just before the brackets. MLA has a title there, or else the year.
 pub fn Form.after_names(self, page: Str) -> Text {
-  if @title.is_empty() { Style.apa.with_page(@year, page) } else { @style.with_page("“{@title}”", page) }
+  if @title.is_empty() {
+    Style.apa.with_page(@year, page)
+  } else {
+    @style.with_page("“{@title}”", page)
+  }
 }
 
 fn Style.with_page(self, work: Str, page: Str) -> Text {

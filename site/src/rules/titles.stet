@@ -23,13 +23,23 @@ pub fn Phrase.key(self) -> Text {
 }
 
 // The whole phrase, if it begins at this word.
-pub fn Phrase.whole_at(self, draft: Prose, start: Int) -> Span? {
+fn Phrase.whole_at(self, draft: Prose, start: Int) -> Span? {
   found = try @spellings.first_where(spelling => {
     start + spelling.words.size <= draft.words.size
       and every at, word in spelling.words { draft.words[start + at].key == word.key }
   })
 
   Span { start, end: start + found.words.size }
+}
+
+// Each place at which the whole phrase begins among these words.
+pub fn Phrase.places(self, draft: Prose, within: Span) -> List<Span> {
+  var found = List<Span>()
+  for start in within.start..within.end {
+    if @whole_at(draft, start) is some(words) { found.push(words) }
+  }
+
+  found
 }
 
 // A citation may cut a title short, or drop its article.

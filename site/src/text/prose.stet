@@ -198,7 +198,22 @@ pub fn Prose.is_capitalized(self, at: Int) -> Bool {
   @spelling(at).first_chars(1).char_list().any(unicode.is_upper)
 }
 
-pub fn Prose.follows_blank_line(self, at: Int) -> Bool { @gap_before(at).count("\n") > 1 }
+// A list's heading is as good as a blank line, so that the list changes nothing above it.
+pub fn Prose.follows_blank_line(self, at: Int) -> Bool {
+  breaks = @gap_before(at).count("\n")
+  breaks > 1 or breaks == 1 and at < @words.size and @is_list_heading(at)
+}
+
+// Whether this word begins a line that says just References, Works Cited or Bibliography.
+pub fn Prose.is_list_heading(self, at: Int) -> Bool {
+  if @words[at].key is not ("references" | "works" | "bibliography") { return false }
+  if at > 0 and not @gap_before(at).has('\n') { return false }
+  margin = @gap_before(at).cut_last('\n').1 else @gap_before(at)
+  line = margin + @text[@words[at].start..].cut('\n').0
+  bare =
+    unicode.trim_where(line, char => char is ' ' | '\t' | '\r' | '\u{a0}' | '#' | '*' | '_' | ':')
+  unicode.words(bare).join(" ").lower_ascii() is "references" | "works cited" | "bibliography"
+}
 
 pub fn Prose.is_label(self, at: Int) -> Bool { @labels.any(label => label.has(at)) }
 

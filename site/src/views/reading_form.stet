@@ -18,6 +18,7 @@ pub view ReadingForm(reading: Reading, on.close) {
     short_name: if @is_organization { @edited.short_name.trim() } else { "" },
     year: @edited.year.trim(),
     title: @edited.title.trim(),
+    published_in: @edited.published_in.trim(),
   }
 
   fn save() {
@@ -92,6 +93,9 @@ pub view ReadingForm(reading: Reading, on.close) {
         </label>
         <label class="year">"Year" <input placeholder="Optional" value={edit @edited.year}/></label>
         <label>"Title" <input placeholder="Optional" value={edit @edited.title}/></label>
+        <label>
+          "Published in" <input placeholder="Optional" value={edit @edited.published_in}/>
+        </label>
       </div>
       <div class="details">
         <label class="kind">
