@@ -54,13 +54,17 @@ mark.is-term { background: none; border-bottom-style: dotted }
 .heading .end { --gap: 0.25rem; margin-inline-start: auto; align-self: center }
 
 .workspace { display: grid; grid-template-columns: minmax(0, 1fr); gap: 2rem; align-items: start }
+.writing { display: grid; grid-template-columns: minmax(0, 1fr); gap: 1.25rem }
 .drafting { display: flex; flex-direction: column; gap: 0.6rem }
 
 .colophon { margin-top: 2.5rem; font-size: 0.8rem; text-align: center; color: var(--muted-foreground) }
 
 @media screen and (min-width: 60rem) {
   .workspace { grid-template-columns: minmax(0, 1fr) minmax(0, 1.08fr) }
-  .drafting { position: sticky; top: 0.5rem; max-height: calc(100dvh - 1.5rem) }
+  .writing { position: sticky; top: 0.5rem }
+
+  /* A long draft scrolls, which leaves room for the start of the reference list. */
+  .drafting { max-height: max(22rem, 100dvh - 9rem) }
 }
 
 /* The page's own dialogs. */

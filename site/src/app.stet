@@ -5,6 +5,7 @@ import ./fixes
 import ./views/drafting { Drafting }
 import ./views/line_by_line { LineByLine }
 import ./views/quote_form { QuoteForm }
+import ./views/references { References }
 import ./views/retry_form { RetryForm }
 import ./views/shelf { Shelf }
 
@@ -26,7 +27,7 @@ view Page() {
     <main class.out-of-sight={fixes.hides_sources}>
       <Shelf/>
       <div class="workspace">
-        <Drafting/>
+        <div class="writing"><Drafting/><References/></div>
         <LineByLine/>
       </div>
     </main>

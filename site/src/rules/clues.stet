@@ -73,15 +73,20 @@ pub fn clues_for(draft: Prose, name: Span, titles: [Title], quoted: Span?) -> Li
   if years.is_empty() { [Clue { title }] } else { years.map(year => Clue { year, title }) }
 }
 
-// Those of the `named` sources that fit the clue best, and then the co-authors around the `name`.
-pub fn Clue.best(self, draft: Prose, name: Span, named: [Int], sources: [Source]) -> List<Int> {
+// Those of the `named` sources that fit the clue best.
+pub fn Clue.fitting(self, draft: Prose, named: [Int], sources: [Source]) -> List<Int> {
   scores = Map.of(named, position => {
     fit = @fit(draft, sources[position])
     (position, fit.year + fit.title)
   })
 
   top = scores.values().max()
-  fitting = named.filter(position => scores.get(position) == top)
+  named.filter(position => scores.get(position) == top)
+}
+
+// Of those, the ones that best fit the co-authors around the `name`.
+pub fn Clue.best(self, draft: Prose, name: Span, named: [Int], sources: [Source]) -> List<Int> {
+  fitting = @fitting(draft, named, sources)
   fitting.filter(ours => {
     not fitting.any(theirs => {
       theirs != ours and sources[theirs].byline.outdoes(sources[ours].byline, draft, name)

@@ -61,8 +61,8 @@ fn Phrase.title_at(self, draft: Prose, start: Int) -> Title? {
     has_article = spelling.words[0].key is "a" | "an" | "the"
     for skipped in 0..=if has_article { 1 } else { 0 } {
       size = shared_size(spelling, skipped, draft, start)
-      if size == 0 or not can_end_title(draft, start + size) { continue }
       is_short = skipped + size < spelling.words.size
+      if size == 0 or is_short and not can_end_title(draft, start + size) { continue }
       found.push(Title {
         words: Span { start, end: start + size },
         length: if is_short { :shortened } else if skipped > 0 { :without_article } else { :whole },
@@ -145,7 +145,8 @@ fn may_lead(draft: Prose, at: Int, source: Source) -> Bool {
 fn is_cited(draft: Prose, title: Title, source: Source) -> Bool {
   words = title.words
   is_marked_off = is_marked(draft, words)
-  if not is_in_parentheses(draft, words.end - 1)
+  if not can_end_title(draft, words.end)
+      or not is_in_parentheses(draft, words.end - 1)
       or not is_marked_off and every at in words.start..words.end { may_lead(draft, at, source) } {
     return false
   }

@@ -5,3 +5,4 @@ textarea { height: min(18rem, 38dvh); field-sizing: fixed; font: 1rem/1.55 var(-
 .details .year { flex: 1 1 5rem }
 .details .kind { align-self: center }
 .details input:not([type="checkbox"]) { width: 100% }
+.preview { overflow-wrap: anywhere }

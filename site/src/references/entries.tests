@@ -1,0 +1,44 @@
+import ../helpers { lee, who }
+import ../rules/sources { Reading }
+
+fn entries(reading: Reading) -> List<Text> {
+  Style.all.map(style => entry_for(Source(reading), style))
+}
+
+// Only the part of each entry that comes before the year or the title.
+fn names(author: Text) -> Text {
+  [apa, mla] = entries(Reading { ..lee, author }) else panic("there are two styles")
+  "{apa.trim_suffix(" (2020). Reefs. Ocean Press.")} | {mla.trim_suffix(" “Reefs.” Ocean Press, 2020.")}"
+}
+
+test names {
+  "Jin Lee"                         => "Lee, J. | Lee, Jin."
+  "Jin Lee and Priya Rao"           => "Lee, J., & Rao, P. | Lee, Jin, and Priya Rao."
+  "Jin Lee, Priya Rao and Mei Chen" => "Lee, J., Rao, P., & Chen, M. | Lee, Jin, et al."
+  "Lee, Jin; Rao, Priya; Chen, Mei" => "Lee, J., Rao, P., & Chen, M. | Lee, Jin, et al."
+  "Lee, J., Rao, P., & Chen, M."    => "Lee, J., Rao, P., & Chen, M. | Lee, J., et al."
+  "Lee, Rao & Chen"                 => "Lee, Rao, & Chen. | Lee et al."
+  "Lee & Rao"                       => "Lee & Rao. | Lee and Rao."
+  "Jin Lee et al."                  => "Lee, J., et al. | Lee, Jin, et al."
+  "Dr. Martin Luther King Jr."      => "King, M. L., Jr. | King, Martin Luther, Jr."
+}
+
+test "missing parts are left out, except APA's n.d." {
+  bare = Reading { ..lee, author: "García Márquez, Gabriel", year: "", published_in: "" }
+  expect entries(bare) == ["García Márquez, G. (n.d.). Reefs.", "García Márquez, Gabriel. “Reefs.”"]
+  expect entries(Reading { ..lee, title: "", year: "" })
+    == ["Lee. (n.d.). Ocean Press.", "Lee. Ocean Press."]
+  expect entries(Reading { ..lee, title: "", published_in: "" }) == ["Lee. (2020).", "Lee. 2020."]
+}
+
+test "a title and “Published in” are used as typed, and get no second stop" {
+  expect entries(Reading { ..lee, title: "why REEFS?", published_in: "Sea Co." })
+    == ["Lee. (2020). why REEFS? Sea Co.", "Lee. “why REEFS?” Sea Co., 2020."]
+}
+
+test "an organization is written whole, and so is an author who was saved earlier" {
+  expect entries(each(who, Reading { ..lee, author: who.author, author_kind: :as_typed })) == [
+    "World Health Organization. (2020). Reefs. Ocean Press.",
+    "World Health Organization. “Reefs.” Ocean Press, 2020.",
+  ]
+}

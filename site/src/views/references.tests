@@ -1,0 +1,55 @@
+import test_tabs { css, open_tab }
+import ../helpers { figures, grazers, lee, long_title, open_with, q, titled }
+import ../rules/sources { Reading }
+
+with test_tabs
+
+test "the list follows her typing and her style, and is copied with its heading" {
+  tab = open_with("", readings: [titled, grazers])
+  expect tab.texts(css(".entries li")) == [] and tab.is_disabled("Copy References")
+  tab.type("Your draft", "Lee is hopeful.")
+  tab.click("Copy References")
+  expect tab.copied()
+    == "References\nLee, J. (2019). Grazers.\nLee, J. (2020). {long_title}. Ocean Press."
+  tab.type("Your draft", "Lee says {q}.")
+  tab.click("MLA")
+  expect tab.texts(css(".references h2")) == ["Works Cited"]
+  expect tab.texts(css(".entries li")) == ["Lee, Jin. “{long_title}.” Ocean Press, 2020."]
+
+  tab.click("Copy Works Cited")
+  tab.type("Your draft", "Lee says {q}.\n" + (tab.copied() else panic("it was copied")))
+  expect tab.count(css(".evidence")) == 0 and tab.count(css(".note")) == 1
+}
+
+test "“Published in” is saved with a reading, and goes into its entry" {
+  tab = open_with("Lee is hopeful.")
+  tab.click("Open Lee (2020)")
+  tab.type("Published in", " Sea Letters, 4(2) ")
+  tab.click("Save reading")
+  tab.reload()
+  expect tab.texts(css(".entries li")) == ["Lee. (2020). Reefs. Sea Letters, 4(2)."]
+}
+
+test "her style is remembered, and changes neither the draft nor the summary" {
+  tab = open_tab("/")
+  (draft, summary) = (tab.value("Your draft"), figures(tab))
+  expect tab.texts(css("[aria-pressed=true]")) == ["APA"]
+  tab.click("MLA")
+  tab.reload()
+  expect tab.texts(css("[aria-pressed=true]")) == ["MLA"]
+  expect tab.value("Your draft") == draft and figures(tab) == summary
+  expect tab.texts(css(".entries li")) == ["Okafor. “The Night Shift of the Brain.” 2021."]
+}
+
+test "the choice of style, the reading's form and the list all fit a phone" {
+  set_time_limit(120s)
+  tab = open_with("Lee is hopeful.", readings: [Reading { ..lee, published_in: "x".repeat(90) }])
+  tab.resize(320, 700)
+  expect tab.count(css(".entries li")) == 1 and not tab.overflows_horizontally(css("html"))
+  tab.click("Open Lee (2020)")
+  tab.click("The author is an organization")
+  tab.type("Author", "y".repeat(90))
+  form = tab.bounding_box(css("dialog"))
+  expect form.x >= 0.0 and form.x + form.width <= 320.0
+  expect not tab.overflows_horizontally(css("dialog"))
+}
