@@ -3,9 +3,11 @@ import icons { Icon }
 import widgets/toasts
 import ../desk
 import ../references/listing { list_text, reference_list }
+import ../references/strangers { strangers_in }
 
 pub view References() {
   live entries = reference_list(desk.checked, desk.shelf.sources, desk.style)
+  live strangers = strangers_in(desk.checked, desk.shelf.sources)
 
   <section class="references">
     <header class="heading">
@@ -25,6 +27,14 @@ pub view References() {
       <ul class="entries">
         for entry in @entries { <li>{entry.text}</li> }
       </ul>
+    }
+    if not @strangers.is_empty() {
+      <div class="strangers">
+        <h3>"Not among your readings"</h3>
+        <ul>
+          for cited in @strangers { <li>{cited}</li> }
+        </ul>
+      </div>
     }
   </section>
 }

@@ -53,3 +53,13 @@ test "the choice of style, the reading's form and the list all fit a phone" {
   expect form.x >= 0.0 and form.x + form.width <= 320.0
   expect not tab.overflows_horizontally(css("dialog"))
 }
+
+test "a name and year that are no reading's are shown apart, and aren't copied" {
+  tab = open_with("Lee is hopeful.")
+  expect not tab.is_visible("Not among your readings")
+  tab.type("Your draft", "Lee is hopeful, unlike Smith (2017).")
+  expect tab.is_visible("Not among your readings")
+  expect tab.texts(css(".strangers li")) == ["Smith (2017)"]
+  tab.click("Copy References")
+  expect tab.copied() == "References\nLee. (2020). Reefs. Ocean Press."
+}

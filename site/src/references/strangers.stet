@@ -1,0 +1,85 @@
+// Finds the names and years that a draft cites, but that are no reading's.
+import unicode
+import ../matching/vocabulary { is_grammar }
+import ../rules/credit { cites_title }
+import ../rules/review { Review }
+import ../rules/sources { Source }
+import ../text/citations { citations_in, is_in_parentheses, years_from }
+import ../text/own_list { body_of }
+import ../text/prose { Prose }
+import ../text/quote_marks { quoted_spans }
+import ../text/span { Span }
+
+// As in "Smith (2017)", once each and in the draft's order.
+pub fn strangers_in(review: Review, sources: [Source]) -> List<Text> {
+  draft = review.draft
+  (body, quoted) = (body_of(draft), quoted_spans(draft))
+  var found = Map<Text, Text>()
+  for sentence in review.sentences.filter(sentence => body.has(sentence.start)) {
+    for cited in citations_in(draft, sentence) {
+      if not cited.has_name_and_year(draft) or quoted.any(span => span.overlaps(cited.span)) {
+        continue
+      }
+
+      name = whole_name(draft, without_lead(draft, cited.name, sources), sentence)
+      if draft.is_label(name.end - 1) or is_known(draft, name, sources) { continue }
+      if sources.any(source => cites_title(draft, cited, source.reading)) { continue }
+      for year in years_from(draft, cited.year.start) {
+        written = "{spelled(draft, name)} ({year})"
+        _ = found.get_or_insert(unicode.lower(written).replace(" and ", " & "), written)
+      }
+    }
+  }
+
+  found.values()
+}
+
+fn is_known(draft: Prose, name: Span, sources: [Source]) -> Bool {
+  sources.any(source => source.byline.is_named(draft, name))
+}
+
+// A name is known by its capitals, so it takes in the first words of "Unlike Lee, Smith (2017)".
+fn without_lead(draft: Prose, name: Span, sources: [Source]) -> Span {
+  if is_in_parentheses(draft, name.end - 1) { return name }
+  var start = name.start
+  for at in name.start + 1..name.end {
+    rest = Span { start: at, end: name.end }
+    is_list = draft.excerpt(rest).contains("and ") or draft.excerpt(rest).has('&')
+    follows_lead = draft.gap_before(at).has(',')
+        and (not is_list or is_known(draft, Span { start, end: at }, sources))
+      or at == start + 1 and is_opener(draft.words[start].key)
+    if follows_lead and draft.words[at].key.size > 1 and draft.is_capitalized(at) { start = at }
+  }
+
+  Span { start, end: name.end }
+}
+
+fn is_opener(key: Str) -> Bool {
+  key is "unlike" | "like" | "following" | "compare" | "citing" | "using" | "later" | "today"
+    or key is "recently" | "similarly" | "finally" | "indeed" | "likewise" | "meanwhile"
+}
+
+// And it leaves out the first words of "Centers for Disease Control" or "van Dijk".
+fn whole_name(draft: Prose, name: Span, sentence: Span) -> Span {
+  var start = name.start, is_linked = false
+  for at in reverse sentence.start..name.start {
+    key = draft.words[at].key
+    if draft.gap_before(at + 1) != " " { break }
+    if key is "of" | "for" | "on" {
+      is_linked = true
+    } else if key is "van" | "von" | "de" | "der"
+        or is_linked and at > sentence.start and draft.is_capitalized(at) and not is_grammar(key) {
+      start = at
+    } else {
+      break
+    }
+  }
+
+  Span { start, end: name.end }
+}
+
+fn spelled(draft: Prose, name: Span) -> Text {
+  words = unicode.words(draft.excerpt(name)).join(" ")
+  stop = if draft.gap_before(name.end).starts_with(".") { "." } else { "" }
+  words.trim_suffix("'s").trim_suffix("’s") + stop
+}
