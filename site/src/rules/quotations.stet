@@ -131,13 +131,19 @@ fn check_together(
     }
   }
 
-  for position in credited {
+  for done, position in credited {
+    invariant every tried in credited[..done] {
+      if sources.get(tried) is some(source) { not has_parts(source, draft, parts) }
+    }
+
     source = sources.get(position) else continue
     starts = find_parts(draft, parts, source.prose.words) else continue
     return found_at(parts, starts, position, is_credited: true)
   }
 
   for position, source in sources {
+    invariant every tried in sources[..position] { not has_parts(tried, draft, parts) }
+
     if credited.has(position) { continue }
     starts = find_parts(draft, parts, source.prose.words) else continue
     return found_at(parts, starts, position)
