@@ -54,17 +54,15 @@ mark.is-term { background: none; border-bottom-style: dotted }
 .heading .end { --gap: 0.25rem; margin-inline-start: auto; align-self: center }
 
 .workspace { display: grid; grid-template-columns: minmax(0, 1fr); gap: 2rem; align-items: start }
-.writing { display: grid; grid-template-columns: minmax(0, 1fr); gap: 1.25rem }
+.writing { display: flex; flex-direction: column; gap: 1.25rem }
 .drafting { display: flex; flex-direction: column; gap: 0.6rem }
 
 .colophon { margin-top: 2.5rem; font-size: 0.8rem; text-align: center; color: var(--muted-foreground) }
 
 @media screen and (min-width: 60rem) {
   .workspace { grid-template-columns: minmax(0, 1fr) minmax(0, 1.08fr) }
-  .writing { position: sticky; top: 0.5rem }
-
-  /* A long draft scrolls, which leaves room for the start of the reference list. */
-  .drafting { max-height: max(22rem, 100dvh - 9rem) }
+  .writing { position: sticky; top: 0.5rem; max-height: max(34rem, 100dvh - 1.5rem) }
+  .drafting { min-height: 0 }
 }
 
 /* The page's own dialogs. */

@@ -1,4 +1,4 @@
-textarea { height: min(18rem, 38dvh); field-sizing: fixed; font: 1rem/1.55 var(--font-prose) }
+textarea { height: min(18rem, 28dvh); field-sizing: fixed; font: 1rem/1.55 var(--font-prose) }
 
 .details { display: flex; flex-wrap: wrap; gap: 0.75rem }
 .details label { flex: 3 1 10rem; min-width: 0 }

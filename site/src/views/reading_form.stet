@@ -92,10 +92,6 @@ pub view ReadingForm(reading: Reading, on.close) {
           "Author" <input id="reading-author" placeholder="Name" value={edit @edited.author}/>
         </label>
         <label class="year">"Year" <input placeholder="Optional" value={edit @edited.year}/></label>
-        <label>"Title" <input placeholder="Optional" value={edit @edited.title}/></label>
-        <label>
-          "Published in" <input placeholder="Optional" value={edit @edited.published_in}/>
-        </label>
       </div>
       <div class="details">
         <label class="kind">
@@ -111,6 +107,12 @@ pub view ReadingForm(reading: Reading, on.close) {
             "Short name" <input placeholder="Optional" value={edit @edited.short_name}/>
           </label>
         }
+      </div>
+      <div class="details">
+        <label>"Title" <input placeholder="Optional" value={edit @edited.title}/></label>
+        <label>
+          "Published in" <input placeholder="Optional" value={edit @edited.published_in}/>
+        </label>
       </div>
       <Preview reading={Reading { ..@finished, text: "" }}/>
       if not @problem.is_empty() { <p class="alert danger" role="alert">{@problem}</p> }
