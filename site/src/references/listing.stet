@@ -33,7 +33,11 @@ pub fn reference_list(review: Review, sources: [Source], style: Style) -> List<E
   for position, source in sources {
     invariant every other: Int {
       entries.count(entry => entry.source == other)
-        == if 0 <= other < position and (is_quoted(review, other) or named.has(other)) { 1 } else { 0 }
+        == if 0 <= other < position and (is_quoted(review, other) or named.has(other)) {
+          1
+        } else {
+          0
+        }
     }
 
     if is_quoted(review, position) or named.has(position) {

@@ -11,7 +11,7 @@ import ./runs { Run, Weighed, is_long, is_verbatim, missed_runs, reaches_into }
 import ./searches { Searches, search }
 import ./sources { Passage, Source, is_repeated_at }
 import ./terms { Term, is_listed }
-import ./verdict { Category, exemptions_of, is_warned_of }
+import ./verdict { Category, exemptions_of, is_labeled, is_warned_of }
 import ./warnings { Concern, Warning, is_backed }
 
 // Fewer words than this in quotation marks are more likely a figure of speech than a quotation.
@@ -53,10 +53,6 @@ spec fn is_exactly_quoted(quotations: [Quotation], at: Int) -> Bool {
   any quotation in quotations {
     quotation.standing is not :not_found and quotation.span.start <= at < quotation.span.end
   }
-}
-
-pub spec fn is_labeled(labels: [Span], at: Int) -> Bool {
-  any label in labels { label.start <= at < label.end }
 }
 
 // The word is in the run, and isn't just a lone word of it in a longer sentence.

@@ -182,6 +182,7 @@ fn check_parts(
   sources: [Source],
 ) -> List<Quotation> {
   claim every quotation in result { is_truthful(quotation, draft, sources) }
+  claim every quotation in result { parts.has(quotation.span) }
   claim every at: Int {
     is_credited(result, at) == is_in_passing_part(draft, parts, credited, sources, at)
   }
@@ -194,6 +195,7 @@ fn check_parts(
 
 fn check_lines(draft: Prose, lines: [Span], credited: [Int], sources: [Source]) -> List<Quotation> {
   claim every quotation in result { is_truthful(quotation, draft.words, sources) }
+  claim every quotation in result { lines.any(line => line.covers(quotation.span)) }
   claim every at: Int {
     if is_credited(result, at) {
       any line in lines { line.has(at) }
@@ -213,6 +215,7 @@ fn check_lines(draft: Prose, lines: [Span], credited: [Int], sources: [Source]) 
 // parts. Each line of a block may be a quotation of its own.
 fn check_words(draft: Prose, quoted: Span, credited: [Int], sources: [Source]) -> List<Quotation> {
   claim every quotation in result { is_truthful(quotation, draft.words, sources) }
+  claim every quotation in result { quoted.covers(quotation.span) }
   claim every at: Int {
     is_credited(result, at) == passes(draft, quoted, credited, sources, at)
   }
@@ -246,6 +249,7 @@ fn check_marked(
   sources: [Source],
 ) -> List<Quotation> {
   claim every quotation in result { is_truthful(quotation, draft.words, sources) }
+  claim every quotation in result { marked.covers(quotation.span) }
   claim every at: Int {
     is_credited(result, at) == passes_with_credit(draft, marked, sentences, sources, at)
   }
@@ -263,6 +267,7 @@ pub fn check_quotation(
   sources: [Source],
 ) -> List<Quotation> {
   claim every quotation in result { is_truthful(quotation, draft.words, sources) }
+  claim every quotation in result { quoted.covers(quotation.span) }
   claim every at: Int {
     is_credited(result, at) == is_well_quoted(draft, quoted, sentences, sources, at)
   }
@@ -287,6 +292,7 @@ fn check_within(
   sources: [Source],
 ) -> List<Quotation> {
   claim every quotation in result { is_truthful(quotation, draft.words, sources) }
+  claim every quotation in result { outer.covers(quotation.span) }
   claim every at: Int {
     is_credited(result, at) == any inner in paired_spans(draft, outer) {
       inner != outer and passes_with_credit(draft, inner, sentences, sources, at)

@@ -14,7 +14,7 @@ import ./runs { Run }
 import ./searches { Searches, no_searches }
 import ./sources { Source, has_wrong_signs, kept_debris }
 import ./terms { is_listed, is_spelled_out, terms_of }
-import ./verdict { Category, Verdict, is_called_copied, is_warned_of, judge }
+import ./verdict { Category, Verdict, is_called_copied, is_labeled, is_warned_of, judge }
 import ./warnings { Warning, is_backed }
 
 pub type Review {
@@ -97,6 +97,14 @@ pub fn Review.new(
     if is_spelled_out(listed, result.draft.words, at) { not is_warned_of(result.warnings, at) }
   }
 
+  // A name or a title that's taken for a label is in no quotation, and is never warned of.
+  claim every at, category in result.categories {
+    if is_labeled(result.draft.labels, at) {
+      category is :term | :unmatched
+        and not result.quotations.any(quotation => quotation.span.has(at))
+    }
+  }
+
   // No word of a long word-for-word run is left unmatched, whatever the search finds or remembers.
   // Only an exact quotation or a label ends one.
   claim every run: Run {
@@ -139,7 +147,7 @@ pub fn Review.new(
   (proposed, searched) =
     propose(draft.words, sentences, quotations, draft.labels, terms, library, earlier)
   Verdict { categories, warnings } =
-    judge(draft.words, library.sources, quotations, terms, proposed)
+    judge(draft.words, library.sources, quotations, draft.labels, terms, proposed)
   Review { draft, sentences, quotations, categories, warnings, searched }
 }
 
@@ -166,6 +174,7 @@ fn check_quotations(
   sources: [Source],
 ) -> List<Quotation> {
   claim every quotation in result { is_truthful(quotation, draft.words, sources) }
+  claim every quotation in result { quoted.any(marked => marked.covers(quotation.span)) }
   claim every at: Int {
     is_credited(result, at) == is_in_good_quotation(draft, quoted, sentences, sources, at)
   }

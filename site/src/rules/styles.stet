@@ -5,8 +5,8 @@ import ../text/citations { is_page_label, is_page_number, no_date }
 import ./sources { Source }
 
 pub table Style | label: Str | heading: Str {
-  apa | "APA" | "References"
-  mla | "MLA" | "Works Cited"
+  apa           | "APA"      | "References"
+  mla           | "MLA"      | "Works Cited"
 }
 
 pub Style is Json

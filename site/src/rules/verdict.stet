@@ -2,6 +2,7 @@
 // of them stand, and on the category of every word.
 import ../matching/alignment { Link }
 import ../text/prose { Word }
+import ../text/span { Span }
 import ./quotations { Quotation, is_credited }
 import ./sources { Source }
 import ./terms { Term, is_in_term, is_listed }
@@ -25,10 +26,15 @@ pub spec fn is_called_copied(warnings: [Warning], at: Int) -> Bool {
   }
 }
 
+pub spec fn is_labeled(labels: [Span], at: Int) -> Bool {
+  any label in labels { label.start <= at < label.end }
+}
+
 pub fn judge(
   draft: [Word],
   sources: [Source],
   quotations: [Quotation],
+  labels: [Span],
   listed: [Term],
   proposed: [Warning],
 ) -> Verdict {
@@ -57,13 +63,16 @@ pub fn judge(
   // Nothing that's backed is dropped, except for the words that are exempt.
   claim every proposal in proposed {
     if is_backed(proposal, draft, sources) {
-      every link in proposal.links { result.categories[link.draft] != :unmatched }
+      every link in proposal.links {
+        result.categories[link.draft] != :unmatched or is_labeled(labels, link.draft)
+      }
     }
   }
 
-  // A student is never warned for quoting properly or for using a term, nor without a source.
+  // A student is never warned for quoting properly, for using a term or for a label, nor without a
+  // source.
   claim every at in 0..draft.size {
-    if is_credited(quotations, at) or is_listed(listed, draft, at) {
+    if is_credited(quotations, at) or is_listed(listed, draft, at) or is_labeled(labels, at) {
       not is_warned_of(result.warnings, at)
     }
   }
@@ -74,7 +83,10 @@ pub fn judge(
   var categories = exemptions, upheld = List<Warning>()
   for proposal in proposed {
     if not proposal.has_evidence(draft, sources) { continue }
-    links = proposal.links.filter(link => not exemptions[link.draft].is_exempt())
+    links = proposal.links.filter(
+      link => not exemptions[link.draft].is_exempt()
+        and not labels.any(label => label.has(link.draft))
+    )
     if links.is_empty() { continue }
     mark(edit categories, links)
     upheld.push(Warning { ..proposal, links })

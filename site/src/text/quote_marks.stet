@@ -37,6 +37,8 @@ pub fn marked_spans(prose: Prose) -> List<Span> {
 
 // The quoted stretches in order, without those that are nested in another or have a label.
 pub fn quoted_spans(prose: Prose) -> List<Span> {
+  claim every span in result { not prose.labels.any(label => label.overlaps(span)) }
+
   var spans = marked_spans(prose), outermost = List<Span>()
   spans.retain(span => not prose.labels.any(label => label.overlaps(span)))
   spans.sort_by(span => (span.start, -span.end))
@@ -49,9 +51,13 @@ pub fn quoted_spans(prose: Prose) -> List<Span> {
 
 // A mark that's never closed quotes nothing, and is forgotten at the end of its paragraph.
 pub fn paired_spans(prose: Prose, within: Span) -> List<Span> {
+  claim every span in result { within.covers(span) }
+
   var spans = prose.exact_pairs.map(pair => pair.words).filter(words => within.covers(words))
   var marks = List<Mark>()
   for at in within.start..=within.end {
+    invariant every mark in marks { within.start <= mark.at <= within.end }
+
     found = marks_before(prose, at).filter(mark => {
       not prose.exact_pairs.any(pair => pair.from <= mark.start < pair.to)
     })
@@ -69,6 +75,10 @@ pub fn paired_spans(prose: Prose, within: Span) -> List<Span> {
 }
 
 fn pair_up(marks: [Mark]) -> List<Span> {
+  claim every span in result {
+    marks.any(mark => mark.at == span.start) and marks.any(mark => mark.at == span.end)
+  }
+
   var spans = List<Span>(), open = List<Mark>()
   for index, mark in marks {
     if mark.opens {
@@ -238,6 +248,8 @@ fn possible_marks_before(prose: Prose, at: Int) -> List<Mark> {
 }
 
 fn all_marks_before(prose: Prose, at: Int) -> List<Mark> {
+  claim every mark in result { mark.at == at }
+
   gap = prose.gap_before(at)
   var marks = List<Mark>(), offset = 0
   for char in gap.chars {
