@@ -1,4 +1,6 @@
+import json
 import test_tabs { css, open_tab }
+import ./example
 import ./helpers { figures, open_with }
 
 with test_tabs
@@ -110,4 +112,15 @@ test "an invisible letter, such as is used to pad a word count, doesn't break th
   tab.reload()
   expect tab.value("Your draft") == "My essay \u{3164}. It goes on."
   expect tab.texts(css(".word-count")) == ["6 words"]
+}
+
+test "the example is still the example if it was saved before authors had kinds" {
+  tab = open_tab("/")
+  tab.store(
+    :local,
+    "readings",
+    json.encode(example.readings).replace(`"author_kind":"people",`, ""),
+  )
+  expect tab.stored(:local, "readings")?.contains("people") == false
+  expect tab.is_visible("Start my own")
 }

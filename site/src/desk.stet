@@ -31,8 +31,8 @@ pub live shelf = Library(@readings)
 pub live checked = Review(@draft, @shelf, @terms, earlier: @earlier)
 
 // The example may have been saved before authors had kinds.
-pub live has_example_readings =
-  @readings.map(reading => Reading { ..reading, author_kind: :people }) == example.readings
+pub live has_example_readings = @readings == example.readings
+  or @readings == example.readings.map(reading => Reading { ..reading, author_kind: :as_typed })
 
 pub live is_example = @has_example_readings and @terms == example.terms and @draft == example.draft
 pub live is_empty = @readings.is_empty() and @terms.is_empty() and @draft.is_blank()

@@ -224,3 +224,20 @@ test "if two readings have the words, the tick is for the one that was quoted" {
     quotation.standing is :credited(passage) and passage.source == 1
   })
 }
+
+test "a citation in her sentence that lacks something is left there, with its page" {
+  draft = "Lee (2020, p. 3) says {expel}."
+  expect quoted(draft, readings: by("Lee & Rao"))[0]
+    == "Lee (2020, p. 3) says {curly} (Lee & Rao, 2020)."
+  expect quoted(draft, readings: [lee, grazers])[1]
+    == "Lee (2020, p. 3) says {curly} (Lee, “Reefs”)."
+}
+
+test "in MLA, a page of four digits is kept, unless it's a reading's year" {
+  page = each("1234", "1234–36")
+  draft = each("So {expel} (Lee {page}).", "Lee says {expel} ({page}).")
+  expect quoted(draft, extent: :whole_sentence)[1].ends_with("tissues” ({page}).")
+  expect quoted("So {expel} (Lee 2020).", extent: :whole_sentence)[1].ends_with("tissues.”")
+  expect quoted("So {curly} (Lee, “Grazers” {page}).", readings: [lee, grazers])
+    .all(revised => revised.ends_with(" {page}).") and not revised.contains("Grazers"))
+}

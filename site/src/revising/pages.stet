@@ -26,6 +26,25 @@ pub fn citations_of(
   })
 
   citations_in(draft, sentence, names: names + titles, has_plain_pages: has_plain_pages)
+    .map(cited => if has_long_page(cited, target, sources) {
+      Citation {
+        ..cited,
+        year: Span { ..cited.year, end: cited.year.start },
+        page: cited.year.joined(cited.page),
+      }
+    } else {
+      cited
+    })
+}
+
+// The number in MLA's "(Lee 1234)" is a page, unless it's a reading's year.
+fn has_long_page(cited: Citation, target: Target, sources: [Source]) -> Bool {
+  (draft, at) = (target.review.draft, cited.year.start)
+  cited.year.size() == 1
+    and (target.style == :mla or draft.is_label(at - 1))
+    and (cited.name.size() == 0 or is_in_parentheses(draft, at - 1))
+    and not draft.text[draft.gap_start(at)..draft.words[cited.span.end - 1].end].has(',')
+    and sources.all(source => year_fit(draft.words[at].key, source.reading) == 0)
 }
 
 // Those in the sentence that has the `borrowed` words. In MLA a number alone is a page, if it comes

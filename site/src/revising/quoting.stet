@@ -400,7 +400,8 @@ fn Target.citation_for(self, quoted: Span, plan: Plan) -> (Text, List<Edit>) {
   }
 
   figures = cited.year.joined(cited.page)
-  has_name = cited.name.size() > 0 and is_in_parentheses(draft, cited.name.start)
+  has_name = @source.byline.is_named(draft, cited.name)
+    or cited.name.size() > 0 and is_in_parentheses(draft, cited.name.start)
   if not plan.is_rest_given and not has_name and not has_foreign_year(cited, self) {
     return ("", [rewording(draft, figures, plan.form.citation(page: page))])
   }
