@@ -1,4 +1,8 @@
-import ../helpers { curly, expel, grazers, has_tick, lee, mended }
+import ../helpers { curly, expel, grazers, has_tick, lee, mended, rao }
+import ../references/listing { reference_list }
+import ../references/strangers { strangers_in }
+import ../rules/library { Library }
+import ../rules/review { Review }
 import ../rules/sources { Reading }
 import ../rules/styles { Style }
 
@@ -56,4 +60,63 @@ test "a citation that another credited quotation needs is left as it is" {
 
 test "Quote it leaves a wrong citation, which may be for her own words" {
   expect credited("So {expel} (Lee, 2019, p. 7).") == "So Q (Lee, 2020) (Lee, 2019, p. 7)."
+}
+
+table Piece | text: Str {
+  quotation | "“corals expel the algae”"
+  other     | "“parrotfish graze on”"
+  copied    | " coastal towns then lose their fishing income"
+  name      | "Lee"
+  partner   | " and Rao"
+  others    | " et al."
+  right     | "2020"
+  wrong     | "2019"
+  undated   | "n.d."
+  title     | "“Reefs”"
+  mistitle  | "“Grazers”"
+  page      | "p. 4"
+  number    | "7"
+  cited     | " (Lee, 2019, p. 7)"
+  dated     | " Lee (2019)"
+  open      | "("
+  close     | ")"
+  comma     | ", "
+  semicolon | "; "
+  space     | " "
+  stop      | ". "
+  mark      | "”"
+  block     | "\n> "
+  heading   | "\nReferences\n"
+}
+
+type Pieces = List<Piece> where it.size <= 14
+
+const shelf = Library([lee, grazers, Reading { ..rao, author: "Lee and Rao" }])
+
+test "in any jumble of citations, each way to quote gets its tick, and the reading is listed" (
+  pieces: Pieces,
+  style: Style,
+  has_page: Bool,
+) {
+  set_time_limit(120s)
+  draft = pieces.map(piece => piece.text).join("")
+  review = Review(draft, shelf, [])
+  _ = strangers_in(review, shelf.sources)
+  warning = review.warnings.last() else return
+  position = warning.passage.source
+  target = Target { review, warning, source: shelf.sources[position], style }
+  for extent in target.extents(shelf) {
+    revision = target.quote(extent, if has_page { "9" } else { "" }, shelf)
+    after = Review(revision.apply(draft) else panic("it's unchanged"), shelf, [])
+    expect after.quotations.any(quotation => {
+      quotation.standing is :credited(passage) and passage.source == position
+    })
+
+    expect reference_list(after, shelf.sources, style).any(entry => entry.source == position)
+  }
+}
+
+test "a citation that touches its quotation is changed without taking the quotation's mark" {
+  expect credited("So (Qp. 4).") == "So (QLee, 2020, p. 4)."
+  expect credited("Lee says Q(“Grazers” 4).") == "Lee says Q(Lee, 2020, p. 4)."
 }

@@ -336,14 +336,16 @@ fn Target.mend_quotation(self, quoted: Span, plan: Plan) -> Quoted {
     @source_words(theirs, ours, @compared_bounds(@source.prose, theirs, ours))
   }
 
-  closed = max(end, bounds_of(draft, quoted).1)
-  (cited, edits) = @citation_for(quoted, plan)
+  (cited, changes) = @citation_for(quoted, plan)
+  edits = changes + plan.corrections
+  next_edit = edits.map(change => change.start).filter(at => at >= end).min() else draft.text.size
+  closed = max(end, min(bounds_of(draft, quoted).1, next_edit))
   last = max(end, draft.words[quoted.end - 1].end)
   closing = without_footnotes(draft.text[last..closed])
   mended = cite_quotation(words + draft.text[end..last] + closing.trim_end(), cited)
   touches_next = draft.words.get(quoted.end)?.start == closed
   text = if touches_next and mended.ends_with(")") { "{mended} " } else { mended }
-  @splice(Edit { start, end: closed, text }, edits + plan.corrections)
+  @splice(Edit { start, end: closed, text }, edits)
 }
 
 // A phrase's bounds in either text, with the comparison at each end where `ours` has one.
@@ -415,11 +417,14 @@ fn Target.citation_for(self, quoted: Span, plan: Plan) -> (Text, List<Edit>) {
 // Puts `text` in the place of some of a citation's words.
 pub fn rewording(draft: Prose, words: Span, text: Text) -> Edit {
   end = draft.words[words.end - 1].end + citation_tail(draft, words.end).size
-  marks = unicode.split_suffix_where(
+  (gap, marks) = unicode.split_suffix_where(
     draft.gap_before(words.start),
     char => is_quote_mark(char) or char == '*',
-  ).1
-  Edit { start: draft.words[words.start].start - marks.size, end, text }
+  )
+
+  // A title's opening mark goes with it.
+  opening = if gap.ends_with("(") or gap.ends_with(" ") { marks.size } else { 0 }
+  Edit { start: draft.words[words.start].start - opening, end, text }
 }
 
 // The source's words, with the capital or small first letter that suits their place in the draft.
