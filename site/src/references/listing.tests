@@ -120,6 +120,7 @@ table Ending | text: Str {
   unclosed   | "He said 'so, and \"then"
   quoted     | "We know “corals expel the algae”, and hear it so often from Lee"
   copied     | "Sadly, coastal towns then lose their fishing income (as we"
+  cited      | "Lee swims. We know “corals expel the algae”. (Hooft"
   block      | "Lee writes:\n> corals expel the algae"
 }
 
@@ -159,4 +160,9 @@ test "no entry has a word that she didn't give, besides initials and the style's
         or word.key is "and" | "et" | "al"
     }
   }
+}
+
+test "a bracket that she left open isn't closed by the list" {
+  draft = "Lee swims. We know {q}. (Rao"
+  expect listed(draft + "\nReferences\nRao. (2018). Kelp.") == "Reefs Kelp"
 }

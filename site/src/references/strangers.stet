@@ -4,7 +4,7 @@ import ../matching/vocabulary { is_grammar }
 import ../rules/credit { cites_title }
 import ../rules/review { Review }
 import ../rules/sources { Source }
-import ../text/citations { citations_in, is_in_parentheses, years_from }
+import ../text/citations { Citation, citations_in, years_from }
 import ../text/own_list { body_of }
 import ../text/prose { Prose }
 import ../text/quote_marks { quoted_spans }
@@ -21,7 +21,7 @@ pub fn strangers_in(review: Review, sources: [Source]) -> List<Text> {
         continue
       }
 
-      name = whole_name(draft, without_lead(draft, cited.name, sources), sentence)
+      name = whole_name(draft, without_lead(draft, cited, sources), sentence)
       if draft.is_label(name.end - 1) or is_known(draft, name, sources) { continue }
       if sources.any(source => cites_title(draft, cited, source.reading)) { continue }
       for year in years_from(draft, cited.year.start) {
@@ -39,8 +39,9 @@ fn is_known(draft: Prose, name: Span, sources: [Source]) -> Bool {
 }
 
 // A name is known by its capitals, so it takes in the first words of "Unlike Lee, Smith (2017)".
-fn without_lead(draft: Prose, name: Span, sources: [Source]) -> Span {
-  if is_in_parentheses(draft, name.end - 1) { return name }
+fn without_lead(draft: Prose, cited: Citation, sources: [Source]) -> Span {
+  name = cited.name
+  if cited.has_name_inside(draft) { return name }
   var start = name.start
   for at in name.start + 1..name.end {
     rest = Span { start: at, end: name.end }

@@ -241,3 +241,13 @@ test "in MLA, a page of four digits is kept, unless it's a reading's year" {
   expect quoted("So {curly} (Lee, “Grazers” {page}).", readings: [lee, grazers])
     .all(revised => revised.ends_with(" {page}).") and not revised.contains("Grazers"))
 }
+
+test "a page goes into a block's citation, or else the block isn't mended where it stands" {
+  wrong = "Lee:\n> Coastal towns then lose their fishing boats."
+  expect quoted("{wrong} (2020)", page: "9").map(revised => Text(revised.cut('(').1 else ""))
+    == ["Lee, 2020, p. 9)", "Lee 9)"]
+  library = Library([lee])
+  review = Review("{wrong} (Lee and Smith, 2020)", library, [])
+  target = Target { review, warning: review.warnings[0], source: library.sources[0] }
+  expect target.extents(library) == [:whole_sentence]
+}

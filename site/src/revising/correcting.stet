@@ -3,7 +3,7 @@ import ../rules/clues { named_sources }
 import ../rules/credit { is_introduced }
 import ../rules/sources { Source }
 import ../rules/styles { Form }
-import ../text/citations { Citation, is_in_parentheses }
+import ../text/citations { Citation }
 import ../text/prose { Prose }
 import ../text/span { Span }
 import ./pages { citations_of, is_for_other_reading }
@@ -39,8 +39,11 @@ fn sentences_around(target: Target, quoted: Span) -> List<Span> {
 
 // What's between a citation's brackets.
 fn inside_of(cited: Citation, draft: Prose) -> Span {
-  has_name = cited.name.size() > 0 and is_in_parentheses(draft, cited.name.end - 1)
-  if has_name { cited.name.joined(cited.page) } else { cited.year.joined(cited.page) }
+  if cited.has_name_inside(draft) {
+    cited.name.joined(cited.page)
+  } else {
+    cited.year.joined(cited.page)
+  }
 }
 
 // The authors' names, if they're in the sentence just before the brackets, as in "Lee (2019)".

@@ -120,3 +120,8 @@ test "a citation that touches its quotation is changed without taking the quotat
   expect credited("So (Qp. 4).") == "So (QLee, 2020, p. 4)."
   expect credited("Lee says Q(“Grazers” 4).") == "Lee says Q(Lee, 2020, p. 4)."
 }
+
+test "a title's citation can be corrected at the draft's very end, among stray marks" {
+  expect credited(" Lee (2019)Q .  et al.(“Grazers”)“Grazers”")
+    == " Lee (2019)Q .  et al.(Lee, 2020)“Grazers”"
+}

@@ -4,7 +4,7 @@ import ../rules/credit { cites_title, has_year_as_entered }
 import ../rules/sources { Reading, Source }
 import ../rules/styles { Form }
 import ../rules/titles { citation_starts, cited_title, titles_in_prose }
-import ../text/citations { Citation, citations_in, is_in_parentheses, years_from }
+import ../text/citations { Citation, citations_in, years_from }
 import ../text/prose { Prose }
 import ../text/span { Span }
 import ./quoting { Target }
@@ -42,7 +42,7 @@ fn has_long_page(cited: Citation, target: Target, sources: [Source]) -> Bool {
   (draft, at) = (target.review.draft, cited.year.start)
   cited.year.size() == 1
     and (target.style == :mla or draft.is_label(at - 1))
-    and (cited.name.size() == 0 or is_in_parentheses(draft, at - 1))
+    and (cited.name.size() == 0 or cited.has_name_inside(draft))
     and not draft.text[draft.gap_start(at)..draft.words[cited.span.end - 1].end].has(',')
     and sources.all(source => year_fit(draft.words[at].key, source.reading) == 0)
 }
@@ -58,7 +58,7 @@ pub fn citations_around(target: Target, borrowed: Span, sources: [Source]) -> Li
 }
 
 // Of several that have a page, it's the first from `borrowed` on, or else the last one before.
-// Failing those, it's one that names the author straight after the words.
+// Failing those, it's one that comes straight after the words.
 pub fn own_citation(target: Target, borrowed: Span, sources: [Source]) -> Citation? {
   own = citations_around(target, borrowed, sources)
     .filter(cited => is_for_reading(cited, target, borrowed, sources))
@@ -70,14 +70,14 @@ pub fn own_citation(target: Target, borrowed: Span, sources: [Source]) -> Citati
     })
 }
 
-// Whether the citation has a name or a title between its brackets, and nothing that isn't the
-// reading's.
+// Whether the citation has a name, a title or just a year between its brackets, and nothing that
+// isn't the reading's.
 pub fn is_only_ours(cited: Citation, target: Target) -> Bool {
   (draft, source) = (target.review.draft, target.source)
+  if cited.span == cited.year { return not has_foreign_year(cited, target) }
   title = cited_title(draft, cited.span.start, source)
   name = source.byline.places(draft, cited.name).first()
-  cited.name.size() > 0
-    and is_in_parentheses(draft, cited.name.end - 1)
+  cited.has_name_inside(draft)
     and not has_foreign_year(cited, target)
     and (title?.words.end == cited.name.end
       or name is some(place) and source.byline.naming(draft, place).words.covers(cited.name))

@@ -10,7 +10,7 @@ import ../rules/sources { Source }
 import ../rules/styles { Form, Style, title_of }
 import ../rules/verdict { Category }
 import ../rules/warnings { Warning }
-import ../text/citations { Citation, is_in_parentheses }
+import ../text/citations { Citation }
 import ../text/debris { without_footnotes }
 import ../text/prose { Prose }
 import ../text/quote_marks { is_quote_mark, mark_bounds, quoted_spans }
@@ -175,9 +175,10 @@ fn Target.quotations_in_the_way(self) -> List<Span> {
   quoted_spans(@review.draft).filter(span => span.overlaps(ours) and not span.covers(ours))
 }
 
-// Words can't be quoted where they stand if stray marks around them would spoil the result.
+// Words can't be quoted where they stand if stray marks around them would spoil the result, or
+// if a block has a citation that leaves no room for a page.
 fn Target.can_quote_in_place(self, library: Library) -> Bool {
-  quoted = @quoted(:matched_words, "", library)
+  quoted = @quoted(:matched_words, "1", library)
   after = @outcome(quoted.revision, library)
   after.categories.get(quoted.first_word(after)) == Category.quoted
 }
@@ -402,8 +403,7 @@ fn Target.citation_for(self, quoted: Span, plan: Plan) -> (Text, List<Edit>) {
   }
 
   figures = cited.year.joined(cited.page)
-  has_name = @source.byline.is_named(draft, cited.name)
-    or cited.name.size() > 0 and is_in_parentheses(draft, cited.name.start)
+  has_name = @source.byline.is_named(draft, cited.name) or cited.has_name_inside(draft)
   if not plan.is_rest_given and not has_name and not has_foreign_year(cited, self) {
     return ("", [rewording(draft, figures, plan.form.citation(page: page))])
   }

@@ -85,7 +85,6 @@ pub fn miscited_by(
   var wrong: Detail? = none
   for name in source.byline.places(draft, within, except: quoted) {
     rivals = named_sources(draft, name, sources)
-    if rivals.size < 2 { continue }
     titles = titles_around(draft, within, quoted, rivals, sources)
     retitled = rivals.filter(rival => {
       titles.any(title => {

@@ -206,3 +206,8 @@ test "a word that's also a title takes no credit away, and nor does one title am
   )
   expect has_tick(draft, readings: [lee, grazers])
 }
+
+test "the right year with one of its authors is credit, though another is cited with the wrong one" {
+  readings: List<Reading> = [Reading { ..lee, author: "Lee & Rao" }, earlier_lee]
+  expect has_tick("Unlike Lee (2019), Rao (2020) says {q}.", readings: readings)
+}

@@ -39,7 +39,11 @@ test "a citation among a reading's exact words is part of the quotation" {
 }
 
 test "a title's own stops and length don't part a citation from its quotation" {
-  title = each("Why? A study. Part two", "{long_title}, and why so few of them (or us) survive it")
+  title = each(
+    "Why? A study. Part two",
+    "Reefs (again)",
+    "{long_title}, and why so few of them (or us) survive it",
+  )
   draft =
     "Rao says “corals expel the algae.” (Lee, “{title}”{each("", " 4")}){each(" ", "\n")}I agree."
   review = Review(draft, Library([Reading { ..lee, title }]), [])

@@ -29,6 +29,11 @@ pub fn Citation.has_name_and_year(self, prose: Prose) -> Bool {
   parts.is_empty() or not parts.all(part => months_and_seasons.has(part))
 }
 
+// As in "(Lee, 2020)", and not "Lee (2020)".
+pub fn Citation.has_name_inside(self, prose: Prose) -> Bool {
+  @name.size() > 0 and (@name.end == @span.end or not prose.gap_before(@name.end).has('('))
+}
+
 // A parenthesis may hold several, with semicolons between them. The `names` and the text's labels
 // are taken for names whatever they look like. "(4)" is a citation if the style `has_plain_pages`.
 pub fn citations_in(

@@ -120,7 +120,7 @@ fn citation_end(prose: Prose, start: Int) -> Int? {
     if prose.labels.any(label => label.start < at < label.end) { continue }
     gap = gap_after_citation(prose, at)
     if gap.starts_with(")") { return at }
-    if gap.contains(")") { break }
+    if gap.contains(")") or at < prose.words.size and prose.is_list_heading(at) { break }
   }
 
   none
@@ -136,8 +136,12 @@ fn citation_reach(prose: Prose, at: Int) -> Int {
 // "(Lee, “Why?” 4)".
 pub fn citation_tail(prose: Prose, end: Int) -> Str {
   gap = prose.gap_before(end)
-  if prose.is_label(end - 1) {
-    touching = gap.cut_in(ascii_set(" \r\n")).0
+  if prose.labels.first_where(label => label.end == end) is some(label) {
+    // A title may end with a bracket of its own.
+    unclosed = prose.excerpt(label).count("(") > prose.excerpt(label).count(")")
+    own = if unclosed { gap.cut(')').0.size + 1 } else { 0 }
+    rest = gap.slice(own, gap.size) else return ""
+    touching = gap[..own + rest.cut_in(ascii_set(" \r\n)")).0.size]
     return unicode.split_suffix_where(touching, char => not is_quote_mark(char) and char != '*').0
   }
 
