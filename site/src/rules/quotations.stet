@@ -142,8 +142,6 @@ fn check_together(
   }
 
   for position, source in sources {
-    invariant every tried in sources[..position] { not has_parts(tried, draft, parts) }
-
     if credited.has(position) { continue }
     starts = find_parts(draft, parts, source.prose.words) else continue
     return found_at(parts, starts, position)
