@@ -1,5 +1,5 @@
 import test_tabs { css, open_tab }
-import ../helpers { figures, grazers, lee, long_title, open_with, q, titled }
+import ../helpers { figures, grazers, lee, long_title, open_with, q, rao, titled }
 import ../rules/sources { Reading }
 
 with test_tabs
@@ -62,4 +62,18 @@ test "a name and year that are no reading's are shown apart, and aren't copied" 
   expect tab.texts(css(".strangers li")) == ["Smith (2017)"]
   tab.click("Copy References")
   expect tab.copied() == "References\nLee. (2020). Reefs. Ocean Press."
+}
+
+test "only the readings that the draft picks out are listed, and none for her own list" {
+  tides = Reading { ..rao, id: 4, author: "Ana Álvarez", year: "2021", title: "Tides" }
+  tab = open_with(
+    "Lee (2020) and Álvarez disagree. Lee is hopeful, unlike Smith (2017).",
+    readings: [Reading { ..lee, author: "Jin Lee" }, grazers, tides, rao],
+  )
+  expect tab.texts(css(".entries li"))
+    == ["Álvarez, A. (2021). Tides.", "Lee, J. (2020). Reefs. Ocean Press."]
+  tab.type("Your draft", "Sadly, {q} (Lee, “Reefs” 4).")
+  expect tab.texts(css(".entries li")) == ["Lee, J. (2020). Reefs. Ocean Press."]
+  tab.type("Your draft", "I like reefs.\nReferences\nLee, J. (2020). Reefs. Ocean Press.")
+  expect tab.texts(css(".entries li")) == []
 }
