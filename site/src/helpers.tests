@@ -6,6 +6,7 @@ import ./rules/library { Library }
 import ./rules/review { Review }
 import ./rules/sources { Reading }
 import ./rules/styles { Style }
+import ./rules/verdict { Category }
 
 pub const corals =
   "When ocean temperatures rise, corals expel the algae that live in their tissues."
@@ -108,4 +109,39 @@ pub fn mended(
   warning = review.warnings[0]
   target = Target { review, warning, source: library.sources[warning.passage.source], style }
   target.quote(extent, page, library).apply(draft) else panic("the draft is unchanged")
+}
+
+// A reading that begins with its authors' names.
+pub const team = Reading {
+  ..lee,
+  author: "Jin Lee, Priya Rao and Mei Chen",
+  text: "Jin Lee, Priya Rao and Mei Chen\n{corals}",
+}
+
+// One that cites it.
+pub const survey = Reading {
+  ..diaz,
+  author: "Ana Diaz",
+  title: "Review",
+  text: "Lee et al. (2020) found that warm water harms reefs in every ocean. Hot summers (Smith et al., 2017) kill young fish.",
+}
+
+// One that names its own author.
+pub const cdc = Reading {
+  id: 5,
+  author: "Centers for Disease Control and Prevention",
+  author_kind: :organization,
+  year: "2022",
+  text: "The Centers for Disease Control and Prevention recommends that teenagers sleep eight to ten hours. Most high school students do not get enough sleep on school nights.",
+}
+
+// A letter for each word: Quoted, Copied, Paraphrased, Term, or a dot for unmatched.
+pub fn letters_of(review: Review) -> Text { review.categories.map(letter).join("") }
+
+table letter(category: Category) -> Text {
+  :quoted    => "Q"
+  :copied    => "C"
+  :close     => "P"
+  :term      => "T"
+  :unmatched => "."
 }

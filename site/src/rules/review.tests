@@ -1,3 +1,4 @@
+import ../helpers { letters_of }
 import ./sources { Reading }
 import ./warnings { Concern }
 
@@ -7,18 +8,7 @@ fn review_of(draft: Str, listed: [Text] = []) -> Review {
   Review(draft, Library([Reading { id: 1, author: "Okafor", text: original }]), listed)
 }
 
-// A letter for each word: Quoted, Copied, Paraphrased, Term, or a dot for unmatched.
-fn letters(draft: Str, listed: [Text] = []) -> Text {
-  review_of(draft, listed).categories.map(letter).join("")
-}
-
-table letter(category: Category) -> Text {
-  :quoted    => "Q"
-  :copied    => "C"
-  :close     => "P"
-  :term      => "T"
-  :unmatched => "."
-}
+fn letters(draft: Str, listed: [Text] = []) -> Text { letters_of(review_of(draft, listed)) }
 
 fn concerns(draft: Str) -> List<Concern> {
   review_of(draft).warnings.map(warning => warning.concern)
@@ -159,7 +149,7 @@ test "a cut quotation keeps its credit when another reading has made the same cu
     Reading { id: 2, author: "Okafor", text: original },
   ])
   review = Review("“{cut}” ({each("Okafor", "Ruiz")}).", library, [])
-  expect review.categories.map(letter).join("") == "QQQQQQQ."
+  expect letters_of(review) == "QQQQQQQ."
   expect Review("“{cut}”.", library, []).warnings.map(warning => warning.concern) == [:uncredited]
 }
 
@@ -235,7 +225,7 @@ expect letters("Okafor:\n> — Tired, students recall far less") == ".QQQQQ"
 
 fn letters_against(reading: Str, draft: Str, listed: [Text] = []) -> Text {
   library = Library([Reading { id: 1, author: "Okafor", text: reading }])
-  Review(draft, library, listed).categories.map(letter).join("")
+  letters_of(Review(draft, library, listed))
 }
 
 const bees = "The bees' dance shows the so-called 'scouts' where distant flowers grow.\n\nThe others' flights follow."
