@@ -1,4 +1,4 @@
-import ../helpers { curly, expel, grazers, has_tick, lee, mended, sadly, who }
+import ../helpers { curly, diaz, expel, grazers, has_tick, lee, mended, sadly, who }
 import ../display/lines { lines_of }
 import ../rules/library { Library }
 import ../rules/review { Review }
@@ -208,6 +208,26 @@ test "whatever two readings are called, what Quote it writes gets a tick for the
       .flat_map(line => line.notes)
       .has(:quoted_from(target.source.reading.name()))
   }
+}
+
+test "Quote it's citation adds no warning, though a reading has it before the same words" (
+  first: (Who, Work),
+  second: (Who, Work),
+  page: Page,
+  style: Style,
+  extent: Extent,
+  is_named: Bool,
+) {
+  // Nothing tells the page that "slide 4" is a page.
+  if page == :odd { return }
+  readings: List<Reading> = [
+    reading_of(1, first.0, first.1, grazers.text),
+    reading_of(2, second.0, second.1, lee.text),
+  ]
+  draft = "{if is_named { "Lee (2020):" } else { "So" }} {expel}. Pale reefs crumble."
+  revised = mended(draft, extent, readings: readings, style: style, page: page.text)
+  echo = Reading { ..diaz, text: revised.replace(expel, "what") }
+  expect Review(revised, Library(readings + [echo]), []).warnings == []
 }
 
 test "if two readings have the words, the tick is for the one that was quoted" {

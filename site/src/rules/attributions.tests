@@ -2,6 +2,7 @@ import ../helpers { cdc, curly, has_tick, letters_of, mended, sadly, survey, tea
 import ../references/listing { reference_list }
 import ../references/strangers { strangers_in }
 import ../revising/quoting { Extent }
+import ../text/prose { Prose }
 import ./library { Library }
 import ./review { Review }
 import ./sources { Reading }
@@ -70,4 +71,50 @@ test "an organization may be named, though its own report names it" {
     style: each(Style.apa, :mla),
   )
   expect Review(revised, Library([cdc]), []).warnings == [] and has_tick(revised, readings: [cdc])
+}
+
+// The reading that has the words is by someone else, so it gives no credit.
+fn letters_if_echoed(draft: Str, cited: Reading, listed: [Text] = []) -> Text {
+  letters(draft, readings: [cited, Reading { ..survey, text: draft }], listed: listed)
+}
+
+// A reading, and a way to name its authors.
+fn any_naming() -> (Reading, Text) {
+  each(
+    (
+      team,
+      each("Lee et al.", "Jin Lee et al.’s", "Lee, Rao, & Chen", "J. Lee, P. Rao and M. Chen"),
+    ),
+    (Reading { ..team, author: "Jin Lee and Priya Rao" }, each("Lee and Rao", "Lee et al.")),
+    (Reading { ..team, author: "Lee, Jin Soo, Jr.;" }, each("Jin Soo Lee Jr.", "Lee, J. S.")),
+    (Reading { ..team, author: "García Márquez, Gabriel" }, "García Márquez"),
+    (Reading { ..cdc, author_kind: each(:organization, :people, :as_typed) }, cdc.author),
+    (Reading { ..cdc, author: "The Food and Drug Agency" }, "The Food and Drug Agency"),
+    (Reading { ..cdc, author: "Greenpeace" }, "Greenpeace"),
+  )
+}
+
+// The ways to give a year, with # for the name.
+fn any_dating() -> Text {
+  figures = each("2020", "n.d.", "2019b, 2020", "2020, pp. 4–5", "2020: 4", "2020, para. 3")
+  each("# ({figures})", "(#, {figures})")
+}
+
+// The words around it weigh seven, which is just short of a run, and then eight.
+fn expect_passed_over(citation: Str, cited: Reading) {
+  dots = ".".repeat(Prose(citation).words.size)
+  expect letters_if_echoed("So, {citation} saw pale reefs.", cited) == ".{dots}..."
+  expect letters_if_echoed("Warm seas, {citation}, bleach reefs.", cited) == "CC{dots}CC"
+}
+
+test "however a reading's authors are cited, only the words around them count" {
+  set_time_limit(120s)
+  (reading, name) = any_naming()
+  expect_passed_over(each("#", "(#)", "(# 4)", any_dating()).replace("#", name), reading)
+}
+
+test "with a year, any name is passed over, whether or not it's a reading's" {
+  name =
+    each("Lee", "Smith", "Smith et al.", "Smith, Ruiz, & Wu", "Department of Health", "van Dijk")
+  expect_passed_over(any_dating().replace("#", name), team)
 }
