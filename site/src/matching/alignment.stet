@@ -49,9 +49,18 @@ fn likeness(one: Token, other: Token) -> Likeness? {
   if one.role == :content and other.role == :content { Likeness.stand_in } else { none }
 }
 
+// A citation adds nothing and costs nothing, whether the source has its words or not.
 fn pair_score(one: Token, other: Token) -> Int {
+  if one.role == :attribution {
+    return if one.key == other.key { 0 } else { forbidden }
+  }
+
   alike = likeness(one, other) else return -4
   score(alike, one.role == :content)
+}
+
+fn skip_cost(ours: Token) -> Int {
+  if ours.role == :attribution { 0 } else { gap_cost }
 }
 
 table score(likeness: Likeness, is_content: Bool) -> Int {
@@ -63,7 +72,8 @@ table score(likeness: Likeness, is_content: Bool) -> Int {
   _                | false => 1
 }
 
-// Only the draft's words that are `free` get a link. The strands are in the draft's order.
+// Only the draft's words that are `free`, and aren't attributions, get a link. The strands are in
+// the draft's order.
 pub fn align(draft: [Token], source: [Token], free: [Bool]) -> List<Strand> {
   var scores = Grid(source.size, draft.size), strands = List<Strand>()
   for row, one in draft {
@@ -72,9 +82,10 @@ pub fn align(draft: [Token], source: [Token], free: [Bool]) -> List<Strand> {
     }
   }
 
-  while best_path(scores) is some(path) {
+  while best_path(scores, draft) is some(path) {
     var links = List<Link>()
     for (row, column) in path {
+      if draft[row].role == :attribution { continue }
       alike = likeness(draft[row], source[column]) else continue
       links.push(Link { draft: row, source: column, likeness: alike })
     }
@@ -104,12 +115,13 @@ fn use_up(edit scores: Grid, link: Link) {
 }
 
 // The pairs of the stretch that scores highest, if any scores enough.
-fn best_path(scores: Grid) -> List<(Int, Int)>? {
+fn best_path(scores: Grid, draft: [Token]) -> List<(Int, Int)>? {
   var totals = Grid(scores.width, scores.height), best = 0, last_row = 0, last_column = 0
   for row in 0..scores.height {
+    row_cost = skip_cost(draft[row])
     for column in 0..scores.width {
       paired = totals.at(row - 1, column - 1) + scores.at(row, column)
-      skipped = max(totals.at(row - 1, column), totals.at(row, column - 1)) - gap_cost
+      skipped = max(totals.at(row - 1, column) - row_cost, totals.at(row, column - 1) - gap_cost)
       total = max(0, max(paired, skipped))
       totals.set(row, column, total)
       if total > best { (best, last_row, last_column) = (total, row, column) }
@@ -117,10 +129,16 @@ fn best_path(scores: Grid) -> List<(Int, Int)>? {
   }
 
   if best < least_strand_score { return none }
-  trace_back(scores, totals, last_row, last_column)
+  trace_back(scores, totals, draft, last_row, last_column)
 }
 
-fn trace_back(scores: Grid, totals: Grid, last_row: Int, last_column: Int) -> List<(Int, Int)> {
+fn trace_back(
+  scores: Grid,
+  totals: Grid,
+  draft: [Token],
+  last_row: Int,
+  last_column: Int,
+) -> List<(Int, Int)> {
   var path = List<(Int, Int)>(), row = last_row, column = last_column
   while totals.at(row, column) > 0 {
     total = totals.at(row, column)
@@ -128,7 +146,7 @@ fn trace_back(scores: Grid, totals: Grid, last_row: Int, last_column: Int) -> Li
       path.push((row, column))
       row -= 1
       column -= 1
-    } else if total == totals.at(row - 1, column) - gap_cost {
+    } else if total == totals.at(row - 1, column) - skip_cost(draft[row]) {
       row -= 1
     } else {
       column -= 1

@@ -34,7 +34,7 @@ const usual_words: List<Text> = ["a", "an", "and", "in", "is", "of", "the", "to"
 // Returns none if the sentence isn't too close. Only its `free` words are compared.
 pub fn compare(draft: [Token], source: [Token], free: [Bool]) -> Closeness? {
   var strands = align(draft, source, free)
-  for edit strand in strands { mark_copied_runs(edit strand.links, draft) }
+  for edit strand in strands { mark_copied_runs(edit strand.links, draft, source) }
 
   own = free_tokens(draft, free)
   shorter = min(own.size, source.size)
@@ -58,7 +58,7 @@ pub fn compare(draft: [Token], source: [Token], free: [Bool]) -> Closeness? {
 pub fn free_tokens(draft: [Token], free: [Bool]) -> List<Token> {
   var tokens = List<Token>()
   for at, token in draft {
-    if free[at] { tokens.push(token) }
+    if free[at] and token.role != :attribution { tokens.push(token) }
   }
 
   tokens
@@ -80,10 +80,10 @@ pub fn Closeness.strength(self) -> Int {
   })
 }
 
-fn mark_copied_runs(edit links: List<Link>, draft: [Token]) {
+fn mark_copied_runs(edit links: List<Link>, draft: [Token], source: [Token]) {
   var start = 0
   for end in 1..=links.size {
-    if end < links.size and continues_run(links[end - 1], links[end]) { continue }
+    if end < links.size and continues_run(links[end - 1], links[end], draft, source) { continue }
     if links[start..end].sum(link => weight(draft[link.draft])) >= least_run_weight {
       for at in start..end { links[at].likeness = :copied }
     }
@@ -92,15 +92,22 @@ fn mark_copied_runs(edit links: List<Link>, draft: [Token]) {
   }
 }
 
-fn continues_run(last: Link, next: Link) -> Bool {
-  last.likeness == :same and next.likeness == :same and next.follows(last)
+// A citation doesn't end a run, whether the source has all of it there, some or none.
+fn continues_run(last: Link, next: Link, draft: [Token], source: [Token]) -> Bool {
+  between = draft[last.draft + 1..next.draft]
+  last.likeness == :same
+    and next.likeness == :same
+    and between.all(token => token.role == :attribution)
+    and source[last.source + 1..next.source].all(
+      theirs => between.any(ours => ours.key == theirs.key)
+    )
 }
 
 pub fn weight(token: Token) -> Weight {
   match token.role {
     :content => 2
     :grammar => 1
-    :stock => 0
+    :stock | :attribution => 0
   }
 }
 

@@ -35,9 +35,10 @@ const entries_by_root: Map<Text, List<Entry>> = read_thesaurus()
 type Entry { stem: Stem, meaning: Int }
 
 pub type Role =
-  | content  // It carries meaning.
-  | grammar  // It gives the sentence its shape.
-  | stock    // It's part of a phrase that belongs to nobody.
+  | content      // It carries meaning.
+  | grammar      // It gives the sentence its shape.
+  | stock        // It's part of a phrase that belongs to nobody.
+  | attribution  // It's a name, a year or a page with which a draft gives credit.
 
 // A word as it's compared. Its `meanings` are the lines of the thesaurus that it's on.
 pub data Token { key: Text, stem: Stem, role: Role, meanings: List<Int> }

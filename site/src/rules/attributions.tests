@@ -1,4 +1,4 @@
-import ../helpers { cdc, curly, has_tick, letters_of, mended, sadly, survey, team }
+import ../helpers { cdc, curly, has_tick, letters_of, mended, sadly, survey, team, who }
 import ../references/listing { reference_list }
 import ../references/strangers { strangers_in }
 import ../revising/quoting { Extent }
@@ -117,4 +117,71 @@ test "with a year, any name is passed over, whether or not it's a reading's" {
   name =
     each("Lee", "Smith", "Smith et al.", "Smith, Ruiz, & Wu", "Department of Health", "van Dijk")
   expect_passed_over(any_dating().replace("#", name), team)
+}
+
+// Against a reading that has the very same words.
+fn echoed(draft: Str) -> Text {
+  letters_if_echoed(draft, Reading { ..team, author: "Ann Young" })
+}
+
+test echoed {
+  "Young fish need shade."                         => "CCCC"
+  "Unlike others, Young saw pale reefs."           => "CCCCCC"
+  "Fish need deep shade (Young)."                  => "CCCCC"
+  "Fish need deep shade (Young 4)."                => "CCCC.."
+  "Fish need deep shade (Young xii)."              => "CCCC.."
+  "Fish need deep shade (Smith 4)."                => "CCCCCC"
+  "Fish need deep shade (see Smith, 2017; 2018)."  => "CCCCC..."
+  "Fish need deep shade (March 2016)."             => "CCCCCC"
+  "Fish need deep shade (p. 4)."                   => "CCCCCC"
+  "Fish need deep shade. — Young, 2019"            => "CCCC.."
+  "Ann Young saw pale reefs die (p. 4)."           => "..CCCC.."
+  "Smith (2017) saw (1) pale reefs die (4)."       => "..CCCCC."
+  "Young (2019 and 2020, 40 boats) saw reefs die." => "....CCCCC"
+  "For Young, 2019 was hot."                       => "CCCCC"
+  "Young, Ruiz and Wu (2017) saw pale reefs."      => "........"
+  "In Oslo, Smith (2017) saw pale reefs."          => "CC..CCC"
+}
+
+test "an organization's short name needs a year or a page, as a surname does" {
+  expect letters_if_echoed("The WHO saw pale reefs.", who) == "CCCCC"
+  expect letters_if_echoed("Reefs turn ghostly pale (WHO{each(" 4", ", 2020")}).", who) == "CCCC.."
+}
+
+test "a name that she has listed is a term" {
+  expect letters("I agree (Lee et al., 2020).", listed: ["Lee et al."]) == "..TTT."
+}
+
+test "a citation doesn't tip the words around it into a paraphrase" {
+  expect letters(
+    "Lee et al. (2020) found that cold water helps reefs in my view, as my old uncle says."
+  ) == ".................."
+  expect letters("Lee et al. (2020) discovered that hot water damages reefs.") == "....PPPPPP"
+}
+
+table Piece | text: Str {
+  name      | " Lee"
+  given     | " Jin"
+  others    | " et al."
+  stranger  | " Smith"
+  year      | " 2020"
+  undated   | " n.d."
+  page      | " p."
+  number    | " 4"
+  title     | " “Reefs”"
+  run       | " found that warm water harms reefs"
+  open      | " ("
+  close     | ")"
+  comma     | ","
+  semicolon | ";"
+  stop      | "."
+  mark      | " \""
+  heading   | "\nReferences\n"
+}
+
+test "in any jumble, no ordinary word is taken for an attribution" (pieces: List<Piece>) {
+  review = Review(pieces.map(piece => piece.text).join(""), shelf, [])
+  for at in review.attributed {
+    expect review.draft.words[at].key is not ("that" | "warm" | "water" | "harms")
+  }
 }

@@ -15,6 +15,8 @@ pub type Byline {
   surnames: List<Prose>,
   other_words: Prose,
   typed: Prose,
+  // What Quote it writes for an organization, or for an author who was saved earlier.
+  cited_whole: Prose,
 }
 
 // A mention of some authors. Its `core` goes from the first surname to the last, or to "et al.".
@@ -43,6 +45,7 @@ pub fn Byline.new(reading: Reading) -> Byline {
     surnames: people.map(person => Prose(person.surname)),
     other_words: Prose(people.map(one => "{one.given} {one.initials()} {one.suffix}").join(" ")),
     typed: Prose("{reading.author} {short_name.text}"),
+    cited_whole: Prose(if reading.author_kind == :people { "" } else { reading.author[..] }),
   }
 }
 
@@ -133,6 +136,34 @@ pub fn Byline.naming(self, draft: Prose, place: Span) -> Naming {
   }
 
   Naming { words, core, has_all }
+}
+
+// All the words that name the authors at one of the `places`. Unlike a naming, it has an "et al."
+// however few they are, and an organization's "The".
+pub fn Byline.names_around(self, draft: Prose, place: Span) -> Span {
+  var words = @naming(draft, place).words
+  while words.start < place.start
+      and (@is_for_others(draft, words.start) or draft.words[words.start].key == "and") {
+    words.start += 1
+  }
+
+  for whole in places_of(@cited_whole, draft, place) { words = words.joined(whole) }
+  if draft.words[words.end..] is [et, al, ..] and et.key == "et" and al.key == "al" {
+    words.end += 2
+  }
+
+  // The full stop in "et al.'s" makes a word of the s.
+  if draft.words.get(words.end)?.key == "s" and draft.gap_before(words.end) is ".'" | ".’" {
+    words.end += 1
+  }
+
+  words
+}
+
+// Whether these `names` are more than a lone surname or a short name.
+pub fn Byline.is_unmistakable(self, draft: Prose, names: Span) -> Bool {
+  if not @surnames.is_empty() { return names.size() > 1 }
+  @names.any(name => places_of(name, draft, names).any(place => names.covers(place)))
 }
 
 // Whether what comes before a word could be inside a list of names.

@@ -24,6 +24,7 @@ pub spec fn is_long_copy(
   draft: [Word],
   quotations: [Quotation],
   labels: [Span],
+  attributed: Set<Int>,
   terms: [Term],
   sources: [Source],
 ) -> Bool {
@@ -31,10 +32,14 @@ pub spec fn is_long_copy(
   (start, end) = (run.words.start, run.words.end)
   0 <= run.source < sources.size
     and is_repeated_at(draft, run.words, sources[run.source].prose.words, start + run.shift)
-    and range_list(start, end).sum(at => weight_at(draft, terms, at)) >= 8
+    and range_list(start, end).sum(at => weight_in_run(draft, attributed, terms, at)) >= 8
     and every at in start..end {
       not is_exactly_quoted(quotations, at) and not is_labeled(labels, at)
     }
+}
+
+spec fn weight_in_run(draft: [Word], attributed: Set<Int>, terms: [Term], at: Int) -> Int {
+  if attributed.has(at) { 0 } else { weight_at(draft, terms, at) }
 }
 
 spec fn weight_at(draft: [Word], terms: [Term], at: Int) -> Int {
@@ -99,16 +104,18 @@ pub fn propose(
   sentences: [Span],
   quotations: [Quotation],
   labels: [Span],
+  attributed: Set<Int>,
   terms: [Term],
   library: Library,
   earlier: Searches,
 ) -> (List<Warning>, Searches) {
   claim every run: Run {
     every at in 0..draft.size {
-      if is_long_copy(run, draft, quotations, labels, terms, library.sources)
+      if is_long_copy(run, draft, quotations, labels, attributed, terms, library.sources)
           and counts_against(run, at, sentences) {
         not is_credited(quotations, at)
           and (is_listed(terms, draft, at)
+            or attributed.has(at)
             or has_backed_warning(result.0, at, draft, library.sources))
       }
     }
@@ -130,14 +137,15 @@ pub fn propose(
   prove warns_of_missing_credit(uncredited, draft, quotations, terms, library.sources)
 
   free = comparable(exemptions, uncredited, labels)
-  (originals, searched) = search(library, tokens, sentences, free, earlier)
+  compared = with_attributions(tokens, attributed)
+  (originals, searched) = search(library, compared, sentences, free, earlier)
   found = uncredited + originals.map(warning_of)
 
-  weights = tokens.map(weight)
+  weights = compared.map(weight)
   weighed = Weighed { words: draft, weights, free }
-  proof long_copies_convict(weighed, quotations, labels, terms, library.sources)
+  proof long_copies_convict(weighed, quotations, labels, attributed, terms, library.sources)
 
-  unmatched = still_unmatched(exemptions, found, draft, library.sources)
+  unmatched = still_unmatched(exemptions, attributed, found, draft, library.sources)
   missed = missed_runs(weighed, sentences, unmatched, library)
   (in_order(found + missed, quotations), searched)
 }
@@ -156,16 +164,21 @@ fn in_order(warnings: [Warning], quotations: [Quotation]) -> List<Warning> {
 
 fn still_unmatched(
   exemptions: [Category],
+  attributed: Set<Int>,
   found: [Warning],
   draft: [Word],
   sources: [Source],
 ) -> List<Bool> {
   claim result.size == exemptions.size
   claim every at, category in exemptions {
-    result[at] == (category == :unmatched and not has_backed_warning(found, at, draft, sources))
+    result[at]
+      == (category == :unmatched
+        and not attributed.has(at)
+        and not has_backed_warning(found, at, draft, sources))
   }
 
-  var unmatched = exemptions.map(category => category == :unmatched)
+  var unmatched =
+    List.filled_by(exemptions.size, at => exemptions[at] == :unmatched and not attributed.has(at))
   for warning in found {
     if not warning.has_evidence(draft, sources) { continue }
     for link in warning.links { unmatched[link.draft] = false }
@@ -188,6 +201,14 @@ fn tokens_to_compare(draft: [Word], exemptions: [Category]) -> List<Token> {
   var tokens = tokens_of(draft)
   for at, category in exemptions {
     if category == :term { tokens[at].role = :stock }
+  }
+
+  tokens
+}
+
+fn with_attributions(take tokens: List<Token>, attributed: Set<Int>) -> List<Token> {
+  for at in 0..tokens.size {
+    if attributed.has(at) { tokens[at].role = :attribution }
   }
 
   tokens
@@ -271,31 +292,38 @@ proof fn long_copies_convict(
   draft: Weighed,
   quotations: [Quotation],
   labels: [Span],
+  attributed: Set<Int>,
   terms: [Term],
   sources: [Source],
 ) {
   require draft.weights.size == draft.words.size and draft.free.size == draft.words.size
-  require every at in 0..draft.words.size { draft.weights[at] >= weight_at(draft.words, terms, at) }
+  require every at in 0..draft.words.size {
+    draft.weights[at] >= weight_in_run(draft.words, attributed, terms, at)
+  }
+
   require every at in 0..draft.words.size {
     draft.free[at] or is_exactly_quoted(quotations, at) or is_labeled(labels, at)
   }
 
   claim every run: Run {
-    if is_long_copy(run, draft.words, quotations, labels, terms, sources) {
+    if is_long_copy(run, draft.words, quotations, labels, attributed, terms, sources) {
       is_verbatim(run, draft, sources) and is_long(run.words, draft.weights)
     }
   } by {
-    weighs_no_less(draft, terms, run.words.start, run.words.end)
+    weighs_no_less(draft, attributed, terms, run.words.start, run.words.end)
   }
 }
 
-proof fn weighs_no_less(draft: Weighed, terms: [Term], start: Int, end: Int) {
+proof fn weighs_no_less(draft: Weighed, attributed: Set<Int>, terms: [Term], start: Int, end: Int) {
   require 0 <= start <= end <= draft.weights.size
-  require every at in start..end { draft.weights[at] >= weight_at(draft.words, terms, at) }
-  claim draft.weights[start..end].sum()
-    >= range_list(start, end).sum(at => weight_at(draft.words, terms, at))
+  require every at in start..end {
+    draft.weights[at] >= weight_in_run(draft.words, attributed, terms, at)
+  }
 
-  if start < end { weighs_no_less(draft, terms, start, end - 1) }
+  claim draft.weights[start..end].sum()
+    >= range_list(start, end).sum(at => weight_in_run(draft.words, attributed, terms, at))
+
+  if start < end { weighs_no_less(draft, attributed, terms, start, end - 1) }
 }
 
 proof fn counts_no_fewer(draft: [Word], tokens: [Token], terms: [Term], start: Int, end: Int) {

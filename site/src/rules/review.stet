@@ -3,6 +3,7 @@ import ../text/prose { Prose }
 import ../text/quote_marks { pair_exact_marks, quoted_spans, turn_slipped_marks }
 import ../text/sentences { sentence_with, sentences_of }
 import ../text/span { Span }
+import ./attributions { attributions_in }
 import ./labels { labels_in }
 import ./library { Library }
 import ./proposals { counts_against, is_long_copy, needs_credit, propose }
@@ -21,6 +22,8 @@ pub type Review {
   pub readonly draft: Prose,
   pub readonly sentences: List<Span>,
   pub readonly quotations: List<Quotation>,
+  // The positions of the names, years and pages with which she gives credit.
+  pub readonly attributed: Set<Int>,
   pub readonly categories: List<Category>,
   pub readonly warnings: List<Warning>,
   pub readonly searched: Searches,
@@ -105,19 +108,28 @@ pub fn Review.new(
     }
   }
 
-  // No word of a long word-for-word run is left unmatched, whatever the search finds or remembers.
-  // Only an exact quotation or a label ends one.
+  // The same goes for a name, a year or a page that's taken for an attribution.
+  claim every at, category in result.categories {
+    if result.attributed.has(at) {
+      category is :term | :unmatched
+        and not result.quotations.any(quotation => quotation.span.has(at))
+    }
+  }
+
+  // No other word of a long word-for-word run is left unmatched, whatever the search finds or
+  // remembers. Only an exact quotation or a label ends one.
   claim every run: Run {
     if is_long_copy(
       run,
       result.draft.words,
       result.quotations,
       result.draft.labels,
+      result.attributed,
       terms_of(listed, result.draft.words),
       library.sources,
     ) {
       every at in 0..result.categories.size {
-        if counts_against(run, at, result.sentences) {
+        if counts_against(run, at, result.sentences) and not result.attributed.has(at) {
           result.categories[at] is :copied | :close | :term
         }
       }
@@ -143,12 +155,13 @@ pub fn Review.new(
   quoted = quoted_spans(draft)
   sentences = sentences_of(draft, quoted + draft.labels)
   quotations = check_quotations(draft, quoted, sentences, library.sources)
+  attributed = attributions_in(draft, quoted, sentences, library.sources)
   terms = terms_of(listed, draft.words)
   (proposed, searched) =
-    propose(draft.words, sentences, quotations, draft.labels, terms, library, earlier)
+    propose(draft.words, sentences, quotations, draft.labels, attributed, terms, library, earlier)
   Verdict { categories, warnings } =
-    judge(draft.words, library.sources, quotations, draft.labels, terms, proposed)
-  Review { draft, sentences, quotations, categories, warnings, searched }
+    judge(draft.words, library.sources, quotations, draft.labels, attributed, terms, proposed)
+  Review { draft, sentences, quotations, attributed, categories, warnings, searched }
 }
 
 fn read_draft(text: Str, sources: [Source]) -> Prose {

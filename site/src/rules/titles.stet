@@ -23,7 +23,7 @@ pub fn Phrase.key(self) -> Text {
 }
 
 // The whole phrase, if it begins at this word.
-fn Phrase.whole_at(self, draft: Prose, start: Int) -> Span? {
+pub fn Phrase.whole_at(self, draft: Prose, start: Int) -> Span? {
   found = try @spellings.first_where(spelling => {
     start + spelling.words.size <= draft.words.size
       and every at, word in spelling.words { draft.words[start + at].key == word.key }

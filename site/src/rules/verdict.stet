@@ -35,6 +35,7 @@ pub fn judge(
   sources: [Source],
   quotations: [Quotation],
   labels: [Span],
+  attributed: Set<Int>,
   listed: [Term],
   proposed: [Warning],
 ) -> Verdict {
@@ -64,15 +65,20 @@ pub fn judge(
   claim every proposal in proposed {
     if is_backed(proposal, draft, sources) {
       every link in proposal.links {
-        result.categories[link.draft] != :unmatched or is_labeled(labels, link.draft)
+        result.categories[link.draft] != :unmatched
+          or is_labeled(labels, link.draft)
+          or attributed.has(link.draft)
       }
     }
   }
 
-  // A student is never warned for quoting properly, for using a term or for a label, nor without a
-  // source.
+  // A student is never warned for quoting properly, for using a term, for a label or for giving
+  // credit, nor without a source.
   claim every at in 0..draft.size {
-    if is_credited(quotations, at) or is_listed(listed, draft, at) or is_labeled(labels, at) {
+    if is_credited(quotations, at)
+        or is_listed(listed, draft, at)
+        or is_labeled(labels, at)
+        or attributed.has(at) {
       not is_warned_of(result.warnings, at)
     }
   }
@@ -86,6 +92,7 @@ pub fn judge(
     links = proposal.links.filter(
       link => not exemptions[link.draft].is_exempt()
         and not labels.any(label => label.has(link.draft))
+        and not attributed.has(link.draft)
     )
     if links.is_empty() { continue }
     mark(edit categories, links)

@@ -154,6 +154,52 @@ pub fn years_from(prose: Prose, start: Int) -> List<Text> {
   years
 }
 
+// Where the years and pages that follow a name end, as in "Lee (2019, p. 4)", "(Lee 4)" or
+// "— Lee, 2019". The `sentence` is that of the next word.
+pub fn figures_after(prose: Prose, name: Span, sentence: Span) -> Int {
+  start = name.end
+
+  // A name may end with a bracket of its own, as "Lee (Ed.)" does.
+  is_unclosed = prose.excerpt(name).count("(") > prose.excerpt(name).count(")")
+  gap = gap_after_citation(prose, start).replace_first(")", if is_unclosed { "" } else { ")" })
+  is_next = not prose.follows_blank_line(start)
+    and (prose.is_label(start)
+      or gap.char_list().all(char => char == ':' or may_be_in_citation(char)))
+  is_cited = is_in_parentheses(prose, start)
+    or is_labeled_page(prose, start, sentence)
+    or not years_cited(prose, start - 1).is_empty()
+  if is_next and is_cited { figures_end(prose, start, sentence) } else { start }
+}
+
+// Where the years and pages that begin at `start` end. A title may be among them.
+pub fn figures_end(prose: Prose, start: Int, sentence: Span) -> Int {
+  var part = Span { start, end: start }
+  while part.end < sentence.end and (part.end == start or not ends_part(prose, part.end)) {
+    part.end += 1
+  }
+
+  var end = start
+  while end < part.end {
+    key = prose.words[end].key
+    next = max(year_at(prose, end, part).end, page_at(prose, end, part).end)
+    if next > end {
+      end = next
+    } else if prose.is_label(end)
+        or end + 1 == part.end and is_page_number(key)
+        or end > start and key == "and" and year_at(prose, end + 1, part).size() > 0 {
+      end += 1
+    } else {
+      break
+    }
+  }
+
+  end
+}
+
+fn ends_part(prose: Prose, at: Int) -> Bool {
+  gap_after_citation(prose, at).bytes.any(byte => byte is '(' | ')' | ';')
+}
+
 // As in "2019", "2019b" or "n.d.".
 fn year_at(prose: Prose, start: Int, part: Span) -> Span {
   size = match prose.words[start..part.end] {
