@@ -1,10 +1,10 @@
-import ../helpers { curly, diaz, expel, grazers, has_tick, lee, mended, sadly, who }
+import ../helpers { cdc, curly, diaz, expel, grazers, has_tick, lee, mended, sadly, who }
 import ../display/lines { lines_of }
 import ../rules/library { Library }
 import ../rules/review { Review }
 import ../rules/sources { AuthorKind, Reading }
 import ../rules/styles { Style }
-import ./quoting { Extent, Target }
+import ./quoting { Extent, Loss, Target }
 
 // The draft after Quote it in APA, and then in MLA.
 fn quoted(
@@ -270,4 +270,22 @@ test "a page goes into a block's citation, or else the block isn't mended where 
   review = Review("{wrong} (Lee and Smith, 2020)", library, [])
   target = Target { review, warning: review.warnings[0], source: library.sources[0] }
   expect target.extents(library) == [:whole_sentence]
+}
+
+// Quote it in APA, on a sentence that's all of a reading by Lee.
+fn quoted_copy(text: Text) -> Text { quoted(text, readings: [Reading { ..lee, text }])[0] }
+
+test quoted_copy {
+  "Smith (2017) saw pale reefs die."        => "Smith (2017) “saw pale reefs die” (Lee, 2020)."
+  "Pale reefs die young (Smith, 2017)."     => "“Pale reefs die young” (Lee, 2020) (Smith, 2017)."
+  "Pale reefs die young (see Smith, 2017)." => "“Pale reefs die young (see Smith, 2017)” (Lee, 2020)."
+  "(Smith, 2017, dissents) pale reefs die." => "“(Smith, 2017, dissents) pale reefs die” (Lee, 2020)."
+  "Pale reefs (Lee, 2020, p. 9) die young." => "“Pale reefs (Lee, 2020, p. 9) die young” (Lee, 2020)."
+}
+
+test "a name that the reading has among the matched words isn't said to be lost" {
+  library = Library([cdc])
+  review = Review(cdc.text.cut('.').0.trim_prefix(each("", "The ")), library, [])
+  target = Target { review, warning: review.warnings[0], source: library.sources[0] }
+  expect target.loss(each(:matched_words, :whole_sentence), library) == Loss {}
 }

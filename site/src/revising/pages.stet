@@ -138,7 +138,12 @@ fn is_for_reading(cited: Citation, target: Target, borrowed: Span, sources: [Sou
   draft = review.draft
 
   // The reading may have citations of its own among the words that were taken from it.
-  if review.categories[cited.span.end - 1] is :quoted | :copied { return false }
+  last = cited.span.end - 1
+  if review.categories[last] is :quoted | :copied
+      or borrowed.overlaps(cited.span) and target.is_readings_attribution(last) {
+    return false
+  }
+
   if has_other_year(draft, cited, reading) or is_for_other_reading(cited, target, sources) {
     return false
   }

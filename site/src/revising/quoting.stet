@@ -156,11 +156,21 @@ fn Target.own_words(self, within: Span, library: Library) -> List<Span> {
   var stretches = List<Span>()
   for at in within.start..within.end {
     if @review.categories[at] != :unmatched or cited.any(found => found.span.has(at)) { continue }
+    if @is_readings_attribution(at) { continue }
     if stretches.last()?.end != at { stretches.push(Span { start: at, end: at }) }
     stretches[stretches.size - 1].end = at + 1
   }
 
   stretches
+}
+
+// Whether this word gives credit, and came from the reading along with the matched words.
+pub fn Target.is_readings_attribution(self, at: Int) -> Bool {
+  @review.attributed.has(at) and @warning.links.any(link => {
+    every word in min(at, link.draft)..=max(at, link.draft) {
+      @source.prose.words.get(word + link.source - link.draft)?.key == @review.draft.words[word].key
+    }
+  })
 }
 
 // The words that make way for the source's, when they're quoted where they stand.
@@ -294,12 +304,12 @@ fn Target.introduce_original(self, plan: Plan) -> Quoted {
 
 fn Target.quote_in_place(self, plan: Plan) -> Quoted {
   var ours = draft_span(@warning.links), theirs = source_span(@warning.links)
-  while @is_shared_term(ours.start - 1, theirs.start - 1) {
+  while @takes_in(ours.start - 1, theirs.start - 1, open_brackets(@review.draft, ours) < 0) {
     ours.start -= 1
     theirs.start -= 1
   }
 
-  while @is_shared_term(ours.end, theirs.end) {
+  while @takes_in(ours.end, theirs.end, open_brackets(@review.draft, ours) > 0) {
     ours.end += 1
     theirs.end += 1
   }
@@ -316,11 +326,12 @@ fn Target.quote_in_place(self, plan: Plan) -> Quoted {
   )
 }
 
-// A warning leaves out terms, but a quotation that stopped short of one would read oddly.
-fn Target.is_shared_term(self, ours: Int, theirs: Int) -> Bool {
+// A warning leaves out terms and attributions, but a quotation would read oddly if it stopped short
+// of a term, or in the middle of "(see Smith, 2017)".
+fn Target.takes_in(self, ours: Int, theirs: Int, is_in_brackets: Bool) -> Bool {
   @sentence().has(ours)
     and @warning.passage.span.has(theirs)
-    and @review.categories[ours] == :term
+    and (@review.categories[ours] == :term or is_in_brackets and @review.attributed.has(ours))
     and @review.draft.words[ours].key == @source.prose.words[theirs].key
     and @marks_around(Span { start: ours, end: ours + 1 }) is none
 }
@@ -478,6 +489,12 @@ fn source_span(links: [Link]) -> Span { span_of(links.map(link => link.source)) 
 fn span_of(positions: [Int]) -> Span {
   sorted = positions.sorted()
   Span { start: sorted[0], end: sorted[sorted.size - 1] + 1 }
+}
+
+// How many more brackets these words open than they close.
+fn open_brackets(prose: Prose, span: Span) -> Int {
+  (start, end) = phrase_bounds(prose, span)
+  prose.text[start..end].count("(") - prose.text[start..end].count(")")
 }
 
 // Where some words are in the text, with a sign or a bracket at either end that they need.
