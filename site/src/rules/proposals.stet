@@ -5,6 +5,7 @@ import ../matching/closeness { weight }
 import ../matching/vocabulary { Token, is_grammar, is_stock, tokens_of }
 import ../text/prose { Word }
 import ../text/span { Span }
+import ./interruptions { interrupted_runs, unattributed }
 import ./library { Library, Original }
 import ./quotations { Quotation, is_credited, is_truthful }
 import ./runs { Run, Weighed, is_long, is_verbatim, missed_runs, reaches_into }
@@ -145,9 +146,12 @@ pub fn propose(
   weighed = Weighed { words: draft, weights, free }
   proof long_copies_convict(weighed, quotations, labels, attributed, terms, library.sources)
 
-  unmatched = still_unmatched(exemptions, attributed, found, draft, library.sources)
+  unsearched = still_unmatched(exemptions, attributed, found, draft, library.sources)
+  left = unattributed(draft.size, attributed)
+  caught = found + interrupted_runs(weighed, left, sentences, unsearched, library)
+  unmatched = still_unmatched(exemptions, attributed, caught, draft, library.sources)
   missed = missed_runs(weighed, sentences, unmatched, library)
-  (in_order(found + missed, quotations), searched)
+  (in_order(caught + missed, quotations), searched)
 }
 
 fn in_order(warnings: [Warning], quotations: [Quotation]) -> List<Warning> {

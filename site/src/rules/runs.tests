@@ -1,3 +1,5 @@
+import ../helpers { letters_of }
+import ./interruptions { unattributed }
 import ./review { Review }
 import ./sources { Reading }
 
@@ -92,4 +94,41 @@ test "a long stretch of a reading is warned of, wherever the reading's full stop
   for warning in checked.warnings {
     expect checked.sentences.any(sentence => warning.links.all(link => sentence.has(link.draft)))
   }
+}
+
+fn any_citation() -> Text {
+  each("(Lee, 2020, p. 4)", "(Lee 4)", "(Smith and Wu, 2017; Lee, n.d.)", "(Lee et al.)")
+}
+
+test "a citation that she puts into a run doesn't end it" {
+  cited = any_citation()
+  expect warned("Sadly seas warm {cited}, corals starve.") == ["seas warm corals starve"]
+  expect warned("Seas warm {cited}. Corals starve {cited}.") == ["seas warm", "corals starve"]
+  expect warned("Seas warm {cited}. Corals {cited} die.") == []
+  expect warned("Seas warm {cited}. Fish leave.") == []
+}
+
+test "a run may have one of the reading's citations, and one of hers" {
+  reading = "Seas warm (Wu, 2018) and corals starve."
+  checked = review_of("Seas {any_citation()} warm (Wu, 2018) and corals starve.", [reading])
+  expect letters_of(checked).replace(".", "") == "CCCCC"
+}
+
+test "wherever her citations are, the other words are judged as they'd be without them" (
+  reading: Samples,
+  own: Samples,
+  cited: Set<u8>,
+) {
+  (texts, words) = ([text_of(reading)], own + reading)
+  var draft = ""
+  for at, (word, stops) in words {
+    // After a bracket, a new sentence is known by its capital.
+    draft += word.name.upper_ascii()
+    if cited.has(u8(at)) { draft += " (Smith and Wu, 2017)" }
+    draft += if stops { ". " } else { " " }
+  }
+
+  checked = review_of(draft, texts, ["tide"])
+  expect unattributed(checked.categories.size, checked.attributed).map(at => checked.categories[at])
+    == review_of(text_of(words), texts, ["tide"]).categories
 }
