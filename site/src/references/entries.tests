@@ -42,3 +42,24 @@ test "an organization is written whole, and so is an author who was saved earlie
     "World Health Organization. “Reefs.” Ocean Press, 2020.",
   ]
 }
+
+const doi = "https://doi.org/10.1000/sea.2020.4"
+
+fn linked(published_in: Text, year: Text = "2020") -> List<Text> {
+  entries(Reading { ..lee, author: "Jin Lee", year, published_in })
+}
+
+test "APA has no stop after a link, and MLA has its year before one" {
+  expect linked("Sea Letters, 4(2). {doi}") == [
+    "Lee, J. (2020). Reefs. Sea Letters, 4(2). {doi}",
+    "Lee, Jin. “Reefs.” Sea Letters, 4(2), 2020, {doi}.",
+  ]
+  expect linked("www.example.org/reefs") == [
+    "Lee, J. (2020). Reefs. www.example.org/reefs",
+    "Lee, Jin. “Reefs.” 2020, www.example.org/reefs.",
+  ]
+  expect linked("www.example.org/reefs", year: "")
+    == ["Lee, J. (n.d.). Reefs. www.example.org/reefs", "Lee, Jin. “Reefs.” www.example.org/reefs."]
+  expect linked("Ocean Press")
+    == ["Lee, J. (2020). Reefs. Ocean Press.", "Lee, Jin. “Reefs.” Ocean Press, 2020."]
+}
