@@ -63,3 +63,30 @@ test "APA has no stop after a link, and MLA has its year before one" {
   expect linked("Ocean Press")
     == ["Lee, J. (2020). Reefs. Ocean Press.", "Lee, Jin. “Reefs.” Ocean Press, 2020."]
 }
+
+test "whatever the link and whatever comes before it, the entry ends with the link" {
+  link =
+    each("http://", "HTTPS://", "www.", "Www.", "doi:", "DOI:") + each("a.org/B", "1/2,", "c/?")
+  (typed, kept) = each(
+    ("", ""),
+    ("Sea{each(" ", ". ", ", ", " , ", ".\u{a0}")}", "Sea, "),
+    ("Sea Co., ", "Sea Co., "),
+    ("Why? ", "Why?, "),
+    ("www.sea.org ", "www.sea.org, "),
+  )
+  expect linked(typed + link)
+    == ["Lee, J. (2020). Reefs. {typed}{link}", "Lee, Jin. “Reefs.” {kept}2020, {link}."]
+}
+
+test "a stop that she typed after a link is kept, and isn't doubled" {
+  expect linked("{doi}.") == ["Lee, J. (2020). Reefs. {doi}.", "Lee, Jin. “Reefs.” 2020, {doi}."]
+}
+
+test "only the last word can be a link, and only by how it begins" {
+  typed = each("{doi} Sea Letters", "example.org/reefs", "doi: 10.1000/sea", "Sea,{doi}", "wwwhat")
+  expect linked(typed) == ["Lee, J. (2020). Reefs. {typed}.", "Lee, Jin. “Reefs.” {typed}, 2020."]
+}
+
+test "without a year, MLA keeps what she typed before the link" {
+  expect linked("Sea. {doi}", year: "")[1] == "Lee, Jin. “Reefs.” Sea. {doi}."
+}

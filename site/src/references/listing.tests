@@ -166,3 +166,15 @@ test "a bracket that she left open isn't closed by the list" {
   draft = "Lee swims. We know {q}. (Rao"
   expect listed(draft + "\nReferences\nRao. (2018). Kelp.") == "Reefs Kelp"
 }
+
+test "pasting a list that has links adds no warning, whoever's entry comes after one" {
+  publisher = each("", "Sea Letters, 4(2). ", "Journal of Warm Shallow Seas, ")
+    + each("https://doi.org/10.1000/sea.2020.4", "www.example.org/warm/reefs{each("/", ",")}")
+  (author, year) = (each("Jin Lee", "bell hooks", "van Dijk, Teun"), each("2020", ""))
+  first = Reading { ..lee, author, year, published_in: publisher, text: "{publisher}\n{corals}" }
+  library = Library([first, Reading { ..first, title: "Tides" }])
+  (draft, style) = ("{author} is right.", each(Style.apa, :mla))
+  entries = reference_list(Review(draft, library, []), library.sources, style)
+  expect entries.size == 2
+  expect Review("{draft}\n{list_text(entries, style)}", library, []).warnings == []
+}
