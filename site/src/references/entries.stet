@@ -1,9 +1,10 @@
 // Writes a reading's entry in a reference list, and says where it comes.
 import unicode
-import ../rules/sources { Source }
-import ../rules/styles { Style, year_of }
+import ../rules/sources { Reading, Source }
+import ../rules/styles { Style, with_year_before_link, year_of }
 import ../text/authors { Author, Authors }
 import ../text/citations { is_year, no_date }
+import ../text/links { split_at_link }
 import ../text/prose { Prose }
 
 pub fn entry_for(source: Source, style: Style) -> Text {
@@ -19,16 +20,29 @@ pub fn entry_for(source: Source, style: Style) -> Text {
       names,
       "({year_of(source)}).",
       with_stop(reading.title),
-      with_stop(reading.published_in),
+      apa_publication(reading),
     ]
     :mla => [
       names,
       if reading.title.is_empty() { "" } else { "“{with_stop(reading.title)}”" },
-      with_stop(joined([reading.published_in, reading.year], ", ")),
+      mla_publication(reading),
     ]
   }
 
   joined(parts, " ")
+}
+
+fn apa_publication(reading: Reading) -> Text {
+  typed = reading.published_in
+  if split_at_link(typed) is none { with_stop(typed) } else { typed }
+}
+
+fn mla_publication(reading: Reading) -> Text {
+  linked = with_year_before_link(reading)
+    else return with_stop(joined([reading.published_in, reading.year], ", "))
+
+  // A link's question mark doesn't end the entry.
+  "{linked.trim_suffix(".")}."
 }
 
 fn joined(parts: [Text], between: Str) -> Text {

@@ -95,13 +95,20 @@ table Name | text: Str {
   author   | "Jin Lee and Priya Rao visit warm seas"
 }
 
-data Details { who: Who, title: Name, publisher: Name, is_dated: Bool }
+table Link | text: Str {
+  offline  | ""
+  doi      | " https://doi.org/10.1000/sea.2020.4"
+  site     | " WWW.lee.org/corals/warm-seas?id='4'&"
+}
+
+data Details { who: Who, title: Name, publisher: Name, link: Link, is_dated: Bool }
 type Shelf = List<Details> where 1 <= it.size <= 3
 
 // Each reading's text begins with all of its details, as a pasted one may.
 fn readings_of(shelf: Shelf) -> List<Reading> {
   shelf.map(details => {
-    (author, title, publisher) = (details.who.author, details.title.text, details.publisher.text)
+    (author, title) = (details.who.author, details.title.text)
+    publisher = Text((details.publisher.text + details.link.text).trim())
     year = if details.is_dated { "2020" } else { "" }
     Reading {
       id: 0,
@@ -145,6 +152,15 @@ test "whatever her readings are called, pasting the list adds no warning and cha
     == reference_list(before, library.sources, style)
 }
 
+// MLA parts a link from what comes before it.
+fn has_publisher(entry: Str, reading: Reading, style: Style) -> Bool {
+  is_parted = style == :mla and not reading.year.is_empty()
+  link = Link.all[1..].first_where(one => is_parted and reading.published_in.ends_with(one.text))
+    else return entry.contains(reading.published_in)
+  publisher = reading.published_in.trim_suffix(link.text).trim_suffix(".")
+  entry.contains("{publisher}, {reading.year},{link.text}")
+}
+
 test "no entry has a word that she didn't give, besides initials and the style's own" (
   shelf: Shelf,
   style: Style,
@@ -153,7 +169,7 @@ test "no entry has a word that she didn't give, besides initials and the style's
     given = Prose("{reading.author} {reading.year} {reading.title} {reading.published_in}").words
     initials = Prose(reading.author.replace("-", " ")).words.map(word => word.key.first_chars(1))
     entry = entry_for(Source(reading), style)
-    expect entry.contains(reading.title) and entry.contains(reading.published_in)
+    expect entry.contains(reading.title) and has_publisher(entry, reading, style)
     for word in Prose(entry.replace("(n.d.)", "")).words {
       expect given.any(other => other.key == word.key)
         or initials.has(word.key)

@@ -7,6 +7,7 @@ import ../text/quote_marks { marked_spans }
 import ../text/span { Span }
 import ./quotations { is_exact }
 import ./sources { Source }
+import ./styles { with_year_before_link }
 import ./titles { Phrase, citation_starts, cited_title }
 
 pub fn labels_in(draft: Prose, sources: [Source]) -> List<Span> {
@@ -48,7 +49,9 @@ fn labels_in_entry(draft: Prose, entry: Span, entries: [Span], source: Source) -
     }
   }
 
-  publisher = Phrase(source.reading.published_in).places(draft, reach).first_where(words => {
+  typed = Phrase(source.reading.published_in).places(draft, reach)
+  with_year = Phrase(with_year_before_link(source.reading) else "").places(draft, reach)
+  publisher = (with_year + typed).first_where(words => {
     not names.any(name => name.covers(words)) and not (title?.overlaps(words) else false)
   })
 

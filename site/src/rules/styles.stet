@@ -2,7 +2,8 @@
 import json { Json }
 import unicode
 import ../text/citations { is_page_label, is_page_number, no_date }
-import ./sources { Source }
+import ../text/links { split_at_link }
+import ./sources { Reading, Source }
 
 pub table Style | label: Str | heading: Str {
   apa           | "APA"      | "References"
@@ -33,6 +34,14 @@ pub fn year_of(source: Source) -> Text {
 
 pub fn title_of(source: Source) -> Text {
   if source.title.key().is_empty() { "" } else { source.reading.title }
+}
+
+// MLA's form of a "Published in" that ends with a link, as in "Sea Letters, 2020, www.sea.org".
+pub fn with_year_before_link(reading: Reading) -> Text? {
+  if reading.year.is_empty() { return none }
+  (before, link) = try split_at_link(reading.published_in)
+  publisher = unicode.trim(before.strip_suffix(".") else before.trim_suffix(","))
+  if publisher.is_empty() { "{reading.year}, {link}" } else { "{publisher}, {reading.year}, {link}" }
 }
 
 fn have_same_names(one: Source, other: Source) -> Bool {

@@ -1,4 +1,5 @@
 // Divides the reference list that a student has written herself into its entries.
+import ./links { split_at_link }
 import ./prose { Prose }
 import ./span { Span }
 
@@ -18,10 +19,7 @@ pub fn entries_of(draft: Prose) -> List<Span> {
       depth = (margin else "").bytes.skip(0, ascii_set(" \t"))
       is_wrapped = entries.size > 1
         and not draft.follows_blank_line(at)
-        and (depth > indent
-          or ending.trim().ends_with(",")
-          or ending.trim().ends_with("&")
-          or ending.is_blank() and not draft.is_capitalized(at))
+        and (depth > indent or is_unfinished(draft, ending, at))
       if not is_wrapped {
         entries.push(Span { start: at, end: at })
         indent = depth
@@ -32,4 +30,13 @@ pub fn entries_of(draft: Prose) -> List<Span> {
   }
 
   entries
+}
+
+// Whether the line before this word, which has that `ending`, goes on. APA has no stop after a link.
+fn is_unfinished(draft: Prose, ending: Str, at: Int) -> Bool {
+  above = draft.text[..draft.gap_start(at)]
+  if split_at_link(above.cut_last('\n').1 else above) is not none { return false }
+  ending.trim().ends_with(",")
+    or ending.trim().ends_with("&")
+    or ending.is_blank() and not draft.is_capitalized(at)
 }

@@ -30,6 +30,22 @@ test "“Published in” is saved with a reading, and goes into its entry" {
   expect tab.texts(css(".entries li")) == ["Lee. (2020). Reefs. Sea Letters, 4(2)."]
 }
 
+test "a link ends its entry in either style, and the list can still be pasted" {
+  (journal, link) = ("Sea Letters, 4(2)", "https://doi.org/10.1000/sea.2020.4")
+  published_in = "{journal}. {link}"
+  reading = Reading { ..lee, author: "Jin Lee", published_in, text: "{published_in}\n{lee.text}" }
+  tab = open_with("Lee is right.", readings: [reading])
+  (style, heading, entry) = each(
+    ("APA", "References", "Lee, J. (2020). Reefs. {journal}. {link}"),
+    ("MLA", "Works Cited", "Lee, Jin. “Reefs.” {journal}, 2020, {link}."),
+  )
+  tab.click(style)
+  expect tab.texts(css(".entries li")) == [entry]
+  tab.click("Copy {heading}")
+  tab.type("Your draft", "Lee is right.\n" + (tab.copied() else panic("it was copied")))
+  expect tab.count(css(".evidence")) == 0
+}
+
 test "her style is remembered, and changes neither the draft nor the summary" {
   tab = open_tab("/")
   (draft, summary) = (tab.value("Your draft"), figures(tab))
