@@ -16,12 +16,7 @@ pub fn entry_for(source: Source, style: Style) -> Text {
   })
 
   parts: List<Text> = match style {
-    :apa => [
-      names,
-      "({year_of(source)}).",
-      with_stop(reading.title),
-      apa_publication(reading),
-    ]
+    :apa => [names, "({year_of(source)}).", with_stop(reading.title), apa_publication(reading)]
     :mla => [
       names,
       if reading.title.is_empty() { "" } else { "“{with_stop(reading.title)}”" },

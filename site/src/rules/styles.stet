@@ -41,7 +41,11 @@ pub fn with_year_before_link(reading: Reading) -> Text? {
   if reading.year.is_empty() { return none }
   (before, link) = try split_at_link(reading.published_in)
   publisher = unicode.trim(before.strip_suffix(".") else before.trim_suffix(","))
-  if publisher.is_empty() { "{reading.year}, {link}" } else { "{publisher}, {reading.year}, {link}" }
+  if publisher.is_empty() {
+    "{reading.year}, {link}"
+  } else {
+    "{publisher}, {reading.year}, {link}"
+  }
 }
 
 fn have_same_names(one: Source, other: Source) -> Bool {

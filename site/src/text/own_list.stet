@@ -32,7 +32,8 @@ pub fn entries_of(draft: Prose) -> List<Span> {
   entries
 }
 
-// Whether the line before this word, which has that `ending`, goes on. APA has no stop after a link.
+// Whether the line before this word, which has that `ending`, goes on. APA has no stop after a
+// link.
 fn is_unfinished(draft: Prose, ending: Str, at: Int) -> Bool {
   above = draft.text[..draft.gap_start(at)]
   if split_at_link(above.cut_last('\n').1 else above) is not none { return false }
