@@ -93,7 +93,7 @@ spec fn are_fair_roles(tokens: [Token], words: [Word]) -> Bool {
     if token.role == :stock {
       is_stock(words, at)
     } else {
-      (token.role == :grammar) == is_grammar(words[at].key)
+      token.role == if is_grammar(words[at].key) { Role.grammar } else { Role.content }
     }
   }
 }

@@ -2,10 +2,12 @@
 // for the long runs that it misses.
 import ../matching/alignment { Link }
 import ../matching/closeness { weight }
-import ../matching/vocabulary { Token, is_grammar, is_stock, tokens_of }
+import ../matching/vocabulary { Role, Token, is_grammar, is_stock, tokens_of }
 import ../text/prose { Word }
 import ../text/span { Span }
-import ./interruptions { interrupted_runs, unattributed }
+import ./interruptions {
+  abridged, interrupted_runs, is_long_among, is_repeated_among, unattributed,
+}
 import ./library { Library, Original }
 import ./quotations { Quotation, is_credited, is_truthful }
 import ./runs { Run, Weighed, is_long, is_verbatim, missed_runs, reaches_into }
@@ -36,6 +38,25 @@ pub spec fn is_long_copy(
     and range_list(start, end).sum(at => weight_in_run(draft, attributed, terms, at)) >= 8
     and every at in start..end {
       not is_exactly_quoted(quotations, at) and not is_labeled(labels, at)
+    }
+}
+
+// The same, where the run counts only the words that are `left` without the attributions.
+pub spec fn is_interrupted_copy(
+  run: Run,
+  left: [Int],
+  draft: [Word],
+  quotations: [Quotation],
+  labels: [Span],
+  terms: [Term],
+  sources: [Source],
+) -> Bool {
+  opaque
+  (start, end) = (run.words.start, run.words.end)
+  is_repeated_among(run, left, draft, sources)
+    and range_list(start, end).sum(i => weight_at(draft, terms, left[i])) >= 8
+    and every i in start..end {
+      not is_exactly_quoted(quotations, left[i]) and not is_labeled(labels, left[i])
     }
 }
 
@@ -122,6 +143,19 @@ pub fn propose(
     }
   }
 
+  claim every run: Run {
+    left = unattributed(draft.size, attributed)
+    every i, at in left {
+      if is_interrupted_copy(run, left, draft, quotations, labels, terms, library.sources)
+          and counts_against(run, i, abridged(sentences, left)) {
+        not is_credited(quotations, at)
+          and not is_labeled(labels, at)
+          and (is_listed(terms, draft, at)
+            or has_backed_warning(result.0, at, draft, library.sources))
+      }
+    }
+  }
+
   claim warns_of_missing_credit(result.0, draft, quotations, terms, library.sources)
 
   exemptions = exemptions_of(draft, quotations, terms)
@@ -146,12 +180,65 @@ pub fn propose(
   weighed = Weighed { words: draft, weights, free }
   proof long_copies_convict(weighed, quotations, labels, attributed, terms, library.sources)
 
-  unsearched = still_unmatched(exemptions, attributed, found, draft, library.sources)
-  left = unattributed(draft.size, attributed)
-  caught = found + interrupted_runs(weighed, left, sentences, unsearched, library)
-  unmatched = still_unmatched(exemptions, attributed, caught, draft, library.sources)
-  missed = missed_runs(weighed, sentences, unmatched, library)
-  (in_order(caught + missed, quotations), searched)
+  proof interrupted_copies_convict(
+    weighed,
+    unattributed(draft.size, attributed),
+    quotations,
+    labels,
+    terms,
+    library.sources,
+  )
+
+  warnings = with_missed_runs(found, weighed, sentences, exemptions, attributed, library)
+  (in_order(warnings, quotations), searched)
+}
+
+// A reading may have a run with the draft's citations in it, or without them.
+fn with_missed_runs(
+  found: [Warning],
+  draft: Weighed,
+  sentences: [Span],
+  exemptions: [Category],
+  attributed: Set<Int>,
+  library: Library,
+) -> List<Warning> {
+  require exemptions.size == draft.words.size
+  claim every at: Int {
+    if has_backed_warning(found, at, draft.words, library.sources) {
+      has_backed_warning(result, at, draft.words, library.sources)
+    }
+  }
+
+  claim every run: Run {
+    every at, category in exemptions {
+      if category == :unmatched
+          and not attributed.has(at)
+          and is_verbatim(run, draft, library.sources)
+          and is_long(run.words, draft.weights)
+          and counts_against(run, at, sentences) {
+        has_backed_warning(result, at, draft.words, library.sources)
+      }
+    }
+  }
+
+  claim every run: Run {
+    left = unattributed(draft.words.size, attributed)
+    every i, at in left {
+      if exemptions[at] == :unmatched
+          and is_long_among(run, left, draft, library.sources)
+          and counts_against(run, i, abridged(sentences, left)) {
+        has_backed_warning(result, at, draft.words, library.sources)
+      }
+    }
+  }
+
+  checked =
+    List.filled_by(exemptions.size, at => exemptions[at] == :unmatched and not attributed.has(at))
+  unfound = still_unmatched(checked, found, draft.words, library.sources)
+  left = unattributed(draft.words.size, attributed)
+  interrupted = interrupted_runs(draft, left, sentences, unfound, library)
+  unmatched = still_unmatched(unfound, interrupted, draft.words, library.sources)
+  found + interrupted + missed_runs(draft, sentences, unmatched, library)
 }
 
 fn in_order(warnings: [Warning], quotations: [Quotation]) -> List<Warning> {
@@ -166,23 +253,19 @@ fn in_order(warnings: [Warning], quotations: [Quotation]) -> List<Warning> {
     .sorted_by(warning => warning.links[0].draft)
 }
 
+// Which of the words that `were_unmatched` have no warning among those `found`.
 fn still_unmatched(
-  exemptions: [Category],
-  attributed: Set<Int>,
+  were_unmatched: [Bool],
   found: [Warning],
   draft: [Word],
   sources: [Source],
 ) -> List<Bool> {
-  claim result.size == exemptions.size
-  claim every at, category in exemptions {
-    result[at]
-      == (category == :unmatched
-        and not attributed.has(at)
-        and not has_backed_warning(found, at, draft, sources))
+  claim result.size == were_unmatched.size
+  claim every at, was_unmatched in were_unmatched {
+    result[at] == (was_unmatched and not has_backed_warning(found, at, draft, sources))
   }
 
-  var unmatched =
-    List.filled_by(exemptions.size, at => exemptions[at] == :unmatched and not attributed.has(at))
+  var unmatched: List<Bool> = copy were_unmatched
   for warning in found {
     if not warning.has_evidence(draft, sources) { continue }
     for link in warning.links { unmatched[link.draft] = false }
@@ -198,7 +281,7 @@ fn tokens_to_compare(draft: [Word], exemptions: [Category]) -> List<Token> {
     if token.role == :stock {
       is_stock(draft, at) or exemptions.get(at) == Category.term
     } else {
-      (token.role == :grammar) == is_grammar(draft[at].key)
+      token.role == if is_grammar(draft[at].key) { Role.grammar } else { Role.content }
     }
   }
 
@@ -211,6 +294,9 @@ fn tokens_to_compare(draft: [Word], exemptions: [Category]) -> List<Token> {
 }
 
 fn with_attributions(take tokens: List<Token>, attributed: Set<Int>) -> List<Token> {
+  claim result.size == (old tokens).size
+  claim every at, token in result { attributed.has(at) or token.role == (old tokens)[at].role }
+
   for at in 0..tokens.size {
     if attributed.has(at) { tokens[at].role = :attribution }
   }
@@ -315,6 +401,27 @@ proof fn long_copies_convict(
     }
   } by {
     weighs_no_less(draft, attributed, terms, run.words.start, run.words.end)
+  }
+}
+
+proof fn interrupted_copies_convict(
+  draft: Weighed,
+  left: [Int],
+  quotations: [Quotation],
+  labels: [Span],
+  terms: [Term],
+  sources: [Source],
+) {
+  require every at in left {
+    0 <= at < min(draft.weights.size, draft.free.size)
+      and draft.weights[at] >= weight_at(draft.words, terms, at)
+      and (draft.free[at] or is_exactly_quoted(quotations, at) or is_labeled(labels, at))
+  }
+
+  claim every run: Run {
+    if is_interrupted_copy(run, left, draft.words, quotations, labels, terms, sources) {
+      is_long_among(run, left, draft, sources)
+    }
   }
 }
 

@@ -4,9 +4,10 @@ import ../text/quote_marks { pair_exact_marks, quoted_spans, turn_slipped_marks 
 import ../text/sentences { sentence_with, sentences_of }
 import ../text/span { Span }
 import ./attributions { attributions_in }
+import ./interruptions { abridged, unattributed }
 import ./labels { labels_in }
 import ./library { Library }
-import ./proposals { counts_against, is_long_copy, needs_credit, propose }
+import ./proposals { counts_against, is_interrupted_copy, is_long_copy, needs_credit, propose }
 import ./quotations {
   Quotation, check_quotation, is_credited, is_exact, is_recognized, is_truthful, is_uncut_copy,
   is_well_quoted,
@@ -130,6 +131,26 @@ pub fn Review.new(
     ) {
       every at in 0..result.categories.size {
         if counts_against(run, at, result.sentences) and not result.attributed.has(at) {
+          result.categories[at] is :copied | :close | :term
+        }
+      }
+    }
+  }
+
+  // Putting citations into a run doesn't hide it.
+  claim every run: Run {
+    left = unattributed(result.draft.words.size, result.attributed)
+    if is_interrupted_copy(
+      run,
+      left,
+      result.draft.words,
+      result.quotations,
+      result.draft.labels,
+      terms_of(listed, result.draft.words),
+      library.sources,
+    ) {
+      every i, at in left {
+        if counts_against(run, i, abridged(result.sentences, left)) {
           result.categories[at] is :copied | :close | :term
         }
       }
