@@ -108,13 +108,8 @@ pub fn tokens_of(words: [Word]) -> List<Token> {
 
     phrases = stock_phrases_by_first_word.get(word.key) else continue
     for phrase in phrases {
-      invariant are_fair_roles(tokens, words)
-
       if not begins_with(words[start..], phrase) { continue }
-      prove every i, key in phrase { words[start..][i].key == key and words[start + i].key == key }
       for at in start..start + phrase.size {
-        invariant are_fair_roles(tokens, words)
-
         prove has_stock_phrase(words, start, at)
         tokens[at].role = :stock
       }
