@@ -1,7 +1,7 @@
 import ../helpers { cdc, curly, has_tick, letters_of, mended, sadly, survey, team, who }
 import ../references/listing { reference_list }
 import ../references/strangers { strangers_in }
-import ../revising/quoting { Extent }
+import ../revising/quoting { Extent, Target }
 import ../text/prose { Prose }
 import ./library { Library }
 import ./review { Review }
@@ -183,5 +183,20 @@ test "in any jumble, no ordinary word is taken for an attribution" (pieces: List
   review = Review(pieces.map(piece => piece.text).join(""), shelf, [])
   for at in review.attributed {
     expect review.draft.words[at].key is not ("that" | "warm" | "water" | "harms")
+  }
+}
+
+test "in any jumble of citations, Quote it gives a credited quotation" (
+  pieces: List<Piece>,
+  style: Style,
+) {
+  set_time_limit(120s)
+  draft = pieces.map(piece => piece.text).join("")
+  review = Review(draft, shelf, [])
+  warning = review.warnings.last() else return
+  target = Target { review, warning, source: shelf.sources[warning.passage.source], style }
+  for extent in target.extents(shelf) {
+    revised = target.quote(extent, "", shelf).apply(draft) else panic("the draft is unchanged")
+    expect Review(revised, shelf, []).categories.has(:quoted)
   }
 }
