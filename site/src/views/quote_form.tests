@@ -1,5 +1,7 @@
 import test_tabs { css, open_tab }
-import ../helpers { diaz, earlier_lee, expel, figures, grazers, lee, open_with, q, rao, towns }
+import ../helpers {
+  diaz, earlier_lee, expel, figures, grazers, lee, open_with, q, rao, sadly, survey, team, towns,
+}
 
 with test_tabs
 
@@ -284,4 +286,23 @@ test "a title in an MLA citation is no quotation, and the other reading's gives 
     expect tab.texts(css(".evidence header p"))
       == ["The words are exact, but they’re cited with the title of another reading."]
   }
+}
+
+test "Quote it leaves no warning, though another reading has the same citation" {
+  tab = open_with(sadly, readings: [team, survey])
+  tab.click("Quote it")
+  tab.click("Put it in my draft")
+  expect tab.value("Your draft") == "Sadly, “{expel}” (Lee et al., 2020)."
+  expect figures(tab) == "64% 9 words, 0% 0 words, 0% 0 words, 0% 0 words, 36% 5 words"
+  expect tab.count(css(".evidence")) == 0 and tab.count(css(".note")) == 1
+}
+
+test "a run is shown and counted without the citation in its middle" {
+  tab = open_with("Sadly, hot summers (Smith et al., 2017) kill young fish.", readings: [
+    team,
+    survey,
+  ])
+  expect figures(tab) == "0% 0 words, 50% 5 words, 0% 0 words, 0% 0 words, 50% 5 words"
+  expect tab.count(css(".evidence")) == 1
+  expect tab.texts(css(".strangers li")) == ["Smith et al. (2017)"]
 }
