@@ -1,14 +1,15 @@
 // Finds the words with which a draft gives credit: a reading's authors, any name that's cited with
 // a year, and their years and pages. A reading may well have the same ones.
 import ../text/citations {
-  Citation, citations_in, figures_after, figures_end, is_in_parentheses, years_cited,
+  Citation, citations_in, ends_part, figures_after, figures_end, is_in_parentheses, is_signal,
+  years_cited,
 }
 import ../text/prose { Prose }
 import ../text/sentences { sentence_with }
 import ../text/span { Span }
 import ./cited_names { cited_name, is_known }
 import ./sources { Source }
-import ./titles { Phrase }
+import ./titles { Phrase, citation_starts }
 
 // The positions of those words. The `quoted` spans and the `sentences` are all of the draft's.
 pub fn attributions_in(
@@ -35,6 +36,40 @@ pub fn attributions_in(
   }
 
   attributed
+}
+
+// The attributions, with what else a citation has between its brackets: a title, a lone surname or
+// a word such as "see". None of those hides a run by being put into it.
+pub fn citing_words(
+  draft: Prose,
+  attributed: Set<Int>,
+  quoted: [Span],
+  sources: [Source],
+) -> Set<Int> {
+  claim every at in attributed { result.has(at) }
+
+  var citing = copy attributed
+  for start in citation_starts(draft, Span { start: 0, end: draft.words.size }) {
+    words = citation_at(draft, start, attributed, sources) else continue
+    if quoted.any(span => span.overlaps(words)) { continue }
+    for at in words.start..words.end { citing.add(at) }
+  }
+
+  citing
+}
+
+fn citation_at(draft: Prose, start: Int, attributed: Set<Int>, sources: [Source]) -> Span? {
+  for at in start..draft.words.size {
+    if attributed.has(at)
+        or draft.is_label(at)
+        or is_known(draft, Span { start: at, end: at + 1 }, sources) {
+      if ends_part(draft, at + 1) { return Span { start, end: at + 1 } }
+    } else if not is_signal(draft.words[at].key) {
+      break
+    }
+  }
+
+  none
 }
 
 // A lone surname may be an ordinary word, unless it has a year or a page, or cites a quotation.

@@ -179,9 +179,9 @@ table Piece | text: Str {
   heading   | "\nReferences\n"
 }
 
-test "in any jumble, no ordinary word is taken for an attribution" (pieces: List<Piece>) {
+test "in any jumble, no ordinary word is taken for part of a citation" (pieces: List<Piece>) {
   review = Review(pieces.map(piece => piece.text).join(""), shelf, [])
-  for at in review.attributed {
+  for at in review.citing {
     expect review.draft.words[at].key is not ("that" | "warm" | "water" | "harms")
   }
 }

@@ -1,5 +1,5 @@
 // Catches the long runs that a draft interrupts with citations of its own, by looking for runs in
-// what's left without its attributions.
+// what's left without them.
 import ../matching/alignment { Link }
 import ../matching/closeness { Weight }
 import ../text/prose { Word }
@@ -12,16 +12,14 @@ import ./verdict { is_warned_of }
 import ./warnings { Warning, is_backed }
 
 // The positions of the words that are left, in order.
-pub fn unattributed(size: Int, attributed: Set<Int>) -> List<Int> {
-  claim every at: Int {
-    result.has(at) == (0 <= at < size and not attributed.has(at))
-  }
+pub fn left_without(citing: Set<Int>, size: Int) -> List<Int> {
+  claim every at: Int { result.has(at) == (0 <= at < size and not citing.has(at)) }
 
   claim is_increasing(result)
 
   var left = List<Int>()
   for at in 0..size {
-    if not attributed.has(at) { left.push(at) }
+    if not citing.has(at) { left.push(at) }
   }
 
   left

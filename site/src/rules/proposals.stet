@@ -6,7 +6,7 @@ import ../matching/vocabulary { Role, Token, is_grammar, is_stock, tokens_of }
 import ../text/prose { Word }
 import ../text/span { Span }
 import ./interruptions {
-  abridged, interrupted_runs, is_long_among, is_repeated_among, unattributed,
+  abridged, interrupted_runs, is_long_among, is_repeated_among, left_without,
 }
 import ./library { Library, Original }
 import ./quotations { Quotation, is_credited, is_truthful }
@@ -41,7 +41,7 @@ pub spec fn is_long_copy(
     }
 }
 
-// The same, where the run counts only the words that are `left` without the attributions.
+// The same, where the run counts only the words that are `left` without the citations.
 pub spec fn is_interrupted_copy(
   run: Run,
   left: [Int],
@@ -127,10 +127,12 @@ pub fn propose(
   quotations: [Quotation],
   labels: [Span],
   attributed: Set<Int>,
+  citing: Set<Int>,
   terms: [Term],
   library: Library,
   earlier: Searches,
 ) -> (List<Warning>, Searches) {
+  proved require every at in attributed { citing.has(at) }
   claim every run: Run {
     every at in 0..draft.size {
       if is_long_copy(run, draft, quotations, labels, attributed, terms, library.sources)
@@ -144,7 +146,7 @@ pub fn propose(
   }
 
   claim every run: Run {
-    left = unattributed(draft.size, attributed)
+    left = left_without(citing, draft.size)
     every i, at in left {
       if is_interrupted_copy(run, left, draft, quotations, labels, terms, library.sources)
           and counts_against(run, i, abridged(sentences, left)) {
@@ -182,14 +184,14 @@ pub fn propose(
 
   proof interrupted_copies_convict(
     weighed,
-    unattributed(draft.size, attributed),
+    left_without(citing, draft.size),
     quotations,
     labels,
     terms,
     library.sources,
   )
 
-  warnings = with_missed_runs(found, weighed, sentences, exemptions, attributed, library)
+  warnings = with_missed_runs(found, weighed, sentences, exemptions, attributed, citing, library)
   (in_order(warnings, quotations), searched)
 }
 
@@ -200,9 +202,11 @@ fn with_missed_runs(
   sentences: [Span],
   exemptions: [Category],
   attributed: Set<Int>,
+  citing: Set<Int>,
   library: Library,
 ) -> List<Warning> {
-  require exemptions.size == draft.words.size
+  proved require exemptions.size == draft.words.size
+  proved require every at in attributed { citing.has(at) }
   claim every at: Int {
     if has_backed_warning(found, at, draft.words, library.sources) {
       has_backed_warning(result, at, draft.words, library.sources)
@@ -222,7 +226,7 @@ fn with_missed_runs(
   }
 
   claim every run: Run {
-    left = unattributed(draft.words.size, attributed)
+    left = left_without(citing, draft.words.size)
     every i, at in left {
       if exemptions[at] == :unmatched
           and is_long_among(run, left, draft, library.sources)
@@ -235,7 +239,7 @@ fn with_missed_runs(
   checked =
     List.filled_by(exemptions.size, at => exemptions[at] == :unmatched and not attributed.has(at))
   unfound = still_unmatched(checked, found, draft.words, library.sources)
-  left = unattributed(draft.words.size, attributed)
+  left = left_without(citing, draft.words.size)
   interrupted = interrupted_runs(draft, left, sentences, unfound, library)
   unmatched = still_unmatched(unfound, interrupted, draft.words, library.sources)
   found + interrupted + missed_runs(draft, sentences, unmatched, library)

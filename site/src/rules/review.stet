@@ -3,8 +3,8 @@ import ../text/prose { Prose }
 import ../text/quote_marks { pair_exact_marks, quoted_spans, turn_slipped_marks }
 import ../text/sentences { sentence_with, sentences_of }
 import ../text/span { Span }
-import ./attributions { attributions_in }
-import ./interruptions { abridged, unattributed }
+import ./attributions { attributions_in, citing_words }
+import ./interruptions { abridged, left_without }
 import ./labels { labels_in }
 import ./library { Library }
 import ./proposals { counts_against, is_interrupted_copy, is_long_copy, needs_credit, propose }
@@ -25,6 +25,8 @@ pub type Review {
   pub readonly quotations: List<Quotation>,
   // The positions of the names, years and pages with which she gives credit.
   pub readonly attributed: Set<Int>,
+  // Those, and the other words of her citations.
+  pub readonly citing: Set<Int>,
   pub readonly categories: List<Category>,
   pub readonly warnings: List<Warning>,
   pub readonly searched: Searches,
@@ -139,7 +141,7 @@ pub fn Review.new(
 
   // Putting citations into a run doesn't hide it.
   claim every run: Run {
-    left = unattributed(result.draft.words.size, result.attributed)
+    left = left_without(result.citing, result.draft.words.size)
     if is_interrupted_copy(
       run,
       left,
@@ -177,12 +179,14 @@ pub fn Review.new(
   sentences = sentences_of(draft, quoted + draft.labels)
   quotations = check_quotations(draft, quoted, sentences, library.sources)
   attributed = attributions_in(draft, quoted, sentences, library.sources)
+  citing = citing_words(draft, attributed, quoted, library.sources)
   terms = terms_of(listed, draft.words)
-  (proposed, searched) =
-    propose(draft.words, sentences, quotations, draft.labels, attributed, terms, library, earlier)
+  (proposed, searched) = propose(
+    draft.words, sentences, quotations, draft.labels, attributed, citing, terms, library, earlier,
+  )
   Verdict { categories, warnings } =
     judge(draft.words, library.sources, quotations, draft.labels, attributed, terms, proposed)
-  Review { draft, sentences, quotations, attributed, categories, warnings, searched }
+  Review { draft, sentences, quotations, attributed, citing, categories, warnings, searched }
 }
 
 fn read_draft(text: Str, sources: [Source]) -> Prose {

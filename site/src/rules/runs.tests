@@ -1,5 +1,5 @@
 import ../helpers { letters_of }
-import ./interruptions { unattributed }
+import ./interruptions { left_without }
 import ./review { Review }
 import ./sources { Reading }
 
@@ -108,6 +108,16 @@ test "a citation that she puts into a run doesn't end it" {
   expect warned("Seas warm {cited}. Fish leave.") == []
 }
 
+test "nor do a citation's other words, though an aside does" {
+  library = Library([Reading { id: 0, author: "Lee", title: "Reefs", text: terse }])
+  (inside, is_citation) = each(
+    (each("Lee", "see also Lee, 2020", "Lee, “Reefs” 4", "“Reefs”", "Lee; e.g., Wu, 2018"), true),
+    (each("also", "Lee knows", "see below", "Figure 4"), false),
+  )
+  expect letters_of(Review("Seas warm ({inside}). Corals starve.", library, [])).replace(".", "")
+    == if is_citation { "CCCC" } else { "" }
+}
+
 test "a run may have one of the reading's citations, and one of hers" {
   reading = "Seas warm (Wu, 2018) and corals starve."
   checked = review_of("Seas {any_citation()} warm (Wu, 2018) and corals starve.", [reading])
@@ -129,6 +139,6 @@ test "wherever her citations are, the other words are judged as they'd be withou
   }
 
   checked = review_of(draft, texts, ["tide"])
-  expect unattributed(checked.categories.size, checked.attributed).map(at => checked.categories[at])
+  expect left_without(checked.citing, checked.categories.size).map(at => checked.categories[at])
     == review_of(text_of(words), texts, ["tide"]).categories
 }

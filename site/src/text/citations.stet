@@ -196,7 +196,8 @@ pub fn figures_end(prose: Prose, start: Int, sentence: Span) -> Int {
   end
 }
 
-fn ends_part(prose: Prose, at: Int) -> Bool {
+// Whether a bracket or a semicolon comes before this word.
+pub fn ends_part(prose: Prose, at: Int) -> Bool {
   gap_after_citation(prose, at).bytes.any(byte => byte is '(' | ')' | ';')
 }
 
