@@ -160,6 +160,45 @@ pub fn Byline.names_around(self, draft: Prose, place: Span) -> Span {
   words
 }
 
+// The words with which a citation names all the authors, and nobody else, from `start` on.
+pub fn Byline.full_naming(self, cited: Prose, start: Int) -> Span? {
+  place = try @places(cited, Span { start, end: cited.words.size }).min_by(place => {
+    (place.start, -place.end)
+  })
+
+  if places_of(@cited_whole, cited, place).first() is some(whole) { return whole }
+  names = @naming(cited, place).words
+  if @surnames.is_empty() or @are_just_ours(cited, names) { names } else { none }
+}
+
+fn Byline.are_just_ours(self, cited: Prose, names: Span) -> Bool {
+  (positions, keys) = (List.filled_by(names.size(), at => names.start + at), @surname_keys())
+  given = positions.map(at => cited.words[at].key).filter(key => keys.has(key))
+  are_all = if @is_for_others(cited, names.end - 1) {
+    given.first() == keys.first()
+  } else {
+    given.sorted() == keys.sorted() and not @authors.has_others
+  }
+
+  // The Jin of "Lee & Jin" is a co-author, even if that's Lee's given name.
+  has_list = positions.any(at => cited.words[at].key == "and") or cited.excerpt(names).has('&')
+  are_all and (not has_list or keys.size > 1 or @authors.has_others)
+}
+
+// The last word of each person's surname.
+fn Byline.surname_keys(self) -> List<Text> { @surnames.filter_map(name => name.words.last()?.key) }
+
+// Two people who share a surname are one author.
+pub fn Byline.has_same_surnames(self, other: Byline) -> Bool {
+  not @surnames.is_empty()
+    and @surname_keys() == other.surname_keys()
+    and @authors.has_others == other.authors.has_others
+}
+
+pub fn Byline.is_short_name(self, draft: Prose, names: Span) -> Bool {
+  places_of(@short_name, draft, names).has(names)
+}
+
 // Whether these `names` are more than a lone surname or a short name.
 pub fn Byline.is_unmistakable(self, draft: Prose, names: Span) -> Bool {
   if not @surnames.is_empty() { return names.size() > 1 }

@@ -55,7 +55,7 @@ pub fn Phrase.fit(self, draft: Prose, start: Int) -> Int {
 
 fn Title.fit(self) -> Int { @words.size() * Length.all.size + Int(@length) }
 
-fn Phrase.title_at(self, draft: Prose, start: Int) -> Title? {
+pub fn Phrase.title_at(self, draft: Prose, start: Int) -> Title? {
   var found = List<Title>()
   for spelling in @spellings {
     has_article = spelling.words[0].key is "a" | "an" | "the"
@@ -89,9 +89,9 @@ fn shared_size(title: Prose, skipped: Int, draft: Prose, start: Int) -> Int {
 
 fn has_closer(gap: Str) -> Bool { has_mark(gap) or gap.has(')') }
 
-fn has_mark(gap: Str) -> Bool {
-  gap.char_list().any(char => is_quote_mark(char) or char is '*' | '_')
-}
+pub fn has_mark(gap: Str) -> Bool { gap.char_list().any(is_title_mark) }
+
+pub fn is_title_mark(char: Char) -> Bool { is_quote_mark(char) or char is '*' | '_' }
 
 fn is_marked(draft: Prose, words: Span) -> Bool {
   has_mark(draft.gap_before(words.start)) and has_mark(draft.gap_before(words.end))

@@ -202,7 +202,7 @@ pub fn ends_part(prose: Prose, at: Int) -> Bool {
 }
 
 // As in "2019", "2019b" or "n.d.".
-fn year_at(prose: Prose, start: Int, part: Span) -> Span {
+pub fn year_at(prose: Prose, start: Int, part: Span) -> Span {
   size = match prose.words[start..part.end] {
     [first, ..] if is_year(first.key) => 1
     [first, second, ..] if first.key == "n" and second.key == "d" => 2
@@ -232,7 +232,7 @@ fn page_at(prose: Prose, start: Int, part: Span) -> Span {
 }
 
 // With its comma, the "P." of "Smith, P., 2019" is an initial.
-fn is_labeled_page(prose: Prose, at: Int, part: Span) -> Bool {
+pub fn is_labeled_page(prose: Prose, at: Int, part: Span) -> Bool {
   [label, number, ..] = prose.words[at..part.end] else return false
   (is_page_label(label.key) or label.key is "para" | "paras" | "ch" | "chapter")
     and not prose.gap_before(at + 1).has(',')
