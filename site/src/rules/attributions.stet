@@ -127,5 +127,6 @@ fn cited_in(draft: Prose, quoted: [Span], sentence: Span, sources: [Source]) -> 
 // In the middle of a sentence, "(2)" is likelier to number a list.
 fn is_page(cited: Citation, draft: Prose, sentence: Span) -> Bool {
   cited.year.size() == 0
+    and cited.page.size() > 0
     and (not draft.words[cited.page.start].key[0].is_digit() or cited.span.end == sentence.end)
 }

@@ -1,4 +1,4 @@
-import ../helpers { cdc, curly, has_tick, letters_of, mended, sadly, survey, team, who }
+import ../helpers { cdc, curly, has_tick, lee, letters_of, mended, sadly, survey, team, who }
 import ../references/listing { reference_list }
 import ../references/strangers { strangers_in }
 import ../revising/quoting { Extent, Target }
@@ -199,4 +199,9 @@ test "in any jumble of citations, Quote it gives a credited quotation" (
     revised = target.quote(extent, "", shelf).apply(draft) else panic("the draft is unchanged")
     expect Review(revised, shelf, []).categories.has(:quoted)
   }
+}
+
+test "a draft may end with a “see” in parentheses that has nothing after it" {
+  draft = "{each("", "Lee says so ")}({each("see", "see also", "e.g.")})"
+  expect Review(draft, Library([lee]), []).attributed.is_empty()
 }
