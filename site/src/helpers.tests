@@ -145,3 +145,20 @@ table letter(category: Category) -> Text {
   :term      => "T"
   :unmatched => "."
 }
+
+pub const jin = Reading { ..lee, author: "Jin Lee", text: corals }
+
+pub const storms = Reading {
+  id: 6,
+  author: "Priya Rao and Mei Chen",
+  author_kind: :people,
+  year: "2018",
+  title: "Storms",
+  text: "Winter storms break the tallest branches of old reefs.",
+}
+
+// One draft in either style.
+pub const in_apa =
+  "Sadly, {curly} (Lee, 2020, p. 4). Storms matter too (Rao & Chen, 2018, pp. 14–16)."
+
+pub const in_mla = "Sadly, {curly} (Lee 4). Storms matter too (Rao and Chen 14–16)."

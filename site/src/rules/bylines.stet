@@ -162,9 +162,8 @@ pub fn Byline.names_around(self, draft: Prose, place: Span) -> Span {
 
 // The words with which a citation names all the authors, and nobody else, from `start` on.
 pub fn Byline.full_naming(self, cited: Prose, start: Int) -> Span? {
-  place = try @places(cited, Span { start, end: cited.words.size }).min_by(place => {
-    (place.start, -place.end)
-  })
+  place = try @places(cited, Span { start, end: cited.words.size })
+    .min_by(place => { (place.start, -place.end) })
 
   if places_of(@cited_whole, cited, place).first() is some(whole) { return whole }
   names = @naming(cited, place).words

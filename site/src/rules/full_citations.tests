@@ -1,7 +1,6 @@
-import ../helpers { grazers, lee, team, who }
+import ../helpers { grazers, jin, lee, team, who }
 import ./sources { Reading }
 
-const jin = Reading { ..lee, author: "Jin Lee" }
 const joint = Reading { ..lee, author: "Jin Lee and Priya Rao", year: "2018", title: "Storms" }
 
 // The position of the reading that's meant and the page, or nothing.

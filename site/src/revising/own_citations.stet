@@ -1,0 +1,120 @@
+// Finds the citations of her readings that a draft has in parentheses, and that are hers to change.
+import unicode
+import ../rules/full_citations { FullCitation, read_full, words_of_signal }
+import ../rules/quotations { is_exact }
+import ../rules/sources { Source }
+import ../rules/styles { Style }
+import ../text/citations { is_page_label, is_page_number, is_year }
+import ../text/links { split_at_link }
+import ../text/own_list { body_of }
+import ../text/parentheses { parentheses_in }
+import ../text/prose { Prose }
+import ../text/quote_marks { is_block_line, marked_spans }
+import ../text/span { Span }
+
+// `start` and `end` count bytes, and have all that's between its brackets or semicolons.
+pub data OwnCitation { start: Int, end: Int, cited: FullCitation }
+
+// They're in order, and none overlaps another.
+pub fn own_citations(draft: Prose, sources: [Source], style: Style) -> List<OwnCitation> {
+  (body, marked) = (body_of(draft), marked_spans(draft))
+  var found = List<OwnCitation>()
+  for (start, end) in parentheses_in(draft.text) {
+    words = words_between(draft, start, end)
+    if words.end > body.end or start < (found.last()?.end else 0) { continue }
+    if is_in_link(draft.text, start) or ends_readings_block(draft, words, marked, sources) {
+      continue
+    }
+
+    found += citations_between(draft.text, start, end, sources, style).filter(own => {
+      first = words_between(draft, own.start, own.end).start
+      not marked.any(span => span.has(first))
+    })
+  }
+
+  found
+}
+
+pub fn words_between(draft: Prose, start: Int, end: Int) -> Span {
+  Span {
+    start: draft.words.partition_point(word => word.start < start),
+    end: draft.words.partition_point(word => word.start < end),
+  }
+}
+
+fn is_in_link(text: Str, at: Int) -> Bool {
+  split_at_link(unicode.split_suffix_where(text[..at], char => not char.is_space()).1) is not none
+}
+
+// Whether a block has these words from its reading, and they only look like its citation.
+fn ends_readings_block(draft: Prose, words: Span, marked: [Span], sources: [Source]) -> Bool {
+  block = marked.first_where(span => span.size() > 0 and span.end == words.start) else return false
+  above = draft.text[..draft.gap_start(words.start)]
+  is_block_line(above.cut_last('\n').1 else above) and is_exact(draft, block.joined(words), sources)
+}
+
+// There are none if the parenthesis has words that are in nobody's citation.
+fn citations_between(
+  text: Str,
+  start: Int,
+  end: Int,
+  sources: [Source],
+  style: Style,
+) -> List<OwnCitation> {
+  // A title or a list of authors may have semicolons of its own.
+  most = sources
+      .map(source => source.reading.author.count(";") + source.reading.title.count(";"))
+      .max()
+    else return []
+  parts = text[start..end].split(';').list()
+  var found = List<OwnCitation>(), done = 0, at = start
+  while done < parts.size {
+    var taken = 1, cited: FullCitation? = none
+    for count in reverse 1..=min(most + 1, parts.size - done) {
+      cited = read_full(parts[done..done + count].join(";"), sources, style)
+      taken = count
+      if cited is not none { break }
+    }
+
+    size = parts[done..done + taken].join(";").size
+    if cited is some(full) {
+      found.push(OwnCitation { start: at, end: at + size, cited: full })
+    } else if not may_cite_someone(parts[done]) {
+      return []
+    }
+
+    done += taken
+    at += size + 1
+  }
+
+  found
+}
+
+// As in "Smith, 2017" or "see van Dijk, “On tides” 4", but not "a gloomy view" or "2017".
+fn may_cite_someone(part: Str) -> Bool {
+  cited = Prose(part)
+  (start, titles) = (words_of_signal(cited), marked_spans(cited))
+  first = cited.words.get(start) else return false
+  if part.has('(') or first.key[0].is_digit() or is_page_label(first.key) { return false }
+  every at in start..cited.words.size {
+    key = cited.words[at].key
+    cited.spelling(at).char_list().any(unicode.is_upper)
+      or not cited.spelling(at).char_list().any(unicode.is_lower)
+      or is_page_number(key)
+      or is_page_label(key)
+      or small_words.has(key)
+      or at > start and titles.any(title => title.has(at))
+      or at == start
+        and cited.gap_before(at + 1).has(',')
+        and cited.words.size == at + 2
+        and is_year(cited.words[at + 1].key)
+  }
+}
+
+// Those that a citation may have without a capital.
+const small_words: List<Text> = """
+  and et al colleagues others of for on the van von de der da del di la le
+  n d in press para paras ch chapter
+  """.words()
+  .list()
+  .map(word => Text(word))

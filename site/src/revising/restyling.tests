@@ -1,0 +1,142 @@
+import ../helpers { curly, diaz, expel, grazers, in_apa, in_mla, jin, storms, team, who }
+import ../rules/library { Library }
+import ../rules/sources { Reading }
+
+fn plan(draft: Str, style: Style, readings: [Reading]) -> Restyling {
+  library = Library(readings)
+  Restyling(Review(draft, library, []), library.sources, style)
+}
+
+// The draft after the button, which then has nothing left to do, and can be undone.
+fn put_into(style: Style, draft: Str, readings: List<Reading> = [jin, storms]) -> Text {
+  planned = plan(draft, style, readings)
+  revised = planned.revision().apply(draft) else panic("it was planned for this draft")
+  expect (planned.count() == 0) == (revised == draft)
+  expect plan(revised, style, readings).count() == 0
+  expect planned.revision().reversed().apply(revised) == draft
+  revised
+}
+
+fn stays(draft: Str, readings: List<Reading> = [jin, storms]) -> Bool {
+  Style.all.all(style => put_into(style, draft, readings: readings) == draft)
+}
+
+fn are_twins(apa: Str, mla: Str, readings: List<Reading> = [jin, storms]) -> Bool {
+  [apa, mla].all(draft => {
+    put_into(:apa, draft, readings: readings) == apa
+      and put_into(:mla, draft, readings: readings) == mla
+  })
+}
+
+test "citations go into either style, with their pages" {
+  expect are_twins(in_apa, in_mla)
+  expect are_twins("So (Lee, n.d., p. 4).", "So (Lee 4).", readings: [Reading { ..jin, year: "" }])
+  expect are_twins("So (Lee, in press).", "So (Lee).", readings: [
+    Reading { ..jin, year: "in press" },
+  ])
+  expect are_twins("So (Lee et al., 2020).", "So (Lee et al.).", readings: [team])
+  (apa, mla) = each(
+    (", p. xii", " xii"),
+    (", pp. 4-6", " 4-6"),
+    (", p. 1234", " 1234"),
+    (", para. 2", ", para. 2"),
+    (", p. 4, para. 2", " 4, para. 2"),
+  )
+  expect are_twins("So (Lee, 2020{apa}).", "So (Lee{mla}).")
+}
+
+fn in_mla_style(draft: Text) -> Text { put_into(:mla, draft) }
+
+test in_mla_style {
+  "(Jin Lee, 2020, page 4)"       => "(Lee 4)"
+  "(Lee, “Reefs” 4)"              => "(Lee 4)"
+  "(Rao & Chen, p. 4)"            => "(Rao and Chen 4)"
+  "So. (See also Lee, 2020.)"     => "So. (See also Lee.)"
+  "So ( Lee, 2020 ;Rao & Chen )." => "So ( Lee ;Rao and Chen )."
+  "So (Lee,\n2020, p.\u{a0}4)."   => "So (Lee 4)."
+  "So (Rao and\nChen\u{a0}4)."    => "So (Rao and\nChen\u{a0}4)."
+  "So :( it is (Lee, 2020)."      => "So :( it is (Lee)."
+  "So (as is known (Lee, 2020))." => "So (as is known (Lee))."
+  "Café (Lee, 2020)(Lee, 2020)"   => "Café (Lee)(Lee)"
+}
+
+test "her own stop is kept, and isn't doubled" {
+  expect put_into(:mla, "(See Lee et al., 2020.)", readings: [team]) == "(See Lee et al.)"
+  expect put_into(:apa, "(See Lee 4.)") == "(See Lee, 2020, p. 4.)"
+}
+
+test "each of several in one parenthesis counts, and someone else's is passed over" {
+  other =
+    each("Smith, 2017", "Smith 4", "see van Dijk et al., “On tides” 4", "hooks, 2000", "Lee, 1999")
+  (apa, mla) = (
+    "Reefs are fragile (see Lee, 2020; {other}; Rao & Chen, 2018).",
+    "Reefs are fragile (see Lee; {other}; Rao and Chen).",
+  )
+  expect are_twins(apa, mla) and plan(apa, :mla, [jin, storms]).count() == 2
+}
+
+test "what isn't plainly a citation of one of her readings stays" {
+  expect stays(
+    each(
+      "",
+      "Reefs are fragile (Lee, 1999).",
+      "Reefs are fragile (Smith, 2017, p. 2).",
+      "Reefs are fragile (Lee & Smith, 2020).",
+      "Reefs are fragile (Lee, 2020, is gloomy here).",
+      "Reefs are fragile (Lee, 2020; a gloomy view).",
+      "Reefs are fragile (Lee, 2020; 2021).",
+      "Lee (2020) says that reefs are fragile (p. 4).",
+      "Reefs are fragile (Lee,\n\n2020).",
+      "Reefs are fragile (Lee, 2020, p. 4",
+      "It's at https://sea.org/reefs_(Lee).",
+      "Reefs die.\nWorks Cited\nOn reefs (Lee, 2020) and storms (Rao and Chen).",
+      "() (;) (see) (see also)",
+    )
+  )
+  expect stays(in_apa, readings: [])
+}
+
+test "an author's readings get their titles in MLA, and one that could be either stays" {
+  readings: List<Reading> = [jin, storms, grazers]
+  expect are_twins(
+    "Fish help (Lee, 2019). Heat hurts (Lee, 2020, p. 4).",
+    "Fish help (Lee, “Grazers”). Heat hurts (Lee, “Reefs” 4).",
+    readings: readings,
+  )
+  expect stays("Heat hurts (Lee 7).", readings: readings)
+}
+
+test "one that would mean several readings afterwards, or lose its page, stays" {
+  expect stays("So (Lee, “Reefs” 4).", readings: [jin, Reading { ..grazers, year: "2020" }])
+  expect stays("So (Lee, 2019).", readings: [jin, Reading { ..grazers, title: each("", "Reefs") }])
+  expect stays("So (Lee, 2020, p. {each("2020", "2018")}).")
+  others = Reading { ..team, author: "Lee, Wu and Kim" }
+  expect put_into(:apa, "So (Lee, Wu, & Kim 4).", readings: [team, others])
+    == "So (Lee, Wu, & Kim 4)."
+}
+
+test "a title may have signs of its own" {
+  title = each("Reefs; or, the Deep", "A reply to Rao (2019)", "Why?", "The “new” reefs", "2019")
+  expect are_twins(
+    "So (Lee, 2020, p. 4; Rao & Chen, 2018).",
+    "So (Lee, “{title}” 4; Rao and Chen).",
+    readings: [Reading { ..jin, title }, grazers, storms],
+  )
+  expect stays("So (Lee, 2020).", readings: [Reading { ..jin, title: "Reefs :)" }, grazers])
+}
+
+test "an organization's name stays short, or whole" {
+  expect are_twins("Sleep matters (WHO, 2020, p. 3).", "Sleep matters (WHO 3).", readings: [who])
+  author = each(who.author, "Lee Bros. Fishing, Inc.", "The World Bank", "Fish Trust (FT)")
+  expect are_twins("So ({author}, 2020, para. 2).", "So ({author}, para. 2).", readings: [
+    Reading { ..who, author },
+  ])
+}
+
+test "a citation inside a quotation isn't hers, but the one after it is" {
+  words = "Hot summers (Lee, 2020) kill young fish (Rao & Chen, 2018)"
+  readings: List<Reading> = [jin, storms, Reading { ..diaz, text: "{words}." }]
+  expect are_twins("So “{words}” (Diaz, 2021).", "So “{words}” (Diaz).", readings: readings)
+  expect stays("Diaz says:\n> {words}.", readings: readings)
+  expect are_twins("> {expel}. (Lee, 2020, p. 4)", "> {expel}. (Lee 4)")
+}
