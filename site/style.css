@@ -56,6 +56,7 @@ mark.is-term { background: none; border-bottom-style: dotted }
 .workspace { display: grid; grid-template-columns: minmax(0, 1fr); gap: 2rem; align-items: start }
 .writing { display: flex; flex-direction: column; gap: 1.25rem }
 .drafting { display: flex; flex-direction: column; gap: 0.6rem }
+.restyle { flex: none; align-self: end }
 
 .colophon { margin-top: 2.5rem; font-size: 0.8rem; text-align: center; color: var(--muted-foreground) }
 

@@ -1,7 +1,8 @@
-// The warning that the student is dealing with, if any.
+// The warning that the student is dealing with, if any, and the changes that she can undo.
 import widgets/toasts
 import ./desk
 import ./revising/quoting { Target }
+import ./revising/restyling { Restyling }
 import ./revising/revision { Revision }
 
 pub type Remedy = quote | retry
@@ -33,13 +34,30 @@ pub fn finish(revision: Revision, message: Text) {
   @is_stale = not desk.revise(revision)
   if @is_stale { return }
   @current = none
-  offer_undo(revision, message)
+  offer_undo(revision, message, "That sentence has been edited since, so it was left as it is.")
 }
 
-action offer_undo(revision: Revision, message: Text) {
+pub fn restyle(restyling: Restyling) {
+  revision = restyling.revision()
+  if not desk.revise(revision) {
+    toasts.show(
+      "Your draft has been changed in another tab, so it was left as it is.",
+      kind: :warning,
+    )
+    return
+  }
+
+  offer_undo(
+    revision,
+    "Changed {restyling.count().with_noun("citation", "citations")}. Check any others by hand.",
+    "Your draft has been edited since, so its citations were left as they are.",
+  )
+}
+
+action offer_undo(revision: Revision, message: Text, refusal: Text) {
   overlap if running
 
   if await toasts.show_with_button(message, "Undo") and not desk.revise(revision.reversed()) {
-    toasts.show("That sentence has been edited since, so it was left as it is.", kind: :warning)
+    toasts.show(refusal, kind: :warning)
   }
 }

@@ -3,6 +3,8 @@ import icons { Icon }
 import widgets/toasts
 import ../caret
 import ../desk
+import ../fixes
+import ../revising/restyling { Restyling }
 import ../rules/styles { Style }
 import ./editor { Editor }
 import ./totals { Totals }
@@ -37,6 +39,7 @@ pub view Drafting() {
         </button>
       </div>
     </header>
+    <RestyleButton/>
     <Editor/>
     <Totals/>
   </section>
@@ -45,11 +48,35 @@ pub view Drafting() {
 view StyleChoice() {
   <div class="segmented" role="group" aria-label="Citation style">
     for style in Style.all {
-      <button class="small" aria-pressed={desk.style == style} on.click={desk.set_style(style)}>
+      <button
+        id="style-{style.name}"
+        class="small"
+        aria-pressed={desk.style == style}
+        on.click={desk.set_style(style)}
+      >
         {style.label}
       </button>
     }
   </div>
+}
+
+view RestyleButton() {
+  live restyling = Restyling(desk.checked, desk.shelf.sources, desk.style)
+  live count = @restyling.count()
+
+  if @count > 0 {
+    <button
+      class="primary small restyle"
+      on.click={
+        fixes.restyle(@restyling)
+
+        // This button is about to go.
+        Window.focus("style-{desk.style.name}")
+      }
+    >
+      "Put {@count.with_noun("citation", "citations")} into {desk.style.label}"
+    </button>
+  }
 }
 
 action copy_draft() {
