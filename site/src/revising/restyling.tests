@@ -1,4 +1,6 @@
-import ../helpers { curly, diaz, expel, grazers, in_apa, in_mla, jin, storms, team, who }
+import ../helpers {
+  curly, diaz, expel, grazers, has_tick, in_apa, in_mla, jin, mended, storms, team, titled, who,
+}
 import ../rules/library { Library }
 import ../rules/sources { Reading }
 
@@ -139,4 +141,49 @@ test "a citation inside a quotation isn't hers, but the one after it is" {
   expect are_twins("So “{words}” (Diaz, 2021).", "So “{words}” (Diaz).", readings: readings)
   expect stays("Diaz says:\n> {words}.", readings: readings)
   expect are_twins("> {expel}. (Lee, 2020, p. 4)", "> {expel}. (Lee 4)")
+}
+
+const joint = Reading { ..grazers, author: "Jin Lee and Priya Rao" }
+
+test "a citation gets its title if its quotation would lose the credit, as it does from Quote it" {
+  lead = "So (Lee, 2020). Unlike Lee and Rao (2019), she says"
+  readings: List<Reading> = [jin, joint, storms]
+  expect are_twins(
+    "{lead} {curly} (Lee, 2020, p. 4; Rao & Chen, 2018). So (Lee, 2020).",
+    "{lead.replace(", 2020", "")} {curly} (Lee, “Reefs” 4; Rao and Chen). So (Lee).",
+    readings: readings,
+  )
+  quoted = mended(
+    "Unlike Lee and Rao (2019), she says {expel}.",
+    :matched_words,
+    readings: readings,
+    style: :mla,
+  )
+  expect put_into(:mla, quoted, readings: readings) == quoted
+  expect are_twins(
+    "So {curly} (Lee, 2020; Lee & Rao, 2019).",
+    "So {curly} (Lee; Lee and Rao).",
+    readings: readings,
+  )
+}
+
+test "it's left if no title would keep the credit, and the others are still changed" {
+  draft = "Unlike Lee and Rao (2019), she says {curly} (Lee, 2020)."
+  expect put_into(:mla, "{draft} So (Lee, 2020).", readings: [Reading { ..jin, title: "" }, joint])
+    == "{draft} So (Lee)."
+  expect stays("> {expel}. (Lee, 2020)", readings: [
+    Reading { ..jin, title: "Reefs (new)" },
+    grazers,
+  ])
+}
+
+test "a citation of the wrong reading doesn't come to give credit" {
+  revised = put_into(:mla, "So {curly} (Lee & Rao, 2019).", readings: [jin, joint])
+  expect revised == "So {curly} (Lee and Rao, “Grazers”)."
+    and not has_tick(revised, readings: [jin, joint])
+}
+
+test "a title that's cut short isn't a quotation whose credit has to be kept" {
+  expect put_into(:apa, "So (Lee, “Why warming oceans” 4).", readings: [titled])
+    == "So (Lee, 2020, p. 4)."
 }

@@ -189,6 +189,13 @@ pub fn Review.new(
   Review { draft, sentences, quotations, attributed, citing, categories, warnings, searched }
 }
 
+// Just the quotations that a review would find, which is much less work.
+pub fn quotations_in(text: Str, sources: [Source]) -> (Prose, List<Quotation>) {
+  draft = read_draft(text, sources)
+  quoted = quoted_spans(draft)
+  (draft, check_quotations(draft, quoted, sentences_of(draft, quoted + draft.labels), sources))
+}
+
 fn read_draft(text: Str, sources: [Source]) -> Prose {
   claim result.text == text
     and result.words == Prose(text, debris: kept_debris(text, sources)).words
