@@ -4,7 +4,7 @@ import ./display/lines { lines_of }
 import ./revising/quoting { Extent, Target }
 import ./rules/library { Library }
 import ./rules/review { Review }
-import ./rules/sources { Reading }
+import ./rules/sources { AuthorKind, Reading }
 import ./rules/styles { Style }
 import ./rules/verdict { Category }
 
@@ -162,3 +162,32 @@ pub const in_apa =
   "Sadly, {curly} (Lee, 2020, p. 4). Storms matter too (Rao & Chen, 2018, pp. 14–16)."
 
 pub const in_mla = "Sadly, {curly} (Lee 4). Storms matter too (Rao and Chen 14–16)."
+
+pub table Who | author: Str               | kind: AuthorKind {
+  alone       | "Jin Lee"                 | :people
+  two         | "Lee, J., & Rao, P."      | :people
+  three       | "Lee, Rao & Chen"         | :people
+  other       | "Dr. P. Rao Jr."          | :people
+  earlier     | "Lee, Jin (Ed.)"          | :as_typed
+  company     | "Lee Bros. Fishing, Inc." | :organization
+}
+
+pub table Work | year: Str  | title: Str {
+  plain        | "2020"     | "Reefs"
+  lettered     | "2020b"    | "Reefs: Why? A “new” reply to Rao (2019)"
+  older        | "2019"     | "The '68 divers' 5\" knives"
+  numbered     | "2020"     | "2019"
+  undated      | ""         | "When ocean temperatures rise, corals expel the algae that live there"
+  untitled     | "in press" | ""
+}
+
+pub fn reading_of(id: Int, author: Who, work: Work, text: Str) -> Reading {
+  Reading {
+    id,
+    author: author.author,
+    author_kind: author.kind,
+    year: work.year,
+    title: work.title,
+    text,
+  }
+}

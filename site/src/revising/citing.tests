@@ -1,8 +1,10 @@
-import ../helpers { cdc, curly, diaz, expel, grazers, has_tick, lee, mended, sadly, who }
+import ../helpers {
+  Who, Work, reading_of, cdc, curly, diaz, expel, grazers, has_tick, lee, mended, sadly, who,
+}
 import ../display/lines { lines_of }
 import ../rules/library { Library }
 import ../rules/review { Review }
-import ../rules/sources { AuthorKind, Reading }
+import ../rules/sources { Reading }
 import ../rules/styles { Style }
 import ./quoting { Extent, Loss, Target }
 
@@ -138,24 +140,6 @@ test "a citation says more than its style asks, if it would otherwise be taken f
     == "Lee (2019) says {curly} (Lee, 2020)."
 }
 
-table Who | author: Str               | kind: AuthorKind {
-  alone   | "Jin Lee"                 | :people
-  two     | "Lee, J., & Rao, P."      | :people
-  three   | "Lee, Rao & Chen"         | :people
-  other   | "Dr. P. Rao Jr."          | :people
-  earlier | "Lee, Jin (Ed.)"          | :as_typed
-  company | "Lee Bros. Fishing, Inc." | :organization
-}
-
-table Work | year: Str  | title: Str {
-  plain    | "2020"     | "Reefs"
-  lettered | "2020b"    | "Reefs: Why? A “new” reply to Rao (2019)"
-  older    | "2019"     | "The '68 divers' 5\" knives"
-  numbered | "2020"     | "2019"
-  undated  | ""         | "When ocean temperatures rise, corals expel the algae that live there"
-  untitled | "in press" | ""
-}
-
 table Frame | text: Str {
   bare      | "So #."
   named     | "Lee says # (4)."
@@ -172,17 +156,6 @@ table Page | text: Str {
   plain    | "4"
   long     | "2019"
   odd      | "slide 4"
-}
-
-fn reading_of(id: Int, author: Who, work: Work, text: Str) -> Reading {
-  Reading {
-    id,
-    author: author.author,
-    author_kind: author.kind,
-    year: work.year,
-    title: work.title,
-    text,
-  }
 }
 
 test "whatever two readings are called, what Quote it writes gets a tick for the right one" (

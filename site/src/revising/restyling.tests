@@ -1,6 +1,8 @@
 import ../helpers {
-  curly, diaz, expel, grazers, has_tick, in_apa, in_mla, jin, mended, storms, team, titled, who,
+  Who, Work, reading_of, sadly, curly, diaz, expel, grazers, has_tick, in_apa, in_mla, jin, mended,
+  storms, team, titled, who,
 }
+import ../references/listing { reference_list }
 import ../rules/library { Library }
 import ../rules/sources { Reading }
 
@@ -186,4 +188,115 @@ test "a citation of the wrong reading doesn't come to give credit" {
 test "a title that's cut short isn't a quotation whose credit has to be kept" {
   expect put_into(:apa, "So (Lee, “Why warming oceans” 4).", readings: [titled])
     == "So (Lee, 2020, p. 4)."
+}
+
+table Place | typed: Str {
+  blank     | ""
+  plain     | "4"
+  range     | "14–16"
+  roman     | "p. xii"
+  long      | "1234"
+  part      | "para. 2"
+}
+
+test "the button turns what Quote it writes in one style into what it writes in the other" (
+  first: (Who, Work),
+  second: (Who, Work),
+  place: Place,
+) {
+  readings: List<Reading> = [
+    reading_of(1, first.0, first.1, grazers.text),
+    reading_of(2, second.0, second.1, jin.text),
+  ]
+  [apa, mla] = Style.all.map(style => {
+    mended(sadly, :matched_words, readings: readings, style: style, page: place.typed)
+  }) else panic("there are two styles")
+
+  if may_be_confused(first, second) {
+    expect [apa, mla].has(put_into(:apa, mla, readings: readings))
+    expect [apa, mla].has(put_into(:mla, apa, readings: readings))
+  } else {
+    expect are_twins(apa, mla, readings: readings)
+  }
+}
+
+// MLA gives no title to tell "Lee" from a "Lee, Jin (Ed.)" who was saved earlier.
+fn may_be_confused(one: (Who, Work), other: (Who, Work)) -> Bool {
+  if one.0 != other.0 {
+    return one.0 is :alone | :earlier and other.0 is :alone | :earlier
+  }
+
+  one.1.year == other.1.year or one.1.title.is_empty() or other.1.title.is_empty()
+}
+
+table Bit         | text: Str {
+  quotation       | " “#”"
+  other_quotation | " 'graze on the seaweed'"
+  block           | "\n> #. "
+  words           | " and so"
+  stop            | ". Then"
+  paragraph       | ".\n\nSo"
+  mention         | " Lee (2019)"
+  joint_mention   | " Lee and Rao (2020)"
+  stranger        | " (Smith, 2017)"
+  page            | " (p. 4)"
+  open            | " ("
+  close           | ")"
+  semicolon       | "; "
+  opening_mark    | " “"
+  closing_mark    | "”"
+  list            | "\nReferences\n"
+}
+
+type Piece = bit(Bit) | cited(is_first: Bool, style: Style, place: Place, is_bracketed: Bool)
+
+fn without_parentheses(text: Str) -> Text {
+  var kept = "", depth = 0
+  for char in text.chars {
+    if char == '(' { depth += 1 }
+    if depth == 0 { kept.push_char(char) }
+    if char == ')' and depth > 0 { depth -= 1 }
+  }
+
+  kept
+}
+
+test "in any jumble, only parentheses change, and the same readings are quoted and listed" (
+  first: (Who, Work),
+  second: (Who, Work),
+  pieces: List<Piece>,
+  style: Style,
+) {
+  readings: List<Reading> = [
+    reading_of(1, first.0, first.1, grazers.text),
+    reading_of(2, second.0, second.1, jin.text),
+  ]
+  library = Library(readings)
+  draft = "So"
+    + pieces
+      .map(piece => match piece {
+        :bit(bit) => bit.text.replace("#", expel)
+        :cited(is_first, written_in, place, is_bracketed) => {
+          source = library.sources[if is_first { 0 } else { 1 }]
+          inside = Form(source, library.sources, written_in).citation(page: place.typed)
+          if is_bracketed { " ({inside})" } else { " {inside}" }
+        }
+      })
+      .join("")
+  revised = put_into(style, draft, readings: readings)
+  expect without_parentheses(revised) == without_parentheses(draft)
+  expect revised.cut_text("\nReferences\n").1 == draft.cut_text("\nReferences\n").1
+  (before, after) = (Review(draft, library, []), Review(revised, library, []))
+  expect after.quotations
+      .filter(quotation => quotation.is_credited())
+      .map(quotation => quotation.standing)
+    == before.quotations
+      .filter(quotation => quotation.is_credited())
+      .map(quotation => quotation.standing)
+
+  // The list can't pick a reading out by "in press", or by a year that follows "(Ed.)", whoever
+  // wrote the citation.
+  if [first, second].any(((author, work)) => author == :earlier or work == :untitled) { return }
+  expect reference_list(after, library.sources, style)
+    == reference_list(before, library.sources, style)
 }
