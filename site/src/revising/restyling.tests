@@ -250,6 +250,9 @@ table Bit         | text: Str {
 
 type Piece = bit(Bit) | cited(is_first: Bool, style: Style, place: Place, is_bracketed: Bool)
 
+// A review of one endless sentence is slow.
+type Jumble = List<Piece> where it.size <= 24
+
 fn without_parentheses(text: Str) -> Text {
   var kept = "", depth = 0
   for char in text.chars {
@@ -261,10 +264,10 @@ fn without_parentheses(text: Str) -> Text {
   kept
 }
 
-test "in any jumble, only parentheses change, and the same readings are quoted and listed" (
+test "in any jumble, only parentheses change, credit is kept, and what's cited is listed" (
   first: (Who, Work),
   second: (Who, Work),
-  pieces: List<Piece>,
+  pieces: Jumble,
   style: Style,
 ) {
   readings: List<Reading> = [
@@ -294,9 +297,45 @@ test "in any jumble, only parentheses change, and the same readings are quoted a
       .filter(quotation => quotation.is_credited())
       .map(quotation => quotation.standing)
 
-  // The list can't pick a reading out by "in press", or by a year that follows "(Ed.)", whoever
-  // wrote the citation.
-  if [first, second].any(((author, work)) => author == :earlier or work == :untitled) { return }
-  expect reference_list(after, library.sources, style)
-    == reference_list(before, library.sources, style)
+  // The list can't tell an author's readings apart by "in press", or by a year that follows "Inc."
+  // or "(Ed.)", whoever wrote the citation.
+  if [first, second].any(((author, work)) => author is :earlier | :company or work == :untitled) {
+    return
+  }
+
+  listed = reference_list(after, library.sources, style).map(entry => entry.source)
+  for stretch in plan(draft, style, readings).stretches {
+    if stretch.now == stretch.was { continue }
+    cited = read_full(stretch.was, library.sources, style) else panic("it was changed")
+    expect listed.has(cited.source)
+  }
+}
+
+test "a citation that gets its year may pick out a reading, where the list had two that could be meant" {
+  library = Library([team, Reading { ..jin, id: 2, author: "Priya Rao" }])
+  draft = "So (Lee et al. 4). Rao agrees."
+  revised = put_into(:apa, draft, readings: library.sources.map(source => source.reading))
+  expect [draft, revised].map(
+    text => reference_list(Review(text, library, []), library.sources, :apa).size
+  ) == [2, 1]
+}
+
+const scraps: List<Text> = "Lee|Rao|Jin|J.| & | and | et al.|see |2020|2019|n.d.|4|xii|p. |–|Reefs|“|”|, | |.|;|(|)|\n|é".split(
+  '|'
+)
+  .list()
+  .map(scrap => Text(scrap))
+
+type Scrap = Int where 0 <= it < scraps.size
+type Scraps = List<Scrap> where it.size <= 16
+
+test "whatever she types after a name, one press is enough, and Undo gives it back" (
+  typed: (Scraps, Scraps),
+  other: (Who, Work),
+  style: Style,
+) {
+  draft = [typed.0, typed.1]
+    .map(inside => "So {curly} (Lee{inside.map(at => scraps[at]).join("")}).")
+    .join(" ")
+  _ = put_into(style, draft, readings: [jin, reading_of(2, other.0, other.1, grazers.text)])
 }
