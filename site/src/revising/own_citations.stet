@@ -15,8 +15,14 @@ import ../text/span { Span }
 // `start` and `end` count bytes, and have all that's between its brackets or semicolons.
 pub data OwnCitation { start: Int, end: Int, cited: FullCitation }
 
+pub spec fn is_read_from(own: OwnCitation, text: Str, sources: [Source], style: Style) -> Bool {
+  text.slice(own.start, own.end) is some(was) and read_full(was, sources, style) == own.cited
+}
+
 // They're in order, and none overlaps another.
 pub fn own_citations(draft: Prose, sources: [Source], style: Style) -> List<OwnCitation> {
+  claim every own in result { is_read_from(own, draft.text, sources, style) }
+
   (body, marked) = (body_of(draft), marked_spans(draft))
   var found = List<OwnCitation>()
   for (start, end) in parentheses_in(draft.text) {
@@ -61,6 +67,8 @@ fn citations_between(
   sources: [Source],
   style: Style,
 ) -> List<OwnCitation> {
+  claim every own in result { is_read_from(own, text, sources, style) }
+
   // A title or a list of authors may have semicolons of its own.
   most = sources
       .map(source => source.reading.author.count(";") + source.reading.title.count(";"))
@@ -69,14 +77,18 @@ fn citations_between(
   parts = text[start..end].split(';').list()
   var found = List<OwnCitation>(), done = 0, at = start
   while done < parts.size {
-    var taken = 1, cited: FullCitation? = none
-    for count in reverse 1..=min(most + 1, parts.size - done) {
-      cited = read_full(parts[done..done + count].join(";"), sources, style)
-      taken = count
-      if cited is not none { break }
+    invariant every own in found { is_read_from(own, text, sources, style) }
+
+    var taken = min(most + 1, parts.size - done), size = parts[done..done + taken].join(";").size
+    var cited = read_full(text[at..at + size], sources, style)
+    while cited is none and taken > 1 {
+      invariant text.slice(at, at + size) is some(was) and read_full(was, sources, style) == cited
+
+      taken -= 1
+      size -= parts[done + taken].size + 1
+      cited = read_full(text[at..at + size], sources, style)
     }
 
-    size = parts[done..done + taken].join(";").size
     if cited is some(full) {
       found.push(OwnCitation { start: at, end: at + size, cited: full })
     } else if not may_cite_someone(parts[done]) {

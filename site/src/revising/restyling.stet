@@ -21,6 +21,11 @@ pub data Restyling { stretches: List<Stretch> }
 type Choice { own: OwnCitation, ways: List<Text> }
 
 pub fn Restyling.new(review: Review, sources: [Source], style: Style) -> Restyling {
+  // The stretches are her whole draft, and each is either kept or is one citation, which means the
+  // same reading and page as before.
+  claim result.stretches.flat_map(stretch => stretch.was.bytes) == review.draft.text.bytes
+  claim every stretch in result.stretches { is_harmless(stretch.was, stretch.now, sources, style) }
+
   text = review.draft.text
   var choices = own_citations(review.draft, sources, style).map(own => {
     Choice { own, ways: ways_to_write(text[own.start..own.end], own.cited, sources, style) }
@@ -28,20 +33,56 @@ pub fn Restyling.new(review: Review, sources: [Source], style: Style) -> Restyli
 
   // A citation that's clear by itself may be taken for another reading's, beside other mentions.
   loop {
+    invariant are_harmless(choices, text, sources, style)
+
     restyling = carried_out(text, choices)
     unsettled = unsettled_quotations(review, restyling, sources)
     if unsettled.is_empty() { return restyling }
     for position in Set.of(
       unsettled.map(credit => likeliest_cause(credit, choices, review, sources))
     ) {
+      invariant are_harmless(choices, text, sources, style)
+
       _ = choices[position].ways.remove(0)
     }
   }
 }
 
+spec fn is_harmless(was: Str, now: Str, sources: [Source], style: Style) -> Bool {
+  now == was
+    or read_full(was, sources, style) is some(before)
+      and read_full(now, sources, style) is some(after)
+      and after.source == before.source
+      and after.page == before.page
+}
+
+spec fn are_harmless(choices: [Choice], text: Str, sources: [Source], style: Style) -> Bool {
+  every choice in choices {
+    text.slice(choice.own.start, choice.own.end) is some(was)
+      and every way in choice.ways { is_harmless(was, way, sources, style) }
+  }
+}
+
+// Straight afterwards, Undo gives the draft back exactly.
+pub proof fn undoes_exactly(restyling: Restyling) {
+  spec revision = restyling.revision()
+  claim revision.apply(revision.removed) == revision.added
+  claim revision.reversed().apply(revision.added) == revision.removed
+}
+
 fn carried_out(text: Str, choices: [Choice]) -> Restyling {
+  claim result.stretches.flat_map(stretch => stretch.was.bytes) == text.bytes
+  claim every stretch in result.stretches {
+    stretch.now == stretch.was or any choice in choices {
+      text.slice(choice.own.start, choice.own.end) == stretch.was and choice.ways.has(stretch.now)
+    }
+  }
+
   var stretches = List<Stretch>(), done = 0
   for choice in choices {
+    invariant 0 <= done <= text.size
+    invariant stretches.flat_map(stretch => stretch.was.bytes) == text.bytes[..done]
+
     (between, was) = (text[done..choice.own.start], text[choice.own.start..choice.own.end])
     stretches.push(Stretch { was: between, now: between })
     stretches.push(Stretch { was, now: choice.ways.first() else was })
@@ -58,6 +99,10 @@ pub fn Restyling.count(self) -> Int { @stretches.count(stretch => stretch.now !=
 // It replaces the whole draft, so that neither it nor its Undo can land on some other citation
 // after an edit.
 pub fn Restyling.revision(self) -> Revision {
+  claim result.start == 0
+  claim result.removed.bytes == @stretches.flat_map(stretch => stretch.was.bytes)
+  claim result.added.bytes == @stretches.flat_map(stretch => stretch.now.bytes)
+
   var removed = "", added = ""
   for stretch in @stretches {
     removed += stretch.was
@@ -70,6 +115,10 @@ pub fn Restyling.revision(self) -> Revision {
 // The usual way comes first. If the authors have a namesake among the readings, there's also the
 // one with a title, which Quote it falls back on.
 fn ways_to_write(was: Str, cited: FullCitation, sources: [Source], style: Style) -> List<Text> {
+  claim if read_full(was, sources, style) == cited {
+    every way in result { is_harmless(was, way, sources, style) }
+  }
+
   source = sources[cited.source]
   form = Form(source, sources, style)
   usual = respelled(was, cited, form, sources) else return []
