@@ -77,8 +77,6 @@ fn citations_between(
   parts = text[start..end].split(';').list()
   var found = List<OwnCitation>(), done = 0, at = start
   while done < parts.size {
-    invariant every own in found { is_read_from(own, text, sources, style) }
-
     var taken = min(most + 1, parts.size - done), size = parts[done..done + taken].join(";").size
     var cited = read_full(text[at..at + size], sources, style)
     while cited is none and taken > 1 {

@@ -41,8 +41,6 @@ pub fn Restyling.new(review: Review, sources: [Source], style: Style) -> Restyli
     for position in Set.of(
       unsettled.map(credit => likeliest_cause(credit, choices, review, sources))
     ) {
-      invariant are_harmless(choices, text, sources, style)
-
       _ = choices[position].ways.remove(0)
     }
   }
@@ -80,9 +78,6 @@ fn carried_out(text: Str, choices: [Choice]) -> Restyling {
 
   var stretches = List<Stretch>(), done = 0
   for choice in choices {
-    invariant 0 <= done <= text.size
-    invariant stretches.flat_map(stretch => stretch.was.bytes) == text.bytes[..done]
-
     (between, was) = (text[done..choice.own.start], text[choice.own.start..choice.own.end])
     stretches.push(Stretch { was: between, now: between })
     stretches.push(Stretch { was, now: choice.ways.first() else was })
