@@ -60,3 +60,73 @@ README.md allows these, or is silent, but each could hurt a student.
 - **A sign that's set off by a space isn't compared.** `5` gets a tick for a reading's `− 5` or `5 %`. So does `+3` for `±3`.
 - **A surname that's also a word gives credit.** With a reading by Wei He, `He says that “…”` gets a tick, though it names nobody.
 - **A cut can reverse the meaning.** `“bleaching is … always fatal to the colony”` gets a tick for `Bleaching is not always fatal to the colony.`
+
+## 2027-01-08, a second review, of 75c7a5b
+
+I looked where the first review didn't: how readings arrive (narrow columns, double spacing, transcripts, footnotes, text files), the terms field, Correct the quotation, rewrites, 59 ways to write an author, the reference list, and restarting the browser. All of it was on the built page, in Chromium, with about 200 drafts by hand. In 423 generated uses of Quote it and its kin, each got its tick and kept her page and her other sentences, but six showed bug 2. Nothing panicked or was lost on a restart. A 370,000-word reading opened in 3 seconds. The slowest keystroke took 4 seconds, in a 4,400-word copied draft that had no full stops.
+
+### Bugs, worst first
+
+The one reading is by Jin Lee, 2020, and the style is APA. To press a button is also to accept its first choice. The first review's bugs aren't repeated.
+
+**1. Whole sentence can quote just the end of a sentence, and so reverse what the author said.** The reading is pasted from a narrow column:
+
+    We found no evidence that the
+    MMR vaccine causes autism in young
+    children or harms their development.
+
+- Draft: `The MMR vaccine leads to autism in small children or damages their development.` Press Quote it.
+- Right: the whole sentence, from `We found no evidence`. That's what she gets if the reading is on one line.
+- Got: `According to Lee (2020), “MMR vaccine causes autism in young children or harms their development.”`, with a tick. The original under her line is cut in the same place, so nothing shows her that it's wrong.
+- It happens on one line too. For `There is no evidence that Sen. Brown misled the voters about the cost of the new law.`, the draft `Brown deceived the voters about the price of the new statute.` becomes `According to Lee (2020), “Brown misled the voters about the cost of the new law.”` "Gov." does the same.
+
+**2. Correct the quotation replaces her whole sentence if a word outside the marks matches too.** The reading, here and in bugs 5 and 6, is `When ocean temperatures rise, corals expel the algae that live in their tissues.`
+
+- Draft: `Sadly, corals “expel the algae which live in their tissues,” says Lee (2020), my tutor.` Press Correct the quotation.
+- Right: "which" becomes "that", and the rest stays, as it does with `Sadly, they “expel…`. README.md says that words in marks are only mended where they stand.
+- Got: `According to Lee (2020), “When ocean temperatures rise, corals expel the algae that live in their tissues.”` The preview shows that, but there's no other choice, and no notice that her words will go.
+
+**3. A term that has a comma can't be listed, and still counts as copying.**
+
+- Reading: `The enzyme fructose 1,6-bisphosphate aldolase splits the sugar in two.`
+- Type or paste the term `fructose 1,6-bisphosphate aldolase`, and press Enter. Draft: `I studied the enzyme fructose 1,6-bisphosphate aldolase.`
+- Right: three words of a term, and no warning. SPEC.md says that listed terms never count as copying.
+- Got: two terms, `fructose 1` and `6-bisphosphate aldolase`, of which neither covers a word. The draft gets "Copied run", and is 71% copied and 0% terms.
+
+**4. Quote it turns inches into feet, or drops them, and ticks the result.** README.md says that it puts in the source's exact words.
+
+- Reading and draft: `The fish were 5" long and the corals were 12" wide at the edge of the reef.` Press Quote it.
+  - Right: the quotation still gives 5 and 12 inches.
+  - Got: `“The fish were 5' long and the corals were 12' wide at the edge of the reef.”` Before that, `long and the corals were 12` is warned of as a "Quotation without credit", though she has quoted nothing.
+- Reading: `Adult fish in the shallow lagoon grow to 12" in a year.` The draft is the same, with `12 inches`.
+  - Right: the unit stays.
+  - Got: `“Adult fish in the shallow lagoon grow to 12 in a year” (Lee, 2020).`
+
+**5. A sentence that ends with a single letter is joined to the next.** It does the harm of the first review's bug 3, with no number in sight.
+
+- Draft: `Lee (2020) works in the U.S. Smith (2017) says “corals expel the algae that live in their tissues.”`
+  - Right: "Quotation without credit", as with `in Canada.`, by README.md's **Citing someone else**.
+  - Got: "Quoted exactly from Jin Lee (2020), with credit."
+- Draft: `So do I. Corals eject the algae that reside in their tissues.` Press Quote it.
+  - Right: `So do I.` stays.
+  - Got: it's erased, with no notice.
+
+**6. Three small slips in what the page writes.**
+
+- Correct `Lee (2020) says “the corals expel the algae that live in their tissues” (p. 4).` It should drop her stray "the". It gives `says “rise, corals expel the algae…”`. Likewise `“when ocean temperatures rise, corals expel them”` becomes `“… corals expel the”`. Both get a tick.
+- Correct `Lee (2020) says “corals … expel the algae that lives in their tissues” (p. 4).` There should be no notice, since the result is all quoted. It says "Your quotation “corals” will no longer count as quoted."
+- `(American Psychological Association [APA], 2020)` is APA's form for a first citation. Not among your readings should close its bracket, and shows `American Psychological Association [APA (2020)`.
+
+### For the owner to decide
+
+README.md allows these, or is silent, but each could hurt a student.
+
+- **A footnote's number without brackets spoils a good quotation.** A raised number is often pasted as `their tissues.12 Coastal towns`. Her faithful quotation across that is called inexact, and Correct the quotation puts the 12 into it. For `rose to 40.12 Coastal`, it changes her `40` to `40.12`, with a tick. Whole sentence quotes all the sentences that such numbers join. `[a]` and `[citation needed]` are quoted too.
+- **A reading with a blank line after each line hides paraphrases.** With bug 2's reading broken that way after `rise,` and `that`, `When sea temperatures increase, corals eject the algae that reside in their tissues.` gets no warning. Of 200 generated paraphrases, 48% of the words were unmatched with such lines of 40 characters, and 12% with lines of 72. Without the blank lines it was under 1%.
+- **Any surname in the sentence beats the quotation's own citation.** `“Lee's words” (Rao, 2018), and “Rao's words” (Lee, 2020)` gets two ticks. In MLA, Lee's own words get a tick when they're cited to her other reading, as `(Lee and Rao 4)`.
+- **A work that shares one surname with a reading is taken for it.** `(Smith & Lee, 2001)` gives Lee's quotation a tick, puts Lee (2020) in the list, and is missing from Not among your readings.
+- **An indented block is counted as copied**, even with its credit, though that's how both styles set a long quotation. Only `>` makes a block.
+- **Letters after a name are taken for initials.** `Jin Lee, RN` is cited as `(Jin Lee, 2020)`, and listed as `Jin Lee, R. N.` So are MPH and M.D. The form's preview shows the citation, but **Limits** doesn't have this.
+- **Punctuation can change a quotation's meaning and keep its tick**: `1-2 tablet` for `1/2 tablet`, `5'` for `5"`, and `resign` for `re-sign`.
+- **A transcript with no full stops is shown whole** under a quotation without credit. For 8,000 words, the warning was 15,000 pixels tall, with its buttons at the bottom.
+- **A text file in UTF-16 or Windows-1252 is refused** with "That file has no plain text", which sends her looking for the wrong fault.
