@@ -111,6 +111,29 @@ pub fn mended(
   target.quote(extent, page, library).apply(draft) else panic("the draft is unchanged")
 }
 
+// The draft after its first warning's button has been pressed, and the first choice accepted.
+pub fn pressed(draft: Str, readings: List<Reading> = [jin], page: Str = "") -> Text {
+  library = Library(readings)
+  review = Review(draft, library, [])
+  warning = review.warnings[0]
+  target = Target { review, warning, source: library.sources[warning.passage.source] }
+  target.quote(target.extents(library)[0], page, library).apply(draft)
+    else panic("the draft is unchanged")
+}
+
+// The originals that the page lays under a draft's sentences.
+pub fn originals(draft: Str, readings: List<Reading>) -> List<Text> {
+  library = Library(readings)
+  lines_of(Review(draft, library, []), library.sources)
+    .flat_map(line => line.findings)
+    .map(finding => finding.comparison.source.phrases.map(phrase => phrase.text).join(""))
+}
+
+pub fn by_jin(text: Text) -> List<Reading> { [Reading { ..jin, text }] }
+
+pub const reworded =
+  "When sea temperatures increase, corals eject the algae that reside in their tissues."
+
 // A reading that begins with its authors' names.
 pub const team = Reading {
   ..lee,
