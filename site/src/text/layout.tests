@@ -1,4 +1,7 @@
-import ../helpers { by_jin, corals, originals, pressed, reworded }
+import ../helpers { by_jin, corals, mended, originals, pressed, reworded }
+import ../rules/library { Library }
+import ../rules/review { Review }
+import ../rules/sources { Source }
 
 const vaccine = "The MMR vaccine leads to autism in small children or damages their development."
 
@@ -26,4 +29,103 @@ test "a heading or a link on the line above isn't quoted" {
   above = each("Results", "2. Results", link)
   expect pressed(reworded, readings: by_jin("{above}\n{corals}"))
     == "According to Lee (2020), “{corals}”"
+}
+
+// Any space may be a wrap. At a "~", a sentence's first line would look just like a heading.
+table Said | text: Str {
+  denied   | "We found no evidence that giving the ordinary~MMR vaccine causes autism."
+  opened   | "The MMR vaccine was tested in Oslo, Bergen and Lund by J. Brown."
+  titled   | "There is no sign that Sen. Brown or Gov. Will~Ruiz misled~Dr. Wu."
+  counted  | "In the worst year the number of dead reefs rose to 12."
+  pointed  | "Nobody has shown (in Table~2) that warm water helps the U.S. Navy."
+  asked    | "Divers ask “why now?” and wait... and then sell shells, fins, etc., to tourists."
+  listed   | "It is not true that (a) heat helps or (b) light harms, as Acme, Inc., has said."
+}
+
+type Page = List<Said> where 1 <= it.size <= 3
+type Wraps = List<Bool> where it.size == 60
+
+fn on_one_line(said: Said) -> Text { said.text.replace("~", " ") }
+
+fn wrapped(page: Page, wraps: Wraps, line_break: Str) -> Text {
+  var text = "", spaces = 0
+  for said in page {
+    var is_first_line = text.is_empty() or text.ends_with("\n")
+    for char in "{said.text} ".chars {
+      if char is not (' ' | '~') {
+        text.push_char(char)
+        continue
+      }
+
+      is_wrap = wraps[spaces] and not (char == '~' and is_first_line)
+      text += if is_wrap { line_break } else { " " }
+      is_first_line = is_first_line and not is_wrap
+      spaces += 1
+    }
+  }
+
+  text
+}
+
+fn sentences_in(reading: Text) -> List<Text> {
+  source = Source(by_jin(reading)[0])
+  source.sentences.map(span => source.prose.excerpt(span).words().list().join(" "))
+}
+
+test "wherever a reading is wrapped, it has the same sentences, warnings and quotations" (
+  page: Page,
+  wraps: Wraps,
+) {
+  (plain, pasted) =
+    (page.map(on_one_line).join(" "), wrapped(page, wraps, each("\n", " \r\n", "\n  ")))
+  expect sentences_in(pasted) == page.map(said => Text(on_one_line(said).trim_suffix(".")))
+
+  words = on_one_line(page[0]).words().list()
+  draft = "“{words[words.size - 7..].join(" ")}”"
+  expect Review(plain, Library(by_jin(pasted)), []).warnings
+    == Review(plain, Library(by_jin(plain)), []).warnings
+  expect mended(draft, :whole_sentence, readings: by_jin(pasted))
+    == "According to Lee (2020), “{on_one_line(page[0]).replace("“", "‘").replace("”", "’")}”"
+}
+
+test "each of these titles goes with its name, and ends a sentence only where there's no name" {
+  title = each("Sen", "Gov", "Rep", "Gen", "Rev")
+  name = each("Brown", "A. Brown", "Dr. King", "Will Ruiz", "de Gaulle")
+  space = each(" ", "\n")
+  expect sentences_in("We doubt {title}.{space}{name} lied.") == ["We doubt {title}. {name} lied"]
+  expect sentences_in("We doubt the {title}.{space}It lied.") == ["We doubt the {title}", "It lied"]
+  expect sentences_in("We met a {title.lower_ascii()}.{space}Brown lied.").size == 2
+}
+
+test "wherever a heading stands, it's no part of the sentence under it" {
+  heading = each(
+    "Results",
+    "Results:",
+    "RESULTS AND DISCUSSION",
+    "## Results",
+    "2. Results",
+    "2.1. Results",
+    "IV. Results",
+    "Table 1. Coral cover",
+    "Appendix A",
+    "Who We Are",
+    "Why warming oceans make corals expel their algae",
+    "Reefs in Peril\nJin Lee",
+    "- a list's last item",
+    link,
+    "It can be read\nat www.reefs.org/about",
+  )
+  above = each("", "Seas warm.\n", "Seas warm\n\n")
+  expect sentences_in("{above}{heading}\n{corals}").last() == corals.trim_suffix(".")
+}
+
+test "a list's items stand alone, however they're wrapped or end" {
+  (first, second, third) =
+    each(("-", "-", "-"), ("•", "•", "•"), ("◦", "◦", "◦"), ("1.", "2.", "3."), ("1)", "2)", "3)"))
+  (space, ending) = (each(" ", "\n"), each("", ",", ", and"))
+  found = sentences_in(
+    "Reefs are{space}harmed by\n{first} Warm{space}water{ending}\n{second} Bright{space}light{ending}\n{third} Mud"
+  )
+  words: List<Text> = ["Reefs", "water", "light", "Mud"]
+  expect found.all(sentence => words.count(word => sentence.contains(word)) <= 1)
 }
