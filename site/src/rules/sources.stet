@@ -48,7 +48,7 @@ pub fn Source.new(reading: Reading) -> Source {
     reading,
     byline: Byline(reading),
     title: Phrase(reading.title),
-    sentences: sentences_of(prose),
+    sentences: sentences_of(prose, layout: :pasted),
     prose,
     scrap_keys,
   }

@@ -1,6 +1,7 @@
 // Divides a text's words into sentences.
 import unicode
 import ../matching/vocabulary { is_grammar }
+import ./layout { carries_on, ends_on_purpose }
 import ./prose { Prose }
 import ./quote_marks { is_quote_mark, split_at_closing }
 import ./span { Span }
@@ -10,14 +11,17 @@ const abbreviations: List<Text> =
     .list()
     .map(word => Text(word))
 
-// A line that's shorter than this ended on purpose, and wasn't just wrapped.
-const short_line_bytes = 45
+// In a draft, a line that's shorter than this ended on purpose, and wasn't just wrapped.
+pub const short_line_bytes = 45
 
 // In words, for one that comes after its sentence's full stop.
 const longest_citation = 10
 
+// A draft's line breaks were typed, and a reading's may be those of any column that it was set in.
+pub type Layout = typed | pasted
+
 // A sentence never ends inside one of the `unbroken` spans.
-pub fn sentences_of(prose: Prose, unbroken: [Span] = []) -> List<Span> {
+pub fn sentences_of(prose: Prose, unbroken: [Span] = [], layout: Layout = :typed) -> List<Span> {
   // Each word is in just one sentence.
   claim every at in 0..prose.words.size { result.count(sentence => sentence.has(at)) == 1 }
   claim every sentence in result { 0 <= sentence.start < sentence.end <= prose.words.size }
@@ -29,7 +33,8 @@ pub fn sentences_of(prose: Prose, unbroken: [Span] = []) -> List<Span> {
       sentences.count(sentence => sentence.has(at)) == if at < start { 1 } else { 0 }
     }
 
-    if end == prose.words.size or can_end(prose, Span { start, end }, unbroken) {
+    if end == prose.words.size
+        or can_end(prose, Span { start, end }, sentences.last(), unbroken, layout) {
       sentences.push(Span { start, end })
       start = end
     }
@@ -42,15 +47,26 @@ pub fn sentence_with(word: Int, sentences: [Span]) -> Span {
   sentences.first_where(sentence => sentence.has(word)) else panic("every word is in a sentence")
 }
 
-fn can_end(prose: Prose, sentence: Span, unbroken: [Span]) -> Bool {
+fn can_end(
+  prose: Prose,
+  sentence: Span,
+  previous: Span?,
+  unbroken: [Span],
+  layout: Layout,
+) -> Bool {
   next = sentence.end
   if prose.gap_before(next) == " " { return false }
   if unbroken.any(span => span.start < next < span.end) { return false }
-  if prose.follows_blank_line(next) or is_own_line(prose, sentence) { return true }
-  if follows_full_stop(prose, next) { return citation_end(prose, next) is none }
+  is_set_apart = match layout {
+    :typed => prose.follows_blank_line(next) or is_own_line(prose, sentence)
+    :pasted => ends_on_purpose(prose, sentence, previous)
+  }
+
+  if is_set_apart { return true }
+  if follows_full_stop(prose, next, layout) { return citation_end(prose, next) is none }
 
   for at in max(sentence.start + 1, next - citation_reach(prose, next))..next {
-    if citation_end(prose, at) == next and follows_full_stop(prose, at) { return true }
+    if citation_end(prose, at) == next and follows_full_stop(prose, at, layout) { return true }
   }
 
   ends_line_with_citation(prose, sentence)
@@ -86,10 +102,10 @@ pub fn finishes_line(prose: Prose, sentence: Span) -> Bool {
     or ["?", "!"].any(stop => ending.contains(stop) and not ending.trim().ends_with(stop))
     or prose.words[next - 1].key == "etc"
   if may_go_on and not prose.is_capitalized(next) { return false }
-  follows_full_stop(prose, next) or ends_line_with_citation(prose, sentence)
+  follows_full_stop(prose, next, :typed) or ends_line_with_citation(prose, sentence)
 }
 
-fn follows_full_stop(prose: Prose, next: Int) -> Bool {
+fn follows_full_stop(prose: Prose, next: Int, layout: Layout) -> Bool {
   punctuation = prose.punctuation_before(next)
   gap = punctuation.trim_prefix(citation_tail(prose, next)).trim_suffix(prose.sign_before(next))
   stop = gap.bytes.find_where(is_stop) else return false
@@ -100,17 +116,27 @@ fn follows_full_stop(prose: Prose, next: Int) -> Bool {
   if gap.starts_with(".") and is_abbreviation(prose, next - 1) { return false }
 
   // Someone who types without capitals still ends her sentences with a plain full stop.
-  prose.is_capitalized(next) or unicode.trim(gap) == "." and stop == 0 or gap.contains("\n")
+  prose.is_capitalized(next)
+    or unicode.trim(gap) == "." and stop == 0
+    or gap.contains("\n") and (layout == :typed or not carries_on(prose, next))
 }
 
 // A single letter is an initial, or the end of something like "e.g.", unless the next word can't
 // be a name, as in "vitamin D. It helps".
 pub fn is_abbreviation(prose: Prose, at: Int) -> Bool {
   key = prose.words[at].key
-  if abbreviations.has(key) { return true }
+  if abbreviations.has(key) or is_rank(prose, at) { return true }
   if key.size > 1 or key[0].is_digit() { return false }
   next = prose.words[at + 1].key
   prose.gap_before(at) == "." or next.size == 1 or not is_grammar(next)
+}
+
+// As in "Sen. Brown", but not "a sales rep. Brown" or "Amartya Sen. He".
+fn is_rank(prose: Prose, at: Int) -> Bool {
+  if prose.words[at].key is not ("sen" | "gov" | "rep" | "gen" | "rev") { return false }
+  next = prose.words.get(at + 1)?.key else return false
+  is_initial = next.size == 1 and prose.gap_before(at + 2).starts_with(".")
+  prose.is_capitalized(at) and (not is_grammar(next) or is_initial or next is "will" | "may")
 }
 
 // A short parenthesis that has no full stop of its own belongs to the sentence before it.
@@ -165,7 +191,7 @@ fn is_own_line(prose: Prose, sentence: Span) -> Bool {
 }
 
 // As in "2." or "10)".
-fn is_item_number(prose: Prose, at: Int) -> Bool {
+pub fn is_item_number(prose: Prose, at: Int) -> Bool {
   key = prose.words[at].key
   key.size <= 2
     and key[0].is_digit()
