@@ -129,6 +129,15 @@ pub fn originals(draft: Str, readings: List<Reading>) -> List<Text> {
     .map(finding => finding.comparison.source.phrases.map(phrase => phrase.text).join(""))
 }
 
+// All that the page says under a draft: each warning's concern, and each note.
+pub fn remarks(draft: Str, readings: List<Reading> = [jin]) -> List<Text> {
+  library = Library(readings)
+  lines_of(Review(draft, library, []), library.sources).flat_map(line => {
+    line.findings.map(finding => Text(finding.comparison.concern.name))
+      + line.notes.map(note => if note is :quoted_from(_) { Text("tick") } else { Text("inexact") })
+  })
+}
+
 pub fn by_jin(text: Text) -> List<Reading> { [Reading { ..jin, text }] }
 
 pub const reworded =
