@@ -245,6 +245,28 @@ test "in any jumble, every way to quote a warning gives a credited quotation" (
   }
 }
 
+test "in any jumble, Correct the quotation keeps what's outside her marks, or says that it won't" (
+  before: List<Piece>,
+  after: List<Piece>,
+) {
+  set_time_limit(120s)
+  (head, tail) = (before.map(piece => piece.text).join(""), after.map(piece => piece.text).join(""))
+  draft = "{head} Sadly, corals “expel the algae which live in their tissues” now{tail}"
+  review = review_of(draft)
+  slip = review.draft.words.find_where(word => word.key == "which") else panic("it's there")
+  warning =
+    review.warnings.first_where(one => one.links.any(link => link.draft == slip + 1)) else return
+  marks = quoted_spans(review.draft).first_where(span => span.has(slip)) else return
+  if warning.concern != :misquoted { return }
+
+  target = Target { review, warning, source: shelf.sources[0] }
+  extent = target.extents(shelf)[0]
+  revised = target.quote(extent, "", shelf).apply(draft) else panic("the draft is unchanged")
+  expect marks.size() > 8
+    or revised.contains("Sadly, corals “expel the algae that live in their tissues”")
+  expect extent == :matched_words or target.loss(extent, shelf).takes_rest
+}
+
 fn credited_in(review: Review) -> List<Text> {
   review.quotations
     .filter(quotation => quotation.is_credited())
