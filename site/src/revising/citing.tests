@@ -235,14 +235,16 @@ test "in MLA, a page of four digits is kept, unless it's a reading's year" {
     .all(revised => revised.ends_with(" {page}).") and not revised.contains("Grazers"))
 }
 
-test "a page goes into a block's citation, or else the block isn't mended where it stands" {
+test "a page goes into a block's citation, or else into one beside it" {
   wrong = "Lee:\n> Coastal towns then lose their fishing boats."
   expect quoted("{wrong} (2020)", page: "9").map(revised => Text(revised.cut('(').1 else ""))
     == ["Lee, 2020, p. 9)", "Lee 9)"]
   library = Library([lee])
   review = Review("{wrong} (Lee and Smith, 2020)", library, [])
   target = Target { review, warning: review.warnings[0], source: library.sources[0] }
-  expect target.extents(library) == [:whole_sentence]
+  expect target.extents(library) == [:matched_words]
+  expect target.quote(:matched_words, "9", library).added
+    .ends_with("fishing income. (p. 9; Lee and Smith, 2020)")
 }
 
 // Quote it in APA, on a sentence that's all of a reading by Lee.

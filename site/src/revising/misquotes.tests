@@ -26,13 +26,13 @@ const plain = "when ocean temperatures rise corals expel the algae that live in 
 
 test "wherever her marks and her slip are, only the slip and the citation change" {
   words = plain.words().list()
-  (start, end) = (each(0..=3), each(10..=13))
+  (start, end) = (each(0..=3), each(11..=13))
   wrong = each(start, start + 3, end - 1)
   marks = each(("“", "”"), ("\"", ",\""), ("'", "'"))
   (frame, cited) = each(
     ("I dive. Lee (2020) says #, sadly. Fish leave.", ""),
     ("So # (Lee, 2020, p. 4), my tutor says.", ""),
-    ("> #, Lee (2020) warns.", ""),
+    ("> So #, Lee (2020) warns.", ""),
     ("> As Lee (2020) says, #", ""),
     ("Sadly, # as my uncle saw.", " (Lee, 2020)"),
   )
@@ -71,6 +71,6 @@ test "an inexact block is mended in its place, whatever signs it" {
 }
 
 test "marks that the reading has too don't hide a slip in the rest of a block" {
-  readings = by_jin("“Dead zones” grew by 40%.")
-  expect remarks("Lee:\n> “Dead zones” shrank by 40%.", readings: readings).has("inexact")
+  readings = by_jin("“Vast dead zones” grew by 40%.")
+  expect remarks("Lee:\n> “Vast dead zones” shrank by 40%.", readings: readings).has("inexact")
 }

@@ -13,12 +13,13 @@ import ../rules/warnings { Warning }
 import ../text/citations { Citation }
 import ../text/debris { without_footnotes }
 import ../text/prose { Prose }
-import ../text/quote_marks { is_quote_mark, mark_bounds, quoted_spans }
+import ../text/quote_marks { is_block, is_quote_mark, mark_bounds, quoted_spans }
 import ../text/sentences { bounds_of, citation_tail }
 import ../text/signs { comparison_ending, comparison_starting, without_margins }
 import ../text/span { Span }
 import ./citing { bracketed, cite_quotation, has_stop, tidy }
 import ./correcting { corrections, names_before, wrong_citation }
+import ./misquotes { misquoted_spans }
 import ./pages {
   citations_around, gives_the_rest, has_foreign_year, is_only_ours, own_citation,
   serves_other_quotation,
@@ -91,7 +92,7 @@ pub fn Target.original(self) -> Str {
 // The ways to quote. The first keeps the student's own writing, or else is likelier to read well.
 pub fn Target.extents(self, library: Library) -> List<Extent> {
   if not @can_quote_in_place(library) { return [:whole_sentence] }
-  if @marks_around(draft_span(@warning.links)) is not none { return [:matched_words] }
+  if not @marks().is_empty() { return [:matched_words] }
   if @has_own_writing(library) { return [:matched_words, :whole_sentence] }
   if not @quotations_in_the_way().is_empty() { return [:whole_sentence] }
 
@@ -105,18 +106,29 @@ pub fn Target.extents(self, library: Library) -> List<Extent> {
 pub fn Target.loss(self, extent: Extent, library: Library) -> Loss {
   replaced: List<Span> = match extent {
     :whole_sentence => [@sentence()]
-    :matched_words => @quotations_in_the_way() + [@quoted_part()]
+    :matched_words => if @marks().is_empty() {
+      @quotations_in_the_way() + @stretches_in_place()
+    } else {
+      @stretches_in_place()
+    }
   }
 
   after = @outcome(@quote(extent, "", library), library)
   var surviving = after.quotations
     .filter(quotation => quotation.is_credited())
     .map(quotation => Text(after.draft.excerpt(quotation.span)))
-  var loss = Loss { takes_rest: extent == :whole_sentence and @has_own_writing(library) }
-  own = @own_words(
-    if extent == :whole_sentence { @sentence() } else { @stretch_in_place() },
-    library,
-  )
+  var loss = Loss {
+    takes_rest: extent == :whole_sentence
+      and (@warning.concern == :misquoted or @has_own_writing(library)),
+  }
+
+  stretches: List<Span> = if extent == :whole_sentence {
+    [@sentence()]
+  } else {
+    @stretches_in_place()
+  }
+
+  own = stretches.flat_map(stretch => @own_words(stretch, library))
   if not loss.takes_rest and own.sum(span => span.size()) >= least_own_words {
     loss.own = own.map(span => Text(@review.draft.excerpt(span)))
   }
@@ -174,9 +186,9 @@ pub fn Target.is_readings_attribution(self, at: Int) -> Bool {
 }
 
 // The words that make way for the source's, when they're quoted where they stand.
-fn Target.stretch_in_place(self) -> Span {
-  ours = draft_span(@warning.links)
-  if @marks_around(ours) is none { ours } else { @quoted_part() }
+fn Target.stretches_in_place(self) -> List<Span> {
+  marks = @marks()
+  if marks.is_empty() { [draft_span(@warning.links)] } else { marks.map(one => @quoted_part(one)) }
 }
 
 // The stretches in marks that have some of the matched words, but not all.
@@ -276,16 +288,16 @@ fn Target.usual_plan(self, extent: Extent, typed: Str, library: Library) -> Plan
 
 fn Target.carry_out(self, plan: Plan, extent: Extent) -> Quoted {
   if extent == :whole_sentence { return @introduce_original(plan) }
-  match @marks_around(@borrowed()) {
-    some(quoted) => @mend_quotation(quoted, plan)
-    none => @quote_in_place(plan)
-  }
+  if @marks().is_empty() { @quote_in_place(plan) } else { @mend_quotation(plan) }
 }
 
 // The matched words, or all that's between the marks that are around them.
-fn Target.borrowed(self) -> Span {
-  ours = draft_span(@warning.links)
-  @marks_around(ours) else ours
+fn Target.borrowed(self) -> Span { @marks().first() else draft_span(@warning.links) }
+
+// What's between her marks, if the words are to be mended there. The citation goes with the first.
+fn Target.marks(self) -> List<Span> {
+  if @warning.concern == :misquoted { return misquoted_spans(@review, @warning) }
+  if @marks_around(draft_span(@warning.links)) is some(quoted) { [quoted] } else { [] }
 }
 
 fn Target.marks_around(self, words: Span) -> Span? {
@@ -337,19 +349,25 @@ fn Target.takes_in(self, ours: Int, theirs: Int, is_in_brackets: Bool) -> Bool {
 }
 
 // The marks are there already, so this corrects the words between them and adds any missing credit.
-fn Target.mend_quotation(self, quoted: Span, plan: Plan) -> Quoted {
-  draft = @review.draft
-  ours = @quoted_part()
-  (start, end) = @compared_bounds(draft, ours, ours)
-  words: Text = if @warning.concern == :uncredited {
-    draft.text[start..end]
-  } else {
-    theirs = @meant_by(ours)
-    @source_words(theirs, ours, @compared_bounds(@source.prose, theirs, ours))
+fn Target.mend_quotation(self, plan: Plan) -> Quoted {
+  (draft, marks) = (@review.draft, @marks())
+  quoted = marks[0]
+  Edit { start, end, text: words } = @mended_words(quoted)
+  var (cited, edits) = @citation_for(quoted, plan)
+  edits += plan.corrections + marks[1..].map(other => @mended_words(other))
+
+  // A block's line can end with only one citation or signature.
+  gap = draft.gap_before(quoted.end)
+  is_signed = @warning.concern == :misquoted
+    and not cited.is_empty()
+    and quoted.end < draft.words.size
+    and not gap.has('\n')
+    and is_block(draft, quoted)
+  if is_signed {
+    edits.insert(0, beside_signature(draft, quoted, cited))
+    cited = ""
   }
 
-  (cited, changes) = @citation_for(quoted, plan)
-  edits = changes + plan.corrections
   next_edit = edits.map(change => change.start).filter(at => at >= end).min() else draft.text.size
   closed = max(end, min(bounds_of(draft, quoted).1, next_edit))
   last = max(end, draft.words[quoted.end - 1].end)
@@ -358,6 +376,33 @@ fn Target.mend_quotation(self, quoted: Span, plan: Plan) -> Quoted {
   touches_next = draft.words.get(quoted.end)?.start == closed
   text = if touches_next and mended.ends_with(")") { "{mended} " } else { mended }
   @splice(Edit { start, end: closed, text }, edits)
+}
+
+// Puts a block's citation into the parenthesis that follows it, or else above its signature.
+fn beside_signature(draft: Prose, block: Span, cited: Str) -> Edit {
+  next = draft.words[block.end].start
+  if draft.gap_before(block.end).ends_with("(") {
+    return Edit { start: next, end: next, text: "{cited.trim_prefix(" (").trim_suffix(")")}; " }
+  }
+
+  start = bounds_of(draft, block).1
+  Edit { start, end: next - draft.text[start..next].trim_start().size, text: "{cited}\n" }
+}
+
+// Puts the source's words in the place of the matched ones that are between these marks.
+fn Target.mended_words(self, quoted: Span) -> Edit {
+  ours = @quoted_part(quoted)
+  (start, end) = @compared_bounds(@review.draft, ours, ours)
+  if @warning.concern == :uncredited {
+    return Edit { start, end, text: @review.draft.text[start..end] }
+  }
+
+  theirs = @meant_by(ours)
+  Edit {
+    start,
+    end,
+    text: @source_words(theirs, ours, @compared_bounds(@source.prose, theirs, ours)),
+  }
 }
 
 // A phrase's bounds in either text, with the comparison at each end where `ours` has one.
@@ -375,14 +420,15 @@ fn Target.compared_bounds(self, prose: Prose, phrase: Span, ours: Span) -> (Int,
   (start, end)
 }
 
-// The matched words, widened as far as the quotation marks, ellipses or brackets around them.
-fn Target.quoted_part(self) -> Span {
-  var part = draft_span(@warning.links)
+// The matched words that are `quoted`, widened as far as the marks, ellipses or brackets around
+// them.
+fn Target.quoted_part(self, quoted: Span) -> Span {
+  var part = draft_span(links_in(quoted, @warning))
   for quotation in @review.quotations {
     if quotation.span.overlaps(part) { part = part.joined(quotation.span) }
   }
 
-  part
+  Span { start: max(part.start, quoted.start), end: min(part.end, quoted.end) }
 }
 
 // The source's words that an inexact quotation was meant to be. It may run over several of the
@@ -390,10 +436,22 @@ fn Target.quoted_part(self) -> Span {
 fn Target.meant_by(self, part: Span) -> Span {
   all = @review.warnings
     .filter(other => other.passage.source == @warning.passage.source)
-    .flat_map(other => other.links.filter(link => part.has(link.draft)))
-  links = if source_span(all).size() <= part.size() * 2 { all } else { @warning.links }
+    .flat_map(other => links_in(part, other))
+  links = if source_span(all).size() <= part.size() * 2 { all } else { links_in(part, @warning) }
   (ours, theirs) = (draft_span(links), source_span(links))
-  limit = @source.sentences_around(theirs)
+
+  // It stops short of the source's words that she has just outside it.
+  var limit = @source.sentences_around(theirs)
+  for link in @warning.links {
+    if link.draft == part.start - 1 and link.source < theirs.start {
+      limit.start = max(limit.start, link.source + 1)
+    }
+
+    if link.draft == part.end and link.source >= theirs.end {
+      limit.end = min(limit.end, link.source)
+    }
+  }
+
   Span {
     start: max(limit.start, theirs.start - (ours.start - part.start)),
     end: min(limit.end, theirs.end + (part.end - ours.end)),
@@ -480,6 +538,10 @@ fn Target.splice(self, quotation: Edit, others: [Edit]) -> Quoted {
     revision: Revision { start, removed: draft[start..end], added: added + draft[done..end] },
     start: quotation.start + shift,
   }
+}
+
+fn links_in(words: Span, warning: Warning) -> List<Link> {
+  warning.links.filter(link => words.has(link.draft))
 }
 
 fn draft_span(links: [Link]) -> Span { span_of(links.map(link => link.draft)) }

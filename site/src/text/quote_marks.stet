@@ -328,6 +328,9 @@ fn block_spans(prose: Prose) -> List<Span> {
   spans
 }
 
+// Whether these quoted words have only a ">" to show it, and no marks around them.
+pub fn is_block(prose: Prose, quoted: Span) -> Bool { not paired_spans(prose, quoted).has(quoted) }
+
 pub fn is_block_line(line: Str) -> Bool { line.trim_start().starts_with(">") }
 
 // A parenthesis that ends a block's line is its citation, and isn't part of it.
