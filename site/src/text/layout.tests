@@ -1,4 +1,4 @@
-import ../helpers { by_jin, corals, mended, originals, pressed, reworded }
+import ../helpers { by_jin, corals, letters_of, mended, originals, pressed, reworded }
 import ../rules/library { Library }
 import ../rules/review { Review }
 import ../rules/sources { Source }
@@ -28,6 +28,25 @@ test "nor does a title before a name" {
 test "a heading or a link on the line above isn't quoted" {
   above = each("Results", "2. Results", link)
   expect pressed(reworded, readings: by_jin("{above}\n{corals}"))
+    == "According to Lee (2020), “{corals}”"
+}
+
+fn double_spaced(text: Str) -> Text { text.replace("\n", "\n\n") }
+
+test "a double-spaced reading doesn't hide a close paraphrase" {
+  readings =
+    by_jin("When ocean temperatures rise,\n\ncorals expel the algae that\n\nlive in their tissues.")
+  expect letters_of(Review(reworded, Library(readings), [])) == "P".repeat(13)
+  expect pressed(reworded, readings: readings) == "According to Lee (2020), “{corals}”"
+}
+
+test "a double-spaced reading's wraps and headings are what they'd be without the blank lines" {
+  reading = "We found no evidence that the\nMMR vaccine causes autism in young\nchildren or harms their development."
+  expect originals(vaccine, by_jin(double_spaced(reading))) == [double_spaced(reading)]
+  expect pressed(vaccine, readings: by_jin(double_spaced(reading)))
+    == pressed(vaccine, readings: by_jin(reading))
+  above = each("Results", "2. Results", link)
+  expect pressed(reworded, readings: by_jin("{above}\n\n{corals}"))
     == "According to Lee (2020), “{corals}”"
 }
 
