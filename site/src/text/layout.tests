@@ -148,3 +148,53 @@ test "a list's items stand alone, however they're wrapped or end" {
   words: List<Text> = ["Reefs", "water", "light", "Mud"]
   expect found.all(sentence => words.count(word => sentence.contains(word)) <= 1)
 }
+
+// Each capital or number in these comes after a small word, a comma or a title.
+const spaced_out: List<Text> = [
+  "We found no evidence that the MMR vaccine, Oslo's or any other, causes autism in 12 years.",
+  "The MMR trial was led by Sen. Brown and Dr. Wu (see the Oslo report) from 2019.",
+  "Divers ask “why now?” and wait... then sell shells, fins, etc., to tourists.",
+  "It fell to 12.",
+]
+
+test "wherever a reading has a blank line in a sentence, it has the same sentences and warnings" (
+  wraps: Wraps,
+) {
+  (plain, blank) = (spaced_out.join(" "), each("\n\n", "\r\n\r\n", " \n \n\n"))
+  pasted = List
+    .filled_by(plain.count(" ") + 1, at => {
+      plain.words().list()[at] + if wraps[at] { blank } else { " " }
+    })
+    .join("")
+  expect sentences_in(pasted) == spaced_out.map(text => Text(text.trim_suffix(".")))
+  expect Review(plain, Library(by_jin(pasted)), []).warnings
+    == Review(plain, Library(by_jin(plain)), []).warnings
+}
+
+test "a word may be broken over a blank line" {
+  readings = by_jin(corals.replace("temperatures", "tempera-{each("\n\n", " \r\n\r\n")}tures"))
+  expect letters_of(Review(corals, Library(readings), [])) == "C".repeat(13)
+  expect pressed(reworded, readings: readings) == "According to Lee (2020), “{corals}”"
+}
+
+test "a blank line still ends a finished sentence, a heading or an item" {
+  (above, below) = each(
+    ("Seas warm.", "mRNA decays"),
+    ("Do seas warm?", "pH falls"),
+    ("Seas warm (Smith).", "pH falls"),
+    ("Seas warm in the U.S.", "Corals die"),
+    ("A heading that\ntakes two lines", "Corals die"),
+    ("Appendix A", "Corals die"),
+    ("See www.reefs.org/about", "Corals die"),
+    ("– warm water", "– bright light"),
+    ("a) warm water", "b) bright light"),
+    ("- warm water, and", "- bright light"),
+    ("1) warm water,", "2) bright light"),
+  )
+  expect sentences_in("{above}\n\n{below}") == sentences_in(above) + sentences_in(below)
+}
+
+test "a blank line in her draft ends its sentence, whatever is around it" {
+  draft = "I dive{each("", ",", " in the")}\n\nseas near home."
+  expect Review(draft, Library(by_jin(corals)), []).sentences.size == 2
+}
