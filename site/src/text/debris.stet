@@ -40,7 +40,7 @@ fn may_be_in_footnote(char: Char) -> Bool {
 }
 
 // A hyphen and one space between letters, unless a small word follows, as in "pre- and post-war".
-// The line may have been wrapped at that space, in a block or not.
+// The line may have been wrapped at that space, in a block or not, and may be double-spaced.
 fn breaks_in(text: Str) -> List<Scrap> {
   var found = List<Scrap>()
   for (start, hyphen) in unicode.char_indices(text) {
@@ -49,7 +49,13 @@ fn breaks_in(text: Str) -> List<Scrap> {
       text[start + hyphen.utf8_size()..],
       char => char is ' ' | '\r' | '\n' | '>',
     )
-    if not (space == " " or space.count("\n") == 1 and space is not ("\n" | "\r\n")) { continue }
+    is_wrapped = if space.count("\n") > 1 {
+      rest.first_chars(1).char_list().any(unicode.is_lower)
+    } else {
+      space.has('\n') and space is not ("\n" | "\r\n")
+    }
+
+    if space != " " and not is_wrapped { continue }
 
     head = unicode.split_suffix_where(text[..start], unicode.is_letter).1
     tail = unicode.split_prefix_where(rest, char => unicode.is_letter(char) or char == '-').0

@@ -3,7 +3,7 @@ import unicode
 import ../matching/vocabulary { is_grammar }
 import ./links { split_at_link }
 import ./prose { Prose }
-import ./sentences { is_item_number, short_line_bytes }
+import ./sentences { finishes_line, is_item_number, precedes_name, short_line_bytes }
 import ./span { Span }
 
 const bullets: List<Text> = ["-", "*", "•", "◦", "▪", "■", "●", "○", "‣", "·"]
@@ -13,13 +13,22 @@ const bullets: List<Text> = ["-", "*", "•", "◦", "▪", "■", "●", "○",
 pub fn ends_on_purpose(prose: Prose, sentence: Span, previous: Span?) -> Bool {
   next = sentence.end
   (_, some(margin)) = prose.gap_before(next).cut_last('\n') else return false
-  if prose.follows_blank_line(next) or bullets.has(margin.trim()) { return true }
-  if is_item_number(prose, next) {
-    return is_in_list(prose, next) or is_heading(prose, sentence, previous)
-  }
+  if bullets.has(margin.trim()) { return true }
+  is_item = is_item_number(prose, next)
+  if is_item and is_in_list(prose, next) { return true }
+  if prose.is_capitalized(next) and follows_link(prose, next) { return true }
+  if prose.follows_blank_line(next) { return not is_double_spaced(prose, sentence) }
+  (is_item or prose.is_capitalized(next)) and is_heading(prose, sentence, previous)
+}
 
-  prose.is_capitalized(next)
-    and (is_heading(prose, sentence, previous) or follows_link(prose, next))
+// Whether a blank line after these words is in the middle of a sentence.
+fn is_double_spaced(prose: Prose, sentence: Span) -> Bool {
+  (next, ending) = (sentence.end, ending_before(prose, sentence.end))
+  if prose.is_list_heading(next) and prose.is_capitalized(next) { return false }
+  ending.ends_with(",")
+    or ending.is_empty() and ends_with_small_word(prose, sentence)
+    or ending == "." and precedes_name(prose, next - 1)
+    or begins_small(prose, next) and not finishes_line(prose, sentence)
 }
 
 // Whether the line that begins with this word carries on from the one above, by the look of either.

@@ -11,6 +11,8 @@ const abbreviations: List<Text> =
     .list()
     .map(word => Text(word))
 
+const titles: List<Text> = ["dr", "mr", "mrs", "ms", "prof", "sen", "gov", "rep", "gen", "rev"]
+
 // In a draft, a line that's shorter than this ended on purpose, and wasn't just wrapped.
 pub const short_line_bytes = 45
 
@@ -125,15 +127,15 @@ fn follows_full_stop(prose: Prose, next: Int, layout: Layout) -> Bool {
 // be a name, as in "vitamin D. It helps".
 pub fn is_abbreviation(prose: Prose, at: Int) -> Bool {
   key = prose.words[at].key
-  if abbreviations.has(key) or is_rank(prose, at) { return true }
+  if abbreviations.has(key) or precedes_name(prose, at) { return true }
   if key.size > 1 or key[0].is_digit() { return false }
   next = prose.words[at + 1].key
   prose.gap_before(at) == "." or next.size == 1 or not is_grammar(next)
 }
 
 // As in "Sen. Brown", but not "a sales rep. Brown" or "Amartya Sen. He".
-fn is_rank(prose: Prose, at: Int) -> Bool {
-  if prose.words[at].key is not ("sen" | "gov" | "rep" | "gen" | "rev") { return false }
+pub fn precedes_name(prose: Prose, at: Int) -> Bool {
+  if not titles.has(prose.words[at].key) { return false }
   next = prose.words.get(at + 1)?.key else return false
   is_initial = next.size == 1 and prose.gap_before(at + 2).starts_with(".")
   prose.is_capitalized(at) and (not is_grammar(next) or is_initial or next is "will" | "may")
