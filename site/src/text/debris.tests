@@ -1,4 +1,7 @@
-import ../helpers { by_jin, has_tick, pressed, remarks }
+import ../helpers { by_jin, has_tick, letters_of, mended, pressed, remarks }
+import ../revising/quoting { Extent }
+import ../rules/library { Library }
+import ../rules/review { Review }
 
 const numbered = "Corals expel the algae that live in their tissues.12 Coastal towns then lose their fish,4–6 as p.12 of the report shows."
 
@@ -12,4 +15,99 @@ test "a footnote's number without brackets doesn't spoil a quotation" {
 test "nor does it hide the end of the sentence that's quoted" {
   expect pressed("Corals eject the algae that reside in their tissues.", readings: by_jin(numbered))
     == "According to Lee (2020), “Corals expel the algae that live in their tissues.”"
+}
+
+// A footnote may go at each "#".
+const clean = "In spring,# honey bees visit Lee's orchards.# Fruit growers,# young and old,# then earn steady incomes.#"
+
+table Note  | text: Str {
+  absent    | ""
+  short     | "3"
+  long      | "128"
+  list      | "4,5"
+  spaced    | "4, 5"
+  wrapped   | "4,\n5"
+  range     | "4–6"
+  mixed     | "7,9-11"
+  bracketed | "[12]"
+}
+
+// The Bool says whether a draft keeps the footnote.
+type Notes = List<(Note, Bool)> where it.size == 5
+
+fn annotated(notes: Notes, is_draft: Bool = false) -> Text {
+  var text: Text = clean
+  for (note, is_kept) in notes {
+    text = text.replace_first("#", if is_draft and not is_kept { "" } else { note.text })
+  }
+
+  text
+}
+
+test "whichever footnotes a draft keeps, it's judged as if neither text had any" (notes: Notes) {
+  (frame, plain) = (each("So #", "Lee says “#”", `They say "#" now`), clean.replace("#", ""))
+  reading = annotated(notes).replace(" F", each(" F", "\nF"))
+  review =
+    Review(frame.replace("#", annotated(notes, is_draft: true)), Library(by_jin(reading)), [])
+  expected = Review(frame.replace("#", plain), Library(by_jin(plain)), [])
+  expect review.categories == expected.categories and review.sentences == expected.sentences
+  expect review.quotations == expected.quotations and review.warnings == expected.warnings
+}
+
+test "whatever footnotes a reading has, Quote it writes what it would without them" (notes: Notes) {
+  draft = each(
+    "So honey bees visit Lee's orchards.",
+    "So fruit growers, young and old, then earn steady incomes.",
+    "“In spring, honey bees visit farms. Fruit growers, young and old, then earn steady incomes.”",
+  )
+  extent = each(Extent.matched_words, :whole_sentence)
+  expect mended(draft, extent, readings: by_jin(annotated(notes)))
+    == mended(draft, extent, readings: by_jin(clean.replace("#", "")))
+}
+
+test "any other number is the reading's wording, which a quotation has to keep" {
+  (before, number, after) = each(
+    ("p.", "12", ""),
+    ("pp.", "12–14", ""),
+    ("Fig.", "2", ""),
+    ("No.", "10", " Downing"),
+    ("Jan.", "12", " Smith"),
+    ("BA.", "2", ""),
+    ("Lee et al.", "12", ""),
+    ("40.", "12", ""),
+    ("CO2,", "12", ""),
+    ("reefs.", "1990", ""),
+    ("reefs,", "12", "%"),
+    ("reefs,", "12", "th"),
+    ("reefs,", "1.5", ""),
+    ("reefs. ", "12", ""),
+  )
+  words = "divers saw {before}{number}{after} near warm bays"
+  readings = by_jin("Many {words}.")
+  expect has_tick("Lee says “{words}”.", readings: readings)
+  expect not has_tick("Lee says “{words.replace(number, "")}”.", readings: readings)
+  expect pressed("So {words}.", readings: readings) == "So “{words}” (Lee, 2020)."
+}
+
+test "a number that only looks like a footnote at the end of the matched words is quoted" {
+  expect pressed(
+    "So divers counted pale reefs,12 said.",
+    readings: by_jin("Divers counted pale reefs,12) died."),
+  ) == "So “divers counted pale reefs,12” (Lee, 2020) said."
+}
+
+test "a footnote that she has kept doesn't turn into a word once there's a citation before it" {
+  expect pressed(numbered.cut(',').0, readings: by_jin(numbered))
+    == "“Corals expel the algae that live in their tissues” (Lee, 2020). Coastal towns then lose their fish"
+}
+
+test "Correct the quotation leaves a footnote that's outside her marks" {
+  draft =
+    "Lee (2020) says “corals expel the algae which live in their tissues.”{each("[12]", "[7]")}"
+  expect pressed(draft, readings: by_jin(numbered)) == draft.replace("which", "that")
+}
+
+test "a term is still a term if its number is taken for a footnote's" {
+  text = "It was Omicron BA.2"
+  expect letters_of(Review(text, Library(by_jin(text)), ["Omicron BA.2"])) == "..TT"
 }
