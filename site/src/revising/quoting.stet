@@ -11,11 +11,11 @@ import ../rules/styles { Form, Style, title_of }
 import ../rules/verdict { Category }
 import ../rules/warnings { Warning }
 import ../text/citations { Citation }
-import ../text/debris { without_footnotes }
+import ../text/debris { with_brackets, without_footnotes }
 import ../text/prose { Prose }
-import ../text/quote_marks { is_block, is_quote_mark, mark_bounds, quoted_spans }
+import ../text/quote_marks { is_block, is_quote_mark, mark_bounds, quoted_spans, split_at_closing }
 import ../text/sentences { bounds_of, citation_tail }
-import ../text/signs { comparison_ending, comparison_starting, without_margins }
+import ../text/signs { comparison_ending, comparison_starting }
 import ../text/span { Span }
 import ./citing { bracketed, cite_quotation, has_stop, tidy }
 import ./correcting { corrections, names_before, wrong_citation }
@@ -307,7 +307,7 @@ fn Target.marks_around(self, words: Span) -> Span? {
 fn Target.introduce_original(self, plan: Plan) -> Quoted {
   cited = plan.citation(plan.page(@review.draft))
   (start, end) = bounds_of(@source.prose, @warning.passage.span)
-  words = @tidied(without_margins(@source.prose.text, start, end)).trim_end_chars(ascii_set(".,;:"))
+  words = @tidied(@source.prose.wording(start, end)).trim_end_chars(ascii_set(".,;:"))
   ending = if not cited.is_empty() { "”{cited}." } else if has_stop(words) { "”" } else { ".”" }
   opening = "According to {plan.form.in_sentence()}, “"
   revision = @replacement(opening + words + ending)
@@ -334,8 +334,23 @@ fn Target.quote_in_place(self, plan: Plan) -> Quoted {
     .map(((from, to)) => Edit { start: from, end: to, text: "" })
   @splice(
     Edit { start, end, text },
-    old_marks.filter(mark => mark.end <= start or end <= mark.start) + edits,
+    old_marks.filter(mark => mark.end <= start or end <= mark.start)
+      + edits
+      + bare_footnote(@review.draft, end),
   )
+}
+
+// Removes the 12 of "tissues.12", if the quotation ends at that word. After a closing mark, it
+// would be taken for a word.
+fn bare_footnote(draft: Prose, word_end: Int) -> List<Edit> {
+  start = word_end + 1
+  if not draft.debris.has(start) or draft.debris.has(word_end) or not draft.text[start].is_digit() {
+    return []
+  }
+
+  var end = start
+  while draft.debris.has(end) { end += 1 }
+  [Edit { start, end, text: "" }]
 }
 
 // A warning leaves out terms and attributions, but a quotation would read oddly if it stopped short
@@ -369,9 +384,17 @@ fn Target.mend_quotation(self, plan: Plan) -> Quoted {
   }
 
   next_edit = edits.map(change => change.start).filter(at => at >= end).min() else draft.text.size
-  closed = max(end, min(bounds_of(draft, quoted).1, next_edit))
+
+  // A footnote that's outside her marks isn't for Correct the quotation to drop.
+  reach = if @warning.concern == :misquoted and not is_block(draft, quoted) {
+    draft.gap_start(quoted.end) + split_at_closing(draft, quoted.end).0.size
+  } else {
+    bounds_of(draft, quoted).1
+  }
+
+  closed = max(end, min(reach, next_edit))
   last = max(end, draft.words[quoted.end - 1].end)
-  closing = without_footnotes(draft.text[last..closed])
+  closing = without_footnotes(with_brackets(draft.text[last..closed]))
   mended = cite_quotation(words + draft.text[end..last] + closing.trim_end(), cited)
   touches_next = draft.words.get(quoted.end)?.start == closed
   text = if touches_next and mended.ends_with(")") { "{mended} " } else { mended }
@@ -498,7 +521,7 @@ pub fn rewording(draft: Prose, words: Span, text: Text) -> Edit {
 
 // The source's words, with the capital or small first letter that suits their place in the draft.
 fn Target.source_words(self, theirs: Span, ours: Span, bounds: (Int, Int)) -> Text {
-  words = without_margins(@source.prose.text, bounds.0, bounds.1)
+  words = @source.prose.wording(bounds.0, bounds.1)
   if @review.draft.words[ours.start].key == @source.prose.words[theirs.start].key {
     return @tidied(
       words.replace_first(@source.prose.spelling(theirs.start), @review.draft.spelling(ours.start))

@@ -59,7 +59,7 @@ pub fn kept_debris(draft: Str, sources: [Source]) -> Set<Int> {
   claim if every source in sources { source.scrap_keys.is_empty() } { result.is_empty() }
 
   if sources.all(source => source.scrap_keys.is_empty()) { return Set() }
-  possible = debris_in(draft)
+  possible = debris_in(draft, is_draft: true)
   if possible.is_empty() { return Set() }
   prose = Prose(draft, debris: bytes_of(possible))
   bytes_of(possible.filter(scrap => {

@@ -1,6 +1,6 @@
 // Finds the technical terms that a student has listed, which she's free to use as they are.
 import unicode
-import ../text/debris { without_footnotes }
+import ../text/debris { bytes_of, debris_in }
 import ../text/plurals { plurals_and_singulars }
 import ../text/prose { Prose, Word }
 
@@ -34,7 +34,11 @@ pub fn terms_of(listed: [Text], words: [Word]) -> List<Term> {
 // The number in "calix[4]arene" is passed over if a reading has it, as a footnote's would be.
 fn respellings(text: Str) -> List<Text> {
   var spellings = hyphenations(text)
-  if text.has('[') { spellings.push(without_footnotes(text)) }
+  debris = debris_in(text)
+  if not debris.is_empty() {
+    spellings.push(Prose(text, debris: bytes_of(debris)).words.map(word => word.key).join(" "))
+  }
+
   spellings
 }
 

@@ -1,14 +1,29 @@
 // Finds what pasting leaves in a reading that's no part of its wording: the footnote numbers in
-// "tissues.[3]", and the break in "al- gae".
+// "tissues.[3]" and "tissues.3", and the break in "al- gae".
 import unicode
 import ../matching/vocabulary { is_grammar }
+import ./quote_marks { is_quote_mark }
+import ./sentences { abbreviations }
 
 // A footnote or a break. `start` and `end` count bytes.
 pub data Scrap { start: Int, end: Int }
 
 const spaces = ascii_set(" ")
 
-pub fn debris_in(text: Str) -> List<Scrap> { footnotes_in(text) + breaks_in(text) }
+const digits = ascii_set("0123456789")
+
+// These are abbreviations too, if a number touches their full stop.
+const numbered_things: List<Text> = """
+  no nos figs eq eqs sec ref refs chap vols pg paras ca
+  jan feb apr jun jul aug sep sept oct nov dec
+  """.words()
+  .list()
+  .map(word => Text(word))
+
+// In a draft, a quotation may end just after a footnote that came with it.
+pub fn debris_in(text: Str, is_draft: Bool = false) -> List<Scrap> {
+  footnotes_in(text) + bare_footnotes_in(text, is_draft) + breaks_in(text)
+}
 
 pub fn bytes_of(debris: [Scrap]) -> Set<Int> {
   var bytes = Set<Int>()
@@ -37,6 +52,84 @@ fn footnotes_in(text: Str) -> List<Scrap> {
 
 fn may_be_in_footnote(char: Char) -> Bool {
   char is '0'..='9' | ',' | '-' | '–' | ' ' | '\u{a0}' | '\r' | '\n'
+}
+
+// As in "tissues.12 " or "fish,4–6 ", but not "p.12" or "40.12".
+fn bare_footnotes_in(text: Str, is_draft: Bool) -> List<Scrap> {
+  var found = List<Scrap>()
+  for stop, byte in text.bytes {
+    if byte is not ('.' | ',') { continue }
+    end = end_of_numbers(text, stop + 1) else continue
+    rest = text[end..]
+    is_set_off = rest.first_chars(1).char_list().all(is_space) or is_draft and ends_quotation(rest)
+    word = last_word(text[..stop])
+    if not is_set_off or word.is_empty() or word.char_list().any(unicode.is_digit) { continue }
+    if byte == ',' or not is_shortened(word, rest) { found.push(Scrap { start: stop + 1, end }) }
+  }
+
+  found
+}
+
+// Where a number of up to three digits ends, or a list or a range of them.
+fn end_of_numbers(text: Str, start: Int) -> Int? {
+  var end: Int? = none, from = start
+  while 1 <= text.bytes.skip(from, digits) - from <= 3 {
+    end = text.bytes.skip(from, digits)
+    rest = text[text.bytes.skip(from, digits)..]
+    next = rest.strip_prefix(",") else rest.strip_prefix("-") else rest.strip_prefix("–") else break
+    from = text.size - next.trim_start().size
+  }
+
+  end
+}
+
+fn is_space(char: Char) -> Bool {
+  char.is_space() or unicode.category(char) == :space_separator
+}
+
+fn ends_quotation(rest: Str) -> Bool {
+  bare = rest.trim_start_chars(ascii_set(".,;"))
+  rest.starts_with("...")
+    or bare.first_chars(1).char_list().any(char => is_quote_mark(char) or char == '…')
+}
+
+// The letters and digits of the word that a text ends with, from before any hyphen or apostrophe.
+fn last_word(text: Str) -> Text {
+  (rest, tail) = unicode.split_suffix_where(text, unicode.is_word_char)
+  joined = ["-", "‐", "‑", "\u{ad}"].filter_map(hyphen => rest.trim_end().strip_suffix(hyphen))
+    + ["'", "’"].filter_map(mark => rest.strip_suffix(mark))
+  if tail.is_empty() { return "" }
+  unicode.split_suffix_where(joined.first() else "", unicode.is_letter).1 + tail
+}
+
+// Whether the full stop between a word and a number is the word's own, as in "p.12". It is in
+// "BA.2 spread" too, since no sentence begins there.
+fn is_shortened(word: Str, rest: Str) -> Bool {
+  key = unicode.lower(word)
+  word.char_count() == 1
+    or abbreviations.has(key)
+    or numbered_things.has(key)
+    or key != word
+      and unicode.trim_where(rest.first_chars(8), is_space)
+        .first_chars(1)
+        .char_list()
+        .any(unicode.is_lower)
+}
+
+// Puts a footnote in brackets in the place of each of those that have none. All the digits between
+// two words are footnotes'.
+pub fn with_brackets(gap: Str) -> Text {
+  bracketed = bytes_of(footnotes_in(gap))
+  var changed = ""
+  for (at, char) in unicode.char_indices(gap) {
+    if char.is_digit() and not bracketed.has(at) {
+      changed += "[0]"
+    } else {
+      changed.push_char(char)
+    }
+  }
+
+  changed
 }
 
 // A hyphen and one space between letters, unless a small word follows, as in "pre- and post-war".
@@ -68,12 +161,12 @@ fn breaks_in(text: Str) -> List<Scrap> {
   found
 }
 
-// The text as it would have been without its footnotes.
+// The text as it would have been without its footnotes in brackets.
 pub fn without_footnotes(text: Str) -> Text {
   var kept = "", done = 0, spacer = "", is_after_dash = false
   for footnote in footnotes_in(text) {
     before = text[done..footnote.start].trim_end_chars(spaces)
-    is_in_list = done > 0 and before.trim_start_chars(spaces) is "" | "," | "-" | "–"
+    is_in_list = done > 0 and (before.is_empty() or before.trim() is "," | "-" | "–")
     if not is_in_list {
       kept += spacer + before
       is_after_dash = before.ends_with("-") or before.ends_with("–")

@@ -80,7 +80,7 @@ test "any other number is the reading's wording, which a quotation has to keep" 
     ("reefs,", "12", "%"),
     ("reefs,", "12", "th"),
     ("reefs,", "1.5", ""),
-    ("reefs. ", "12", ""),
+    ("reefs, ", "12", ""),
   )
   words = "divers saw {before}{number}{after} near warm bays"
   readings = by_jin("Many {words}.")

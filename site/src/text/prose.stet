@@ -1,8 +1,8 @@
 // Splits a text into words, and remembers where each one came from.
 import unicode
 import ../matching/vocabulary { is_grammar }
-import ./debris { Scrap, without_footnotes }
-import ./signs { Signs, sign_at, unit_starting }
+import ./debris { Scrap, with_brackets, without_footnotes }
+import ./signs { Signs, sign_at, unit_starting, without_margins }
 import ./span { Span }
 import ./stems { Stem, stem_of }
 
@@ -179,7 +179,20 @@ pub fn Prose.gap_before(self, at: Int) -> Str {
 // The same, without any footnotes.
 pub fn Prose.punctuation_before(self, at: Int) -> Text {
   gap = @gap_before(at)
-  if gap.has('[') { without_footnotes(gap) } else { gap }
+  if gap.bytes.any(byte => byte.is_digit()) { without_footnotes(with_brackets(gap)) } else { gap }
+}
+
+// The text between two bytes, without a block's margins, and with every footnote in brackets.
+pub fn Prose.wording(self, start: Int, end: Int) -> Text {
+  var wording = "", done = start
+  for word in @words[@words.partition_point(word => word.start < start)..] {
+    if word.end > end { break }
+    wording += with_brackets(without_margins(@text, done, word.start))
+    wording += without_margins(@text, word.start, word.end)
+    done = word.end
+  }
+
+  wording + with_brackets(without_margins(@text, done, end))
 }
 
 // What a scrap of this text's debris has in common with a copy of it: the word that it breaks, or

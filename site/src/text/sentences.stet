@@ -6,7 +6,7 @@ import ./prose { Prose }
 import ./quote_marks { is_quote_mark, split_at_closing }
 import ./span { Span }
 
-const abbreviations: List<Text> =
+pub const abbreviations: List<Text> =
   "al approx cf ch dr fig jr mr mrs ms p para pp prof st vol vs".words()
     .list()
     .map(word => Text(word))
