@@ -115,6 +115,12 @@ table Piece | text: Str {
   less      | "<"
   greater   | ">"
   footnote  | "[3]"
+  comma     | ","
+  raised    | "²"
+  negative  | "⁻"
+  lowered   | "₂"
+  fraction  | "½"
+  unit      | " m"
   open      | "("
   close     | ")"
 }

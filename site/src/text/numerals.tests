@@ -1,4 +1,5 @@
-import ../helpers { by_jin, has_tick, pressed }
+import ../helpers { by_jin, has_tick, mended, pressed, remarks }
+import ../revising/quoting { Extent }
 
 fn is_ticked(reading: Text, quoted: Str) -> Bool {
   has_tick("Lee says “{quoted}” (p. 4).", readings: by_jin(reading))
@@ -34,4 +35,111 @@ test "raised footnote numbers aren't quoted" {
     "Corals eject the algae that reside in their tissues.",
     readings: by_jin("Corals expel the algae¹² that live in their tissues.³"),
   ) == "According to Lee (2020), “Corals expel the algae that live in their tissues.”"
+}
+
+// No two of these are the same number.
+const numbers: List<Text> = """
+  10 106 10⁶ 10⁹ 10⁻⁶ 10⁶⁶ 10₆ 10⁶% 10⁶–10⁹ 5 .5 -.5 -5 $.5 $5 1 1½ 1¼ ½ ¼ -½ ½% ⅞ ¹\u{2044}₂ ¹\u{2044}₄
+  CO CO₂ CO₃ H₂O H₂O₂ m m² m³ m₂ m⁻² kg⁻¹d¹ kg¹d⁻¹ SO₄²⁻ SO₄² Ca(OH)₂ Ca(OH)₃ ¹⁴C ¹²C mol⁻¹ mol
+  """.words()
+  .list()
+  .map(word => Text(word))
+
+test "wherever a number is in a quotation, the tick is given just for the reading's number" {
+  set_time_limit(120s)
+  (theirs, ours) = (numbers[each(0..numbers.size)], numbers[each(0..numbers.size)])
+  readings = by_jin("The winter scores fell to {theirs} across northern valleys today.")
+  draft = each(
+    `Lee says "winter scores fell to # across northern valleys".`,
+    "Lee says “The winter … to # across”.",
+    "Lee:\n> winter scores fell to\n> # across northern valleys",
+  )
+  expect has_tick(draft.replace("#", ours), readings: readings) == (ours == theirs)
+}
+
+test "at either end of a quotation, a number can't be changed or cut short" {
+  (theirs, ours) = each(
+    ("10⁶", "10"),
+    ("10⁻³", "10³"),
+    (".5", "5"),
+    ("5", ".5"),
+    ("1½", "1"),
+    ("1½", "½"),
+    ("¼", "¾"),
+    ("CO₂", "CO"),
+    ("m²", "m"),
+    ("¹⁴C", "C"),
+  )
+  readings = by_jin("The winter scores fell to {theirs} across northern valleys today.")
+  draft = each(
+    "Lee says “# across northern valleys”.",
+    `Lee says "winter scores fell to #".`,
+    "Lee says “The winter ... # across northern valleys”.",
+    "Lee says “The winter scores fell to # … today”.",
+    "Lee says “winter scores … # … valleys today”.",
+  )
+  expect has_tick(draft.replace("#", theirs), readings: readings)
+  expect not has_tick(draft.replace("#", ours), readings: readings)
+}
+
+test "whatever the number and wherever it stands, Quote it and its kin write all of it" {
+  set_time_limit(120s)
+  number = numbers[each(0..numbers.size)]
+  words = each(
+    "winter scores fell to # across northern valleys",
+    "# fell across cold northern valleys today",
+    "cold winter scores slowly fell to #",
+  )
+  reading = words.replace("#", number)
+  readings = by_jin("Seas warm. {reading}.".replace(". w", ". W").replace(". c", ". C"))
+  copied = pressed("So {reading}, sadly.", readings: readings)
+  expect copied == "So “{reading}” (Lee, 2020), sadly."
+  corrected = pressed("Lee (2020) says “{words.replace("#", "7⁷")}”.", readings: readings)
+  expect corrected == "Lee (2020) says “{reading}”."
+  whole = mended("So {reading}.", :whole_sentence, readings: readings)
+  expect whole.contains(number)
+  expect [copied, corrected, whole].all(draft => remarks(draft, readings: readings) == ["tick"])
+}
+
+test "after a letter, plain digits will do for raised or lowered ones, either way round" {
+  (set, typed) = each(
+    ("H₂O", "H2O"),
+    ("C₆H₁₂O₆", "C6H12O6"),
+    ("C₆H₁₂O₆", "C₆H12O₆"),
+    ("km²", "km2"),
+    ("CO₂-rich", "CO2-rich"),
+    ("Ca²⁺", "Ca2+"),
+    ("L⁻¹", "L-1"),
+    ("COVID-19", "COVID19"),
+  )
+  (theirs, ours) = each((set, typed), (typed, set))
+  expect is_ticked("We saw {theirs} there", "saw {ours} there")
+  expect not is_ticked("We saw L⁻¹ there", "saw L1 there")
+}
+
+test "a changed exponent or point doesn't hide a copied run" {
+  readings = by_jin("The dose was set at {each("10⁻³", "10½", ".10")} grams.")
+  expect remarks("The dose was set at 10 grams.", readings: readings) == ["copied"]
+}
+
+test "a raised footnote changes nothing, whichever text has it" {
+  note = each("³", "¹²", "¹,²", "¹⁻³", "⁴–⁶", " ¹²", "⁽⁷⁾")
+  text = each(
+    "Honey bees# visit Lee's orchards, as a follow-up shows. Growers earn more.",
+    "Honey bees visit Lee's# orchards,# as a follow-up# shows.# Growers earn more.",
+    "Honey bees visit Lee's orchards, as a follow-up shows#. Growers earn more.#",
+  )
+  (noted, plain) = (text.replace("#", note), text.replace("#", ""))
+  expect is_ticked(noted, plain) and is_ticked(noted, noted) and is_ticked(plain, noted)
+  (draft, extent) = (
+    "So honey bees visit Lee's orchards, as a follow-up shows.",
+    each(Extent.matched_words, :whole_sentence),
+  )
+  expect mended(draft, extent, readings: by_jin(noted))
+    == mended(draft, extent, readings: by_jin(plain))
+}
+
+test "Correct the quotation leaves her own raised footnote after the marks" {
+  draft = "Lee (2020) says “corals expel the algae which live in their tissues.”¹ I agree."
+  expect pressed(draft) == draft.replace("which", "that")
 }
