@@ -2,6 +2,7 @@
 import unicode
 import ../rules/sources { Source }
 import ../text/debris { replace_breaks, without_footnotes }
+import ../text/numerals { is_numeral, is_typeset }
 import ../text/prose { Prose }
 import ../text/quote_marks { is_double_mark, is_quote_mark }
 import ../text/span { Span }
@@ -105,13 +106,19 @@ fn keep_loose_dashes_apart(words: Str) -> Text {
   lines = words.split('\n').list()
   var changed: Text = lines[0]
   for at in 1..lines.size {
-    (word, ending) =
-      unicode.split_suffix_where(lines[at - 1], char => not unicode.is_word_char(char))
-    is_between_words = not word.is_empty()
-      and ending.char_count() == 1
-      and lines[at].first_chars(1).char_list().any(unicode.is_word_char)
+    (word, ending) = unicode.split_suffix_where(lines[at - 1], char => not is_in_word(char))
+    is_between_words = ending.char_count() == 1
+      and is_word(unicode.split_suffix_where(word, is_in_word).1)
+      and is_word(unicode.split_prefix_where(lines[at], is_in_word).0)
     changed += if is_between_words { "\n{lines[at]}" } else { " {lines[at]}" }
   }
 
   changed
+}
+
+fn is_in_word(char: Char) -> Bool { unicode.is_word_char(char) or is_typeset(char) }
+
+// A raised sign alone isn't one.
+fn is_word(text: Str) -> Bool {
+  text.char_list().any(char => unicode.is_word_char(char) or is_numeral(char))
 }

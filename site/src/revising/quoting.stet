@@ -394,7 +394,11 @@ fn Target.mend_quotation(self, plan: Plan) -> Quoted {
 
   closed = max(end, min(reach, next_edit))
   last = max(end, draft.words[quoted.end - 1].end)
-  closing = without_footnotes(with_brackets(draft.text[last..closed]))
+  var closing: Text = draft.text[last..closed]
+  if any at in last..closed { draft.debris.has(at) } {
+    closing = without_footnotes(with_brackets(closing))
+  }
+
   mended = cite_quotation(words + draft.text[end..last] + closing.trim_end(), cited)
   touches_next = draft.words.get(quoted.end)?.start == closed
   text = if touches_next and mended.ends_with(")") { "{mended} " } else { mended }
@@ -522,7 +526,10 @@ pub fn rewording(draft: Prose, words: Span, text: Text) -> Edit {
 // The source's words, with the capital or small first letter that suits their place in the draft.
 fn Target.source_words(self, theirs: Span, ours: Span, bounds: (Int, Int)) -> Text {
   words = @source.prose.wording(bounds.0, bounds.1)
-  if @review.draft.words[ours.start].key == @source.prose.words[theirs.start].key {
+  (our_first, their_first) = (@review.draft.words[ours.start], @source.prose.words[theirs.start])
+  if our_first.key == their_first.key
+      and our_first.signs.suffix == their_first.signs.suffix
+      and our_first.signs.settings == their_first.signs.settings {
     return @tidied(
       words.replace_first(@source.prose.spelling(theirs.start), @review.draft.spelling(ours.start))
     )

@@ -1,4 +1,5 @@
 // Checks a whole draft against the library. The page's rules are the claims of Review.new.
+import ../text/numerals { are_set_alike }
 import ../text/prose { Prose }
 import ../text/quote_marks { pair_exact_marks, quoted_spans, turn_slipped_marks }
 import ../text/sentences { sentence_with, sentences_of }
@@ -80,14 +81,17 @@ pub fn Review.new(
     is_truthful(quotation, result.draft.words, library.sources)
   }
 
-  // A number that's counted as quoted has the very signs that it has in the reading.
+  // A number that's counted as quoted has the very signs and exponent that it has in the reading,
+  // and digits that are set alike.
   claim every quotation in result.quotations {
     if quotation.standing is :credited(passage) {
       every at in quotation.span.start..quotation.span.end {
         ours = result.draft.words[at].signs
         original = library.sources[passage.source].prose.words
         theirs = original[passage.span.start + (at - quotation.span.start)].signs
-        ours.prefix == theirs.prefix and ours.suffix == theirs.suffix
+        ours.prefix == theirs.prefix
+          and ours.suffix == theirs.suffix
+          and are_set_alike(ours.settings, theirs.settings)
       }
     }
   }

@@ -1,6 +1,7 @@
 // The readings that a student has given, and the search for exact words in them.
 import json { Json }
 import ../text/debris { bytes_of, debris_in }
+import ../text/numerals { are_set_alike }
 import ../text/prose { Prose, Word }
 import ../text/sentences { sentences_of }
 import ../text/span { Span }
@@ -106,6 +107,7 @@ spec fn has_signs_at(draft: [Word], phrase: Span, original: [Word], start: Int) 
     (ours, theirs) = (draft[at].signs, original[start + (at - phrase.start)].signs)
     ours.prefix == theirs.prefix
       and ours.suffix == theirs.suffix
+      and are_set_alike(ours.settings, theirs.settings)
       and (at == phrase.start or ours.before == theirs.before)
       and (at > phrase.start or theirs.before.ends_with(ours.lead))
       and (at < phrase.end - 1 or theirs.after.starts_with(ours.trail))
@@ -188,6 +190,7 @@ fn keeps_signs(draft: [Word], phrase: Span, original: [Word], start: Int) -> Boo
   for at in phrase.start..phrase.end {
     (ours, theirs) = (draft[at].signs, original[at + shift].signs)
     if ours.prefix != theirs.prefix or ours.suffix != theirs.suffix { return false }
+    if not are_set_alike(ours.settings, theirs.settings) { return false }
     if at == phrase.start and not theirs.before.ends_with(ours.lead) { return false }
     if at > phrase.start and ours.before != theirs.before { return false }
     if at == phrase.end - 1 and not theirs.after.starts_with(ours.trail) { return false }

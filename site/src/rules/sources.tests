@@ -165,13 +165,15 @@ test "a broken word may be wrapped at its space, in the reading or the draft" {
 }
 
 test "leaving a footnote out doesn't give a number a sign, or join it to a word" {
-  around = each(" –", "–") + each("[3]", "[3][4]") + each("<5", "$5", ".5", "5", "\n5")
+  around =
+    each(" –", "–") + each("[3]", "[3][4]", "[3].[4].[5]") + each("<5", "$5", ".5", "5", "\n5")
   readings = by_diaz("Fruit growers earn{around} near rivers.")
   expect has_tick(mended(readings[0].text, :whole_sentence, readings: readings), readings: readings)
 }
 
 test "unwrapping a line neither gives a number a minus nor takes one away" {
-  wrap = each("(so) )", "so ", "5") + each("-", "–") + "\n" + each("5", "-5")
+  wrap =
+    each("(so) )", "so ", "5", "⁻", "Ca²⁺") + each("-", "–") + "\n" + each("5", "-5", "₂", "rich")
   readings = by_diaz("Fruit growers earn incomes {wrap} near rivers.")
   expect has_tick(mended(readings[0].text, :whole_sentence, readings: readings), readings: readings)
 }

@@ -1,7 +1,8 @@
 // Finds what pasting leaves in a reading that's no part of its wording: the footnote numbers in
-// "tissues.[3]" and "tissues.3", and the break in "al- gae".
+// "tissues.[3]", "tissues.3" and "tissues.³", and the break in "al- gae".
 import unicode
 import ../matching/vocabulary { is_grammar }
+import ./numerals { is_minus, is_numeral, is_raised, is_typeset }
 import ./quote_marks { is_quote_mark }
 import ./sentences { abbreviations }
 
@@ -22,7 +23,10 @@ const numbered_things: List<Text> = """
 
 // In a draft, a quotation may end just after a footnote that came with it.
 pub fn debris_in(text: Str, is_draft: Bool = false) -> List<Scrap> {
-  footnotes_in(text) + bare_footnotes_in(text, is_draft) + breaks_in(text)
+  footnotes_in(text)
+    + bare_footnotes_in(text, is_draft)
+    + raised_footnotes_in(text)
+    + breaks_in(text)
 }
 
 pub fn bytes_of(debris: [Scrap]) -> Set<Int> {
@@ -57,11 +61,14 @@ fn may_be_in_footnote(char: Char) -> Bool {
 // As in "tissues.12 " or "fish,4–6 ", but not "p.12" or "40.12".
 fn bare_footnotes_in(text: Str, is_draft: Bool) -> List<Scrap> {
   var found = List<Scrap>()
+  bracketed = Set.of(footnotes_in(text).map(footnote => footnote.start))
   for stop, byte in text.bytes {
     if byte is not ('.' | ',') { continue }
     end = end_of_numbers(text, stop + 1) else continue
     rest = text[end..]
-    is_set_off = rest.first_chars(1).char_list().all(is_space) or is_draft and ends_quotation(rest)
+    is_set_off = rest.first_chars(1).char_list().all(is_space)
+      or bracketed.has(end)
+      or is_draft and ends_quotation(rest)
     word = last_word(text[..stop])
     if not is_set_off or word.is_empty() or word.char_list().any(unicode.is_digit) { continue }
     if byte == ',' or not is_shortened(word, rest) { found.push(Scrap { start: stop + 1, end }) }
@@ -116,13 +123,77 @@ fn is_shortened(word: Str, rest: Str) -> Bool {
         .any(unicode.is_lower)
 }
 
+// As in "algae¹²" or "tissues.³,⁴", but not "m²", "10⁶" or "mol⁻¹".
+pub fn raised_footnotes_in(text: Str) -> List<Scrap> {
+  numbers = raised_numbers_in(text)
+  if numbers.is_empty() { return [] }
+  var found = List<Scrap>()
+  var ends = Set.of(bare_footnotes_in(text, false).map(footnote => footnote.end))
+  for number in numbers {
+    (before, after) = (text[..number.start], text[number.end..])
+    follows_footnote = ends.has(unicode.split_suffix_where(before, is_space).0.size)
+    if is_footnotes_place(before, after, follows_footnote) {
+      found.push(number)
+      ends.add(number.end)
+    }
+  }
+
+  found
+}
+
+fn raised_numbers_in(text: Str) -> List<Scrap> {
+  var found = List<Scrap>()
+  for start, byte in text.bytes {
+    // Each begins with one of these bytes, and the whole draft is read at each keystroke.
+    if byte != 0xc2 and byte != 0xe2 or start < (found.last()?.end else 0) { continue }
+    if end_of_raised(text, start) is some(end) { found.push(Scrap { start, end }) }
+  }
+
+  found
+}
+
+// Where a raised number ends, or a list or a range of them.
+fn end_of_raised(text: Str, start: Int) -> Int? {
+  var end: Int? = none, rest = text[start..].trim_prefix("⁽")
+  loop {
+    (number, after) = unicode.split_prefix_where(rest, is_raised)
+    if number.is_empty() { return end }
+    end = text.size - after.trim_prefix("⁾").size
+    rest = unicode.split_prefix_where(after, char => char is ',' | '⁻' or is_minus(char)).1
+  }
+}
+
+fn is_footnotes_place(before: Str, after: Str, follows_footnote: Bool) -> Bool {
+  next = after.first_chars(1).char_list()
+  if next.any(is_typeset) { return false }
+
+  // The digits of "¹⁴C" and "¹/₂" go with what follows them.
+  leads = next.any(char => unicode.is_word_char(char) or char is '/' | '\u{2044}')
+  if follows_footnote and not leads { return true }
+  var lead_up = if leads { before } else { unicode.split_suffix_where(before, is_space).0 }
+  word = last_word(lead_up)
+  if not word.is_empty() {
+    return unicode.split_suffix_where(word, char => not unicode.is_digit(char)).1.char_count() >= 3
+  }
+
+  last = lead_up.next_back() else return not leads
+  if leads {
+    return last is '.' | ',' | ';' | ':' | '!' | '?' | ')' | '”' | '’'
+  }
+
+  opens_quotation =
+    is_quote_mark(last) and is_space(lead_up.next_back() else ' ') or last is '“' | '‘'
+  not is_typeset(last) and not is_minus(last) and not opens_quotation
+}
+
 // Puts a footnote in brackets in the place of each of those that have none. All the digits between
 // two words are footnotes'.
 pub fn with_brackets(gap: Str) -> Text {
-  bracketed = bytes_of(footnotes_in(gap))
+  if not gap.char_list().any(is_numeral) { return gap }
+  (bracketed, raised) = (bytes_of(footnotes_in(gap)), bytes_of(raised_numbers_in(gap)))
   var changed = ""
   for (at, char) in unicode.char_indices(gap) {
-    if char.is_digit() and not bracketed.has(at) {
+    if raised.has(at) or char.is_digit() and not bracketed.has(at) {
       changed += "[0]"
     } else {
       changed.push_char(char)

@@ -30,6 +30,7 @@ table Note  | text: Str {
   range     | "4–6"
   mixed     | "7,9-11"
   bracketed | "[12]"
+  both      | "5[3]"
 }
 
 // The Bool says whether a draft keeps the footnote.

@@ -1,5 +1,6 @@
 import ../helpers { by_jin, has_tick, mended, pressed, remarks }
 import ../revising/quoting { Extent }
+import ./prose { Prose }
 
 fn is_ticked(reading: Text, quoted: Str) -> Bool {
   has_tick("Lee says “{quoted}” (p. 4).", readings: by_jin(reading))
@@ -39,7 +40,7 @@ test "raised footnote numbers aren't quoted" {
 
 // No two of these are the same number.
 const numbers: List<Text> = """
-  10 106 10⁶ 10⁹ 10⁻⁶ 10⁶⁶ 10₆ 10⁶% 10⁶–10⁹ 5 .5 -.5 -5 $.5 $5 1 1½ 1¼ ½ ¼ -½ ½% ⅞ ¹\u{2044}₂ ¹\u{2044}₄
+  10 106 10⁶ 10⁹ 10⁻⁶ 10⁶⁶ 10₆ 10⁶% 10⁷–10⁸ 5 .5 -.5 -5 $.5 $5 1 1½ 1¼ ½ ¼ -½ ½% ⅞ ¹\u{2044}₂ ¹\u{2044}₄
   CO CO₂ CO₃ H₂O H₂O₂ m m² m³ m₂ m⁻² kg⁻¹d¹ kg¹d⁻¹ SO₄²⁻ SO₄² Ca(OH)₂ Ca(OH)₃ ¹⁴C ¹²C mol⁻¹ mol
   """.words()
   .list()
@@ -94,7 +95,8 @@ test "whatever the number and wherever it stands, Quote it and its kin write all
   readings = by_jin("Seas warm. {reading}.".replace(". w", ". W").replace(". c", ". C"))
   copied = pressed("So {reading}, sadly.", readings: readings)
   expect copied == "So “{reading}” (Lee, 2020), sadly."
-  corrected = pressed("Lee (2020) says “{words.replace("#", "7⁷")}”.", readings: readings)
+  wrong = Prose(number).words.map(_ => Text("7⁷")).join(" ")
+  corrected = pressed("Lee (2020) says “{words.replace("#", wrong)}”.", readings: readings)
   expect corrected == "Lee (2020) says “{reading}”."
   whole = mended("So {reading}.", :whole_sentence, readings: readings)
   expect whole.contains(number)
@@ -142,4 +144,27 @@ test "a raised footnote changes nothing, whichever text has it" {
 test "Correct the quotation leaves her own raised footnote after the marks" {
   draft = "Lee (2020) says “corals expel the algae which live in their tissues.”¹ I agree."
   expect pressed(draft) == draft.replace("which", "that")
+}
+
+test "a raised number that comes after another footnote is one too" {
+  readings =
+    by_jin("Fruit growers earn incomes{each(" ²\n", ",5 ", "[3] ", "[3]⁻\n")}² near rivers.")
+  expect has_tick(mended(readings[0].text, :whole_sentence, readings: readings), readings: readings)
+}
+
+test "a plain minus before raised digits is theirs, even if the line is wrapped there" {
+  (base, minus) = (each("10", "m"), each("-", "–", "−", "-\n", "–\n"))
+  readings = by_jin("Fruit growers earn {base}{minus}² near rivers.")
+  expect has_tick("Lee says “earn {base}⁻² near”.", readings: readings)
+  expect not has_tick("Lee says “earn {base}{each("²", "", "⁻³")} near”.", readings: readings)
+  expect has_tick(mended(readings[0].text, :whole_sentence, readings: readings), readings: readings)
+}
+
+test "raised digits that begin a quotation aren't a footnote" {
+  readings = by_jin("Fruit growers earn 5\n². Rivers flow.")
+  expect has_tick("Lee says “². Rivers flow”.", readings: readings)
+  expect not has_tick(
+    each("Lee says “³. Rivers flow”.", `Lee says "³. Rivers flow".`),
+    readings: readings,
+  )
 }

@@ -1,13 +1,17 @@
 // Splits a text into words, and remembers where each one came from.
 import unicode
 import ../matching/vocabulary { is_grammar }
-import ./debris { Scrap, with_brackets, without_footnotes }
+import ./debris { Scrap, bytes_of, raised_footnotes_in, with_brackets, without_footnotes }
+import ./numerals {
+  ends_with_numeral, is_minus, is_numeral, is_raised, is_typeset, split_at_exponent,
+  starts_with_numeral,
+}
 import ./signs { Signs, sign_at, unit_starting, without_margins }
 import ./span { Span }
 import ./stems { Stem, stem_of }
 
 // `start` and `end` count bytes. Two words are the same word if they have the same `key`, which
-// leaves out case, hyphens and differences of typography.
+// leaves out case, hyphens and differences of typography. The ⁶ of "10⁶" is among its signs.
 pub data Word { start: Int, end: Int, key: Text, stem: Stem, signs: Signs }
 
 // Two quotation marks around a reading's exact words. `from` and `to` count bytes, and have both
@@ -65,6 +69,8 @@ spec fn has_no_space(text: [u8], start: Int, end: Int, except: Set<Int>) -> Bool
 pub fn Prose.new(text: Str, debris: Set<Int> = Set()) -> Prose {
   claim result.text == text and result.debris == debris
 
+  // No text has a raised footnote as a word, whether or not it's a reading's.
+  raised = bytes_of(raised_footnotes_in(text))
   var words = List<Word>(), start = 0, end = 0, done = 0
   for char in text.chars {
     invariant 0 <= start <= end <= done <= text.size and (start < end or end == 0)
@@ -85,7 +91,10 @@ pub fn Prose.new(text: Str, debris: Set<Int> = Set()) -> Prose {
     at = done
     done += char.utf8_size()
     prove every byte in at + 1..done { letter_size(text, byte) is none }
-    if not is_word_part(char, is_in_word: 0 < end == at) { continue }
+    is_in_word = 0 < end == at
+    is_part = is_word_part(char, is_in_word: is_in_word)
+      or is_typeset(char) and not raised.has(at) and (is_in_word or begins_number(text[at..]))
+    if not is_part { continue }
     if text[at].is_digit() and debris.has(at) { continue }
     if end == 0 {
       start = at
@@ -113,6 +122,11 @@ fn is_word_part(char: Char, is_in_word: Bool = false) -> Bool {
   is_in_word and unicode.mark_category(char) is not none
 }
 
+// A raised sign can't begin a word unless it has a digit.
+fn begins_number(text: Str) -> Bool {
+  text.first_chars(2).char_list().any(char => is_typeset(char) and is_numeral(char))
+}
+
 // Whether what's between two letters or digits leaves them in one word. A hyphen at the end of a
 // line does, since text from a PDF is full of those, and so does the bracket in "[t]he". But "7-9"
 // is two numbers.
@@ -121,9 +135,16 @@ fn joins(text: Str, start: Int, end: Int, debris: Set<Int>) -> Bool {
 
   between = text[start..end]
   if between == " " { return false }
-  if not between.has('[') and every at in start..end { debris.has(at) } { return true }
+  is_dashed = between.first_chars(1).char_list().any(char => is_minus(char) or char == '\u{ad}')
+  if is_dashed and not between.has('[') and every at in start..end { debris.has(at) } {
+    return true
+  }
+
   if between.has(' ') { return false }
-  is_in_figures = text[start - 1].is_digit() and text[end].is_digit()
+  is_exponent = text[end..].first_chars(1).char_list().any(is_raised)
+  is_in_figures =
+    not is_exponent and ends_with_numeral(text[..start]) and starts_with_numeral(text[end..])
+  if between == "−" { return is_exponent }
   match between.trim_suffix("\n").trim_suffix("\r") {
     "-" | "‐" | "‑" | "\u{ad}" if not is_in_figures => true
     // This is a hyphen in "blood–brain", and a dash in "sleep–and dream".
@@ -131,7 +152,7 @@ fn joins(text: Str, start: Int, end: Int, debris: Set<Int>) -> Bool {
       and not is_grammar(unicode.split_prefix_where(text[end..], unicode.is_letter).0)
     else => match between {
       "'" | "’" | "´" | "`" | "]" => true
-      "." | "," => is_in_figures
+      "." | "," => text[start - 1].is_digit() and text[end].is_digit()
       else => between.char_list().all(unicode.is_default_ignorable)
     }
   }
@@ -149,7 +170,7 @@ fn key_of(spelling: Str) -> Text {
   if spelling.bytes.all(byte => byte is 'a'..='z' | 'A'..='Z') { return spelling.lower_ascii() }
 
   var key = ""
-  for char in unicode.nfkc(unicode.lower(spelling).replace("´", "'")).chars {
+  for char in unicode.nfkc(unicode.lower(split_at_exponent(spelling).0).replace("´", "'")).chars {
     if char is '-' | '‐' | '–' | ']' | '\r' | '\n' | ' ' | '>'
         or unicode.is_default_ignorable(char) {
       continue
@@ -179,7 +200,8 @@ pub fn Prose.gap_before(self, at: Int) -> Str {
 // The same, without any footnotes.
 pub fn Prose.punctuation_before(self, at: Int) -> Text {
   gap = @gap_before(at)
-  if gap.bytes.any(byte => byte.is_digit()) { without_footnotes(with_brackets(gap)) } else { gap }
+  if gap.bytes.all(byte => byte < 128 and not byte.is_digit()) { return gap }
+  without_footnotes(with_brackets(gap))
 }
 
 // The text between two bytes, without a block's margins, and with every footnote in brackets.
@@ -199,7 +221,8 @@ pub fn Prose.wording(self, start: Int, end: Int) -> Text {
 // the word that it follows and its numbers.
 pub fn Prose.key_of_scrap(self, scrap: Scrap) -> Text {
   last = @words[..@words.partition_point(word => word.start < scrap.start)].last()?.key else ""
-  numbers = unicode.split_where(@text[scrap.start..scrap.end], char => not char.is_digit())
+  written = unicode.nfkc(@text[scrap.start..scrap.end])
+  numbers = unicode.split_where(written, char => not char.is_digit())
   ([last] + numbers.filter(number => not number.is_empty())).join(" ")
 }
 

@@ -5,6 +5,7 @@ expect keys(" … ❤️ ") == []
 expect keys("Sleep—it’s “vital”, isn't it?") == ["sleep", "it's", "vital", "isn't", "it"]
 expect keys("Up 3.5%, to 1,200.Then") == ["up", "3.5", "to", "1,200", "then"]
 expect keys("the bees' dance") == ["the", "bees", "dance"]
+expect keys("CO₂, 10⁻³ or ¼ ⁻ of it.¹²") == ["co2", "10", "or", "1\u{2044}4", "of", "it"]
 expect keys("[T]he end") == ["the", "end"]
 
 test "typography doesn't disguise a word" {

@@ -1,14 +1,19 @@
 // Reads the signs around a word, which an exact quotation has to keep and a copied run needn't.
 import unicode
+import ./numerals {
+  Setting, ends_with_numeral, is_minus, settings_of, split_at_exponent, starts_with_numeral,
+}
 
 const plain_punctuation = ascii_set(" \r\n.,;:!?'\"()")
 
 // Each has nothing but signs in it, and every kind of minus is "-". A comparison is <, >, ≤, ≥ or
 // =.
 pub data Signs {
-  // The minus, currency sign or % that touches a number on either side, and belongs to it.
+  // The minus, currency sign or % that touches a number on either side, and belongs to it. So does
+  // the point of ".5", and what's after the plain digits of "10⁻³" or "1½".
   prefix: Text = "",
   suffix: Text = "",
+  settings: List<Setting> = [],
   // The comparisons between this word and the last, and between it and the next.
   before: Text = "",
   after: Text = "",
@@ -20,17 +25,23 @@ pub data Signs {
 // The word is from `start` to `end`, and the gaps around it reach to `from` and `to`.
 pub fn Signs.new(text: Str, from: Int, start: Int, end: Int, to: Int) -> Signs {
   // Most words have none, and the whole draft is read at each keystroke.
-  bytes = text.bytes
-  if bytes.skip(from, plain_punctuation) >= start and bytes.skip(end, plain_punctuation) >= to {
+  (bytes, word) = (text.bytes, text[start..end])
+  is_plain = word.bytes.all(byte => byte < 128 and not byte.is_digit())
+  settings: List<Setting> = if is_plain { [] } else { settings_of(word) }
+  if settings.is_empty()
+      and bytes.skip(from, plain_punctuation) >= start
+      and bytes.skip(end, plain_punctuation) >= to {
     return Signs {}
   }
 
   sign = sign_at(text, from, start)
-  is_number = text[start].is_digit() or text[end - 1].is_digit()
+  is_number = starts_with_numeral(word) or ends_with_numeral(word)
+  exponent: Text = if settings.is_empty() { "" } else { split_at_exponent(word).1 }
   unit = unit_starting(text[end..to])
   Signs {
     prefix: number_signs(sign),
-    suffix: if is_number { number_signs(unit) } else { "" },
+    suffix: exponent + if is_number { number_signs(unit) } else { "" },
+    settings,
     before: comparisons(without_margins(text, from, start)),
     after: comparisons(without_margins(text, end, to)),
     lead: comparisons(comparison_ending(text[..start - sign.size]) + sign),
@@ -41,7 +52,11 @@ pub fn Signs.new(text: Str, from: Int, start: Int, end: Int, to: Int) -> Signs {
 fn number_signs(text: Str) -> Text {
   var signs = ""
   for char in text.chars {
-    if is_minus(char) { signs.push('-') } else if is_amount(char) { signs.push_char(char) }
+    if is_minus(char) {
+      signs.push('-')
+    } else if is_amount(char) or char == '.' {
+      signs.push_char(char)
+    }
   }
 
   signs
@@ -59,16 +74,16 @@ fn comparisons(text: Str) -> Text {
 // What stands before a number's first digit and goes with it, as in "-5", "£5" or "-.05". The
 // number is at `start`, and the word before it ends at `from`.
 pub fn sign_at(text: Str, from: Int, start: Int) -> Str {
-  if not text[start].is_digit() { return "" }
+  if not starts_with_numeral(text[start..]) { return "" }
   gap = text[from..start]
   bare = gap.trim_suffix(".")
-  is_full_stop = bare.trim_end().ends_with(".") or from > 0 and bare is "" | ")"
+  is_full_stop = bare.ends_with(".") or from > 0 and bare is "" | ")"
   if bare != gap and is_full_stop { return "" }
 
   (rest, run) =
     unicode.split_suffix_where(bare, char => is_unit(char) or is_minus(char) or char is '+' | '<')
   touches_word = from > 0 and rest is "" | ")" | "."
-  var sign = if touches_word { after_link(run, text[from - 1].is_digit()) } else { run }
+  var sign = if touches_word { after_link(run, ends_with_numeral(text[..from])) } else { run }
   while sign.starts_with("--") { sign = sign[2..] }  // That's a dash.
   gap[bare.size - sign.size..]
 }
@@ -132,8 +147,6 @@ fn margin_size(text: Str, line_start: Int) -> Int {
 fn split_margin(line: Str) -> (Str, Str) { unicode.split_prefix_where(line, may_be_in_margin) }
 
 fn may_be_in_margin(char: Char) -> Bool { is_space(char) or char == '>' }
-
-fn is_minus(char: Char) -> Bool { char is '-' | '‐' | '‑' | '–' | '−' }
 
 fn is_amount(char: Char) -> Bool { char == '%' or unicode.category(char) == :currency_symbol }
 
