@@ -1,6 +1,9 @@
-import ../helpers { has_tick, mended }
+import ../helpers { has_tick, mended, remarks }
+import ../references/strangers { strangers_in }
 import ../text/quote_marks { quoted_spans }
 import ../text/sentences { sentences_of }
+import ./library { Library }
+import ./review { Review }
 import ./sources { AuthorKind, Reading }
 
 // The standing of each part of the draft's first quotation.
@@ -317,4 +320,17 @@ test "a block's > isn't a sign, in the draft or in the reading" {
   revised =
     mended("Scores fell to 5 points in northern valleys.", :whole_sentence, readings: readings)
   expect revised == "According to Rao (n.d.), “9 scores fell to 5 points in northern valleys.”"
+}
+
+const bays = "Hot summers kill young fish in shallow bays (Smith, 2017)."
+
+fn by_diaz(text: Text) -> Reading {
+  Reading { id: 4, author: "Rosa Diaz", author_kind: :people, year: "2021", text }
+}
+
+test "a credited block may end with the reading's own citation" {
+  (draft, readings) = ("Diaz (2021) writes:\n> {bays}", [by_diaz(bays)])
+  expect remarks(draft, readings: readings) == ["tick"]
+  library = Library(readings)
+  expect strangers_in(Review(draft, library, []), library.sources) == []
 }
