@@ -1,4 +1,4 @@
-import ../helpers { has_tick, mended, remarks }
+import ../helpers { has_tick, jin, letters_of, mended, pressed, remarks }
 import ../references/strangers { strangers_in }
 import ../text/quote_marks { quoted_spans }
 import ../text/sentences { sentences_of }
@@ -333,4 +333,42 @@ test "a credited block may end with the reading's own citation" {
   expect remarks(draft, readings: readings) == ["tick"]
   library = Library(readings)
   expect strangers_in(Review(draft, library, []), library.sources) == []
+}
+
+test "whatever parenthesis of the reading's ends a block's line, it's quoted with the rest" {
+  aside =
+    each("(Smith, 2017)", "(see Smith & Wu, 2017; Ruiz, 2019)", "(Table 2)", "(40%)", "(p. 9)")
+  readings = [by_diaz("Hot summers kill young fish in shallow bays {aside}. Few come back.")]
+  quoted = each(
+    "Hot summers kill young fish in shallow bays {aside}.",
+    "Hot summers … in shallow bays {aside}",
+    "Hot summers kill young fish in shallow bays\n> {aside}.",
+    "Hot summers kill young fish in shallow bays {aside}.\n> Few come back.",
+  )
+  (lead, cited) = each(("Diaz (2021) writes:\n", ""), ("", " (Diaz, 2021)"))
+  draft = "{lead}> {quoted}{cited}"
+  expect remarks(draft, readings: readings) == ["tick"]
+  expect letters_of(Review(draft, Library(readings), [])).count(".")
+    == Prose(lead + cited).words.size
+}
+
+test "such a block gets its credit, or is corrected, where it stands" {
+  draft = "> {bays.replace("young", each("young", "old"))}"
+  revised = pressed(draft, readings: [by_diaz(bays)])
+  expect revised == "> {bays} (Diaz, 2021)"
+    and remarks(revised, readings: [by_diaz(bays)]) == ["tick"]
+}
+
+test "a parenthesis that gives a block its credit is hers, though a reading has it too" {
+  cited = jin.text.replace(".", " (Lee, 2020).")
+  readings: List<Reading> = each([jin, by_diaz(cited)], [Reading { ..jin, text: cited }])
+  expect remarks("> {cited}", readings: readings) == ["tick"]
+}
+
+test "one that cites the author's other reading is the reading's, and one that it lacks is hers" {
+  own = bays.replace("Smith", "Diaz")
+  earlier = Reading { ..by_diaz("Cold snaps do too."), id: 5, year: "2017" }
+  expect remarks("Diaz (2021) writes:\n> {own}", readings: [by_diaz(own), earlier]) == ["tick"]
+  expect remarks("Diaz (2021) writes:\n> {bays.replace("Smith", "Wu")}", readings: [by_diaz(bays)])
+    == ["uncredited"]
 }
