@@ -4,6 +4,7 @@ import ../text/prose { Prose }
 import ../text/quote_marks { pair_exact_marks, quoted_spans, turn_slipped_marks }
 import ../text/sentences { sentence_with, sentences_of }
 import ../text/span { Span }
+import ./asides { quoted_asides }
 import ./attributions { attributions_in, citing_words }
 import ./interruptions { abridged, left_without }
 import ./labels { labels_in }
@@ -207,6 +208,7 @@ fn read_draft(text: Str, sources: [Source]) -> Prose {
   draft = Prose(text, debris: kept_debris(text, sources))
   turned = turn_slipped_marks(draft, (prose, span) => has_their_words(prose, span, sources))
   var paired = pair_exact_marks(turned, (prose, span) => has_their_words(prose, span, sources))
+  paired.quoted_asides = quoted_asides(paired, sources)
   paired.labels = labels_in(paired, sources)
   paired
 }

@@ -27,6 +27,8 @@ pub type Prose {
   pub turned_marks: Set<Int> = Set(),
   // Marks that are known to be partners, whatever is between them.
   pub exact_pairs: List<ExactPair> = [],
+  // The first word of each parenthesis that ends a block's line, and is the reading's own.
+  pub quoted_asides: Set<Int> = Set(),
   // The names and titles that only say which reading is meant.
   pub labels: List<Span> = [],
 }

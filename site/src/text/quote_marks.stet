@@ -305,7 +305,7 @@ fn has_space(text: Str) -> Bool {
   text.bytes.any(byte => byte.is_space()) or text.contains("\u{a0}")
 }
 
-fn block_spans(prose: Prose) -> List<Span> {
+pub fn block_spans(prose: Prose) -> List<Span> {
   var spans = List<Span>(), is_in_block = false
   for at in 0..prose.words.size {
     (first_line, last_line) = prose.gap_before(at).cut_last('\n')
@@ -333,9 +333,21 @@ pub fn is_block(prose: Prose, quoted: Span) -> Bool { not paired_spans(prose, qu
 
 pub fn is_block_line(line: Str) -> Bool { line.trim_start().starts_with(">") }
 
-// A parenthesis that ends a block's line is its citation, and isn't part of it.
+// The parenthesis that ends a block's last line, if one does.
+pub fn citation_after(prose: Prose, block: Span) -> Span? {
+  start = block.end
+  if block.size() == 0 or start == prose.words.size or not opens_citation(prose, start) {
+    return none
+  }
+
+  var end = start + 1
+  while not prose.gap_before(end).has(')') { end += 1 }
+  Span { start, end }
+}
+
+// That's its citation, and isn't part of it, unless it's the reading's own.
 fn opens_citation(prose: Prose, at: Int) -> Bool {
-  if not prose.gap_before(at).ends_with("(") { return false }
+  if not prose.gap_before(at).ends_with("(") or prose.quoted_asides.has(at) { return false }
   rest_of_line = prose.text[prose.words[at].start..].cut('\n').0
   (inside, some(after)) = rest_of_line.cut(')') else return false
   not inside.has('(') and Prose(after).words.is_empty()
