@@ -1,4 +1,4 @@
-import ../helpers { has_tick, lee, q, who }
+import ../helpers { has_tick, jin, lee, q, remarks, who }
 
 test "an organization is credited only by its whole name or its exact short name" {
   expect has_tick(
@@ -31,4 +31,10 @@ test "a given name after a comma gives no credit, unless it did when the reading
   expect has_tick("Lee says {q}.", readings: [reading])
   expect not has_tick("Jin says {q}.", readings: [reading])
   expect has_tick("Jin says {q}.", readings: [Reading { ..reading, author_kind: :as_typed }])
+}
+
+test "a surname that's typed without its accents gives credit" {
+  readings = [Reading { ..jin, author: "Gabriel García Márquez" }]
+  draft = "Garcia Marquez says “corals expel the algae that live in their tissues.”"
+  expect remarks(draft, readings: readings) == ["tick"]
 }
