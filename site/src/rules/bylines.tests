@@ -1,4 +1,9 @@
-import ../helpers { has_tick, jin, lee, q, remarks, who }
+import ../helpers { by_jin, has_tick, jin, lee, pressed, q, remarks, sadly, who }
+import ../references/listing { reference_list }
+import ../references/strangers { strangers_in }
+import ../revising/restyling { Restyling }
+import ./library { Library }
+import ./review { Review }
 
 test "an organization is credited only by its whole name or its exact short name" {
   expect has_tick(
@@ -37,4 +42,40 @@ test "a surname that's typed without its accents gives credit" {
   readings = [Reading { ..jin, author: "Gabriel García Márquez" }]
   draft = "Garcia Marquez says “corals expel the algae that live in their tissues.”"
   expect remarks(draft, readings: readings) == ["tick"]
+}
+
+test "with or without its accents, a name is its reading's wherever it's cited" {
+  (accented, plain) = each(
+    ("Márquez", "Marquez"),
+    ("Ma\u{301}rquez", "Marquez"),
+    ("Müller", "Muller"),
+    ("Nguyễn", "Nguyen"),
+    ("Ødegård", "Odegard"),
+    ("Wałęsa", "Walesa"),
+    ("Çelik-Öz", "Celik-Oz"),
+  )
+  (entered, typed) = each((accented, plain), (plain, accented))
+  readings = [Reading { ..jin, author: "Ana {entered}" }]
+  draft = each("{typed} (2020) says {q}.", "In {typed}’s words, {q}.", "So {q} ({typed}, 2020).")
+  expect remarks(draft, readings: readings) == ["tick"]
+
+  library = Library(readings)
+  cited = Review("Heat hurts ({typed}, 2020, p. 4).", library, [])
+  expect strangers_in(cited, library.sources) == []
+  expect reference_list(cited, library.sources, :apa).size == 1
+  expect Restyling(cited, library.sources, :mla).revision().apply(cited.draft.text)
+    == "Heat hurts ({entered} 4)."
+  expect pressed("{typed} (2020) says: {sadly}", readings: readings).ends_with("tissues”.")
+}
+
+test "a raised number after a short name doesn't make it another" {
+  (entered, typed) = each(("Wei Li¹", "Li"), ("Wei Li", "Li¹"))
+  readings = [Reading { ..jin, author: entered }]
+  expect has_tick("{typed} says {q}.", readings: readings)
+  expect pressed(sadly, readings: readings).ends_with("(Li, 2020).")
+}
+
+test "accents still count in a quotation, and other letters in a name" {
+  expect not has_tick("Lee says “a cafe by the sea”.", readings: by_jin("It's a café by the sea."))
+  expect not has_tick("Moller says {q}.", readings: [Reading { ..jin, author: "Müller" }])
 }
