@@ -1,7 +1,7 @@
 // Writes a reading's entry in a reference list, and says where it comes.
-import unicode
 import ../rules/sources { Reading, Source }
 import ../rules/styles { Style, with_year_before_link, year_of }
+import ../text/accents { folded }
 import ../text/authors { Author, Authors }
 import ../text/citations { is_year, no_date }
 import ../text/links { split_at_link }
@@ -83,25 +83,4 @@ fn year_key(source: Source) -> Text {
   if year_of(source) == no_date { return "" }
   Prose(source.reading.year).words.first_where(word => is_year(word.key))?.key
     else folded(source.reading.year)
-}
-
-// Without case or accents.
-fn folded(text: Str) -> Text {
-  var plain = ""
-  for char in unicode.nfd(unicode.fold_full(text)).chars {
-    if unicode.mark_category(char) is none { plain.push_char(without_stroke(char)) }
-  }
-
-  plain
-}
-
-// Unicode doesn't take these for letters with accents.
-fn without_stroke(char: Char) -> Char {
-  match char {
-    'ø' => 'o'
-    'ł' => 'l'
-    'đ' => 'd'
-    'ı' => 'i'
-    else => char
-  }
 }

@@ -98,7 +98,7 @@ fn places_of(name: Prose, draft: Prose, within: Span) -> List<Span> {
 }
 
 fn is_same(ours: Word, theirs: Word) -> Bool {
-  ours.key.trim_suffix("'s") == theirs.key.trim_suffix("'s")
+  ours.name_key().trim_suffix("'s") == theirs.name_key().trim_suffix("'s")
 }
 
 // "young people" doesn't credit someone called Young, but "(young, 2020)" does.
@@ -172,7 +172,7 @@ pub fn Byline.full_naming(self, cited: Prose, start: Int) -> Span? {
 
 fn Byline.are_just_ours(self, cited: Prose, names: Span) -> Bool {
   (positions, keys) = (List.filled_by(names.size(), at => names.start + at), @surname_keys())
-  given = positions.map(at => cited.words[at].key).filter(key => keys.has(key))
+  given = positions.map(at => Text(cited.words[at].name_key())).filter(key => keys.has(key))
   are_all = if @is_for_others(cited, names.end - 1) {
     given.first() == keys.first()
   } else {
@@ -185,7 +185,9 @@ fn Byline.are_just_ours(self, cited: Prose, names: Span) -> Bool {
 }
 
 // The last word of each person's surname.
-fn Byline.surname_keys(self) -> List<Text> { @surnames.filter_map(name => name.words.last()?.key) }
+fn Byline.surname_keys(self) -> List<Text> {
+  @surnames.filter_map(name => if name.words is [.., last] { Text(last.name_key()) } else { none })
+}
 
 // Two people who share a surname are one author.
 pub fn Byline.has_same_surnames(self, other: Byline) -> Bool {

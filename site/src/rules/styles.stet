@@ -1,6 +1,7 @@
 // How each style cites a reading.
 import json { Json }
 import unicode
+import ../text/accents { folded }
 import ../text/citations { is_page_label, is_page_number, no_date }
 import ../text/links { split_at_link }
 import ./sources { Reading, Source }
@@ -50,7 +51,7 @@ pub fn with_year_before_link(reading: Reading) -> Text? {
 
 fn have_same_names(one: Source, other: Source) -> Bool {
   one.reading.author == other.reading.author
-    or unicode.equals_no_case(names_of(one, "and"), names_of(other, "and"))
+    or folded(names_of(one, "and")) == folded(names_of(other, "and"))
 }
 
 // The citations that don't say which reading they're for. In MLA, that includes one that has no

@@ -1,6 +1,7 @@
 // Reads the people in an author's field, such as "Jin Lee and Priya Rao" or "Lee, J., & Rao, P.".
 import unicode
 import ./citations { is_year }
+import ./numerals { without_raised_end }
 import ./prose { Prose }
 
 // Each part is as it was typed. Any of the words in `known_as` gives credit.
@@ -121,7 +122,7 @@ fn author_of(pieces: [Piece]) -> Author {
   at = found.last_where(word => not is_initials(prose.spelling(word))) else found[found.size - 1]
   around = "{name[..prose.words[at].start]} {name[prose.words[at].end..]}"
   given = unicode.words(around).filter(word => not key_of(word).is_empty()).join(" ")
-  Author { surname: prose.spelling(at), given, suffix, known_as }
+  Author { surname: without_raised_end(prose.spelling(at)), given, suffix, known_as }
 }
 
 pub fn surnames_in(text: Str) -> List<Text> {

@@ -44,6 +44,11 @@ pub fn ends_with_numeral(text: Str) -> Bool {
   not unicode.split_suffix_where(text, is_numeral).1.is_empty()
 }
 
+pub fn without_raised_end(word: Str) -> Str {
+  bare = unicode.split_suffix_where(word, is_raised).0
+  if bare.is_empty() { word } else { bare }
+}
+
 pub fn is_minus(char: Char) -> Bool { char is '-' | '‐' | '‑' | '–' | '−' }
 
 // What goes into a word's key, and what's set after a plain digit: "10" and "⁻³" for "10⁻³".

@@ -1,10 +1,11 @@
 // Splits a text into words, and remembers where each one came from.
 import unicode
 import ../matching/vocabulary { is_grammar }
+import ./accents { folded }
 import ./debris { Scrap, bytes_of, raised_footnotes_in, with_brackets, without_footnotes }
 import ./numerals {
   ends_with_numeral, is_minus, is_numeral, is_raised, is_typeset, split_at_exponent,
-  starts_with_numeral,
+  starts_with_numeral, without_raised_end,
 }
 import ./signs { Signs, sign_at, unit_starting, without_margins }
 import ./span { Span }
@@ -12,7 +13,12 @@ import ./stems { Stem, stem_of }
 
 // `start` and `end` count bytes. Two words are the same word if they have the same `key`, which
 // leaves out case, hyphens and differences of typography. The ⁶ of "10⁶" is among its signs.
-pub data Word { start: Int, end: Int, key: Text, stem: Stem, signs: Signs }
+pub data Word { start: Int, end: Int, key: Text, unaccented: Text?, stem: Stem, signs: Signs }
+
+// What a name is compared by. It has no accents, nor the raised number of a byline's "Li¹".
+pub fn Word.name_key(self) -> Str {
+  if @unaccented is some(plain) { plain } else { @key }
+}
 
 // Two quotation marks around a reading's exact words. `from` and `to` count bytes, and have both
 // marks between them.
@@ -162,8 +168,11 @@ fn joins(text: Str, start: Int, end: Int, debris: Set<Int>) -> Bool {
 
 // The word before it ends at `from`, and the next begins at `to`.
 fn word_at(text: Str, from: Int, start: Int, end: Int, to: Int) -> Word {
-  key = key_of(text[start..end])
-  Word { start, end, stem: stem_of(key), key, signs: Signs(text, from, start, end, to) }
+  spelling = text[start..end]
+  key = key_of(spelling)
+  is_ascii = spelling.bytes.all(byte => byte < 128)
+  unaccented = if is_ascii { none } else { some(folded(key_of(without_raised_end(spelling)))) }
+  Word { start, end, unaccented, stem: stem_of(key), key, signs: Signs(text, from, start, end, to) }
 }
 
 fn key_of(spelling: Str) -> Text {
