@@ -1,5 +1,6 @@
 import ../helpers {
-  Who, Work, reading_of, cdc, curly, diaz, expel, grazers, has_tick, lee, mended, sadly, who,
+  Who, Work, reading_of, by_jin, cdc, curly, diaz, expel, grazers, has_tick, lee, mended, pressed,
+  sadly, who,
 }
 import ../display/lines { lines_of }
 import ../rules/library { Library }
@@ -263,4 +264,12 @@ test "a name that the reading has among the matched words isn't said to be lost"
   review = Review(cdc.text.cut('.').0.trim_prefix(each("", "The ")), library, [])
   target = Target { review, warning: review.warnings[0], source: library.sources[0] }
   expect target.loss(each(:matched_words, :whole_sentence), library) == Loss {}
+}
+
+test "Quote it keeps the last full stop of an abbreviation" {
+  readings = by_jin("Teenagers sleep far less in the rural parts of the U.S.")
+  expect pressed(
+    "I read that teenagers sleep far less in the rural parts of the U.S.",
+    readings: readings,
+  ) == "I read that “teenagers sleep far less in the rural parts of the U.S.” (Lee, 2020)."
 }
