@@ -5,6 +5,7 @@ import ../text/debris { replace_breaks, without_footnotes }
 import ../text/numerals { is_numeral, is_typeset }
 import ../text/prose { Prose }
 import ../text/quote_marks { is_double_mark, is_quote_mark }
+import ../text/sentences { has_own_stop }
 import ../text/span { Span }
 
 const stops = ascii_set(".!?")
@@ -32,13 +33,19 @@ pub fn has_stop(text: Str) -> Bool {
   bare != bare.trim_end_chars(stops)
 }
 
-// `quotation` ends with its closing mark and any punctuation, or else it's a block quotation.
-pub fn cite_quotation(quotation: Str, cited: Str) -> Text {
+// `quotation` ends with its closing mark and any punctuation, or else it's a block quotation. An
+// abbreviation's stop stays inside the marks, and is repeated if it `ends_sentence` too.
+pub fn cite_quotation(quotation: Str, cited: Str, ends_sentence: Bool) -> Text {
   if cited.is_empty() { return quotation }
   (words, punctuation) =
     unicode.split_suffix_where(quotation, char => not unicode.is_word_char(char))
   (closing, after) = unicode.split_suffix_where(punctuation, char => not is_quote_mark(char))
   if closing.is_empty() { return finish_sentence(quotation, "") + cited }
+  prose = Prose(quotation)
+  if not prose.words.is_empty() and has_own_stop(prose, prose.words.size - 1) {
+    return words + closing + cited + (if ends_sentence { "." } else { "" }) + after
+  }
+
   if closing is ".”" | ".“" | ".\"" | ".’" | ".'" { return "{words}{closing[1..]}{cited}.{after}" }
   words + closing + cited + after
 }

@@ -14,7 +14,7 @@ import ../text/citations { Citation }
 import ../text/debris { with_brackets, without_footnotes }
 import ../text/prose { Prose }
 import ../text/quote_marks { is_block, is_quote_mark, mark_bounds, quoted_spans, split_at_closing }
-import ../text/sentences { bounds_of, citation_tail }
+import ../text/sentences { bounds_of, citation_tail, has_own_stop, precedes_name }
 import ../text/signs { comparison_ending, comparison_starting }
 import ../text/span { Span }
 import ./citing { bracketed, cite_quotation, has_stop, tidy }
@@ -307,7 +307,11 @@ fn Target.marks_around(self, words: Span) -> Span? {
 fn Target.introduce_original(self, plan: Plan) -> Quoted {
   cited = plan.citation(plan.page(@review.draft))
   (start, end) = bounds_of(@source.prose, @warning.passage.span)
-  words = @tidied(@source.prose.wording(start, end)).trim_end_chars(ascii_set(".,;:"))
+  var words: Text = @tidied(@source.prose.wording(start, end)).trim_end_chars(ascii_set(".,;:"))
+  if words.ends_with(@source.prose.spelling(@warning.passage.span.end - 1)) {
+    words += @last_stop(@warning.passage.span)
+  }
+
   ending = if not cited.is_empty() { "”{cited}." } else if has_stop(words) { "”" } else { ".”" }
   opening = "According to {plan.form.in_sentence()}, “"
   revision = @replacement(opening + words + ending)
@@ -326,18 +330,43 @@ fn Target.quote_in_place(self, plan: Plan) -> Quoted {
     theirs.end += 1
   }
 
-  (start, end) = phrase_bounds(@review.draft, ours)
-  (cited, edits) = @citation_for(ours, plan)
-  text = "“{@source_words(theirs, ours, phrase_bounds(@source.prose, theirs))}”{cited}"
+  var (start, end) = phrase_bounds(@review.draft, ours)
+  var (cited, edits) = @citation_for(ours, plan)
+  edits += bare_footnote(@review.draft, end)
+
+  // Her own full stop goes inside the marks with an abbreviation, unless her sentence needs it.
+  stop = @last_stop(theirs)
+  gap = @review.draft.gap_before(ours.end)
+  if not stop.is_empty() and gap.starts_with(".") and not gap.starts_with("..") {
+    if cited.is_empty() or not @stop_ends_sentence(ours) { end += 1 }
+  }
+
+  text = "“{@source_words(theirs, ours, phrase_bounds(@source.prose, theirs))}{stop}”{cited}"
   old_marks = @quotations_in_the_way()
     .flat_map(span => mark_bounds(@review.draft, span))
     .map(((from, to)) => Edit { start: from, end: to, text: "" })
   @splice(
     Edit { start, end, text },
-    old_marks.filter(mark => mark.end <= start or end <= mark.start)
-      + edits
-      + bare_footnote(@review.draft, end),
+    old_marks.filter(mark => mark.end <= start or end <= mark.start) + edits,
   )
+}
+
+// The full stop that the last of the source's words needs, if it's an abbreviation.
+fn Target.last_stop(self, theirs: Span) -> Str {
+  if has_own_stop(@source.prose, theirs.end - 1) { "." } else { "" }
+}
+
+// Whether the one full stop after her words ends the sentence, even if it's an abbreviation's.
+fn Target.stop_ends_sentence(self, ours: Span) -> Bool {
+  draft = @review.draft
+  gap = draft.punctuation_before(ours.end)
+  rest = unicode.split_prefix_where(gap.strip_prefix(".") else return false, is_quote_mark).1
+  rest.first_chars(1).is_blank()
+    and (ours.end == draft.words.size
+      or ours.end == @sentence().end and rest.has('\n')
+      or draft.is_capitalized(ours.end)
+        and not rest.has('(')
+        and not precedes_name(draft, ours.end - 1))
 }
 
 // Removes the 12 of "tissues.12", if the quotation ends at that word. After a closing mark, it
@@ -399,7 +428,11 @@ fn Target.mend_quotation(self, plan: Plan) -> Quoted {
     closing = without_footnotes(with_brackets(closing))
   }
 
-  mended = cite_quotation(words + draft.text[end..last] + closing.trim_end(), cited)
+  mended = cite_quotation(
+    words + draft.text[end..last] + closing.trim_end(),
+    cited,
+    @stop_ends_sentence(quoted),
+  )
   touches_next = draft.words.get(quoted.end)?.start == closed
   text = if touches_next and mended.ends_with(")") { "{mended} " } else { mended }
   @splice(Edit { start, end: closed, text }, edits)
@@ -425,11 +458,9 @@ fn Target.mended_words(self, quoted: Span) -> Edit {
   }
 
   theirs = @meant_by(ours)
-  Edit {
-    start,
-    end,
-    text: @source_words(theirs, ours, @compared_bounds(@source.prose, theirs, ours)),
-  }
+  words = @source_words(theirs, ours, @compared_bounds(@source.prose, theirs, ours))
+  stop = if @review.draft.text[end..].starts_with(".") { "" } else { @last_stop(theirs) }
+  Edit { start, end, text: words + stop }
 }
 
 // A phrase's bounds in either text, with the comparison at each end where `ours` has one.

@@ -133,6 +133,16 @@ pub fn is_abbreviation(prose: Prose, at: Int) -> Bool {
   prose.gap_before(at) == "." or next.size == 1 or not is_grammar(next)
 }
 
+// Whether a full stop that belongs to this word follows it, as in "U.S." or "et al.". The "fig."
+// of "a ripe fig." doesn't.
+pub fn has_own_stop(prose: Prose, at: Int) -> Bool {
+  key = prose.words[at].key
+  is_dotted = key.size == 1 and not key[0].is_digit() and at > 0 and prose.gap_before(at) == "."
+  is_listed = abbreviations.has(key) and prose.spelling(at) is not ("fig" | "ms")
+    or key is "etc" | "inc" | "ltd" | "sr"
+  prose.gap_before(at + 1).starts_with(".") and (is_dotted or is_listed or precedes_name(prose, at))
+}
+
 // As in "Sen. Brown", but not "a sales rep. Brown" or "Amartya Sen. He".
 pub fn precedes_name(prose: Prose, at: Int) -> Bool {
   if not titles.has(prose.words[at].key) { return false }
