@@ -13,7 +13,7 @@ const bullets: List<Text> = ["-", "*", "•", "◦", "▪", "■", "●", "○",
 pub fn ends_on_purpose(prose: Prose, sentence: Span, previous: Span?) -> Bool {
   next = sentence.end
   (_, some(margin)) = prose.gap_before(next).cut_last('\n') else return false
-  if bullets.has(margin.trim()) { return true }
+  if bullets.has(margin.trim_suffix(prose.sign_before(next)).trim()) { return true }
   is_item = is_item_number(prose, next)
   if is_item and is_in_list(prose, next) { return true }
   if prose.is_capitalized(next) and follows_link(prose, next) { return true }

@@ -57,6 +57,7 @@ table Said | text: Str {
   titled   | "There is no sign that Sen. Brown or Gov. Will~Ruiz misled~Dr. Wu."
   counted  | "In the worst year the number of dead reefs rose to 12."
   pointed  | "Nobody has shown (in Table 1) that warm water helps the U.S. Navy."
+  signed   | "The water fell to -3 or .5 degrees."
   asked    | "Divers ask “why now?” and wait... and then sell shells, fins, etc., to tourists."
   listed   | "It is not true that (a) heat helps or (b) light harms, as Acme, Inc., has said."
 }
