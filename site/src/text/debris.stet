@@ -10,7 +10,6 @@ import ./sentences { abbreviations }
 pub data Scrap { start: Int, end: Int }
 
 const spaces = ascii_set(" ")
-
 const digits = ascii_set("0123456789")
 
 // These are abbreviations too, if a number touches their full stop.
@@ -63,14 +62,15 @@ fn bare_footnotes_in(text: Str, is_draft: Bool) -> List<Scrap> {
   var found = List<Scrap>()
   bracketed = Set.of(footnotes_in(text).map(footnote => footnote.start))
   for stop, byte in text.bytes {
-    if byte is not ('.' | ',') { continue }
+    if byte is not ('.' | ',') or text.bytes.skip(stop + 1, digits) == stop + 1 { continue }
+    word = last_word(text[..stop])
+    if word.is_empty() or word.char_list().any(unicode.is_digit) { continue }
     end = end_of_numbers(text, stop + 1) else continue
     rest = text[end..]
     is_set_off = rest.first_chars(1).char_list().all(is_space)
       or bracketed.has(end)
       or is_draft and ends_quotation(rest)
-    word = last_word(text[..stop])
-    if not is_set_off or word.is_empty() or word.char_list().any(unicode.is_digit) { continue }
+    if not is_set_off { continue }
     if byte == ',' or not is_shortened(word, rest) { found.push(Scrap { start: stop + 1, end }) }
   }
 
@@ -116,11 +116,7 @@ fn is_shortened(word: Str, rest: Str) -> Bool {
   word.char_count() == 1
     or abbreviations.has(key)
     or numbered_things.has(key)
-    or key != word
-      and unicode.trim_where(rest.first_chars(8), is_space)
-        .first_chars(1)
-        .char_list()
-        .any(unicode.is_lower)
+    or key != word and rest.trim_start().first_chars(1).char_list().any(unicode.is_lower)
 }
 
 // As in "algae¹²" or "tissues.³,⁴", but not "m²", "10⁶" or "mol⁻¹".

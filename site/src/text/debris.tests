@@ -112,3 +112,9 @@ test "a term is still a term if its number is taken for a footnote's" {
   text = "It was Omicron BA.2"
   expect letters_of(Review(text, Library(by_jin(text)), ["Omicron BA.2"])) == "..TT"
 }
+
+// Time that grows with the square of the length runs past the limit.
+test "a long table of numbers is read in good time" {
+  set_time_limit(30s)
+  expect debris_in("Counts: {"12,".repeat(100_000)}") == []
+}
