@@ -1,6 +1,7 @@
 import test_tabs { css, open_tab }
 import ../helpers {
-  diaz, earlier_lee, expel, figures, grazers, lee, open_with, q, rao, sadly, survey, team, towns,
+  by_jin, diaz, earlier_lee, expel, figures, grazers, lee, open_with, q, rao, sadly, survey, team,
+  towns,
 }
 
 with test_tabs
@@ -305,4 +306,30 @@ test "a run is shown and counted without the citation in its middle" {
   expect figures(tab) == "0% 0 words, 50% 5 words, 0% 0 words, 0% 0 words, 50% 5 words"
   expect tab.count(css(".evidence")) == 1
   expect tab.texts(css(".strangers li")) == ["Smith et al. (2017)"]
+}
+
+test "a pasted column's sentence is shown as it was pasted, and quoted whole without its footnote" {
+  first = "We found no evidence that the\n\nMMR vaccine causes autism in young\n\nchildren,4–6 or harms their development.12"
+  tab = open_with(
+    "The MMR vaccine leads to autism in small children or damages their development.",
+    readings: by_jin("Results\n\n{first} Rates\n\nfell."),
+  )
+  expect tab.texts(css(".original")).map(text => text.words().list().join(" "))
+    == [first.replace("\n\n", " ")]
+  tab.click("Quote it")
+  tab.click("Put it in my draft")
+  expect tab.value("Your draft")
+    == "According to Lee (2020), “We found no evidence that the MMR vaccine causes autism in young children, or harms their development.”"
+  expect tab.texts(css(".note")) == ["Quoted exactly from Jin Lee (2020), with credit."]
+}
+
+test "a changed exponent gets no tick, and is corrected between her marks" {
+  typed = "Sadly, the water “holds 10⁹ cells per litre of CO2,” says Lee (2020), my tutor."
+  tab = open_with(typed, readings: by_jin("In summer the water holds 10⁶ cells per litre of CO₂."))
+  expect tab.texts(css(".evidence h3")) == ["Inexact quotation"] and tab.count(css(".success")) == 0
+  tab.click("Correct the quotation")
+  expect tab.texts(css("dialog .alert")) == []
+  tab.click("Put it in my draft")
+  expect tab.value("Your draft") == typed.replace("10⁹", "10⁶").replace("CO2", "CO₂")
+  expect tab.texts(css(".note")) == ["Quoted exactly from Jin Lee (2020), with credit."]
 }
