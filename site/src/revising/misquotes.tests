@@ -1,4 +1,5 @@
 import ../helpers { by_jin, corals, pressed, remarks }
+import ../rules/library { Library }
 
 test "Correct the quotation mends the words where they stand, though one outside matches too" {
   draft = each(
@@ -73,4 +74,10 @@ test "an inexact block is mended in its place, whatever signs it" {
 test "marks that the reading has too don't hide a slip in the rest of a block" {
   readings = by_jin("“Vast dead zones” grew by 40%.")
   expect remarks("Lee:\n> “Vast dead zones” shrank by 40%.", readings: readings).has("inexact")
+}
+
+test "if all that's between her marks is a term, the button is Quote it" {
+  term: Text = "expel the algae which live in their tissues"
+  review = Review("When ocean temperatures rise, corals “{term}”.", Library(by_jin(corals)), [term])
+  expect review.warnings.map(warning => warning.concern) == [:reworded]
 }

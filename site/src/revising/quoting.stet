@@ -216,12 +216,20 @@ fn Target.quoted(self, extent: Extent, typed: Str, library: Library) -> Quoted {
   usual = @carry_out(plan, extent)
   written = Prose(usual.revision.added)
   named = named_sources(written, Span { start: 0, end: written.words.size }, library.sources)
-  if named.size < 2 or @gets_tick(usual, library) { return usual }
+  if named.size < 2 and @warning.concern != :misquoted or @gets_tick(usual, library) {
+    return usual
+  }
 
-  // Another reading could be meant, so the citation says more, until it's plain which.
+  // Her citation may be too far off to give credit, so a new one follows the words. If another
+  // reading could be meant, it says more, until it's plain which.
   title = title_of(@source)
   dated = Form(@source, [], :apa)
-  for form in [plan.form, Form { ..plan.form, title }, dated, Form { ..dated, title }] {
+  var forms: List<Form> = [plan.form]
+  if named.size >= 2 {
+    forms += [Form { ..plan.form, title }, dated, Form { ..dated, title }]
+  }
+
+  for form in forms {
     fuller = @carry_out(Plan { form, typed: plan.page(@review.draft) }, extent)
     if @gets_tick(fuller, library) { return fuller }
   }

@@ -216,6 +216,8 @@ table Piece   | text: Str {
   across      | " live in their tissues coastal towns"
   sign        | " dead zones grew by 40%"
   good        | " “expel the algae” (Lee)"
+  slip        | " “algae which live in their tissues”"
+  signature   | " — Smith"
   page        | " (p. 4)"
   name        | " (Lee)"
   stop        | "."
@@ -245,15 +247,26 @@ test "in any jumble, every way to quote a warning gives a credited quotation" (
   }
 }
 
+test "a quotation whose page is too far off to give it credit is mended where it stands too" {
+  rest = "now\n> dead zones grew by 40%\n> (p. 4)"
+  draft = "Corals “expel the algae which live in their tissues” {rest}"
+  expect target_in(draft).extents(shelf) == [:matched_words]
+  expect quoted_as(draft, :matched_words)
+    == "Corals “expel the algae that live in their tissues” (Lee, 2020, p. 4) {rest}"
+}
+
+type Pieces = List<Piece> where it.size <= 20
+
 test "in any jumble, Correct the quotation keeps what's outside her marks, or says that it won't" (
-  before: List<Piece>,
-  after: List<Piece>,
+  before: Pieces,
+  after: Pieces,
 ) {
   set_time_limit(120s)
   (head, tail) = (before.map(piece => piece.text).join(""), after.map(piece => piece.text).join(""))
   draft = "{head} Sadly, corals “expel the algae which live in their tissues” now{tail}"
   review = review_of(draft)
-  slip = review.draft.words.find_where(word => word.key == "which") else panic("it's there")
+  slip = review.draft.words.find_where(word => word.start > head.size and word.key == "which")
+    else panic("it's there")
   warning =
     review.warnings.first_where(one => one.links.any(link => link.draft == slip + 1)) else return
   marks = quoted_spans(review.draft).first_where(span => span.has(slip)) else return
@@ -262,8 +275,13 @@ test "in any jumble, Correct the quotation keeps what's outside her marks, or sa
   target = Target { review, warning, source: shelf.sources[0] }
   extent = target.extents(shelf)[0]
   revised = target.quote(extent, "", shelf).apply(draft) else panic("the draft is unchanged")
+
+  // Other marks may be around all of this, or the warning may be mostly about another quotation.
+  mended = "Sadly, corals “expel the algae that live in their tissues”"
+  is_elsewhere = warning.links.count(link => marks.has(link.draft)) * 2 <= warning.links.size
   expect marks.size() > 8
-    or revised.contains("Sadly, corals “expel the algae that live in their tissues”")
+    or revised.contains(mended)
+    or is_elsewhere and revised.contains(mended.replace("that", "which"))
   expect extent == :matched_words or target.loss(extent, shelf).takes_rest
 }
 

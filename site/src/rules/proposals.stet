@@ -192,7 +192,7 @@ pub fn propose(
   )
 
   warnings = with_missed_runs(found, weighed, sentences, exemptions, attributed, citing, library)
-  (in_order(warnings, quotations), searched)
+  (in_order(warnings, quotations, exemptions), searched)
 }
 
 // A reading may have a run with the draft's citations in it, or without them.
@@ -245,7 +245,7 @@ fn with_missed_runs(
   found + interrupted + missed_runs(draft, sentences, unmatched, library)
 }
 
-fn in_order(warnings: [Warning], quotations: [Quotation]) -> List<Warning> {
+fn in_order(warnings: [Warning], quotations: [Quotation], exemptions: [Category]) -> List<Warning> {
   claim every warning in warnings {
     any kept in result {
       kept.passage == warning.passage and kept.links == warning.links
@@ -253,7 +253,7 @@ fn in_order(warnings: [Warning], quotations: [Quotation]) -> List<Warning> {
   }
 
   warnings
-    .map(warning => noting_misquotation(warning, quotations))
+    .map(warning => noting_misquotation(warning, quotations, exemptions))
     .sorted_by(warning => warning.links[0].draft)
 }
 
@@ -372,10 +372,16 @@ fn warning_of(original: Original) -> Warning {
   Warning { concern, passage: original.passage, links: original.closeness.links }
 }
 
-fn noting_misquotation(warning: Warning, quotations: [Quotation]) -> Warning {
+// Terms are left out of a warning, so they can't be all that it has between the marks.
+fn noting_misquotation(
+  warning: Warning,
+  quotations: [Quotation],
+  exemptions: [Category],
+) -> Warning {
   inexact = quotations.filter(quotation => quotation.standing is :not_found)
-  misquoted = warning.links.count(link => inexact.any(quotation => quotation.span.has(link.draft)))
-  if misquoted * 2 > warning.links.size {
+  misquoted = warning.links.filter(link => inexact.any(quotation => quotation.span.has(link.draft)))
+  if misquoted.size * 2 > warning.links.size
+      and misquoted.any(link => exemptions[link.draft] == :unmatched) {
     Warning { ..warning, concern: :misquoted }
   } else {
     warning
