@@ -26,6 +26,10 @@ pub fn Term.new(text: Str) -> Term {
 // Each listed term as it was typed, and then with its hyphens put in or left out. Most of those
 // aren't among the `words`, and would only slow down every later search.
 pub fn terms_of(listed: [Text], words: [Word]) -> List<Term> {
+  claim every at in 0..words.size {
+    if is_spelled_out(listed, words, at) { is_listed(result, words, at) }
+  }
+
   respelled = listed.flat_map(text => respellings(text)).map(text => Term(text))
   listed.map(text => Term(text))
     + respelled.filter(term => any start in 0..words.size { occurs(term, words, start) })

@@ -19,6 +19,17 @@ table can_stand_for(typed: Setting, set: Setting) -> Bool {
 pub fn are_set_alike(ours: [Setting], theirs: [Setting]) -> Bool {
   claim if ours == theirs { result }
 
+  // A minus is never lost or gained, and raised digits are never taken for lowered ones.
+  claim if result {
+    ours.size == theirs.size and every at, setting in ours {
+      match (setting, theirs[at]) {
+        (:negative, other) | (other, :negative) => other is :negative | :hyphened
+        (:raised, :lowered) | (:lowered, :raised) => false
+        else => true
+      }
+    }
+  }
+
   ours.size == theirs.size and every at, setting in ours {
     can_stand_for(setting, theirs[at]) or can_stand_for(theirs[at], setting)
   }
