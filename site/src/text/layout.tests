@@ -70,7 +70,7 @@ fn on_one_line(said: Said) -> Text { said.text.replace("~", " ") }
 fn wrapped(page: Page, wraps: Wraps, line_break: Str) -> Text {
   var text = "", spaces = 0
   for said in page {
-    var is_first_line = text.is_empty() or text.ends_with("\n")
+    var is_first_line = text.is_empty() or text.ends_with(line_break)
     for char in "{said.text} ".chars {
       if char is not (' ' | '~') {
         text.push_char(char)
