@@ -1,7 +1,7 @@
 import json
 import test_tabs { css, open_tab }
 import ./example
-import ./helpers { figures, open_with }
+import ./helpers { corals, figures, open_with, reworded }
 
 with test_tabs
 
@@ -123,4 +123,27 @@ test "the example is still the example if it was saved before authors had kinds"
   )
   expect tab.stored(:local, "readings")?.contains("people") == false
   expect tab.is_visible("Start my own")
+}
+
+test "the example in README.md runs as it's shown" {
+  tab = open_tab("/")
+  tab.click("Start my own")
+  tab.click("Add a reading")
+  tab.type("Text", corals)
+  tab.type("Author", "Jin Lee")
+  tab.type("Year", "2020")
+  tab.click("Save reading")
+  (style, quoted, entry) = each(
+    ("APA", "According to Lee (2020), “# (p. 4).", "Lee, J. (2020)."),
+    ("MLA", "According to Lee, “# (4).", "Lee, Jin. 2020."),
+  )
+  tab.click(style)
+  tab.type("Your draft", reworded)
+  expect tab.is_visible("Close paraphrase") and tab.screen().contains(corals)
+  tab.click("Quote it")
+  tab.type("Page", "4")
+  tab.click("Put it in my draft")
+  expect tab.value("Your draft") == quoted.replace("#", corals.replace(".", "”"))
+  expect tab.is_visible("Quoted exactly from Jin Lee (2020), with credit.")
+  expect tab.texts(css(".entries li")) == [entry]
 }

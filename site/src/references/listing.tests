@@ -194,3 +194,9 @@ test "pasting a list that has links adds no warning, whoever's entry comes after
   expect entries.size == 2
   expect Review("{draft}\n{list_text(entries, style)}", library, []).warnings == []
 }
+
+test "a year is passed over if its parenthesis cites the author's other reading by title" {
+  money = Reading { ..lee, author: "Ida Nakamura", year: "2018", title: "Money" }
+  readings: List<Reading> = [money, Reading { ..money, id: 2, year: "2021", title: "Tides" }]
+  expect listed("So (Nakamura, 2021, p. 14; Nakamura, “Money” 4).", readings: readings) == "Money"
+}

@@ -35,3 +35,9 @@ test "a reading's author or title, a date, a quotation and her own list have no 
 }
 
 test "any text can be searched" (text: Text) { _ = strangers("{text} (2017)") }
+
+test "“and others” hides a name, and a list before the bracket is cut down to its last" {
+  expect strangers("Smith and colleagues (2017) agree. Ruiz and others (2018) do not.")
+    == "Smith and colleagues (2017)"
+  expect strangers("Smith, Ruiz, & Wu (2017) agree.") == "Wu (2017)"
+}

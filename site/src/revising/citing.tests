@@ -308,3 +308,14 @@ test "Correct the quotation gives an abbreviation its stop, and other words lose
   expect pressed("So {words} {last}.", readings: by_jin("Most {words} {last}."))
     == "So “{words} {last}” (Lee, 2020)."
 }
+
+test "Quote it leaves a mark that she never closed" {
+  expect pressed("Lee says \"{expel}.") == "Lee says \"{curly} (Lee, 2020)."
+}
+
+test "a page that's cited with another year is dropped, unless the reading has no year" {
+  (draft, words) = ("Sadly, {expel} (Lee, 1999, p. 7).", "When ocean temperatures rise, {expel}")
+  expect mended(draft, :whole_sentence) == "According to Lee (2020), “{words}.”"
+  expect mended(draft, :whole_sentence, readings: [Reading { ..lee, year: "" }])
+    == "According to Lee (n.d.), “{words}” (p. 7)."
+}

@@ -339,3 +339,10 @@ test "whatever she types after a name, one press is enough, and Undo gives it ba
     .join(" ")
   _ = put_into(style, draft, readings: [jin, reading_of(2, other.0, other.1, grazers.text)])
 }
+
+test "the button labels a page in Roman numerals, though Quote it doesn't" {
+  expect put_into(:apa, "Heat hurts (Lee xii).") == "Heat hurts (Lee, 2020, p. xii)."
+  expect put_into(:apa, "Heat hurts (Lee xii–xiv).") == "Heat hurts (Lee, 2020, pp. xii–xiv)."
+  page = each("xii", "p. xii")
+  expect mended(sadly, :matched_words, page: page) == "Sadly, {curly} (Lee, 2020, {page})."
+}

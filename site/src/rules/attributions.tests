@@ -205,3 +205,10 @@ test "a draft may end with a “see” in parentheses that has nothing after it"
   draft = "{each("", "Lee says so ")}({each("see", "see also", "e.g.")})"
   expect Review(draft, Library([lee]), []).attributed.is_empty()
 }
+
+test "the words of “as cited in” are checked like any others" {
+  text = "Teenagers need nine hours of sleep each night (Carskadon, 2011) to do well in school."
+  santos = Reading { ..lee, author: "Ana Santos", year: "2021", text }
+  draft = text.replace("2011", "2011, as cited in Santos, 2021")
+  expect letters(draft, readings: [santos]) == "CCCCCCCC...P...PPPPP"
+}

@@ -61,3 +61,5 @@ test "a term's words have to come together, and in its order" {
     each("biases", "bias confirmation", "confirmation of bias"),
   )
 }
+
+test "“age” is too short a term to cover “aging”" { expect not covers("age", "aging") }

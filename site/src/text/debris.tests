@@ -118,3 +118,15 @@ test "a long table of numbers is read in good time" {
   set_time_limit(30s)
   expect debris_in("Counts: {"12,".repeat(100_000)}") == []
 }
+
+test "a footnote is known by its place, so none follows a number, and “mol²” has one" {
+  counted =
+    by_jin("The count of dead corals in the bay rose to 40.12 Coastal towns then lose their fish.")
+  draft = "Lee says “dead corals in the bay rose to 40.12” (p. 4)."
+  expect remarks(draft, readings: counted) == ["tick"]
+  expect remarks(draft.replace("40.12", "40"), readings: counted) == ["misquoted", "inexact"]
+  expect pressed(
+    "I read that the rate of the reaction was given in mol² per litre.",
+    readings: by_jin("The rate of the reaction was given in mol² per litre."),
+  ) == "I read that “the rate of the reaction was given in mol per litre” (Lee, 2020)."
+}

@@ -199,3 +199,30 @@ test "a blank line in her draft ends its sentence, whatever is around it" {
   draft = "I dive{each("", ",", " in the")}\n\nseas near home."
   expect Review(draft, Library(by_jin(corals)), []).sentences.size == 2
 }
+
+test "a heading that ends with a small word is joined to every line down to a full stop" {
+  rest = "{corals.trim_suffix(".")}\nTowns lose their income"
+  slide = "What bleaching is\n{rest}"
+  expect originals(reworded, by_jin(slide)) == [slide]
+  expect pressed(reworded, readings: by_jin(slide))
+    == "According to Lee (2020), “{slide.replace("\n", " ")}.”"
+  heading = each("What bleaching is.", "Bleaching")
+  expect pressed(reworded, readings: by_jin("{heading}\n{rest}"))
+    == "According to Lee (2020), “{corals}”"
+}
+
+test "the surname Sen is taken for a title, unless a small word follows it" {
+  (first, second) =
+    ("The idea comes from Amartya Sen.", "Corals expel the algae that live in their tissues.")
+  expect pressed(
+    "Corals eject the algae that reside in their tissues.",
+    readings: by_jin("{first} {second}"),
+  ) == "According to Lee (2020), “{first} {second}”"
+  expect pressed(reworded, readings: by_jin("{first} {corals}"))
+    == "According to Lee (2020), “{corals}”"
+}
+
+test "a month's full stop ends a sentence if there's a space before the day" {
+  expect pressed("On Jan. 5, corals eject the algae that reside in their tissues.")
+    == "On Jan. According to Lee (2020), “{corals}”"
+}
