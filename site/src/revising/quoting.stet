@@ -17,14 +17,15 @@ import ../text/quote_marks { is_block, is_quote_mark, mark_bounds, quoted_spans,
 import ../text/sentences { bounds_of, citation_tail, has_own_stop, precedes_name }
 import ../text/signs { comparison_ending, comparison_starting }
 import ../text/span { Span }
-import ./citing { bracketed, cite_quotation, has_stop, tidy }
-import ./correcting { corrections, names_before, wrong_citation }
+import ./add_credit { corrections, names_before, wrong_citation }
+import ./citing { bracketed, cite_quotation, has_stop }
 import ./misquotes { misquoted_spans }
-import ./pages {
+import ./revision { Revision }
+import ./sentence_citations {
   citations_around, gives_the_rest, has_foreign_year, is_only_ours, own_citation,
   serves_other_quotation,
 }
-import ./revision { Revision }
+import ./tidying { tidy }
 
 // With this many words of the student's own, a sentence is more than a paraphrase.
 const least_own_words = 5

@@ -1,4 +1,3 @@
-import ../rules/library { Library }
 import ../rules/sources { Reading }
 
 const reefs = "When ocean temperatures rise, corals expel the algae that\nlive in their tissues. Coastal towns then lose their fishing income. The so-called “dead zones” grew by 40% last year."
@@ -97,13 +96,6 @@ test "the source's own marks and signs survive" {
   expect quoted("Dead zones grew by 40%.") == "“Dead zones grew by 40%” (Lee, 2020)."
   expect quoted("So-called dead zones grew by 40%, sadly.")
     == "“So-called ‘dead zones’ grew by 40%” (Lee, 2020), sadly."
-}
-
-test "a word that a PDF broke over two lines is quoted whole" {
-  expect tidy("long-\nterm photo-\nsynthesis, 1990-\n95", "my long-term plan")
-    == "long-term photosynthesis, 1990-95"
-  expect tidy("photo{each("-\r\n", "‐\n", "‑\n", "\u{ad}\n")}synthesis", "") == "photosynthesis"
-  expect tidy("blood–\nbrain", "") == "blood–brain"
 }
 
 fn any_borrowing() -> Text {

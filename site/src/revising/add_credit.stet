@@ -6,7 +6,7 @@ import ../rules/styles { Form }
 import ../text/citations { Citation }
 import ../text/prose { Prose }
 import ../text/span { Span }
-import ./pages { citations_of, is_for_other_reading }
+import ./sentence_citations { citations_of, is_for_other_reading }
 import ./quoting { Edit, Target, rewording }
 
 // Of several, it's the first after the `quoted` words, or else the last before them. It's none if
