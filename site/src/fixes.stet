@@ -1,9 +1,9 @@
 // The warning that the student is dealing with, if any, and the changes that she can undo.
 import widgets/toasts
 import ./desk
-import ./revising/quoting { Target }
 import ./revising/restyling { Restyling }
 import ./revising/revision { Revision }
+import ./revising/target { Target }
 
 pub type Remedy = quote | retry
 
@@ -18,13 +18,8 @@ pub var is_stale = false
 
 // `position` is among the review's warnings.
 pub fn begin(remedy: Remedy, position: Int) {
-  warning = desk.checked.warnings[position]
-  source = desk.shelf.sources[warning.passage.source]
-  @current = Fix {
-    remedy,
-    target: Target { review: desk.checked, warning, source, style: desk.style },
-  }
-
+  target = Target(desk.checked, desk.checked.warnings[position], desk.shelf, style: desk.style)
+  @current = Fix { remedy, target }
   @is_stale = false
 }
 

@@ -1,7 +1,8 @@
 import json
 import test_tabs { BrowserTab, css, open_blank_tab }
 import ./display/lines { lines_of }
-import ./revising/quoting { Extent, Target }
+import ./revising/quoting { Extent, extents_for, quote }
+import ./revising/target { Target }
 import ./rules/library { Library }
 import ./rules/review { Review }
 import ./rules/sources { AuthorKind, Reading }
@@ -108,7 +109,7 @@ pub fn mended(
   review = Review(draft, library, [])
   warning = review.warnings[0]
   target = Target { review, warning, source: library.sources[warning.passage.source], style }
-  target.quote(extent, page, library).apply(draft) else panic("the draft is unchanged")
+  quote(target, extent, page, library).apply(draft) else panic("the draft is unchanged")
 }
 
 // The draft after its first warning's button has been pressed, and the first choice accepted.
@@ -117,7 +118,7 @@ pub fn pressed(draft: Str, readings: List<Reading> = [jin], page: Str = "") -> T
   review = Review(draft, library, [])
   warning = review.warnings[0]
   target = Target { review, warning, source: library.sources[warning.passage.source] }
-  target.quote(target.extents(library)[0], page, library).apply(draft)
+  quote(target, extents_for(target, library)[0], page, library).apply(draft)
     else panic("the draft is unchanged")
 }
 

@@ -2,6 +2,7 @@
 //
 // This is Smith and Waterman's local alignment, run again and again. Each run takes the best
 // stretch that the two still have in common, so clauses are found in whatever order they come.
+import ../text/span { Span }
 import ./vocabulary { Token }
 
 pub type Likeness =
@@ -154,4 +155,14 @@ fn trace_back(
   }
 
   path.reversed()
+}
+
+// The draft's words from the first of these links to the last.
+pub fn draft_span(links: [Link]) -> Span { span_of(links.map(link => link.draft)) }
+
+pub fn source_span(links: [Link]) -> Span { span_of(links.map(link => link.source)) }
+
+fn span_of(positions: [Int]) -> Span {
+  sorted = positions.sorted()
+  Span { start: sorted[0], end: sorted[sorted.size - 1] + 1 }
 }

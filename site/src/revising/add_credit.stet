@@ -7,7 +7,8 @@ import ../text/citations { Citation }
 import ../text/prose { Prose }
 import ../text/span { Span }
 import ./sentence_citations { citations_of, is_for_other_reading }
-import ./quoting { Edit, Target, rewording }
+import ./splicing { Edit, rewording }
+import ./target { Target }
 
 // Of several, it's the first after the `quoted` words, or else the last before them. It's none if
 // that one comes straight after another credited quotation.

@@ -5,6 +5,7 @@ import ../rules/library { Library }
 import ../rules/review { Review }
 import ../rules/sources { Reading }
 import ../rules/styles { Style }
+import ./quoting { extents_for, quote }
 
 // The draft after Add the credit, with Q for the quotation.
 fn credited(draft: Str, style: Style = :apa, page: Str = "", other: Reading = grazers) -> Text {
@@ -105,8 +106,8 @@ test "in any jumble of citations, each way to quote gets its tick, and the readi
   warning = review.warnings.last() else return
   position = warning.passage.source
   target = Target { review, warning, source: shelf.sources[position], style }
-  for extent in target.extents(shelf) {
-    revision = target.quote(extent, if has_page { "9" } else { "" }, shelf)
+  for extent in extents_for(target, shelf) {
+    revision = quote(target, extent, if has_page { "9" } else { "" }, shelf)
     after = Review(revision.apply(draft) else panic("it's unchanged"), shelf, [])
     expect after.quotations.any(quotation => {
       quotation.standing is :credited(passage) and passage.source == position

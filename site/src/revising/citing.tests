@@ -1,13 +1,14 @@
+import ../display/lines { lines_of }
 import ../helpers {
-  Who, Work, reading_of, by_jin, cdc, curly, diaz, expel, grazers, has_tick, lee, mended, pressed,
+  Who, Work, by_jin, cdc, curly, diaz, expel, grazers, has_tick, lee, mended, pressed, reading_of,
   sadly, who,
 }
-import ../display/lines { lines_of }
 import ../rules/library { Library }
 import ../rules/review { Review }
 import ../rules/sources { Reading }
 import ../rules/styles { Style }
-import ./quoting { Extent, Loss, Target }
+import ./quoting { Extent, Loss, extents_for, loss_from, quote }
+import ./target { Target }
 
 // The draft after Quote it in APA, and then in MLA.
 fn quoted(
@@ -174,8 +175,8 @@ test "whatever two readings are called, what Quote it writes gets a tick for the
   review = Review(draft, library, [])
   warning = review.warnings.first() else return
   target = Target { review, warning, source: library.sources[1], style }
-  for extent in target.extents(library) {
-    revised = target.quote(extent, page.text, library).apply(draft) else panic("it's unchanged")
+  for extent in extents_for(target, library) {
+    revised = quote(target, extent, page.text, library).apply(draft) else panic("it's unchanged")
     after = Review(revised, library, [])
     expect after.warnings == []
     expect lines_of(after, library.sources)
@@ -212,7 +213,7 @@ test "if two readings have the words, the tick is for the one that was quoted" {
   review = Review(draft, Library([lee]), [])
   style = each(Style.apa, :mla)
   target = Target { review, warning: review.warnings[0], source: library.sources[1], style }
-  revised = target.quote(each(:matched_words, :whole_sentence), "", library).apply(draft)
+  revised = quote(target, each(:matched_words, :whole_sentence), "", library).apply(draft)
     else panic("it's unchanged")
   expect Review(revised, library, []).quotations.any(quotation => {
     quotation.standing is :credited(passage) and passage.source == 1
@@ -243,8 +244,8 @@ test "a page goes into a block's citation, or else into one beside it" {
   library = Library([lee])
   review = Review("{wrong} (Lee and Smith, 2020)", library, [])
   target = Target { review, warning: review.warnings[0], source: library.sources[0] }
-  expect target.extents(library) == [:matched_words]
-  expect target.quote(:matched_words, "9", library).added
+  expect extents_for(target, library) == [:matched_words]
+  expect quote(target, :matched_words, "9", library).added
     .ends_with("fishing income. (p. 9; Lee and Smith, 2020)")
 }
 
@@ -263,7 +264,7 @@ test "a name that the reading has among the matched words isn't said to be lost"
   library = Library([cdc])
   review = Review(cdc.text.cut('.').0.trim_prefix(each("", "The ")), library, [])
   target = Target { review, warning: review.warnings[0], source: library.sources[0] }
-  expect target.loss(each(:matched_words, :whole_sentence), library) == Loss {}
+  expect loss_from(target, each(:matched_words, :whole_sentence), library) == Loss {}
 }
 
 test "Quote it keeps the last full stop of an abbreviation" {

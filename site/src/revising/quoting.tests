@@ -1,4 +1,5 @@
 import ../rules/sources { Reading }
+import ../text/quote_marks { quoted_spans }
 
 const reefs = "When ocean temperatures rise, corals expel the algae that\nlive in their tissues. Coastal towns then lose their fishing income. The so-called “dead zones” grew by 40% last year."
 
@@ -15,12 +16,12 @@ fn target_in(draft: Str) -> Target {
 }
 
 fn quoted_as(draft: Str, extent: Extent, page: Str = "") -> Text {
-  target_in(draft).quote(extent, page, shelf).apply(draft) else panic("the draft is unchanged")
+  quote(target_in(draft), extent, page, shelf).apply(draft) else panic("the draft is unchanged")
 }
 
 // Quotes the first warning in the way that's offered first, and checks that this settles it.
 fn quoted(draft: Str, page: Str = "") -> Text {
-  revised = quoted_as(draft, target_in(draft).extents(shelf)[0], page: page)
+  revised = quoted_as(draft, extents_for(target_in(draft), shelf)[0], page: page)
   expect review_of(revised).warnings == [] and review_of(revised).categories.has(:quoted)
   revised
 }
@@ -128,12 +129,12 @@ test "five unmatched words tip the first choice, and citations and terms don't c
     " corals",
   )
   four = target_in("I fear that seaside cities then forfeit their fishing revenue{cited}.")
-  expect four.extents(shelf) == [:whole_sentence, :matched_words]
-  expect not four.loss(:whole_sentence, shelf).takes_rest
+  expect extents_for(four, shelf) == [:whole_sentence, :matched_words]
+  expect not loss_from(four, :whole_sentence, shelf).takes_rest
   five = target_in("I fear that seaside cities then forfeit their fishing revenue too{cited}.")
-  expect five.extents(shelf) == [:matched_words, :whole_sentence]
-  expect five.loss(:whole_sentence, shelf).takes_rest
-    and not five.loss(:matched_words, shelf).takes_rest
+  expect extents_for(five, shelf) == [:matched_words, :whole_sentence]
+  expect loss_from(five, :whole_sentence, shelf).takes_rest
+    and not loss_from(five, :matched_words, shelf).takes_rest
 }
 
 test "marks that the matched words run into go, and the student's words stay" {
@@ -151,7 +152,7 @@ test "however a page is cited, each choice keeps it just once, or else has the o
     "So {borrowed} ({page}).",
     "So {borrowed} (Smith, 2019, p. 9; Lee, 2020, {page}).",
   )
-  for extent in target_in(draft).extents(shelf) {
+  for extent in extents_for(target_in(draft), shelf) {
     (kept, typed) = (quoted_as(draft, extent), quoted_as(draft, extent, page: "7"))
     expect kept.count(page) == 1 and review_of(kept).warnings == []
     expect typed.count("p. 7") == 1 and typed.count(page) == 0 and review_of(typed).warnings == []
@@ -199,7 +200,7 @@ test "another quotation keeps its own page" {
 
 test "a quotation that would lose a mark's partner is named first" {
   target = target_in(`Lee: “So dead zones grew by 40% “So …" expel the algae"`)
-  expect target.loss(:matched_words, shelf) == Loss { spoiled: ["expel the algae"] }
+  expect loss_from(target, :matched_words, shelf) == Loss { spoiled: ["expel the algae"] }
 }
 
 table Piece   | text: Str {
@@ -233,8 +234,8 @@ test "in any jumble, every way to quote a warning gives a credited quotation" (
   review = review_of(draft)
   warning = review.warnings.last() else return
   target = Target { review, warning, source: shelf.sources[0] }
-  for extent in target.extents(shelf) {
-    revised = target.quote(extent, "", shelf).apply(draft) else panic("the draft is unchanged")
+  for extent in extents_for(target, shelf) {
+    revised = quote(target, extent, "", shelf).apply(draft) else panic("the draft is unchanged")
     expect review_of(revised).categories.has(:quoted)
   }
 }
@@ -242,7 +243,7 @@ test "in any jumble, every way to quote a warning gives a credited quotation" (
 test "a quotation whose page is too far off to give it credit is mended where it stands too" {
   rest = "now\n> dead zones grew by 40%\n> (p. 4)"
   draft = "Corals “expel the algae which live in their tissues” {rest}"
-  expect target_in(draft).extents(shelf) == [:matched_words]
+  expect extents_for(target_in(draft), shelf) == [:matched_words]
   expect quoted_as(draft, :matched_words)
     == "Corals “expel the algae that live in their tissues” (Lee, 2020, p. 4) {rest}"
 }
@@ -265,8 +266,8 @@ test "in any jumble, Correct the quotation keeps what's outside her marks, or sa
   if warning.concern != :misquoted { return }
 
   target = Target { review, warning, source: shelf.sources[0] }
-  extent = target.extents(shelf)[0]
-  revised = target.quote(extent, "", shelf).apply(draft) else panic("the draft is unchanged")
+  extent = extents_for(target, shelf)[0]
+  revised = quote(target, extent, "", shelf).apply(draft) else panic("the draft is unchanged")
 
   // Other marks may be around all of this, or the warning may be mostly about another quotation.
   mended = "Sadly, corals “expel the algae that live in their tissues”"
@@ -274,7 +275,7 @@ test "in any jumble, Correct the quotation keeps what's outside her marks, or sa
   expect marks.size() > 8
     or revised.contains(mended)
     or is_elsewhere and revised.contains(mended.replace("that", "which"))
-  expect extent == :matched_words or target.loss(extent, shelf).takes_rest
+  expect extent == :matched_words or loss_from(target, extent, shelf).takes_rest
 }
 
 fn credited_in(review: Review) -> List<Text> {
@@ -289,9 +290,9 @@ test "in any jumble, no credited quotation is lost without notice" (pieces: List
   review = review_of(draft)
   warning = review.warnings.last() else return
   target = Target { review, warning, source: shelf.sources[0] }
-  for extent in target.extents(shelf) {
-    revised = target.quote(extent, "", shelf).apply(draft) else panic("the draft is unchanged")
-    loss = target.loss(extent, shelf)
+  for extent in extents_for(target, shelf) {
+    revised = quote(target, extent, "", shelf).apply(draft) else panic("the draft is unchanged")
+    loss = loss_from(target, extent, shelf)
     accounted_for = credited_in(review_of(revised)) + loss.removed + loss.spoiled
     expect credited_in(review).all(words => accounted_for.has(words))
   }
@@ -305,8 +306,8 @@ test "wherever five words of her own stand, no choice takes them all without not
     (own[..first].join(" "), own[first..second].join(" "), own[second..].join(" "))
   (open, close) = each(("", ""), ("“", "”"), ("> ", ""))
   draft = "{open}{before} when ocean temperatures rise {between} corals expel the algae that live in their tissues {after}{close}."
-  for extent in target_in(draft).extents(shelf) {
-    (revised, loss) = (quoted_as(draft, extent), target_in(draft).loss(extent, shelf))
+  for extent in extents_for(target_in(draft), shelf) {
+    (revised, loss) = (quoted_as(draft, extent), loss_from(target_in(draft), extent, shelf))
     expect own.any(word => revised.contains(word)) or loss != Loss {}
   }
 }
@@ -330,7 +331,7 @@ fn quoted_from(reading: Str, draft: Str, extent: Extent) -> Review {
   review = Review(draft, library, [])
   target = Target { review, warning: review.warnings[0], source: library.sources[0] }
   Review(
-    target.quote(extent, "", library).apply(draft) else panic("the draft is unchanged"),
+    quote(target, extent, "", library).apply(draft) else panic("the draft is unchanged"),
     library,
     [],
   )

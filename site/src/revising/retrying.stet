@@ -4,7 +4,7 @@ import ../rules/library { Library }
 import ../rules/review { Review }
 import ../rules/terms { is_in_term, terms_of }
 import ./citing { bracketed, finish_sentence, mentions }
-import ./quoting { Target }
+import ./target { Target }
 
 // The listed terms that the original uses. They're a reminder that gives none of its wording away.
 pub fn cues_for(target: Target, listed: [Text]) -> List<Text> {

@@ -7,7 +7,7 @@ import ../rules/titles { citation_starts, cited_title, titles_in_prose }
 import ../text/citations { Citation, citations_in, years_from }
 import ../text/prose { Prose }
 import ../text/span { Span }
-import ./quoting { Target }
+import ./target { Target }
 
 // A sentence's citations, whatever the readings' names and titles look like.
 pub fn citations_of(

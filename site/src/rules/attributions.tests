@@ -1,7 +1,8 @@
 import ../helpers { cdc, curly, has_tick, lee, letters_of, mended, sadly, survey, team, who }
 import ../references/listing { reference_list }
 import ../references/strangers { strangers_in }
-import ../revising/quoting { Extent, Target }
+import ../revising/quoting { Extent, extents_for, quote }
+import ../revising/target { Target }
 import ../text/prose { Prose }
 import ./library { Library }
 import ./review { Review }
@@ -195,8 +196,8 @@ test "in any jumble of citations, Quote it gives a credited quotation" (
   review = Review(draft, shelf, [])
   warning = review.warnings.last() else return
   target = Target { review, warning, source: shelf.sources[warning.passage.source], style }
-  for extent in target.extents(shelf) {
-    revised = target.quote(extent, "", shelf).apply(draft) else panic("the draft is unchanged")
+  for extent in extents_for(target, shelf) {
+    revised = quote(target, extent, "", shelf).apply(draft) else panic("the draft is unchanged")
     expect Review(revised, shelf, []).categories.has(:quoted)
   }
 }

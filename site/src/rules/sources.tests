@@ -1,5 +1,6 @@
 import ../helpers { has_tick, mended }
-import ../revising/quoting { Extent, Target }
+import ../revising/quoting { Extent, extents_for, quote }
+import ../revising/target { Target }
 import ./library { Library }
 import ./review { Review }
 
@@ -147,8 +148,8 @@ test "whatever signs and debris a reading has, what Quote it writes is exact" (
     review = Review(draft, library, [])
     for warning in review.warnings {
       target = Target { review, warning, source: library.sources[0] }
-      for extent in target.extents(library) {
-        revised = target.quote(extent, "", library).apply(draft) else panic("it's unchanged")
+      for extent in extents_for(target, library) {
+        revised = quote(target, extent, "", library).apply(draft) else panic("it's unchanged")
         expect Review(revised, library, []).categories.has(:quoted)
       }
     }

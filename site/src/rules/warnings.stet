@@ -1,6 +1,7 @@
 // A warning, and what it takes for one to be backed by a source's actual words.
 import ../matching/alignment { Link }
 import ../text/prose { Word }
+import ../text/span { Span }
 import ./sources { Passage, Source }
 
 pub type Concern = copied | reworded | shape | uncredited | misquoted
@@ -40,4 +41,8 @@ pub fn Warning.has_evidence(self, draft: [Word], sources: [Source]) -> Bool {
   }
 
   not @links.is_empty()
+}
+
+pub fn Warning.links_in(self, words: Span) -> List<Link> {
+  @links.filter(link => words.has(link.draft))
 }

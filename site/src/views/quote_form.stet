@@ -1,7 +1,8 @@
 import widgets/dialog
 import ../desk
 import ../fixes
-import ../revising/quoting { Extent, Loss, Target }
+import ../revising/quoting { Extent, Loss, extents_for, loss_from, quote }
+import ../revising/target { Target }
 
 table label(extent: Extent) -> Str {
   :matched_words  => "Matched words"
@@ -9,11 +10,11 @@ table label(extent: Extent) -> Str {
 }
 
 pub view QuoteForm(target: Target) {
-  live extents = target.extents(desk.shelf)
+  live extents = extents_for(target, desk.shelf)
   var extent = @extents[0]
   var page = ""
-  live loss = target.loss(@extent, desk.shelf)
-  live revision = target.quote(@extent, @page, desk.shelf)
+  live loss = loss_from(target, @extent, desk.shelf)
+  live revision = quote(target, @extent, @page, desk.shelf)
 
   <dialog.Dialog class="sheet-of-paper" aria-label="Quote it" on.close={fixes.cancel()}>
     <form on.submit={fixes.finish(@revision, "Quoted {target.source.reading.name()}.")}>

@@ -5,8 +5,8 @@ import ../desk
 import ../display/comparison { Comparison }
 import ../fixes
 import ../revising/citing { mentions }
-import ../revising/quoting { Target }
 import ../revising/retrying { cues_for, finished, warnings_for }
+import ../revising/target { Target }
 import ../text/prose { Prose }
 import ./evidence { Evidence }
 import ./quote_form { StaleNotice }
