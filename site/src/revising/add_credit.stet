@@ -1,18 +1,58 @@
-// Corrects a citation that puts a quotation down to the wrong one of its author's readings.
+// Add the credit: cites a quotation that's exact already, or corrects a citation that puts it down
+// to the wrong one of its author's readings.
 import ../rules/clues { named_sources }
 import ../rules/credit { is_introduced }
+import ../rules/library { Library }
+import ../rules/quotations { Standing }
+import ../rules/review { Review }
 import ../rules/sources { Source }
 import ../rules/styles { Form }
 import ../text/citations { Citation }
 import ../text/prose { Prose }
 import ../text/span { Span }
-import ./sentence_citations { citations_of, is_for_other_reading }
-import ./splicing { Edit, rewording }
+import ./mending { Mending, kept_words }
+import ./plans { Plan }
+import ./sentence_citations { citations_of, is_for_other_reading, own_citation }
+import ./splicing { Edit, Quoted, rewording }
 import ./target { Target }
+
+pub fn add_credit(target: Target, plan: Plan, corrections: [Edit] = []) -> Quoted {
+  quoted = target.borrowed()
+  var mending = Mending(quoted, kept_words(target, quoted), plan, target)
+  mending.other_edits.extend(corrections)
+  mending.carry_out(target)
+}
+
+// Gives the credit by correcting a citation of the wrong reading. It's none if there's no such
+// citation, or if another quotation would lose its own credit.
+pub fn add_credit_by_correcting(target: Target, typed: Str, library: Library) -> Quoted? {
+  (words, sources, form) = (target.borrowed(), library.sources, target.form(library))
+  wrong = try wrong_citation(target, words, sources)
+  var plan = Plan { form, typed: "", is_rest_given: true }
+  var page = Plan { form, typed, cited: wrong }.page(target.review.draft)
+
+  // With "Lee (2019) says", a new page belongs after the quotation.
+  if wrong.page.size() == 0 and names_before(wrong, target, sources) is not none {
+    plan = Plan { ..plan, typed, cited: own_citation(target, words, sources) }
+    page = ""
+  }
+
+  quoted = add_credit(target, plan, corrections_to(wrong, form, page, target, sources))
+  after = target.outcome(quoted.revision, library)
+  var kept = ticks_of(after)
+  for tick in ticks_of(target.review) { _ = kept.remove(try kept.find(tick)) }
+  if quoted.has_tick(after, target.source.reading, sources) { quoted } else { none }
+}
+
+fn ticks_of(review: Review) -> List<Standing> {
+  review.quotations
+    .filter(quotation => quotation.is_credited())
+    .map(quotation => quotation.standing)
+}
 
 // Of several, it's the first after the `quoted` words, or else the last before them. It's none if
 // that one comes straight after another credited quotation.
-pub fn wrong_citation(target: Target, quoted: Span, sources: [Source]) -> Citation? {
+fn wrong_citation(target: Target, quoted: Span, sources: [Source]) -> Citation? {
   wrong = sentences_around(target, quoted)
     .flat_map(sentence => citations_of(target, sentence, sources))
     .filter(
@@ -48,7 +88,7 @@ fn inside_of(cited: Citation, draft: Prose) -> Span {
 }
 
 // The authors' names, if they're in the sentence just before the brackets, as in "Lee (2019)".
-pub fn names_before(cited: Citation, target: Target, sources: [Source]) -> Span? {
+fn names_before(cited: Citation, target: Target, sources: [Source]) -> Span? {
   draft = target.review.draft
   start = inside_of(cited, draft).start
   before = Span { start: target.review.sentence_at(start).start, end: start }
@@ -60,7 +100,7 @@ pub fn names_before(cited: Citation, target: Target, sources: [Source]) -> Span?
   if draft.gap_before(start).cut('(').0.trim() is "" | "." { widest.core } else { none }
 }
 
-pub fn corrections(
+fn corrections_to(
   cited: Citation,
   form: Form,
   page: Str,

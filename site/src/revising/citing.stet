@@ -3,8 +3,9 @@ import unicode
 import ../rules/sources { Source }
 import ../text/prose { Prose }
 import ../text/quote_marks { is_quote_mark }
-import ../text/sentences { has_own_stop }
+import ../text/sentences { has_own_stop, precedes_name }
 import ../text/span { Span }
+import ./target { Target }
 
 const stops = ascii_set(".!?")
 
@@ -46,4 +47,17 @@ pub fn cite_quotation(quotation: Str, cited: Str, ends_sentence: Bool) -> Text {
 
   if closing is ".”" | ".“" | ".\"" | ".’" | ".'" { return "{words}{closing[1..]}{cited}.{after}" }
   words + closing + cited + after
+}
+
+// Whether the one full stop after her words ends the sentence, even if it's an abbreviation's.
+pub fn stop_ends_sentence(target: Target, ours: Span) -> Bool {
+  draft = target.review.draft
+  gap = draft.punctuation_before(ours.end)
+  rest = unicode.split_prefix_where(gap.strip_prefix(".") else return false, is_quote_mark).1
+  rest.first_chars(1).is_blank()
+    and (ours.end == draft.words.size
+      or ours.end == target.sentence().end and rest.has('\n')
+      or draft.is_capitalized(ours.end)
+        and not rest.has('(')
+        and not precedes_name(draft, ours.end - 1))
 }

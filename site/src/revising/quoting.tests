@@ -1,3 +1,4 @@
+import ../rules/review { Review }
 import ../rules/sources { Reading }
 import ../text/quote_marks { quoted_spans }
 

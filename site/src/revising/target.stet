@@ -4,12 +4,27 @@ import ../rules/library { Library }
 import ../rules/review { Review }
 import ../rules/sources { Source }
 import ../rules/styles { Form, Style }
-import ../rules/warnings { Warning }
+import ../rules/warnings { Concern, Warning }
 import ../text/quote_marks { quoted_spans }
 import ../text/sentences { bounds_of }
 import ../text/span { Span }
 import ./misquotes { misquoted_spans }
 import ./revision { Revision }
+
+// A button that `keeps_to_her_marks` promises to leave the rest of her sentence alone. So it always
+// says when Whole sentence would take that, and always checks that the result gets its tick, since
+// her citation may be too far off to give credit.
+pub table Button    | label: Str              | keeps_to_her_marks: Bool {
+  quote_it          | "Quote it"              | false
+  add_credit        | "Add the credit"        | false
+  correct_quotation | "Correct the quotation" | true
+}
+
+pub table button_for(concern: Concern) -> Button {
+  :copied or :reworded or :shape => :quote_it
+  :uncredited                    => :add_credit
+  :misquoted                     => :correct_quotation
+}
 
 // A warning, with everything that it was about at the time.
 pub data Target { review: Review, warning: Warning, source: Source, style: Style = :apa }
@@ -23,6 +38,8 @@ pub fn Target.new(
   Target { review, warning, source: library.sources[warning.passage.source], style }
 }
 
+pub fn Target.button(self) -> Button { button_for(@warning.concern) }
+
 pub fn Target.form(self, library: Library) -> Form { Form(@source, library.sources, @style) }
 
 pub fn Target.sentence(self) -> Span { @review.sentence_at(@warning.links[0].draft) }
@@ -35,7 +52,7 @@ pub fn Target.borrowed(self) -> Span { @marks().first() else @matched() }
 
 // What's between her marks, if the words are to be mended there. The citation goes with the first.
 pub fn Target.marks(self) -> List<Span> {
-  if @warning.concern == :misquoted { return misquoted_spans(@review, @warning) }
+  if @button() == :correct_quotation { return misquoted_spans(@review, @warning) }
   if @marks_around(@matched()) is some(quoted) { [quoted] } else { [] }
 }
 

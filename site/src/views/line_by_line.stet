@@ -3,6 +3,7 @@ import ../caret
 import ../desk
 import ../display/lines { Finding, Line, Note, lines_of }
 import ../fixes
+import ../revising/target { button_for }
 import ./editor { TintedText }
 import ./evidence { Evidence }
 
@@ -62,11 +63,7 @@ view Remedies(finding: Finding, sentence: Int) {
   <div class="row">
     <button class="small" on.click={fixes.begin(:quote, finding.warning)}>
       <Icon name={icons.quote}/>
-      match finding.comparison.concern {
-        :uncredited => "Add the credit"
-        :misquoted => "Correct the quotation"
-        else => "Quote it"
-      }
+      {button_for(finding.comparison.concern).label}
     </button>
     <button class="small" on.click={fixes.begin(:retry, finding.warning)}>
       <Icon name={icons.eye_off}/>"Hide the source and try again"
