@@ -7,7 +7,8 @@ import ../rules/library { Library }
 import ../rules/review { Review }
 import ../rules/sources { Reading }
 import ../rules/styles { Style }
-import ./quoting { Extent, Loss, extents_for, loss_from, quote }
+import ./losses { Loss, loss_from }
+import ./quoting { Extent, extents_for, quote }
 import ./target { Target }
 
 // The draft after Quote it in APA, and then in MLA.

@@ -16,42 +16,42 @@ pub fn quote_matched_words(target: Target, plan: Plan) -> Quoted {
 }
 
 fn quote_in_new_marks(target: Target, plan: Plan) -> Quoted {
-  var ours = target.matched(), theirs = source_span(target.warning.links)
-  while takes_in(
-    target,
-    ours.start - 1,
-    theirs.start - 1,
-    open_brackets(target.review.draft, ours) < 0,
-  ) {
-    ours.start -= 1
-    theirs.start -= 1
-  }
-
-  while takes_in(target, ours.end, theirs.end, open_brackets(target.review.draft, ours) > 0) {
-    ours.end += 1
-    theirs.end += 1
-  }
-
-  var (start, end) = phrase_bounds(target.review.draft, ours)
+  draft = target.review.draft
+  (ours, theirs) = widened_match(target)
+  var (start, end) = phrase_bounds(draft, ours)
   var (cited, edits) = plan.citation_for(ours, target)
-  edits += bare_footnote(target.review.draft, end)
+  edits += bare_footnote(draft, end)
 
   // Her own full stop goes inside the marks with an abbreviation, unless her sentence needs it.
   stop = last_stop(target, theirs)
-  gap = target.review.draft.gap_before(ours.end)
+  gap = draft.gap_before(ours.end)
   if not stop.is_empty() and gap.starts_with(".") and not gap.starts_with("..") {
     if cited.is_empty() or not stop_ends_sentence(target, ours) { end += 1 }
   }
 
-  text = "“{source_words(target, theirs, ours, phrase_bounds(target.source.prose, theirs))}{stop}”{cited}"
+  words = source_words(target, theirs, ours, phrase_bounds(target.source.prose, theirs))
   old_marks = target.quotations_in_the_way()
-    .flat_map(span => mark_bounds(target.review.draft, span))
+    .flat_map(span => mark_bounds(draft, span))
     .map(((from, to)) => Edit { start: from, end: to, text: "" })
-  splice(
-    target,
-    Edit { start, end, text },
-    old_marks.filter(mark => mark.end <= start or end <= mark.start) + edits,
-  )
+    .filter(mark => mark.end <= start or end <= mark.start)
+  splice(target, Edit { start, end, text: "“{words}{stop}”{cited}" }, old_marks + edits)
+}
+
+// The matched words in the draft and in the source, with any that they take in at either end.
+fn widened_match(target: Target) -> (Span, Span) {
+  draft = target.review.draft
+  var ours = target.matched(), theirs = source_span(target.warning.links)
+  while takes_in(target, ours.start - 1, theirs.start - 1, open_brackets(draft, ours) < 0) {
+    ours.start -= 1
+    theirs.start -= 1
+  }
+
+  while takes_in(target, ours.end, theirs.end, open_brackets(draft, ours) > 0) {
+    ours.end += 1
+    theirs.end += 1
+  }
+
+  (ours, theirs)
 }
 
 // A warning leaves out terms and attributions, but a quotation would read oddly if it stopped short

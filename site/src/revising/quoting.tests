@@ -1,6 +1,7 @@
 import ../rules/review { Review }
 import ../rules/sources { Reading }
 import ../text/quote_marks { quoted_spans }
+import ./losses { Loss, loss_from }
 
 const reefs = "When ocean temperatures rise, corals expel the algae that\nlive in their tissues. Coastal towns then lose their fishing income. The so-called “dead zones” grew by 40% last year."
 

@@ -1,7 +1,8 @@
 import widgets/dialog
 import ../desk
 import ../fixes
-import ../revising/quoting { Extent, Loss, extents_for, loss_from, quote }
+import ../revising/losses { Loss, loss_from }
+import ../revising/quoting { Extent, extents_for, quote }
 import ../revising/target { Target }
 
 table label(extent: Extent) -> Str {
