@@ -1,6 +1,6 @@
 // Mends a quotation that has its marks already. Each of the three buttons may do that.
 import ../matching/alignment { draft_span, source_span }
-import ../text/debris { with_brackets, without_footnotes }
+import ../text/footnotes { with_brackets, without_footnotes }
 import ../text/prose { Prose }
 import ../text/sentences { bounds_of }
 import ../text/signs { comparison_ending, comparison_starting }

@@ -1,6 +1,7 @@
 // Cleans a reading's pasted text, so that it can be quoted.
 import unicode
-import ../text/debris { replace_breaks, without_footnotes }
+import ../text/debris { replace_breaks }
+import ../text/footnotes { without_footnotes }
 import ../text/numerals { is_numeral, is_typeset }
 import ../text/prose { Prose }
 import ../text/quote_marks { is_double_mark }

@@ -1,8 +1,9 @@
 // The readings that a student has given, and the search for exact words in them.
 import json { Json }
-import ../text/debris { bytes_of, debris_in }
+import ../text/debris { debris_in }
 import ../text/numerals { are_set_alike }
 import ../text/prose { Prose, Word }
+import ../text/scraps { bytes_of }
 import ../text/sentences { sentences_of }
 import ../text/span { Span }
 import ./bylines { Byline }

@@ -1,8 +1,9 @@
 // Finds the technical terms that a student has listed, which she's free to use as they are.
 import unicode
-import ../text/debris { bytes_of, debris_in }
+import ../text/debris { debris_in }
 import ../text/plurals { plurals_and_singulars }
 import ../text/prose { Prose, Word }
+import ../text/scraps { bytes_of }
 
 // Each part of a term doubles the ways to hyphenate it.
 const most_hyphenated_parts = 5

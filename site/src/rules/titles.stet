@@ -1,8 +1,9 @@
 // Finds where a draft gives a reading's title.
 import ../text/citations { is_in_parentheses, is_page_label, is_page_number, is_signal }
-import ../text/debris { bytes_of, debris_in }
+import ../text/debris { debris_in }
 import ../text/prose { Prose }
 import ../text/quote_marks { is_quote_mark }
+import ../text/scraps { bytes_of }
 import ../text/span { Span }
 import ./sources { Source }
 

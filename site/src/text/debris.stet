@@ -1,202 +1,12 @@
-// Finds what pasting leaves in a reading that's no part of its wording: the footnote numbers in
-// "tissues.[3]", "tissues.3" and "tissues.³", and the break in "al- gae".
+// Finds what pasting leaves in a reading that's no part of its wording: its footnote numbers, and
+// the break in "al- gae".
 import unicode
 import ../matching/vocabulary { is_grammar }
-import ./numerals { is_minus, is_numeral, is_raised, is_typeset }
-import ./quote_marks { is_quote_mark }
-import ./sentences { abbreviations }
+import ./footnotes { footnotes_in }
+import ./scraps { Scrap }
 
-// A footnote or a break. `start` and `end` count bytes.
-pub data Scrap { start: Int, end: Int }
-
-const spaces = ascii_set(" ")
-const digits = ascii_set("0123456789")
-
-// These are abbreviations too, if a number touches their full stop.
-const numbered_things: List<Text> = """
-  no nos figs eq eqs sec ref refs chap vols pg paras ca
-  jan feb apr jun jul aug sep sept oct nov dec
-  """.words()
-  .list()
-  .map(word => Text(word))
-
-// In a draft, a quotation may end just after a footnote that came with it.
 pub fn debris_in(text: Str, is_draft: Bool = false) -> List<Scrap> {
-  footnotes_in(text)
-    + bare_footnotes_in(text, is_draft)
-    + raised_footnotes_in(text)
-    + breaks_in(text)
-}
-
-pub fn bytes_of(debris: [Scrap]) -> Set<Int> {
-  var bytes = Set<Int>()
-  for scrap in debris {
-    for at in scrap.start..scrap.end { bytes.add(at) }
-  }
-
-  bytes
-}
-
-// As in "[3]", "[4, 5]" or "[4–6]".
-fn footnotes_in(text: Str) -> List<Scrap> {
-  var found = List<Scrap>()
-  for start, byte in text.bytes {
-    if byte != '[' { continue }
-    (inside, rest) = unicode.split_prefix_where(text[start + 1..], may_be_in_footnote)
-    numbers = unicode.trim(inside)
-    if not rest.starts_with("]") or numbers.is_empty() { continue }
-    if numbers[0].is_digit() and numbers[numbers.size - 1].is_digit() {
-      found.push(Scrap { start, end: start + inside.size + 2 })
-    }
-  }
-
-  found
-}
-
-fn may_be_in_footnote(char: Char) -> Bool {
-  char is '0'..='9' | ',' | '-' | '–' | ' ' | '\u{a0}' | '\r' | '\n'
-}
-
-// As in "tissues.12 " or "fish,4–6 ", but not "p.12" or "40.12".
-fn bare_footnotes_in(text: Str, is_draft: Bool) -> List<Scrap> {
-  var found = List<Scrap>()
-  bracketed = Set.of(footnotes_in(text).map(footnote => footnote.start))
-  for stop, byte in text.bytes {
-    if byte is not ('.' | ',') or text.bytes.skip(stop + 1, digits) == stop + 1 { continue }
-    word = last_word(text[..stop])
-    if word.is_empty() or word.char_list().any(unicode.is_digit) { continue }
-    end = end_of_numbers(text, stop + 1) else continue
-    rest = text[end..]
-    is_set_off = rest.first_chars(1).char_list().all(is_space)
-      or bracketed.has(end)
-      or is_draft and ends_quotation(rest)
-    if not is_set_off { continue }
-    if byte == ',' or not is_shortened(word, rest) { found.push(Scrap { start: stop + 1, end }) }
-  }
-
-  found
-}
-
-// Where a number of up to three digits ends, or a list or a range of them.
-fn end_of_numbers(text: Str, start: Int) -> Int? {
-  var end: Int? = none, from = start
-  while 1 <= text.bytes.skip(from, digits) - from <= 3 {
-    end = text.bytes.skip(from, digits)
-    rest = text[text.bytes.skip(from, digits)..]
-    next = rest.strip_prefix(",") else rest.strip_prefix("-") else rest.strip_prefix("–") else break
-    from = text.size - next.trim_start().size
-  }
-
-  end
-}
-
-fn is_space(char: Char) -> Bool {
-  char.is_space() or unicode.category(char) == :space_separator
-}
-
-fn ends_quotation(rest: Str) -> Bool {
-  bare = rest.trim_start_chars(ascii_set(".,;"))
-  rest.starts_with("...")
-    or bare.first_chars(1).char_list().any(char => is_quote_mark(char) or char == '…')
-}
-
-// The letters and digits of the word that a text ends with, from before any hyphen or apostrophe.
-fn last_word(text: Str) -> Text {
-  (rest, tail) = unicode.split_suffix_where(text, unicode.is_word_char)
-  joined = ["-", "‐", "‑", "\u{ad}"].filter_map(hyphen => rest.trim_end().strip_suffix(hyphen))
-    + ["'", "’"].filter_map(mark => rest.strip_suffix(mark))
-  if tail.is_empty() { return "" }
-  unicode.split_suffix_where(joined.first() else "", unicode.is_letter).1 + tail
-}
-
-// Whether the full stop between a word and a number is the word's own, as in "p.12". It is in
-// "BA.2 spread" too, since no sentence begins there.
-fn is_shortened(word: Str, rest: Str) -> Bool {
-  key = unicode.lower(word)
-  word.char_count() == 1
-    or abbreviations.has(key)
-    or numbered_things.has(key)
-    or key != word and rest.trim_start().first_chars(1).char_list().any(unicode.is_lower)
-}
-
-// As in "algae¹²" or "tissues.³,⁴", but not "m²", "10⁶" or "mol⁻¹".
-pub fn raised_footnotes_in(text: Str) -> List<Scrap> {
-  numbers = raised_numbers_in(text)
-  if numbers.is_empty() { return [] }
-  var found = List<Scrap>()
-  var ends = Set.of(bare_footnotes_in(text, false).map(footnote => footnote.end))
-  for number in numbers {
-    (before, after) = (text[..number.start], text[number.end..])
-    follows_footnote = ends.has(unicode.split_suffix_where(before, is_space).0.size)
-    if is_footnotes_place(before, after, follows_footnote) {
-      found.push(number)
-      ends.add(number.end)
-    }
-  }
-
-  found
-}
-
-fn raised_numbers_in(text: Str) -> List<Scrap> {
-  var found = List<Scrap>()
-  for start, byte in text.bytes {
-    // Each begins with one of these bytes, and the whole draft is read at each keystroke.
-    if byte != 0xc2 and byte != 0xe2 or start < (found.last()?.end else 0) { continue }
-    if end_of_raised(text, start) is some(end) { found.push(Scrap { start, end }) }
-  }
-
-  found
-}
-
-// Where a raised number ends, or a list or a range of them.
-fn end_of_raised(text: Str, start: Int) -> Int? {
-  var end: Int? = none, rest = text[start..].trim_prefix("⁽")
-  loop {
-    (number, after) = unicode.split_prefix_where(rest, is_raised)
-    if number.is_empty() { return end }
-    end = text.size - after.trim_prefix("⁾").size
-    rest = unicode.split_prefix_where(after, char => char is ',' | '⁻' or is_minus(char)).1
-  }
-}
-
-fn is_footnotes_place(before: Str, after: Str, follows_footnote: Bool) -> Bool {
-  next = after.first_chars(1).char_list()
-  if next.any(is_typeset) { return false }
-
-  // The digits of "¹⁴C" and "¹/₂" go with what follows them.
-  leads = next.any(char => unicode.is_word_char(char) or char is '/' | '\u{2044}')
-  if follows_footnote and not leads { return true }
-  var lead_up = if leads { before } else { unicode.split_suffix_where(before, is_space).0 }
-  word = last_word(lead_up)
-  if not word.is_empty() {
-    return unicode.split_suffix_where(word, char => not unicode.is_digit(char)).1.char_count() >= 3
-  }
-
-  last = lead_up.next_back() else return not leads
-  if leads {
-    return last is '.' | ',' | ';' | ':' | '!' | '?' | ')' | '”' | '’'
-  }
-
-  opens_quotation =
-    is_quote_mark(last) and is_space(lead_up.next_back() else ' ') or last is '“' | '‘'
-  not is_typeset(last) and not is_minus(last) and not opens_quotation
-}
-
-// Puts a footnote in brackets in the place of each of those that have none. All the digits between
-// two words are footnotes'.
-pub fn with_brackets(gap: Str) -> Text {
-  if not gap.char_list().any(is_numeral) { return gap }
-  (bracketed, raised) = (bytes_of(footnotes_in(gap)), bytes_of(raised_numbers_in(gap)))
-  var changed = ""
-  for (at, char) in unicode.char_indices(gap) {
-    if raised.has(at) or char.is_digit() and not bracketed.has(at) {
-      changed += "[0]"
-    } else {
-      changed.push_char(char)
-    }
-  }
-
-  changed
+  footnotes_in(text, is_draft) + breaks_in(text)
 }
 
 // A hyphen and one space between letters, unless a small word follows, as in "pre- and post-war".
@@ -226,37 +36,6 @@ fn breaks_in(text: Str) -> List<Scrap> {
   }
 
   found
-}
-
-// The text as it would have been without its footnotes in brackets.
-pub fn without_footnotes(text: Str) -> Text {
-  var kept = "", done = 0, spacer = "", is_after_dash = false
-  for footnote in footnotes_in(text) {
-    before = text[done..footnote.start].trim_end_chars(spaces)
-    is_in_list = done > 0 and (before.is_empty() or before.trim() is "," | "-" | "–")
-    if not is_in_list {
-      kept += spacer + before
-      is_after_dash = before.ends_with("-") or before.ends_with("–")
-    }
-
-    done = footnote.end
-    spacer = if is_after_dash or needs_space(text[done..]) { " " } else { "" }
-  }
-
-  kept + spacer + text[done..]
-}
-
-// Whether what follows a footnote would run into the word before it, as a word or a sign could.
-fn needs_space(rest: Str) -> Bool {
-  (closing, after) = unicode.split_prefix_where(
-    rest,
-    char => char is '.' | ',' | ';' | ':' | '!' | '?' | ')' | '"' | '”' | '\'' | '’',
-  )
-  if after.is_empty() {
-    closing.is_empty()
-  } else {
-    not (after[0].is_space() or after.starts_with("—"))
-  }
 }
 
 // Puts something else in the place of each break, given its hyphen.

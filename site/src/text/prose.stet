@@ -2,11 +2,12 @@
 import unicode
 import ../matching/vocabulary { is_grammar }
 import ./accents { folded }
-import ./debris { Scrap, bytes_of, raised_footnotes_in, with_brackets, without_footnotes }
+import ./footnotes { raised_footnotes_in, with_brackets, without_footnotes }
 import ./numerals {
   ends_with_numeral, is_minus, is_numeral, is_raised, is_typeset, split_at_exponent,
   starts_with_numeral, without_raised_end,
 }
+import ./scraps { Scrap, bytes_of }
 import ./signs { Signs, sign_at, unit_starting, without_margins }
 import ./span { Span }
 import ./stems { Stem, stem_of }
