@@ -1,6 +1,5 @@
 // Mends a quotation that has its marks already. Each of the three buttons may do that.
 import ../matching/alignment { draft_span, source_span }
-import ../text/footnotes { with_brackets, without_footnotes }
 import ../text/prose { Prose }
 import ../text/sentences { bounds_of }
 import ../text/signs { comparison_ending, comparison_starting }
@@ -25,13 +24,8 @@ pub fn Mending.carry_out(self, target: Target) -> Quoted {
   next_edit = @other_edits.map(change => change.start).filter(at => at >= end).min()
   closed = max(end, min(@reach, next_edit else draft.text.size))
   last = max(end, draft.words[@quoted.end - 1].end)
-  var closing: Text = draft.text[last..closed]
-  if any at in last..closed { draft.debris.has(at) } {
-    closing = without_footnotes(with_brackets(closing))
-  }
-
   mended = cite_quotation(
-    @words.text + draft.text[end..last] + closing.trim_end(),
+    @words.text + draft.text[end..last] + draft.without_debris(last, closed).trim_end(),
     @cited,
     stop_ends_sentence(target, @quoted),
   )

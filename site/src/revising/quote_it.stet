@@ -1,5 +1,6 @@
 // Quote it, for just the matched words: puts the source's in their place, in marks and with credit.
 import ../matching/alignment { source_span }
+import ../text/footnotes { bare_footnote_after }
 import ../text/prose { Prose }
 import ../text/quote_marks { mark_bounds }
 import ../text/span { Span }
@@ -20,7 +21,11 @@ fn quote_in_new_marks(target: Target, plan: Plan) -> Quoted {
   (ours, theirs) = widened_match(target)
   var (start, end) = phrase_bounds(draft, ours)
   var (cited, edits) = plan.citation_for(ours, target)
-  edits += bare_footnote(draft, end)
+
+  // After a closing mark, the 12 of "tissues.12" would be taken for a word.
+  if bare_footnote_after(end, draft.text, draft.debris) is some(footnote) {
+    edits.push(Edit { start: footnote.start, end: footnote.end, text: "" })
+  }
 
   // Her own full stop goes inside the marks with an abbreviation, unless her sentence needs it.
   stop = last_stop(target, theirs)
@@ -69,17 +74,4 @@ fn takes_in(target: Target, ours: Int, theirs: Int, is_in_brackets: Bool) -> Boo
 fn open_brackets(prose: Prose, span: Span) -> Int {
   (start, end) = phrase_bounds(prose, span)
   prose.text[start..end].count("(") - prose.text[start..end].count(")")
-}
-
-// Removes the 12 of "tissues.12", if the quotation ends at that word. After a closing mark, it
-// would be taken for a word.
-fn bare_footnote(draft: Prose, word_end: Int) -> List<Edit> {
-  start = word_end + 1
-  if not draft.debris.has(start) or draft.debris.has(word_end) or not draft.text[start].is_digit() {
-    return []
-  }
-
-  var end = start
-  while draft.debris.has(end) { end += 1 }
-  [Edit { start, end, text: "" }]
 }

@@ -1,41 +1,35 @@
 // Takes a reading's words for a quotation, and fits them to their place in the draft.
 import unicode
-import ../text/prose { Prose }
+import ../text/prose { Prose, Word }
 import ../text/sentences { has_own_stop }
 import ../text/span { Span }
+import ../text/wording { Wording }
 import ./target { Target }
 import ./tidying { tidy }
 
 // The source's words, with the capital or small first letter that suits their place in the draft.
 pub fn source_words(target: Target, theirs: Span, ours: Span, bounds: (Int, Int)) -> Text {
-  words = target.source.prose.wording(bounds.0, bounds.1)
-  (our_first, their_first) =
-    (target.review.draft.words[ours.start], target.source.prose.words[theirs.start])
-  if our_first.key == their_first.key
-      and our_first.signs.suffix == their_first.signs.suffix
-      and our_first.signs.settings == their_first.signs.settings {
-    return tidied(
-      target,
-      words.replace_first(
-        target.source.prose.spelling(theirs.start),
-        target.review.draft.spelling(ours.start),
-      ),
-    )
+  (draft, prose) = (target.review.draft, target.source.prose)
+  var wording = prose.wording(bounds.0, bounds.1)
+  edit opening = wording.stretches[0]
+  if is_same_word(draft.words[ours.start], prose.words[theirs.start]) {
+    opening = opening.replace_first(prose.spelling(theirs.start), draft.spelling(ours.start))
+  } else if ours.start == target.sentence().start {
+    initial = opening.first_chars(1)
+    opening = unicode.upper(initial) + opening[initial.size..]
   }
 
-  initial = words.first_chars(1)
-  tidied(
-    target,
-    if ours.start == target.sentence().start {
-      unicode.upper(initial) + words[initial.size..]
-    } else {
-      words
-    },
-  )
+  tidied(target, wording)
 }
 
-pub fn tidied(target: Target, words: Str) -> Text {
-  tidy(words, "{target.review.draft.text} {target.source.prose.text}")
+fn is_same_word(ours: Word, theirs: Word) -> Bool {
+  ours.key == theirs.key
+    and ours.signs.suffix == theirs.signs.suffix
+    and ours.signs.settings == theirs.signs.settings
+}
+
+pub fn tidied(target: Target, wording: Wording) -> Text {
+  tidy(wording, "{target.review.draft.text} {target.source.prose.text}")
 }
 
 // The full stop that the last of the source's words needs, if it's an abbreviation.

@@ -1,14 +1,15 @@
 // Cleans a reading's pasted text, so that it can be quoted.
 import unicode
 import ../text/debris { replace_breaks }
-import ../text/footnotes { without_footnotes }
 import ../text/numerals { is_numeral, is_typeset }
 import ../text/prose { Prose }
 import ../text/quote_marks { is_double_mark }
+import ../text/wording { Wording }
 
 // Makes a source's words fit to go between double quotation marks, on one line and without debris.
-pub fn tidy(words: Str, context: Str) -> Text {
-  plain = without_footnotes(replace_breaks(words, hyphen => "{hyphen}\n"))
+pub fn tidy(wording: Wording, context: Str) -> Text {
+  stretches = wording.stretches.map(text => replace_breaks(text, hyphen => "{hyphen}\n"))
+  plain = Wording { stretches }.closed_up()
   one_line = join_broken_words(plain, context).words().list().join(" ")
 
   // What looks like a break only now, as "so-  far" does, is a dash.

@@ -130,3 +130,11 @@ test "a footnote is known by its place, so none follows a number, and “mol²�
     readings: by_jin("The rate of the reaction was given in mol² per litre."),
   ) == "I read that “the rate of the reaction was given in mol per litre” (Lee, 2020)."
 }
+
+test "Add the credit drops a reading's raised footnote at the end, but not her own" {
+  draft = "They say “fruit growers earn incomes”³."
+  expect pressed(draft, readings: by_jin("Most fruit growers earn incomes.³"))
+    == "They say “fruit growers earn incomes” (Lee, 2020)."
+  expect pressed(draft, readings: by_jin("Most fruit growers earn incomes."))
+    == "They say “fruit growers earn incomes” (Lee, 2020)³."
+}

@@ -1,12 +1,10 @@
 // Finds footnote numbers, which come in three shapes: bracketed as in "tissues.[3]", bare as in
 // "tissues.3", and raised as in "tissues.³".
 import unicode
-import ./numerals { is_minus, is_numeral, is_raised, is_typeset }
+import ./numerals { is_minus, is_raised, is_typeset }
 import ./quote_marks { is_quote_mark }
 import ./scraps { Scrap, bytes_of }
 import ./sentences { abbreviations }
-
-const spaces = ascii_set(" ")
 
 const digits = ascii_set("0123456789")
 
@@ -23,8 +21,29 @@ pub fn footnotes_in(text: Str, is_draft: Bool) -> List<Scrap> {
   bracketed_footnotes_in(text) + bare_footnotes_in(text, is_draft) + raised_footnotes_in(text)
 }
 
+// The same for a gap between two words, in order. Any digits there are a footnote's, or they'd be
+// a word.
+pub fn footnotes_in_gap(gap: Str) -> List<Scrap> {
+  var found = bracketed_footnotes_in(gap) + raised_numbers_in(gap)
+  known = bytes_of(found)
+  for at, byte in gap.bytes {
+    if byte.is_digit() and not known.has(at) { found.push(Scrap { start: at, end: at + 1 }) }
+  }
+
+  found.sorted_by(footnote => footnote.start)
+}
+
+// The 12 of "tissues.12", if a word ends at the byte `word_end`, and that's among the `debris`.
+pub fn bare_footnote_after(word_end: Int, text: Str, debris: Set<Int>) -> Scrap? {
+  start = word_end + 1
+  if not debris.has(start) or debris.has(word_end) or not text[start].is_digit() { return none }
+  var end = start
+  while debris.has(end) { end += 1 }
+  Scrap { start, end }
+}
+
 // As in "[3]", "[4, 5]" or "[4–6]".
-fn bracketed_footnotes_in(text: Str) -> List<Scrap> {
+pub fn bracketed_footnotes_in(text: Str) -> List<Scrap> {
   var found = List<Scrap>()
   for start, byte in text.bytes {
     if byte != '[' { continue }
@@ -166,52 +185,4 @@ fn is_footnotes_place(before: Str, after: Str, follows_footnote: Bool) -> Bool {
   opens_quotation =
     is_quote_mark(last) and is_space(lead_up.next_back() else ' ') or last is '“' | '‘'
   not is_typeset(last) and not is_minus(last) and not opens_quotation
-}
-
-// Puts a footnote in brackets in the place of each of those that have none. All the digits between
-// two words are footnotes'.
-pub fn with_brackets(gap: Str) -> Text {
-  if not gap.char_list().any(is_numeral) { return gap }
-  (bracketed, raised) = (bytes_of(bracketed_footnotes_in(gap)), bytes_of(raised_numbers_in(gap)))
-  var changed = ""
-  for (at, char) in unicode.char_indices(gap) {
-    if raised.has(at) or char.is_digit() and not bracketed.has(at) {
-      changed += "[0]"
-    } else {
-      changed.push_char(char)
-    }
-  }
-
-  changed
-}
-
-// The text as it would have been without its footnotes in brackets.
-pub fn without_footnotes(text: Str) -> Text {
-  var kept = "", done = 0, spacer = "", is_after_dash = false
-  for footnote in bracketed_footnotes_in(text) {
-    before = text[done..footnote.start].trim_end_chars(spaces)
-    is_in_list = done > 0 and (before.is_empty() or before.trim() is "," | "-" | "–")
-    if not is_in_list {
-      kept += spacer + before
-      is_after_dash = before.ends_with("-") or before.ends_with("–")
-    }
-
-    done = footnote.end
-    spacer = if is_after_dash or needs_space(text[done..]) { " " } else { "" }
-  }
-
-  kept + spacer + text[done..]
-}
-
-// Whether what follows a footnote would run into the word before it, as a word or a sign could.
-fn needs_space(rest: Str) -> Bool {
-  (closing, after) = unicode.split_prefix_where(
-    rest,
-    char => char is '.' | ',' | ';' | ':' | '!' | '?' | ')' | '"' | '”' | '\'' | '’',
-  )
-  if after.is_empty() {
-    closing.is_empty()
-  } else {
-    not (after[0].is_space() or after.starts_with("—"))
-  }
 }

@@ -2,7 +2,7 @@
 import unicode
 import ../matching/vocabulary { is_grammar }
 import ./accents { folded }
-import ./footnotes { raised_footnotes_in, with_brackets, without_footnotes }
+import ./footnotes { raised_footnotes_in }
 import ./numerals {
   ends_with_numeral, is_minus, is_numeral, is_raised, is_typeset, split_at_exponent,
   starts_with_numeral, without_raised_end,
@@ -11,6 +11,7 @@ import ./scraps { Scrap, bytes_of }
 import ./signs { Signs, sign_at, unit_starting, without_margins }
 import ./span { Span }
 import ./stems { Stem, stem_of }
+import ./wording { Wording, without_footnotes }
 
 // `start` and `end` count bytes. Two words are the same word if they have the same `key`, which
 // leaves out case, hyphens and differences of typography. The ⁶ of "10⁶" is among its signs.
@@ -25,10 +26,13 @@ pub fn Word.name_key(self) -> Str {
 // marks between them.
 pub data ExactPair { words: Span, from: Int, to: Int }
 
+// The `text` keeps its footnotes, and so do an `excerpt` and a `gap_before`. They're left out of
+// `punctuation_before` and `wording`.
 pub type Prose {
   pub readonly text: Text,
   pub readonly words: List<Word>,
-  // The bytes of the footnotes that are passed over, and of the breaks that are inside words.
+  // The bytes of a reading's footnotes, and of the breaks inside its words. A draft's are those
+  // that it has kept from a reading, which a button may drop.
   pub readonly debris: Set<Int>,
   // The bytes at which a quotation mark faces the other way than it seems to.
   pub turned_marks: Set<Int> = Set(),
@@ -78,7 +82,8 @@ spec fn has_no_space(text: [u8], start: Int, end: Int, except: Set<Int>) -> Bool
 pub fn Prose.new(text: Str, debris: Set<Int> = Set()) -> Prose {
   claim result.text == text and result.debris == debris
 
-  // No text has a raised footnote as a word, whether or not it's a reading's.
+  // A raised footnote is known by its looks, so it's no word even if it's the student's own. Hers
+  // isn't in `debris`, since it has to stay when a button mends the words beside it.
   raised = bytes_of(raised_footnotes_in(text))
   var words = List<Word>(), start = 0, end = 0, done = 0
   for char in text.chars {
@@ -213,20 +218,29 @@ pub fn Prose.gap_before(self, at: Int) -> Str {
 pub fn Prose.punctuation_before(self, at: Int) -> Text {
   gap = @gap_before(at)
   if gap.bytes.all(byte => byte < 128 and not byte.is_digit()) { return gap }
-  without_footnotes(with_brackets(gap))
+  without_footnotes(gap)
 }
 
-// The text between two bytes, without a block's margins, and with every footnote in brackets.
-pub fn Prose.wording(self, start: Int, end: Int) -> Text {
-  var wording = "", done = start
+// The text between two bytes, without a block's margins or any footnotes.
+pub fn Prose.wording(self, start: Int, end: Int) -> Wording {
+  var wording = Wording {}, done = start
   for word in @words[@words.partition_point(word => word.start < start)..] {
     if word.end > end { break }
-    wording += with_brackets(without_margins(@text, done, word.start))
-    wording += without_margins(@text, word.start, word.end)
+    wording.add_gap(without_margins(@text, done, word.start))
+    wording.add_word(without_margins(@text, word.start, word.end))
     done = word.end
   }
 
-  wording + with_brackets(without_margins(@text, done, end))
+  wording.add_gap(without_margins(@text, done, end))
+
+  // A list such as "[4, 5]" that's wrapped in a block only shows once its margin has gone.
+  wording.without_bracketed()
+}
+
+// Part of a gap, without its footnotes if any of them is a reading's. Her own alone are kept.
+pub fn Prose.without_debris(self, start: Int, end: Int) -> Text {
+  has_debris = any at in start..end { @debris.has(at) }
+  if has_debris { without_footnotes(@text[start..end]) } else { @text[start..end] }
 }
 
 // What a scrap of this text's debris has in common with a copy of it: the word that it breaks, or
