@@ -1,9 +1,9 @@
 // Fits quotations and their citations into a sentence.
 import unicode
 import ../rules/sources { Source }
+import ../text/abbreviations { has_own_stop, precedes_name }
 import ../text/prose { Prose }
 import ../text/quote_marks { is_quote_mark }
-import ../text/sentences { has_own_stop, precedes_name }
 import ../text/span { Span }
 import ./target { Target }
 

@@ -1,7 +1,7 @@
 // Takes a reading's words for a quotation, and fits them to their place in the draft.
 import unicode
+import ../text/abbreviations { has_own_stop }
 import ../text/prose { Prose, Word }
-import ../text/sentences { has_own_stop }
 import ../text/span { Span }
 import ../text/wording { Wording }
 import ./target { Target }

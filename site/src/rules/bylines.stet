@@ -1,8 +1,8 @@
 // Who wrote a reading, and where a draft names them.
+import ../text/abbreviations { is_abbreviation }
 import ../text/authors { Author, Authors, authors_of, surnames_in }
 import ../text/citations { is_in_parentheses }
 import ../text/prose { Prose, Word }
-import ../text/sentences { is_abbreviation }
 import ../text/span { Span }
 import ./sources { Reading, Source }
 

@@ -1,9 +1,10 @@
 // Decides which readings a draft gives the credit for a quotation.
 import ../matching/vocabulary { is_grammar }
+import ../text/abbreviations { is_abbreviation }
 import ../text/citations { Citation, citations_in }
 import ../text/prose { Prose }
 import ../text/quote_marks { is_block_line }
-import ../text/sentences { finishes_line, is_abbreviation, sentence_with }
+import ../text/sentences { finishes_line, sentence_with }
 import ../text/span { Span }
 import ./clues { Clue, Fit, cited_titles, clues_for, named_sources }
 import ./sources { Reading, Source }

@@ -1,8 +1,9 @@
 // Reads citations such as "(Lee, 2020, p. 4)", "Lee (2020)" and "(p. 4)".
 import unicode
 import ../matching/vocabulary { is_grammar }
+import ./abbreviations { is_abbreviation }
 import ./prose { Prose }
-import ./sentences { gap_after_citation, is_abbreviation }
+import ./sentences { gap_after_citation }
 import ./span { Span }
 
 const months_and_seasons: List<Text> = """

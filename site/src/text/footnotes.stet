@@ -1,20 +1,12 @@
 // Finds footnote numbers, which come in three shapes: bracketed as in "tissues.[3]", bare as in
 // "tissues.3", and raised as in "tissues.³".
 import unicode
+import ./abbreviations { is_shortened_before_number }
 import ./numerals { is_minus, is_raised, is_typeset }
 import ./quote_marks { is_quote_mark }
 import ./scraps { Scrap, bytes_of }
-import ./sentences { abbreviations }
 
 const digits = ascii_set("0123456789")
-
-// These are abbreviations too, if a number touches their full stop.
-const numbered_things: List<Text> = """
-  no nos figs eq eqs sec ref refs chap vols pg paras ca
-  jan feb apr jun jul aug sep sept oct nov dec
-  """.words()
-  .list()
-  .map(word => Text(word))
 
 // Those of every shape. In a draft, a quotation may end just after a footnote that came with it.
 pub fn footnotes_in(text: Str, is_draft: Bool) -> List<Scrap> {
@@ -76,7 +68,9 @@ fn bare_footnotes_in(text: Str, is_draft: Bool) -> List<Scrap> {
       or bracketed.has(end)
       or is_draft and ends_quotation(rest)
     if not is_set_off { continue }
-    if byte == ',' or not is_shortened(word, rest) { found.push(Scrap { start: stop + 1, end }) }
+    if byte == ',' or not is_shortened_before_number(word, rest) {
+      found.push(Scrap { start: stop + 1, end })
+    }
   }
 
   found
@@ -112,16 +106,6 @@ fn last_word(text: Str) -> Text {
     + ["'", "’"].filter_map(mark => rest.strip_suffix(mark))
   if tail.is_empty() { return "" }
   unicode.split_suffix_where(joined.first() else "", unicode.is_letter).1 + tail
-}
-
-// Whether the full stop between a word and a number is the word's own, as in "p.12". It is in
-// "BA.2 spread" too, since no sentence begins there.
-fn is_shortened(word: Str, rest: Str) -> Bool {
-  key = unicode.lower(word)
-  word.char_count() == 1
-    or abbreviations.has(key)
-    or numbered_things.has(key)
-    or key != word and rest.trim_start().first_chars(1).char_list().any(unicode.is_lower)
 }
 
 // As in "algae¹²" or "tissues.³,⁴", but not "m²", "10⁶" or "mol⁻¹".

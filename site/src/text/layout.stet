@@ -1,9 +1,10 @@
 // Tells the line breaks that a reading's author meant from those that only come of its column.
 import unicode
 import ../matching/vocabulary { is_grammar }
+import ./abbreviations { precedes_name }
 import ./links { split_at_link }
 import ./prose { Prose }
-import ./sentences { finishes_line, is_item_number, precedes_name, short_line_bytes }
+import ./sentences { finishes_line, is_item_number, short_line_bytes }
 import ./span { Span }
 
 const bullets: List<Text> = ["-", "*", "•", "◦", "▪", "■", "●", "○", "‣", "·"]

@@ -1,17 +1,11 @@
 // Divides a text's words into sentences.
 import unicode
 import ../matching/vocabulary { is_grammar }
+import ./abbreviations { is_abbreviation }
 import ./layout { carries_on, ends_on_purpose }
 import ./prose { Prose }
 import ./quote_marks { is_quote_mark, split_at_closing }
 import ./span { Span }
-
-pub const abbreviations: List<Text> =
-  "al approx cf ch dr fig jr mr mrs ms p para pp prof st vol vs".words()
-    .list()
-    .map(word => Text(word))
-
-const titles: List<Text> = ["dr", "mr", "mrs", "ms", "prof", "sen", "gov", "rep", "gen", "rev"]
 
 // In a draft, a line that's shorter than this ended on purpose, and wasn't just wrapped.
 pub const short_line_bytes = 45
@@ -121,34 +115,6 @@ fn follows_full_stop(prose: Prose, next: Int, layout: Layout) -> Bool {
   prose.is_capitalized(next)
     or unicode.trim(gap) == "." and stop == 0
     or gap.contains("\n") and (layout == :typed or not carries_on(prose, next))
-}
-
-// A single letter is an initial, or the end of something like "e.g.", unless the next word can't
-// be a name, as in "vitamin D. It helps".
-pub fn is_abbreviation(prose: Prose, at: Int) -> Bool {
-  key = prose.words[at].key
-  if abbreviations.has(key) or precedes_name(prose, at) { return true }
-  if key.size > 1 or key[0].is_digit() { return false }
-  next = prose.words[at + 1].key
-  prose.gap_before(at) == "." or next.size == 1 or not is_grammar(next)
-}
-
-// Whether a full stop that belongs to this word follows it, as in "U.S." or "et al.". The "fig."
-// of "a ripe fig." doesn't.
-pub fn has_own_stop(prose: Prose, at: Int) -> Bool {
-  key = prose.words[at].key
-  is_dotted = key.size == 1 and not key[0].is_digit() and at > 0 and prose.gap_before(at) == "."
-  is_listed = abbreviations.has(key) and prose.spelling(at) is not ("fig" | "ms")
-    or key is "etc" | "inc" | "ltd" | "sr"
-  prose.gap_before(at + 1).starts_with(".") and (is_dotted or is_listed or precedes_name(prose, at))
-}
-
-// As in "Sen. Brown", but not "a sales rep. Brown" or "Amartya Sen. He".
-pub fn precedes_name(prose: Prose, at: Int) -> Bool {
-  if not titles.has(prose.words[at].key) { return false }
-  next = prose.words.get(at + 1)?.key else return false
-  is_initial = next.size == 1 and prose.gap_before(at + 2).starts_with(".")
-  prose.is_capitalized(at) and (not is_grammar(next) or is_initial or next is "will" | "may")
 }
 
 // A short parenthesis that has no full stop of its own belongs to the sentence before it.
