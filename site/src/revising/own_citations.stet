@@ -55,8 +55,7 @@ fn is_in_link(text: Str, at: Int) -> Bool {
 // Whether a block has these words from its reading, and they only look like its citation.
 fn ends_readings_block(draft: Prose, words: Span, marked: [Span], sources: [Source]) -> Bool {
   block = marked.first_where(span => span.size() > 0 and span.end == words.start) else return false
-  above = draft.text[..draft.gap_start(words.start)]
-  is_block_line(above.cut_last('\n').1 else above) and is_exact(draft, block.joined(words), sources)
+  is_block_line(draft.line_before(words.start)) and is_exact(draft, block.joined(words), sources)
 }
 
 // There are none if the parenthesis has words that are in nobody's citation.

@@ -2,9 +2,10 @@
 import unicode
 import ../rules/review { Review }
 import ../rules/sources { Reading, Source }
+import ../text/full_stops { citation_tail }
 import ../text/prose { Prose }
 import ../text/quote_marks { is_quote_mark }
-import ../text/sentences { bounds_of, citation_tail }
+import ../text/sentences { bounds_of }
 import ../text/span { Span }
 import ./revision { Revision }
 import ./target { Target }

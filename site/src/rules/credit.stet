@@ -2,9 +2,10 @@
 import ../matching/vocabulary { is_grammar }
 import ../text/abbreviations { is_abbreviation }
 import ../text/citations { Citation, citations_in }
+import ../text/full_stops { finishes_line }
 import ../text/prose { Prose }
 import ../text/quote_marks { is_block_line }
-import ../text/sentences { finishes_line, sentence_with }
+import ../text/sentences { sentence_with }
 import ../text/span { Span }
 import ./clues { Clue, Fit, cited_titles, clues_for, named_sources }
 import ./sources { Reading, Source }

@@ -3,16 +3,17 @@ import unicode
 import ../matching/vocabulary { is_grammar }
 import ./prose { Prose }
 
-// Many a short form is a word too, so how far its stop is trusted depends on its kind. That stop
-// - `never_ends` a sentence, or
-// - doesn't end one if a name follows, for a kind that's `before_name`;
-// - isn't followed by a footnote, for a kind that's `before_number`, as in "No.10";
-// - `is_kept` inside the marks when a quotation ends with it.
+// Many a short form is a word too, so how far its stop is trusted depends on its kind.
+// - `never_ends`: the stop doesn't end a sentence, whatever follows.
+// - `before_name`: it doesn't end one if a name follows, as in "Sen. Brown".
+// - `before_number`: a number that touches it isn't a footnote, as in "No.10".
+// - `is_kept`: it stays inside the marks of a quotation that ends with it.
 table Shortening | never_ends: Bool | before_name: Bool | before_number: Bool | is_kept: Bool {
   usual          | true             | false             | true                | true
   courtesy       | true             | true              | true                | true
   office         | false            | true              | false               | false
   numbered       | false            | false             | true                | false
+  month          | false            | false             | true                | false
   closing        | false            | false             | false               | true
 }
 
@@ -20,7 +21,8 @@ table keys_of(kind: Shortening) -> Str {
   :usual    => "al approx cf ch fig jr p para pp st vol vs"
   :courtesy => "dr mr mrs ms prof"
   :office   => "sen gov rep gen rev"
-  :numbered => "no nos figs eq eqs sec ref refs chap vols pg paras ca jan feb apr jun jul aug sep sept oct nov dec"
+  :numbered => "no nos figs eq eqs sec ref refs chap vols pg paras ca"
+  :month    => "jan feb apr jun jul aug sep sept oct nov dec"
   :closing  => "etc inc ltd sr"
 }
 

@@ -2,8 +2,8 @@
 import unicode
 import ../matching/vocabulary { is_grammar }
 import ./abbreviations { is_abbreviation }
+import ./full_stops { gap_after_citation }
 import ./prose { Prose }
-import ./sentences { gap_after_citation }
 import ./span { Span }
 
 const months_and_seasons: List<Text> = """

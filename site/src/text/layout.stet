@@ -1,17 +1,48 @@
-// Tells the line breaks that a reading's author meant from those that only come of its column.
-import unicode
+// Tells the line breaks that end a sentence, as a heading's does, from those that only wrap it. A
+// draft's are mostly meant, and a reading's mostly come of its column, so each has its own rules.
 import ../matching/vocabulary { is_grammar }
 import ./abbreviations { precedes_name }
+import ./full_stops { finishes_line }
+import ./line_breaks { Layout, begins_line, begins_small, ending_before, is_item_number }
 import ./links { split_at_link }
 import ./prose { Prose }
-import ./sentences { finishes_line, is_item_number, short_line_bytes }
 import ./span { Span }
 
+// Those that a reading may have.
 const bullets: List<Text> = ["-", "*", "•", "◦", "▪", "■", "●", "○", "‣", "·"]
+
+// A draft's line that's shorter than this ended on purpose, and wasn't just wrapped. A reading's
+// may be a heading even if it ends with punctuation, as "Results:" does.
+const short_line_bytes = 45
 
 // Whether a line break ends these words, though they may have no full stop. `previous` is the
 // sentence before them.
-pub fn ends_on_purpose(prose: Prose, sentence: Span, previous: Span?) -> Bool {
+pub fn ends_at_line_break(prose: Prose, sentence: Span, previous: Span?, layout: Layout) -> Bool {
+  match layout {
+    :typed => ends_drafts_line(prose, sentence)
+    :pasted => ends_readings_line(prose, sentence, previous)
+  }
+}
+
+// Headings and the items of a list have no full stop.
+fn ends_drafts_line(prose: Prose, sentence: Span) -> Bool {
+  next = sentence.end
+  if prose.follows_blank_line(next) { return true }
+  (_, some(margin)) = prose.gap_before(next).cut_last('\n') else return false
+  if margin.trim() is "-" | "*" | "•" or is_item_number(prose, next) { return true }
+  prose.is_capitalized(next)
+    and (prose.line_before(next).size < short_line_bytes or is_drafts_heading(prose, sentence))
+}
+
+// It fills one line, and doesn't end as if there were more to come.
+fn is_drafts_heading(prose: Prose, sentence: Span) -> Bool {
+  begins_line(prose, sentence.start)
+    and prose.punctuation_before(sentence.end).is_blank()
+    and not is_grammar(prose.words[sentence.end - 1].key)
+    and not prose.excerpt(sentence).has('\n')
+}
+
+fn ends_readings_line(prose: Prose, sentence: Span, previous: Span?) -> Bool {
   next = sentence.end
   (_, some(margin)) = prose.gap_before(next).cut_last('\n') else return false
   if bullets.has(margin.trim_suffix(prose.sign_before(next)).trim()) { return true }
@@ -19,7 +50,7 @@ pub fn ends_on_purpose(prose: Prose, sentence: Span, previous: Span?) -> Bool {
   if is_item and is_in_list(prose, next) { return true }
   if prose.is_capitalized(next) and follows_link(prose, next) { return true }
   if prose.follows_blank_line(next) { return not is_double_spaced(prose, sentence) }
-  (is_item or prose.is_capitalized(next)) and is_heading(prose, sentence, previous)
+  (is_item or prose.is_capitalized(next)) and is_readings_heading(prose, sentence, previous)
 }
 
 // Whether a blank line after these words is in the middle of a sentence.
@@ -32,27 +63,9 @@ fn is_double_spaced(prose: Prose, sentence: Span) -> Bool {
     or begins_small(prose, next) and not finishes_line(prose, sentence)
 }
 
-// Whether the line that begins with this word carries on from the one above, by the look of either.
-pub fn carries_on(prose: Prose, at: Int) -> Bool {
-  begins_small(prose, at) or ending_before(prose, at).ends_with(",")
-}
-
-// A list's bullet or letter isn't the start of its line's words.
-fn begins_small(prose: Prose, at: Int) -> Bool {
-  margin = prose.gap_before(at).cut_last('\n').1 else return false
-  key = prose.words[at].key
-  is_item_letter = (key.size == 1 and key != "p" or key is "ii" | "iii" | "iv")
-    and [". ", ") "].any(sign => prose.gap_before(at + 1).starts_with(sign))
-  prose.spelling(at).first_chars(1).char_list().any(unicode.is_lower)
-    and not margin.trim_start().has(' ')
-    and not is_item_letter
-}
-
-// The punctuation at the end of the line before this word.
-fn ending_before(prose: Prose, at: Int) -> Text { prose.punctuation_before(at).cut('\n').0.trim() }
-
-// It has a line to itself, and doesn't end as if there were more to come.
-fn is_heading(prose: Prose, sentence: Span, previous: Span?) -> Bool {
+// Like a draft's, it has a line to itself and doesn't end as if there were more to come. But it may
+// have a number before it, and if it's short, punctuation after it.
+fn is_readings_heading(prose: Prose, sentence: Span, previous: Span?) -> Bool {
   is_numbered = previous is some(number) and is_numbering(prose, number)
   if not begins_line(prose, sentence.start) and not is_numbered { return false }
   words = prose.excerpt(sentence)
@@ -65,8 +78,6 @@ fn is_heading(prose: Prose, sentence: Span, previous: Span?) -> Bool {
   words.size < short_line_bytes
     and not ending.char_list().any(char => char is '.' | ',' | ';' | '&' | '-' | '–' | '—')
 }
-
-fn begins_line(prose: Prose, at: Int) -> Bool { at == 0 or prose.gap_before(at).has('\n') }
 
 // As in "2.", "IV." or "Table 1.", whose full stop makes it a sentence of its own.
 fn is_numbering(prose: Prose, sentence: Span) -> Bool {
@@ -99,7 +110,5 @@ fn nearest_item(prose: Prose, from: Int, step: Int) -> Int? {
 }
 
 fn follows_link(prose: Prose, at: Int) -> Bool {
-  above = prose.text[..prose.gap_start(at)]
-  split_at_link(above.cut_last('\n').1 else above) is not none
-    and not ending_before(prose, at).ends_with(",")
+  split_at_link(prose.line_before(at)) is not none and not ending_before(prose, at).ends_with(",")
 }

@@ -35,8 +35,7 @@ pub fn entries_of(draft: Prose) -> List<Span> {
 // Whether the line before this word, which has that `ending`, goes on. APA has no stop after a
 // link.
 fn is_unfinished(draft: Prose, ending: Str, at: Int) -> Bool {
-  above = draft.text[..draft.gap_start(at)]
-  if split_at_link(above.cut_last('\n').1 else above) is not none { return false }
+  if split_at_link(draft.line_before(at)) is not none { return false }
   ending.trim().ends_with(",")
     or ending.trim().ends_with("&")
     or ending.is_blank() and not draft.is_capitalized(at)

@@ -7,6 +7,7 @@ import ./numerals {
   ends_with_numeral, is_minus, is_numeral, is_raised, is_typeset, split_at_exponent,
   starts_with_numeral, without_raised_end,
 }
+import ./plain_text { last_line }
 import ./scraps { Scrap, bytes_of }
 import ./signs { Signs, sign_at, unit_starting, without_margins }
 import ./span { Span }
@@ -252,6 +253,9 @@ pub fn Prose.key_of_scrap(self, scrap: Scrap) -> Text {
   ([last] + numbers.filter(number => not number.is_empty())).join(" ")
 }
 
+// The line that the word before this one is on, as far as that word's end.
+pub fn Prose.line_before(self, at: Int) -> Str { last_line(@text[..@gap_start(at)]) }
+
 pub fn Prose.gap_start(self, at: Int) -> Int {
   if at == 0 { 0 } else { @words[at - 1].end }
 }
@@ -270,8 +274,7 @@ pub fn Prose.follows_blank_line(self, at: Int) -> Bool {
 pub fn Prose.is_list_heading(self, at: Int) -> Bool {
   if @words[at].key is not ("references" | "works" | "bibliography") { return false }
   if at > 0 and not @gap_before(at).has('\n') { return false }
-  margin = @gap_before(at).cut_last('\n').1 else @gap_before(at)
-  line = margin + @text[@words[at].start..].cut('\n').0
+  line = last_line(@gap_before(at)) + @text[@words[at].start..].cut('\n').0
   bare =
     unicode.trim_where(line, char => char is ' ' | '\t' | '\r' | '\u{a0}' | '#' | '*' | '_' | ':')
   unicode.words(bare).join(" ").lower_ascii() is "references" | "works cited" | "bibliography"

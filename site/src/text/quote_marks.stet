@@ -308,11 +308,11 @@ fn has_space(text: Str) -> Bool {
 pub fn block_spans(prose: Prose) -> List<Span> {
   var spans = List<Span>(), is_in_block = false
   for at in 0..prose.words.size {
-    (first_line, last_line) = prose.gap_before(at).cut_last('\n')
-    if at == 0 or last_line is not none {
-      wordless_lines = first_line.split('\n').list()[1..]
+    (above, margin) = prose.gap_before(at).cut_last('\n')
+    if at == 0 or margin is not none {
+      wordless_lines = above.split('\n').list()[1..]
       was_in_block = is_in_block and wordless_lines.all(is_block_line)
-      is_in_block = is_block_line(last_line else first_line)
+      is_in_block = is_block_line(margin else above)
       if is_in_block and not was_in_block { spans.push(Span { start: at, end: at }) }
     }
 

@@ -3,6 +3,7 @@ import unicode
 import ./numerals {
   Setting, ends_with_numeral, is_minus, settings_of, split_at_exponent, starts_with_numeral,
 }
+import ./plain_text { last_line }
 
 const plain_punctuation = ascii_set(" \r\n.,;:!?'\"()")
 
@@ -136,8 +137,7 @@ pub fn without_margins(text: Str, start: Int, end: Int) -> Text {
 fn margin_size(text: Str, line_start: Int) -> Int {
   (margin, rest) = split_margin(text[line_start..])
   if not margin.has('>') { return 0 }
-  earlier = text[..line_start].trim_suffix("\n")
-  above = (earlier.cut_last('\n').1 else earlier).trim_end()
+  above = last_line(text[..line_start].trim_suffix("\n")).trim_end()
   is_wrapped = margin.count(">") == split_margin(above).0.count(">") + 1
     and not unicode.split_suffix_where(above, unicode.is_word_char).1.is_empty()
     and not rest.first_chars(1).char_list().any(unicode.is_upper)
