@@ -2,13 +2,12 @@
 import ../rules/credit { miscited_by }
 import ../rules/library { Library }
 import ../rules/styles { Form, Style }
+import ../rules/years { has_year_to_keep }
 import ../text/citations { Citation }
 import ../text/prose { Prose }
 import ../text/span { Span }
 import ./citing { bracketed }
-import ./sentence_citations {
-  gives_the_rest, has_foreign_year, is_only_ours, own_citation, serves_other_quotation,
-}
+import ./sentence_citations { gives_the_rest, is_only_ours, own_citation, serves_other_quotation }
 import ./splicing { Edit, rewording }
 import ./target { Target }
 
@@ -57,7 +56,7 @@ pub fn Plan.citation_for(self, quoted: Span, target: Target) -> (Text, List<Edit
 
   figures = cited.year.joined(cited.page)
   has_name = target.source.byline.is_named(draft, cited.name) or cited.has_name_inside(draft)
-  if not @is_rest_given and not has_name and not has_foreign_year(cited, target) {
+  if not (@is_rest_given or has_name or has_year_to_keep(cited, draft, target.source.reading)) {
     return ("", [rewording(draft, figures, @form.citation(page: page))])
   }
 

@@ -5,7 +5,6 @@ import ../rules/quotations { Quotation }
 import ../rules/review { Review, quotations_in }
 import ../rules/sources { Passage, Source }
 import ../rules/styles { Form, Style, title_of }
-import ../text/citations { is_page_number }
 import ../text/parentheses { parentheses_in }
 import ../text/prose { Prose }
 import ../text/span { Span }
@@ -141,22 +140,10 @@ fn respelled(was: Str, cited: FullCitation, form: Form, sources: [Source]) -> Te
 
 fn written(cited: FullCitation, form: Form, source: Source) -> Text {
   names = if cited.has_short_name { source.reading.short_name } else { form.names }
-  citation = Form { ..form, names }.citation(page: page_in(cited, form.style))
+  page = if cited.label.is_empty() { form.style.label_roman(cited.page) } else { cited.page }
+  citation = Form { ..form, names }.citation(page: cited.label + page)
   after = if citation.ends_with(".") { cited.after.trim_prefix(".") } else { cited.after[..] }
   cited.before + citation + after
-}
-
-// A form only labels a page that's in figures.
-fn page_in(cited: FullCitation, style: Style) -> Text {
-  first = cited.page.cut_in(ascii_set(" ,-")).0.cut_text("–").0
-  if style == :mla
-      or not cited.label.is_empty()
-      or not is_page_number(first)
-      or first[0].is_digit() {
-    return cited.label + cited.page
-  }
-
-  if first == cited.page { "p. {cited.page}" } else { "pp. {cited.page}" }
 }
 
 // A credited quotation, which begins at the byte `start` of the draft as it was.

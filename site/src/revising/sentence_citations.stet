@@ -1,11 +1,11 @@
 // Finds what a sentence already cites for the reading that it borrows from.
-import ../rules/clues { Clue, cited_titles, named_sources, year_fit, years_for }
+import ../rules/clues { Clue, cited_titles, named_sources, years_for }
 import ../rules/credit { cites_title, has_year_as_entered }
-import ../rules/sources { Reading, Source }
+import ../rules/sources { Source }
 import ../rules/styles { Form }
 import ../rules/titles { citation_starts, cited_title, titles_in_prose }
+import ../rules/years { contradicts_year, has_year_to_keep, year_fit }
 import ../text/citations { Citation, citations_in, years_from }
-import ../text/prose { Prose }
 import ../text/span { Span }
 import ./target { Target }
 
@@ -44,7 +44,7 @@ fn has_long_page(cited: Citation, target: Target, sources: [Source]) -> Bool {
     and (target.style == :mla or draft.is_label(at - 1))
     and (cited.name.size() == 0 or cited.has_name_inside(draft))
     and not draft.text[draft.gap_start(at)..draft.words[cited.span.end - 1].end].has(',')
-    and sources.all(source => year_fit(draft.words[at].key, source.reading) == 0)
+    and sources.all(source => year_fit(draft.words[at].key, source.reading) == :other_year)
 }
 
 // Those in the sentence that has the `borrowed` words. In MLA a number alone is a page, if it comes
@@ -74,20 +74,13 @@ pub fn own_citation(target: Target, borrowed: Span, sources: [Source]) -> Citati
 // isn't the reading's.
 pub fn is_only_ours(cited: Citation, target: Target) -> Bool {
   (draft, source) = (target.review.draft, target.source)
-  if cited.span == cited.year { return not has_foreign_year(cited, target) }
+  if cited.span == cited.year { return not has_year_to_keep(cited, draft, source.reading) }
   title = cited_title(draft, cited.span.start, source)
   name = source.byline.places(draft, cited.name).first()
   cited.has_name_inside(draft)
-    and not has_foreign_year(cited, target)
+    and not has_year_to_keep(cited, draft, source.reading)
     and (title?.words.end == cited.name.end
       or name is some(place) and source.byline.naming(draft, place).words.covers(cited.name))
-}
-
-// A year that she has given for a reading that has none is hers to keep.
-pub fn has_foreign_year(cited: Citation, target: Target) -> Bool {
-  cited.year.size() > 0
-    and years_from(target.review.draft, cited.year.start)
-      .any(year => year_fit(year, target.source.reading) == 0)
 }
 
 // Whether the sentence has all that the form's citation would, apart from the page.
@@ -103,7 +96,7 @@ pub fn gives_the_rest(target: Target, form: Form, quoted: Span, sources: [Source
   if names.is_empty() { return false }
   if form.style == :apa {
     years = names.flat_map(name => years_for(draft, name, quoted))
-    return years.any(year => year_fit(year, source.reading) == 2)
+    return years.any(year => year_fit(year, source.reading) == :exact)
       or has_year_as_entered(draft, sentence, source)
   }
 
@@ -144,7 +137,7 @@ fn is_for_reading(cited: Citation, target: Target, borrowed: Span, sources: [Sou
     return false
   }
 
-  if has_other_year(draft, cited, reading) or is_for_other_reading(cited, target, sources) {
+  if contradicts_year(cited, draft, reading) or is_for_other_reading(cited, target, sources) {
     return false
   }
 
@@ -177,12 +170,6 @@ fn is_for_reading(cited: Citation, target: Target, borrowed: Span, sources: [Sou
   }
 
   true
-}
-
-fn has_other_year(draft: Prose, cited: Citation, reading: Reading) -> Bool {
-  cited.year.size() > 0
-    and not reading.year.is_empty()
-    and not reading.year.contains(draft.excerpt(cited.year).first_chars(4))
 }
 
 // Whether the page may be that of a quotation besides the `borrowed` words, and so has to stay.

@@ -1,9 +1,10 @@
 // Works out which of an author's readings a citation means, by its year, title and co-authors.
-import ../text/citations { no_date, years_cited, years_from }
+import ../text/citations { years_cited, years_from }
 import ../text/prose { Prose }
 import ../text/span { Span }
-import ./sources { Reading, Source }
+import ./sources { Source }
 import ./titles { Title, citation_starts, cited_title }
+import ./years { year_fit }
 
 // What one citation gives. `title` is the word at which that begins.
 pub data Clue { year: Text = "", title: Int? = none }
@@ -13,20 +14,9 @@ pub data Fit { year: Int, title: Int }
 
 pub fn Clue.fit(self, draft: Prose, source: Source) -> Fit {
   Fit {
-    year: if @year.is_empty() { 0 } else { year_fit(@year, source.reading) },
+    year: if @year.is_empty() { 0 } else { Int(year_fit(@year, source.reading)) },
     title: @title.map(start => source.title.fit(draft, start)) else 0,
   }
-}
-
-// "2020b" fits a reading of 2020b best, one of 2020 less well, and one of 2019 not at all.
-pub fn year_fit(cited: Str, reading: Reading) -> Int {
-  if cited == no_date {
-    return if reading.year.is_empty() or reading.year.starts_with("n.d") { 2 } else { 0 }
-  }
-
-  years = Prose(reading.year).words.map(word => word.key)
-  if years.has(cited) { return 2 }
-  if years.any(year => year.starts_with(cited[..4])) { 1 } else { 0 }
 }
 
 // The positions of the sources whose authors these words name.

@@ -6,10 +6,10 @@ import ../text/citations {
 }
 import ../text/prose { Prose }
 import ../text/span { Span }
-import ./clues { year_fit }
 import ./sources { Source }
 import ./styles { Style }
 import ./titles { Length, Phrase, Title, has_mark, is_title_mark }
+import ./years { year_fit }
 
 // `source` is a position among the sources. The `page` is as she typed it, with its `label` apart.
 // What's `before` and `after` is hers, such as the "See " and the stop of "(See Lee, 2020.)".
@@ -115,7 +115,7 @@ fn own_year(cited: Prose, start: Int, source: Source) -> Span? {
   year = year_at(cited, start, Span { start, end: cited.words.size })
   if year.size() == 0 { return none }
   key = if year.size() == 1 { cited.words[start].key } else { no_date }
-  if year_fit(key, source.reading) == 2 { year } else { none }
+  if year_fit(key, source.reading) == :exact { year } else { none }
 }
 
 // Without its marks, a title has to have a capital or be whole, and mustn't look like a page.
@@ -150,7 +150,7 @@ fn may_be_year(cited: Prose, parts: Parts, sources: [Source], style: Style) -> B
   is_year(key)
     and (parts.year is not none
       or cited.gap_before(parts.page.start).has(',')
-      or sources.any(source => year_fit(key, source.reading) > 0)
+      or sources.any(source => year_fit(key, source.reading) != :other_year)
       or style == :apa and parts.title is none and is_likely_year(key))
 }
 

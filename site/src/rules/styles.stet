@@ -112,12 +112,25 @@ pub fn Form.in_sentence(self) -> Text {
   if @style == :apa { "{@subject} ({@year})" } else { @subject }
 }
 
-// Something like "para. 3" is left as it was typed.
+// A page as the style writes it. Only one in figures gets its "p.", since she may have typed
+// anything, and something like "para. 3" has to be left as it is.
 pub fn Style.locator(self, typed: Str) -> Text {
   page = typed.trim()
   if self == :mla { return without_label(page) }
   if page.is_empty() or not page[0].is_digit() { return page }
-  if page.contains("-") or page.contains("–") { "pp. {page}" } else { "p. {page}" }
+  with_label(page, page.contains("-") or page.contains("–"))
+}
+
+// The "xii" of a citation that has been read is known to be a page, so it can get the label that a
+// `locator` wouldn't give it. A list of those is several pages too, and not just a range.
+pub fn Style.label_roman(self, page: Str) -> Text {
+  first = page.cut_in(ascii_set(" ,-")).0.cut_text("–").0
+  if self == :mla or not is_page_number(first) or first[0].is_digit() { return page }
+  with_label(page, first != page)
+}
+
+fn with_label(page: Str, are_several: Bool) -> Text {
+  if are_several { "pp. {page}" } else { "p. {page}" }
 }
 
 fn without_label(page: Str) -> Str {
