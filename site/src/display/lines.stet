@@ -1,9 +1,10 @@
 // What the page has to say about each sentence of a draft.
+import ../rules/framing { framed_quotations }
 import ../rules/proposals { least_quotation_size }
 import ../rules/quotations { Quotation }
 import ../rules/review { Review }
 import ../rules/sources { Source, has_wrong_signs }
-import ../text/quote_marks { is_block, is_quote_mark, paired_spans, quoted_spans }
+import ../text/quote_marks { quoted_spans }
 import ../text/span { Span }
 import ./comparison { Comparison }
 import ./tints { Tinted, tint_sentence }
@@ -53,7 +54,7 @@ fn notes_on(marked: [Span], review: Review, sources: [Source]) -> List<Note> {
   var notes = List<Note>()
   for span in marked {
     var parts = review.quotations.filter(quotation => span.has(quotation.span.start))
-    for inner in framed_in(span, parts, review, sources) {
+    for inner in framed_quotations(span, parts, review.draft, sources) {
       parts.retain(
         part => part.is_credited() or inner.covers(part.span) or not inner.overlaps(part.span)
       )
@@ -65,23 +66,6 @@ fn notes_on(marked: [Span], review: Review, sources: [Source]) -> List<Note> {
   }
 
   notes
-}
-
-// The quotations in a block that's a sentence of her own, as in: > “It sorts them,” Lee warns.
-// That's known by its marks, which the reading doesn't have.
-fn framed_in(block: Span, parts: [Quotation], review: Review, sources: [Source]) -> List<Span> {
-  if not is_block(review.draft, block) { return [] }
-  paired_spans(review.draft, block).filter(inner => {
-    inner.size() >= least_quotation_size
-      and parts.any(part => {
-        part.span.start == inner.start
-          and part.standing is :credited(passage)
-          and not sources[passage.source].prose.gap_before(passage.span.start)
-            .char_list()
-            .any(is_quote_mark)
-      })
-      and not has_wrong_signs(review.draft.words, block, sources)
-  })
 }
 
 // The `parts` are what's between one pair of marks. However short a made-up one is, it costs the

@@ -1,7 +1,7 @@
 // Finds the citations of her readings that a draft has in parentheses, and that are hers to change.
 import unicode
+import ../rules/asides { may_be_readings_aside }
 import ../rules/full_citations { FullCitation, read_full, words_of_signal }
-import ../rules/quotations { is_exact }
 import ../rules/sources { Source }
 import ../rules/styles { Style }
 import ../text/citations { is_page_label, is_page_number, is_year }
@@ -9,7 +9,7 @@ import ../text/links { split_at_link }
 import ../text/own_list { body_of }
 import ../text/parentheses { parentheses_in }
 import ../text/prose { Prose }
-import ../text/quote_marks { is_block_line, marked_spans }
+import ../text/quote_marks { marked_spans }
 import ../text/span { Span }
 
 // `start` and `end` count bytes, and have all that's between its brackets or semicolons.
@@ -28,7 +28,7 @@ pub fn own_citations(draft: Prose, sources: [Source], style: Style) -> List<OwnC
   for (start, end) in parentheses_in(draft.text) {
     words = words_between(draft, start, end)
     if words.end > body.end or start < (found.last()?.end else 0) { continue }
-    if is_in_link(draft.text, start) or ends_readings_block(draft, words, marked, sources) {
+    if is_in_link(draft.text, start) or may_be_readings_aside(draft, words, marked, sources) {
       continue
     }
 
@@ -50,12 +50,6 @@ pub fn words_between(draft: Prose, start: Int, end: Int) -> Span {
 
 fn is_in_link(text: Str, at: Int) -> Bool {
   split_at_link(unicode.split_suffix_where(text[..at], char => not char.is_space()).1) is not none
-}
-
-// Whether a block has these words from its reading, and they only look like its citation.
-fn ends_readings_block(draft: Prose, words: Span, marked: [Span], sources: [Source]) -> Bool {
-  block = marked.first_where(span => span.size() > 0 and span.end == words.start) else return false
-  is_block_line(draft.line_before(words.start)) and is_exact(draft, block.joined(words), sources)
 }
 
 // There are none if the parenthesis has words that are in nobody's citation.

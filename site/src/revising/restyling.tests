@@ -1,6 +1,6 @@
 import ../helpers {
-  Who, Work, reading_of, sadly, curly, diaz, expel, grazers, has_tick, in_apa, in_mla, jin, mended,
-  storms, team, titled, who,
+  Who, Work, by_jin, letters_of, reading_of, sadly, curly, diaz, expel, grazers, has_tick, in_apa,
+  in_mla, jin, mended, storms, team, titled, who,
 }
 import ../references/listing { reference_list }
 import ../rules/library { Library }
@@ -345,4 +345,11 @@ test "the button labels a page in Roman numerals, though Quote it doesn't" {
   expect put_into(:apa, "Heat hurts (Lee xii–xiv).") == "Heat hurts (Lee, 2020, pp. xii–xiv)."
   page = each("xii", "p. xii")
   expect mended(sadly, :matched_words, page: page) == "Sadly, {curly} (Lee, 2020, {page})."
+}
+
+test "a block's citation is left if the reading has it there, though it's hers for credit" {
+  cited = jin.text.replace(".", " (Lee, 2020).")
+  readings = by_jin(cited)
+  expect letters_of(Review("> {cited}", Library(readings), [])).ends_with("Q..")
+  expect stays("> {cited}", readings: readings)
 }

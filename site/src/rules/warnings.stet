@@ -46,3 +46,5 @@ pub fn Warning.has_evidence(self, draft: [Word], sources: [Source]) -> Bool {
 pub fn Warning.links_in(self, words: Span) -> List<Link> {
   @links.filter(link => words.has(link.draft))
 }
+
+pub fn Warning.words_in(self, span: Span) -> Int { @links.count(link => span.has(link.draft)) }
