@@ -29,10 +29,6 @@ table Piece | text: Str {
   paragraph | "\n\n"
 }
 
-fn review_of(pieces: [Piece]) -> Review {
-  Review(pieces.map(piece => piece.text).join(""), shelf, ["fish"])
-}
-
 fn keys_in(text: Str) -> List<Text> { Prose(text).words.map(word => word.key) }
 
 fn text_of(side: Side) -> Text { side.phrases.map(phrase => phrase.text).join("") }
@@ -44,7 +40,7 @@ fn highlighted(side: Side) -> List<Text> {
 test "in any jumble, each warning is laid out once, with just the words that it matched" (
   pieces: List<Piece>,
 ) {
-  review = review_of(pieces)
+  review = Review(pieces.map(piece => piece.text).join(""), shelf, ["fish"])
   lines = lines_of(review, shelf.sources)
   expect lines.flat_map(line => line.findings.map(finding => finding.warning))
     == List.filled_by(review.warnings.size, i => i)
@@ -66,7 +62,7 @@ test "in any jumble, each warning is laid out once, with just the words that it 
 }
 
 test "in any jumble, each word is tinted with its own category" (pieces: List<Piece>) {
-  review = review_of(pieces)
+  review = Review(pieces.map(piece => piece.text).join(""), shelf, ["fish"])
   tinted = tint_draft(review)
   expect tinted.map(piece => piece.text).join("") == review.draft.text
   expect tinted.flat_map(piece => keys_in(piece.text).map(_ => piece.category)) == review.categories

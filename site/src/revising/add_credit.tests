@@ -1,4 +1,4 @@
-import ../helpers { curly, expel, grazers, has_tick, lee, mended, rao }
+import ../helpers { curly, draft_after, expel, grazers, has_tick, lee, mended, rao }
 import ../references/listing { reference_list }
 import ../references/strangers { strangers_in }
 import ../rules/library { Library }
@@ -105,10 +105,10 @@ test "in any jumble of citations, each way to quote gets its tick, and the readi
   _ = strangers_in(review, shelf.sources)
   warning = review.warnings.last() else return
   position = warning.passage.source
-  target = Target { review, warning, source: shelf.sources[position], style }
+  target = Target(review, warning, shelf, style: style)
   for extent in extents_for(target, shelf) {
-    revision = quote(target, extent, if has_page { "9" } else { "" }, shelf)
-    after = Review(revision.apply(draft) else panic("it's unchanged"), shelf, [])
+    revised = draft_after(target, extent, shelf, page: if has_page { "9" } else { "" })
+    after = Review(revised, shelf, [])
     expect after.quotations.any(quotation => {
       quotation.standing is :credited(passage) and passage.source == position
     })

@@ -1,7 +1,7 @@
 import ../display/lines { lines_of }
 import ../helpers {
-  Who, Work, by_jin, cdc, curly, diaz, expel, grazers, has_tick, lee, mended, pressed, reading_of,
-  sadly, who,
+  Who, Work, cdc, curly, diaz, draft_after, expel, grazers, has_tick, lee, mended, pressed,
+  reading_of, review_of, sadly, saying, target_in, who,
 }
 import ../rules/library { Library }
 import ../rules/review { Review }
@@ -25,8 +25,6 @@ fn quoted(
   })
 }
 
-fn by(author: Text) -> List<Reading> { [Reading { ..lee, author }] }
-
 test "three authors are “et al.”, however they were entered" {
   author = each(
     "Jin Lee, Priya Rao and Mei Chen",
@@ -35,13 +33,18 @@ test "three authors are “et al.”, however they were entered" {
     "Lee, Rao & Chen",
     "Lee et al.",
   )
-  expect quoted(sadly, readings: by(author), page: "4")
+  expect quoted(sadly, readings: [Reading { ..lee, author }], page: "4")
     == ["Sadly, {curly} (Lee et al., 2020, p. 4).", "Sadly, {curly} (Lee et al. 4)."]
 }
 
 test "a whole sentence is introduced by its authors, with “and”" {
   words = "“When ocean temperatures rise, {expel}”"
-  expect quoted(sadly, readings: by("Jin Lee and Priya Rao"), page: "4", extent: :whole_sentence)
+  expect quoted(
+    sadly,
+    readings: [Reading { ..lee, author: "Jin Lee and Priya Rao" }],
+    page: "4",
+    extent: :whole_sentence,
+  )
     == [
       "According to Lee and Rao (2020), {words} (p. 4).",
       "According to Lee and Rao, {words} (4).",
@@ -49,10 +52,16 @@ test "a whole sentence is introduced by its authors, with “and”" {
 }
 
 test "only the page is added if the sentence gives the rest, which in APA includes the year" {
-  expect quoted("Lee says that {expel}.", readings: by("Jin Lee"), page: "4")
-    == ["Lee says that {curly} (Lee, 2020, p. 4).", "Lee says that {curly} (4)."]
-  expect quoted("Lee (2020) says that {expel}.", readings: by("Jin Lee"), page: "4")
-    == ["Lee (2020) says that {curly} (p. 4).", "Lee (2020) says that {curly} (4)."]
+  expect quoted(
+    "Lee says that {expel}.",
+    readings: [Reading { ..lee, author: "Jin Lee" }],
+    page: "4",
+  ) == ["Lee says that {curly} (Lee, 2020, p. 4).", "Lee says that {curly} (4)."]
+  expect quoted(
+    "Lee (2020) says that {expel}.",
+    readings: [Reading { ..lee, author: "Jin Lee" }],
+    page: "4",
+  ) == ["Lee (2020) says that {curly} (p. 4).", "Lee (2020) says that {curly} (4)."]
 }
 
 test "the rest includes every author, or “et al.” for three" {
@@ -68,7 +77,8 @@ test "the rest includes every author, or “et al.” for three" {
     ("Lee, Rao and Chen", "Lee and Rao", false),
     ("Lee et al.", "Lee", false),
   )
-  revised = quoted("{subject} (2020) found {expel}.", readings: by(author), page: "4")
+  revised =
+    quoted("{subject} (2020) found {expel}.", readings: [Reading { ..lee, author }], page: "4")
   expect revised[0].ends_with("” (p. 4).") == is_given
   expect revised[1].ends_with("” (4).") == is_given
 }
@@ -175,14 +185,14 @@ test "whatever two readings are called, what Quote it writes gets a tick for the
   draft = frame.text.replace("#", expel)
   review = Review(draft, library, [])
   warning = review.warnings.first() else return
-  target = Target { review, warning, source: library.sources[1], style }
+  target = Target(review, warning, library, style: style)
   for extent in extents_for(target, library) {
-    revised = quote(target, extent, page.text, library).apply(draft) else panic("it's unchanged")
+    revised = draft_after(target, extent, library, page: page.text)
     after = Review(revised, library, [])
     expect after.warnings == []
     expect lines_of(after, library.sources)
       .flat_map(line => line.notes)
-      .has(:quoted_from(target.source.reading.name()))
+      .has(:quoted_from(library.sources[1].reading.name()))
   }
 }
 
@@ -203,7 +213,7 @@ test "Quote it's citation adds no warning, though a reading has it before the sa
   draft = "{if is_named { "Lee (2020):" } else { "So" }} {expel}. Pale reefs crumble."
   revised = mended(draft, extent, readings: readings, style: style, page: page.text)
   echo = Reading { ..diaz, text: revised.replace(expel, "what") }
-  expect Review(revised, Library(readings + [echo]), []).warnings == []
+  expect review_of(revised, readings + [echo]).warnings == []
 }
 
 test "if two readings have the words, the tick is for the one that was quoted" {
@@ -211,11 +221,10 @@ test "if two readings have the words, the tick is for the one that was quoted" {
   first = Reading { ..grazers, author, year, text: "Fish graze, and {expel} too." }
   library = Library([first, lee])
   draft = "{each("", "{author} ({year}) agrees that ")}sea heat soars and {expel}."
-  review = Review(draft, Library([lee]), [])
-  style = each(Style.apa, :mla)
-  target = Target { review, warning: review.warnings[0], source: library.sources[1], style }
-  revised = quote(target, each(:matched_words, :whole_sentence), "", library).apply(draft)
-    else panic("it's unchanged")
+
+  // It's reviewed without the first reading, so that the warning is sure to be Lee's.
+  target = target_in(draft, Library([lee]), style: each(Style.apa, :mla))
+  revised = draft_after(target, each(:matched_words, :whole_sentence), library)
   expect Review(revised, library, []).quotations.any(quotation => {
     quotation.standing is :credited(passage) and passage.source == 1
   })
@@ -223,7 +232,7 @@ test "if two readings have the words, the tick is for the one that was quoted" {
 
 test "a citation in her sentence that lacks something is left there, with its page" {
   draft = "Lee (2020, p. 3) says {expel}."
-  expect quoted(draft, readings: by("Lee & Rao"))[0]
+  expect quoted(draft, readings: [Reading { ..lee, author: "Lee & Rao" }])[0]
     == "Lee (2020, p. 3) says {curly} (Lee & Rao, 2020)."
   expect quoted(draft, readings: [lee, grazers])[1]
     == "Lee (2020, p. 3) says {curly} (Lee, “Reefs”)."
@@ -243,8 +252,7 @@ test "a page goes into a block's citation, or else into one beside it" {
   expect quoted("{wrong} (2020)", page: "9").map(revised => Text(revised.cut('(').1 else ""))
     == ["Lee, 2020, p. 9)", "Lee 9)"]
   library = Library([lee])
-  review = Review("{wrong} (Lee and Smith, 2020)", library, [])
-  target = Target { review, warning: review.warnings[0], source: library.sources[0] }
+  target = target_in("{wrong} (Lee and Smith, 2020)", library)
   expect extents_for(target, library) == [:matched_words]
   expect quote(target, :matched_words, "9", library).added
     .ends_with("fishing income. (p. 9; Lee and Smith, 2020)")
@@ -263,13 +271,12 @@ test quoted_copy {
 
 test "a name that the reading has among the matched words isn't said to be lost" {
   library = Library([cdc])
-  review = Review(cdc.text.cut('.').0.trim_prefix(each("", "The ")), library, [])
-  target = Target { review, warning: review.warnings[0], source: library.sources[0] }
+  target = target_in(cdc.text.cut('.').0.trim_prefix(each("", "The ")), library)
   expect loss_from(target, each(:matched_words, :whole_sentence), library) == Loss {}
 }
 
 test "Quote it keeps the last full stop of an abbreviation" {
-  readings = by_jin("Teenagers sleep far less in the rural parts of the U.S.")
+  readings = saying("Teenagers sleep far less in the rural parts of the U.S.")
   expect pressed(
     "I read that teenagers sleep far less in the rural parts of the U.S.",
     readings: readings,
@@ -291,7 +298,7 @@ test "whichever button quotes it, an abbreviation keeps its stop, and her senten
     ("So “#.”.", "So “#.” (Lee, 2020)."),
     ("> #.", "> #. (Lee, 2020)"),
   )
-  (readings, bare) = (by_jin("Most {words}"), words.trim_suffix("."))
+  (readings, bare) = (saying("Most {words}"), words.trim_suffix("."))
   expect pressed(draft.replace("#", bare), readings: readings) == revised.replace("#", bare)
   expect has_tick(revised.replace("#", bare), readings: readings)
   expect mended("So {words}", :whole_sentence, readings: readings, page: "4")
@@ -304,10 +311,10 @@ test "Correct the quotation gives an abbreviation its stop, and other words lose
   words = "teenagers sleep far less than"
   expect pressed(
     "So “{words} King Sam{each("”.", ".”")}",
-    readings: by_jin("Most {words} King Jr."),
+    readings: saying("Most {words} King Jr."),
   ) == "So “{words} King Jr.” (Lee, 2020)."
   last = each("vitamin D", "a ripe fig", "200 ms", "a sales rep")
-  expect pressed("So {words} {last}.", readings: by_jin("Most {words} {last}."))
+  expect pressed("So {words} {last}.", readings: saying("Most {words} {last}."))
     == "So “{words} {last}” (Lee, 2020)."
 }
 

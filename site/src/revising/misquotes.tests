@@ -1,5 +1,4 @@
-import ../helpers { by_jin, corals, pressed, remarks }
-import ../rules/library { Library }
+import ../helpers { corals, pressed, remarks, review_of, saying }
 
 test "Correct the quotation mends the words where they stand, though one outside matches too" {
   draft = each(
@@ -37,7 +36,7 @@ test "wherever her marks and her slip are, only the slip and the citation change
     ("> As Lee (2020) says, #", ""),
     ("Sadly, # as my uncle saw.", " (Lee, 2020)"),
   )
-  readings = by_jin(plain)
+  readings = saying(plain)
   draft = frame.replace("#", marked(words, start, end, marks, wrong: wrong))
   expect remarks(draft, readings: readings)[0] == "misquoted"
   revised = pressed(draft, readings: readings)
@@ -72,12 +71,13 @@ test "an inexact block is mended in its place, whatever signs it" {
 }
 
 test "marks that the reading has too don't hide a slip in the rest of a block" {
-  readings = by_jin("“Vast dead zones” grew by 40%.")
+  readings = saying("“Vast dead zones” grew by 40%.")
   expect remarks("Lee:\n> “Vast dead zones” shrank by 40%.", readings: readings).has("inexact")
 }
 
 test "if all that's between her marks is a term, the button is Quote it" {
   term: Text = "expel the algae which live in their tissues"
-  review = Review("When ocean temperatures rise, corals “{term}”.", Library(by_jin(corals)), [term])
+  review =
+    review_of("When ocean temperatures rise, corals “{term}”.", saying(corals), terms: [term])
   expect review.warnings.map(warning => warning.concern) == [:reworded]
 }

@@ -1,3 +1,4 @@
+import ../helpers { draft_after, mended, review_of, target_in, undated }
 import ../rules/review { Review }
 import ../rules/sources { Reading }
 import ../text/quote_marks { quoted_spans }
@@ -10,21 +11,18 @@ const shelf = Library([
   Reading { id: 2, author: "Okafor", text: "The brain is never idle." },
 ])
 
-fn review_of(draft: Str) -> Review { Review(draft, shelf, ["corals"]) }
-
-fn target_in(draft: Str) -> Target {
-  review = review_of(draft)
-  Target { review, warning: review.warnings[0], source: shelf.sources[0] }
-}
+const terms: List<Text> = ["corals"]
 
 fn quoted_as(draft: Str, extent: Extent, page: Str = "") -> Text {
-  quote(target_in(draft), extent, page, shelf).apply(draft) else panic("the draft is unchanged")
+  draft_after(target_in(draft, shelf, terms: terms), extent, shelf, page: page)
 }
 
 // Quotes the first warning in the way that's offered first, and checks that this settles it.
 fn quoted(draft: Str, page: Str = "") -> Text {
-  revised = quoted_as(draft, extents_for(target_in(draft), shelf)[0], page: page)
-  expect review_of(revised).warnings == [] and review_of(revised).categories.has(:quoted)
+  revised =
+    quoted_as(draft, extents_for(target_in(draft, shelf, terms: terms), shelf)[0], page: page)
+  expect Review(revised, shelf, terms).warnings == []
+    and Review(revised, shelf, terms).categories.has(:quoted)
   revised
 }
 
@@ -130,10 +128,18 @@ test "five unmatched words tip the first choice, and citations and terms don't c
     ", Lee and Rao (2020)",
     " corals",
   )
-  four = target_in("I fear that seaside cities then forfeit their fishing revenue{cited}.")
+  four = target_in(
+    "I fear that seaside cities then forfeit their fishing revenue{cited}.",
+    shelf,
+    terms: terms,
+  )
   expect extents_for(four, shelf) == [:whole_sentence, :matched_words]
   expect not loss_from(four, :whole_sentence, shelf).takes_rest
-  five = target_in("I fear that seaside cities then forfeit their fishing revenue too{cited}.")
+  five = target_in(
+    "I fear that seaside cities then forfeit their fishing revenue too{cited}.",
+    shelf,
+    terms: terms,
+  )
   expect extents_for(five, shelf) == [:matched_words, :whole_sentence]
   expect loss_from(five, :whole_sentence, shelf).takes_rest
     and not loss_from(five, :matched_words, shelf).takes_rest
@@ -154,10 +160,12 @@ test "however a page is cited, each choice keeps it just once, or else has the o
     "So {borrowed} ({page}).",
     "So {borrowed} (Smith, 2019, p. 9; Lee, 2020, {page}).",
   )
-  for extent in extents_for(target_in(draft), shelf) {
+  for extent in extents_for(target_in(draft, shelf, terms: terms), shelf) {
     (kept, typed) = (quoted_as(draft, extent), quoted_as(draft, extent, page: "7"))
-    expect kept.count(page) == 1 and review_of(kept).warnings == []
-    expect typed.count("p. 7") == 1 and typed.count(page) == 0 and review_of(typed).warnings == []
+    expect kept.count(page) == 1 and Review(kept, shelf, terms).warnings == []
+    expect typed.count("p. 7") == 1
+      and typed.count(page) == 0
+      and Review(typed, shelf, terms).warnings == []
   }
 }
 
@@ -201,7 +209,7 @@ test "another quotation keeps its own page" {
 }
 
 test "a quotation that would lose a mark's partner is named first" {
-  target = target_in(`Lee: “So dead zones grew by 40% “So …" expel the algae"`)
+  target = target_in(`Lee: “So dead zones grew by 40% “So …" expel the algae"`, shelf, terms: terms)
   expect loss_from(target, :matched_words, shelf) == Loss { spoiled: ["expel the algae"] }
 }
 
@@ -233,19 +241,19 @@ test "in any jumble, every way to quote a warning gives a credited quotation" (
 ) {
   set_time_limit(120s)
   draft = pieces.map(piece => piece.text).join("")
-  review = review_of(draft)
+  review = Review(draft, shelf, terms)
   warning = review.warnings.last() else return
-  target = Target { review, warning, source: shelf.sources[0] }
+  target = Target(review, warning, shelf)
   for extent in extents_for(target, shelf) {
-    revised = quote(target, extent, "", shelf).apply(draft) else panic("the draft is unchanged")
-    expect review_of(revised).categories.has(:quoted)
+    revised = draft_after(target, extent, shelf)
+    expect Review(revised, shelf, terms).categories.has(:quoted)
   }
 }
 
 test "a quotation whose page is too far off to give it credit is mended where it stands too" {
   rest = "now\n> dead zones grew by 40%\n> (p. 4)"
   draft = "Corals “expel the algae which live in their tissues” {rest}"
-  expect extents_for(target_in(draft), shelf) == [:matched_words]
+  expect extents_for(target_in(draft, shelf, terms: terms), shelf) == [:matched_words]
   expect quoted_as(draft, :matched_words)
     == "Corals “expel the algae that live in their tissues” (Lee, 2020, p. 4) {rest}"
 }
@@ -259,7 +267,7 @@ test "in any jumble, Correct the quotation keeps what's outside her marks, or sa
   set_time_limit(120s)
   (head, tail) = (before.map(piece => piece.text).join(""), after.map(piece => piece.text).join(""))
   draft = "{head} Sadly, corals “expel the algae which live in their tissues” now{tail}"
-  review = review_of(draft)
+  review = Review(draft, shelf, terms)
   slip = review.draft.words.find_where(word => word.start > head.size and word.key == "which")
     else panic("it's there")
   warning =
@@ -267,9 +275,9 @@ test "in any jumble, Correct the quotation keeps what's outside her marks, or sa
   marks = quoted_spans(review.draft).first_where(span => span.has(slip)) else return
   if warning.concern != :misquoted { return }
 
-  target = Target { review, warning, source: shelf.sources[0] }
+  target = Target(review, warning, shelf)
   extent = extents_for(target, shelf)[0]
-  revised = quote(target, extent, "", shelf).apply(draft) else panic("the draft is unchanged")
+  revised = draft_after(target, extent, shelf)
 
   // Other marks may be around all of this, or the warning may be mostly about another quotation.
   mended = "Sadly, corals “expel the algae that live in their tissues”"
@@ -289,13 +297,13 @@ fn credited_in(review: Review) -> List<Text> {
 test "in any jumble, no credited quotation is lost without notice" (pieces: List<Piece>) {
   set_time_limit(120s)
   draft = pieces.map(piece => piece.text).join("")
-  review = review_of(draft)
+  review = Review(draft, shelf, terms)
   warning = review.warnings.last() else return
-  target = Target { review, warning, source: shelf.sources[0] }
+  target = Target(review, warning, shelf)
   for extent in extents_for(target, shelf) {
-    revised = quote(target, extent, "", shelf).apply(draft) else panic("the draft is unchanged")
+    revised = draft_after(target, extent, shelf)
     loss = loss_from(target, extent, shelf)
-    accounted_for = credited_in(review_of(revised)) + loss.removed + loss.spoiled
+    accounted_for = credited_in(Review(revised, shelf, terms)) + loss.removed + loss.spoiled
     expect credited_in(review).all(words => accounted_for.has(words))
   }
 }
@@ -308,8 +316,9 @@ test "wherever five words of her own stand, no choice takes them all without not
     (own[..first].join(" "), own[first..second].join(" "), own[second..].join(" "))
   (open, close) = each(("", ""), ("“", "”"), ("> ", ""))
   draft = "{open}{before} when ocean temperatures rise {between} corals expel the algae that live in their tissues {after}{close}."
-  for extent in extents_for(target_in(draft), shelf) {
-    (revised, loss) = (quoted_as(draft, extent), loss_from(target_in(draft), extent, shelf))
+  for extent in extents_for(target_in(draft, shelf, terms: terms), shelf) {
+    (revised, loss) =
+      (quoted_as(draft, extent), loss_from(target_in(draft, shelf, terms: terms), extent, shelf))
     expect own.any(word => revised.contains(word)) or loss != Loss {}
   }
 }
@@ -328,28 +337,13 @@ test "a title, the next item's number and the sentences around aren't part of th
   ) == before + exact + after.trim_prefix(".")
 }
 
-fn quoted_from(reading: Str, draft: Str, extent: Extent) -> Review {
-  library = Library([Reading { id: 1, author: "Lee", text: reading }])
-  review = Review(draft, library, [])
-  target = Target { review, warning: review.warnings[0], source: library.sources[0] }
-  Review(
-    quote(target, extent, "", library).apply(draft) else panic("the draft is unchanged"),
-    library,
-    [],
-  )
-}
-
 test "a quotation keeps the source's minus sign, and doesn't run its words together" {
-  expect quoted_from(
-    "Water fell to -5 degrees in the northern bay.",
-    "It was -5 degrees in the northern bay.",
-    :matched_words,
-  ).draft.text == "It was “-5 degrees in the northern bay” (Lee, n.d.)."
-  expect quoted_from(
-    `Old boats need strong planks of 2"oak.`,
-    "Old boats need strong planks.",
-    :whole_sentence,
-  ).draft.text == "According to Lee (n.d.), “Old boats need strong planks of 2 oak.”"
+  expect mended("It was -5 degrees in the northern bay.", :matched_words, readings: [
+    undated("Lee", "Water fell to -5 degrees in the northern bay."),
+  ]) == "It was “-5 degrees in the northern bay” (Lee, n.d.)."
+  expect mended("Old boats need strong planks.", :whole_sentence, readings: [
+    undated("Lee", `Old boats need strong planks of 2"oak.`),
+  ]) == "According to Lee (n.d.), “Old boats need strong planks of 2 oak.”"
 }
 
 test "whatever marks the source's sentence has, all of its words are quoted" {
@@ -357,29 +351,28 @@ test "whatever marks the source's sentence has, all of its words are quoted" {
   (first, second) = (marks[each(0..marks.size)], marks[each(0..marks.size)])
   (left, right) = each(("", ""), (" ", ""), ("", " "), ("-", ""), ("", "–"))
   reading = "Old boats need strong planks, of {first}oak{left}{second}{right}ash wood."
-  after = quoted_from(reading, "Old boats need strong planks.", :whole_sentence)
-  expect after.categories[5..] == Prose(reading).words.map(_ => Category.quoted)
+  readings = [undated("Lee", reading)]
+  revised = mended("Old boats need strong planks.", :whole_sentence, readings: readings)
+  expect review_of(revised, readings).categories[5..]
+    == Prose(reading).words.map(_ => Category.quoted)
 }
 
 test "a number at either end of the matched words keeps its sign inside the marks" {
   (sign, unit) = (each("", "-", "−", "+", "$", "£", "€", "<", "-$"), each("", "%", "°", "€"))
   words = "{sign}5 fell in northern bays to 9{unit}"
-  expect quoted_from(
-    "Readings of {words} overall.",
-    "So {words}, sadly.",
-    :matched_words,
-  ).draft.text == "So “{words}” (Lee, n.d.), sadly."
+  expect mended("So {words}, sadly.", :matched_words, readings: [
+    undated("Lee", "Readings of {words} overall."),
+  ]) == "So “{words}” (Lee, n.d.), sadly."
 }
 
 test "a sign that begins a sentence belongs to it" {
   sign = each("$", "£", "-", "−")
   reading = "Boats are old. {sign}5 is the usual price for mending planks."
-  expect quoted_from(
-    reading,
+  expect mended(
     "It is the usual price for mending planks. {sign}9 is mine.",
     :whole_sentence,
-  ).draft.text
-    == "According to Lee (n.d.), “{sign}5 is the usual price for mending planks.” {sign}9 is mine."
+    readings: [undated("Lee", reading)],
+  ) == "According to Lee (n.d.), “{sign}5 is the usual price for mending planks.” {sign}9 is mine."
 }
 
 test "a signature keeps its dash when the quotation gets its credit" {

@@ -1,6 +1,6 @@
 import ../helpers {
-  Who, Work, by_jin, letters_of, reading_of, sadly, curly, diaz, expel, grazers, has_tick, in_apa,
-  in_mla, jin, mended, storms, team, titled, who,
+  Who, Work, curly, diaz, expel, grazers, has_tick, in_apa, in_mla, jin, letters_of, mended,
+  reading_of, review_of, sadly, saying, storms, team, titled, who,
 }
 import ../references/listing { reference_list }
 import ../rules/library { Library }
@@ -349,7 +349,7 @@ test "the button labels a page in Roman numerals, though Quote it doesn't" {
 
 test "a block's citation is left if the reading has it there, though it's hers for credit" {
   cited = jin.text.replace(".", " (Lee, 2020).")
-  readings = by_jin(cited)
-  expect letters_of(Review("> {cited}", Library(readings), [])).ends_with("Q..")
+  readings = saying(cited)
+  expect letters_of(review_of("> {cited}", readings)).ends_with("Q..")
   expect stays("> {cited}", readings: readings)
 }

@@ -1,7 +1,9 @@
-import ../helpers { cdc, curly, has_tick, lee, letters_of, mended, sadly, survey, team, who }
+import ../helpers {
+  cdc, curly, draft_after, has_tick, lee, letters_of, mended, review_of, sadly, survey, team, who,
+}
 import ../references/listing { reference_list }
 import ../references/strangers { strangers_in }
-import ../revising/quoting { Extent, extents_for, quote }
+import ../revising/quoting { Extent, extents_for }
 import ../revising/target { Target }
 import ../text/prose { Prose }
 import ./library { Library }
@@ -11,8 +13,12 @@ import ./styles { Style }
 
 const shelf = Library([team, survey])
 
-fn letters(draft: Str, readings: List<Reading> = [team, survey], listed: [Text] = []) -> Text {
-  letters_of(Review(draft, Library(readings), listed))
+fn letters_among(
+  draft: Str,
+  readings: List<Reading> = [team, survey],
+  listed: [Text] = [],
+) -> Text {
+  letters_of(review_of(draft, readings, terms: listed))
 }
 
 test "a citation that a reading has too is unmatched, and is listed as ever" {
@@ -34,8 +40,10 @@ test "a citation that a reading has too is unmatched, and is listed as ever" {
 test "Quote it doesn't trade one warning for another" {
   in_place = mended(sadly, :matched_words, readings: [team, survey])
   expect in_place == "Sadly, {curly} (Lee et al., 2020)."
-  expect letters(in_place) == ".QQQQQQQQQ...." and has_tick(in_place, readings: [team, survey])
-  expect letters(mended(sadly, :whole_sentence, readings: [team, survey])) == "......QQQQQQQQQQQQQ"
+  expect letters_among(in_place) == ".QQQQQQQQQ...."
+    and has_tick(in_place, readings: [team, survey])
+  expect letters_among(mended(sadly, :whole_sentence, readings: [team, survey]))
+    == "......QQQQQQQQQQQQQ"
 }
 
 test "the words around a citation are copied, and can be quoted" {
@@ -43,7 +51,7 @@ test "the words around a citation are copied, and can be quoted" {
     ("Lee et al. (2020) found that warm water harms reefs in every ocean.", "....CCCCCCCCC"),
     ("Sadly, hot summers (Smith et al., 2017) kill young fish.", ".CC....CCC"),
   )
-  expect letters(draft) == expected
+  expect letters_among(draft) == expected
   extent = each(Extent.matched_words, :whole_sentence)
   revised = mended(draft, extent, readings: [team, survey], style: each(Style.apa, :mla))
   after = Review(revised, shelf, [])
@@ -53,30 +61,31 @@ test "the words around a citation are copied, and can be quoted" {
 
 test "inside a quotation, a citation's words are like any others" {
   draft = "Diaz writes, “Hot summers (Smith et al., 2017) kill young fish.”"
-  expect letters(draft) == "..QQQQQQQQQ" and has_tick(draft, readings: [team, survey])
+  expect letters_among(draft) == "..QQQQQQQQQ" and has_tick(draft, readings: [team, survey])
   inexact = Review(draft.replace("2017", "2018"), shelf, [])
   expect inexact.warnings.map(warning => warning.concern) == [:misquoted]
   expect letters_of(inexact) == "..CCCCCPPPP"
-  expect letters("They say “Smith et al., 2017”.") == "..CCCC"
+  expect letters_among("They say “Smith et al., 2017”.") == "..CCCC"
 }
 
 test "an organization may be named, though its own report names it" {
-  expect letters("Teenagers are tired ({cdc.author}, 2022).", readings: [cdc]) == ".........."
-  expect letters("According to the {cdc.author} (2022), teenagers are tired.", readings: [cdc])
-    == "............."
-  expect letters(cdc.text.cut('.').0, readings: [cdc]) == "C......CCCCCCCC"
+  expect letters_among("Teenagers are tired ({cdc.author}, 2022).", readings: [cdc]) == ".........."
+  expect letters_among("According to the {cdc.author} (2022), teenagers are tired.", readings: [
+    cdc,
+  ]) == "............."
+  expect letters_among(cdc.text.cut('.').0, readings: [cdc]) == "C......CCCCCCCC"
   revised = mended(
     "Sadly, most high school students do not get enough sleep on school nights.",
     each(Extent.matched_words, :whole_sentence),
     readings: [cdc],
     style: each(Style.apa, :mla),
   )
-  expect Review(revised, Library([cdc]), []).warnings == [] and has_tick(revised, readings: [cdc])
+  expect review_of(revised, [cdc]).warnings == [] and has_tick(revised, readings: [cdc])
 }
 
 // The reading that has the words is by someone else, so it gives no credit.
 fn letters_if_echoed(draft: Str, cited: Reading, listed: [Text] = []) -> Text {
-  letters(draft, readings: [cited, Reading { ..survey, text: draft }], listed: listed)
+  letters_among(draft, readings: [cited, Reading { ..survey, text: draft }], listed: listed)
 }
 
 // A reading, and a way to name its authors.
@@ -150,14 +159,14 @@ test "an organization's short name needs a year or a page, as a surname does" {
 }
 
 test "a name that she has listed is a term" {
-  expect letters("I agree (Lee et al., 2020).", listed: ["Lee et al."]) == "..TTT."
+  expect letters_among("I agree (Lee et al., 2020).", listed: ["Lee et al."]) == "..TTT."
 }
 
 test "a citation doesn't tip the words around it into a paraphrase" {
-  expect letters(
+  expect letters_among(
     "Lee et al. (2020) found that cold water helps reefs in my view, as my old uncle says."
   ) == ".................."
-  expect letters("Lee et al. (2020) discovered that hot water damages reefs.") == "....PPPPPP"
+  expect letters_among("Lee et al. (2020) discovered that hot water damages reefs.") == "....PPPPPP"
 }
 
 table Piece | text: Str {
@@ -195,21 +204,21 @@ test "in any jumble of citations, Quote it gives a credited quotation" (
   draft = pieces.map(piece => piece.text).join("")
   review = Review(draft, shelf, [])
   warning = review.warnings.last() else return
-  target = Target { review, warning, source: shelf.sources[warning.passage.source], style }
+  target = Target(review, warning, shelf, style: style)
   for extent in extents_for(target, shelf) {
-    revised = quote(target, extent, "", shelf).apply(draft) else panic("the draft is unchanged")
+    revised = draft_after(target, extent, shelf)
     expect Review(revised, shelf, []).categories.has(:quoted)
   }
 }
 
 test "a draft may end with a “see” in parentheses that has nothing after it" {
   draft = "{each("", "Lee says so ")}({each("see", "see also", "e.g.")})"
-  expect Review(draft, Library([lee]), []).attributed.is_empty()
+  expect review_of(draft, [lee]).attributed.is_empty()
 }
 
 test "the words of “as cited in” are checked like any others" {
   text = "Teenagers need nine hours of sleep each night (Carskadon, 2011) to do well in school."
   santos = Reading { ..lee, author: "Ana Santos", year: "2021", text }
   draft = text.replace("2011", "2011, as cited in Santos, 2021")
-  expect letters(draft, readings: [santos]) == "CCCCCCCC...P...PPPPP"
+  expect letters_among(draft, readings: [santos]) == "CCCCCCCC...P...PPPPP"
 }

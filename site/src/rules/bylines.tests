@@ -1,4 +1,4 @@
-import ../helpers { by_jin, has_tick, jin, lee, pressed, q, remarks, sadly, who }
+import ../helpers { has_tick, jin, lee, pressed, q, remarks, sadly, saying, who }
 import ../references/listing { reference_list }
 import ../references/strangers { strangers_in }
 import ../revising/restyling { Restyling }
@@ -76,6 +76,6 @@ test "a raised number after a short name doesn't make it another" {
 }
 
 test "accents still count in a quotation, and other letters in a name" {
-  expect not has_tick("Lee says “a cafe by the sea”.", readings: by_jin("It's a café by the sea."))
+  expect not has_tick("Lee says “a cafe by the sea”.", readings: saying("It's a café by the sea."))
   expect not has_tick("Moller says {q}.", readings: [Reading { ..jin, author: "Müller" }])
 }

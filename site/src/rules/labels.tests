@@ -1,5 +1,5 @@
 import ../display/lines { lines_of }
-import ../helpers { expel, lee, long_title, q, sadly, titled, who }
+import ../helpers { expel, lee, long_title, q, review_of, sadly, titled, who }
 import ./library { Library }
 import ./review { Review }
 import ./sources { Reading }
@@ -46,7 +46,7 @@ test "a title's own stops and length don't part a citation from its quotation" {
   )
   draft =
     "Rao says “corals expel the algae.” (Lee, “{title}”{each("", " 4")}){each(" ", "\n")}I agree."
-  review = Review(draft, Library([Reading { ..lee, title }]), [])
+  review = review_of(draft, [Reading { ..lee, title }])
   expect review.sentences.size == 2 and review.sentences[1].size() == 2
 }
 

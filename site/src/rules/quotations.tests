@@ -1,4 +1,6 @@
-import ../helpers { has_tick, jin, letters_of, mended, pressed, remarks }
+import ../helpers {
+  has_tick, jin, letters_of, mended, pressed, remarks, review_of, saying, undated,
+}
 import ../references/strangers { strangers_in }
 import ../text/quote_marks { quoted_spans }
 import ../text/sentences { sentences_of }
@@ -220,8 +222,6 @@ test "however an author is entered, the surname gives credit, and a namesake's o
 
 expect standings(`Li says "it sorts".`, author: "Wei LI") == ["credited 1"]
 
-fn by_rao(text: Text) -> List<Reading> { [Reading { id: 1, author: "Rao", text }] }
-
 // A way to write a number, and the plainest way to write the same.
 fn any_number(digits: Str) -> (Text, Text) {
   (written, plain) = each(
@@ -243,8 +243,12 @@ test "wherever a number is in a quotation, the tick is given just for the readin
   set_time_limit(120s)
   digits = each("5", ".05")
   (theirs, ours) = (any_number(digits), any_number(digits))
-  readings =
-    by_rao("The bees' so-called 'winter scores' fell to {theirs.0} across northern valleys today.")
+  readings = [
+    undated(
+      "Rao",
+      "The bees' so-called 'winter scores' fell to {theirs.0} across northern valleys today.",
+    ),
+  ]
   draft = each(
     `Rao says "scores fell to # across northern valleys".`,
     `Rao says "# across northern valleys today".`,
@@ -266,7 +270,7 @@ test "however a comparison is spaced or wrapped, the tick is given just for the 
   set_time_limit(120s)
   (theirs, ours) = (any_comparison(), any_comparison())
   spaced = each(" # ", "# ", "\n# ", " #\n").replace("#", theirs)
-  readings = by_rao("The gap was significant at p{spaced}.05 in both large trials.")
+  readings = [undated("Rao", "The gap was significant at p{spaced}.05 in both large trials.")]
   draft = each(
     `Rao says "the gap was significant at p # .05 in both large trials".`,
     `Rao says "the gap was significant at p #.05 in both large trials".`,
@@ -281,7 +285,9 @@ test "however a comparison is spaced or wrapped, the tick is given just for the 
 
 test "a comparison beside a cut may be left out with it, but not changed" {
   (theirs, ours) = (any_comparison(), any_comparison())
-  readings = by_rao("The gap was significant at p {theirs} .05 in both large trials this year.")
+  readings = [
+    undated("Rao", "The gap was significant at p {theirs} .05 in both large trials this year."),
+  ]
   draft = each(
     `Rao says "the gap … # .05 in both large trials".`,
     `Rao says "at p [value] # .05 in both large trials".`,
@@ -299,7 +305,7 @@ test "a dash between two words or numbers isn't a minus" {
   dashes: List<Text> = ["-", "–", "−", " - ", " –\n", "—", "--"]
   (theirs, ours) = (dashes[each(0..dashes.size)], dashes[each(0..dashes.size)])
   if last == "-9" and (theirs == "-" or ours == "-") { return }  // "--" is a dash too.
-  readings = by_rao("Scores of {first}{theirs}{last} are usual here.")
+  readings = [undated("Rao", "Scores of {first}{theirs}{last} are usual here.")]
   expect has_tick("Rao says “of {first}{ours}{last} are usual”.", readings: readings)
   expect has_tick("Rao says “{last} are usual”.", readings: readings)
   revised =
@@ -307,12 +313,16 @@ test "a dash between two words or numbers isn't a minus" {
   expect has_tick(revised, readings: readings)
 }
 
-expect has_tick("Rao says “5 points in all”.", readings: by_rao("It fell----5 points in all."))
+expect has_tick("Rao says “5 points in all”.", readings: [
+  undated("Rao", "It fell----5 points in all."),
+])
 
 test "a block's > isn't a sign, in the draft or in the reading" {
   margins: List<Text> = ["", "> ", ">", " > ", ">> ", "> > "]
   (theirs, ours) = (margins[each(0..margins.size)], margins[each(1..margins.size)])
-  readings = by_rao("{theirs}9 scores fell to\n{theirs}5 points in\n{theirs}northern valleys.")
+  readings = [
+    undated("Rao", "{theirs}9 scores fell to\n{theirs}5 points in\n{theirs}northern valleys."),
+  ]
   block = "Rao writes\n{ours}9 scores fell to\n{ours}5 points in\n{ours}northern valleys."
   expect has_tick(block, readings: readings)
   expect has_tick("Rao says “fell to 5 points in northern”.", readings: readings)
@@ -324,12 +334,10 @@ test "a block's > isn't a sign, in the draft or in the reading" {
 
 const bays = "Hot summers kill young fish in shallow bays (Smith, 2017)."
 
-fn by_diaz(text: Text) -> Reading {
-  Reading { id: 4, author: "Rosa Diaz", author_kind: :people, year: "2021", text }
-}
+const rosa = Reading { id: 4, author: "Rosa Diaz", author_kind: :people, year: "2021", text: bays }
 
 test "a credited block may end with the reading's own citation" {
-  (draft, readings) = ("Diaz (2021) writes:\n> {bays}", [by_diaz(bays)])
+  (draft, readings) = ("Diaz (2021) writes:\n> {bays}", [rosa])
   expect remarks(draft, readings: readings) == ["tick"]
   library = Library(readings)
   expect strangers_in(Review(draft, library, []), library.sources) == []
@@ -338,7 +346,8 @@ test "a credited block may end with the reading's own citation" {
 test "whatever parenthesis of the reading's ends a block's line, it's quoted with the rest" {
   aside =
     each("(Smith, 2017)", "(see Smith & Wu, 2017; Ruiz, 2019)", "(Table 2)", "(40%)", "(p. 9)")
-  readings = [by_diaz("Hot summers kill young fish in shallow bays {aside}. Few come back.")]
+  readings =
+    saying("Hot summers kill young fish in shallow bays {aside}. Few come back.", like: rosa)
   quoted = each(
     "Hot summers kill young fish in shallow bays {aside}.",
     "Hot summers … in shallow bays {aside}",
@@ -348,27 +357,27 @@ test "whatever parenthesis of the reading's ends a block's line, it's quoted wit
   (lead, cited) = each(("Diaz (2021) writes:\n", ""), ("", " (Diaz, 2021)"))
   draft = "{lead}> {quoted}{cited}"
   expect remarks(draft, readings: readings) == ["tick"]
-  expect letters_of(Review(draft, Library(readings), [])).count(".")
-    == Prose(lead + cited).words.size
+  expect letters_of(review_of(draft, readings)).count(".") == Prose(lead + cited).words.size
 }
 
 test "such a block gets its credit, or is corrected, where it stands" {
   draft = "> {bays.replace("young", each("young", "old"))}"
-  revised = pressed(draft, readings: [by_diaz(bays)])
-  expect revised == "> {bays} (Diaz, 2021)"
-    and remarks(revised, readings: [by_diaz(bays)]) == ["tick"]
+  revised = pressed(draft, readings: [rosa])
+  expect revised == "> {bays} (Diaz, 2021)" and remarks(revised, readings: [rosa]) == ["tick"]
 }
 
 test "a parenthesis that gives a block its credit is hers, though a reading has it too" {
   cited = jin.text.replace(".", " (Lee, 2020).")
-  readings: List<Reading> = each([jin, by_diaz(cited)], [Reading { ..jin, text: cited }])
+  readings: List<Reading> =
+    each([jin, Reading { ..rosa, text: cited }], [Reading { ..jin, text: cited }])
   expect remarks("> {cited}", readings: readings) == ["tick"]
 }
 
 test "one that cites the author's other reading is the reading's, and one that it lacks is hers" {
   own = bays.replace("Smith", "Diaz")
-  earlier = Reading { ..by_diaz("Cold snaps do too."), id: 5, year: "2017" }
-  expect remarks("Diaz (2021) writes:\n> {own}", readings: [by_diaz(own), earlier]) == ["tick"]
-  expect remarks("Diaz (2021) writes:\n> {bays.replace("Smith", "Wu")}", readings: [by_diaz(bays)])
+  earlier = Reading { ..rosa, id: 5, year: "2017", text: "Cold snaps do too." }
+  expect remarks("Diaz (2021) writes:\n> {own}", readings: [Reading { ..rosa, text: own }, earlier])
+    == ["tick"]
+  expect remarks("Diaz (2021) writes:\n> {bays.replace("Smith", "Wu")}", readings: [rosa])
     == ["uncredited"]
 }

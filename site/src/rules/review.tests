@@ -1,17 +1,9 @@
-import ../helpers { letters_of }
+import ../helpers { letters, letters_of, okafor, on_sleep, review_of }
 import ./sources { Reading }
 import ./warnings { Concern }
 
-const original = "During slow-wave sleep, the hippocampus replays the events of the day and transfers them to the neocortex. Tired students recall far less."
-
-fn review_of(draft: Str, listed: [Text] = []) -> Review {
-  Review(draft, Library([Reading { id: 1, author: "Okafor", text: original }]), listed)
-}
-
-fn letters(draft: Str, listed: [Text] = []) -> Text { letters_of(review_of(draft, listed)) }
-
 fn concerns(draft: Str) -> List<Concern> {
-  review_of(draft).warnings.map(warning => warning.concern)
+  review_of(draft, [okafor]).warnings.map(warning => warning.concern)
 }
 
 expect letters("") == ""
@@ -40,17 +32,18 @@ test "a quotation from a source that wasn't given is only unmatched" {
 test "terms don't count, and don't make a case against the words around them" {
   draft = "Rats dream of mazes in slow-wave sleep: the hippocampus replays each turn."
   expect letters(draft) == ".....CCCCC.."
-  expect letters(draft, ["Slow-wave sleep", "hippocampus"]) == ".....TT.T..."
+  expect letters(draft, terms: ["Slow-wave sleep", "hippocampus"]) == ".....TT.T..."
 }
 
 test "a term doesn't excuse the copying around it" {
-  expect letters("The hippocampus replays the events of the day.", ["hippocampus"]) == "CTCCCCCC"
+  expect letters("The hippocampus replays the events of the day.", terms: ["hippocampus"])
+    == "CTCCCCCC"
 }
 
-expect letters("Two sleep spindles, and sleep.", ["sleep spindle", "", "?"]) == ".TT.."
+expect letters("Two sleep spindles, and sleep.", terms: ["sleep spindle", "", "?"]) == ".TT.."
 
 test "any stretch of a reading is quoted once it has marks and credit" {
-  prose = Prose(original)
+  prose = Prose(on_sleep)
   start = each(0..prose.words.size)
   end = each(start + 1..prose.words.size + 1)
   expect letters("Look: “{prose.excerpt(Span { start, end })}” (Okafor).")
@@ -110,7 +103,7 @@ table Piece | text: Str {
 fn text_of(pieces: [Piece]) -> Text { pieces.map(piece => piece.text).join("") }
 
 test "in any jumble, a warning stays in one sentence and no word has two" (pieces: List<Piece>) {
-  review = review_of(text_of(pieces), ["hippocampus"])
+  review = review_of(text_of(pieces), [okafor], terms: ["hippocampus"])
   linked = review.warnings.flat_map(warning => warning.links.map(link => link.draft))
   expect Set.of(linked).size == linked.size
   for warning in review.warnings {
@@ -128,12 +121,12 @@ test "an earlier review never changes the answer" (
   var after = copy before
   after.insert(Int(at) % (before.size + 1), added)
   old_library = Library([
-    Reading { id: 1, author: "Okafor", text: if had_reading { original } else { "Other." } },
+    Reading { id: 1, author: "Okafor", text: if had_reading { on_sleep } else { "Other." } },
   ])
   earlier = Review(text_of(before), old_library, if had_term { ["tired students"] } else { [] })
-  library = Library([Reading { id: 1, author: "Okafor", text: original }])
+  library = Library([okafor])
   expect Review(text_of(after), library, [], earlier: earlier.searched).warnings
-    == review_of(text_of(after)).warnings
+    == review_of(text_of(after), [okafor]).warnings
 }
 
 test "stray apostrophes don't make copying of a quotation that has a cut" {
@@ -146,7 +139,7 @@ test "a cut quotation keeps its credit when another reading has made the same cu
   cut = "the hippocampus … transfers them to the neocortex"
   library = Library([
     Reading { id: 1, author: "Ruiz", text: "It's said that “{cut}”." },
-    Reading { id: 2, author: "Okafor", text: original },
+    Reading { id: 2, author: "Okafor", text: on_sleep },
   ])
   review = Review("“{cut}” ({each("Okafor", "Ruiz")}).", library, [])
   expect letters_of(review) == "QQQQQQQ."
@@ -223,15 +216,10 @@ test "an empty line ends a block" {
 
 expect letters("Okafor:\n> — Tired, students recall far less") == ".QQQQQ"
 
-fn letters_against(reading: Str, draft: Str, listed: [Text] = []) -> Text {
-  library = Library([Reading { id: 1, author: "Okafor", text: reading }])
-  letters_of(Review(draft, library, listed))
-}
-
 const bees = "The bees' dance shows the so-called 'scouts' where distant flowers grow.\n\nThe others' flights follow."
 
 test "an apostrophe or a new paragraph doesn't cut an exact quotation short" {
-  expect letters_against(bees, "Okafor says 'the bees' dance shows' it.") == "..QQQQ."
+  expect letters("Okafor says 'the bees' dance shows' it.", reading: bees) == "..QQQQ."
   expect letters("Okafor says 'tired students recall far less' of the pupils', too.")
     == "..QQQQQ...."
   expect letters("Okafor: “Transfers them to the neocortex.\n\n“Tired students recall far less.”")
@@ -251,7 +239,7 @@ test "any stretch of a reading is quoted, in any marks, whatever apostrophes are
   (open, close) = each(("“", "”"), ("\"", "\""), ("‘", "’"), ("'", "'"))
   quotation = open + words.replace("\n\n", "\n\n{each("", open)}") + close
   after = each(" in her books.", " of wasps' hives.", " of wasps', too.", ", or 'my hunch'.")
-  expect letters_against(reading, "Okafor says {quotation}{after}")
+  expect letters("Okafor says {quotation}{after}", reading: reading)
     == "..{"Q".repeat(end - start)}..."
 }
 
@@ -267,10 +255,12 @@ test "a mark that's left open doesn't quote what a later paragraph's mark closes
 }
 
 test "a quotation is exact when it's typed with a keyboard's hyphens, and a range isn't a number" {
-  expect letters_against("Adults need 7–9 hours.", `Okafor: "adults need 7-9 hours".`) == ".QQQQQ"
-  expect letters_against("Few cross the blood–brain barrier.", `Okafor: "the blood-brain barrier".`)
-    == ".QQQ"
-  expect letters_against("Adults need 7-9 hours.", `Okafor: "adults need 79 hours".`) == "....."
+  expect letters(`Okafor: "adults need 7-9 hours".`, reading: "Adults need 7–9 hours.") == ".QQQQQ"
+  expect letters(
+    `Okafor: "the blood-brain barrier".`,
+    reading: "Few cross the blood–brain barrier.",
+  ) == ".QQQ"
+  expect letters(`Okafor: "adults need 79 hours".`, reading: "Adults need 7-9 hours.") == "....."
 }
 
 fn signs_of(signs: [Text]) -> List<Text> { signs }
@@ -288,7 +278,7 @@ test "however the reading and the draft are typeset, the same words are an exact
     ("they sleep", signs_of(["—", "–", " – ", " - ", "--"]), "and they dream"),
   )
   (theirs, ours) = (signs[each(0..signs.size)], signs[each(0..signs.size)])
-  expect letters_against(before + theirs + after, "“{before}{ours}{after}” (Okafor)")
+  expect letters("“{before}{ours}{after}” (Okafor)", reading: before + theirs + after)
       .trim_chars(ascii_set("Q"))
     == "."
 }
@@ -310,14 +300,15 @@ test "wherever and however a quotation has square brackets, the rest of it is qu
   at = each(0..words.size)
   changed = each("[it]", "[it,]", "[“it”]", "[ it ]", "[of course.]", "{words[at][..2]}[zz]")
   parts = words[..at].join(" ") + " {changed} " + words[at + 1..].join(" ")
-  review = review_of("Okafor: “{parts.trim()}”")
+  review = review_of("Okafor: “{parts.trim()}”", [okafor])
   expect review.categories.count(category => category == :quoted) == words.size - 1
   expect review.quotations.all(quotation => quotation.is_credited())
 }
 
 test "a term that's listed without its hyphen isn't copying" {
-  expect letters("During slow-wave sleep, the hippocampus replays it.", ["slow wave sleep"])[1..3]
-    == "TT"
+  expect letters("During slow-wave sleep, the hippocampus replays it.", terms: [
+    "slow wave sleep",
+  ])[1..3] == "TT"
 }
 
 fn any_hyphenation() -> Text {
@@ -326,12 +317,13 @@ fn any_hyphenation() -> Text {
 
 test "a term is covered however it and the draft are hyphenated, and no part of it is" {
   listed = any_hyphenation()
-  expect letters("So {any_hyphenation()}{each("", "s")} fade", [listed]).replace("T", "") == ".."
-  expect letters("A long term, or a memory trace", [listed]) == "......."
+  expect letters("So {any_hyphenation()}{each("", "s")} fade", terms: [listed]).replace("T", "")
+    == ".."
+  expect letters("A long term, or a memory trace", terms: [listed]) == "......."
 }
 
-expect letters("At a level", ["A-level"]) == "..."
-expect letters("Grown in-vitro", ["in vitro"]) == ".T"
+expect letters("At a level", terms: ["A-level"]) == "..."
+expect letters("Grown in-vitro", terms: ["in vitro"]) == ".T"
 
 test "single marks around exact words don't take a double mark from its partner" {
   expect letters("Okafor says “to the neocortex ‘.”\n\nTired students’ turn.")[..5] == "..QQQ"
@@ -350,8 +342,8 @@ test "the mark before a clipped word changes nothing in how her sentence is judg
     ("Okafor says 'tired students recall", "far less' now."),
   )
   (marked, bare) = ("{before} {mark}{word} {after}", "{before} {word} {after}")
-  expect review_of(marked).quotations == review_of(bare).quotations
-  expect review_of(marked).warnings == review_of(bare).warnings
+  expect review_of(marked, [okafor]).quotations == review_of(bare, [okafor]).quotations
+  expect review_of(marked, [okafor]).warnings == review_of(bare, [okafor]).warnings
 }
 
 test "a reading's exact words are quoted, though they begin with a clipped word or have one" {
@@ -363,12 +355,14 @@ test "a reading's exact words are quoted, though they begin with a clipped word 
     "so '{word} effects differ",
     "so ‘{word} effects’ differ",
   )
-  expect letters_against("Well, {words} here.", "Okafor says {open}{words}{close} of wasps' hives.")
-    == "..QQQQ..."
+  expect letters(
+    "Okafor says {open}{words}{close} of wasps' hives.",
+    reading: "Well, {words} here.",
+  ) == "..QQQQ..."
 }
 
 test "a term that has a number in brackets is covered, though the reading's is taken for a footnote" {
   term = each("calix[4]arene", "[2,2]paracyclophane rings", "vitamin [12] tablets")
   text = "Chemists mixed {term} with warm salty water."
-  expect letters_against(text, text, [term]) == "CCTTCCCC"
+  expect letters(text, reading: text, terms: [term]) == "CCTTCCCC"
 }

@@ -1,17 +1,15 @@
-import ../helpers { letters_of }
+import ../helpers { letters_of, review_of, undated }
 import ./interruptions { left_without }
 import ./review { Review }
 import ./sources { Reading }
 
 const terse = "Seas warm. Corals starve. Fish leave. It is so. The towns suffer. Nobody wins."
 
-fn review_of(draft: Str, texts: [Text], listed: [Text] = []) -> Review {
-  Review(draft, Library(texts.map(text => Reading { id: 0, author: "Lee", text })), listed)
-}
+fn readings_of(texts: [Text]) -> List<Reading> { texts.map(text => undated("Lee", text)) }
 
 // The words of each warning.
 fn warned(draft: Str, listed: [Text] = []) -> List<Text> {
-  checked = review_of(draft, ["Corals starve often.", terse], listed)
+  checked = review_of(draft, readings_of(["Corals starve often.", terse]), terms: listed)
   checked.warnings.map(
     warning => warning.links.map(link => checked.draft.words[link.draft].key).join(" ")
   )
@@ -44,7 +42,7 @@ test "one word that happens to carry a run into another sentence is let be" {
 test "an exact quotation ends a run, and an inexact one doesn't" {
   expect warned("Seas “warm. Corals starve. Fish” leave (Lee).") == []
   expect warned("Seas “warm. Corals starve. Fish” leave.") == ["warm corals starve fish"]
-  expect review_of("“Seas warm. Corals starve. Fish die” (Lee).", [terse]).warnings
+  expect review_of("“Seas warm. Corals starve. Fish die” (Lee).", readings_of([terse])).warnings
       .map(warning => warning.concern)
     == [:misquoted]
 }
@@ -53,13 +51,16 @@ test "a run is found when other sentences crowd its own off the shortlist" {
   crowd = "So it is that he pears, plums, limes, figs, dates. ".repeat(6)
     + "Figs fall. Limes rot. Plums dry. Pears keep. ".repeat(3)
   copies = "Some figs limes plums pears rot. ".repeat(30)
-  checked = review_of("So it is that he sold dates, figs, limes, plums, pears.", [crowd, copies])
+  checked = review_of("So it is that he sold dates, figs, limes, plums, pears.", readings_of([
+    crowd,
+    copies,
+  ]))
   expect checked.categories[7..].all(category => category == :copied)
 }
 
 test "a reading that has no full stops isn't shown whole" {
   transcript = List.filled_by(500, i => "w{i}").join(" ")
-  expect review_of("W200 w201. W202 w203.", [transcript]).warnings
+  expect review_of("W200 w201. W202 w203.", readings_of([transcript])).warnings
       .map(warning => warning.passage.span)
     == [Span { start: 170, end: 232 }, Span { start: 172, end: 234 }]
 }
@@ -86,7 +87,11 @@ test "a long stretch of a reading is warned of, wherever the reading's full stop
 ) {
   if taken.sum(word => word.0.weight) < 8 { return }
   draft = text_of(own) + text_of(taken).replace(".", "")
-  checked = review_of(draft, [text_of(after), text_of(before + taken + after)], ["tide"])
+  checked = review_of(
+    draft,
+    readings_of([text_of(after), text_of(before + taken + after)]),
+    terms: ["tide"],
+  )
   expect not checked.categories[own.size..].has(:unmatched)
 
   linked = checked.warnings.flat_map(warning => warning.links.map(link => link.draft))
@@ -120,7 +125,8 @@ test "nor do a citation's other words, though an aside does" {
 
 test "a run may have one of the reading's citations, and one of hers" {
   reading = "Seas warm (Wu, 2018) and corals starve."
-  checked = review_of("Seas {any_citation()} warm (Wu, 2018) and corals starve.", [reading])
+  checked =
+    review_of("Seas {any_citation()} warm (Wu, 2018) and corals starve.", readings_of([reading]))
   expect letters_of(checked).replace(".", "") == "CCCCC"
 }
 
@@ -138,7 +144,7 @@ test "wherever her citations are, the other words are judged as they'd be withou
     draft += if stops { ". " } else { " " }
   }
 
-  checked = review_of(draft, texts, ["tide"])
+  checked = review_of(draft, readings_of(texts), terms: ["tide"])
   expect left_without(checked.citing, checked.categories.size).map(at => checked.categories[at])
-    == review_of(text_of(words), texts, ["tide"]).categories
+    == review_of(text_of(words), readings_of(texts), terms: ["tide"]).categories
 }

@@ -1,5 +1,5 @@
-import ../helpers { has_tick, mended }
-import ../revising/quoting { Extent, extents_for, quote }
+import ../helpers { draft_after, has_tick, mended, review_of, undated }
+import ../revising/quoting { Extent, extents_for }
 import ../revising/target { Target }
 import ./library { Library }
 import ./review { Review }
@@ -39,17 +39,15 @@ fn pasted(blemishes: Blemishes, is_draft: Bool = false) -> Text {
   words.join(" ")
 }
 
-fn by_diaz(text: Text) -> List<Reading> { [Reading { id: 1, author: "Diaz", text }] }
-
-fn review_of(draft: Str, reading: Text) -> Review { Review(draft, Library(by_diaz(reading)), []) }
-
 test "whichever blemishes a draft keeps, it's judged as if it and the reading were clean" (
   blemishes: Blemishes,
 ) {
   frame = each("So #", "Diaz says “#”", "They say “#”", `Diaz says "#"`, "Diaz:\n> #")
   draft = frame.replace("#", pasted(blemishes, is_draft: true))
-  (review, plain) =
-    (review_of(draft, pasted(blemishes)), review_of(frame.replace("#", clean), clean))
+  (review, plain) = (
+    review_of(draft, [undated("Diaz", pasted(blemishes))]),
+    review_of(frame.replace("#", clean), [undated("Diaz", clean)]),
+  )
   expect review.categories == plain.categories and review.sentences == plain.sentences
   expect review.quotations == plain.quotations and review.warnings == plain.warnings
 }
@@ -66,17 +64,17 @@ test "whatever blemishes a reading has, Quote it writes what it would from a cle
     ),
     each(Extent.matched_words, :whole_sentence),
   )
-  expect mended(draft, extent, readings: by_diaz(pasted(blemishes)))
-    == mended(draft, extent, readings: by_diaz(clean))
+  expect mended(draft, extent, readings: [undated("Diaz", pasted(blemishes))])
+    == mended(draft, extent, readings: [undated("Diaz", clean)])
 }
 
 test "a footnote doesn't hide a sentence's end, or make one" {
   note = each("[3]", " [4, 5]", "[4–6][7]")
   (first, last) = each(("Bees fly.", ""), ("Bees fly", "."), ("“Bees fly.”", ""), ("Bees fly?", ""))
   next = each(" Ants walk.", "\nAnts walk.", " ants walk.")
-  expect Source(by_diaz(first + note + last + next)[0]).sentences
-    == Source(by_diaz(first + last + next)[0]).sentences
-  expect Source(by_diaz("Lee et al.{note} Found that bees{note} fly.")[0]).sentences.size == 1
+  expect Source(undated("Diaz", first + note + last + next)).sentences
+    == Source(undated("Diaz", first + last + next)).sentences
+  expect Source(undated("Diaz", "Lee et al.{note} Found that bees{note} fly.")).sentences.size == 1
 }
 
 test "other brackets and hyphens in a reading have to be quoted" {
@@ -91,14 +89,15 @@ test "other brackets and hyphens in a reading have to be quoted" {
     ("old [-5]", "old"),
     ("old (3)", "old"),
   )
-  readings = by_diaz("We ran {theirs} surveys.")
+  readings = [undated("Diaz", "We ran {theirs} surveys.")]
   expect has_tick("Diaz says “ran {theirs} surveys”.", readings: readings)
   expect not has_tick("Diaz says “ran {ours} surveys”.", readings: readings)
 }
 
 test "her own bracketed numbers and hyphens are words as ever" {
   draft = "My growers [7] and aunts [4, 5] like first- class pears."
-  expect review_of(draft, "Fruit growers[4, 5] tend or- chards.").categories.size == 11
+  expect review_of(draft, [undated("Diaz", "Fruit growers[4, 5] tend or- chards.")]).categories.size
+    == 11
 }
 
 table Piece | text: Str {
@@ -134,22 +133,23 @@ test "whatever signs and debris a reading has, a copy of it is warned of, or els
   pieces: List<Piece>,
 ) {
   reading = jumbled(pieces)
-  expect not review_of(reading, reading).categories[..4].has(:unmatched)
+  expect not review_of(reading, [undated("Diaz", reading)]).categories[..4].has(:unmatched)
   quoted = "Diaz says “{reading}”"
-  expect review_of(quoted, reading).categories[2..].all(category => category == :quoted)
+  expect review_of(quoted, [undated("Diaz", reading)]).categories[2..]
+    .all(category => category == :quoted)
 }
 
 test "whatever signs and debris a reading has, what Quote it writes is exact" (
   pieces: List<Piece>,
 ) {
   reading = jumbled(pieces)
-  library = Library(by_diaz(reading))
+  library = Library([undated("Diaz", reading)])
   for draft in [reading, "“{reading.replace("incomes", "wages")}”"] {
     review = Review(draft, library, [])
     for warning in review.warnings {
-      target = Target { review, warning, source: library.sources[0] }
+      target = Target(review, warning, library)
       for extent in extents_for(target, library) {
-        revised = quote(target, extent, "", library).apply(draft) else panic("it's unchanged")
+        revised = draft_after(target, extent, library)
         expect Review(revised, library, []).categories.has(:quoted)
       }
     }
@@ -159,7 +159,7 @@ test "whatever signs and debris a reading has, what Quote it writes is exact" (
 test "a broken word may be wrapped at its space, in the reading or the draft" {
   spaces: List<Text> = [" ", " \n", "\n> "]
   (theirs, ours) = (spaces[each(0..spaces.size)], spaces[each(0..spaces.size)])
-  readings = by_diaz("Or-{theirs}chards line the ri-{theirs}ver banks.")
+  readings = [undated("Diaz", "Or-{theirs}chards line the ri-{theirs}ver banks.")]
   expect has_tick("Diaz: “or-{ours}chards line the ri-{ours}ver”", readings: readings)
   expect mended("Or-{ours}chards line the river banks.", :matched_words, readings: readings)
     == "“Orchards line the river banks” (Diaz, n.d.)."
@@ -168,25 +168,25 @@ test "a broken word may be wrapped at its space, in the reading or the draft" {
 test "leaving a footnote out doesn't give a number a sign, or join it to a word" {
   around =
     each(" –", "–") + each("[3]", "[3][4]", "[3].[4].[5]") + each("<5", "$5", ".5", "5", "\n5")
-  readings = by_diaz("Fruit growers earn{around} near rivers.")
+  readings = [undated("Diaz", "Fruit growers earn{around} near rivers.")]
   expect has_tick(mended(readings[0].text, :whole_sentence, readings: readings), readings: readings)
 }
 
 test "unwrapping a line neither gives a number a minus nor takes one away" {
   wrap =
     each("(so) )", "so ", "5", "⁻", "Ca²⁺") + each("-", "–") + "\n" + each("5", "-5", "₂", "rich")
-  readings = by_diaz("Fruit growers earn incomes {wrap} near rivers.")
+  readings = [undated("Diaz", "Fruit growers earn incomes {wrap} near rivers.")]
   expect has_tick(mended(readings[0].text, :whole_sentence, readings: readings), readings: readings)
 }
 
 test "a hyphen and two spaces break no word, even after Quote it has tidied them" {
-  readings = by_diaz("Fruit growers earn incomes from or-  chards, or- chards.")
+  readings = [undated("Diaz", "Fruit growers earn incomes from or-  chards, or- chards.")]
   expect mended("Fruit growers earn incomes.", :whole_sentence, readings: readings)
     == "According to Diaz (n.d.), “Fruit growers earn incomes from or - chards, orchards.”"
 }
 
 test "adding the credit drops a footnote that's left at the end, unless it's her own" {
-  readings = by_diaz("Fruit growers earn incomes.[3]")
+  readings = [undated("Diaz", "Fruit growers earn incomes.[3]")]
   expect mended("> Fruit growers earn incomes.[3]", :matched_words, readings: readings)
     == "> Fruit growers earn incomes. (Diaz, n.d.)"
   expect mended("> Fruit growers earn incomes [7]", :matched_words, readings: readings)

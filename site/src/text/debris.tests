@@ -1,19 +1,17 @@
-import ../helpers { by_jin, has_tick, letters_of, mended, pressed, remarks }
+import ../helpers { has_tick, letters_of, mended, pressed, remarks, review_of, saying }
 import ../revising/quoting { Extent }
-import ../rules/library { Library }
-import ../rules/review { Review }
 
 const numbered = "Corals expel the algae that live in their tissues.12 Coastal towns then lose their fish,4–6 as p.12 of the report shows."
 
 test "a footnote's number without brackets doesn't spoil a quotation" {
   draft = "Lee says “live in their tissues. Coastal towns then lose their fish, as p.12 of the report shows” (p. 4)."
-  expect remarks(draft, readings: by_jin(numbered)) == ["tick"]
-  expect remarks(draft.replace("tissues.", "tissues.12"), readings: by_jin(numbered)) == ["tick"]
-  expect not has_tick(draft.replace("p.12", "p."), readings: by_jin(numbered))
+  expect remarks(draft, readings: saying(numbered)) == ["tick"]
+  expect remarks(draft.replace("tissues.", "tissues.12"), readings: saying(numbered)) == ["tick"]
+  expect not has_tick(draft.replace("p.12", "p."), readings: saying(numbered))
 }
 
 test "nor does it hide the end of the sentence that's quoted" {
-  expect pressed("Corals eject the algae that reside in their tissues.", readings: by_jin(numbered))
+  expect pressed("Corals eject the algae that reside in their tissues.", readings: saying(numbered))
     == "According to Lee (2020), “Corals expel the algae that live in their tissues.”"
 }
 
@@ -48,9 +46,8 @@ fn annotated(notes: Notes, is_draft: Bool = false) -> Text {
 test "whichever footnotes a draft keeps, it's judged as if neither text had any" (notes: Notes) {
   (frame, plain) = (each("So #", "Lee says “#”", `They say "#" now`), clean.replace("#", ""))
   reading = annotated(notes).replace(" F", each(" F", "\nF"))
-  review =
-    Review(frame.replace("#", annotated(notes, is_draft: true)), Library(by_jin(reading)), [])
-  expected = Review(frame.replace("#", plain), Library(by_jin(plain)), [])
+  review = review_of(frame.replace("#", annotated(notes, is_draft: true)), saying(reading))
+  expected = review_of(frame.replace("#", plain), saying(plain))
   expect review.categories == expected.categories and review.sentences == expected.sentences
   expect review.quotations == expected.quotations and review.warnings == expected.warnings
 }
@@ -62,8 +59,8 @@ test "whatever footnotes a reading has, Quote it writes what it would without th
     "“In spring, honey bees visit farms. Fruit growers, young and old, then earn steady incomes.”",
   )
   extent = each(Extent.matched_words, :whole_sentence)
-  expect mended(draft, extent, readings: by_jin(annotated(notes)))
-    == mended(draft, extent, readings: by_jin(clean.replace("#", "")))
+  expect mended(draft, extent, readings: saying(annotated(notes)))
+    == mended(draft, extent, readings: saying(clean.replace("#", "")))
 }
 
 test "any other number is the reading's wording, which a quotation has to keep" {
@@ -84,7 +81,7 @@ test "any other number is the reading's wording, which a quotation has to keep" 
     ("reefs, ", "12", ""),
   )
   words = "divers saw {before}{number}{after} near warm bays"
-  readings = by_jin("Many {words}.")
+  readings = saying("Many {words}.")
   expect has_tick("Lee says “{words}”.", readings: readings)
   expect not has_tick("Lee says “{words.replace(number, "")}”.", readings: readings)
   expect pressed("So {words}.", readings: readings) == "So “{words}” (Lee, 2020)."
@@ -93,24 +90,24 @@ test "any other number is the reading's wording, which a quotation has to keep" 
 test "a number that only looks like a footnote at the end of the matched words is quoted" {
   expect pressed(
     "So divers counted pale reefs,12 said.",
-    readings: by_jin("Divers counted pale reefs,12) died."),
+    readings: saying("Divers counted pale reefs,12) died."),
   ) == "So “divers counted pale reefs,12” (Lee, 2020) said."
 }
 
 test "a footnote that she has kept doesn't turn into a word once there's a citation before it" {
-  expect pressed(numbered.cut(',').0, readings: by_jin(numbered))
+  expect pressed(numbered.cut(',').0, readings: saying(numbered))
     == "“Corals expel the algae that live in their tissues” (Lee, 2020). Coastal towns then lose their fish"
 }
 
 test "Correct the quotation leaves a footnote that's outside her marks" {
   draft =
     "Lee (2020) says “corals expel the algae which live in their tissues.”{each("[12]", "[7]")}"
-  expect pressed(draft, readings: by_jin(numbered)) == draft.replace("which", "that")
+  expect pressed(draft, readings: saying(numbered)) == draft.replace("which", "that")
 }
 
 test "a term is still a term if its number is taken for a footnote's" {
   text = "It was Omicron BA.2"
-  expect letters_of(Review(text, Library(by_jin(text)), ["Omicron BA.2"])) == "..TT"
+  expect letters_of(review_of(text, saying(text), terms: ["Omicron BA.2"])) == "..TT"
 }
 
 // Time that grows with the square of the length runs past the limit.
@@ -121,20 +118,20 @@ test "a long table of numbers is read in good time" {
 
 test "a footnote is known by its place, so none follows a number, and “mol²” has one" {
   counted =
-    by_jin("The count of dead corals in the bay rose to 40.12 Coastal towns then lose their fish.")
+    saying("The count of dead corals in the bay rose to 40.12 Coastal towns then lose their fish.")
   draft = "Lee says “dead corals in the bay rose to 40.12” (p. 4)."
   expect remarks(draft, readings: counted) == ["tick"]
   expect remarks(draft.replace("40.12", "40"), readings: counted) == ["misquoted", "inexact"]
   expect pressed(
     "I read that the rate of the reaction was given in mol² per litre.",
-    readings: by_jin("The rate of the reaction was given in mol² per litre."),
+    readings: saying("The rate of the reaction was given in mol² per litre."),
   ) == "I read that “the rate of the reaction was given in mol per litre” (Lee, 2020)."
 }
 
 test "Add the credit drops a reading's raised footnote at the end, but not her own" {
   draft = "They say “fruit growers earn incomes”³."
-  expect pressed(draft, readings: by_jin("Most fruit growers earn incomes.³"))
+  expect pressed(draft, readings: saying("Most fruit growers earn incomes.³"))
     == "They say “fruit growers earn incomes” (Lee, 2020)."
-  expect pressed(draft, readings: by_jin("Most fruit growers earn incomes."))
+  expect pressed(draft, readings: saying("Most fruit growers earn incomes."))
     == "They say “fruit growers earn incomes” (Lee, 2020)³."
 }

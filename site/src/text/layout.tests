@@ -1,6 +1,4 @@
-import ../helpers { by_jin, corals, letters_of, mended, originals, pressed, reworded }
-import ../rules/library { Library }
-import ../rules/review { Review }
+import ../helpers { corals, letters_of, mended, originals, pressed, review_of, reworded, saying }
 import ../rules/sources { Source }
 
 const vaccine = "The MMR vaccine leads to autism in small children or damages their development."
@@ -14,20 +12,20 @@ test "a reading's wrapped line doesn't end its sentence, even before a capital" 
     "We found no evidence that giving\ninfants the ordinary combined\n",
   )
   reading = "{opening}MMR vaccine causes autism in young\nchildren or harms their development."
-  expect originals(vaccine, by_jin(reading)) == [reading]
-  expect pressed(vaccine, readings: by_jin(reading))
+  expect originals(vaccine, saying(reading)) == [reading]
+  expect pressed(vaccine, readings: saying(reading))
     == "According to Lee (2020), “{reading.replace("\n", " ")}”"
 }
 
 test "nor does a title before a name" {
   reading = "There is no evidence that Sen. Brown misled the voters about the cost of the new law."
   draft = "Brown deceived the voters about the price of the new statute."
-  expect pressed(draft, readings: by_jin(reading)) == "According to Lee (2020), “{reading}”"
+  expect pressed(draft, readings: saying(reading)) == "According to Lee (2020), “{reading}”"
 }
 
 test "a heading or a link on the line above isn't quoted" {
   above = each("Results", "2. Results", link)
-  expect pressed(reworded, readings: by_jin("{above}\n{corals}"))
+  expect pressed(reworded, readings: saying("{above}\n{corals}"))
     == "According to Lee (2020), “{corals}”"
 }
 
@@ -35,18 +33,18 @@ fn double_spaced(text: Str) -> Text { text.replace("\n", "\n\n") }
 
 test "a double-spaced reading doesn't hide a close paraphrase" {
   readings =
-    by_jin("When ocean temperatures rise,\n\ncorals expel the algae that\n\nlive in their tissues.")
-  expect letters_of(Review(reworded, Library(readings), [])) == "P".repeat(13)
+    saying("When ocean temperatures rise,\n\ncorals expel the algae that\n\nlive in their tissues.")
+  expect letters_of(review_of(reworded, readings)) == "P".repeat(13)
   expect pressed(reworded, readings: readings) == "According to Lee (2020), “{corals}”"
 }
 
 test "a double-spaced reading's wraps and headings are what they'd be without the blank lines" {
   reading = "We found no evidence that the\nMMR vaccine causes autism in young\nchildren or harms their development."
-  expect originals(vaccine, by_jin(double_spaced(reading))) == [double_spaced(reading)]
-  expect pressed(vaccine, readings: by_jin(double_spaced(reading)))
-    == pressed(vaccine, readings: by_jin(reading))
+  expect originals(vaccine, saying(double_spaced(reading))) == [double_spaced(reading)]
+  expect pressed(vaccine, readings: saying(double_spaced(reading)))
+    == pressed(vaccine, readings: saying(reading))
   above = each("Results", "2. Results", link)
-  expect pressed(reworded, readings: by_jin("{above}\n\n{corals}"))
+  expect pressed(reworded, readings: saying("{above}\n\n{corals}"))
     == "According to Lee (2020), “{corals}”"
 }
 
@@ -88,7 +86,7 @@ fn wrapped(page: Page, wraps: Wraps, line_break: Str) -> Text {
 }
 
 fn sentences_in(reading: Text) -> List<Text> {
-  source = Source(by_jin(reading)[0])
+  source = Source(saying(reading)[0])
   source.sentences.map(span => source.prose.excerpt(span).words().list().join(" "))
 }
 
@@ -102,9 +100,8 @@ test "wherever a reading is wrapped, it has the same sentences, warnings and quo
 
   words = on_one_line(page[0]).words().list()
   draft = "“{words[words.size - 7..].join(" ")}”"
-  expect Review(plain, Library(by_jin(pasted)), []).warnings
-    == Review(plain, Library(by_jin(plain)), []).warnings
-  expect mended(draft, :whole_sentence, readings: by_jin(pasted))
+  expect review_of(plain, saying(pasted)).warnings == review_of(plain, saying(plain)).warnings
+  expect mended(draft, :whole_sentence, readings: saying(pasted))
     == "According to Lee (2020), “{on_one_line(page[0]).replace("“", "‘").replace("”", "’")}”"
 }
 
@@ -168,13 +165,12 @@ test "wherever a reading has a blank line in a sentence, it has the same sentenc
     })
     .join("")
   expect sentences_in(pasted) == spaced_out.map(text => Text(text.trim_suffix(".")))
-  expect Review(plain, Library(by_jin(pasted)), []).warnings
-    == Review(plain, Library(by_jin(plain)), []).warnings
+  expect review_of(plain, saying(pasted)).warnings == review_of(plain, saying(plain)).warnings
 }
 
 test "a word may be broken over a blank line" {
-  readings = by_jin(corals.replace("temperatures", "tempera-{each("\n\n", " \r\n\r\n")}tures"))
-  expect letters_of(Review(corals, Library(readings), [])) == "C".repeat(13)
+  readings = saying(corals.replace("temperatures", "tempera-{each("\n\n", " \r\n\r\n")}tures"))
+  expect letters_of(review_of(corals, readings)) == "C".repeat(13)
   expect pressed(reworded, readings: readings) == "According to Lee (2020), “{corals}”"
 }
 
@@ -197,17 +193,17 @@ test "a blank line still ends a finished sentence, a heading or an item" {
 
 test "a blank line in her draft ends its sentence, whatever is around it" {
   draft = "I dive{each("", ",", " in the")}\n\nseas near home."
-  expect Review(draft, Library(by_jin(corals)), []).sentences.size == 2
+  expect review_of(draft, saying(corals)).sentences.size == 2
 }
 
 test "a heading that ends with a small word is joined to every line down to a full stop" {
   rest = "{corals.trim_suffix(".")}\nTowns lose their income"
   slide = "What bleaching is\n{rest}"
-  expect originals(reworded, by_jin(slide)) == [slide]
-  expect pressed(reworded, readings: by_jin(slide))
+  expect originals(reworded, saying(slide)) == [slide]
+  expect pressed(reworded, readings: saying(slide))
     == "According to Lee (2020), “{slide.replace("\n", " ")}.”"
   heading = each("What bleaching is.", "Bleaching")
-  expect pressed(reworded, readings: by_jin("{heading}\n{rest}"))
+  expect pressed(reworded, readings: saying("{heading}\n{rest}"))
     == "According to Lee (2020), “{corals}”"
 }
 
@@ -216,9 +212,9 @@ test "the surname Sen is taken for a title, unless a small word follows it" {
     ("The idea comes from Amartya Sen.", "Corals expel the algae that live in their tissues.")
   expect pressed(
     "Corals eject the algae that reside in their tissues.",
-    readings: by_jin("{first} {second}"),
+    readings: saying("{first} {second}"),
   ) == "According to Lee (2020), “{first} {second}”"
-  expect pressed(reworded, readings: by_jin("{first} {corals}"))
+  expect pressed(reworded, readings: saying("{first} {corals}"))
     == "According to Lee (2020), “{corals}”"
 }
 

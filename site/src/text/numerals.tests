@@ -1,9 +1,9 @@
-import ../helpers { by_jin, has_tick, mended, pressed, remarks }
+import ../helpers { has_tick, mended, pressed, remarks, saying }
 import ../revising/quoting { Extent }
 import ./prose { Prose }
 
 fn is_ticked(reading: Text, quoted: Str) -> Bool {
-  has_tick("Lee says “{quoted}” (p. 4).", readings: by_jin(reading))
+  has_tick("Lee says “{quoted}” (p. 4).", readings: saying(reading))
 }
 
 const gas = "The dissolved gas that harms reefs is CO₂"
@@ -27,14 +27,14 @@ test "a plain digit will do for a lowered one" { expect is_ticked(gas, gas.repla
 test "Quote it doesn't cut a formula" {
   expect pressed(
     "I read that the dissolved gas that harms reefs is CO₂, which worries me.",
-    readings: by_jin(gas),
+    readings: saying(gas),
   ) == "I read that “the dissolved gas that harms reefs is CO₂” (Lee, 2020), which worries me."
 }
 
 test "raised footnote numbers aren't quoted" {
   expect pressed(
     "Corals eject the algae that reside in their tissues.",
-    readings: by_jin("Corals expel the algae¹² that live in their tissues.³"),
+    readings: saying("Corals expel the algae¹² that live in their tissues.³"),
   ) == "According to Lee (2020), “Corals expel the algae that live in their tissues.”"
 }
 
@@ -49,7 +49,7 @@ const numbers: List<Text> = """
 test "wherever a number is in a quotation, the tick is given just for the reading's number" {
   set_time_limit(120s)
   (theirs, ours) = (numbers[each(0..numbers.size)], numbers[each(0..numbers.size)])
-  readings = by_jin("The winter scores fell to {theirs} across northern valleys today.")
+  readings = saying("The winter scores fell to {theirs} across northern valleys today.")
   draft = each(
     `Lee says "winter scores fell to # across northern valleys".`,
     "Lee says “The winter … to # across”.",
@@ -71,7 +71,7 @@ test "at either end of a quotation, a number can't be changed or cut short" {
     ("m²", "m"),
     ("¹⁴C", "C"),
   )
-  readings = by_jin("The winter scores fell to {theirs} across northern valleys today.")
+  readings = saying("The winter scores fell to {theirs} across northern valleys today.")
   draft = each(
     "Lee says “# across northern valleys”.",
     `Lee says "winter scores fell to #".`,
@@ -92,7 +92,7 @@ test "whatever the number and wherever it stands, Quote it and its kin write all
     "cold winter scores slowly fell to #",
   )
   reading = words.replace("#", number)
-  readings = by_jin("Seas warm. {reading}.".replace(". w", ". W").replace(". c", ". C"))
+  readings = saying("Seas warm. {reading}.".replace(". w", ". W").replace(". c", ". C"))
   copied = pressed("So {reading}, sadly.", readings: readings)
   expect copied == "So “{reading}” (Lee, 2020), sadly."
   wrong = Prose(number).words.map(_ => Text("7⁷")).join(" ")
@@ -120,7 +120,7 @@ test "after a letter, plain digits will do for raised or lowered ones, either wa
 }
 
 test "a changed exponent or point doesn't hide a copied run" {
-  readings = by_jin("The dose was set at {each("10⁻³", "10½", ".10")} grams.")
+  readings = saying("The dose was set at {each("10⁻³", "10½", ".10")} grams.")
   expect remarks("The dose was set at 10 grams.", readings: readings) == ["copied"]
 }
 
@@ -137,8 +137,8 @@ test "a raised footnote changes nothing, whichever text has it" {
     "So honey bees visit Lee's orchards, as a follow-up shows.",
     each(Extent.matched_words, :whole_sentence),
   )
-  expect mended(draft, extent, readings: by_jin(noted))
-    == mended(draft, extent, readings: by_jin(plain))
+  expect mended(draft, extent, readings: saying(noted))
+    == mended(draft, extent, readings: saying(plain))
 }
 
 test "Correct the quotation leaves her own raised footnote after the marks" {
@@ -148,20 +148,20 @@ test "Correct the quotation leaves her own raised footnote after the marks" {
 
 test "a raised number that comes after another footnote is one too" {
   readings =
-    by_jin("Fruit growers earn incomes{each(" ²\n", ",5 ", "[3] ", "[3]⁻\n")}² near rivers.")
+    saying("Fruit growers earn incomes{each(" ²\n", ",5 ", "[3] ", "[3]⁻\n")}² near rivers.")
   expect has_tick(mended(readings[0].text, :whole_sentence, readings: readings), readings: readings)
 }
 
 test "a plain minus before raised digits is theirs, even if the line is wrapped there" {
   (base, minus) = (each("10", "m"), each("-", "–", "−", "-\n", "–\n"))
-  readings = by_jin("Fruit growers earn {base}{minus}² near rivers.")
+  readings = saying("Fruit growers earn {base}{minus}² near rivers.")
   expect has_tick("Lee says “earn {base}⁻² near”.", readings: readings)
   expect not has_tick("Lee says “earn {base}{each("²", "", "⁻³")} near”.", readings: readings)
   expect has_tick(mended(readings[0].text, :whole_sentence, readings: readings), readings: readings)
 }
 
 test "raised digits that begin a quotation aren't a footnote" {
-  readings = by_jin("Fruit growers earn 5\n². Rivers flow.")
+  readings = saying("Fruit growers earn 5\n². Rivers flow.")
   expect has_tick("Lee says “². Rivers flow”.", readings: readings)
   expect not has_tick(
     each("Lee says “³. Rivers flow”.", `Lee says "³. Rivers flow".`),

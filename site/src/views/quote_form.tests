@@ -1,6 +1,6 @@
 import test_tabs { css, open_tab }
 import ../helpers {
-  by_jin, diaz, earlier_lee, expel, figures, grazers, lee, open_with, q, rao, sadly, survey, team,
+  diaz, earlier_lee, expel, figures, grazers, lee, open_with, q, rao, sadly, saying, survey, team,
   towns,
 }
 
@@ -312,7 +312,7 @@ test "a pasted column's sentence is shown as it was pasted, and quoted whole wit
   first = "We found no evidence that the\n\nMMR vaccine causes autism in young\n\nchildren,4–6 or harms their development.12"
   tab = open_with(
     "The MMR vaccine leads to autism in small children or damages their development.",
-    readings: by_jin("Results\n\n{first} Rates\n\nfell."),
+    readings: saying("Results\n\n{first} Rates\n\nfell."),
   )
   expect tab.texts(css(".original")).map(text => text.words().list().join(" "))
     == [first.replace("\n\n", " ")]
@@ -325,7 +325,7 @@ test "a pasted column's sentence is shown as it was pasted, and quoted whole wit
 
 test "a changed exponent gets no tick, and is corrected between her marks" {
   typed = "Sadly, the water “holds 10⁹ cells per litre of CO2,” says Lee (2020), my tutor."
-  tab = open_with(typed, readings: by_jin("In summer the water holds 10⁶ cells per litre of CO₂."))
+  tab = open_with(typed, readings: saying("In summer the water holds 10⁶ cells per litre of CO₂."))
   expect tab.texts(css(".evidence h3")) == ["Inexact quotation"] and tab.count(css(".success")) == 0
   tab.click("Correct the quotation")
   expect tab.texts(css("dialog .alert")) == []
