@@ -1,137 +1,157 @@
-import ../helpers { has_tick, letters_of, mended, pressed, remarks, review_of, saying }
-import ../revising/quoting { Extent }
+import ../helpers { draft_after, has_tick, mended, review_of, undated }
+import ../revising/quoting { Extent, extents_for }
+import ../revising/target { Target }
+import ../rules/library { Library }
+import ../rules/review { Review }
 
-const numbered = "Corals expel the algae that live in their tissues.12 Coastal towns then lose their fish,4–6 as p.12 of the report shows."
+const clean = "Honey bees visit orchards. Fruit growers then earn steady incomes."
 
-test "a footnote's number without brackets doesn't spoil a quotation" {
-  draft = "Lee says “live in their tissues. Coastal towns then lose their fish, as p.12 of the report shows” (p. 4)."
-  expect remarks(draft, readings: saying(numbered)) == ["tick"]
-  expect remarks(draft.replace("tissues.", "tissues.12"), readings: saying(numbered)) == ["tick"]
-  expect not has_tick(draft.replace("p.12", "p."), readings: saying(numbered))
+// What pasting can do to a word of a reading.
+table Blemish | footnote: Str {
+  intact      | ""
+  broken      | ""
+  number      | "[3]"
+  spaced      | " [12]"
+  list        | "[4, 5]"
+  range       | " [4–6]"
+  several     | "[7][8,9-11]"
+  joined      | " [1], [2]"
 }
 
-test "nor does it hide the end of the sentence that's quoted" {
-  expect pressed("Corals eject the algae that reside in their tissues.", readings: saying(numbered))
-    == "According to Lee (2020), “Corals expel the algae that live in their tissues.”"
-}
+// The Bool says whether a draft keeps the blemish.
+type Blemishes = List<(Blemish, Bool)> where it.size == 10
 
-// A footnote may go at each "#".
-const clean = "In spring,# honey bees visit Lee's orchards.# Fruit growers,# young and old,# then earn steady incomes.#"
-
-table Note  | text: Str {
-  absent    | ""
-  short     | "3"
-  long      | "128"
-  list      | "4,5"
-  spaced    | "4, 5"
-  wrapped   | "4,\n5"
-  range     | "4–6"
-  mixed     | "7,9-11"
-  bracketed | "[12]"
-  both      | "5[3]"
-}
-
-// The Bool says whether a draft keeps the footnote.
-type Notes = List<(Note, Bool)> where it.size == 5
-
-fn annotated(notes: Notes, is_draft: Bool = false) -> Text {
-  var text: Text = clean
-  for (note, is_kept) in notes {
-    text = text.replace_first("#", if is_draft and not is_kept { "" } else { note.text })
+fn pasted(blemishes: Blemishes, is_draft: Bool = false) -> Text {
+  var words = List<Text>()
+  for at, word in clean.words().list() {
+    (blemish, is_kept) = blemishes[at]
+    words.push(
+      if is_draft and not is_kept {
+        word
+      } else if blemish == :broken {
+        "{word[..2]}- {word[2..]}"
+      } else {
+        word + blemish.footnote
+      }
+    )
   }
 
-  text
+  words.join(" ")
 }
 
-test "whichever footnotes a draft keeps, it's judged as if neither text had any" (notes: Notes) {
-  (frame, plain) = (each("So #", "Lee says “#”", `They say "#" now`), clean.replace("#", ""))
-  reading = annotated(notes).replace(" F", each(" F", "\nF"))
-  review = review_of(frame.replace("#", annotated(notes, is_draft: true)), saying(reading))
-  expected = review_of(frame.replace("#", plain), saying(plain))
-  expect review.categories == expected.categories and review.sentences == expected.sentences
-  expect review.quotations == expected.quotations and review.warnings == expected.warnings
-}
-
-test "whatever footnotes a reading has, Quote it writes what it would without them" (notes: Notes) {
-  draft = each(
-    "So honey bees visit Lee's orchards.",
-    "So fruit growers, young and old, then earn steady incomes.",
-    "“In spring, honey bees visit farms. Fruit growers, young and old, then earn steady incomes.”",
+test "whichever blemishes a draft keeps, it's judged as if it and the reading were clean" (
+  blemishes: Blemishes,
+) {
+  frame = each("So #", "Diaz says “#”", "They say “#”", `Diaz says "#"`, "Diaz:\n> #")
+  draft = frame.replace("#", pasted(blemishes, is_draft: true))
+  (review, plain) = (
+    review_of(draft, [undated("Diaz", pasted(blemishes))]),
+    review_of(frame.replace("#", clean), [undated("Diaz", clean)]),
   )
-  extent = each(Extent.matched_words, :whole_sentence)
-  expect mended(draft, extent, readings: saying(annotated(notes)))
-    == mended(draft, extent, readings: saying(clean.replace("#", "")))
+  expect review.categories == plain.categories and review.sentences == plain.sentences
+  expect review.quotations == plain.quotations and review.warnings == plain.warnings
 }
 
-test "any other number is the reading's wording, which a quotation has to keep" {
-  (before, number, after) = each(
-    ("p.", "12", ""),
-    ("pp.", "12–14", ""),
-    ("Fig.", "2", ""),
-    ("No.", "10", " Downing"),
-    ("Jan.", "12", " Smith"),
-    ("BA.", "2", ""),
-    ("Lee et al.", "12", ""),
-    ("40.", "12", ""),
-    ("CO2,", "12", ""),
-    ("reefs.", "1990", ""),
-    ("reefs,", "12", "%"),
-    ("reefs,", "12", "th"),
-    ("reefs,", "1.5", ""),
-    ("reefs, ", "12", ""),
+test "whatever blemishes a reading has, Quote it writes what it would from a clean one" (
+  blemishes: Blemishes,
+) {
+  (draft, extent) = (
+    each(
+      "So honey bees visit orchards, fruit growers then earn steady incomes.",
+      "So fruit growers then earn steady incomes.",
+      "So honey bees visit orchards.",
+      "“Honey bees visit farms. Fruit growers then earn steady incomes.”",
+    ),
+    each(Extent.matched_words, :whole_sentence),
   )
-  words = "divers saw {before}{number}{after} near warm bays"
-  readings = saying("Many {words}.")
-  expect has_tick("Lee says “{words}”.", readings: readings)
-  expect not has_tick("Lee says “{words.replace(number, "")}”.", readings: readings)
-  expect pressed("So {words}.", readings: readings) == "So “{words}” (Lee, 2020)."
+  expect mended(draft, extent, readings: [undated("Diaz", pasted(blemishes))])
+    == mended(draft, extent, readings: [undated("Diaz", clean)])
 }
 
-test "a number that only looks like a footnote at the end of the matched words is quoted" {
-  expect pressed(
-    "So divers counted pale reefs,12 said.",
-    readings: saying("Divers counted pale reefs,12) died."),
-  ) == "So “divers counted pale reefs,12” (Lee, 2020) said."
+test "other brackets and hyphens in a reading have to be quoted" {
+  (theirs, ours) = each(
+    ("pre- and post-war", "preand post-war"),
+    ("fru- it", "fruit"),
+    ("long-term", "long term"),
+    ("long - term", "longterm"),
+    ("5- 9", "59"),
+    ("old [3 more]", "old"),
+    ("old [0.5, 0.9]", "old"),
+    ("old [-5]", "old"),
+    ("old (3)", "old"),
+  )
+  readings = [undated("Diaz", "We ran {theirs} surveys.")]
+  expect has_tick("Diaz says “ran {theirs} surveys”.", readings: readings)
+  expect not has_tick("Diaz says “ran {ours} surveys”.", readings: readings)
 }
 
-test "a footnote that she has kept doesn't turn into a word once there's a citation before it" {
-  expect pressed(numbered.cut(',').0, readings: saying(numbered))
-    == "“Corals expel the algae that live in their tissues” (Lee, 2020). Coastal towns then lose their fish"
+test "her own bracketed numbers and hyphens are words as ever" {
+  draft = "My growers [7] and aunts [4, 5] like first- class pears."
+  expect review_of(draft, [undated("Diaz", "Fruit growers[4, 5] tend or- chards.")]).categories.size
+    == 11
 }
 
-test "Correct the quotation leaves a footnote that's outside her marks" {
-  draft =
-    "Lee (2020) says “corals expel the algae which live in their tissues.”{each("[12]", "[7]")}"
-  expect pressed(draft, readings: saying(numbered)) == draft.replace("which", "that")
+table Piece | text: Str {
+  word      | " bees"
+  ending    | "wax"
+  small     | " and"
+  number    | "5"
+  space     | " "
+  line      | "\n"
+  stop      | "."
+  hyphen    | "-"
+  dash      | "–"
+  dollar    | "$"
+  percent   | "%"
+  less      | "<"
+  greater   | ">"
+  footnote  | "[3]"
+  comma     | ","
+  raised    | "²"
+  negative  | "⁻"
+  lowered   | "₂"
+  fraction  | "½"
+  unit      | " m"
+  open      | "("
+  close     | ")"
 }
 
-test "a term is still a term if its number is taken for a footnote's" {
-  text = "It was Omicron BA.2"
-  expect letters_of(review_of(text, saying(text), terms: ["Omicron BA.2"])) == "..TT"
+fn jumbled(pieces: [Piece]) -> Text {
+  "Fruit growers earn incomes {pieces.map(piece => piece.text).join("")} near rivers daily."
 }
 
-// Time that grows with the square of the length runs past the limit.
-test "a long table of numbers is read in good time" {
-  set_time_limit(30s)
-  expect debris_in("Counts: {"12,".repeat(100_000)}") == []
+test "whatever signs and debris a reading has, a copy of it is warned of, or else is quoted" (
+  pieces: List<Piece>,
+) {
+  reading = jumbled(pieces)
+  expect not review_of(reading, [undated("Diaz", reading)]).categories[..4].has(:unmatched)
+  quoted = "Diaz says “{reading}”"
+  expect review_of(quoted, [undated("Diaz", reading)]).categories[2..]
+    .all(category => category == :quoted)
 }
 
-test "a footnote is known by its place, so none follows a number, and “mol²” has one" {
-  counted =
-    saying("The count of dead corals in the bay rose to 40.12 Coastal towns then lose their fish.")
-  draft = "Lee says “dead corals in the bay rose to 40.12” (p. 4)."
-  expect remarks(draft, readings: counted) == ["tick"]
-  expect remarks(draft.replace("40.12", "40"), readings: counted) == ["misquoted", "inexact"]
-  expect pressed(
-    "I read that the rate of the reaction was given in mol² per litre.",
-    readings: saying("The rate of the reaction was given in mol² per litre."),
-  ) == "I read that “the rate of the reaction was given in mol per litre” (Lee, 2020)."
+test "whatever signs and debris a reading has, what Quote it writes is exact" (
+  pieces: List<Piece>,
+) {
+  reading = jumbled(pieces)
+  library = Library([undated("Diaz", reading)])
+  for draft in [reading, "“{reading.replace("incomes", "wages")}”"] {
+    review = Review(draft, library, [])
+    for warning in review.warnings {
+      target = Target(review, warning, library)
+      for extent in extents_for(target, library) {
+        revised = draft_after(target, extent, library)
+        expect Review(revised, library, []).categories.has(:quoted)
+      }
+    }
+  }
 }
 
-test "Add the credit drops a reading's raised footnote at the end, but not her own" {
-  draft = "They say “fruit growers earn incomes”³."
-  expect pressed(draft, readings: saying("Most fruit growers earn incomes.³"))
-    == "They say “fruit growers earn incomes” (Lee, 2020)."
-  expect pressed(draft, readings: saying("Most fruit growers earn incomes."))
-    == "They say “fruit growers earn incomes” (Lee, 2020)³."
+test "a broken word may be wrapped at its space, in the reading or the draft" {
+  spaces: List<Text> = [" ", " \n", "\n> "]
+  (theirs, ours) = (spaces[each(0..spaces.size)], spaces[each(0..spaces.size)])
+  readings = [undated("Diaz", "Or-{theirs}chards line the ri-{theirs}ver banks.")]
+  expect has_tick("Diaz: “or-{ours}chards line the ri-{ours}ver”", readings: readings)
+  expect mended("Or-{ours}chards line the river banks.", :matched_words, readings: readings)
+    == "“Orchards line the river banks” (Diaz, n.d.)."
 }

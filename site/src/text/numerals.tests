@@ -1,5 +1,4 @@
 import ../helpers { has_tick, mended, pressed, remarks, saying }
-import ../revising/quoting { Extent }
 import ./prose { Prose }
 
 fn is_ticked(reading: Text, quoted: Str) -> Bool {
@@ -29,13 +28,6 @@ test "Quote it doesn't cut a formula" {
     "I read that the dissolved gas that harms reefs is CO₂, which worries me.",
     readings: saying(gas),
   ) == "I read that “the dissolved gas that harms reefs is CO₂” (Lee, 2020), which worries me."
-}
-
-test "raised footnote numbers aren't quoted" {
-  expect pressed(
-    "Corals eject the algae that reside in their tissues.",
-    readings: saying("Corals expel the algae¹² that live in their tissues.³"),
-  ) == "According to Lee (2020), “Corals expel the algae that live in their tissues.”"
 }
 
 // No two of these are the same number.
@@ -124,47 +116,10 @@ test "a changed exponent or point doesn't hide a copied run" {
   expect remarks("The dose was set at 10 grams.", readings: readings) == ["copied"]
 }
 
-test "a raised footnote changes nothing, whichever text has it" {
-  note = each("³", "¹²", "¹,²", "¹⁻³", "⁴–⁶", " ¹²", "⁽⁷⁾")
-  text = each(
-    "Honey bees# visit Lee's orchards, as a follow-up shows. Growers earn more.",
-    "Honey bees visit Lee's# orchards,# as a follow-up# shows.# Growers earn more.",
-    "Honey bees visit Lee's orchards, as a follow-up shows#. Growers earn more.#",
-  )
-  (noted, plain) = (text.replace("#", note), text.replace("#", ""))
-  expect is_ticked(noted, plain) and is_ticked(noted, noted) and is_ticked(plain, noted)
-  (draft, extent) = (
-    "So honey bees visit Lee's orchards, as a follow-up shows.",
-    each(Extent.matched_words, :whole_sentence),
-  )
-  expect mended(draft, extent, readings: saying(noted))
-    == mended(draft, extent, readings: saying(plain))
-}
-
-test "Correct the quotation leaves her own raised footnote after the marks" {
-  draft = "Lee (2020) says “corals expel the algae which live in their tissues.”¹ I agree."
-  expect pressed(draft) == draft.replace("which", "that")
-}
-
-test "a raised number that comes after another footnote is one too" {
-  readings =
-    saying("Fruit growers earn incomes{each(" ²\n", ",5 ", "[3] ", "[3]⁻\n")}² near rivers.")
-  expect has_tick(mended(readings[0].text, :whole_sentence, readings: readings), readings: readings)
-}
-
 test "a plain minus before raised digits is theirs, even if the line is wrapped there" {
   (base, minus) = (each("10", "m"), each("-", "–", "−", "-\n", "–\n"))
   readings = saying("Fruit growers earn {base}{minus}² near rivers.")
   expect has_tick("Lee says “earn {base}⁻² near”.", readings: readings)
   expect not has_tick("Lee says “earn {base}{each("²", "", "⁻³")} near”.", readings: readings)
   expect has_tick(mended(readings[0].text, :whole_sentence, readings: readings), readings: readings)
-}
-
-test "raised digits that begin a quotation aren't a footnote" {
-  readings = saying("Fruit growers earn 5\n². Rivers flow.")
-  expect has_tick("Lee says “². Rivers flow”.", readings: readings)
-  expect not has_tick(
-    each("Lee says “³. Rivers flow”.", `Lee says "³. Rivers flow".`),
-    readings: readings,
-  )
 }
