@@ -4,10 +4,14 @@ import ./display/lines { Line, lines_of }
 import ./revising/quoting { Extent, extents_for, quote }
 import ./revising/target { Target }
 import ./rules/library { Library }
+import ./rules/quotations { check_quotation }
 import ./rules/review { Review }
-import ./rules/sources { AuthorKind, Reading }
+import ./rules/sources { AuthorKind, Reading, Source }
 import ./rules/styles { Style }
 import ./rules/verdict { Category }
+import ./text/prose { Prose }
+import ./text/quote_marks { quoted_spans }
+import ./text/sentences { sentences_of }
 
 // Sentences and phrases
 
@@ -209,6 +213,28 @@ pub fn originals(draft: Str, readings: List<Reading>) -> List<Text> {
   lines_under(draft, readings)
     .flat_map(line => line.findings)
     .map(finding => finding.comparison.source.phrases.map(phrase => phrase.text).join(""))
+}
+
+// The standing of each part of the draft's first quotation, against two readings.
+pub fn standings(text: Str, author: Str = "Young") -> List<Text> {
+  sources = [
+    Source(Reading { id: 1, author: "Lee", text: "Naps help. The brain is never idle." }),
+    Source(Reading {
+      id: 2,
+      author,
+      author_kind: each(AuthorKind.as_typed, :people),
+      title: "The Night Shift: A reply to Smith",
+      text: "The brain is never idle. It sorts the day's events by night.",
+    }),
+  ]
+  draft = Prose(text)
+  quoted = quoted_spans(draft)[0]
+  check_quotation(draft, quoted, sentences_of(draft, [quoted]), sources)
+    .map(part => match part.standing {
+      :credited(passage) => "credited {passage.source}"
+      :uncredited(passage) => "uncredited {passage.source}"
+      :not_found => "not found"
+    })
 }
 
 // Quote it, Add the credit and Correct the quotation

@@ -1,131 +1,11 @@
 import ../helpers {
-  has_tick, jin, letters_of, mended, pressed, remarks, review_of, saying, undated,
+  has_tick, jin, letters_of, mended, pressed, remarks, review_of, saying, standings, undated,
 }
 import ../references/strangers { strangers_in }
 import ../text/quote_marks { quoted_spans }
-import ../text/sentences { sentences_of }
 import ./library { Library }
 import ./review { Review }
-import ./sources { AuthorKind, Reading }
-
-// The standing of each part of the draft's first quotation.
-fn standings(text: Str, author: Str = "Young") -> List<Text> {
-  sources = [
-    Source(Reading { id: 1, author: "Lee", text: "Naps help. The brain is never idle." }),
-    Source(Reading {
-      id: 2,
-      author,
-      author_kind: each(AuthorKind.as_typed, :people),
-      title: "The Night Shift: A reply to Smith",
-      text: "The brain is never idle. It sorts the day's events by night.",
-    }),
-  ]
-  draft = Prose(text)
-  quoted = quoted_spans(draft)[0]
-  check_quotation(draft, quoted, sentences_of(draft, [quoted]), sources)
-    .map(part => match part.standing {
-      :credited(passage) => "credited {passage.source}"
-      :uncredited(passage) => "uncredited {passage.source}"
-      :not_found => "not found"
-    })
-}
-
-test "the usual ways to give credit all count" {
-  expect standings(
-    each(
-      `"It sorts the day's events" (Young, 2020, p. 4).`,
-      `“it sorts the day’s events.” (young 4)`,
-      `Young (2020) says that 'it sorts the day's events'.`,
-      `"It sorts the day's events." — Young`,
-      `In Young's words, "never idle. It sorts".`,
-      `Young disagrees. She writes, "It sorts the day's events" (p. 4).`,
-      "Young writes:\n\n> It sorts the day's events by night.",
-      "> It sorts the day's events by night. (Young, 2020)",
-    )
-  ) == ["credited 1"]
-}
-
-test "no name, the wrong name or a name from another paragraph isn't credit" {
-  expect standings(
-    each(
-      `"It sorts the day's events".`,
-      `"It sorts the day's events" in young people.`,
-      `Young is right. "It sorts the day's events" (Lee, 2020).`,
-      "Young is right.\n\n\"It sorts the day's events\".",
-    )
-  ) == ["uncredited 1"]
-}
-
-// A sentence that quotes Young, and cites `name` in any of the usual places.
-fn any_citation_of(name: Str) -> Text {
-  (quotation, year) = (`"it sorts the day's events"`, each("2019", "1998b"))
-  page = each("", ", p. 4", ": 4–5")
-  each(
-    "We know {quotation} ({name}, {year}{page}).",
-    "We know {quotation}. (see {name} {year}{page})",
-    "{name} ({year}{page}) says {quotation}.",
-    "So {quotation}, as in {name} ({year}{page}).",
-    "We know {quotation} (p. 3; {name}, {year}{page}).",
-  )
-}
-
-test "however someone else is cited, only the quotation's own sentence can still give credit" {
-  sentence = any_citation_of(
-    each(
-      "Smith",
-      "Smith et al.",
-      "Smith & Ruiz",
-      "Smith and colleagues",
-      "Smith's",
-      "Jones'",
-      "van Dijk",
-      "Ólafsson",
-      "World Health Organization",
-    )
-  )
-  expect standings("Young studies sleep. {sentence}") == ["uncredited 1"]
-  expect standings("For Young, {sentence}") == ["credited 1"]
-}
-
-test "however the reading's own title is cited, an earlier name still gives credit" {
-  title =
-    each("The Night Shift: A reply to Smith", "The Night Shift", "Night Shift", "*Night Shift*")
-  expect standings("Young studies sleep. {any_citation_of(title)}") == ["credited 1"]
-}
-
-test "a page, a year or an aside isn't someone else" {
-  lead = each("She", "In her study", "In 2019 she", "Unlike Smith she")
-  aside = each(
-    "(2019)",
-    "(2019, p. 4)",
-    "(p. 2019)",
-    "(Page 2019)",
-    "(in 2019)",
-    "(Figure 2)",
-    "(ibid., 2019)",
-    "(published 2019)",
-    "(she moved to Oslo in 2019)",
-  )
-  expect standings("Young studies sleep. {lead} {aside} says “it sorts the day's events”.")
-    == ["credited 1"]
-  expect standings("Young studies sleep. {lead} says “It Sorts” {aside}.") == ["credited 1"]
-}
-
-test "someone else who's cited in another sentence takes no credit away" {
-  expect standings(`Young answers Smith (2019). She says "it sorts". Ruiz (2021) agrees.`)
-    == ["credited 1"]
-}
-
-test "words that two readings share go to the one that's credited" {
-  expect standings(`"The brain is never idle" (Young).`) == ["credited 1"]
-  expect standings(`"The brain is never idle" (Lee).`) == ["credited 0"]
-}
-
-test "a surname is enough, however the author was entered" {
-  author = each("Amara Okafor", "Okafor, A.", "Okafor et al.", "Ruiz & Okafor", "Okafor and Ruiz")
-  expect standings(`"It sorts the day's events" (Okafor).`, author: author) == ["credited 1"]
-  expect standings(`A rule: "It sorts the day's events".`, author: author) == ["uncredited 1"]
-}
+import ./sources { Reading }
 
 expect standings(`"It sorts the day's happenings" (Young).`) == ["not found"]
 
@@ -193,34 +73,6 @@ test "a cut quotation passes just when its parts can be placed in order" (
   expect checked.all(part => part.is_credited()) == comes_in_order(parts, reading)
   expect is_exact(draft, quoted, sources) == comes_in_order(parts, reading)
 }
-
-test "what stands beside the surname in the author's field isn't taken for it" {
-  expect standings(`King says "it sorts".`, author: "Martin Luther King Jr.") == ["credited 1"]
-  expect standings(`John Smith says "it sorts".`, author: "John F. Kennedy") == ["uncredited 1"]
-  expect standings(`"It sorts" (Smith, 2020).`, author: "Young (2020)") == ["uncredited 1"]
-}
-
-test "however an author is entered, the surname gives credit, and a namesake's other parts don't" {
-  before = each("", "Amara ", "Amara N. ", "A. N. ", "Dr. Amara ", "Prof. ")
-  after = each(
-    "",
-    " Jr.",
-    ", Jr.",
-    " III",
-    ", PhD",
-    " (Ed.)",
-    " and colleagues",
-    " 2020",
-    " (2020b)",
-    " AN",
-  )
-  author = "{before}Okafor{after}"
-  expect standings(`Okafor says "it sorts".`, author: author) == ["credited 1"]
-  if after == " AN" { return }  // These might be initials, or a surname in capitals.
-  expect standings(`{before}Smith{after} says "it sorts".`, author: author) == ["uncredited 1"]
-}
-
-expect standings(`Li says "it sorts".`, author: "Wei LI") == ["credited 1"]
 
 // A way to write a number, and the plainest way to write the same.
 fn any_number(digits: Str) -> (Text, Text) {

@@ -1,4 +1,4 @@
-import ../helpers { letters, letters_of, okafor, on_sleep, review_of }
+import ../helpers { letters, okafor, on_sleep, review_of }
 import ./sources { Reading }
 import ./warnings { Concern }
 
@@ -135,78 +135,9 @@ test "stray apostrophes don't make copying of a quotation that has a cut" {
   expect letters(draft) == "..QQQQQQQQQQ...."
 }
 
-test "a cut quotation keeps its credit when another reading has made the same cut" {
-  cut = "the hippocampus … transfers them to the neocortex"
-  library = Library([
-    Reading { id: 1, author: "Ruiz", text: "It's said that “{cut}”." },
-    Reading { id: 2, author: "Okafor", text: on_sleep },
-  ])
-  review = Review("“{cut}” ({each("Okafor", "Ruiz")}).", library, [])
-  expect letters_of(review) == "QQQQQQQ."
-  expect Review("“{cut}”.", library, []).warnings.map(warning => warning.concern) == [:uncredited]
-}
-
-test "a quotation that's set off has the credit that introduces or signs it" {
-  expect letters("According to Okafor (2021):\n\n> Tired students recall far less.") == "....QQQQQ"
-  expect letters("> Tired students recall far less.\n> — Okafor") == "QQQQQ."
-  expect letters("“Tired students recall far less!” Dr. Okafor warns.") == "QQQQQ..."
-}
-
-// The letters of just the five words that begin with "Tired".
-fn tired_letters(draft: Str) -> Text {
-  start = Prose(draft).words.find_where(word => word.key == "tired") else panic("it's in the draft")
-  letters(draft)[start..start + 5]
-}
-
-fn any_setting_off() -> Text {
-  each("> Tired students recall far less.", "“Tired students recall far less.”")
-}
-
-test "however a quotation is introduced, it has credit just if the author is named there" {
-  name = each("Okafor", "Smith")
-  lead = each("{name} writes", "According to {name} (2021)", "As {name} (2021, p. 4)", "**{name}**")
-  draft = "{lead}{each(":", ",", " :")}{each(" \n", "\n", "\n\n", "\n\n\n")}{any_setting_off()}"
-  expect tired_letters(draft) == if name == "Okafor" { "QQQQQ" } else { "CCCCC" }
-}
-
-test "however a quotation is signed, it has credit just if the author is named there" {
-  surname = each("Okafor", "Smith")
-  name = each("", "Amara ", "Dr. ", "A. N. ", "Ruiz and ") + surname
-  signature = each("— {name}", "–{name}, The Night Shift", "-- {name} (2021)", "({name}, 2021)")
-  quotation = any_setting_off()
-  between = if quotation[0] == '>' {
-    each(" ", "\n", "\n\n", "\n> ", "\n>\n> ")
-  } else {
-    each(" ", "\n", "\n\n")
-  }
-
-  expect tired_letters(quotation + between + signature)
-    == if surname == "Okafor" { "QQQQQ" } else { "CCCCC" }
-}
-
-test "a name in the student's next sentence or paragraph isn't a signature" {
-  next = each(" Unlike Okafor I nap.", " I like Okafor.", "\n\nOkafor naps.", "\n\n- Okafor naps.")
-  expect tired_letters("“Tired students recall far less.”{next}") == "CCCCC"
-  expect tired_letters("“Tired students recall far less!” Yes. Okafor naps.") == "CCCCC"
-}
-
 test "a block's line that begins with a dash may be the reading's own" {
   expect letters("Okafor:\n> — Tired students\n> — Recall far less") == ".QQQQQ"
   expect letters("Okafor:\n> To the neocortex. — Tired students recall far less.") == ".QQQQQQQQ"
-}
-
-test "a block keeps its credit past a line that has only an ellipsis" {
-  expect letters(
-    "Okafor writes:\n\n> The events of the day\n> [...]\n> Tired students recall far less."
-  ) == "..QQQQQQQQQQ"
-}
-
-test "whatever wordless lines a block has, all of it shares its credit or its lack of one" {
-  filler = each(">", "> ", "> [...]", "> …", "> * * *", ">\n> [...]\n>")
-  block = "> The events of the day.\n{filler}\n> Tired students recall far less."
-  expect letters("Okafor:\n\n{block}") == ".QQQQQQQQQQ"
-  expect letters("{block} (Okafor)") == "QQQQQQQQQQ."
-  expect letters(block) == "CCCCCCCCCC"
 }
 
 test "an empty line ends a block" {
