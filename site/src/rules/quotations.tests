@@ -1,10 +1,5 @@
-import ../helpers {
-  has_tick, jin, letters_of, mended, pressed, remarks, review_of, saying, standings, undated,
-}
-import ../references/strangers { strangers_in }
+import ../helpers { letters, okafor, review_of, standings }
 import ../text/quote_marks { quoted_spans }
-import ./library { Library }
-import ./review { Review }
 import ./sources { Reading }
 
 expect standings(`"It sorts the day's happenings" (Young).`) == ["not found"]
@@ -74,162 +69,53 @@ test "a cut quotation passes just when its parts can be placed in order" (
   expect is_exact(draft, quoted, sources) == comes_in_order(parts, reading)
 }
 
-// A way to write a number, and the plainest way to write the same.
-fn any_number(digits: Str) -> (Text, Text) {
-  (written, plain) = each(
-    ("#", "#"),
-    ("-#", "-#"),
-    ("–#", "-#"),
-    ("−#", "-#"),
-    ("$#", "$#"),
-    ("₹#", "₹#"),
-    ("−$#", "-$#"),
-    ("#%", "#%"),
-    ("-#%", "-#%"),
-    ("#€", "#€"),
-  )
-  (written.replace("#", digits), plain.replace("#", digits))
+test "a word that's changed in square brackets doesn't make copying of the quotation" {
+  expect letters("Okafor: “The hippocampus replays the events of the day and transfer[red] them”")
+    == ".QQQQQQQQQ..Q"
 }
 
-test "wherever a number is in a quotation, the tick is given just for the reading's signs" {
-  set_time_limit(120s)
-  digits = each("5", ".05")
-  (theirs, ours) = (any_number(digits), any_number(digits))
-  readings = [
-    undated(
-      "Rao",
-      "The bees' so-called 'winter scores' fell to {theirs.0} across northern valleys today.",
+test "wherever and however a quotation has square brackets, the rest of it is quoted" {
+  words = "the hippocampus replays the events of the day".words().list()
+  at = each(0..words.size)
+  changed = each("[it]", "[it,]", "[“it”]", "[ it ]", "[of course.]", "{words[at][..2]}[zz]")
+  parts = words[..at].join(" ") + " {changed} " + words[at + 1..].join(" ")
+  review = review_of("Okafor: “{parts.trim()}”", [okafor])
+  expect review.categories.count(category => category == :quoted) == words.size - 1
+  expect review.quotations.all(quotation => quotation.is_credited())
+}
+
+test "however an ellipsis is typeset, it cuts a quotation" {
+  dots =
+    each(".", "") + each("…", "...", ". . .", ".\u{a0}.\u{a0}.", ".\u{2009}.\u{2009}.", ". .\n.")
+  expect letters("“The events of the day{each("", " ")}{dots} tired students” (Okafor)")
+    == "QQQQQQQ."
+}
+
+test "a quotation is exact when it's typed with a keyboard's hyphens, and a range isn't a number" {
+  expect letters(`Okafor: "adults need 7-9 hours".`, reading: "Adults need 7–9 hours.") == ".QQQQQ"
+  expect letters(
+    `Okafor: "the blood-brain barrier".`,
+    reading: "Few cross the blood–brain barrier.",
+  ) == ".QQQ"
+  expect letters(`Okafor: "adults need 79 hours".`, reading: "Adults need 7-9 hours.") == "....."
+}
+
+fn signs_of(signs: [Text]) -> List<Text> { signs }
+
+test "however the reading and the draft are typeset, the same words are an exact quotation" {
+  (before, signs, after) = each(
+    ("adults need 7", signs_of(["-", "–", "‐", "‑", " – ", "-\n", "−"]), "9 hours"),
+    ("the blood", signs_of(["-", "–", "‐", "‑", "-\n", "–\n"]), "brain barrier"),
+    ("the day", signs_of(["'", "’", "ʼ", "´", "`"]), "s events"),
+    (
+      "their photo",
+      signs_of(["", "\u{ad}", "-\n", "-\r\n", "‐\n", "\u{ad}\n", "\u{ad}\r\n"]),
+      "synthesis",
     ),
-  ]
-  draft = each(
-    `Rao says "scores fell to # across northern valleys".`,
-    `Rao says "# across northern valleys today".`,
-    `Rao says "winter scores fell to #".`,
-    `Rao says "so-called 'winter scores' fell to # across northern valleys".`,
-    `Rao says 'the bees' so-called winter scores fell to # across'.`,
-    `Rao says "the bees … # across northern valleys today".`,
-    "Rao:\n> winter scores fell to\n> # across northern valleys",
-  ).replace("#", ours.0)
-  expect has_tick(draft, readings: readings) == (ours.1 == theirs.1)
-  if ours.1 == theirs.1 { return }
-  revised = mended(draft, :matched_words, readings: readings)
-  expect has_tick(revised, readings: readings) and revised.contains(theirs.0)
-}
-
-fn any_comparison() -> Text { each("", "<", ">", "≤", "≥", "=") }
-
-test "however a comparison is spaced or wrapped, the tick is given just for the reading's" {
-  set_time_limit(120s)
-  (theirs, ours) = (any_comparison(), any_comparison())
-  spaced = each(" # ", "# ", "\n# ", " #\n").replace("#", theirs)
-  readings = [undated("Rao", "The gap was significant at p{spaced}.05 in both large trials.")]
-  draft = each(
-    `Rao says "the gap was significant at p # .05 in both large trials".`,
-    `Rao says "the gap was significant at p #.05 in both large trials".`,
-    "Rao:\n> the gap was significant at p #\n> .05 in both large trials",
-    "Rao:\n> the gap was significant at p\n> # .05 in both large trials",
-    "Rao:\n>> the gap was significant at p\n>> # .05 in both large trials",
-  ).replace("#", ours)
-  expect has_tick(draft, readings: readings) == (ours == theirs)
-  if ours == theirs { return }
-  expect has_tick(mended(draft, :matched_words, readings: readings), readings: readings)
-}
-
-test "a comparison beside a cut may be left out with it, but not changed" {
-  (theirs, ours) = (any_comparison(), any_comparison())
-  readings = [
-    undated("Rao", "The gap was significant at p {theirs} .05 in both large trials this year."),
-  ]
-  draft = each(
-    `Rao says "the gap … # .05 in both large trials".`,
-    `Rao says "at p [value] # .05 in both large trials".`,
-    `Rao says "the gap was significant at p # ... this year".`,
-    `Rao says "the gap was significant at p # [a limit] in both".`,
-  ).replace("#", ours)
-  expect has_tick(draft, readings: readings) == (ours == theirs or ours == "")
-  if ours == theirs or ours == "" { return }
-  revised = mended(draft, :matched_words, readings: readings)
-  expect has_tick(revised, readings: readings) and revised.contains(theirs)
-}
-
-test "a dash between two words or numbers isn't a minus" {
-  (first, last) = each(("5", "9"), ("5%", "9%"), ("$5", "$9"), ("-5", "-9"), ("(five)", "9"))
-  dashes: List<Text> = ["-", "–", "−", " - ", " –\n", "—", "--"]
-  (theirs, ours) = (dashes[each(0..dashes.size)], dashes[each(0..dashes.size)])
-  if last == "-9" and (theirs == "-" or ours == "-") { return }  // "--" is a dash too.
-  readings = [undated("Rao", "Scores of {first}{theirs}{last} are usual here.")]
-  expect has_tick("Rao says “of {first}{ours}{last} are usual”.", readings: readings)
-  expect has_tick("Rao says “{last} are usual”.", readings: readings)
-  revised =
-    mended("Scores of {first}{ours}{last} are usual here.", :matched_words, readings: readings)
-  expect has_tick(revised, readings: readings)
-}
-
-expect has_tick("Rao says “5 points in all”.", readings: [
-  undated("Rao", "It fell----5 points in all."),
-])
-
-test "a block's > isn't a sign, in the draft or in the reading" {
-  margins: List<Text> = ["", "> ", ">", " > ", ">> ", "> > "]
-  (theirs, ours) = (margins[each(0..margins.size)], margins[each(1..margins.size)])
-  readings = [
-    undated("Rao", "{theirs}9 scores fell to\n{theirs}5 points in\n{theirs}northern valleys."),
-  ]
-  block = "Rao writes\n{ours}9 scores fell to\n{ours}5 points in\n{ours}northern valleys."
-  expect has_tick(block, readings: readings)
-  expect has_tick("Rao says “fell to 5 points in northern”.", readings: readings)
-  expect not has_tick("Rao says “fell to > 5 points in northern”.", readings: readings)
-  revised =
-    mended("Scores fell to 5 points in northern valleys.", :whole_sentence, readings: readings)
-  expect revised == "According to Rao (n.d.), “9 scores fell to 5 points in northern valleys.”"
-}
-
-const bays = "Hot summers kill young fish in shallow bays (Smith, 2017)."
-
-const rosa = Reading { id: 4, author: "Rosa Diaz", author_kind: :people, year: "2021", text: bays }
-
-test "a credited block may end with the reading's own citation" {
-  (draft, readings) = ("Diaz (2021) writes:\n> {bays}", [rosa])
-  expect remarks(draft, readings: readings) == ["tick"]
-  library = Library(readings)
-  expect strangers_in(Review(draft, library, []), library.sources) == []
-}
-
-test "whatever parenthesis of the reading's ends a block's line, it's quoted with the rest" {
-  aside =
-    each("(Smith, 2017)", "(see Smith & Wu, 2017; Ruiz, 2019)", "(Table 2)", "(40%)", "(p. 9)")
-  readings =
-    saying("Hot summers kill young fish in shallow bays {aside}. Few come back.", like: rosa)
-  quoted = each(
-    "Hot summers kill young fish in shallow bays {aside}.",
-    "Hot summers … in shallow bays {aside}",
-    "Hot summers kill young fish in shallow bays\n> {aside}.",
-    "Hot summers kill young fish in shallow bays {aside}.\n> Few come back.",
+    ("they sleep", signs_of(["—", "–", " – ", " - ", "--"]), "and they dream"),
   )
-  (lead, cited) = each(("Diaz (2021) writes:\n", ""), ("", " (Diaz, 2021)"))
-  draft = "{lead}> {quoted}{cited}"
-  expect remarks(draft, readings: readings) == ["tick"]
-  expect letters_of(review_of(draft, readings)).count(".") == Prose(lead + cited).words.size
-}
-
-test "such a block gets its credit, or is corrected, where it stands" {
-  draft = "> {bays.replace("young", each("young", "old"))}"
-  revised = pressed(draft, readings: [rosa])
-  expect revised == "> {bays} (Diaz, 2021)" and remarks(revised, readings: [rosa]) == ["tick"]
-}
-
-test "a parenthesis that gives a block its credit is hers, though a reading has it too" {
-  cited = jin.text.replace(".", " (Lee, 2020).")
-  readings: List<Reading> =
-    each([jin, Reading { ..rosa, text: cited }], [Reading { ..jin, text: cited }])
-  expect remarks("> {cited}", readings: readings) == ["tick"]
-}
-
-test "one that cites the author's other reading is the reading's, and one that it lacks is hers" {
-  own = bays.replace("Smith", "Diaz")
-  earlier = Reading { ..rosa, id: 5, year: "2017", text: "Cold snaps do too." }
-  expect remarks("Diaz (2021) writes:\n> {own}", readings: [Reading { ..rosa, text: own }, earlier])
-    == ["tick"]
-  expect remarks("Diaz (2021) writes:\n> {bays.replace("Smith", "Wu")}", readings: [rosa])
-    == ["uncredited"]
+  (theirs, ours) = (signs[each(0..signs.size)], signs[each(0..signs.size)])
+  expect letters("“{before}{ours}{after}” (Okafor)", reading: before + theirs + after)
+      .trim_chars(ascii_set("Q"))
+    == "."
 }

@@ -29,19 +29,6 @@ test "a quotation from a source that wasn't given is only unmatched" {
   expect letters(`"To sleep, perchance to dream" (Shakespeare).`) == "......"
 }
 
-test "terms don't count, and don't make a case against the words around them" {
-  draft = "Rats dream of mazes in slow-wave sleep: the hippocampus replays each turn."
-  expect letters(draft) == ".....CCCCC.."
-  expect letters(draft, terms: ["Slow-wave sleep", "hippocampus"]) == ".....TT.T..."
-}
-
-test "a term doesn't excuse the copying around it" {
-  expect letters("The hippocampus replays the events of the day.", terms: ["hippocampus"])
-    == "CTCCCCCC"
-}
-
-expect letters("Two sleep spindles, and sleep.", terms: ["sleep spindle", "", "?"]) == ".TT.."
-
 test "any stretch of a reading is quoted once it has marks and credit" {
   prose = Prose(on_sleep)
   start = each(0..prose.words.size)
@@ -185,77 +172,6 @@ test "a mark that's left open doesn't quote what a later paragraph's mark closes
   expect letters("Okafor says “tired students recall far less.\n\nOh dear.”") == "..CCCCC.."
 }
 
-test "a quotation is exact when it's typed with a keyboard's hyphens, and a range isn't a number" {
-  expect letters(`Okafor: "adults need 7-9 hours".`, reading: "Adults need 7–9 hours.") == ".QQQQQ"
-  expect letters(
-    `Okafor: "the blood-brain barrier".`,
-    reading: "Few cross the blood–brain barrier.",
-  ) == ".QQQ"
-  expect letters(`Okafor: "adults need 79 hours".`, reading: "Adults need 7-9 hours.") == "....."
-}
-
-fn signs_of(signs: [Text]) -> List<Text> { signs }
-
-test "however the reading and the draft are typeset, the same words are an exact quotation" {
-  (before, signs, after) = each(
-    ("adults need 7", signs_of(["-", "–", "‐", "‑", " – ", "-\n", "−"]), "9 hours"),
-    ("the blood", signs_of(["-", "–", "‐", "‑", "-\n", "–\n"]), "brain barrier"),
-    ("the day", signs_of(["'", "’", "ʼ", "´", "`"]), "s events"),
-    (
-      "their photo",
-      signs_of(["", "\u{ad}", "-\n", "-\r\n", "‐\n", "\u{ad}\n", "\u{ad}\r\n"]),
-      "synthesis",
-    ),
-    ("they sleep", signs_of(["—", "–", " – ", " - ", "--"]), "and they dream"),
-  )
-  (theirs, ours) = (signs[each(0..signs.size)], signs[each(0..signs.size)])
-  expect letters("“{before}{ours}{after}” (Okafor)", reading: before + theirs + after)
-      .trim_chars(ascii_set("Q"))
-    == "."
-}
-
-test "however an ellipsis is typeset, it cuts a quotation" {
-  dots =
-    each(".", "") + each("…", "...", ". . .", ".\u{a0}.\u{a0}.", ".\u{2009}.\u{2009}.", ". .\n.")
-  expect letters("“The events of the day{each("", " ")}{dots} tired students” (Okafor)")
-    == "QQQQQQQ."
-}
-
-test "a word that's changed in square brackets doesn't make copying of the quotation" {
-  expect letters("Okafor: “The hippocampus replays the events of the day and transfer[red] them”")
-    == ".QQQQQQQQQ..Q"
-}
-
-test "wherever and however a quotation has square brackets, the rest of it is quoted" {
-  words = "the hippocampus replays the events of the day".words().list()
-  at = each(0..words.size)
-  changed = each("[it]", "[it,]", "[“it”]", "[ it ]", "[of course.]", "{words[at][..2]}[zz]")
-  parts = words[..at].join(" ") + " {changed} " + words[at + 1..].join(" ")
-  review = review_of("Okafor: “{parts.trim()}”", [okafor])
-  expect review.categories.count(category => category == :quoted) == words.size - 1
-  expect review.quotations.all(quotation => quotation.is_credited())
-}
-
-test "a term that's listed without its hyphen isn't copying" {
-  expect letters("During slow-wave sleep, the hippocampus replays it.", terms: [
-    "slow wave sleep",
-  ])[1..3] == "TT"
-}
-
-fn any_hyphenation() -> Text {
-  "long{each(" ", "-", "–")}term{each(" ", "-")}memory{each(" ", "-")}trace"
-}
-
-test "a term is covered however it and the draft are hyphenated, and no part of it is" {
-  listed = any_hyphenation()
-  expect letters("So {any_hyphenation()}{each("", "s")} fade", terms: [listed]).replace("T", "")
-    == ".."
-  expect letters("A long term, or a memory trace", terms: [listed]) == "......."
-}
-
-expect letters("At a level", terms: ["A-level"]) == "..."
-expect letters("Grown in-vitro", terms: ["in vitro"]) == ".T"
-
 test "single marks around exact words don't take a double mark from its partner" {
   expect letters("Okafor says “to the neocortex ‘.”\n\nTired students’ turn.")[..5] == "..QQQ"
   expect letters("Okafor says “to the neocortex ‘.”\n\nTired «students’ turn.")[..5] == "..QQQ"
@@ -290,10 +206,4 @@ test "a reading's exact words are quoted, though they begin with a clipped word 
     "Okafor says {open}{words}{close} of wasps' hives.",
     reading: "Well, {words} here.",
   ) == "..QQQQ..."
-}
-
-test "a term that has a number in brackets is covered, though the reading's is taken for a footnote" {
-  term = each("calix[4]arene", "[2,2]paracyclophane rings", "vitamin [12] tablets")
-  text = "Chemists mixed {term} with warm salty water."
-  expect letters(text, reading: text, terms: [term]) == "CCTTCCCC"
 }

@@ -1,3 +1,5 @@
+import ../helpers { letters }
+
 fn covers(term: Str, text: Str) -> Bool {
   words = Prose(text).words
   every at in 0..words.size { is_in_term([Term(term)], words, at) }
@@ -63,3 +65,43 @@ test "a term's words have to come together, and in its order" {
 }
 
 test "“age” is too short a term to cover “aging”" { expect not covers("age", "aging") }
+
+test "terms don't count, and don't make a case against the words around them" {
+  draft = "Rats dream of mazes in slow-wave sleep: the hippocampus replays each turn."
+  expect letters(draft) == ".....CCCCC.."
+  expect letters(draft, terms: ["Slow-wave sleep", "hippocampus"]) == ".....TT.T..."
+}
+
+test "a term doesn't excuse the copying around it" {
+  expect letters("The hippocampus replays the events of the day.", terms: ["hippocampus"])
+    == "CTCCCCCC"
+}
+
+expect letters("Two sleep spindles, and sleep.", terms: ["sleep spindle", "", "?"]) == ".TT.."
+
+test "a term that's listed without its hyphen isn't copying" {
+  expect letters("During slow-wave sleep, the hippocampus replays it.", terms: [
+    "slow wave sleep",
+  ])[1..3] == "TT"
+}
+
+fn any_hyphenation() -> Text {
+  "long{each(" ", "-", "–")}term{each(" ", "-")}memory{each(" ", "-")}trace"
+}
+
+test "a term is covered however it and the draft are hyphenated, and no part of it is" {
+  listed = any_hyphenation()
+  expect letters("So {any_hyphenation()}{each("", "s")} fade", terms: [listed]).replace("T", "")
+    == ".."
+  expect letters("A long term, or a memory trace", terms: [listed]) == "......."
+}
+
+expect letters("At a level", terms: ["A-level"]) == "..."
+
+expect letters("Grown in-vitro", terms: ["in vitro"]) == ".T"
+
+test "a term that has a number in brackets is covered, though the reading's is taken for a footnote" {
+  term = each("calix[4]arene", "[2,2]paracyclophane rings", "vitamin [12] tablets")
+  text = "Chemists mixed {term} with warm salty water."
+  expect letters(text, reading: text, terms: [term]) == "CCTTCCCC"
+}
