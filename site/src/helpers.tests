@@ -170,6 +170,12 @@ pub fn reading_of(id: Int, author: Who, work: Work, text: Str) -> Reading {
 
 // What the page makes of a draft
 
+// A reading's sentences, each on one line and without its last stop.
+pub fn sentences_in(reading: Text) -> List<Text> {
+  source = Source(saying(reading)[0])
+  source.sentences.map(span => source.prose.excerpt(span).words().list().join(" "))
+}
+
 pub fn review_of(draft: Str, readings: [Reading], terms: [Text] = []) -> Review {
   Review(draft, Library(readings), terms)
 }

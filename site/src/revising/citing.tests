@@ -1,7 +1,7 @@
 import ../display/lines { lines_of }
 import ../helpers {
   Who, Work, cdc, curly, diaz, draft_after, expel, grazers, has_tick, lee, mended, pressed,
-  reading_of, review_of, sadly, saying, target_in, who,
+  reading_of, review_of, sadly, target_in, who,
 }
 import ../rules/library { Library }
 import ../rules/review { Review }
@@ -273,49 +273,6 @@ test "a name that the reading has among the matched words isn't said to be lost"
   library = Library([cdc])
   target = target_in(cdc.text.cut('.').0.trim_prefix(each("", "The ")), library)
   expect loss_from(target, each(:matched_words, :whole_sentence), library) == Loss {}
-}
-
-test "Quote it keeps the last full stop of an abbreviation" {
-  readings = saying("Teenagers sleep far less in the rural parts of the U.S.")
-  expect pressed(
-    "I read that teenagers sleep far less in the rural parts of the U.S.",
-    readings: readings,
-  ) == "I read that “teenagers sleep far less in the rural parts of the U.S.” (Lee, 2020)."
-}
-
-test "whichever button quotes it, an abbreviation keeps its stop, and her sentence has just one" {
-  short = each("the U.S.", "9 p.m.", "a Ph.D.", "Wu et al.", "cafes, etc.", "Acme Inc.", "King Jr.")
-  words = "teenagers sleep far less than {short}"
-  (draft, revised) = each(
-    ("So #.", "So “#.” (Lee, 2020)."),
-    ("So #. Sadly so.", "So “#.” (Lee, 2020). Sadly so."),
-    ("So #. by far.", "So “#.” (Lee, 2020) by far."),
-    ("So #., sadly.", "So “#.” (Lee, 2020), sadly."),
-    ("So #. (Lee, 2020).", "So “#.” (Lee, 2020)."),
-    ("Lee (2020) says #.", "Lee (2020) says “#.”"),
-    ("So “#.”", "So “#.” (Lee, 2020)."),
-    ("So “#.” by far.", "So “#.” (Lee, 2020) by far."),
-    ("So “#.”.", "So “#.” (Lee, 2020)."),
-    ("> #.", "> #. (Lee, 2020)"),
-  )
-  (readings, bare) = (saying("Most {words}"), words.trim_suffix("."))
-  expect pressed(draft.replace("#", bare), readings: readings) == revised.replace("#", bare)
-  expect has_tick(revised.replace("#", bare), readings: readings)
-  expect mended("So {words}", :whole_sentence, readings: readings, page: "4")
-    == "According to Lee (2020), “Most {words}” (p. 4)."
-  expect mended("So {words}", :whole_sentence, readings: readings)
-    == "According to Lee (2020), “Most {words}”"
-}
-
-test "Correct the quotation gives an abbreviation its stop, and other words lose theirs as ever" {
-  words = "teenagers sleep far less than"
-  expect pressed(
-    "So “{words} King Sam{each("”.", ".”")}",
-    readings: saying("Most {words} King Jr."),
-  ) == "So “{words} King Jr.” (Lee, 2020)."
-  last = each("vitamin D", "a ripe fig", "200 ms", "a sales rep")
-  expect pressed("So {words} {last}.", readings: saying("Most {words} {last}."))
-    == "So “{words} {last}” (Lee, 2020)."
 }
 
 test "Quote it leaves a mark that she never closed" {

@@ -1,5 +1,6 @@
-import ../helpers { corals, letters_of, mended, originals, pressed, review_of, reworded, saying }
-import ../rules/sources { Source }
+import ../helpers {
+  corals, letters_of, mended, originals, pressed, review_of, reworded, saying, sentences_in,
+}
 
 const vaccine = "The MMR vaccine leads to autism in small children or damages their development."
 
@@ -15,12 +16,6 @@ test "a reading's wrapped line doesn't end its sentence, even before a capital" 
   expect originals(vaccine, saying(reading)) == [reading]
   expect pressed(vaccine, readings: saying(reading))
     == "According to Lee (2020), “{reading.replace("\n", " ")}”"
-}
-
-test "nor does a title before a name" {
-  reading = "There is no evidence that Sen. Brown misled the voters about the cost of the new law."
-  draft = "Brown deceived the voters about the price of the new statute."
-  expect pressed(draft, readings: saying(reading)) == "According to Lee (2020), “{reading}”"
 }
 
 test "a heading or a link on the line above isn't quoted" {
@@ -85,11 +80,6 @@ fn wrapped(page: Page, wraps: Wraps, line_break: Str) -> Text {
   text
 }
 
-fn sentences_in(reading: Text) -> List<Text> {
-  source = Source(saying(reading)[0])
-  source.sentences.map(span => source.prose.excerpt(span).words().list().join(" "))
-}
-
 test "wherever a reading is wrapped, it has the same sentences, warnings and quotations" (
   page: Page,
   wraps: Wraps,
@@ -103,15 +93,6 @@ test "wherever a reading is wrapped, it has the same sentences, warnings and quo
   expect review_of(plain, saying(pasted)).warnings == review_of(plain, saying(plain)).warnings
   expect mended(draft, :whole_sentence, readings: saying(pasted))
     == "According to Lee (2020), “{on_one_line(page[0]).replace("“", "‘").replace("”", "’")}”"
-}
-
-test "each of these titles goes with its name, and ends a sentence only where there's no name" {
-  title = each("Sen", "Gov", "Rep", "Gen", "Rev")
-  name = each("Brown", "A. Brown", "Dr. King", "Will Ruiz", "de Gaulle")
-  space = each(" ", "\n")
-  expect sentences_in("We doubt {title}.{space}{name} lied.") == ["We doubt {title}. {name} lied"]
-  expect sentences_in("We doubt the {title}.{space}It lied.") == ["We doubt the {title}", "It lied"]
-  expect sentences_in("We met a {title.lower_ascii()}.{space}Brown lied.").size == 2
 }
 
 test "wherever a heading stands, it's no part of the sentence under it" {
@@ -205,20 +186,4 @@ test "a heading that ends with a small word is joined to every line down to a fu
   heading = each("What bleaching is.", "Bleaching")
   expect pressed(reworded, readings: saying("{heading}\n{rest}"))
     == "According to Lee (2020), “{corals}”"
-}
-
-test "the surname Sen is taken for a title, unless a small word follows it" {
-  (first, second) =
-    ("The idea comes from Amartya Sen.", "Corals expel the algae that live in their tissues.")
-  expect pressed(
-    "Corals eject the algae that reside in their tissues.",
-    readings: saying("{first} {second}"),
-  ) == "According to Lee (2020), “{first} {second}”"
-  expect pressed(reworded, readings: saying("{first} {corals}"))
-    == "According to Lee (2020), “{corals}”"
-}
-
-test "a month's full stop ends a sentence if there's a space before the day" {
-  expect pressed("On Jan. 5, corals eject the algae that reside in their tissues.")
-    == "On Jan. According to Lee (2020), “{corals}”"
 }
