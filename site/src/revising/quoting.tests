@@ -1,4 +1,4 @@
-import ../helpers { draft_after, mended, review_of, target_in, undated }
+import ../helpers { cdc, curly, draft_after, expel, mended, pressed, review_of, target_in, undated }
 import ../rules/review { Review }
 import ../rules/sources { Reading }
 import ../text/quote_marks { quoted_spans }
@@ -26,6 +26,19 @@ fn quoted(draft: Str, page: Str = "") -> Text {
   revised
 }
 
+const paraphrase = "cities then forfeit their fishing revenue"
+
+fn any_borrowing() -> Text {
+  each(
+    "towns then lose their fishing income",
+    "cities then forfeit their fishing revenue",
+    `cities then "forfeit" their fishing revenue`,
+    `"cities" then forfeit their “fishing revenue”`,
+  )
+}
+
+// What's quoted, and what's left around it
+
 test "a copied run is quoted where it stands, along with a term that it begins with" {
   expect quoted("I dive. Corals expel the algae that live there. Sad.", page: "4")
     == "I dive. “Corals expel the algae that live” (Lee, 2020, p. 4) there. Sad."
@@ -43,6 +56,42 @@ test "a close paraphrase gives way to the source's whole sentence" {
   expect quoted(draft, page: "4-5")
     == "I dive. According to Lee (2020), “Coastal towns then lose their fishing income” (pp. 4-5). Sad."
 }
+
+test "a mark that opens the next sentence stays with it" {
+  next = each("”", "—“", "*\"", "\" ") + "Expel the algae” (Lee)."
+  expect quoted("Seaside cities then forfeit their fishing revenue. {next}")
+    .ends_with("income.” {next}")
+}
+
+test "a title, the next item's number and the sentences around aren't part of the one that's quoted" {
+  exact = "According to Lee (2020), “Coastal towns then lose their fishing income.”"
+  (before, after) = each(
+    ("In the '90s we lived by the sea. ", ". My parents' boat was sold."),
+    ("Why Coral Bleaching Matters to Coastal Communities\n", "."),
+    ("1. ", "\n2. Fish leave"),
+    ("it was bad.  ", "."),
+  )
+  expect quoted_as(
+    "{before}coastal towns then lose their fishing income{after}".replace("\ncoastal", "\nCoastal"),
+    :whole_sentence,
+  ) == before + exact + after.trim_prefix(".")
+}
+
+test "marks that the matched words run into go, and the student's words stay" {
+  expect quoted(`My uncle says "our seaside cities" then forfeit their fishing revenue.`)
+    == "My uncle says our seaside “towns then lose their fishing income” (Lee, 2020)."
+}
+
+test "Quote it leaves a mark that she never closed" {
+  expect pressed("Lee says \"{expel}.") == "Lee says \"{curly} (Lee, 2020)."
+}
+
+test "stray marks that would spoil a quotation are replaced with the rest of the sentence" {
+  expect quoted(`> “So" towns then lose their fishing income (Lee)"`)
+    == "According to Lee (2020), “Coastal towns then lose their fishing income.”"
+}
+
+// Quotations that have their marks already
 
 test "a quotation without credit just gets its citation" {
   expect quoted("“Their fishing income\n>” fell") == "“Their fishing income\n>” (Lee, 2020) fell"
@@ -65,10 +114,10 @@ test "a quotation with a slip in its marks gets its credit, and no second pair o
     == `They "lose their fishing income " (Lee, 2020) now.`
 }
 
-test "a mark that opens the next sentence stays with it" {
-  next = each("”", "—“", "*\"", "\" ") + "Expel the algae” (Lee)."
-  expect quoted("Seaside cities then forfeit their fishing revenue. {next}")
-    .ends_with("income.” {next}")
+test "a signature keeps its dash when the quotation gets its credit" {
+  signature = "{each("—", "–", "--")} Smith"
+  expect quoted("> Coastal towns then lose their fishing income. {signature}")
+    == "According to Lee (2020), “Coastal towns then lose their fishing income.” {signature}"
 }
 
 test "an inexact quotation is corrected, even at its edge or over two sentences" {
@@ -88,10 +137,15 @@ test "a block quotation is corrected in its place" {
     == "> When ocean temperatures rise, corals expel the algae. (Lee, 2020)"
 }
 
-test "stray marks that would spoil a quotation are replaced with the rest of the sentence" {
-  expect quoted(`> “So" towns then lose their fishing income (Lee)"`)
-    == "According to Lee (2020), “Coastal towns then lose their fishing income.”"
+test "a quotation whose page is too far off to give it credit is mended where it stands too" {
+  rest = "now\n> dead zones grew by 40%\n> (p. 4)"
+  draft = "Corals “expel the algae which live in their tissues” {rest}"
+  expect extents_for(target_in(draft, shelf, terms: terms), shelf) == [:matched_words]
+  expect quoted_as(draft, :matched_words)
+    == "Corals “expel the algae that live in their tissues” (Lee, 2020, p. 4) {rest}"
 }
+
+// The source's marks and signs
 
 test "the source's own marks and signs survive" {
   expect quoted("Dead zones grew by 40%.") == "“Dead zones grew by 40%” (Lee, 2020)."
@@ -99,14 +153,109 @@ test "the source's own marks and signs survive" {
     == "“So-called ‘dead zones’ grew by 40%” (Lee, 2020), sadly."
 }
 
-fn any_borrowing() -> Text {
-  each(
-    "towns then lose their fishing income",
-    "cities then forfeit their fishing revenue",
-    `cities then "forfeit" their fishing revenue`,
-    `"cities" then forfeit their “fishing revenue”`,
-  )
+test "a quotation keeps the source's minus sign, and doesn't run its words together" {
+  expect mended("It was -5 degrees in the northern bay.", :matched_words, readings: [
+    undated("Lee", "Water fell to -5 degrees in the northern bay."),
+  ]) == "It was “-5 degrees in the northern bay” (Lee, n.d.)."
+  expect mended("Old boats need strong planks.", :whole_sentence, readings: [
+    undated("Lee", `Old boats need strong planks of 2"oak.`),
+  ]) == "According to Lee (n.d.), “Old boats need strong planks of 2 oak.”"
 }
+
+test "whatever marks the source's sentence has, all of its words are quoted" {
+  marks: List<Text> = ["", "\"", "“", "”", "„", "«", "»", "'", "’"]
+  (first, second) = (marks[each(0..marks.size)], marks[each(0..marks.size)])
+  (left, right) = each(("", ""), (" ", ""), ("", " "), ("-", ""), ("", "–"))
+  reading = "Old boats need strong planks, of {first}oak{left}{second}{right}ash wood."
+  readings = [undated("Lee", reading)]
+  revised = mended("Old boats need strong planks.", :whole_sentence, readings: readings)
+  expect review_of(revised, readings).categories[5..]
+    == Prose(reading).words.map(_ => Category.quoted)
+}
+
+test "a number at either end of the matched words keeps its sign inside the marks" {
+  (sign, unit) = (each("", "-", "−", "+", "$", "£", "€", "<", "-$"), each("", "%", "°", "€"))
+  words = "{sign}5 fell in northern bays to 9{unit}"
+  expect mended("So {words}, sadly.", :matched_words, readings: [
+    undated("Lee", "Readings of {words} overall."),
+  ]) == "So “{words}” (Lee, n.d.), sadly."
+}
+
+test "a sign that begins a sentence belongs to it" {
+  sign = each("$", "£", "-", "−")
+  reading = "Boats are old. {sign}5 is the usual price for mending planks."
+  expect mended(
+    "It is the usual price for mending planks. {sign}9 is mine.",
+    :whole_sentence,
+    readings: [undated("Lee", reading)],
+  ) == "According to Lee (n.d.), “{sign}5 is the usual price for mending planks.” {sign}9 is mine."
+}
+
+// Pages
+
+test "however a page is cited, each choice keeps it just once, or else has the one that's typed" {
+  (borrowed, page) = (any_borrowing(), each("p. 4", "pp. 4–5", "para. 4"))
+  draft = each(
+    "So {borrowed} (Lee, 2020, {page}).",
+    "So {borrowed}. (Lee {page})",
+    "Lee (2020, {page}) says {borrowed}.",
+    "Lee says {borrowed} ({page}).",
+    "So {borrowed} ({page}).",
+    "So {borrowed} (Smith, 2019, p. 9; Lee, 2020, {page}).",
+  )
+  for extent in extents_for(target_in(draft, shelf, terms: terms), shelf) {
+    (kept, typed) = (quoted_as(draft, extent), quoted_as(draft, extent, page: "7"))
+    expect kept.count(page) == 1 and Review(kept, shelf, terms).warnings == []
+    expect typed.count("p. 7") == 1
+      and typed.count(page) == 0
+      and Review(typed, shelf, terms).warnings == []
+  }
+}
+
+test "a page that's cited for something else isn't given to the reading" {
+  draft = each(
+    "So {paraphrase} (Smith, 2019, p. 9).",
+    "So {paraphrase} (Lee, 2011, p. 9).",
+    "So {paraphrase} (Figure 9).",
+    "Smith (2020) says {paraphrase} (p. 9).",
+    "Okafor naps (p. 9), and {paraphrase}.",
+    "He saw “endless forms” (p. 9), and {paraphrase}.",
+  )
+  expect quoted_as(draft, :whole_sentence)
+    == "According to Lee (2020), “Coastal towns then lose their fishing income.”"
+  expect quoted_as(draft, :matched_words, page: "7").contains("9)")
+}
+
+test "a date doesn't take the reading's page" {
+  date = each("March 2016", "Spring 2016")
+  expect quoted_as("Lee says that later ({date}) {paraphrase} (p. 4).", :whole_sentence)
+    .ends_with("income” (p. 4).")
+}
+
+test "a citation that has a page is completed or corrected where it stands" {
+  exact = "“towns then lose their fishing income”"
+  expect quoted_as("So {paraphrase} (p. 4).", :matched_words) == "So {exact} (Lee, 2020, p. 4)."
+  expect quoted_as("So {paraphrase} (Lee 4).", :matched_words) == "So {exact} (Lee, 2020, p. 4)."
+  expect quoted_as("In Reefs (2020, p. 4), {paraphrase}.", :matched_words)
+    == "In Reefs (Lee, 2020, p. 4), {exact}."
+  expect quoted_as("So {paraphrase} (Lee, 2020, p. 4).", :matched_words, page: "7")
+    == "So {exact} (Lee, 2020, p. 7)."
+  expect quoted_as(
+    "So cities then forfeit (Lee, 2020, p. 4) their fishing revenue.",
+    :matched_words,
+  ) == "So {exact} (Lee, 2020, p. 4)."
+  expect quoted("So {exact} (p. 4).") == "So {exact} (Lee, 2020, p. 4)."
+}
+
+test "another quotation keeps its own page" {
+  draft = "Lee says “expel the algae” (p. 3), and {paraphrase}"
+  expect quoted("{draft}.", page: "7")
+    == "Lee says “expel the algae” (p. 3), and “towns then lose their fishing income” (Lee, 2020, p. 7)."
+  expect quoted("{draft} (p. 4).", page: "7") == quoted("{draft}.", page: "7")
+  expect quoted_as("{draft} (p. 4).", :whole_sentence).ends_with("income” (p. 4).")
+}
+
+// Her own writing, and the notice of its loss
 
 test "whatever was borrowed, the first offer keeps what's the student's own on either side" {
   own = each(
@@ -145,73 +294,33 @@ test "five unmatched words tip the first choice, and citations and terms don't c
     and not loss_from(five, :matched_words, shelf).takes_rest
 }
 
-test "marks that the matched words run into go, and the student's words stay" {
-  expect quoted(`My uncle says "our seaside cities" then forfeit their fishing revenue.`)
-    == "My uncle says our seaside “towns then lose their fishing income” (Lee, 2020)."
-}
-
-test "however a page is cited, each choice keeps it just once, or else has the one that's typed" {
-  (borrowed, page) = (any_borrowing(), each("p. 4", "pp. 4–5", "para. 4"))
-  draft = each(
-    "So {borrowed} (Lee, 2020, {page}).",
-    "So {borrowed}. (Lee {page})",
-    "Lee (2020, {page}) says {borrowed}.",
-    "Lee says {borrowed} ({page}).",
-    "So {borrowed} ({page}).",
-    "So {borrowed} (Smith, 2019, p. 9; Lee, 2020, {page}).",
-  )
+test "wherever five words of her own stand, no choice takes them all without notice" {
+  own: List<Text> = ["uncle", "Tomas", "sold", "both", "boats"]
+  first = each(0..=5)
+  second = each(first..=5)
+  (before, between, after) =
+    (own[..first].join(" "), own[first..second].join(" "), own[second..].join(" "))
+  (open, close) = each(("", ""), ("“", "”"), ("> ", ""))
+  draft = "{open}{before} when ocean temperatures rise {between} corals expel the algae that live in their tissues {after}{close}."
   for extent in extents_for(target_in(draft, shelf, terms: terms), shelf) {
-    (kept, typed) = (quoted_as(draft, extent), quoted_as(draft, extent, page: "7"))
-    expect kept.count(page) == 1 and Review(kept, shelf, terms).warnings == []
-    expect typed.count("p. 7") == 1
-      and typed.count(page) == 0
-      and Review(typed, shelf, terms).warnings == []
+    (revised, loss) =
+      (quoted_as(draft, extent), loss_from(target_in(draft, shelf, terms: terms), extent, shelf))
+    expect own.any(word => revised.contains(word)) or loss != Loss {}
   }
-}
-
-const paraphrase = "cities then forfeit their fishing revenue"
-
-test "a page that's cited for something else isn't given to the reading" {
-  draft = each(
-    "So {paraphrase} (Smith, 2019, p. 9).",
-    "So {paraphrase} (Lee, 2011, p. 9).",
-    "So {paraphrase} (Figure 9).",
-    "Smith (2020) says {paraphrase} (p. 9).",
-    "Okafor naps (p. 9), and {paraphrase}.",
-    "He saw “endless forms” (p. 9), and {paraphrase}.",
-  )
-  expect quoted_as(draft, :whole_sentence)
-    == "According to Lee (2020), “Coastal towns then lose their fishing income.”"
-  expect quoted_as(draft, :matched_words, page: "7").contains("9)")
-}
-
-test "a citation that has a page is completed or corrected where it stands" {
-  exact = "“towns then lose their fishing income”"
-  expect quoted_as("So {paraphrase} (p. 4).", :matched_words) == "So {exact} (Lee, 2020, p. 4)."
-  expect quoted_as("So {paraphrase} (Lee 4).", :matched_words) == "So {exact} (Lee, 2020, p. 4)."
-  expect quoted_as("In Reefs (2020, p. 4), {paraphrase}.", :matched_words)
-    == "In Reefs (Lee, 2020, p. 4), {exact}."
-  expect quoted_as("So {paraphrase} (Lee, 2020, p. 4).", :matched_words, page: "7")
-    == "So {exact} (Lee, 2020, p. 7)."
-  expect quoted_as(
-    "So cities then forfeit (Lee, 2020, p. 4) their fishing revenue.",
-    :matched_words,
-  ) == "So {exact} (Lee, 2020, p. 4)."
-  expect quoted("So {exact} (p. 4).") == "So {exact} (Lee, 2020, p. 4)."
-}
-
-test "another quotation keeps its own page" {
-  draft = "Lee says “expel the algae” (p. 3), and {paraphrase}"
-  expect quoted("{draft}.", page: "7")
-    == "Lee says “expel the algae” (p. 3), and “towns then lose their fishing income” (Lee, 2020, p. 7)."
-  expect quoted("{draft} (p. 4).", page: "7") == quoted("{draft}.", page: "7")
-  expect quoted_as("{draft} (p. 4).", :whole_sentence).ends_with("income” (p. 4).")
 }
 
 test "a quotation that would lose a mark's partner is named first" {
   target = target_in(`Lee: “So dead zones grew by 40% “So …" expel the algae"`, shelf, terms: terms)
   expect loss_from(target, :matched_words, shelf) == Loss { spoiled: ["expel the algae"] }
 }
+
+test "a name that the reading has among the matched words isn't said to be lost" {
+  library = Library([cdc])
+  target = target_in(cdc.text.cut('.').0.trim_prefix(each("", "The ")), library)
+  expect loss_from(target, each(:matched_words, :whole_sentence), library) == Loss {}
+}
+
+// Jumbles
 
 table Piece   | text: Str {
   run         | " towns then lose their fishing income"
@@ -236,6 +345,8 @@ table Piece   | text: Str {
   paragraph   | "\n\n"
 }
 
+type Pieces = List<Piece> where it.size <= 20
+
 test "in any jumble, every way to quote a warning gives a credited quotation" (
   pieces: List<Piece>,
 ) {
@@ -249,16 +360,6 @@ test "in any jumble, every way to quote a warning gives a credited quotation" (
     expect Review(revised, shelf, terms).categories.has(:quoted)
   }
 }
-
-test "a quotation whose page is too far off to give it credit is mended where it stands too" {
-  rest = "now\n> dead zones grew by 40%\n> (p. 4)"
-  draft = "Corals “expel the algae which live in their tissues” {rest}"
-  expect extents_for(target_in(draft, shelf, terms: terms), shelf) == [:matched_words]
-  expect quoted_as(draft, :matched_words)
-    == "Corals “expel the algae that live in their tissues” (Lee, 2020, p. 4) {rest}"
-}
-
-type Pieces = List<Piece> where it.size <= 20
 
 test "in any jumble, Correct the quotation keeps what's outside her marks, or says that it won't" (
   before: Pieces,
@@ -306,83 +407,4 @@ test "in any jumble, no credited quotation is lost without notice" (pieces: List
     accounted_for = credited_in(Review(revised, shelf, terms)) + loss.removed + loss.spoiled
     expect credited_in(review).all(words => accounted_for.has(words))
   }
-}
-
-test "wherever five words of her own stand, no choice takes them all without notice" {
-  own: List<Text> = ["uncle", "Tomas", "sold", "both", "boats"]
-  first = each(0..=5)
-  second = each(first..=5)
-  (before, between, after) =
-    (own[..first].join(" "), own[first..second].join(" "), own[second..].join(" "))
-  (open, close) = each(("", ""), ("“", "”"), ("> ", ""))
-  draft = "{open}{before} when ocean temperatures rise {between} corals expel the algae that live in their tissues {after}{close}."
-  for extent in extents_for(target_in(draft, shelf, terms: terms), shelf) {
-    (revised, loss) =
-      (quoted_as(draft, extent), loss_from(target_in(draft, shelf, terms: terms), extent, shelf))
-    expect own.any(word => revised.contains(word)) or loss != Loss {}
-  }
-}
-
-test "a title, the next item's number and the sentences around aren't part of the one that's quoted" {
-  exact = "According to Lee (2020), “Coastal towns then lose their fishing income.”"
-  (before, after) = each(
-    ("In the '90s we lived by the sea. ", ". My parents' boat was sold."),
-    ("Why Coral Bleaching Matters to Coastal Communities\n", "."),
-    ("1. ", "\n2. Fish leave"),
-    ("it was bad.  ", "."),
-  )
-  expect quoted_as(
-    "{before}coastal towns then lose their fishing income{after}".replace("\ncoastal", "\nCoastal"),
-    :whole_sentence,
-  ) == before + exact + after.trim_prefix(".")
-}
-
-test "a quotation keeps the source's minus sign, and doesn't run its words together" {
-  expect mended("It was -5 degrees in the northern bay.", :matched_words, readings: [
-    undated("Lee", "Water fell to -5 degrees in the northern bay."),
-  ]) == "It was “-5 degrees in the northern bay” (Lee, n.d.)."
-  expect mended("Old boats need strong planks.", :whole_sentence, readings: [
-    undated("Lee", `Old boats need strong planks of 2"oak.`),
-  ]) == "According to Lee (n.d.), “Old boats need strong planks of 2 oak.”"
-}
-
-test "whatever marks the source's sentence has, all of its words are quoted" {
-  marks: List<Text> = ["", "\"", "“", "”", "„", "«", "»", "'", "’"]
-  (first, second) = (marks[each(0..marks.size)], marks[each(0..marks.size)])
-  (left, right) = each(("", ""), (" ", ""), ("", " "), ("-", ""), ("", "–"))
-  reading = "Old boats need strong planks, of {first}oak{left}{second}{right}ash wood."
-  readings = [undated("Lee", reading)]
-  revised = mended("Old boats need strong planks.", :whole_sentence, readings: readings)
-  expect review_of(revised, readings).categories[5..]
-    == Prose(reading).words.map(_ => Category.quoted)
-}
-
-test "a number at either end of the matched words keeps its sign inside the marks" {
-  (sign, unit) = (each("", "-", "−", "+", "$", "£", "€", "<", "-$"), each("", "%", "°", "€"))
-  words = "{sign}5 fell in northern bays to 9{unit}"
-  expect mended("So {words}, sadly.", :matched_words, readings: [
-    undated("Lee", "Readings of {words} overall."),
-  ]) == "So “{words}” (Lee, n.d.), sadly."
-}
-
-test "a sign that begins a sentence belongs to it" {
-  sign = each("$", "£", "-", "−")
-  reading = "Boats are old. {sign}5 is the usual price for mending planks."
-  expect mended(
-    "It is the usual price for mending planks. {sign}9 is mine.",
-    :whole_sentence,
-    readings: [undated("Lee", reading)],
-  ) == "According to Lee (n.d.), “{sign}5 is the usual price for mending planks.” {sign}9 is mine."
-}
-
-test "a signature keeps its dash when the quotation gets its credit" {
-  signature = "{each("—", "–", "--")} Smith"
-  expect quoted("> Coastal towns then lose their fishing income. {signature}")
-    == "According to Lee (2020), “Coastal towns then lose their fishing income.” {signature}"
-}
-
-test "a date doesn't take the reading's page" {
-  date = each("March 2016", "Spring 2016")
-  expect quoted_as("Lee says that later ({date}) {paraphrase} (p. 4).", :whole_sentence)
-    .ends_with("income” (p. 4).")
 }

@@ -1,13 +1,12 @@
 import ../display/lines { lines_of }
 import ../helpers {
-  Who, Work, cdc, curly, diaz, draft_after, expel, grazers, has_tick, lee, mended, pressed,
-  reading_of, review_of, sadly, target_in, who,
+  Who, Work, curly, diaz, draft_after, expel, grazers, has_tick, lee, mended, reading_of, review_of,
+  sadly, target_in, who,
 }
 import ../rules/library { Library }
 import ../rules/review { Review }
 import ../rules/sources { Reading }
 import ../rules/styles { Style }
-import ./losses { Loss, loss_from }
 import ./quoting { Extent, extents_for, quote }
 import ./target { Target }
 
@@ -267,16 +266,6 @@ test quoted_copy {
   "Pale reefs die young (see Smith, 2017)." => "“Pale reefs die young (see Smith, 2017)” (Lee, 2020)."
   "(Smith, 2017, dissents) pale reefs die." => "“(Smith, 2017, dissents) pale reefs die” (Lee, 2020)."
   "Pale reefs (Lee, 2020, p. 9) die young." => "“Pale reefs (Lee, 2020, p. 9) die young” (Lee, 2020)."
-}
-
-test "a name that the reading has among the matched words isn't said to be lost" {
-  library = Library([cdc])
-  target = target_in(cdc.text.cut('.').0.trim_prefix(each("", "The ")), library)
-  expect loss_from(target, each(:matched_words, :whole_sentence), library) == Loss {}
-}
-
-test "Quote it leaves a mark that she never closed" {
-  expect pressed("Lee says \"{expel}.") == "Lee says \"{curly} (Lee, 2020)."
 }
 
 test "a page that's cited with another year is dropped, unless the reading has no year" {
