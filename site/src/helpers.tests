@@ -218,7 +218,7 @@ pub fn remarks(draft: Str, readings: List<Reading> = [jin]) -> List<Text> {
 pub fn originals(draft: Str, readings: List<Reading>) -> List<Text> {
   lines_under(draft, readings)
     .flat_map(line => line.findings)
-    .map(finding => finding.comparison.source.phrases.map(phrase => phrase.text).join(""))
+    .map(finding => finding.comparison.source.fragments.map(fragment => fragment.text).join(""))
 }
 
 // The standing of each part of the draft's first quotation, against two readings.

@@ -12,14 +12,14 @@ import ./pieces { pieces_of }
 pub type Tone = copied | kept | swapped
 
 // A piece of either sentence. `thread` is a position in the comparison's threads.
-pub data Phrase { text: Text, thread: Int? }
+pub data Fragment { text: Text, thread: Int? }
 
 // Where something lies along its sentence, in thousandths.
-pub data Extent { from: Int, to: Int }
+pub data Reach { from: Int, to: Int }
 
-pub data Side { phrases: List<Phrase>, words: List<Extent> }
+pub data Side { fragments: List<Fragment>, words: List<Reach> }
 
-pub data Thread { tone: Tone, draft: Extent, source: Extent }
+pub data Thread { tone: Tone, draft: Reach, source: Reach }
 
 pub data Swap { original: Text, replacement: Text, thread: Int }
 
@@ -35,7 +35,7 @@ pub data Comparison {
 }
 
 // Words that follow one another in both sentences, and match in the same way.
-type Run { tone: Tone, draft: Span, source: Span }
+type Pairing { tone: Tone, draft: Span, source: Span }
 
 pub fn Comparison.new(
   warning: Warning,
@@ -44,21 +44,21 @@ pub fn Comparison.new(
   sources: [Source],
 ) -> Comparison {
   source = sources[warning.passage.source]
-  runs = runs_of(warning.links)
+  pairings = pairings_of(warning.links)
   shown = warning.passage.span
-  matched = runs[0].draft.joined(runs[runs.size - 1].draft)
+  matched = pairings[0].draft.joined(pairings[pairings.size - 1].draft)
   Comparison {
     concern: warning.concern,
     reading_name: source.reading.name(),
-    draft: side_of(draft, sentence, runs.map(run => run.draft)),
-    source: side_of(source.prose, shown, runs.map(run => run.source)),
-    threads: runs.map(run => Thread {
-      tone: run.tone,
-      draft: extent_of(draft, sentence, run.draft),
-      source: extent_of(source.prose, shown, run.source),
+    draft: side_of(draft, sentence, pairings.map(pairing => pairing.draft)),
+    source: side_of(source.prose, shown, pairings.map(pairing => pairing.source)),
+    threads: pairings.map(pairing => Thread {
+      tone: pairing.tone,
+      draft: reach_of(draft, sentence, pairing.draft),
+      source: reach_of(source.prose, shown, pairing.source),
     }),
-    swaps: swaps_of(runs, draft, source.prose),
-    is_reordered: runs != runs.sorted_by(run => run.source.start),
+    swaps: swaps_of(pairings, draft, source.prose),
+    is_reordered: pairings != pairings.sorted_by(pairing => pairing.source.start),
     wrong_detail: if warning.concern == :uncredited {
       miscited_by(draft, sentence, matched, source, sources)
     } else {
@@ -73,20 +73,20 @@ table tone_of(likeness: Likeness) -> Tone {
   :synonym or :stand_in => :swapped
 }
 
-fn runs_of(links: [Link]) -> List<Run> {
-  var runs = List<Run>()
+fn pairings_of(links: [Link]) -> List<Pairing> {
+  var pairings = List<Pairing>()
   for at, link in links {
     tone = tone_of(link.likeness)
-    if runs.last()?.tone == tone and link.follows(links[at - 1]) {
-      edit run = runs[runs.size - 1]
-      run.draft.end += 1
-      run.source.end += 1
+    if pairings.last()?.tone == tone and link.follows(links[at - 1]) {
+      edit pairing = pairings[pairings.size - 1]
+      pairing.draft.end += 1
+      pairing.source.end += 1
     } else {
-      runs.push(Run { tone, draft: one_word(link.draft), source: one_word(link.source) })
+      pairings.push(Pairing { tone, draft: one_word(link.draft), source: one_word(link.source) })
     }
   }
 
-  runs
+  pairings
 }
 
 fn one_word(at: Int) -> Span { Span { start: at, end: at + 1 } }
@@ -95,33 +95,33 @@ fn one_word(at: Int) -> Span { Span { start: at, end: at + 1 } }
 fn side_of(prose: Prose, sentence: Span, ends: [Span]) -> Side {
   (start, end) = bounds_of(prose, sentence)
   in_order = ends.sorted_by(span => span.start)
-  phrases = pieces_of(prose, start, end, in_order).map(piece => {
+  fragments = pieces_of(prose, start, end, in_order).map(piece => {
     thread = if piece.highlight is some(at) { ends.find(in_order[at]) } else { none }
-    Phrase { text: piece.text, thread }
+    Fragment { text: piece.text, thread }
   })
 
   words =
-    List.filled_by(sentence.size(), at => extent_of(prose, sentence, one_word(sentence.start + at)))
-  Side { phrases, words }
+    List.filled_by(sentence.size(), at => reach_of(prose, sentence, one_word(sentence.start + at)))
+  Side { fragments, words }
 }
 
-fn extent_of(prose: Prose, sentence: Span, part: Span) -> Extent {
+fn reach_of(prose: Prose, sentence: Span, part: Span) -> Reach {
   (origin, length) = (prose.words[sentence.start].start, prose.excerpt(sentence).size)
-  Extent {
+  Reach {
     from: (prose.words[part.start].start - origin) * 1000 / length,
     to: (prose.words[part.end - 1].end - origin) * 1000 / length,
   }
 }
 
 // A swap such as "a" for "the" isn't worth listing.
-fn swaps_of(runs: [Run], draft: Prose, source: Prose) -> List<Swap> {
+fn swaps_of(pairings: [Pairing], draft: Prose, source: Prose) -> List<Swap> {
   var swaps = List<Swap>()
-  for thread, run in runs {
-    words = draft.words[run.draft.start..run.draft.end]
-    if run.tone != :swapped or words.all(word => is_grammar(word.key)) { continue }
+  for thread, pairing in pairings {
+    words = draft.words[pairing.draft.start..pairing.draft.end]
+    if pairing.tone != :swapped or words.all(word => is_grammar(word.key)) { continue }
     swaps.push(Swap {
-      original: source.excerpt(run.source),
-      replacement: draft.excerpt(run.draft),
+      original: source.excerpt(pairing.source),
+      replacement: draft.excerpt(pairing.draft),
       thread,
     })
   }

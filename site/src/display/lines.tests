@@ -31,10 +31,12 @@ table Piece | text: Str {
 
 fn keys_in(text: Str) -> List<Text> { Prose(text).words.map(word => word.key) }
 
-fn text_of(side: Side) -> Text { side.phrases.map(phrase => phrase.text).join("") }
+fn text_of(side: Side) -> Text { side.fragments.map(fragment => fragment.text).join("") }
 
 fn highlighted(side: Side) -> List<Text> {
-  side.phrases.filter(phrase => phrase.thread is not none).flat_map(phrase => keys_in(phrase.text))
+  side.fragments
+    .filter(fragment => fragment.thread is not none)
+    .flat_map(fragment => keys_in(fragment.text))
 }
 
 test "in any jumble, each warning is laid out once, with just the words that it matched" (

@@ -2,21 +2,23 @@
 // checking stays quick however long the readings are.
 import ./vocabulary { Token }
 
-// Each kind of clue gets a shortlist of its own, or shared words would crowd out shared shapes.
-table Clue | shortlist_size: Int {
-  meaning  | 5
-  wording  | 3
-  shape    | 2
+// Each kind gets a shortlist of its own, or shared words would crowd out shared shapes.
+table Feature | shortlist_size: Int {
+  meaning     | 5
+  wording     | 3
+  shape       | 2
 }
 
 // Sentences are numbered in the order that they were added.
-pub type Index { sentences_by_clue: Map<Text, List<Int>>, size: Int }
+pub type Index { sentences_by_feature: Map<Text, List<Int>>, size: Int }
 
-pub fn Index.new() -> Index { Index { sentences_by_clue: Map(), size: 0 } }
+pub fn Index.new() -> Index { Index { sentences_by_feature: Map(), size: 0 } }
 
 pub fn Index.add(edit self, sentence: [Token]) {
-  for kind in Clue.all {
-    for clue in clues(kind, sentence) { @sentences_by_clue.get_or_insert(clue, []).push(@size) }
+  for kind in Feature.all {
+    for feature in features(kind, sentence) {
+      @sentences_by_feature.get_or_insert(feature, []).push(@size)
+    }
   }
 
   @size += 1
@@ -24,8 +26,8 @@ pub fn Index.add(edit self, sentence: [Token]) {
 
 pub fn Index.shortlist(self, sentence: [Token]) -> List<Int> {
   var shortlist = List<Int>()
-  for kind in Clue.all {
-    for number in @best(clues(kind, sentence), kind.shortlist_size) {
+  for kind in Feature.all {
+    for number in @best(features(kind, sentence), kind.shortlist_size) {
       if not shortlist.has(number) { shortlist.push(number) }
     }
   }
@@ -33,11 +35,11 @@ pub fn Index.shortlist(self, sentence: [Token]) -> List<Int> {
   shortlist
 }
 
-// A clue that few sentences have counts for more.
+// A feature that few sentences have counts for more.
 fn Index.best(self, wanted: Set<Text>, count: Int) -> List<Int> {
   var scores = List.filled(@size, 0.0), best = List<Int>()
-  for clue in wanted {
-    numbers = @sentences_by_clue.get(clue) else continue
+  for feature in wanted {
+    numbers = @sentences_by_feature.get(feature) else continue
     rarity = (1.0 + F64(@size) / F64(numbers.size)).ln()
     for number in numbers { scores[number] += rarity }
   }
@@ -51,7 +53,7 @@ fn Index.best(self, wanted: Set<Text>, count: Int) -> List<Int> {
   best
 }
 
-fn clues(kind: Clue, sentence: [Token]) -> Set<Text> {
+fn features(kind: Feature, sentence: [Token]) -> Set<Text> {
   match kind {
     :meaning => meanings(sentence)
     :wording => runs_of_four("wording", sentence.map(token => token.key))

@@ -1,6 +1,6 @@
 // What the page knows of English: which words only hold a sentence together, and which can stand
 // in for each other.
-import ../text/prose { Prose, Word }
+import ../text/prose { Word }
 import ../text/stems { Stem, stem_of }
 
 const grammar_words: Set<Text> = set_of_words("""
@@ -30,9 +30,9 @@ const stock_phrases_by_first_word: Map<Text, List<List<Text>>> = read_phrases(""
 
 // Each line of the file is a group of words that can mean the same.
 const thesaurus: Str = embed "synonyms.txt"
-const entries_by_root: Map<Text, List<Entry>> = read_thesaurus()
+const senses_by_root: Map<Text, List<Sense>> = read_thesaurus()
 
-type Entry { stem: Stem, meaning: Int }
+type Sense { stem: Stem, meaning: Int }
 
 pub type Role =
   | content      // It carries meaning.
@@ -55,21 +55,21 @@ fn read_phrases(text: Str) -> Map<Text, List<List<Text>>> {
   phrases
 }
 
-fn read_thesaurus() -> Map<Text, List<Entry>> {
-  var entries = Map<Text, List<Entry>>()
+fn read_thesaurus() -> Map<Text, List<Sense>> {
+  var senses = Map<Text, List<Sense>>()
   for meaning, line in thesaurus.lines() {
     for word in line.words() {
       stem = stem_of(word)
-      entries.get_or_insert(stem.root, []).push(Entry { stem, meaning })
+      senses.get_or_insert(stem.root, []).push(Sense { stem, meaning })
     }
   }
 
-  entries
+  senses
 }
 
 fn meanings_of(stem: Stem) -> List<Int> {
-  entries = entries_by_root.get(stem.root) else return []
-  entries.filter_map(entry => if entry.stem.matches(stem) { entry.meaning } else { none })
+  senses = senses_by_root.get(stem.root) else return []
+  senses.filter_map(sense => if sense.stem.matches(stem) { sense.meaning } else { none })
 }
 
 pub fn is_grammar(key: Str) -> Bool { grammar_words.has(key) }

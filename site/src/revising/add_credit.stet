@@ -12,7 +12,7 @@ import ../text/prose { Prose }
 import ../text/span { Span }
 import ./mending { Mending, kept_words }
 import ./plans { Plan }
-import ./sentence_citations { citations_of, is_for_other_reading, own_citation }
+import ./sentence_citations { citations_of, is_for_other_reading, citation_to_reuse }
 import ./splicing { Edit, Quoted, rewording }
 import ./target { Target }
 
@@ -33,7 +33,7 @@ pub fn add_credit_by_correcting(target: Target, typed: Str, library: Library) ->
 
   // With "Lee (2019) says", a new page belongs after the quotation.
   if wrong.page.size() == 0 and names_before(wrong, target, sources) is not none {
-    plan = Plan { ..plan, typed, cited: own_citation(target, words, sources) }
+    plan = Plan { ..plan, typed, cited: citation_to_reuse(target, words, sources) }
     page = ""
   }
 

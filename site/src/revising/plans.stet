@@ -7,7 +7,9 @@ import ../text/citations { Citation }
 import ../text/prose { Prose }
 import ../text/span { Span }
 import ./citing { bracketed }
-import ./sentence_citations { gives_the_rest, is_only_ours, own_citation, serves_other_quotation }
+import ./sentence_citations {
+  gives_the_rest, is_only_ours, citation_to_reuse, serves_other_quotation,
+}
 import ./splicing { Edit, rewording }
 import ./target { Target }
 
@@ -21,7 +23,7 @@ pub fn Plan.new(target: Target, typed: Str, library: Library) -> Plan {
 
   // If the sentence cites the author's other reading, its name and its pages are that one's.
   if miscited_by(target.review.draft, target.sentence(), words, target.source, sources) is none {
-    plan.cited = own_citation(target, words, sources)
+    plan.cited = citation_to_reuse(target, words, sources)
     plan.is_rest_given = gives_the_rest(target, plan.form, words, sources)
   }
 

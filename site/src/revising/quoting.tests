@@ -19,10 +19,10 @@ fn quoted_as(draft: Str, extent: Extent, page: Str = "") -> Text {
 
 // Quotes the first warning in the way that's offered first, and checks that this settles it.
 fn quoted(draft: Str, page: Str = "") -> Text {
-  revised =
-    quoted_as(draft, extents_for(target_in(draft, shelf, terms: terms), shelf)[0], page: page)
-  expect Review(revised, shelf, terms).warnings == []
-    and Review(revised, shelf, terms).categories.has(:quoted)
+  target = target_in(draft, shelf, terms: terms)
+  revised = draft_after(target, extents_for(target, shelf)[0], shelf, page: page)
+  after = Review(revised, shelf, terms)
+  expect after.warnings == [] and after.categories.has(:quoted)
   revised
 }
 

@@ -57,9 +57,9 @@ pub fn citations_around(target: Target, borrowed: Span, sources: [Source]) -> Li
   })
 }
 
-// Of several that have a page, it's the first from `borrowed` on, or else the last one before.
-// Failing those, it's one that comes straight after the words.
-pub fn own_citation(target: Target, borrowed: Span, sources: [Source]) -> Citation? {
+// The sentence's citation of the reading. Of several that have a page, it's the first from
+// `borrowed` on, or else the last one before. Failing those, it's one straight after the words.
+pub fn citation_to_reuse(target: Target, borrowed: Span, sources: [Source]) -> Citation? {
   own = citations_around(target, borrowed, sources)
     .filter(cited => is_for_reading(cited, target, borrowed, sources))
   paged = own.filter(cited => cited.page.size() > 0)

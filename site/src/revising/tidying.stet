@@ -70,17 +70,17 @@ fn keep_loose_dashes_apart(words: Str) -> Text {
   lines = words.split('\n').list()
   var changed: Text = lines[0]
   for at in 1..lines.size {
-    (word, ending) = unicode.split_suffix_where(lines[at - 1], char => not is_in_word(char))
+    (word, ending) = unicode.split_suffix_where(lines[at - 1], char => not may_be_in_word(char))
     is_between_words = ending.char_count() == 1
-      and is_word(unicode.split_suffix_where(word, is_in_word).1)
-      and is_word(unicode.split_prefix_where(lines[at], is_in_word).0)
+      and is_word(unicode.split_suffix_where(word, may_be_in_word).1)
+      and is_word(unicode.split_prefix_where(lines[at], may_be_in_word).0)
     changed += if is_between_words { "\n{lines[at]}" } else { " {lines[at]}" }
   }
 
   changed
 }
 
-fn is_in_word(char: Char) -> Bool { unicode.is_word_char(char) or is_typeset(char) }
+fn may_be_in_word(char: Char) -> Bool { unicode.is_word_char(char) or is_typeset(char) }
 
 // A raised sign alone isn't one.
 fn is_word(text: Str) -> Bool {

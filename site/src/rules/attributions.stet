@@ -115,7 +115,7 @@ fn cited_in(draft: Prose, quoted: [Span], sentence: Span, sources: [Source]) -> 
       before = Span { ..sentence, end: figures.start }
       is_someones = follows_quotation(figures, quoted)
         or found.last()?.end == figures.start
-        or is_page(cited, draft, sentence)
+        or is_lone_page(cited, draft, sentence)
           and (not found.is_empty() or is_known(draft, before, sources))
       if is_someones { found.push(figures) }
     }
@@ -125,7 +125,7 @@ fn cited_in(draft: Prose, quoted: [Span], sentence: Span, sources: [Source]) -> 
 }
 
 // In the middle of a sentence, "(2)" is likelier to number a list.
-fn is_page(cited: Citation, draft: Prose, sentence: Span) -> Bool {
+fn is_lone_page(cited: Citation, draft: Prose, sentence: Span) -> Bool {
   cited.year.size() == 0
     and cited.page.size() > 0
     and (not draft.words[cited.page.start].key[0].is_digit() or cited.span.end == sentence.end)

@@ -33,7 +33,7 @@ pub fn read_full(text: Str, sources: [Source], style: Style) -> FullCitation? {
   var fitting = List<(Int, Parts)>()
   for position, source in sources {
     names = namings[position] else continue
-    if parts_of(cited, names, source, sources, style) is some(parts) {
+    if read_parts(cited, names, source, sources, style) is some(parts) {
       fitting.push((position, parts))
     }
   }
@@ -46,7 +46,7 @@ pub fn read_full(text: Str, sources: [Source], style: Style) -> FullCitation? {
     if other == position { continue }
     is_namesake = rival.byline.has_same_surnames(source.byline)
     names = (if is_namesake { some(parts.names) } else { namings[other] }) else continue
-    theirs = parts_of(cited, names, rival, sources, style) else continue
+    theirs = read_parts(cited, names, rival, sources, style) else continue
     if theirs.title_fit() >= parts.title_fit() { return none }
   }
 
@@ -63,7 +63,13 @@ pub fn read_full(text: Str, sources: [Source], style: Style) -> FullCitation? {
 
 fn Parts.title_fit(self) -> Int { Int(@title?.length else Length.shortened) }
 
-fn parts_of(cited: Prose, names: Span, source: Source, sources: [Source], style: Style) -> Parts? {
+fn read_parts(
+  cited: Prose,
+  names: Span,
+  source: Source,
+  sources: [Source],
+  style: Style,
+) -> Parts? {
   if names.start != words_of_signal(cited) { return none }
   var year = if has_mark(cited.gap_before(names.end)) {
     none

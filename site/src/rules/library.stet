@@ -10,12 +10,12 @@ import ./sources { Passage, Reading, Source }
 // Text with no full stops is compared in windows of this many words, which overlap by a third.
 const window_size = 72
 
-type Entry { passage: Passage, tokens: List<Token> }
+type Candidate { passage: Passage, tokens: List<Token> }
 
 pub type Library {
   pub readonly sources: List<Source>,
   pub readonly concordance: Concordance,
-  entries: List<Entry>,
+  candidates: List<Candidate>,
   index: Index,
 }
   claim @concordance.is_complete(@sources)
@@ -26,16 +26,16 @@ pub fn Library.new(readings: [Reading]) -> Library {
   claim every source in result.sources { source.prose.text == source.reading.text }
 
   sources = readings.map(reading => Source(reading))
-  var entries = List<Entry>(), lookup = Index()
+  var candidates = List<Candidate>(), lookup = Index()
   for position, source in sources {
     for span in source.sentences.flat_map(windows) {
       tokens = tokens_of(source.prose.words[span.start..span.end])
       lookup.add(tokens)
-      entries.push(Entry { passage: Passage { source: position, span }, tokens })
+      candidates.push(Candidate { passage: Passage { source: position, span }, tokens })
     }
   }
 
-  Library { concordance: Concordance(sources), sources, entries, index: lookup }
+  Library { concordance: Concordance(sources), sources, candidates, index: lookup }
 }
 
 // The links count words from the start of the sentence, and from the start of the source.
@@ -60,18 +60,18 @@ fn Library.closest(self, sentence: [Token], window: Span, free: [Bool]) -> Origi
   is_free = free[window.start..window.end]
   var originals = List<Original>()
   for number in @index.shortlist(closeness.free_tokens(tokens, is_free)) {
-    entry = @entries[number]
-    found = compare(tokens, entry.tokens, is_free) else continue
+    candidate = @candidates[number]
+    found = compare(tokens, candidate.tokens, is_free) else continue
     links = found.links.map(link => {
       Link {
         ..link,
         draft: window.start + link.draft,
-        source: entry.passage.span.start + link.source,
+        source: candidate.passage.span.start + link.source,
       }
     })
 
     originals.push(Original {
-      passage: entry.passage,
+      passage: candidate.passage,
       closeness: Closeness { kind: found.kind, links },
     })
   }

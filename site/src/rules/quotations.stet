@@ -49,7 +49,7 @@ pub spec fn is_truthful(quotation: Quotation, draft: [Word], sources: [Source]) 
 // The words between these marks have no cuts, and a source has them.
 pub spec fn is_uncut_copy(draft: Prose, marked: Span, sources: [Source]) -> Bool {
   opaque
-  lines_of(draft, marked, sources) == [marked]
+  block_lines(draft, marked, sources) == [marked]
     and parts_of(draft, marked) == [marked]
     and any source in sources { has_parts(source, draft.words, [marked]) }
 }
@@ -76,7 +76,7 @@ spec fn is_in_passing_part(
 // What's between one pair of marks passes as a whole, or else in its parts.
 spec fn passes(draft: Prose, marked: Span, credited: [Int], sources: [Source], at: Int) -> Bool {
   marked.has(at) and have_credit(draft.words, [marked], credited, sources)
-    or any line in lines_of(draft, marked, sources) {
+    or any line in block_lines(draft, marked, sources) {
       is_in_passing_part(draft.words, parts_of(draft, line), credited, sources, at)
     }
 }
@@ -224,7 +224,7 @@ fn check_words(draft: Prose, quoted: Span, credited: [Int], sources: [Source]) -
   if whole[0].is_credited() { return whole }
 
   // If it has no cuts, looking for its parts would only read the sources again.
-  lines = lines_of(draft, quoted, sources)
+  lines = block_lines(draft, quoted, sources)
   if lines == [quoted] and parts_of(draft, quoted) == [quoted] { return whole }
   parts = check_lines(draft, lines, credited, sources)
   if whole[0].standing is :not_found or parts.any(part => part.is_credited()) {
@@ -304,7 +304,7 @@ fn check_within(
 
 // An ellipsis carries a block's quotation on to its next line. So does a reading that has the lines
 // together, or a sign could be lost between two of them.
-fn lines_of(draft: Prose, quoted: Span, sources: [Source]) -> List<Span> {
+fn block_lines(draft: Prose, quoted: Span, sources: [Source]) -> List<Span> {
   claim every line in result { quoted.covers(line) }
   claim every at in quoted.start..quoted.end {
     any line in result { line.has(at) }

@@ -13,13 +13,13 @@ pub data Authors { named: List<Author>, has_others: Bool = false }
 pub fn Authors.are_many(self) -> Bool { @has_others or @named.size >= 3 }
 
 // The words between two dividers. Only a piece that `follows_comma` can be part of the name before.
-type Piece { words: List<Text> = [], suffix: Text = "", follows_comma: Bool = false }
+type NamePiece { words: List<Text> = [], suffix: Text = "", follows_comma: Bool = false }
 
 // There's always at least one.
 pub fn authors_of(typed: Str) -> Authors {
   var named = List<Author>(), has_others = false
   for part in typed.split(';') {
-    (pieces, ends_with_others) = pieces_of(part, is_one_name: typed.has(';'))
+    (pieces, ends_with_others) = name_pieces_of(part, is_one_name: typed.has(';'))
     has_others = has_others or ends_with_others
     named += if typed.has(';') { one_author(pieces) } else { several_authors(pieces) }
   }
@@ -32,14 +32,14 @@ pub fn authors_of(typed: Str) -> Authors {
 }
 
 // Also says whether there was an "et al.". That leaves an empty piece if a divider came before it.
-fn pieces_of(text: Str, is_one_name: Bool) -> (List<Piece>, Bool) {
+fn name_pieces_of(text: Str, is_one_name: Bool) -> (List<NamePiece>, Bool) {
   spaced = text.replace(",", " , ").replace("&", " & ").replace("et.al", "et al")
-  var pieces: List<Piece> = [Piece {}], has_others = false
+  var pieces: List<NamePiece> = [NamePiece {}], has_others = false
   for word in unicode.words(spaced) {
-    key = key_of(word)
+    key = joined_key(word)
     if word == "," or not is_one_name and (word == "&" or key == "and") {
       if pieces.last()?.words == [] and pieces.size > 1 { _ = pieces.pop() }
-      pieces.push(Piece { follows_comma: word == "," })
+      pieces.push(NamePiece { follows_comma: word == "," })
       continue
     }
 
@@ -64,28 +64,28 @@ fn is_suffix(word: Str) -> Bool {
 
 // A title, a year or "(Ed.)" is no part of a name. But "Ed" is, and so are initials such as "M.S.".
 fn is_aside(word: Str) -> Bool {
-  key = key_of(word)
+  key = joined_key(word)
   if word is "Ed" | "Md" or key != "" and word != "MD" and is_initials(word) { return false }
-  key is "" | "and" | "ed" | "eds" or is_year(key) or is_title(key)
+  key is "" | "and" | "ed" | "eds" or is_year(key) or is_honorific(key)
 }
 
-fn is_title(key: Str) -> Bool { key is "dr" | "prof" | "mr" | "mrs" | "ms" | "phd" | "md" }
+fn is_honorific(key: Str) -> Bool { key is "dr" | "prof" | "mr" | "mrs" | "ms" | "phd" | "md" }
 
-fn key_of(word: Str) -> Text { Prose(word).words.map(part => part.key).join("") }
+fn joined_key(word: Str) -> Text { Prose(word).words.map(part => part.key).join("") }
 
-fn one_author(pieces: [Piece]) -> List<Author> {
+fn one_author(pieces: [NamePiece]) -> List<Author> {
   filled = pieces.filter(piece => not piece.words.is_empty())
   if filled.is_empty() { [] } else { [author_of(filled)] }
 }
 
-fn several_authors(pieces: [Piece]) -> List<Author> {
+fn several_authors(pieces: [NamePiece]) -> List<Author> {
   if pieces is [first, second]
       and second.follows_comma
       and (first.words.size == 1 or second.words.size == 1) {
     return one_author(pieces)
   }
 
-  var names = List<List<Piece>>()
+  var names = List<List<NamePiece>>()
   for piece in pieces {
     if piece.words.is_empty() { continue }
     if piece.follows_comma and not names.is_empty() and piece.words.all(word => is_initials(word)) {
@@ -108,7 +108,7 @@ pub fn is_initials(word: Str) -> Bool {
 }
 
 // The `pieces` are one name's, with commas between them.
-fn author_of(pieces: [Piece]) -> Author {
+fn author_of(pieces: [NamePiece]) -> Author {
   name = pieces[0].words.join(" ")
   suffix = pieces.map(piece => piece.suffix).last_where(word => not word.is_empty()) else ""
   known_as = surnames_in(name)
@@ -121,7 +121,7 @@ fn author_of(pieces: [Piece]) -> Author {
   found = surnames(prose)
   at = found.last_where(word => not is_initials(prose.spelling(word))) else found[found.size - 1]
   around = "{name[..prose.words[at].start]} {name[prose.words[at].end..]}"
-  given = unicode.words(around).filter(word => not key_of(word).is_empty()).join(" ")
+  given = unicode.words(around).filter(word => not joined_key(word).is_empty()).join(" ")
   Author { surname: without_raised_end(prose.spelling(at)), given, suffix, known_as }
 }
 
@@ -156,7 +156,7 @@ fn surnames(names: Prose) -> List<Int> {
 
 fn is_beside_name(key: Str) -> Bool {
   is_year(key)
-    or is_title(key)
+    or is_honorific(key)
     or key is "and" | "et" | "al" | "colleagues" | "others" | "ed" | "eds"
     or key is "jr" | "sr" | "ii" | "iii" | "iv"
 }

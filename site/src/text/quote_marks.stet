@@ -2,14 +2,14 @@
 import ./prose { ExactPair, Prose }
 import ./span { Span }
 
-type Style = double | single
+type MarkKind = double | single
 
 // A mark in the gap before the word at `at`. `start` and `end` count the text's bytes.
 type Mark {
   at: Int,
   start: Int,
   end: Int,
-  style: Style,
+  kind: MarkKind,
   opens: Bool,
   ends_word: Bool,  // It touches the word before it, and not the next.
   follows_blank_line: Bool,
@@ -17,14 +17,14 @@ type Mark {
   clips_word: Bool,  // As in 'cause. It opens a reading's exact words, or else nothing.
 }
 
-pub fn is_quote_mark(char: Char) -> Bool { style_of(char) is not none }
+pub fn is_quote_mark(char: Char) -> Bool { kind_of(char) is not none }
 
-pub fn is_double_mark(char: Char) -> Bool { style_of(char) == Style.double }
+pub fn is_double_mark(char: Char) -> Bool { kind_of(char) == MarkKind.double }
 
-fn style_of(char: Char) -> Style? {
+fn kind_of(char: Char) -> MarkKind? {
   match char {
-    '"' | '“' | '”' | '„' | '«' | '»' => Style.double
-    '\'' | '‘' | '’' => Style.single
+    '"' | '“' | '”' | '„' | '«' | '»' => MarkKind.double
+    '\'' | '‘' | '’' => MarkKind.single
     else => none
   }
 }
@@ -85,8 +85,8 @@ fn pair_up(marks: [Mark]) -> List<Span> {
       open.push(mark)
     } else if not is_apostrophe(mark, marks[index + 1..]) {
       // A single mark inside a double pair can't close something that began outside it.
-      if mark.style == :single and open.last()?.style != Style.single { continue }
-      opener = open.find_last_where(other => other.style == mark.style) else continue
+      if mark.kind == :single and open.last()?.kind != MarkKind.single { continue }
+      opener = open.find_last_where(other => other.kind == mark.kind) else continue
       spans.push(Span { start: open[opener].at, end: mark.at })
       open.truncate(opener)
     }
@@ -98,7 +98,7 @@ fn pair_up(marks: [Mark]) -> List<Span> {
 // In 'the bees' dance', the second mark is an apostrophe, because a later one can do the closing.
 fn is_apostrophe(mark: Mark, later: [Mark]) -> Bool {
   if not mark.may_be_apostrophe { return false }
-  next = later.first_where(other => other.style == :single and not other.may_be_apostrophe)
+  next = later.first_where(other => other.kind == :single and not other.may_be_apostrophe)
   next?.opens == false
 }
 
@@ -112,13 +112,13 @@ pub fn pair_exact_marks(take prose: Prose, is_exact: fn(Prose, Span) -> Bool) ->
 
   for index, opener in marks {
     if not opener.opens or opener.start < (prose.exact_pairs.last()?.to else 0) { continue }
-    later = marks[index + 1..].filter(mark => mark.style == opener.style)
+    later = marks[index + 1..].filter(mark => mark.kind == opener.kind)
     if not opener.clips_word and is_plainly_closed(prose, opener, later) { continue }
     closer = last_exact_closer(prose, opener, later, is_exact) else continue
 
     // Single marks can't take a double one from its partner.
-    inner = marks.filter(mark => mark.style == :double and opener.start < mark.start < closer.start)
-    if opener.style == :single and not without_partners(inner).is_empty() { continue }
+    inner = marks.filter(mark => mark.kind == :double and opener.start < mark.start < closer.start)
+    if opener.kind == :single and not without_partners(inner).is_empty() { continue }
     words = Span { start: opener.at, end: closer.at }
     prose.exact_pairs.push(ExactPair { words, from: opener.start, to: closer.end })
   }
@@ -134,7 +134,7 @@ fn is_plainly_closed(prose: Prose, opener: Mark, later: [Mark]) -> Bool {
     and every at in opener.at + 1..next.at { not prose.follows_blank_line(at) }
 }
 
-// `later` has the marks of the opener's style that come after it.
+// `later` has the marks of the opener's kind that come after it.
 fn last_exact_closer(
   prose: Prose,
   opener: Mark,
@@ -184,7 +184,7 @@ fn double_marks_by_paragraph(prose: Prose) -> List<List<Mark>> {
   var paragraphs: List<List<Mark>> = [[]]
   for at in 0..=prose.words.size {
     if prose.gap_before(at) == " " { continue }
-    found = all_marks_before(prose, at).filter(mark => mark.style == :double)
+    found = all_marks_before(prose, at).filter(mark => mark.kind == :double)
     paragraphs[paragraphs.size - 1] += found.filter(mark => not mark.follows_blank_line)
     if prose.follows_blank_line(at) {
       paragraphs.push(found.filter(mark => mark.follows_blank_line))
@@ -255,8 +255,8 @@ fn all_marks_before(prose: Prose, at: Int) -> List<Mark> {
   for char in gap.chars {
     (before, after) = (gap[..offset], gap[offset + char.utf8_size()..])
     offset += char.utf8_size()
-    style = style_of(char) else continue
-    if style == :single and after.is_empty() and is_decade(prose, at) { continue }
+    kind = kind_of(char) else continue
+    if kind == :single and after.is_empty() and is_decade(prose, at) { continue }
 
     touches_previous = at > 0 and not has_space(before) and not before.ends_with("—")
     touches_next = at < prose.words.size and (not has_space(after) or begins_with_ellipsis(after))
@@ -267,7 +267,7 @@ fn all_marks_before(prose: Prose, at: Int) -> List<Mark> {
       else => touches_next and (not touches_previous or before == ":")
     }
 
-    clips_word = style == :single and after.is_empty() and is_clipped(prose, at)
+    clips_word = kind == :single and after.is_empty() and is_clipped(prose, at)
     if clips_word and not seems_to_open { continue }
 
     start = prose.gap_start(at) + before.size
@@ -276,7 +276,7 @@ fn all_marks_before(prose: Prose, at: Int) -> List<Mark> {
       at,
       start,
       end: start + char.utf8_size(),
-      style,
+      kind,
       opens: seems_to_open != prose.turned_marks.has(start),
       ends_word: touches_previous and not touches_next,
       follows_blank_line: before.count("\n") > 1,

@@ -1,4 +1,4 @@
-import ../display/comparison { Comparison, Extent, Phrase, Thread }
+import ../display/comparison { Comparison, Fragment, Reach, Thread }
 import ../rules/warnings { Concern }
 
 table title(concern: Concern) -> Str {
@@ -43,12 +43,20 @@ pub view Evidence(comparison: Comparison, children: view()) {
       </p>
     </header>
     <p class="yours">
-      <Phrases phrases={comparison.draft.phrases} threads={comparison.threads} lit={edit @lit}/>
+      <Fragments
+        fragments={comparison.draft.fragments}
+        threads={comparison.threads}
+        lit={edit @lit}
+      />
     </p>
     <Loom comparison={comparison} lit={edit @lit}/>
     <blockquote>
       <span class="original">
-        <Phrases phrases={comparison.source.phrases} threads={comparison.threads} lit={edit @lit}/>
+        <Fragments
+          fragments={comparison.source.fragments}
+          threads={comparison.threads}
+          lit={edit @lit}
+        />
       </span>
       " "
       <cite>{comparison.reading_name}</cite>
@@ -70,19 +78,19 @@ pub view Evidence(comparison: Comparison, children: view()) {
   </article>
 }
 
-view Phrases(phrases: [Phrase], threads: [Thread], edit lit: Int?) {
-  for i, phrase in phrases key i {
-    if phrase.thread is some(thread) {
+view Fragments(fragments: [Fragment], threads: [Thread], edit lit: Int?) {
+  for i, fragment in fragments key i {
+    if fragment.thread is some(thread) {
       <mark
         class="tone-{threads[thread].tone.name}"
         class.lit={@lit == thread}
         on.pointerenter={@lit = thread}
         on.pointerleave={@lit = none}
       >
-        {phrase.text}
+        {fragment.text}
       </mark>
     } else {
-      {phrase.text}
+      {fragment.text}
     }
   }
 }
@@ -109,11 +117,11 @@ view Loom(comparison: Comparison, edit lit: Int?) {
   </div>
 }
 
-fn dashes(words: [Extent], top: Int) -> Text {
+fn dashes(words: [Reach], top: Int) -> Text {
   words.map(word => "M{word.from} {top}H{word.to}v5H{word.from}Z").join("")
 }
 
-fn ribbon(top: Extent, bottom: Extent) -> Text {
+fn ribbon(top: Reach, bottom: Reach) -> Text {
   "M{top.from} 5C{top.from} 30 {bottom.from} 30 {bottom.from} 55"
     + "H{bottom.to}C{bottom.to} 30 {top.to} 30 {top.to} 5Z"
 }
