@@ -43,6 +43,9 @@ pub type Role =
 // A word as it's compared. Its `meanings` are the lines of the thesaurus that it's on.
 pub data Token { key: Text, stem: Stem, role: Role, meanings: List<Int> }
 
+// A word of "et al.", "and colleagues" or "and others", which stands for authors who aren't named.
+pub fn stands_for_others(key: Str) -> Bool { key is "et" | "al" | "colleagues" | "others" }
+
 fn set_of_words(text: Str) -> Set<Text> { Set.of(text.words().list().map(word => Text(word))) }
 
 fn read_phrases(text: Str) -> Map<Text, List<List<Text>>> {

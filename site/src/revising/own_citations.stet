@@ -1,5 +1,6 @@
 // Finds the citations of her readings that a draft has in parentheses, and that are hers to change.
 import unicode
+import ../matching/vocabulary { stands_for_others }
 import ../rules/asides { may_be_readings_aside }
 import ../rules/full_citations { FullCitation, read_full, words_of_signal }
 import ../rules/sources { Source }
@@ -106,6 +107,7 @@ fn may_cite_someone(part: Str) -> Bool {
       or is_page_number(key)
       or is_page_label(key)
       or small_words.has(key)
+      or stands_for_others(key)
       or at > start and titles.any(title => title.has(at))
       or at == start
         and cited.gap_before(at + 1).has(',')
@@ -116,8 +118,7 @@ fn may_cite_someone(part: Str) -> Bool {
 
 // Those that a citation may have without a capital.
 const small_words: List<Text> = """
-  and et al colleagues others of for on the van von de der da del di la le
-  n d in press para paras ch chapter
+  and of for on the van von de der da del di la le n d in press para paras ch chapter
   """.words()
   .list()
   .map(word => Text(word))

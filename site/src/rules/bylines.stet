@@ -1,4 +1,5 @@
 // Who wrote a reading, and where a draft names them.
+import ../matching/vocabulary { stands_for_others }
 import ../text/abbreviations { is_abbreviation }
 import ../text/authors { Author, Authors, authors_of, surnames_in }
 import ../text/citations { is_in_parentheses }
@@ -226,7 +227,7 @@ fn Byline.is_surname(self, draft: Prose, at: Int) -> Bool {
 }
 
 fn Byline.is_for_others(self, draft: Prose, at: Int) -> Bool {
-  @authors.are_many() and draft.words[at].key is "et" | "al" | "colleagues" | "others"
+  @authors.are_many() and stands_for_others(draft.words[at].key)
 }
 
 fn has_word(name: Prose, draft: Prose, at: Int) -> Bool {

@@ -109,7 +109,7 @@ fn has_capital(text: Str) -> Bool { text.char_list().any(unicode.is_upper) }
 // How many words a "see" or a "see also" takes up, at the start. "(See, 2020)" cites Lisa See.
 pub fn words_of_signal(cited: Prose) -> Int {
   [see, next, ..] = cited.words else return 0
-  is_name = not cited.gap_before(1).char_list().all(is_space)
+  is_name = not cited.gap_before(1).char_list().all(Char.is_space)
     or next.key is "and" | "et"
     or next.key[0].is_digit()
   if see.key != "see" or is_name { 0 } else if next.key == "also" { 2 } else { 1 }
@@ -181,9 +181,7 @@ fn has_plain_punctuation(cited: Prose, parts: Parts, source: Source) -> Bool {
   })
 }
 
-fn is_divider(char: Char) -> Bool { is_space(char) or char is ',' | '.' | ':' }
-
-fn is_space(char: Char) -> Bool { char.is_space() or char == '\u{a0}' }
+fn is_divider(char: Char) -> Bool { char.is_space() or char is ',' | '.' | ':' }
 
 // The gap before a word, without the citation's own brackets.
 fn inner_gap(cited: Prose, at: Int) -> Str {
@@ -199,7 +197,7 @@ fn opening(cited: Prose, names: Span) -> Text {
 // A stop at the end is her sentence's, unless it closes the likes of "et al.", "Inc." or "n.d.".
 fn ending(cited: Prose, parts: Parts, source: Source) -> Text {
   end = cited.words.size
-  (signs, spaces) = unicode.split_suffix_where(inner_gap(cited, end), is_space)
+  (signs, spaces) = unicode.split_suffix_where(inner_gap(cited, end), Char.is_space)
   key = cited.words[end - 1].key
   is_ours = parts.page.size() == 0
     and (key == "al"

@@ -1,6 +1,7 @@
 // Finds the technical terms that a student has listed, which she's free to use as they are.
 import unicode
 import ../text/debris { debris_in }
+import ../text/plain_text { may_join_words }
 import ../text/plurals { plurals_and_singulars }
 import ../text/prose { Prose, Word }
 import ../text/scraps { bytes_of }
@@ -48,7 +49,7 @@ fn respellings(text: Str) -> List<Text> {
 }
 
 fn hyphenations(text: Str) -> List<Text> {
-  parts = Prose(unicode.split_where(text, is_hyphen).join(" ")).words.map(word => word.key)
+  parts = Prose(unicode.split_where(text, may_join_words).join(" ")).words.map(word => word.key)
 
   // "A-level" isn't "a level".
   if not (2 <= parts.size <= most_hyphenated_parts) or parts[0] == "a" { return [] }
@@ -59,8 +60,6 @@ fn hyphenations(text: Str) -> List<Text> {
 
   spellings
 }
-
-fn is_hyphen(char: Char) -> Bool { char is '-' | '‐' | '‑' | '–' }
 
 // A term's plural, or any other form of it, is still the term.
 pub spec fn is_term_at(term: Term, words: [Word], start: Int) -> Bool {

@@ -1,7 +1,9 @@
 // Reads the people in an author's field, such as "Jin Lee and Priya Rao" or "Lee, J., & Rao, P.".
 import unicode
+import ../matching/vocabulary { stands_for_others }
 import ./citations { is_year }
 import ./numerals { without_raised_end }
+import ./plain_text { is_plain_hyphen }
 import ./prose { Prose }
 
 // Each part is as it was typed. Any of the words in `known_as` gives credit.
@@ -46,7 +48,8 @@ fn name_pieces_of(text: Str, is_one_name: Bool) -> (List<NamePiece>, Bool) {
     named = pieces.find_last_where(piece => not piece.words.is_empty())
     if is_suffix(word) and named is some(at) {
       pieces[at].suffix = word
-    } else if key is "et" | "colleagues" | "others" and not is_initials(word) {
+    } else if stands_for_others(key) and key != "al" and not is_initials(word) {
+      // Without its "et", Al is a given name.
       has_others = true
     } else if not has_others and not is_aside(word) {
       pieces[pieces.size - 1].words.push(word)
@@ -100,7 +103,7 @@ fn several_authors(pieces: [NamePiece]) -> List<Author> {
 
 // As in "J", "J.-P." or "JK". Three capitals with a vowel are likelier to be "LEE" or "WHO".
 pub fn is_initials(word: Str) -> Bool {
-  parts = unicode.split_where(word, char => char is '.' | '-' | '‐')
+  parts = unicode.split_where(word, char => char == '.' or is_plain_hyphen(char))
   parts.all(part => unicode.grapheme_count(part) <= 1)
     or word.char_list().all(unicode.is_upper)
       and (word.char_count() == 2
@@ -157,8 +160,8 @@ fn surnames(names: Prose) -> List<Int> {
 fn is_beside_name(key: Str) -> Bool {
   is_year(key)
     or is_honorific(key)
-    or key is "and" | "et" | "al" | "colleagues" | "others" | "ed" | "eds"
-    or key is "jr" | "sr" | "ii" | "iii" | "iv"
+    or stands_for_others(key)
+    or key is "and" | "ed" | "eds" | "jr" | "sr" | "ii" | "iii" | "iv"
 }
 
 // As in "J.-P. K.". A word such as "van" is kept whole, if the surname has a capital.
@@ -171,8 +174,7 @@ pub fn Author.initials(self) -> Text {
         return word.char_list().map(letter => "{letter}.").join(" ")
       }
 
-      unicode
-        .split_where(word, char => char is '-' | '‐')
+      unicode.split_where(word, is_plain_hyphen)
         .map(part => unicode.split_prefix_where(part, char => not unicode.is_letter(char)).1)
         .filter(part => not part.is_empty())
         .map(part => "{unicode.first_graphemes(part, 1)}.")

@@ -1,6 +1,6 @@
 // Reads citations such as "(Lee, 2020, p. 4)", "Lee (2020)" and "(p. 4)".
 import unicode
-import ../matching/vocabulary { is_grammar }
+import ../matching/vocabulary { is_grammar, stands_for_others }
 import ./abbreviations { is_abbreviation }
 import ./full_stops { gap_after_citation }
 import ./prose { Prose }
@@ -117,7 +117,7 @@ pub fn years_cited(prose: Prose, name: Int) -> List<Text> {
 
     if key is "and" | "et" or gap.has('&') {
       is_someone_else = false
-    } else if key.size > 1 and key is not ("al" | "colleagues" | "others" | "jr" | "sr") {
+    } else if key.size > 1 and not stands_for_others(key) and key is not ("jr" | "sr") {
       if not prose.is_capitalized(at) or gap.has('(') { break }
       is_someone_else = is_someone_else or gap.has(',')
     }
@@ -259,7 +259,8 @@ fn name_ending(prose: Prose, names: [Span], words: Span) -> Span {
   for at in reverse words.start..words.end {
     key = prose.words[at].key
     if not names.any(name => name.has(at)) {
-      if key.size == 1 or key is "and" | "et" | "al" | "colleagues" { continue }
+      // "Others" is the exception, since it's as likely to be the subject as to follow a name.
+      if key.size == 1 or key == "and" or stands_for_others(key) and key != "others" { continue }
       if not looks_like_name(prose, at) { break }
     }
 

@@ -3,6 +3,7 @@
 import unicode
 import ../matching/vocabulary { is_grammar }
 import ./footnotes { footnotes_in }
+import ./plain_text { may_break_word }
 import ./scraps { Scrap }
 
 pub fn debris_in(text: Str, is_draft: Bool = false) -> List<Scrap> {
@@ -14,7 +15,7 @@ pub fn debris_in(text: Str, is_draft: Bool = false) -> List<Scrap> {
 fn breaks_in(text: Str) -> List<Scrap> {
   var found = List<Scrap>()
   for (start, hyphen) in unicode.char_indices(text) {
-    if hyphen is not ('-' | '‐' | '‑' | '\u{ad}') { continue }
+    if not may_break_word(hyphen) { continue }
     (space, rest) = unicode.split_prefix_where(
       text[start + hyphen.utf8_size()..],
       char => char is ' ' | '\r' | '\n' | '>',

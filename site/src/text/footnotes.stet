@@ -2,7 +2,8 @@
 // "tissues.3", and raised as in "tissues.³".
 import unicode
 import ./abbreviations { is_shortened_before_number }
-import ./numerals { is_minus, is_raised, is_typeset }
+import ./numerals { is_raised, is_typeset }
+import ./plain_text { is_minus, may_break_word }
 import ./quote_marks { is_quote_mark }
 import ./scraps { Scrap, bytes_of }
 
@@ -64,7 +65,7 @@ fn bare_footnotes_in(text: Str, is_draft: Bool) -> List<Scrap> {
     if word.is_empty() or word.char_list().any(unicode.is_digit) { continue }
     end = end_of_numbers(text, stop + 1) else continue
     rest = text[end..]
-    is_set_off = rest.first_chars(1).char_list().all(is_space)
+    is_set_off = rest.first_chars(1).char_list().all(Char.is_space)
       or bracketed.has(end)
       or is_draft and ends_quotation(rest)
     if not is_set_off { continue }
@@ -89,10 +90,6 @@ fn end_of_numbers(text: Str, start: Int) -> Int? {
   end
 }
 
-fn is_space(char: Char) -> Bool {
-  char.is_space() or unicode.category(char) == :space_separator
-}
-
 fn ends_quotation(rest: Str) -> Bool {
   bare = rest.trim_start_chars(ascii_set(".,;"))
   rest.starts_with("...")
@@ -102,10 +99,13 @@ fn ends_quotation(rest: Str) -> Bool {
 // The letters and digits of the word that a text ends with, from before any hyphen or apostrophe.
 fn last_word(text: Str) -> Text {
   (rest, tail) = unicode.split_suffix_where(text, unicode.is_word_char)
-  joined = ["-", "‐", "‑", "\u{ad}"].filter_map(hyphen => rest.trim_end().strip_suffix(hyphen))
-    + ["'", "’"].filter_map(mark => rest.strip_suffix(mark))
   if tail.is_empty() { return "" }
-  unicode.split_suffix_where(joined.first() else "", unicode.is_letter).1 + tail
+  var head = rest.trim_end()
+  if not may_break_word(head.next_back() else ' ') {
+    head = rest.strip_suffix("'") else rest.strip_suffix("’") else ""
+  }
+
+  unicode.split_suffix_where(head, unicode.is_letter).1 + tail
 }
 
 // As in "algae¹²" or "tissues.³,⁴", but not "m²", "10⁶" or "mol⁻¹".
@@ -116,7 +116,7 @@ pub fn raised_footnotes_in(text: Str) -> List<Scrap> {
   var ends = Set.of(bare_footnotes_in(text, false).map(footnote => footnote.end))
   for number in numbers {
     (before, after) = (text[..number.start], text[number.end..])
-    follows_footnote = ends.has(unicode.split_suffix_where(before, is_space).0.size)
+    follows_footnote = ends.has(unicode.split_suffix_where(before, Char.is_space).0.size)
     if is_footnotes_place(before, after, follows_footnote) {
       found.push(number)
       ends.add(number.end)
@@ -155,7 +155,7 @@ fn is_footnotes_place(before: Str, after: Str, follows_footnote: Bool) -> Bool {
   // The digits of "¹⁴C" and "¹/₂" go with what follows them.
   leads = next.any(char => unicode.is_word_char(char) or char is '/' | '\u{2044}')
   if follows_footnote and not leads { return true }
-  var lead_up = if leads { before } else { unicode.split_suffix_where(before, is_space).0 }
+  var lead_up = if leads { before } else { unicode.split_suffix_where(before, Char.is_space).0 }
   word = last_word(lead_up)
   if not word.is_empty() {
     return unicode.split_suffix_where(word, char => not unicode.is_digit(char)).1.char_count() >= 3
@@ -167,6 +167,6 @@ fn is_footnotes_place(before: Str, after: Str, follows_footnote: Bool) -> Bool {
   }
 
   opens_quotation =
-    is_quote_mark(last) and is_space(lead_up.next_back() else ' ') or last is '“' | '‘'
+    is_quote_mark(last) and (lead_up.next_back() else ' ').is_space() or last is '“' | '‘'
   not is_typeset(last) and not is_minus(last) and not opens_quotation
 }

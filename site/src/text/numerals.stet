@@ -1,5 +1,6 @@
 // Reads the fractions and the raised or lowered digits in words such as "1½", "10⁻³" and "CO₂".
 import unicode
+import ./plain_text { is_minus }
 
 // How some digits that stand together in a word are written.
 pub type Setting =
@@ -59,8 +60,6 @@ pub fn without_raised_end(word: Str) -> Str {
   bare = unicode.split_suffix_where(word, is_raised).0
   if bare.is_empty() { word } else { bare }
 }
-
-pub fn is_minus(char: Char) -> Bool { char is '-' | '‐' | '‑' | '–' | '−' }
 
 // What goes into a word's key, and what's set after a plain digit: "10" and "⁻³" for "10⁻³".
 pub fn split_at_exponent(spelling: Str) -> (Text, Text) {

@@ -4,10 +4,10 @@ import ../matching/vocabulary { is_grammar }
 import ./accents { folded }
 import ./footnotes { raised_footnotes_in }
 import ./numerals {
-  ends_with_numeral, is_minus, is_numeral, is_raised, is_typeset, split_at_exponent,
-  starts_with_numeral, without_raised_end,
+  ends_with_numeral, is_numeral, is_raised, is_typeset, split_at_exponent, starts_with_numeral,
+  without_raised_end,
 }
-import ./plain_text { last_line }
+import ./plain_text { is_minus, last_line, may_break_word, may_join_words }
 import ./scraps { Scrap, bytes_of }
 import ./signs { Signs, sign_at, unit_starting, without_margins }
 import ./span { Span }
@@ -150,7 +150,7 @@ fn joins(text: Str, start: Int, end: Int, debris: Set<Int>) -> Bool {
 
   between = text[start..end]
   if between == " " { return false }
-  is_dashed = between.first_chars(1).char_list().any(char => is_minus(char) or char == '\u{ad}')
+  is_dashed = between.first_chars(1).char_list().any(char => is_minus(char) or may_break_word(char))
   if is_dashed and not between.has('[') and every at in start..end { debris.has(at) } {
     return true
   }
@@ -160,10 +160,10 @@ fn joins(text: Str, start: Int, end: Int, debris: Set<Int>) -> Bool {
   is_in_figures =
     not is_exponent and ends_with_numeral(text[..start]) and starts_with_numeral(text[end..])
   if between == "−" { return is_exponent }
-  match between.trim_suffix("\n").trim_suffix("\r") {
-    "-" | "‐" | "‑" | "\u{ad}" if not is_in_figures => true
+  match between.trim_suffix("\n").trim_suffix("\r").char_list() {
+    [char] if may_break_word(char) and not is_in_figures => true
     // This is a hyphen in "blood–brain", and a dash in "sleep–and dream".
-    "–" => not is_in_figures
+    ['–'] => not is_in_figures
       and not is_grammar(unicode.split_prefix_where(text[end..], unicode.is_letter).0)
     else => match between {
       "'" | "’" | "´" | "`" | "]" => true
@@ -189,7 +189,8 @@ fn key_of(spelling: Str) -> Text {
 
   var key = ""
   for char in unicode.nfkc(unicode.lower(split_at_exponent(spelling).0).replace("´", "'")).chars {
-    if char is '-' | '‐' | '–' | ']' | '\r' | '\n' | ' ' | '>'
+    if may_join_words(char)
+        or char is ']' | '\r' | '\n' | ' ' | '>'
         or unicode.is_default_ignorable(char) {
       continue
     }

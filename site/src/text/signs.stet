@@ -1,9 +1,9 @@
 // Reads the signs around a word, which an exact quotation has to keep and a copied run needn't.
 import unicode
 import ./numerals {
-  Setting, ends_with_numeral, is_minus, settings_of, split_at_exponent, starts_with_numeral,
+  Setting, ends_with_numeral, settings_of, split_at_exponent, starts_with_numeral,
 }
-import ./plain_text { last_line }
+import ./plain_text { is_inline_space, is_minus, last_line }
 
 const plain_punctuation = ascii_set(" \r\n.,;:!?'\"()")
 
@@ -101,15 +101,17 @@ pub fn unit_starting(text: Str) -> Str { unicode.split_prefix_where(text, is_uni
 
 // The comparison that a text ends with, if any, and the spaces after it.
 pub fn comparison_ending(text: Str) -> Str {
-  (rest, ending) = unicode.split_suffix_where(text, char => is_comparison(char) or is_space(char))
+  (rest, ending) =
+    unicode.split_suffix_where(text, char => is_comparison(char) or is_inline_space(char))
   is_margin = rest.is_empty() or rest.ends_with("\n")
-  unicode.split_prefix_where(ending, char => is_space(char) or is_margin and char == '>').1
+  unicode.split_prefix_where(ending, char => is_inline_space(char) or is_margin and char == '>').1
 }
 
 // The comparison that a text starts with, if any, and the spaces before it.
 pub fn comparison_starting(text: Str) -> Str {
-  beginning = unicode.split_prefix_where(text, char => is_comparison(char) or is_space(char)).0
-  unicode.split_suffix_where(beginning, is_space).0
+  beginning =
+    unicode.split_prefix_where(text, char => is_comparison(char) or is_inline_space(char)).0
+  unicode.split_suffix_where(beginning, is_inline_space).0
 }
 
 // Some of a text, with a space in place of the ">" that begins each line of a block.
@@ -146,12 +148,10 @@ fn margin_size(text: Str, line_start: Int) -> Int {
 
 fn split_margin(line: Str) -> (Str, Str) { unicode.split_prefix_where(line, may_be_in_margin) }
 
-fn may_be_in_margin(char: Char) -> Bool { is_space(char) or char == '>' }
+fn may_be_in_margin(char: Char) -> Bool { is_inline_space(char) or char == '>' }
 
 fn is_amount(char: Char) -> Bool { char == '%' or unicode.category(char) == :currency_symbol }
 
 fn is_unit(char: Char) -> Bool { is_amount(char) or char == '°' }
 
 fn is_comparison(char: Char) -> Bool { char is '<' | '>' | '≤' | '≥' | '=' }
-
-fn is_space(char: Char) -> Bool { char is ' ' | '\t' | '\u{a0}' | '\u{2009}' | '\u{202f}' }
