@@ -12,7 +12,7 @@ import ./own_citations { OwnCitation, own_citations, words_between }
 import ./revision { Revision }
 
 // A citation, or the text between two.
-pub data Stretch { was: Text, now: Text }
+pub data Stretch { was: Text, now: Text, is_citation: Bool = false }
 
 pub data Restyling { stretches: List<Stretch> }
 
@@ -79,7 +79,7 @@ fn carried_out(text: Str, choices: [Choice]) -> Restyling {
   for choice in choices {
     (between, was) = (text[done..choice.own.start], text[choice.own.start..choice.own.end])
     stretches.push(Stretch { was: between, now: between })
-    stretches.push(Stretch { was, now: choice.ways.first() else was })
+    stretches.push(Stretch { was, now: choice.ways.first() else was, is_citation: true })
     done = choice.own.end
   }
 
@@ -166,12 +166,12 @@ fn credits(
   size_of: fn(Stretch) -> Int,
 ) -> List<Credit> {
   var found = List<Credit>(), start = 0, old_start = 0
-  for position, stretch in restyling.stretches {
+  for stretch in restyling.stretches {
     end = start + size_of(stretch)
     for quotation in quotations {
       :credited(passage) = quotation.standing else continue
       at = draft.words[quotation.span.start].start
-      if position % 2 == 0 and start <= at < end {
+      if not stretch.is_citation and start <= at < end {
         found.push(Credit { start: old_start + at - start, passage })
       }
     }

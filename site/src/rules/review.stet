@@ -201,13 +201,19 @@ pub fn quotations_in(text: Str, sources: [Source]) -> (Prose, List<Quotation>) {
   (draft, check_quotations(draft, quoted, sentences_of(draft, quoted + draft.labels), sources))
 }
 
+// Each step fills in a field of the draft, which a later step reads.
 fn read_draft(text: Str, sources: [Source]) -> Prose {
   claim result.text == text
     and result.words == Prose(text, debris: kept_debris(text, sources)).words
 
   draft = Prose(text, debris: kept_debris(text, sources))
+
+  // Marks are paired by the way that they face, so those that slipped have to be turned first.
   turned = turn_slipped_marks(draft, (prose, span) => has_their_words(prose, span, sources))
   var paired = pair_exact_marks(turned, (prose, span) => has_their_words(prose, span, sources))
+
+  // The asides settle where each block ends. Labels come last, since a title that's inside a
+  // longer quotation isn't one, and so they need to know where every quotation is.
   paired.quoted_asides = quoted_asides(paired, sources)
   paired.labels = labels_in(paired, sources)
   paired
