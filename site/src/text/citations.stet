@@ -259,7 +259,7 @@ fn name_ending(prose: Prose, names: [Span], words: Span) -> Span {
   for at in reverse words.start..words.end {
     key = prose.words[at].key
     if not names.any(name => name.has(at)) {
-      // "Others" is the exception, since it's as likely to be the subject as to follow a name.
+      // This stops at "others", so "Ruiz and others (2018)" has no name. README.md has that limit.
       if key.size == 1 or key == "and" or stands_for_others(key) and key != "others" { continue }
       if not looks_like_name(prose, at) { break }
     }
