@@ -28,7 +28,7 @@ pub fn framed_quotations(
   })
 }
 
-// An inexact one has no place in the reading to look for those at. So it's known by its marks
+// An inexact one has no passage whose marks could be compared with hers. So it's known by her marks
 // having most of the block's words that are warned of.
 pub fn framed_misquotations(block: Span, warning: Warning, draft: Prose) -> List<Span> {
   paired = marks_in_block(draft, block)

@@ -17,11 +17,11 @@ type Mark {
   clips_word: Bool,  // As in 'cause. It opens a reading's exact words, or else nothing.
 }
 
-pub fn is_quote_mark(char: Char) -> Bool { kind_of(char) is not none }
+pub fn is_quote_mark(char: Char) -> Bool { mark_kind_of(char) is not none }
 
-pub fn is_double_mark(char: Char) -> Bool { kind_of(char) == MarkKind.double }
+pub fn is_double_mark(char: Char) -> Bool { mark_kind_of(char) == MarkKind.double }
 
-fn kind_of(char: Char) -> MarkKind? {
+fn mark_kind_of(char: Char) -> MarkKind? {
   match char {
     '"' | '“' | '”' | '„' | '«' | '»' => MarkKind.double
     '\'' | '‘' | '’' => MarkKind.single
@@ -255,7 +255,7 @@ fn all_marks_before(prose: Prose, at: Int) -> List<Mark> {
   for char in gap.chars {
     (before, after) = (gap[..offset], gap[offset + char.utf8_size()..])
     offset += char.utf8_size()
-    kind = kind_of(char) else continue
+    kind = mark_kind_of(char) else continue
     if kind == :single and after.is_empty() and is_decade(prose, at) { continue }
 
     touches_previous = at > 0 and not has_space(before) and not before.ends_with("—")

@@ -7,7 +7,7 @@ import ./scraps { Scrap }
 const spaces = ascii_set(" ")
 
 // Some text whose footnotes have been cut out. There was one between each stretch and the next.
-// They're kept apart until the last, since closing up "well-[3]known" makes it look broken.
+// They're kept apart until its breaks have been found, or "well-[3]known" would seem to have one.
 pub data Wording { stretches: List<Text> = [""] }
 
 // A gap between two words, as it would have been without its footnotes.
